@@ -1,0 +1,54 @@
+// Lengths on paper, and the scale at which a plan is printed. A "dot" is a pixel of the printer,
+// and a "pixel" is one of the plan.
+import ./raster { Side }
+
+pub type Mm = Decimal(2)
+pub type Dpi = Int where 150 <= it <= 1200
+
+const hundredths_per_inch = 2540
+
+// The whole number of dots that's nearest to a length.
+pub fn dots(length: Mm, dpi: Dpi) -> Int {
+  (length.units * dpi + hundredths_per_inch / 2) / hundredths_per_inch
+}
+
+// The fewest dots that cover a length.
+pub fn dots_covering(length: Mm, dpi: Dpi) -> Int {
+  (length.units * dpi).ceil_div(hundredths_per_inch)
+}
+
+pub fn millimeters(dot_count: Int, dpi: Dpi) -> Mm {
+  Mm.units(dot_count * hundredths_per_inch / dpi)
+}
+
+// The size of a plan in pixels, and of its printed map in dots. The widths set the scale for both
+// directions, so shapes are never stretched.
+pub type Scale {
+  pub readonly plan_width: Side,
+  pub readonly plan_height: Side,
+  pub readonly width: Side,
+  pub readonly height: Side,
+}
+
+// Returns none if the map would be too large to print.
+pub fn Scale.to_width(plan_width: Side, plan_height: Side, width: Int) -> Scale? {
+  // The map's last row still shows a row of the plan, and no further row would.
+  claim if result is some(scale) {
+    (scale.height - 1) * plan_width < plan_height * width <= scale.height * plan_width
+  }
+
+  map_width = try Side.of(width)
+  height = try Side.of((plan_height * map_width).ceil_div(plan_width))
+  Scale { plan_width, plan_height, width: map_width, height }
+}
+
+// The plan's column or row that's shown in this column or row of the map.
+pub fn Scale.pixel_under(self, dot: Int) -> Int { dot * @plan_width / @width }
+
+// How many whole dots a run of the plan's pixels is sure to cover.
+pub fn Scale.dots_within(self, pixels: Int) -> Int { pixels * @width / @plan_width }
+
+// How far apart two pixels of the plan can be, if they're shown this many dots apart.
+pub fn Scale.pixels_spanning(self, dot_count: Int) -> Int {
+  (dot_count * @plan_width).ceil_div(@width)
+}

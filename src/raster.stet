@@ -1,0 +1,17 @@
+// Rectangles of pixels.
+
+// A width or a height in pixels, of a plan or of a printed sheet.
+pub const max_side = 65_535
+pub type Side = Int where 1 <= it <= max_side
+
+// Pixels are stored row by row, from the top left.
+pub data Raster<T> { width: Side, height: Side, pixels: List<T> }
+  where pixels.size == width * height
+
+pub fn Raster.row(self, y: Int) -> [T] {
+  require 0 <= y < @height
+
+  @pixels[y * @width..(y + 1) * @width]
+}
+
+expect Raster<u8> { width: 2, height: 2, pixels: [1, 2, 3, 4] }.row(1) == [3, 4]
