@@ -1,5 +1,6 @@
 // The plain version: slow, obvious code that works one pixel at a time. The vector code is tested
 // against it, so it must never call that code.
+import ./raster { Raster }
 import ./textures { Texture }
 
 // Whether a texture is black at a dot of the sheet.
@@ -26,4 +27,24 @@ pub fn is_black(texture: Texture, dpi: Int, x: Int, y: Int) -> Bool {
 
 fn nearest_dots(hundredths_of_mm: F64, dpi: Int) -> Int {
   (hundredths_of_mm.round() * F64(dpi) / 2540.0).round().to_int() else panic("it's finite")
+}
+
+// The union of the sets in the square around a pixel.
+pub fn features_near(picture: Raster<u16>, x: Int, y: Int, radius: Int) -> u16 {
+  var found: u16 = 0
+  for near_y in max(y - radius, 0)..min(y + radius + 1, picture.height) {
+    for near_x in max(x - radius, 0)..min(x + radius + 1, picture.width) {
+      found |= pixel(picture, near_x, near_y)
+    }
+  }
+
+  found
+}
+
+pub fn pixel<T: Plain>(picture: Raster<T>, x: Int, y: Int) -> T {
+  picture.pixels[y * picture.width + x]
+}
+
+pub fn raster<T: Plain>(width: Int, height: Int, at: fn(Int, Int) -> T) -> Raster<T> {
+  Raster { width, height, pixels: List.filled_by(width * height, n => at(n % width, n / width)) }
 }

@@ -1,0 +1,31 @@
+// Inputs that several modules' tests use.
+import random
+import ./plain
+import ./raster { Raster }
+
+// Wide enough for two vectors and a remainder.
+pub type SmallSide = Int where 1 <= it <= 70
+
+// A plan of overlapping rectangles and specks, with any of the 16 features.
+pub data AnyPlan { width: SmallSide, height: SmallSide, seed: u32 }
+
+pub fn AnyPlan.features(self) -> Raster<u16> {
+  var rng = random.new(@seed)
+  var pixels = List.filled(@width * @height, u16(1))
+  kinds = 2 + rng.below(15)
+  for _ in 0..rng.below(20) {
+    (left, top) = (rng.below(@width), rng.below(@height))
+    longest = if rng.below(3) == 0 { 2 } else { 40 }
+    right = min(left + 1 + rng.below(longest), @width)
+    bottom = min(top + 1 + rng.below(longest), @height)
+    set = u16(1) << rng.below(kinds)
+    for y in top..bottom { pixels[y * @width + left..y * @width + right].fill(set) }
+  }
+
+  Raster { width: @width, height: @height, pixels }
+}
+
+// A plan in which each digit is a pixel of that feature.
+pub fn drawn(rows: [Str]) -> Raster<u16> {
+  plain.raster(rows[0].size, rows.size, (x, y) => u16(1) << Int(rows[y][x] - '0'))
+}
