@@ -48,3 +48,26 @@ pub fn pixel<T: Plain>(picture: Raster<T>, x: Int, y: Int) -> T {
 pub fn raster<T: Plain>(width: Int, height: Int, at: fn(Int, Int) -> T) -> Raster<T> {
   Raster { width, height, pixels: List.filled_by(width * height, n => at(n % width, n / width)) }
 }
+
+// The plan at a width in dots.
+pub fn scaled(plan: Raster<u16>, width: Int) -> Raster<u16> {
+  var height = 0
+  while height * plan.width / width < plan.height { height += 1 }
+  raster(width, height, (x, y) => pixel(plan, x * plan.width / width, y * plan.width / width))
+}
+
+// Which of the map's dots are black.
+pub fn map(
+  plan: Raster<u16>,
+  width: Int,
+  assigned: [Texture],
+  dpi: Int,
+  margin: Int,
+) -> Raster<Bool> {
+  shown = scaled(plan, width)
+  raster(shown.width, shown.height, (x, y) => {
+    own = pixel(shown, x, y)
+    is_black(assigned[own.trailing_zeros()], dpi, x, y)
+      and features_near(shown, x, y, margin) == own
+  })
+}

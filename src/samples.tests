@@ -1,7 +1,8 @@
-// Inputs that several modules' tests use.
+// Inputs and helpers that several modules' tests use.
 import random
 import ./plain
 import ./raster { Raster }
+import ./sheet { Sheet }
 
 // Wide enough for two vectors and a remainder.
 pub type SmallSide = Int where 1 <= it <= 70
@@ -28,4 +29,12 @@ pub fn AnyPlan.features(self) -> Raster<u16> {
 // A plan in which each digit is a pixel of that feature.
 pub fn drawn(rows: [Str]) -> Raster<u16> {
   plain.raster(rows[0].size, rows.size, (x, y) => u16(1) << Int(rows[y][x] - '0'))
+}
+
+pub fn black_dots(printed: Sheet) -> Raster<Bool> {
+  plain.raster(
+    printed.width,
+    printed.height,
+    (x, y) => ((printed.row(y)[x / 32] >> (x % 32)) & 1) == 1,
+  )
 }

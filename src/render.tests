@@ -1,0 +1,60 @@
+import random
+import ./paper { Dpi }
+import ./plain
+import ./samples { AnyPlan }
+import ./textures { Texture }
+
+type Margin = Int where 1 <= it <= 3
+type Percent = Int where 30 <= it <= 170
+
+fn draw(
+  plan: Raster<u16>,
+  width: Int,
+  assigned: [Texture],
+  dpi: Dpi,
+  margin: Size,
+) -> Raster<Bool> {
+  scale = Scale.to_width(plan.width, plan.height, width) else panic("it's small")
+  samples.black_dots(map(plan, scale, assigned.map(texture => Pattern(texture, dpi)), margin))
+}
+
+test "every dot matches the plain version" (
+  sample: AnyPlan,
+  zoom: Percent,
+  dpi: Dpi,
+  margin: Margin,
+) {
+  plan = sample.features()
+  width = (plan.width * zoom).ceil_div(100)
+  var assigned = Texture.all.map(texture => texture), rng = random.new(sample.seed)
+  rng.shuffle(edit assigned)
+  expect draw(plan, width, assigned, dpi, margin) == plain.map(plan, width, assigned, dpi, margin)
+}
+
+test "bands join without a seam, even at a boundary" {
+  boundary = band_rows + each(-2, 0, 1)
+  plan = plain.raster(33, 2 * band_rows + 1, (_, y) => if y < boundary { u16(1) } else { 2 })
+  assigned = [Texture.solid, :crosshatch]
+  expect draw(plan, 33, assigned, 150, 2) == plain.map(plan, 33, assigned, 150, 2)
+}
+
+test "the gutter is as wide at every scale, and there's none at the sheet's edge" {
+  width = each(10, 64, 90)
+  drawn = draw(samples.drawn(["01"]), width, [:solid, :solid], 300, 3)
+  side = List.filled(width / 2 - 3, true)
+  for y in 0..drawn.height { expect drawn.row(y) == side + List.filled(6, false) + side }
+}
+
+test "fine stripes measure 2.5 mm apart on paper, at every scale and resolution" {
+  (dpi, apart) = each((254, 25), (508, 50))
+  width = each(110, 200, 777)
+  row = draw(plain.raster(200, 1, (_, _) => u16(1)), width, [:vertical_fine], dpi, 1).row(0)
+  for x in 1..width { expect (row[x] and not row[x - 1]) == (x % apart == 0) }
+}
+
+test "a larger map shows more of the same texture, and not a larger one" {
+  assigned = [each(Texture.all)]
+  small = draw(samples.drawn(["0"]), 50, assigned, 150, 1)
+  large = draw(samples.drawn(["0"]), 130, assigned, 150, 1)
+  for y in 0..50 { expect small.row(y) == large.row(y)[..50] }
+}
