@@ -1,0 +1,96 @@
+// Reads the legend, which says what each color of the plan means.
+import colors
+import csv
+import ./features { Feature, max_features }
+import ./raster { Rgb }
+import ./tables { Mistake }
+import ./textures { Texture }
+
+// `pinned` is a texture that the instructor chose.
+pub data Entry { name: Text, pinned: Texture? = none }
+
+pub data Swatch { color: Rgb, feature: Feature }
+
+// There's an entry for each feature, and a swatch for each color. Rows that have the same name are
+// one feature with several colors.
+pub type Legend { pub readonly entries: List<Entry> = [], pub readonly swatches: List<Swatch> = [] }
+
+const columns: List<Text> = ["color", "name", "texture"]
+
+pub fn parse(text: Str) -> Legend {
+  var rows = csv.named_reader(text, ',')
+  check_header(rows.names)
+
+  var legend = Legend {}
+  while rows.next() {
+    if rows.row.all(value => value.is_blank()) { continue }
+    feature = legend.feature_named(cell(rows, "name"), rows.line)
+    legend.add_color(feature, cell(rows, "color"), rows.line)
+    legend.pin(feature, cell(rows, "texture"), rows.line)
+  }
+
+  if legend.entries.is_empty() {
+    fail Mistake { line: 1, message: "the legend has no colors" }
+  }
+
+  legend
+}
+
+fn check_header(names: [Text]) {
+  if not names.has("color") or not names.has("name") {
+    fail Mistake { line: 1, message: "the first row has to name the columns color and name" }
+  }
+
+  if names.first_where(name => not columns.has(name)) is some(unknown) {
+    fail Mistake { line: 1, message: "\"{unknown}\" isn't a column. They are {columns.join(", ")}" }
+  }
+}
+
+// An optional column that's left out is empty in every row.
+fn cell(rows: csv.Reader, column: Str) -> Str { (rows.get(column) else "").trim() }
+
+// Adds the feature if it's new.
+fn Legend.feature_named(edit self, name: Str, line: Size) -> Feature {
+  if name.is_empty() { fail Mistake { line, message: "the name is missing" } }
+  if @entries.find_where(entry => entry.name == name) is some(known) { return known }
+
+  feature = Feature.of(@entries.size) else fail Mistake {
+    line,
+    message: "there are only {max_features} textures, so give some colors the same name",
+  }
+
+  @entries.push(Entry { name })
+  feature
+}
+
+fn Legend.add_color(edit self, feature: Feature, text: Str, line: Size) {
+  parsed = colors.parse(text)
+    else fail Mistake { line, message: "\"{text}\" isn't a color, such as #ff8800 or orange" }
+  if parsed.alpha() != 255 { fail Mistake { line, message: "{text} isn't opaque" } }
+
+  color = raster.rgb(parsed.red(), parsed.green(), parsed.blue())
+  if @swatches.any(swatch => swatch.color == color) {
+    fail Mistake { line, message: "{text} is listed twice" }
+  }
+
+  @swatches.push(Swatch { color, feature })
+}
+
+fn Legend.pin(edit self, feature: Feature, name: Str, line: Size) {
+  if name.is_empty() { return }
+  texture = tables.texture_named(name, line)
+  entry = @entries[feature]
+  if entry.pinned == texture { return }
+  if entry.pinned is some(earlier) {
+    fail Mistake { line, message: "{entry.name} already has the texture {earlier.name}" }
+  }
+
+  if @entries.first_where(other => other.pinned == texture) is some(owner) {
+    fail Mistake {
+      line,
+      message: "{texture.name} already means {owner.name}. To share it, use the same name",
+    }
+  }
+
+  @entries[feature].pinned = texture
+}

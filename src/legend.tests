@@ -1,0 +1,46 @@
+test "rows with one name are one feature" {
+  legend = parse(
+    "\u{feff}name,color,texture\r\nFloor,white,Blank\r\n Stalls , #f80 ,\r\n,,\r\n\r\nFloor,#eeeeee,blank\r\n"
+  )
+  expect legend.entries.map(entry => (entry.name, entry.pinned))
+    == [("Floor", :blank), ("Stalls", none)]
+  expect legend.swatches.map(swatch => (swatch.color, swatch.feature))
+    == [(0xffffff, 0), (0xff8800, 1), (0xeeeeee, 0)]
+}
+
+fn refusal(text: Str) -> Text {
+  _ = parse(text) catch e { return "{e}" }
+  "accepted"
+}
+
+test "the header has to name known columns" {
+  expect refusal("color,name\nred,A") == "accepted"
+  expect refusal("red,A") == "line 1: the first row has to name the columns color and name"
+  expect refusal("color,name,txture\nred,A,solid").starts_with("line 1: \"txture\" isn't a column")
+  expect refusal("color,name\n") == "line 1: the legend has no colors"
+}
+
+test "a mistake is reported with its line" {
+  (row, message) = each(
+    ("blue,,", "the name is missing"),
+    ("bleu,B,", "\"bleu\" isn't a color, such as #ff8800 or orange"),
+    ("#0000ff80,B,", "#0000ff80 isn't opaque"),
+    ("#f00,B,", "#f00 is listed twice"),
+    ("blue,A,grid fine", "A already has the texture solid"),
+    ("blue,B,solid", "solid already means A. To share it, use the same name"),
+  )
+  expect refusal("color,name,texture\nred,A,solid\n{row}") == "line 3: {message}"
+}
+
+test "an unknown texture is answered with the known ones" {
+  expect refusal("color,name,texture\nred,A,waves")
+    .starts_with("line 2: \"waves\" isn't a texture. They are dots_fine, ")
+}
+
+test "there can be as many features as textures, and no more" {
+  expect Texture.all.size == max_features
+  rows = List.filled_by(17, n => "#{n.hex(6)},Place {n}")
+  expect refusal("color,name\n{rows[..16].join("\n")}") == "accepted"
+  expect refusal("color,name\n{rows.join("\n")}")
+    == "line 18: there are only 16 textures, so give some colors the same name"
+}
