@@ -1,0 +1,34 @@
+// Reads the table of textures that are easily confused.
+import csv
+import ./tables { Mistake }
+import ./textures { Texture }
+
+// Each group is a row of the table.
+pub data Confusions { groups: List<List<Texture>> }
+
+// Any two textures in one row are confusable, in either order.
+pub fn Confusions.has(self, first: Texture, second: Texture) -> Bool {
+  @groups.any(group => group.has(first) and group.has(second))
+}
+
+pub fn parse(text: Str) -> Confusions {
+  // A comment becomes an empty line, so that later lines keep their numbers.
+  lines = text.trim_prefix("\u{feff}").lines()
+  uncommented = lines.map(line => line.cut('#').0).join("\n")
+
+  var rows = csv.reader(uncommented, ','), groups = List<List<Texture>>()
+  while rows.next() {
+    var group = List<Texture>()
+    for name in rows.row {
+      if not name.is_blank() { _ = group.push_unique(tables.texture_named(name, rows.line)) }
+    }
+
+    if group is [alone] {
+      fail Mistake { line: rows.line, message: "nothing is listed with {alone.name}" }
+    }
+
+    if not group.is_empty() { groups.push(group) }
+  }
+
+  Confusions { groups }
+}
