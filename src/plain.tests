@@ -71,3 +71,17 @@ pub fn map(
       and features_near(shown, x, y, margin) == own
   })
 }
+
+// The pairs of features that come within a distance of each other, in order.
+pub fn touching(plan: Raster<u16>, distance: Int) -> List<(Int, Int)> {
+  var found = Set<(Int, Int)>()
+  for n, own in plan.pixels {
+    near = features_near(plan, n % plan.width, n / plan.width, distance)
+    feature = Int(own.trailing_zeros())
+    for other in feature + 1..16 {
+      if ((near >> other) & 1) == 1 { found.add((feature, other)) }
+    }
+  }
+
+  found.keys().sorted()
+}

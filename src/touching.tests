@@ -1,0 +1,34 @@
+import ./plain
+import ./samples { AnyPlan, SmallSide }
+
+type Distance = Int where 1 <= it <= 3
+
+fn numbers(found: [Pair]) -> List<(Int, Int)> {
+  found.map(pair => (Int(pair.first), Int(pair.second)))
+}
+
+test "matches the plain version" (sample: AnyPlan, distance: Distance) {
+  plan = sample.features()
+  expect numbers(pairs(plan, distance)) == plain.touching(plan, distance)
+}
+
+test "features that are a gutter apart on paper touch, at any scale" (
+  sample: AnyPlan,
+  width: SmallSide,
+) {
+  plan = sample.features()
+  scale =
+    Scale.to_width(plan.width, plan.height, min(width, 2 * plan.width)) else panic("it's small")
+  found = numbers(pairs(plan, reach(scale, 1)))
+  for pair in plain.touching(plain.scaled(plan, scale.width), 3) { expect found.has(pair) }
+}
+
+test "a wall parts two regions only if it's wider than the gutter" {
+  scale = Scale.to_width(5, 1, 5) else panic("it's small")
+  expect numbers(pairs(samples.drawn(["02211"]), reach(scale, 1))) == [(0, 1), (0, 2), (1, 2)]
+  expect numbers(pairs(samples.drawn(["02221"]), reach(scale, 1))) == [(0, 2), (1, 2)]
+}
+
+test "regions that meet at a corner touch" {
+  expect numbers(pairs(samples.drawn(["10", "02"]), 1)).has((1, 2))
+}
