@@ -21,18 +21,20 @@ pub fn parse(text: Str) -> Legend {
   var rows = csv.named_reader(text, ',')
   check_header(rows.names)
 
-  var legend = Legend {}
+  var legend = Legend {}, last_line = rows.line
   while rows.next() {
     if rows.row.all(value => value.is_blank()) { continue }
     feature = legend.feature_named(cell(rows, "name"), rows.line)
     legend.add_color(feature, cell(rows, "color"), rows.line)
     legend.pin(feature, cell(rows, "texture"), rows.line)
+    last_line = rows.line
   }
 
   if legend.entries.is_empty() {
     fail Mistake { line: 1, message: "the legend has no colors" }
   }
 
+  check_enough_patterns(legend.entries, last_line)
   legend
 }
 
@@ -43,6 +45,16 @@ fn check_header(names: [Text]) {
 
   if names.first_where(name => not columns.has(name)) is some(unknown) {
     fail Mistake { line: 1, message: "\"{unknown}\" isn't a column. They are {columns.join(", ")}" }
+  }
+}
+
+fn check_enough_patterns(entries: [Entry], line: Size) {
+  patterns = Texture.all.count(texture => texture.is_pattern())
+  if entries.count(entry => entry.pinned?.is_pattern() else true) > patterns {
+    fail Mistake {
+      line,
+      message: "there are only {patterns} patterns, so make a name blank or solid",
+    }
   }
 }
 

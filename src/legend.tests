@@ -39,8 +39,11 @@ test "an unknown texture is answered with the known ones" {
 
 test "there can be as many features as textures, and no more" {
   expect Texture.all.size == max_features
-  rows = List.filled_by(17, n => "#{n.hex(6)},Place {n}")
-  expect refusal("color,name\n{rows[..16].join("\n")}") == "accepted"
-  expect refusal("color,name\n{rows.join("\n")}")
+  rows = List.filled_by(15, n => "#{n.hex(6)},Place {n},")
+  start = "color,name,texture\nwhite,Floor,blank\nred,Wall,solid\n"
+  expect refusal(start + rows[..14].join("\n")) == "accepted"
+  expect refusal(start + rows.join("\n"))
     == "line 18: there are only 16 textures, so give some colors the same name"
+  expect refusal("color,name,texture\n" + rows.join("\n"))
+    == "line 16: there are only 14 patterns, so make a name blank or solid"
 }

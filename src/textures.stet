@@ -25,6 +25,10 @@ pub table Texture   | shape: Shape | spacing: Mm | stroke: Mm {
   solid             | :solid       | 0.0         | 0.0
 }
 
+// Only patterns are handed out. Blank feels like nothing at all, and a large solid area blisters,
+// so the instructor has to ask for those.
+pub fn Texture.is_pattern(self) -> Bool { @shape is not :blank | :solid }
+
 // How many dots of a row are worked out at once.
 pub const lanes = 32
 
@@ -52,12 +56,7 @@ fn along_row(length: Mm, shape: Shape) -> Mm {
 
 pub fn Pattern.new(texture: Texture, dpi: Dpi) -> Pattern {
   shape = texture.shape
-  period = if shape is :blank | :solid {
-    1
-  } else {
-    paper.dots(along_row(texture.spacing, shape), dpi)
-  }
-
+  period = if texture.is_pattern() { paper.dots(along_row(texture.spacing, shape), dpi) } else { 1 }
   stroke = paper.dots(along_row(texture.stroke, shape), dpi)
   Pattern { shape, period, stroke, phases: List.filled_by(period + lanes, n => Phase(n % period)) }
 }
