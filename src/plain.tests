@@ -1,5 +1,7 @@
 // The plain version: slow, obvious code that works one pixel at a time. The vector code is tested
 // against it, so it must never call that code.
+import ./legend { Swatch }
+import ./matching { Matched, Strays }
 import ./raster { Raster }
 import ./textures { Texture }
 
@@ -84,4 +86,38 @@ pub fn touching(plan: Raster<u16>, distance: Int) -> List<(Int, Int)> {
   }
 
   found.keys().sorted()
+}
+
+fn color_distance(first: u32, second: u32) -> Int {
+  [0, 1, 2].sum(n => (Int(first.le_bytes()[n]) - Int(second.le_bytes()[n])).pow(2))
+}
+
+fn nearest_feature(color: u32, swatches: [Swatch]) -> u16 {
+  nearest = swatches.min_by(swatch => color_distance(color, swatch.color)) else return 0
+  u16(1) << nearest.feature
+}
+
+pub fn match_colors(picture: Raster<u32>, swatches: [Swatch]) -> Matched {
+  sure = raster(picture.width, picture.height, (x, y) => {
+    color = pixel(picture, x, y)
+    nearest_feature(color, swatches.filter(swatch => color_distance(color, swatch.color) <= 144))
+  })
+
+  var pixels = sure.pixels, strays = List<Strays>()
+  for n, color in picture.pixels {
+    if sure.pixels[n] != 0 { continue }
+    (x, y) = (n % picture.width, n / picture.width)
+    near = features_near(sure, x, y, 2)
+    if near == 0 { strays.push(Strays { count: 1, x, y, color }) }
+    pixels[n] = nearest_feature(
+      color,
+      swatches.filter(swatch => near == 0 or ((near >> swatch.feature) & 1) == 1),
+    )
+  }
+
+  Matched {
+    plan: Raster { width: picture.width, height: picture.height, pixels },
+    unsure: sure.pixels.count(set => set == 0),
+    strays: strays.first().map(first => Strays { ..first, count: strays.size }),
+  }
 }
