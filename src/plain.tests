@@ -3,6 +3,7 @@
 import ./legend { Swatch }
 import ./matching { Matched, Strays }
 import ./raster { Raster }
+import ./regions { Region }
 import ./textures { Texture }
 
 // Whether a texture is black at a dot of the sheet.
@@ -120,4 +121,45 @@ pub fn match_colors(picture: Raster<u32>, swatches: [Swatch]) -> Matched {
     unsure: sure.pixels.count(set => set == 0),
     strays: strays.first().map(first => Strays { ..first, count: strays.size }),
   }
+}
+
+// The plan's regions, by flood fill.
+pub fn find_regions(plan: Raster<u16>) -> List<Region> {
+  var found = List<Region>(), is_seen = List.filled(plan.pixels.size, false)
+  for start, own in plan.pixels {
+    if is_seen[start] { continue }
+    var region = Region {
+      feature: own.trailing_zeros(),
+      left: 65_535,
+      top: 65_535,
+      right: 0,
+      bottom: 0,
+      square: 0,
+    }
+
+    var waiting: List<(Int, Int)> = [(start % plan.width, start / plan.width)]
+    while waiting.pop() is some((x, y)) {
+      if not is_square_of(plan, own, x, y, 1) or is_seen[y * plan.width + x] { continue }
+      is_seen[y * plan.width + x] = true
+      waiting.extend([(x - 1, y), (x + 1, y), (x, y - 1), (x, y + 1)])
+      (region.left, region.right) = (min(region.left, u16(x)), max(region.right, u16(x + 1)))
+      (region.top, region.bottom) = (min(region.top, u16(y)), max(region.bottom, u16(y + 1)))
+      while is_square_of(plan, own, x, y, region.square + 1) { region.square += 1 }
+    }
+
+    found.push(region)
+  }
+
+  found
+}
+
+fn is_square_of(plan: Raster<u16>, own: u16, left: Int, top: Int, side: Int) -> Bool {
+  if left < 0 or top < 0 or left + side > plan.width or top + side > plan.height { return false }
+  for y in top..top + side {
+    for x in left..left + side {
+      if pixel(plan, x, y) != own { return false }
+    }
+  }
+
+  true
 }

@@ -1,0 +1,23 @@
+import random
+import ./plain
+import ./samples { AnyPlan }
+
+test "matches the plain version" (sample: AnyPlan) {
+  plan = sample.features()
+  expect find(plan) == plain.find_regions(plan)
+}
+
+test "matches the plain version on noise, where many pieces join late" (seed: u32) {
+  var rng = random.new(seed)
+  plan = plain.raster(20, 20, (_, _) => if rng.below(5) < 3 { u16(1) } else { 2 })
+  expect find(plan) == plain.find_regions(plan)
+}
+
+test "a U is one region" {
+  expect find(samples.drawn(["1001", "1001", "1111"])) == [
+    Region { feature: 1, left: 0, top: 0, right: 4, bottom: 3, square: 1 },
+    Region { feature: 0, left: 1, top: 0, right: 3, bottom: 2, square: 2 },
+  ]
+}
+
+test "a corner doesn't join regions" { expect find(samples.drawn(["10", "01"])).size == 4 }
