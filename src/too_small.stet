@@ -1,0 +1,35 @@
+// Decides which regions are too small to feel.
+import ./paper { Dpi, Mm, Scale }
+import ./regions { Region }
+import ./textures { Texture }
+
+pub type MinPatch = Mm where 1 <= it <= 100
+
+// A solid mark can be felt if it's as wide as a braille dot.
+const min_solid_patch: Mm = 1.5
+
+// A region's patch is the side of the largest square of texture that the gutter leaves in it.
+pub data SmallRegion { region: Region, patch: Mm, needed: Mm }
+
+// How the map is printed, and the smallest patch that the reader can feel.
+pub data Gauge { scale: Scale, dpi: Dpi, margin: Size, min_patch: MinPatch }
+
+fn Gauge.patch(self, region: Region) -> Mm {
+  paper.millimeters(max(@scale.dots_within(region.square) - 2 * @margin, 0), @dpi)
+}
+
+// A finger can't recognize a pattern until it repeats.
+fn Gauge.needed(self, texture: Texture) -> Mm {
+  if texture is :solid { min_solid_patch } else { max(@min_patch, texture.spacing * 2) }
+}
+
+// Returns none if the region can be felt.
+pub fn Gauge.check(self, region: Region, texture: Texture) -> SmallRegion? {
+  // A region is never passed if its largest square is no wider on paper than the gutter.
+  claim if Int(region.square) * @scale.width <= 2 * @margin * @scale.plan_width {
+    result is not none
+  }
+
+  (patch, needed) = (@patch(region), @needed(texture))
+  if patch < needed { SmallRegion { region, patch, needed } } else { none }
+}

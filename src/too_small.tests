@@ -1,0 +1,44 @@
+import ./plain
+import ./render
+import ./samples { AnyPlan, SmallSide }
+import ./textures { Pattern }
+
+// A pixel is 0.5 mm on paper, and the gutter is 2 mm.
+fn shortfall(square: u16, texture: Texture) -> Text? {
+  scale = Scale.to_width(100, 100, 500) else panic("it's small")
+  gauge = Gauge { scale, dpi: 254, margin: 10, min_patch: 6 }
+  region = Region { feature: 0, left: 0, top: 0, right: 100, bottom: square, square }
+  gauge.check(region, texture).map(small => "{small.patch} of {small.needed}")
+}
+
+test "a long region is too small if it's too narrow" {
+  expect shortfall(16, :dots_fine) is none
+  expect shortfall(15, :dots_fine) == "5.50 of 6.00"
+  expect shortfall(1, :blank) == "0.00 of 6.00"
+}
+
+test "a coarse texture needs more room, and a solid one less" {
+  expect shortfall(24, :dots_coarse) is none
+  expect shortfall(23, :dots_coarse) == "9.50 of 10.00"
+  expect shortfall(7, :solid) is none
+  expect shortfall(6, :solid) == "1.00 of 1.50"
+}
+
+test "a solid region that passes has a black square of 1.5 mm in print" (
+  sample: AnyPlan,
+  width: SmallSide,
+) {
+  plan = sample.features()
+  scale =
+    Scale.to_width(plan.width, plan.height, min(width, 2 * plan.width)) else panic("it's small")
+  gauge = Gauge { scale, dpi: 150, margin: 2, min_patch: 6 }
+  for region in regions.find(plan) {
+    if gauge.check(region, :solid) is not none { continue }
+    patterns =
+      List.filled_by(16, n => Pattern(if n == region.feature { :solid } else { :blank }, 150))
+    drawn = samples.black_dots(render.map(plan, scale, patterns, 2))
+    marks =
+      plain.raster(drawn.width, drawn.height, (x, y) => u16(1) << Int(plain.pixel(drawn, x, y)))
+    expect plain.find_regions(marks).any(mark => mark.feature == 1 and mark.square >= 9)
+  }
+}
