@@ -1,0 +1,109 @@
+// Reads a PNG picture.
+import gzip
+import ./png { Chunk, Problem }
+import ./png_filters
+import ./png_pixels { PixelFormat }
+import ./raster { Raster, Rgb, Side }
+
+pub fn decode(file: [u8]) -> Raster<Rgb> {
+  chunks = png.chunks(file)
+  Header { width, height, format, passes } = read_header(chunks)
+
+  // Nothing as large as the header says is allocated until the file has proved to hold that much.
+  expected = passes.sum(pass => pass.size(format))
+  var lines = gzip.decompress(contents(chunks, "IDAT"), expected, :zlib) catch _ {
+    fail Problem.damaged
+  }
+
+  if lines.size != expected { fail Problem.damaged }
+
+  var pixels = List.filled(width * height, u32(0)), start = 0
+  for pass in passes {
+    end = start + pass.size(format)
+    png_filters.undo(edit lines[start..end], format.size_of(pass.columns), format.size_of(1))
+    pass.place(lines[start..end], format, width, edit pixels)
+    start = end
+  }
+
+  Raster { width, height, pixels }
+}
+
+// The bodies of all the chunks of one kind, joined.
+fn contents(chunks: [Chunk], kind: Str) -> List<u8> {
+  var joined = List<u8>()
+  for chunk in chunks {
+    if chunk.kind == kind.bytes { joined.extend(chunk.body) }
+  }
+
+  joined
+}
+
+type Header { width: Side, height: Side, format: PixelFormat, passes: List<Pass> }
+
+fn read_header(chunks: [Chunk]) -> Header {
+  header = contents(chunks, "IHDR")
+  if header.size != 13 { fail Problem.damaged }
+  (width, height) = (side(header.load_be32(0)), side(header.load_be32(4)))
+  [depth, color_type, 0, 0, interlace] = header[8..] else fail Problem.damaged
+  lattices = match interlace {
+    0 => whole_picture[..]
+    1 => adam7[..]
+    else => fail Problem.damaged
+  }
+
+  Header {
+    width,
+    height,
+    format: PixelFormat(color_type, depth, contents(chunks, "PLTE"), contents(chunks, "tRNS")),
+    passes: lattices.filter_map(lattice => lattice.over(width, height)),
+  }
+}
+
+fn side(pixels: u32) -> Side {
+  if pixels == 0 { fail Problem.damaged }
+  Side.of(pixels) else fail Problem.too_large
+}
+
+// Evenly spaced pixels. An interlaced picture is stored as seven of these.
+type Lattice { left: Int, top: Int, across: Int, down: Int }
+
+const whole_picture = [Lattice { left: 0, top: 0, across: 1, down: 1 }]
+
+const adam7 = [
+  Lattice { left: 0, top: 0, across: 8, down: 8 },
+  Lattice { left: 4, top: 0, across: 8, down: 8 },
+  Lattice { left: 0, top: 4, across: 4, down: 8 },
+  Lattice { left: 2, top: 0, across: 4, down: 4 },
+  Lattice { left: 0, top: 2, across: 2, down: 4 },
+  Lattice { left: 1, top: 0, across: 2, down: 2 },
+  Lattice { left: 0, top: 1, across: 1, down: 2 },
+]
+
+// The part of a lattice that's inside the picture.
+type Pass { lattice: Lattice, columns: Int, rows: Int }
+
+fn Lattice.over(self, width: Side, height: Side) -> Pass? {
+  if @left >= width or @top >= height { return none }
+  Pass {
+    lattice: self,
+    columns: (width - @left).ceil_div(@across),
+    rows: (height - @top).ceil_div(@down),
+  }
+}
+
+fn Pass.size(self, format: PixelFormat) -> Size { @rows * (1 + format.size_of(@columns)) }
+
+fn Pass.place(self, lines: [u8], format: PixelFormat, width: Side, edit pixels: [Rgb]) {
+  Lattice { left, top, across, down } = @lattice
+  line_size = lines.size / @rows
+  pixels.parallel_chunks(width, (start, edit colors) => {
+    y = start / width
+    if y % down != top { return }
+    row = lines[y / down * line_size..][1..line_size]
+    if across == 1 {
+      format.read_row(row, edit colors)
+    } else {
+      for n in 0..@columns { colors[left + n * across] = format.color_at(row, n) }
+    }
+  })
+}
