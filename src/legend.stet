@@ -1,13 +1,14 @@
 // Reads the legend, which says what each color of the plan means.
 import colors
 import csv
+import ./braille { Cell }
 import ./features { Feature, max_features }
 import ./raster { Rgb }
 import ./tables { Mistake }
 import ./textures { Texture }
 
-// `pinned` is a texture that the instructor chose.
-pub data Entry { name: Text, pinned: Texture? = none }
+// `label` is what the key says, and `pinned` is a texture that the instructor chose.
+pub data Entry { name: Text, label: List<Cell>, pinned: Texture? = none }
 
 pub data Swatch { color: Rgb, feature: Feature }
 
@@ -15,7 +16,7 @@ pub data Swatch { color: Rgb, feature: Feature }
 // one feature with several colors.
 pub type Legend { pub readonly entries: List<Entry> = [], pub readonly swatches: List<Swatch> = [] }
 
-const columns: List<Text> = ["color", "name", "texture"]
+const columns: List<Text> = ["color", "name", "texture", "braille"]
 
 pub fn parse(text: Str) -> Legend {
   var rows = csv.named_reader(text, ',')
@@ -24,9 +25,9 @@ pub fn parse(text: Str) -> Legend {
   var legend = Legend {}, last_line = rows.line
   while rows.next() {
     if rows.row.all(value => value.is_blank()) { continue }
-    feature = legend.feature_named(cell(rows, "name"), rows.line)
-    legend.add_color(feature, cell(rows, "color"), rows.line)
-    legend.pin(feature, cell(rows, "texture"), rows.line)
+    feature = legend.feature_named(field(rows, "name"), field(rows, "braille"), rows.line)
+    legend.add_color(feature, field(rows, "color"), rows.line)
+    legend.pin(feature, field(rows, "texture"), rows.line)
     last_line = rows.line
   }
 
@@ -59,20 +60,40 @@ fn check_enough_patterns(entries: [Entry], line: Size) {
 }
 
 // An optional column that's left out is empty in every row.
-fn cell(rows: csv.Reader, column: Str) -> Str { (rows.get(column) else "").trim() }
+fn field(rows: csv.Reader, column: Str) -> Str { (rows.get(column) else "").trim() }
 
-// Adds the feature if it's new.
-fn Legend.feature_named(edit self, name: Str, line: Size) -> Feature {
+// Adds the feature if it's new. Its label is `wording`, or its name if that's empty.
+fn Legend.feature_named(edit self, name: Str, wording: Str, line: Size) -> Feature {
   if name.is_empty() { fail Mistake { line, message: "the name is missing" } }
-  if @entries.find_where(entry => entry.name == name) is some(known) { return known }
+  if @entries.find_where(entry => entry.name == name) is some(known) {
+    if not wording.is_empty() and label_for(wording, line) != @entries[known].label {
+      fail Mistake { line, message: "{name} already has other braille" }
+    }
+
+    return known
+  }
+
+  label = label_for(if wording.is_empty() { name } else { wording }, line)
+  if @entries.first_where(entry => entry.label == label) is some(twin) {
+    fail Mistake { line, message: "{name} and {twin.name} are the same in braille" }
+  }
 
   feature = Feature.of(@entries.size) else fail Mistake {
     line,
     message: "there are only {max_features} textures, so give some colors the same name",
   }
 
-  @entries.push(Entry { name })
+  @entries.push(Entry { name, label })
   feature
+}
+
+fn label_for(text: Str, line: Size) -> List<Cell> {
+  braille.transcribe(text) catch e {
+    fail Mistake {
+      line,
+      message: "\"{e.character}\" has no sign here, so respell it in the braille column",
+    }
+  }
 }
 
 fn Legend.add_color(edit self, feature: Feature, text: Str, line: Size) {

@@ -47,3 +47,18 @@ test "there can be as many features as textures, and no more" {
   expect refusal("color,name,texture\n" + rows.join("\n"))
     == "line 16: there are only 14 patterns, so make a name blank or solid"
 }
+
+test "a label is the name, unless the braille column gives another" {
+  legend = parse("color,name,braille\nred,Bar,\nblue,Café,caf⠮\ngreen,Café,")
+  expect legend.entries.map(entry => entry.label)
+    == ["bar", "caf⠮"].map(text => braille.transcribe(text))
+}
+
+test "every feature needs one label of its own" {
+  (row, message) = each(
+    ("blue,Café,", "\"é\" has no sign here, so respell it in the braille column"),
+    ("blue,BAR,", "BAR and Bar are the same in braille"),
+    ("blue,Bar,pub", "Bar already has other braille"),
+  )
+  expect refusal("color,name,braille\nred,Bar,\n{row}") == "line 3: {message}"
+}
