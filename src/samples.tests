@@ -31,10 +31,10 @@ pub fn drawn(rows: [Str]) -> Raster<u16> {
   plain.raster(rows[0].size, rows.size, (x, y) => u16(1) << Int(rows[y][x] - '0'))
 }
 
+pub fn is_black(printed: Sheet, x: Int, y: Int) -> Bool {
+  ((printed.row(y)[x / 32] >> (x % 32)) & 1) == 1
+}
+
 pub fn black_dots(printed: Sheet) -> Raster<Bool> {
-  plain.raster(
-    printed.width,
-    printed.height,
-    (x, y) => ((printed.row(y)[x / 32] >> (x % 32)) & 1) == 1,
-  )
+  plain.raster(printed.width, printed.height, (x, y) => is_black(printed, x, y))
 }

@@ -17,3 +17,24 @@ pub fn Sheet.row(self, y: Size) -> [u32] {
   stride = words_in_row(@width)
   @words[y * stride..(y + 1) * stride]
 }
+
+// Blackens the dots of a rectangle that `is_black` picks, by their place in the rectangle.
+pub fn Sheet.paint(
+  edit self,
+  left: Size,
+  top: Size,
+  width: Size,
+  height: Size,
+  is_black: fn(Size, Size) -> Bool,
+) {
+  require left + width <= @width, top + height <= @height
+
+  stride = words_in_row(@width)
+  for y in top..top + height {
+    for x in left..left + width {
+      if is_black(x - left, y - top) {
+        @words[y * stride + x / word_bits] |= u32(1) << (x % word_bits)
+      }
+    }
+  }
+}

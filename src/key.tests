@@ -1,0 +1,54 @@
+import ./plain
+import ./samples
+import ./textures { Texture }
+
+// At 254 dpi, a dot is a tenth of a millimeter.
+fn drawn(names: [Str], assigned: [Texture]) -> Sheet {
+  draw(
+    names.map(name => braille.transcribe(name)),
+    assigned.map(texture => Pattern(texture, 254)),
+    254,
+  )
+}
+
+test "a sample is its texture, at the map's spacing" {
+  texture = each(Texture.all.filter(known => known is not :blank))
+  page = drawn(["a"], [texture])
+  for y in 0..125 {
+    for x in 0..330 {
+      expect samples.is_black(page, x, y) == (x < 300 and plain.is_black(texture, 254, x, y))
+    }
+  }
+}
+
+test "a blank sample has an outline" {
+  page = drawn(["a"], [:blank])
+  expect [(0, 60), (299, 60), (150, 4), (150, 120)].all(((x, y)) => samples.is_black(page, x, y))
+  expect not [(5, 5), (294, 119)].any(((x, y)) => samples.is_black(page, x, y))
+}
+
+// Feels for a bump at each place where standard braille can have one.
+fn read_line(page: Sheet, top: Int) -> List<Cell> {
+  var cells = List.filled(line_cells, u8(0))
+  for n in 0..line_cells {
+    for bit, (x, y) in [(0, 0), (0, 25), (0, 50), (25, 0), (25, 25), (25, 50)] {
+      if samples.is_black(page, 367 + 62 * n + x, top + 7 + y) { cells[n] |= u8(1) << bit }
+    }
+  }
+
+  while cells.last() == braille.space { _ = cells.pop() }
+  cells
+}
+
+test "each label is beside its own sample, and a long one pushes the rest down" {
+  page = drawn(["fruit and vegetable hall east", "wall"], [:blank, :solid])
+  expect read_line(page, 30) == braille.transcribe("fruit and vegetable hall")
+  expect read_line(page, 130) == braille.transcribe("east")
+  expect read_line(page, 290) == braille.transcribe("wall")
+  expect not samples.is_black(page, 100, 259) and samples.is_black(page, 100, 260)
+  expect page.height == 385
+}
+
+test "a key that no sheet can hold is refused" {
+  expect drawn(["a".repeat(20_000)], [:solid]) fails TooLong {}
+}
