@@ -1,0 +1,65 @@
+// The whole job, from a colored picture to the sheets to print and what's wrong with them.
+import ./assignment { Assignment }
+import ./confusions { Confusions }
+import ./key
+import ./legend { Entry, Legend }
+import ./matching { Strays }
+import ./paper { Dpi, Mm, Scale }
+import ./raster { Raster, Rgb }
+import ./regions
+import ./render
+import ./sheet { Sheet }
+import ./textures { Pattern }
+import ./too_small { Gauge, MinPatch, SmallRegion }
+import ./touching
+
+pub type Width = Mm where 1 <= it <= 10_000
+pub type Gutter = Mm where 0.1 <= it <= 20
+
+pub data Settings { width: Width, dpi: Dpi, gutter: Gutter, min_patch: MinPatch }
+
+pub data Conversion {
+  map: Sheet,
+  key: Sheet,
+  gauge: Gauge,
+  entries: List<Entry>,
+  assigned: Assignment,
+  small: List<SmallRegion>,
+  unsure: Int,
+  strays: Strays?,
+}
+
+// The sheet that would have more dots on a side than a sheet can.
+pub type TooLarge = map | key
+
+pub fn convert(
+  picture: Raster<Rgb>,
+  legend: Legend,
+  confusions: Confusions,
+  settings: Settings,
+) -> Conversion {
+  Settings { width, dpi, gutter, min_patch } = settings
+  scale =
+    Scale.to_width(picture.width, picture.height, paper.dots(width, dpi)) else fail TooLarge.map
+  margin = paper.dots_covering(gutter, dpi).ceil_div(2)
+  gauge = Gauge { scale, dpi, margin, min_patch }
+
+  matched = matching.match_colors(picture, legend.swatches)
+  neighbors = touching.pairs(matched.plan, touching.reach(scale, margin))
+  assigned = assignment.assign(legend.entries.map(entry => entry.pinned), neighbors, confusions)
+
+  // Both sheets are drawn from this one list, which is what makes the key match.
+  patterns = assigned.textures.map(texture => Pattern(texture, dpi))
+  labels = legend.entries.map(entry => entry.label)
+  Conversion {
+    map: render.map(matched.plan, scale, patterns, margin),
+    key: key.draw(labels, patterns, dpi) catch key.TooLong(_) { fail TooLarge.key },
+    small: regions.find(matched.plan)
+      .filter_map(region => gauge.check(region, assigned.textures[region.feature])),
+    gauge,
+    entries: legend.entries,
+    assigned,
+    unsure: matched.unsure,
+    strays: matched.strays,
+  }
+}

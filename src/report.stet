@@ -1,0 +1,73 @@
+// Tells the instructor what was made, and what to check before printing it.
+import csv
+import ./conversion { Conversion }
+import ./features { Feature }
+import ./paper
+import ./sheet { Sheet }
+
+// What could mislead the map's reader.
+pub fn warnings(made: Conversion) -> List<Text> {
+  var lines = made.assigned.conflicts.map(pair => {
+    "Conflict: {describe(made, pair.first)} touches {describe(made, pair.second)}."
+  })
+
+  if not made.assigned.is_best {
+    lines.push("The search for textures was cut short, so others may have fewer conflicts.")
+  }
+
+  if made.strays is some(strays) {
+    first = "#{strays.color.hex(6)} at pixel {strays.x},{strays.y}"
+    lines.push(
+      "Not in the legend: {strays.count.with_noun("pixel", "pixels")}, starting with {first}."
+    )
+  }
+
+  lines
+}
+
+// It's plain sentences, which a screen reader handles better than columns.
+pub fn summary(made: Conversion) -> Text {
+  var lines: List<Text> = [
+    "The map is {size_on_paper(made, made.map)}, and the key is {size_on_paper(made, made.key)}.",
+    "Print both at actual size ({made.gauge.dpi} dpi). Fitting them to the page changes the textures.",
+    "The key, from the top:",
+  ]
+
+  for feature in 0..made.entries.size { lines.push("  {describe(made, feature)}") }
+  if made.unsure > 0 {
+    lines.push("Pixels that had only a rough match in the legend: {made.unsure.with_commas()}.")
+  }
+
+  lines.push("Regions too small to feel: {made.small.size.with_commas()}.")
+  lines.append(warnings(made))
+  lines.join("\n") + "\n"
+}
+
+fn describe(made: Conversion, feature: Feature) -> Text {
+  "{made.entries[feature].name} ({made.assigned.textures[feature].name})"
+}
+
+fn size_on_paper(made: Conversion, printed: Sheet) -> Text {
+  dpi = made.gauge.dpi
+  "{paper.millimeters(printed.width, dpi)} by {paper.millimeters(printed.height, dpi)} mm"
+}
+
+// Places are in the plan's pixels, since that's where the instructor will mend them.
+pub fn small_regions(made: Conversion) -> Text {
+  var rows = csv.Writer.for_people(',', line_ending: :lf)
+  rows.write_row(["name", "left", "top", "width", "height", "patch_mm", "needed_mm"])
+  for small in made.small {
+    region = small.region
+    rows.write_row([
+      made.entries[region.feature].name,
+      "{region.left}",
+      "{region.top}",
+      "{region.right - region.left}",
+      "{region.bottom - region.top}",
+      "{small.patch}",
+      "{small.needed}",
+    ])
+  }
+
+  rows.take_text()
+}
