@@ -1,5 +1,7 @@
 // These tests run the real main on a simulated machine.
-import server/scenarios { CommandResult, read_file, read_file_bytes, run_command, write_file }
+import server/scenarios {
+  CommandResult, check_concurrent, main_host, read_file, read_file_bytes, run_command, write_file,
+}
 import ./plain
 import ./raster { Raster }
 import ./samples
@@ -90,5 +92,44 @@ test "a map that's too large is refused, and so is overwriting an input" with sc
       exit_code: 2,
       stderr: "swellmap: out/map.png would be overwritten, so choose another folder for --out\n",
     }
+  })
+}
+
+// Every one of its outputs differs from the usual command's.
+fn other_command() -> Text {
+  write_file("other.csv", "color,name,texture\nblack,Wall,solid\nwhite,Wall,\n")
+  "{command.replace("legend.csv", "other.csv")} --width 3"
+}
+
+fn saved_files() -> List<List<u8>?> {
+  Output.all.map(output => read_file_bytes("out/{output.file_name}"))
+}
+
+test "two runs at once leave the files of just one" with scenarios {
+  set_time_limit(120s)
+  with_tool(() => check_concurrent("{command} --width 5", other_command()))
+}
+
+test "whatever fails, a map is never left beside another run's key or report" with scenarios {
+  set_time_limit(120s)
+  with_tool(() => {
+    second = other_command()
+    expect run_command(second).exit_code == 0
+    new_files = saved_files()
+    expect run_command("{command} --width 5").exit_code == 0
+    old_files = saved_files()
+
+    ran = simulate(() => run_command(second))
+    left = saved_files()
+    if ran.exit_code == 0 { expect left == new_files }
+    expect left == old_files or left == new_files or read_file_bytes("out/map.png") is none
+  })
+}
+
+test "a full disk is reported" with scenarios {
+  with_tool(() => {
+    main_host().edit_disk(disk => { disk.free_bytes = 0 })
+    ran = run_command("{command} --width 5")
+    expect ran.exit_code == 3 and ran.stdout == "" and ran.stderr.starts_with("swellmap: out")
   })
 }
