@@ -18,6 +18,13 @@ expect_text() {
   grep -qF -- "$2" "$1" || { echo "expected '$2' in $1, but got: $(cat "$1")"; exit 1; }
 }
 
+station="$(dirname "$0")/../examples/station"
+expect_exit 0 "$PROGRAM" "$station/plan.png" --legend "$station/legend.csv" \
+  --confusable "$station/confusable.csv" --width 270 --out maps
+diff out maps/report.txt
+expect_text out 'Regions too small to feel: 3.'
+expect_text maps/too-small.csv 'Ticket office,520,206,40,24,'
+
 expect_exit 2 "$PROGRAM" plan.png --legend missing --confusable missing --width 100 --out maps
 expect_text err 'missing: no such file or folder'
 
