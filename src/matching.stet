@@ -8,8 +8,11 @@ import ./legend { Swatch }
 import ./nearby
 import ./raster { Raster, Rgb }
 
-// Distances between colors are squared. A pixel that's within `close` of a swatch is sure.
-const close = 12 * 12
+// A pixel that's this near to a swatch's color is sure.
+const tolerance = 12
+
+// Distances between colors are compared as their squares.
+const close = tolerance * tolerance
 const farthest = 3 * 255 * 255
 
 // How many pixels a blend can be from the sure ones that it's made of.
@@ -17,8 +20,8 @@ const blend_radius = 2
 
 const block_size = 64
 
-// `unsure` counts the pixels that are close to no swatch. Some of those may be strays, which have
-// no sure pixel near them either. That usually means that a color was left out of the legend.
+// `unsure` counts the pixels that are close to no swatch. Some of those may be strays, which can't
+// be blends of their neighbors either. That usually means that a color was left out of the legend.
 pub data Matched { plan: Raster<FeatureSet>, unsure: Int = 0, strays: Strays? = none }
 
 // How many strays there are, and the place and color of the first.
@@ -42,7 +45,11 @@ pub fn match_colors(picture: Raster<Rgb>, swatches: [Swatch]) -> Matched {
       colors = picture.row(y)[left..right]
       var allowed = [features.all; block_size]
       for k, set in near[left..right] {
-        if set != 0 { allowed[k] = set } else { add_stray(edit strays, left + k, y, colors[k]) }
+        if sets[k] != 0 or could_be_blend(colors[k], set, swatches) {
+          allowed[k] = set
+        } else {
+          add_stray(edit strays, left + k, y, colors[k])
+        }
       }
 
       match_block(colors, swatches, allowed, farthest, edit sets)
@@ -50,6 +57,22 @@ pub fn match_colors(picture: Raster<Rgb>, swatches: [Swatch]) -> Matched {
   })
 
   Matched { plan: Raster { width: sure.width, height: sure.height, pixels }, unsure, strays }
+}
+
+// Each channel of a blend lies between those of the colors that it's made of. Without this test, a
+// thin wall in the wrong shade would melt into its neighbors unnoticed.
+fn could_be_blend(color: Rgb, near: FeatureSet, swatches: [Swatch]) -> Bool {
+  [0, 8, 16].all(shift => {
+    var has_lower = false, has_higher = false
+    for swatch in swatches {
+      if not features.has(near, swatch.feature) { continue }
+      excess = channel(swatch.color, shift) - channel(color, shift)
+      if excess <= tolerance { has_lower = true }
+      if excess >= -tolerance { has_higher = true }
+    }
+
+    has_lower and has_higher
+  })
 }
 
 fn add_stray(edit strays: Strays?, x: Int, y: Int, color: Rgb) {
@@ -114,9 +137,11 @@ simd fn match_block(
   }
 }
 
+inline fn channel(color: Rgb, shift: Int) -> i32 { i32((color >> shift) & 255) }
+
 inline fn distance(first: Rgb, second: Rgb) -> i32 {
-  red = i32((first >> 16) & 255) - i32((second >> 16) & 255)
-  green = i32((first >> 8) & 255) - i32((second >> 8) & 255)
-  blue = i32(first & 255) - i32(second & 255)
+  red = channel(first, 16) - channel(second, 16)
+  green = channel(first, 8) - channel(second, 8)
+  blue = channel(first, 0) - channel(second, 0)
   red * red + green * green + blue * blue
 }

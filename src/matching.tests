@@ -41,14 +41,20 @@ test "a blended edge doesn't become a third feature" {
 
 test "a pixel is sure up to a distance of 12" {
   expect match_row([red, 0x802c80, red]) == Matched { plan: samples.drawn(["020"]) }
-  expect match_row([red, 0x802d80, red]) == Matched { plan: samples.drawn(["000"]), unsure: 1 }
+  expect match_row([red, 0x802d80, red]).unsure == 1
+}
+
+test "a thin line in the wrong shade is kept, and noticed" {
+  strays = Strays { count: 1, x: 1, y: 0, color: 0x802d80 }
+  expect match_row([red, 0x802d80, red])
+    == Matched { plan: samples.drawn(["020"]), unsure: 1, strays }
 }
 
 test "an area in a color that the legend lacks is noticed" {
   gray: Rgb = 0x808080
   matched = match_row([red, gray, gray, gray, gray])
-  expect matched.plan == samples.drawn(["00022"])
-  expect matched.strays == Strays { count: 2, x: 3, y: 0, color: gray }
+  expect matched.plan == samples.drawn(["02222"])
+  expect matched.strays == Strays { count: 4, x: 1, y: 0, color: gray }
 }
 
 test "even the farthest color is matched" {

@@ -98,6 +98,14 @@ fn nearest_feature(color: u32, swatches: [Swatch]) -> u16 {
   u16(1) << nearest.feature
 }
 
+fn is_between(color: u32, swatches: [Swatch]) -> Bool {
+  [0, 1, 2].all(n => {
+    levels = swatches.map(swatch => Int(swatch.color.le_bytes()[n]))
+    (some(low), some(high)) = (levels.min(), levels.max()) else return false
+    low - 12 <= color.le_bytes()[n] <= high + 12
+  })
+}
+
 pub fn match_colors(picture: Raster<u32>, swatches: [Swatch]) -> Matched {
   sure = raster(picture.width, picture.height, (x, y) => {
     color = pixel(picture, x, y)
@@ -108,7 +116,11 @@ pub fn match_colors(picture: Raster<u32>, swatches: [Swatch]) -> Matched {
   for n, color in picture.pixels {
     if sure.pixels[n] != 0 { continue }
     (x, y) = (n % picture.width, n / picture.width)
-    near = features_near(sure, x, y, 2)
+    var near = features_near(sure, x, y, 2)
+    if not is_between(color, swatches.filter(swatch => ((near >> swatch.feature) & 1) == 1)) {
+      near = 0
+    }
+
     if near == 0 { strays.push(Strays { count: 1, x, y, color }) }
     pixels[n] = nearest_feature(
       color,

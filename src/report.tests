@@ -46,6 +46,6 @@ test "a region that falls between two dots is still listed" {
 test "a color that the legend lacks is a warning" {
   made = converted(0x0040ff, "")
   expect warnings(made)
-    == ["Not in the legend: 39,600 pixels, starting with #0040ff at pixel 203,0."]
+    == ["Not in the legend: 40,000 pixels, starting with #0040ff at pixel 201,0."]
   expect summary(made).contains("only a rough match in the legend: 40,000.")
 }
