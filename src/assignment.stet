@@ -6,7 +6,7 @@ import ./textures { Texture }
 import ./touching { Pair }
 
 // About a second's work. It's counted in steps, so that every machine gives the same answer.
-const max_search_steps = 200_000
+const max_search_steps = 1_000_000
 
 // `textures` has one for each feature, and no two are the same. `is_best` says that no other choice
 // has fewer conflicts.

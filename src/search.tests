@@ -55,3 +55,13 @@ test "a search that's cut short still gives every feature a texture, and says so
   proposal = propose(List<Texture?>.filled(14, none), all_pairs(14), confusions, each(0, 100))
   expect Set.of(proposal.textures).size == 14 and not proposal.is_best
 }
+
+test "finds an answer with no conflicts, in a plan that was built around one" (seed: u32) {
+  var rng = random.new(seed), hidden = Texture.all.filter(texture => texture.is_pattern())
+  groups: List<List<Texture>> = [hidden[..4], hidden[3..8], hidden[8..11], hidden[11..]]
+  rng.shuffle(edit hidden)
+  touching = all_pairs(8).filter(pair => conflicts(hidden, [pair], groups) == 0)
+
+  proposal = propose(List<Texture?>.filled(8, none), touching, Confusions { groups }, 1_000_000)
+  expect conflicts(proposal.textures, touching, groups) == 0
+}
