@@ -14,7 +14,7 @@ That makes a map 270 mm wide, and saves four files. **Print the two pictures at 
 |-|-|
 | map.png | The map |
 | key.png | A sample of each texture, with its name in braille |
-| too-small.csv | Each region that's too small to feel: where it is in the plan's pixels, the largest square of texture that's left in it, and the square that it needs |
+| too-small.csv | Each region that's too small to feel, and each thin wall or passage that the gutter erases: where it is in the plan's pixels, the largest square of texture that's left in it, and the square that it needs |
 | report.txt | The sheets' sizes, the key in words, and any warnings. It's also printed |
 
 The other options are `--dpi` (300), `--gutter` (2 mm) and `--min-patch` (6 mm), which is the side of the smallest square of texture that your reader can feel.

@@ -6,7 +6,6 @@ import ./legend { Entry, Legend }
 import ./matching { Strays }
 import ./paper { Dpi, Mm, Scale }
 import ./raster { Raster, Rgb }
-import ./regions
 import ./render
 import ./sheet { Sheet }
 import ./textures { Pattern }
@@ -54,8 +53,7 @@ pub fn convert(
   Conversion {
     map: render.map(matched.plan, scale, patterns, margin),
     key: key.draw(labels, patterns, dpi) catch key.TooLong(_) { fail TooLarge.key },
-    small: regions.find(matched.plan)
-      .filter_map(region => gauge.check(region, assigned.textures[region.feature])),
+    small: gauge.list(matched.plan, assigned.textures),
     gauge,
     entries: legend.entries,
     assigned,

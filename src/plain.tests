@@ -139,7 +139,7 @@ pub fn match_colors(picture: Raster<u32>, swatches: [Swatch]) -> Matched {
 pub fn find_regions(plan: Raster<u16>) -> List<Region> {
   var found = List<Region>(), is_seen = List.filled(plan.pixels.size, false)
   for start, own in plan.pixels {
-    if is_seen[start] { continue }
+    if is_seen[start] or own == 0 { continue }
     var region = Region {
       feature: own.trailing_zeros(),
       left: 65_535,
@@ -174,4 +174,17 @@ fn is_square_of(plan: Raster<u16>, own: u16, left: Int, top: Int, side: Int) -> 
   }
 
   true
+}
+
+// The pixels that are more than three margins from all that the gutter leaves of their feature.
+pub fn narrows(plan: Raster<u16>, margin: Int) -> Raster<u16> {
+  remaining = raster(plan.width, plan.height, (x, y) => {
+    near = features_near(plan, x, y, margin)
+    if near.count_ones() == 1 { near } else { 0 }
+  })
+
+  raster(plan.width, plan.height, (x, y) => {
+    own = pixel(plan, x, y)
+    if (features_near(remaining, x, y, 3 * margin) & own) == 0 { own } else { 0 }
+  })
 }

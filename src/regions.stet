@@ -14,7 +14,7 @@ fn Region.absorb(edit self, other: Region) {
   @square = max(@square, other.square)
 }
 
-// The regions, in the order that their first pixels are read.
+// The regions, in the order that their first pixels are read. An empty pixel is in none.
 pub fn find(plan: Raster<FeatureSet>) -> List<Region> {
   var pieces = Pieces {}, runs_above = List<Run>(), runs = List<Run>()
   var squares_above = List.filled(plan.width, u16(0)), squares = List.filled(plan.width, u16(0))
@@ -24,6 +24,11 @@ pub fn find(plan: Raster<FeatureSet>) -> List<Region> {
     var left = 0, passed = 0
     while left < row.size {
       right = left + run_length(row[left..])
+      if row[left] == 0 {
+        left = right
+        continue
+      }
+
       square = grow_squares(
         row[left],
         row_above[left..right],
@@ -117,7 +122,7 @@ simd fn grow_squares(
   squares[0] = 1
   for x in 1..squares.size {
     smaller = min(min(squares_above[x - 1], squares_above[x]), u16(x))
-    side = if (row_above[x - 1] | row_above[x]) == own { smaller + 1 } else { 1 }
+    side = if (row_above[x - 1] & row_above[x]) == own { smaller + 1 } else { 1 }
     squares[x] = side
     largest = max(largest, side)
   }

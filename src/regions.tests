@@ -21,3 +21,7 @@ test "a U is one region" {
 }
 
 test "a corner doesn't join regions" { expect find(samples.drawn(["10", "01"])).size == 4 }
+
+test "a square can't cover an empty pixel" {
+  expect find(Raster<u16> { width: 2, height: 3, pixels: [1, 2, 1, 0, 1, 1] })[0].square == 1
+}

@@ -49,3 +49,15 @@ test "a color that the legend lacks is a warning" {
     == ["Not in the legend: 40,000 pixels, starting with #0040ff at pixel 201,0."]
   expect summary(made).contains("only a rough match in the legend: 40,000.")
 }
+
+test "a thin wall is listed though it's joined to a thick one" {
+  picture =
+    plain.raster(400, 250, (x, y) => if x < 50 or 120 <= y < 130 { u32(0) } else { 0xffffff })
+  made = conversion.convert(
+    picture,
+    legend.parse("color,name,texture\nwhite,Hall,blank\nblack,Wall,solid"),
+    confusions.parse(""),
+    Settings { width: 40, dpi: 254, gutter: 2, min_patch: 6 },
+  )
+  expect small_regions(made).lines()[1..] == ["Wall,70,120,330,10,0.00,1.50"]
+}

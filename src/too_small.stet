@@ -1,5 +1,8 @@
 // Decides which regions are too small to feel.
+import ./features { FeatureSet }
+import ./narrows
 import ./paper { Dpi, Mm, Scale }
+import ./raster { Raster }
 import ./regions { Region }
 import ./textures { Texture }
 
@@ -32,4 +35,13 @@ pub fn Gauge.check(self, region: Region, texture: Texture) -> SmallRegion? {
 
   (patch, needed) = (@patch(region), @needed(texture))
   if patch < needed { SmallRegion { region, patch, needed } } else { none }
+}
+
+// The regions that are too small, and then the narrow parts of others. `assigned` has a texture for
+// each feature.
+pub fn Gauge.list(self, plan: Raster<FeatureSet>, assigned: [Texture]) -> List<SmallRegion> {
+  // A region that's narrow all over is found both ways, and listed once.
+  var places = Set.of(regions.find(plan))
+  places.extend(regions.find(narrows.find(plan, @scale.pixels_spanning(@margin))))
+  places.filter_map(region => @check(region, assigned[region.feature]))
 }
