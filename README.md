@@ -23,7 +23,7 @@ It exits with 0 when the files are saved, and with 1 if they're saved but there'
 
 ## What you supply
 
-**The plan** is any PNG. The plan and the map can each be up to 65,535 pixels on a side. An A3 plan at 600 dpi takes under a second and about 500 MB on four cores.
+**The plan** is any PNG. The plan and the map can each be up to 65,535 pixels on a side. An A3 plan at 600 dpi takes under a second on four cores, and 700 MB, which is about 10 bytes a pixel.
 
 **The legend** is a CSV file. The last two columns are optional.
 
