@@ -1,9 +1,11 @@
 // These tests run the real main on a simulated machine.
+import gzip
 import server/scenarios {
   CommandResult, check_concurrent, main_host, read_file, read_file_bytes, run_command, write_file,
 }
 import ./plain
-import ./raster { Raster }
+import ./png { Chunk }
+import ./raster { Raster, Rgb }
 import ./samples
 import ./sheet { Sheet }
 
@@ -92,6 +94,136 @@ test "a map that's too large is refused, and so is overwriting an input" with sc
       exit_code: 2,
       stderr: "swellmap: out/map.png would be overwritten, so choose another folder for --out\n",
     }
+  })
+}
+
+const market_command = "plan.png --legend legend.csv --confusable table.csv --width 100 --out out"
+
+const market_legend =
+  "color,name,texture\n#ffffff,Aisle,blank\n#000000,Wall,solid\n" + "#808080,Street,grid_fine\n"
+
+const white: Rgb = 0xffffff
+const gray: Rgb = 0x808080
+const black: Rgb = 0x000000
+
+fn color_png(picture: Raster<Rgb>) -> List<u8> {
+  var lines = List<u8>()
+  for y in 0..picture.height {
+    lines.push(0)
+    for color in picture.row(y) { lines.extend(color.be_bytes()[1..]) }
+  }
+
+  header = concat([u32(picture.width).be_bytes(), u32(picture.height).be_bytes(), [8, 2, 0, 0, 0]])
+  compressed = gzip.compress(lines, :zlib)
+  png.assemble([Chunk { kind: "IHDR", body: header }, Chunk { kind: "IDAT", body: compressed }])
+}
+
+// `findings` is what the report says after the key, and `small` is the rows of too-small.csv.
+data MarketRun { exit_code: Int, findings: List<Text>, small: List<Text> = [] }
+
+fn run_market(picture: Raster<Rgb>) -> MarketRun {
+  write_file("plan.png", color_png(picture))
+  write_file("legend.csv", market_legend + "#ff0000,Rail,dots_fine\n")
+  write_file("table.csv", "grid_fine,solid\n")
+  ran = run_command(market_command)
+  small = read_file("out/too-small.csv") else panic("it was saved")
+  MarketRun {
+    exit_code: ran.exit_code,
+    findings: ran.stdout.lines()[7..].map(line => "{line}"),
+    small: small.lines()[1..].map(line => "{line}"),
+  }
+}
+
+// The color at a place along a street, an aisle, a line, a wall and another aisle.
+fn market_band(at: Int, line: [Rgb], wall: Rgb = black) -> Rgb {
+  match at {
+    0..=99 => gray
+    250..=279 => line.get(at - 250) else wall
+    else => white
+  }
+}
+
+// The edge is no region, and the map is the one for `sharp`, which has no smoothing.
+fn expect_edge_absorbed(smoothed: Raster<Rgb>, sharp: Raster<Rgb>, rough_matches: Int) {
+  expect run_market(smoothed) == MarketRun {
+    exit_code: 0,
+    findings: [
+      "Pixels that had only a rough match in the legend: {rough_matches}.",
+      "Regions too small to feel: 0.",
+    ],
+  }
+
+  map = read_file_bytes("out/map.png")
+  expect run_market(sharp).exit_code == 0 and read_file_bytes("out/map.png") == map
+}
+
+test "a gray column between an aisle and a wall becomes aisle" with scenarios {
+  with_tool(
+    () => expect_edge_absorbed(
+      plain.raster(400, 100, (x, _) => market_band(x, [gray])),
+      plain.raster(400, 100, (x, _) => market_band(x, [white])),
+      100,
+    )
+  )
+}
+
+test "a darker row between an aisle and a wall becomes wall" with scenarios {
+  with_tool(
+    () => expect_edge_absorbed(
+      plain.raster(100, 400, (_, y) => market_band(y, [0x7a7a7a])),
+      plain.raster(100, 400, (_, y) => market_band(y, [black])),
+      100,
+    )
+  )
+}
+
+test "a gray diagonal between an aisle and a wall becomes aisle" with scenarios {
+  with_tool(
+    () => expect_edge_absorbed(
+      plain.raster(200, 200, (x, y) => if x < y { white } else if x == y { gray } else { black }),
+      plain.raster(200, 200, (x, y) => if x <= y { white } else { black }),
+      200,
+    )
+  )
+}
+
+test "two gray columns beside a wall stay a street" with scenarios {
+  with_tool(() => {
+    expect run_market(plain.raster(400, 100, (x, _) => market_band(x, [gray, gray]))) == MarketRun {
+      exit_code: 1,
+      findings: [
+        "Regions too small to feel: 1.",
+        "Conflict: Wall (solid) touches Street (grid_fine).",
+      ],
+      small: ["Street,250,0,2,100,0.00,6.00"],
+    }
+  })
+}
+
+test "a column that's no mix of the colors beside it is kept and listed" with scenarios {
+  (line, wall, name) = each((u32(0xff0000), black, "Rail"), (gray, white, "Street"))
+  with_tool(() => {
+    expect run_market(plain.raster(400, 100, (x, _) => market_band(x, [line], wall))) == MarketRun {
+      exit_code: 0,
+      findings: ["Regions too small to feel: 1."],
+      small: ["{name},250,0,1,100,0.00,6.00"],
+    }
+  })
+}
+
+test "a bad legend is refused before the plan is read" with scenarios {
+  (last_row, message) = each(
+    ("", "PNG"),
+    ("#808080,Wall,\n", "twice"),
+    ("#00000080,Wall,\n", "opaque"),
+    ("#c0c0c0,Edge,solid\n", "already"),
+  )
+  with_tool(() => {
+    write_file("plan.png", "not a picture\n")
+    write_file("legend.csv", market_legend + last_row)
+    write_file("table.csv", "grid_fine,solid\n")
+    ran = run_command(market_command)
+    expect ran.exit_code == 2 and ran.stdout == "" and ran.stderr.contains(message)
   })
 }
 
