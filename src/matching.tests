@@ -1,5 +1,6 @@
-import random
+import random { Rng }
 import ./plain
+import ./regions
 import ./samples { AnyPlan }
 
 const red: Rgb = 0xff0000
@@ -32,6 +33,104 @@ test "matches the plain version" (sample: AnyPlan) {
     (x, y) => palette[plain.pixel(plan, x, y).trailing_zeros()],
   )
   expect match_colors(picture, swatches) == plain.match_colors(picture, swatches)
+}
+
+fn any_color(edit rng: Rng) -> Rgb { u32(rng.below(0x1000000)) }
+
+fn other_color(edit rng: Rng, color: Rgb) -> Rgb { color ^ u32(1 + rng.below(0xffffff)) }
+
+// Some mix of two colors, with each channel off by up to `noise`.
+fn any_mix(edit rng: Rng, first: Rgb, second: Rgb, noise: Int) -> Rgb {
+  part = rng.below(256)
+  var mix: Rgb = 0
+  for shift in [0, 8, 16] {
+    level = (Int(channel(first, shift)) * (255 - part) + Int(channel(second, shift)) * part) / 255
+    mix |= u32((level + rng.below(2 * noise + 1) - noise).clamp(0, 255)) << shift
+  }
+
+  mix
+}
+
+// Specks make blocks, ties and smoothed pixels side by side common, and some colors are unlisted.
+test "matches the plain version where the legend's colors are mixes of each other" (
+  sample: AnyPlan,
+) {
+  var rng = random.new(sample.seed)
+  (first, second) = (any_color(edit rng), any_color(edit rng))
+  palette = List.filled_by(16, _ => any_mix(edit rng, first, second, 12))
+  swatches = palette[..3 + rng.below(14)].map(color => Swatch { color, feature: rng.below(16) })
+  plan = sample.features()
+  specks = rng.below(10)
+  picture = plain.raster(plan.width, plan.height, (x, y) => {
+    is_speck = rng.below(10) < specks
+    palette[if is_speck { rng.below(16) } else { plain.pixel(plan, x, y).trailing_zeros() }]
+  })
+
+  expect match_colors(picture, swatches) == plain.match_colors(picture, swatches)
+}
+
+fn turned<T: Plain>(picture: Raster<T>, is_turned: Bool) -> Raster<T> {
+  if not is_turned { return picture }
+  plain.raster(picture.height, picture.width, (x, y) => plain.pixel(picture, y, x))
+}
+
+// The edge wanders at any slope, and all the other names have colors that its pixels could have.
+test "a smoothed edge between two regions leaves just those two" (
+  sample: AnyPlan,
+  is_turned: Bool,
+) {
+  var rng = random.new(sample.seed)
+  left = any_color(edit rng)
+  right = other_color(edit rng, left)
+  colors = [left, right] + List.filled_by(14, _ => any_mix(edit rng, left, right, 5))
+  swatches = List.filled_by(3 + rng.below(14), n => Swatch { color: colors[n], feature: n })
+
+  var pixels = List<Rgb>(), edge = rng.below(sample.width)
+  for _ in 0..sample.height {
+    edge = (edge + rng.below(3) - 1).clamp(0, sample.width - 1)
+    pixels.grow_by(3 + edge, left)
+    pixels.push(colors[2 + rng.below(14)])
+    pixels.grow_by(sample.width - edge + 2, right)
+  }
+
+  picture = Raster { width: sample.width + 6, height: sample.height, pixels }
+  matched = match_colors(turned(picture, is_turned), swatches)
+  expect regions.find(matched.plan).map(region => region.feature) == [0, 1]
+  expect matched.strays is none
+}
+
+type RealLine = two_pixels_thick | inside_one_name | no_mix
+
+test "every other thin line is kept" (sample: AnyPlan, kind: RealLine, is_turned: Bool) {
+  var rng = random.new(sample.seed)
+
+  // A line that's no mix has a red level of 141, and neither side has more than 128.
+  left = (any_color(edit rng) & 0x7fffff) + 0x010000
+  right = (other_color(edit rng, left) & 0x7fffff) + 0x010000
+  mix = any_mix(edit rng, left, right, 5)
+  line = if kind is :no_mix { (mix & 0xffff) | 0x8d0000 } else { mix }
+  if Set.of([left, right, line]).size < 3 { return }  // A legend can't list a color twice.
+
+  swatches = [
+    Swatch { color: left, feature: 0 },
+    Swatch { color: line, feature: 1 },
+    Swatch { color: right, feature: if kind is :inside_one_name { 0 } else { 2 } },
+  ]
+
+  start = sample.width + 1
+  end = start + if kind is :two_pixels_thick { 2 } else { 1 }
+  drawn = plain.raster(end + 2, sample.height + 1, (x, _) => {
+    swatches[if x < start { 0 } else if x < end { 1 } else { 2 }]
+  })
+
+  picture = plain.raster(drawn.width, drawn.height, (x, y) => plain.pixel(drawn, x, y).color)
+  plan = plain.raster(
+    drawn.width,
+    drawn.height,
+    (x, y) => features.only(plain.pixel(drawn, x, y).feature),
+  )
+  expect match_colors(turned(picture, is_turned), swatches)
+    == Matched { plan: turned(plan, is_turned) }
 }
 
 test "a blended edge doesn't become a third feature" {

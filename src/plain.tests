@@ -106,10 +106,43 @@ fn is_between(color: u32, swatches: [Swatch]) -> Bool {
   })
 }
 
+// Finds the nearest point of the stretch, with everything multiplied by `whole` to keep it exact.
+pub fn is_near_mix(color: u32, first: u32, second: u32) -> Bool {
+  whole = 2 * color_distance(first, second)
+  if whole == 0 { return color_distance(color, first) <= 144 }
+  along = whole / 2 + color_distance(color, first) - color_distance(color, second)
+  part = along.clamp(0, whole)
+  apart = [0, 1, 2].sum(n => {
+    mix = Int(first.le_bytes()[n]) * (whole - part) + Int(second.le_bytes()[n]) * part
+    (Int(color.le_bytes()[n]) * whole - mix).pow(2)
+  })
+
+  apart <= 144 * whole * whole
+}
+
+fn is_smoothed(named: Raster<u16>, x: Int, y: Int, color: u32, swatches: [Swatch]) -> Bool {
+  own = pixel(named, x, y)
+  if [x - 1, x].any(left => [y - 1, y].any(top => is_square_of(named, own, left, top, 2))) {
+    return false
+  }
+
+  near = features_near(named, x, y, 2)
+  others = swatches.filter(
+    swatch => ((near >> swatch.feature) & 1) == 1 and (u16(1) << swatch.feature) != own
+  )
+  others.any(first => others.any(second => {
+    first.feature != second.feature and is_near_mix(color, first.color, second.color)
+  }))
+}
+
 pub fn match_colors(picture: Raster<u32>, swatches: [Swatch]) -> Matched {
-  sure = raster(picture.width, picture.height, (x, y) => {
+  named = raster(picture.width, picture.height, (x, y) => {
     color = pixel(picture, x, y)
     nearest_feature(color, swatches.filter(swatch => color_distance(color, swatch.color) <= 144))
+  })
+
+  sure = raster(picture.width, picture.height, (x, y) => {
+    if is_smoothed(named, x, y, pixel(picture, x, y), swatches) { 0 } else { pixel(named, x, y) }
   })
 
   var pixels = sure.pixels, strays = List<Strays>()
