@@ -2,13 +2,14 @@
 //
 // The nearest color isn't always right. A drawing program blends colors along an edge, and a blend
 // of red and blue would become a sliver of the legend's purple. So a pixel that's close to no color
-// of the legend chooses only among the features that are close to it on the plan.
+// of the legend chooses only among the features that are close to it on the plan. So does a
+// smoothed edge, which is a thin blend that happens to be close to a color of the legend.
 import ./features { FeatureSet }
 import ./legend { Swatch }
 import ./nearby
 import ./raster { Raster, Rgb }
 
-// A pixel that's this near to a swatch's color is sure.
+// A pixel that's this near to a swatch's color is sure, unless it's a smoothed edge.
 const tolerance = 12
 
 // Distances between colors are compared as their squares.
@@ -20,8 +21,12 @@ const blend_radius = 2
 
 const block_size = 64
 
-// `unsure` counts the pixels that are close to no swatch. Some of those may be strays, which can't
-// be blends of their neighbors either. That usually means that a color was left out of the legend.
+// Each core looks for smoothed edges in this many rows at a time.
+const band_rows = 256
+
+// `unsure` counts the smoothed edges and the pixels that are close to no swatch. Some of those may
+// be strays, which can't be blends of their sure neighbors. That usually means that a color was
+// left out of the legend.
 pub data Matched { plan: Raster<FeatureSet>, unsure: Int = 0, strays: Strays? = none }
 
 // How many strays there are, and the place and color of the first.
@@ -85,6 +90,95 @@ fn add_stray(edit strays: Strays?, x: Int, y: Int, color: Rgb) {
 
 // Leaves the empty set at each pixel that's unsure.
 fn match_sure(picture: Raster<Rgb>, swatches: [Swatch]) -> Raster<FeatureSet> {
+  var named = match_close(picture, swatches)
+
+  // Every pixel is judged before any loses its name.
+  var smoothed = List.filled(picture.height, List<u16>())
+  smoothed.parallel_chunks(band_rows, (top, edit band) => {
+    var mixes = Mixes { swatches }
+    for k in 0..band.size {
+      band[k] = smoothed_columns(picture, named, top + k, edit mixes)
+    }
+  })
+
+  for y, columns in smoothed {
+    for x in columns { named.pixels[y * picture.width + x] = 0 }
+  }
+
+  named
+}
+
+// Where a row has smoothed edges: pixels that are in no two-by-two block of their own feature, and
+// whose color is a mix of two other features nearby.
+fn smoothed_columns(
+  picture: Raster<Rgb>,
+  named: Raster<FeatureSet>,
+  y: Int,
+  edit mixes: Mixes,
+) -> List<u16> {
+  (colors, row) = (picture.row(y), named.row(y))
+
+  // The pixel at x can be in the blocks at x and x + 1. None reaches past the plan's sides.
+  var blocks = List.filled(row.size + 1, u16(0))
+  for other_y in [y - 1, y + 1] {
+    if 0 <= other_y < named.height {
+      add_blocks(edit blocks[1..row.size], row, named.row(other_y))
+    }
+  }
+
+  var columns = List<u16>()
+  for x, own in row {
+    if own == 0 or (blocks[x] | blocks[x + 1]) != 0 { continue }
+    others = nearby.around(named, x, y, blend_radius) & ~own
+    if mixes.has(colors[x], others) { columns.push(u16(x)) }
+  }
+
+  columns
+}
+
+// Adds the feature of each two-by-two block of these rows whose pixels all have the same one.
+simd fn add_blocks(edit blocks: [FeatureSet], row: [FeatureSet], other: [FeatureSet]) {
+  require row.size == blocks.size + 1, other.size == row.size
+
+  for x in 0..blocks.size { blocks[x] |= row[x] & row[x + 1] & other[x] & other[x + 1] }
+}
+
+// A long legend has many pairs of colors to try, and a line asks the same thing at every pixel. So
+// the answers are kept.
+type Mixes { swatches: [Swatch], answers: Map<(Rgb, FeatureSet), Bool> = Map() }
+
+// Whether a color is close to a mix of the swatches of two different features in a set.
+fn Mixes.has(edit self, color: Rgb, set: FeatureSet) -> Bool {
+  if set.count_ones() < 2 { return false }
+  if @answers.get((color, set)) is some(known) { return known }
+
+  ends = @swatches.filter(swatch => features.has(set, swatch.feature))
+  is_mix = ends.any(first => ends.any(second => {
+    first.feature < second.feature and is_close_to_stretch(color, first.color, second.color)
+  }))
+
+  @answers[(color, set)] = is_mix
+  is_mix
+}
+
+// Whether a color is close to the straight stretch between two others, which stops at them.
+fn is_close_to_stretch(color: Rgb, start: Rgb, end: Rgb) -> Bool {
+  // This is how far along the stretch the color lies, times the stretch's length.
+  along = [0, 8, 16].sum(shift => {
+    origin = channel(start, shift)
+    Int((channel(color, shift) - origin) * (channel(end, shift) - origin))
+  })
+
+  length_squared = Int(distance(start, end))
+  if along <= 0 { return distance(color, start) <= close }
+  if along >= length_squared { return distance(color, end) <= close }
+
+  // This is Pythagoras's theorem, multiplied through so that nothing is rounded.
+  distance(color, start) * length_squared - along * along <= close * length_squared
+}
+
+// Leaves the empty set at each pixel that's close to no swatch.
+fn match_close(picture: Raster<Rgb>, swatches: [Swatch]) -> Raster<FeatureSet> {
   var pixels = List.filled(picture.pixels.size, u16(0))
   pixels.parallel_chunks(1024 * block_size, (start, edit sets) => {
     colors = picture.pixels[start..start + sets.size]

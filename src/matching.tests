@@ -6,6 +6,9 @@ import ./samples { AnyPlan }
 const red: Rgb = 0xff0000
 const blue: Rgb = 0x0000ff
 const purple: Rgb = 0x802080
+const white: Rgb = 0xffffff
+const gray: Rgb = 0x808080
+const black: Rgb = 0x000000
 
 const three_swatches: List<Swatch> = [
   Swatch { color: red, feature: 0 },
@@ -150,13 +153,54 @@ test "a thin line in the wrong shade is kept, and noticed" {
 }
 
 test "an area in a color that the legend lacks is noticed" {
-  gray: Rgb = 0x808080
   matched = match_row([red, gray, gray, gray, gray])
   expect matched.plan == samples.drawn(["02222"])
   expect matched.strays == Strays { count: 4, x: 1, y: 0, color: gray }
 }
 
 test "even the farthest color is matched" {
-  white = Raster<Rgb> { width: 1, height: 1, pixels: [0xffffff] }
-  expect match_colors(white, [Swatch { color: 0, feature: 0 }]).plan.pixels == [1]
+  picture = Raster<Rgb> { width: 1, height: 1, pixels: [white] }
+  expect match_colors(picture, [Swatch { color: 0, feature: 0 }]).plan.pixels == [1]
+}
+
+// Each digit is a pixel in the color of that swatch.
+fn match_drawn(rows: [Str], swatches: [Swatch]) -> Matched {
+  picture = plain.raster(rows[0].size, rows.size, (x, y) => swatches[rows[y][x] - '0'].color)
+  match_colors(picture, swatches)
+}
+
+fn one_name_each(colors: [Rgb]) -> List<Swatch> {
+  List.filled_by(colors.size, n => Swatch { color: colors[n], feature: n })
+}
+
+test "a smoothed edge is up to 12 from a mix, beside the stretch or past its ends" {
+  (inside, outside) = each((0x800c00, 0x800c01), (0x340000, 0x330000), (0xcc0000, 0xcd0000))
+  rows = ["00122", "00122"]
+  expect match_drawn(rows, one_name_each([0x400000, u32(inside), 0xc00000])).unsure == 2
+  expect match_drawn(rows, one_name_each([0x400000, u32(outside), 0xc00000])).unsure == 0
+}
+
+test "both names of a mix have to be within two pixels" {
+  swatches = one_name_each([white, black, gray])
+  expect match_drawn(["00201"], swatches) == Matched { plan: samples.drawn(["00001"]), unsure: 1 }
+  expect match_drawn(["02001"], swatches) == Matched { plan: samples.drawn(["02001"]) }
+}
+
+test "a mix can be of any color that a nearby name has" {
+  swatches = one_name_each([white, red, gray]) + [Swatch { color: black, feature: 1 }]
+  expect match_drawn(["021"], swatches) == Matched { plan: samples.drawn(["001"]), unsure: 1 }
+}
+
+test "smoothed pixels are judged at once, and lend no name" {
+  // The light gray is a mix only of white and the gray, and is the nearest color to the gray.
+  swatches = one_name_each([white, black, gray, 0xc0c0c0, 0x000040])
+  expect match_drawn(["03241"], swatches) == Matched { plan: samples.drawn(["00441"]), unsure: 2 }
+  expect match_drawn(["14230"], swatches) == Matched { plan: samples.drawn(["14400"]), unsure: 2 }
+}
+
+test "a smoothed pixel that's as near to both sides takes the earlier row" {
+  expect match_drawn(["021"], one_name_each([0xfefefe, black, 0x7f7f7f])).plan
+    == samples.drawn(["001"])
+  expect match_drawn(["120"], one_name_each([black, 0xfefefe, 0x7f7f7f])).plan
+    == samples.drawn(["100"])
 }

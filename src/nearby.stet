@@ -39,6 +39,17 @@ pub fn each_row(picture: Raster<FeatureSet>, radius: Size, visit: fn(Int, [Featu
   window.slide(0, picture.height, (y, edit row) => row.copy_from(picture.row(y)), visit)
 }
 
+// The features near just one pixel. For a few pixels, it's quicker than sliding a window.
+pub fn around(picture: Raster<FeatureSet>, x: Int, y: Int, radius: Size) -> FeatureSet {
+  (left, right) = (max(x - radius, 0), min(x + radius + 1, picture.width))
+  var near: FeatureSet = 0
+  for near_y in max(y - radius, 0)..min(y + radius + 1, picture.height) {
+    for set in picture.row(near_y)[left..right] { near |= set }
+  }
+
+  near
+}
+
 // Keeps the union of the last few rows at three ORs a pixel, by van Herk's method. Rows fill a
 // ring. Each time that it's full, every slot becomes the union of itself and the later slots. So
 // the last ringful is always the union of one old slot and the rows that have come since.

@@ -63,6 +63,18 @@ def spacing_is_the_same_at_every_scale():
         assert len(spacings) == 1 and abs(spacings.pop() - 2.5) < 0.05, dpi
 
 
+def smoothed_edges_print_as_sharp_ones():
+    """The steps put an edge in every lane of a vector, and in every core's band of rows."""
+    walls = [("000000", 0, y, 3 + y // 2, y + 1) for y in range(1500)]
+    write_plan("plan.png", 800, 1500, walls)
+    sharp = convert("--width", "80", "--dpi", "254")
+    edges = [("808080", right, top, right + 1, bottom) for _, _, top, right, bottom in walls]
+    write_plan("plan.png", 800, 1500, walls + edges)
+    assert convert("--width", "80", "--dpi", "254").lines == sharp.lines
+    assert "rough match in the legend: 1,500." in Path("out/report.txt").read_text()
+    assert "808080" not in Path("out/too-small.csv").read_text()
+
+
 def an_a3_plan_at_600_dpi_fills_the_widest_sheet():
     write_plan("plan.png", 9921, 7016, [("000000", 9000, 7000, 9921, 7016)])
     sheet = convert("--width", "6553.5", "--dpi", "254")
@@ -78,4 +90,5 @@ Path("legend.csv").write_text("color,name,texture\n" + "".join(rows))
 Path("table.csv").write_text("")
 every_dot_matches_a_plain_version()
 spacing_is_the_same_at_every_scale()
+smoothed_edges_print_as_sharp_ones()
 an_a3_plan_at_600_dpi_fills_the_widest_sheet()
