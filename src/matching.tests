@@ -204,3 +204,17 @@ test "a smoothed pixel that's as near to both sides takes the earlier row" {
   expect match_drawn(["120"], one_name_each([black, 0xfefefe, 0x7f7f7f])).plan
     == samples.drawn(["100"])
 }
+
+// These two are the open question in NOTES.md: the rule for blends gives the pixel its name back.
+test "a smoothed pixel near a real region of its color joins that name, even across a corner" {
+  rows = ["22000", "22000", "11200", "11100", "11100"]
+  expect match_drawn(rows, one_name_each([white, black, gray]))
+    == Matched { plan: samples.drawn(rows), unsure: 1 }
+}
+
+test "a smoothed pixel with only smoothed neighbors is kept, and noticed" {
+  swatches = one_name_each([white, 0xd0d0d0, 0xa8a8a8, gray, 0x585858, 0x303030, black])
+  matched = match_drawn(["0123456"], swatches)
+  expect matched.unsure == 5 and matched.plan.pixels[3] == features.only(3)
+  expect matched.strays?.count == 5
+}
