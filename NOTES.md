@@ -1,9 +1,7 @@
 # Notes
 
 ## Open questions
-- The spec doesn't say when regions touch. Two that are parted only by a line that the gutter erases feel like neighbors, so they count as touching here, and so do two that meet at a corner.
-- The spec gives no sizes. The textures' spacings, the gutter and the smallest patch are my choices, and haven't been tried on swell paper or by a blind reader.
-- Should a thin wall be printed as a raised line? The spec asks for a gutter along every boundary, so today a wall that's no wider than the gutter is erased, and listed as too small.
+- Should a smoothed pixel be barred from taking its own name back? Today the rule for blends decides, as the ticket says, and in two places that clashes with rule 7. Within two pixels of a real street, a gray edge pixel becomes Street, and if it isn't joined to the street side to side, it's a speck that's listed and can conflict. And where the neighbors that made it a mix are smoothed too, as in an edge blurred over several legend colors, it can keep its name, with the "Not in the legend" warning. Both happen to any rough match, and hiding them would break rules 2 and 6.
 
 ## Rules that must always hold
 1. Every pixel that I print is pure black or white, and is the one that the plain version gives.
@@ -12,10 +10,15 @@
 4. There's a clear gutter wherever two different regions meet.
 5. The key matches the map: each texture means one thing, and feels the same in both.
 6. I'm told of every region that's too small to feel, even one that vanishes in print.
+7. A smoothed edge never becomes a region or a conflict of its own, except as the open question says.
+8. Every other thin line is kept, and listed if it's too small to feel.
 
 ## Other rules
 - Colors are compared by their distance in RGB, and a tie goes to the legend's earlier row. Whatever is transparent shows white.
-- A pixel within 12 of a legend color takes the nearest one. Any other that could be a blend of the features within two pixels takes the nearest of their colors. The rest take the nearest in the whole legend, with a warning.
+- A pixel within 12 of a legend color takes the nearest one, unless it's a smoothed edge. Any other is a rough match, and lends no name to its neighbors. If it could be a blend of the features within two pixels, it takes the nearest of their colors. The rest take the nearest in the whole legend, with a warning.
+- A smoothed edge is a pixel within 12 of a legend color that's in no two-by-two block of its name, and is within 12 of the straight stretch in RGB between two legend colors. Those belong to two different names, neither its own, and each name has a pixel within two pixels, across and down. All pixels are judged at once, by the names that they get from being within 12. A block has to lie inside the plan, and any of a name's colors will do.
+- Regions touch if they meet at a corner, or are parted only by a line that the gutter erases.
+- A wall that's no wider than the gutter is erased, and listed as too small.
 - A region is the pixels of one name that are joined side to side. Two colors with one name have no gutter between them, and there's none at the sheet's edge.
 - A region is too small unless an upright square fits inside its gutter, counting a gutter at the sheet's edge too. The square's side is `--min-patch` or twice the texture's spacing, whichever is more, and 1.5 mm for solid. Small regions are still drawn, and don't change the exit code.
 - A part of a larger region that the gutter erases is listed too, where it's more than about one and a half gutters from what's left of that name. A part that's only made narrow isn't.

@@ -25,6 +25,8 @@ It exits with 0 when the files are saved, and with 1 if they're saved but there'
 
 **The plan** is any PNG. The plan and the map can each be up to 65,535 pixels on a side. An A3 plan at 600 dpi takes under a second on four cores, and 700 MB, which is about 10 bytes a pixel.
 
+Its edges may be smoothed. **A line one pixel thick, in a mix of the colors beside it, is read as an edge, so draw it thicker.** A gray line between a black wall and a white aisle, for example, becomes wall or aisle, and the report counts its pixels as rough matches. Where a smoothed wall meets a real gray street, a few specks of street may still be listed as too small.
+
 **The legend** is a CSV file. The last two columns are optional.
 
     color,name,texture,braille
@@ -60,6 +62,7 @@ It exits with 0 when the files are saved, and with 1 if they're saved but there'
 
 **Only tested**
 - The vector code matches the plain version in src/plain.tests, pixel for pixel: colors, textures, gutters, touching and regions.
+- A smoothed edge that is one pixel thick, with only two regions near it, leaves just those two. Other thin lines are kept.
 - Textures measure the same on paper at every scale, and the key has the map's textures.
 - The search finds the fewest conflicts, or says that it was cut short.
 - A crash, a failing disk or a second run never leaves a map beside another run's key or report.
