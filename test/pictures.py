@@ -10,9 +10,15 @@ def write_plan(path, width, height, rectangles):
         strip = bytes.fromhex(color) * (right - left)
         for row in rows[top:bottom]:
             row[3 * left:3 * right] = strip
+    write_lines(path, width, height, (b"\0" + row for row in rows))
+
+
+def write_lines(path, width, height, lines):
+    """Each line is a filter's number, and then the bytes of a row of RGB pixels."""
+    packer = zlib.compressobj()
     chunks = [
         (b"IHDR", struct.pack(">IIBBBBB", width, height, 8, 2, 0, 0, 0)),
-        (b"IDAT", zlib.compress(b"".join(b"\0" + row for row in rows))),
+        (b"IDAT", b"".join(map(packer.compress, lines)) + packer.flush()),
         (b"IEND", b""),
     ]
     with open(path, "wb") as file:
