@@ -1,4 +1,5 @@
 // Searches for the textures with the fewest conflicts, by branch and bound.
+import masks
 import ./confusions { Confusions }
 import ./features { Feature, max_features }
 import ./textures { Texture }
@@ -14,110 +15,171 @@ pub fn propose(
   confusions: Confusions,
   max_steps: Size,
 ) -> Proposal {
-  var search = Search {
-    neighbors: List.filled(pins.size, List<Feature>()),
-    similar: Texture.all.map(
-      texture => Texture.all.filter(other => confusions.has(texture, other))
-    ),
-    steps_left: max_steps,
-  }
-
+  var search = Search { steps_left: max_steps }
   for pair in touching {
-    search.neighbors[pair.first].push(pair.second)
-    search.neighbors[pair.second].push(pair.first)
+    search.add_neighbor(pair.first, pair.second)
+    search.add_neighbor(pair.second, pair.first)
   }
 
-  var start = Partial {}
+  for texture in Texture.all {
+    search.similar[Int(texture)] =
+      texture_set(other => other != texture and confusions.has(texture, other))
+    search.kinds[Int(texture)] = first_twin(texture, confusions)
+  }
+
+  var start = Partial { free: texture_set(texture => texture.is_pattern()) }
   for feature, pin in pins {
-    if pin is some(texture) { start = search.extended(start, feature, texture) }
+    start.is_open[feature] = 1
+    if pin is some(texture) { start = search.extended(start, feature, Int(texture)) }
   }
 
   search.explore(start)
   best = search.best else panic("the legend was checked to have enough patterns")
-  Proposal { textures: best.chosen.filter_map(texture => texture), is_best: not search.gave_up }
+  Proposal {
+    textures: best.chosen[..pins.size].map(choice => Texture.all[choice]),
+    is_best: not search.gave_up,
+  }
 }
+
+// A position in `Texture.all`, and a set that has a bit for each.
+type Choice = Int where 0 <= it < max_features
+type TextureSet = u16
+
+fn texture_set(has: fn(Texture) -> Bool) -> TextureSet {
+  masks.bitmask_x16(k => has(Texture.all[k]))
+}
+
+// Two textures are twins if each of the others is confused with both or with neither.
+fn first_twin(texture: Texture, confusions: Confusions) -> Choice {
+  Texture.all.find_where(twin => Texture.all.all(other => {
+    other == texture
+      or other == twin
+      or confusions.has(texture, other) == confusions.has(twin, other)
+  })) else panic("a texture is its own twin")
+}
+
+// A count for each feature, in one vector. None can pass 15, which is all the other features.
+type Counts = [u8; max_features]
 
 // Textures for some of the features.
 type Partial {
-  chosen: [Texture?; max_features] = [none; max_features],
-  is_taken: [Bool; max_features] = [false; max_features],
+  chosen: [u8; max_features] = [0; max_features],
+  is_open: Counts = [0; max_features],  // 1 if it still needs a texture
+  free: TextureSet,
   conflicts: Int = 0,
-  // For each feature and texture, how many conflicts that choice would add.
-  costs: [[u8; max_features]; max_features] = [[0; max_features]; max_features],
+  // For each texture, how many conflicts it would add.
+  costs: [Counts; max_features] = [[0; max_features]; max_features],
 }
 
-fn Partial.is_free(self, texture: Texture) -> Bool {
-  texture.is_pattern() and not @is_taken[Int(texture)]
-}
-
-fn Partial.cost(self, feature: Feature, texture: Texture) -> Int { @costs[feature][Int(texture)] }
-
-// The least that a free texture would cost this feature, and how many cost just that.
-fn Partial.cheapest(self, feature: Feature) -> (Int, Int) {
-  var least = max_features, ties = 0
-  for texture in Texture.all {
-    if not @is_free(texture) { continue }
-    cost = @cost(feature, texture)
-    if cost < least { (least, ties) = (cost, 0) }
-    if cost == least { ties += 1 }
+// For each feature, the least that a free texture would cost it, or 0 if it has a texture.
+inline fn Partial.cheapest(self) -> Counts {
+  var least = [u8(max_features); max_features], free = @free
+  while free != 0 {
+    costs = @costs[free.trailing_zeros()]
+    for k in 0..max_features { least[k] = min(least[k], costs[k]) }
+    free &= free - 1
   }
 
-  (least, ties)
+  for k in 0..max_features {
+    least[k] = if @is_open[k] == 0 { 0 } else { least[k] }
+  }
+
+  least
 }
 
 type Search {
-  neighbors: List<List<Feature>>,  // of each feature
-  similar: List<List<Texture>>,    // to each texture
+  neighbors: [Counts; max_features] = [[0; max_features]; max_features],  // of each feature
+  degrees: Counts = [0; max_features],
+  similar: [TextureSet; max_features] = [0; max_features],  // to each texture
+  kinds: [Choice; max_features] = [0; max_features],        // the same for textures that are twins
   steps_left: Int,
   gave_up: Bool = false,
   best: Partial? = none,
 }
 
-fn Search.extended(self, partial: Partial, feature: Feature, texture: Texture) -> Partial {
-  var next = partial
-  next.chosen[feature] = texture
-  next.is_taken[Int(texture)] = true
-  next.conflicts += partial.cost(feature, texture)
-  for neighbor in @neighbors[feature] {
-    for other in @similar[Int(texture)] { next.costs[neighbor][Int(other)] += 1 }
+fn Search.add_neighbor(edit self, feature: Feature, neighbor: Feature) {
+  @neighbors[feature][neighbor] += 1
+  @degrees[feature] += 1
+}
+
+// An answer has to have fewer conflicts than this.
+fn Search.bound(self) -> Int { @best?.conflicts else Int.max_value() }
+
+inline fn Search.extended(self, partial: Partial, feature: Feature, choice: Choice) -> Partial {
+  var next = partial, similar = @similar[choice]
+  next.chosen[feature] = u8(choice)
+  next.is_open[feature] = 0
+  next.free &= ~(u16(1) << choice)
+  next.conflicts += partial.costs[choice][feature]
+  while similar != 0 {
+    edit costs = next.costs[similar.trailing_zeros()]
+    for k in 0..max_features { costs[k] += @neighbors[feature][k] }
+    similar &= similar - 1
   }
 
   next
 }
 
-// Returns the feature with the worst choices, if any still needs a texture, and a number of
-// conflicts that no way of finishing can get below.
-fn Search.survey(self, partial: Partial) -> (Feature?, Int) {
-  var hardest: Feature? = none, worst = (-1, 0, 0), at_least = partial.conflicts
-  for feature, neighbors in @neighbors {
-    if partial.chosen[feature] is not none { continue }
-    (least, ties) = partial.cheapest(feature)
-    at_least += least
-    difficulty = (least, -ties, Int(neighbors.size))
-    if difficulty > worst { (hardest, worst) = (feature, difficulty) }
+// The feature whose cheapest texture costs most. A tie goes to the one with the fewest textures at
+// that cost, then the one with the most neighbors, and then the earliest.
+inline fn Search.hardest(self, partial: Partial, least: Counts) -> Feature? {
+  var dearer = [u8(0); max_features], free = partial.free
+  while free != 0 {
+    costs = partial.costs[free.trailing_zeros()]
+    for k in 0..max_features { dearer[k] += u8(costs[k] > least[k]) }
+    free &= free - 1
   }
 
-  (hardest, at_least)
+  var worst: u32 = 0
+  for k in 0..max_features {
+    rank = (u32(least[k]) << 24) | (u32(dearer[k]) << 16) | (u32(@degrees[k]) << 8) | u32(16 - k)
+    worst = max(worst, if partial.is_open[k] == 0 { 0 } else { rank })
+  }
+
+  if worst == 0 { none } else { 16 - Int(worst & 255) }
 }
 
-fn Search.explore(edit self, partial: Partial) {
-  (hardest, at_least) = @survey(partial)
-  if @best is some(best) {
-    if at_least >= best.conflicts { return }
-    if @steps_left <= 0 {
-      @gave_up = true
-      return
-    }
-  }
+// How many steps a branch took, and the bound when it began.
+type Branch { steps: Int = 0, bound: Int = -1 }
 
-  @steps_left -= 1
-  feature = hardest else {
+simd fn Search.explore(edit self, partial: Partial) {
+  // No way of finishing has fewer conflicts than this.
+  least = partial.cheapest()
+  at_least = partial.conflicts + least.sum(cost => Int(cost))
+  if at_least >= @bound() or not @spend(1) { return }
+  feature = @hardest(partial, least) else {
     @best = partial
     return
   }
 
-  free = Texture.all.filter(texture => partial.is_free(texture))
-  for texture in free.sorted_by(choice => partial.cost(feature, choice)) {
-    @explore(@extended(partial, feature, texture))
+  var untried = partial.free, cost = least[feature], branches = [Branch {}; max_features]
+  while untried != 0 {
+    var choices = masks.bitmask_x16(k => partial.costs[k][feature] == cost) & untried
+    untried ^= choices
+    while choices != 0 {
+      if @gave_up or at_least + (cost - least[feature]) >= @bound() { return }
+      choice = choices.trailing_zeros()
+      choices &= choices - 1
+
+      // If a twin's branch found nothing better, this one would take as many steps to find nothing.
+      // They're still counted, so that the shortcut doesn't move the place where the search stops.
+      edit twin = branches[@kinds[choice]]
+      if twin.bound == @bound() {
+        _ = @spend(twin.steps)
+      } else {
+        (steps_before, bound) = (@steps_left, @bound())
+        @explore(@extended(partial, feature, choice))
+        twin = Branch { steps: steps_before - @steps_left, bound }
+      }
+    }
+
+    cost += 1
   }
+}
+
+// Gives up if there aren't that many steps left, though never before it has an answer.
+fn Search.spend(edit self, steps: Int) -> Bool {
+  if @best is not none and steps > max(@steps_left, 0) { @gave_up = true }
+  @steps_left -= steps
+  not @gave_up
 }

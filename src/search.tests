@@ -1,4 +1,5 @@
 import random
+import ./plain_search
 
 fn conflicts(chosen: [Texture], touching: [Pair], groups: [List<Texture>]) -> Int {
   touching.count(
@@ -64,4 +65,28 @@ test "finds an answer with no conflicts, in a plan that was built around one" (s
 
   proposal = propose(List<Texture?>.filled(8, none), touching, Confusions { groups }, 1_000_000)
   expect conflicts(proposal.textures, touching, groups) == 0
+}
+
+// Small tables leave many textures that are twins, and crowded plans leave conflicts.
+test "gives the plain version's answer, wherever it's cut short" (seed: u32) {
+  var rng = random.new(seed), shuffled = Texture.all.map(texture => texture)
+  rng.shuffle(edit shuffled)
+  (count, pinned, sparseness) = (1 + rng.below(14), rng.below(8), 2 + rng.below(8))
+  var pins = List<Texture?>.filled_by(count, n => if n < pinned { shuffled[n] } else { none })
+  rng.shuffle(edit pins)
+  touching = all_pairs(count).filter(_ => rng.below(sparseness) != 0)
+  groups = List.filled_by(rng.below(5), _ => Texture.all.filter(_ => rng.below(3) == 0))
+  for max_steps in [rng.below(20), rng.below(200), rng.below(2000)] {
+    expect propose(pins, touching, Confusions { groups }, max_steps)
+      == plain_search.propose(pins, touching, Confusions { groups }, max_steps)
+  }
+}
+
+test "skipped steps are counted exactly" {
+  confusions = Confusions { groups: [Texture.all[..7], Texture.all[7..]] }
+  pins = List<Texture?>.filled(3, none)
+  for max_steps in 0..150 {
+    expect propose(pins, all_pairs(3), confusions, max_steps)
+      == plain_search.propose(pins, all_pairs(3), confusions, max_steps)
+  }
 }
