@@ -7,6 +7,7 @@ import ./matching { Strays }
 import ./paper { Dpi, Mm, Scale }
 import ./raster { Raster, Rgb }
 import ./render
+import ./runs
 import ./sheet { Sheet }
 import ./textures { Pattern }
 import ./too_small { Gauge, MinPatch, SmallRegion }
@@ -44,7 +45,7 @@ pub fn convert(
   gauge = Gauge { scale, dpi, margin, min_patch }
 
   matched = matching.match_colors(picture, legend.swatches)
-  neighbors = touching.pairs(matched.plan, touching.reach(scale, margin))
+  neighbors = touching.pairs(runs.Plan.of(matched.plan), touching.reach(scale, margin))
   assigned = assignment.assign(legend.entries.map(entry => entry.pinned), neighbors, confusions)
 
   // Both sheets are drawn from this one list, which is what makes the key match.

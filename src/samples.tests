@@ -2,6 +2,7 @@
 import random
 import ./plain
 import ./raster { Raster }
+import ./runs { Plan, Rows, Run }
 import ./sheet { Sheet }
 
 // Wide enough for two vectors and a remainder.
@@ -29,6 +30,17 @@ pub fn AnyPlan.features(self) -> Raster<u16> {
 // A plan in which each digit is a pixel of that feature.
 pub fn drawn(rows: [Str]) -> Raster<u16> {
   plain.raster(rows[0].size, rows.size, (x, y) => u16(1) << Int(rows[y][x] - '0'))
+}
+
+pub fn row_runs(sets: [u16]) -> List<Run> {
+  ends = List.filled_by(sets.size, x => x + 1).filter(end => sets.get(end) != sets[end - 1])
+  ends.map(end => Run { end: u16(end), set: sets[end - 1] })
+}
+
+pub fn as_runs(plan: Raster<u16>) -> Plan {
+  var bands = List.filled(plan.height.ceil_div(runs.band_rows), Rows<Run> {})
+  for y in 0..plan.height { bands[y / runs.band_rows].push(row_runs(plan.row(y))) }
+  Plan { width: plan.width, height: plan.height, bands }
 }
 
 pub fn is_black(printed: Sheet, x: Int, y: Int) -> Bool {

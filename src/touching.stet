@@ -1,8 +1,9 @@
 // Finds which features touch somewhere on the plan.
+import masks
 import ./features { Feature, FeatureSet, max_features }
-import ./nearby
 import ./paper { Scale }
-import ./raster { Raster }
+import ./runs { Plan, Run }
+import ./window { RecentRows }
 
 // Two features, with the one that's earlier in the legend first.
 pub data Pair { first: Feature, second: Feature }
@@ -12,9 +13,13 @@ pub data Pair { first: Feature, second: Feature }
 pub fn reach(scale: Scale, margin: Size) -> Size { scale.pixels_spanning(2 * margin + 1) }
 
 // The pairs of features that come within `distance` pixels of each other, across and down.
-pub fn pairs(plan: Raster<FeatureSet>, distance: Size) -> List<Pair> {
+pub fn pairs(plan: Plan, distance: Size) -> List<Pair> {
   var neighbors = [u16(0); max_features]
-  nearby.each_row(plan, distance, (y, near) => add_neighbors(edit neighbors, plan.row(y), near))
+  var recent = RecentRows(plan.width, min(distance + 1, plan.height))
+  for y in 0..plan.height {
+    recent.push(plan.row(y))
+    add_neighbors(edit neighbors, recent.union, u16(min(distance, plan.width)))
+  }
 
   var found = List<Pair>()
   for first in 0..max_features {
@@ -26,23 +31,23 @@ pub fn pairs(plan: Raster<FeatureSet>, distance: Size) -> List<Pair> {
   found
 }
 
-simd fn add_neighbors(
-  edit neighbors: [FeatureSet; max_features],
-  row: [FeatureSet],
-  near: [FeatureSet],
-) {
-  require near.size == row.size
-
-  var present: FeatureSet = 0
-  for set in row { present |= set }
-  for feature in 0..max_features {
-    if not features.has(present, feature) { continue }
-    alone = features.only(feature)
-    var seen: FeatureSet = 0
-    for x in 0..row.size {
-      seen |= if row[x] == alone { near[x] } else { 0 }
+// `columns` is the union of some rows that are all within the distance of each other. So the
+// features in a run all touch, and they touch those in the columns just before it.
+simd fn add_neighbors(edit neighbors: [FeatureSet; max_features], columns: [Run], distance: u16) {
+  var found = neighbors, last_ends = [u16(0); max_features], start: u16 = 0
+  for run in columns {
+    for k in 0..max_features {
+      last_ends[k] = if features.has(run.set, k) { run.end } else { last_ends[k] }
     }
 
-    neighbors[feature] |= seen
+    leftmost = start - min(distance, start)
+    near = masks.bitmask_x16(k => last_ends[k] > leftmost)
+    for k in 0..max_features {
+      found[k] |= if last_ends[k] > leftmost { near } else { 0 }
+    }
+
+    start = run.end
   }
+
+  neighbors = found
 }

@@ -9,7 +9,7 @@ fn numbers(found: [Pair]) -> List<(Int, Int)> {
 
 test "matches the plain version" (sample: AnyPlan, distance: Distance) {
   plan = sample.features()
-  expect numbers(pairs(plan, distance)) == plain.touching(plan, distance)
+  expect numbers(pairs(samples.as_runs(plan), distance)) == plain.touching(plan, distance)
 }
 
 test "features that are a gutter apart on paper touch, at any scale" (
@@ -19,16 +19,18 @@ test "features that are a gutter apart on paper touch, at any scale" (
   plan = sample.features()
   scale =
     Scale.to_width(plan.width, plan.height, min(width, 2 * plan.width)) else panic("it's small")
-  found = numbers(pairs(plan, reach(scale, 1)))
+  found = numbers(pairs(samples.as_runs(plan), reach(scale, 1)))
   for pair in plain.touching(plain.scaled(plan, scale.width), 3) { expect found.has(pair) }
 }
 
 test "a wall parts two regions only if it's wider than the gutter" {
   scale = Scale.to_width(5, 1, 5) else panic("it's small")
-  expect numbers(pairs(samples.drawn(["02211"]), reach(scale, 1))) == [(0, 1), (0, 2), (1, 2)]
-  expect numbers(pairs(samples.drawn(["02221"]), reach(scale, 1))) == [(0, 2), (1, 2)]
+  expect numbers(pairs(samples.as_runs(samples.drawn(["02211"])), reach(scale, 1)))
+    == [(0, 1), (0, 2), (1, 2)]
+  expect numbers(pairs(samples.as_runs(samples.drawn(["02221"])), reach(scale, 1)))
+    == [(0, 2), (1, 2)]
 }
 
 test "regions that meet at a corner touch" {
-  expect numbers(pairs(samples.drawn(["10", "02"]), 1)).has((1, 2))
+  expect numbers(pairs(samples.as_runs(samples.drawn(["10", "02"])), 1)).has((1, 2))
 }
