@@ -45,7 +45,8 @@ pub fn convert(
   gauge = Gauge { scale, dpi, margin, min_patch }
 
   matched = matching.match_colors(picture, legend.swatches)
-  neighbors = touching.pairs(runs.Plan.of(matched.plan), touching.reach(scale, margin))
+  plan = runs.Plan.of(matched.plan)
+  neighbors = touching.pairs(plan, touching.reach(scale, margin))
   assigned = assignment.assign(legend.entries.map(entry => entry.pinned), neighbors, confusions)
 
   // Both sheets are drawn from this one list, which is what makes the key match.
@@ -54,7 +55,7 @@ pub fn convert(
   Conversion {
     map: render.map(matched.plan, scale, patterns, margin),
     key: key.draw(labels, patterns, dpi) catch key.TooLong(_) { fail TooLarge.key },
-    small: gauge.list(matched.plan, assigned.textures),
+    small: gauge.list(gauge.places(plan), assigned.textures),
     gauge,
     entries: legend.entries,
     assigned,

@@ -1,6 +1,5 @@
 import random { Rng }
 import ./plain
-import ./regions
 import ./samples { AnyPlan }
 
 const red: Rgb = 0xff0000
@@ -98,7 +97,7 @@ test "a smoothed edge between two regions leaves just those two" (
 
   picture = Raster { width: sample.width + 6, height: sample.height, pixels }
   matched = match_colors(turned(picture, is_turned), swatches)
-  expect regions.find(matched.plan).map(region => region.feature) == [0, 1]
+  expect plain.find_regions(matched.plan).map(region => region.feature) == [0, 1]
   expect matched.strays is none
 }
 

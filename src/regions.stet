@@ -1,8 +1,10 @@
 // Splits the plan into regions, and measures them. A region is a feature's pixels that are joined
 // side to side. A finger can't follow one through a corner.
 import graph { UnionFind }
+import masks
 import ./features { Feature, FeatureSet }
-import ./raster { Raster }
+import ./raster { Side }
+import ./runs { Plan, Run }
 
 // In the plan's pixels. `right` and `bottom` are just outside the region, and `square` is the side
 // of the largest upright square that fits inside it.
@@ -14,76 +16,100 @@ fn Region.absorb(edit self, other: Region) {
   @square = max(@square, other.square)
 }
 
-// The regions, in the order that their first pixels are read. An empty pixel is in none.
-pub fn find(plan: Raster<FeatureSet>) -> List<Region> {
-  var pieces = Pieces {}, runs_above = List<Run>(), runs = List<Run>()
-  var squares_above = List.filled(plan.width, u16(0)), squares = List.filled(plan.width, u16(0))
-  for y in 0..plan.height {
-    // The first row stands in for the one above it, whose squares are all 0.
-    (row_above, row) = (plan.row(max(y - 1, 0)), plan.row(y))
-    var left = 0, passed = 0
-    while left < row.size {
-      right = left + run_length(row[left..])
-      if row[left] == 0 {
-        left = right
-        continue
-      }
+// The regions, in the order that their first pixels are read. `enough` is as for a Finder.
+pub fn find(plan: Plan, enough: Size) -> List<Region> {
+  var finder = Finder(plan.width, enough)
+  for y in 0..plan.height { finder.add(plan.row(y)) }
+  finder.into_regions()
+}
 
-      square = grow_squares(
-        row[left],
-        row_above[left..right],
-        squares_above[left..right],
-        edit squares[left..right],
-      )
-      strip = Region {
-        feature: features.first(row[left]),
-        left: u16(left),
-        top: u16(y),
-        right: u16(right),
-        bottom: u16(y + 1),
-        square,
-      }
+// Finds regions a row at a time. An empty pixel is in none.
+pub type Finder {
+  enough: Size,
+  y: u16 = 0,
+  tops: List<u16>,  // for each column, the row since which it has had the same feature
+  above: List<Strip> = [],
+  strips: List<Strip> = [],
+  // A region such as a U starts as several pieces, which are linked when a later row joins them.
+  pieces: List<Region> = [],
+  links: UnionFind = UnionFind.new(),
+}
 
-      while passed < runs_above.size and runs_above[passed].strip.right <= left { passed += 1 }
-      runs.push(Run { strip, piece: pieces.add(strip, runs_above[passed..]) })
-      left = right
+// A run, and the piece that it belongs to. `square` is the largest that's been found in the runs
+// that lead down to this one.
+type Strip { left: u16, right: u16, set: FeatureSet, square: u16, piece: Size }
+
+// Squares are only measured up to a side of `enough`, which saves most of the work.
+pub fn Finder.new(width: Side, enough: Size) -> Finder {
+  Finder { enough, tops: List.filled(width, u16(0)) }
+}
+
+pub simd fn Finder.add(edit self, row: [Run]) {
+  var left: u16 = 0, passed = 0
+  for run in row {
+    if run.set != 0 {
+      while passed < @above.size and @above[passed].right <= left { passed += 1 }
+      @add_strip(left, run.end, run.set, passed)
     }
 
-    swap(edit squares, edit squares_above)
-    swap(edit runs, edit runs_above)
-    runs.clear()
+    left = run.end
   }
 
-  pieces.into_regions()
+  swap(edit @strips, edit @above)
+  @strips.clear()
+  @y += 1
 }
 
-// A stretch of one feature in one row, and the piece that it belongs to.
-type Run { strip: Region, piece: Size }
-
-// A region such as a U starts as several pieces, which are linked when a later row joins them.
-type Pieces { found: List<Region> = [], links: UnionFind = UnionFind.new() }
-
-// Returns the strip's piece. `above` has the previous row's runs that end after the strip starts.
-fn Pieces.add(edit self, strip: Region, above: [Run]) -> Size {
-  var joined: Size? = none
-  for run in above {
-    if run.strip.left >= strip.right { break }
-    if run.strip.feature != strip.feature { continue }
-    if joined is some(piece) { _ = @links.union(piece, run.piece) } else { joined = run.piece }
+// `first` is the first strip above that ends after this one starts.
+inline fn Finder.add_strip(edit self, left: u16, right: u16, set: FeatureSet, first: Int) {
+  var joined: Size? = none, square: u16 = 0, covered = left
+  for n in first..@above.size {
+    other = @above[n]
+    if other.left >= right { break }
+    if other.set != set { continue }
+    if joined is some(piece) { _ = @links.union(piece, other.piece) } else { joined = other.piece }
+    square = max(square, other.square)
+    if covered < other.left { @tops[covered..other.left].fill(@y) }
+    covered = other.right
   }
 
-  if joined is some(piece) {
-    @found[piece].absorb(strip)
-    return piece
-  }
+  if covered < right { @tops[covered..right].fill(@y) }
 
-  @found.push(strip)
-  @found.size - 1
+  // A square that ends in this row holds one that's a pixel smaller, and ends in the row above.
+  if square < @enough and has_square(@tops[left..right], @y - square, square + 1) { square += 1 }
+
+  feature = features.first(set)
+  extent = Region { feature, left, top: @y, right, bottom: @y + 1, square }
+  if joined is some(piece) { @pieces[piece].absorb(extent) } else { @pieces.push(extent) }
+  @strips.push(Strip { left, right, set, square, piece: joined else @pieces.size - 1 })
 }
 
-fn Pieces.into_regions(take self) -> List<Region> {
+// Whether `side` columns in a row all reach up to `top`. A column that's too short rules out every
+// square that would cover it, so each try starts from its right side.
+inline fn has_square(tops: [u16], top: u16, side: Size) -> Bool {
+  var checked = 0, right = side
+  while right <= tops.size {
+    short = last_below(tops[checked..right], top) else return true
+    (checked, right) = (right, checked + short + 1 + side)
+  }
+
+  false
+}
+
+inline fn last_below(tops: [u16], top: u16) -> Int? {
+  var end = tops.size
+  while end >= 32 {
+    end -= 32
+    found = masks.bitmask_x32(k => tops[end + k] > top)
+    if found != 0 { return end + found.bit_width() - 1 }
+  }
+
+  tops[..end].find_last_where(other => other > top)
+}
+
+pub fn Finder.into_regions(take self) -> List<Region> {
   var regions = List<Region>(), positions = List<Size>()
-  for piece, extent in @found {
+  for piece, extent in @pieces {
     // A set's root is its earliest piece.
     root = @links.find(piece)
     if root == piece {
@@ -96,36 +122,4 @@ fn Pieces.into_regions(take self) -> List<Region> {
   }
 
   regions
-}
-
-simd fn run_length(sets: [FeatureSet]) -> Size {
-  first = sets[0]
-  for x, set in sets {
-    if set != first { return x }
-  }
-
-  sets.size
-}
-
-// For each pixel of a run, finds the largest square whose bottom right corner it is, and returns
-// the largest of them. A square needs two smaller ones in the row above, and enough of the run.
-simd fn grow_squares(
-  own: FeatureSet,
-  row_above: [FeatureSet],
-  squares_above: [u16],
-  edit squares: [u16],
-) -> u16 {
-  require 1 <= squares.size <= raster.max_side
-  require row_above.size == squares.size, squares_above.size == squares.size
-
-  var largest: u16 = 1
-  squares[0] = 1
-  for x in 1..squares.size {
-    smaller = min(min(squares_above[x - 1], squares_above[x]), u16(x))
-    side = if (row_above[x - 1] & row_above[x]) == own { smaller + 1 } else { 1 }
-    squares[x] = side
-    largest = max(largest, side)
-  }
-
-  largest
 }

@@ -37,6 +37,14 @@ pub fn row_runs(sets: [u16]) -> List<Run> {
   ends.map(end => Run { end: u16(end), set: sets[end - 1] })
 }
 
+// It also checks that no run is empty, or has its neighbor's set.
+pub fn row_sets(row: [Run]) -> List<u16> {
+  var sets = List<u16>()
+  for run in row { sets.grow_to(run.end, run.set) }
+  expect row_runs(sets) == row
+  sets
+}
+
 pub fn as_runs(plan: Raster<u16>) -> Plan {
   var bands = List.filled(plan.height.ceil_div(runs.band_rows), Rows<Run> {})
   for y in 0..plan.height { bands[y / runs.band_rows].push(row_runs(plan.row(y))) }

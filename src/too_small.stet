@@ -1,9 +1,8 @@
 // Decides which regions are too small to feel.
-import ./features { FeatureSet }
 import ./narrows
 import ./paper { Dpi, Mm, Scale }
-import ./raster { Raster }
-import ./regions { Region }
+import ./regions { Finder, Region }
+import ./runs { Plan }
 import ./textures { Texture }
 
 pub type MinPatch = Mm where 1 <= it <= 100
@@ -37,11 +36,24 @@ pub fn Gauge.check(self, region: Region, texture: Texture) -> SmallRegion? {
   if patch < needed { SmallRegion { region, patch, needed } } else { none }
 }
 
-// The regions that are too small, and then the narrow parts of others. `assigned` has a texture for
-// each feature.
-pub fn Gauge.list(self, plan: Raster<FeatureSet>, assigned: [Texture]) -> List<SmallRegion> {
+// A region with a square this large can be felt, whatever its texture.
+fn Gauge.ample_square(self) -> Size {
+  most_needed = Texture.all.map(texture => @needed(texture)).max() else panic("there are textures")
+  @scale.pixels_spanning(paper.dots_covering(most_needed, @dpi) + 2 * @margin)
+}
+
+// The regions, and then their narrow parts. A square that's ample isn't measured any further.
+pub fn Gauge.places(self, plan: Plan) -> Set<Region> {
+  var narrow = Finder(plan.width, @ample_square())
+  narrows.each_row(plan, @scale.pixels_spanning(@margin), row => narrow.add(row))
+
   // A region that's narrow all over is found both ways, and listed once.
-  var places = Set.of(regions.find(plan))
-  places.extend(regions.find(narrows.find(plan, @scale.pixels_spanning(@margin))))
+  var places = Set.of(regions.find(plan, @ample_square()))
+  places.extend(narrow.into_regions())
+  places
+}
+
+// The places that are too small. `assigned` has a texture for each feature.
+pub fn Gauge.list(self, places: Set<Region>, assigned: [Texture]) -> List<SmallRegion> {
   places.filter_map(region => @check(region, assigned[region.feature]))
 }

@@ -1,4 +1,5 @@
 import ./plain
+import ./raster
 import ./render
 import ./samples { AnyPlan, SmallSide }
 import ./textures { Pattern }
@@ -32,7 +33,7 @@ test "a solid region that passes has a black square of 1.5 mm in print" (
   scale =
     Scale.to_width(plan.width, plan.height, min(width, 2 * plan.width)) else panic("it's small")
   gauge = Gauge { scale, dpi: 150, margin: 2, min_patch: 6 }
-  for region in regions.find(plan) {
+  for region in regions.find(samples.as_runs(plan), raster.max_side) {
     if gauge.check(region, :solid) is not none { continue }
     patterns =
       List.filled_by(16, n => Pattern(if n == region.feature { :solid } else { :blank }, 150))
@@ -40,5 +41,21 @@ test "a solid region that passes has a black square of 1.5 mm in print" (
     marks =
       plain.raster(drawn.width, drawn.height, (x, y) => u16(1) << Int(plain.pixel(drawn, x, y)))
     expect plain.find_regions(marks).any(mark => mark.feature == 1 and mark.square >= 9)
+  }
+}
+
+test "an ample square passes with every texture, and no smaller one does" (
+  plan_width: SmallSide,
+  width: SmallSide,
+  dpi: Dpi,
+  margin: SmallSide,
+  min_patch: MinPatch,
+) {
+  scale = Scale.to_width(plan_width, 1, 10 * width) else panic("it's small")
+  gauge = Gauge { scale, dpi, margin, min_patch }
+  ample = u16(gauge.ample_square())
+  for square in [ample - 1, ample] {
+    region = Region { feature: 0, left: 0, top: 0, right: square, bottom: square, square }
+    expect Texture.all.all(texture => gauge.check(region, texture) is none) == (square == ample)
   }
 }
