@@ -1,0 +1,99 @@
+// The codes of DEFLATE (RFC 1951), which is PNG's compression.
+
+pub const max_bits = 15
+pub type CodeSize = u8 where it <= max_bits
+
+// The first alphabet has the bytes, the end of a block, and then the lengths of copies.
+pub const end_of_block = 256
+pub const first_length = 257
+pub const length_symbols = 286
+pub const distance_symbols = 30
+
+pub const min_length = 3
+pub const max_length = 258
+pub const max_distance = 32_768
+
+// The order in which a block's header describes the code for the other codes' sizes.
+pub const header_order: [u8; 19] = [
+  16, 17, 18, 0, 8, 7, 9, 6, 10, 5, 11, 4, 12, 3, 13, 2, 14, 1, 15,
+]
+
+// A symbol stands for a range of numbers, and is followed by the extra bits that choose one.
+pub data Range { base: u16, extra_bits: u8 }
+
+pub const lengths: List<Range> =
+  ranges(min_length, 28, 4) + [Range { base: max_length, extra_bits: 0 }]
+
+pub const distances: List<Range> = ranges(1, distance_symbols, 2)
+
+// Ranges come in groups of one width. It's 1 for two groups, and then doubles for each.
+fn ranges(first: Int, count: Size, group: Size) -> List<Range> {
+  var found = List<Range>(), base = first
+  for n in 0..count {
+    extra_bits = max(n / group - 1, 0)
+    found.push(Range { base: u16(base), extra_bits: u8(extra_bits) })
+    base += 1 << extra_bits
+  }
+
+  found
+}
+
+expect lengths[8] == Range { base: 11, extra_bits: 1 } and lengths[27].base == 227
+expect distances[29] == Range { base: 24_577, extra_bits: 13 }
+
+// Each symbol's code, with its first bit lowest. A symbol whose size is 0 has none.
+pub fn codes(sizes: [CodeSize]) -> List<u16> {
+  var counts = [0; max_bits + 1], next = [0; max_bits + 1]
+  for size in sizes { counts[size] += 1 }
+  for size in 1..max_bits { next[size + 1] = 2 * (next[size] + counts[size]) }
+
+  var found = List.filled(sizes.size, u16(0))
+  for symbol, size in sizes {
+    if size == 0 { continue }
+    found[symbol] = u16(next[size]).reverse_bits() >> (16 - size)
+    next[size] += 1
+  }
+
+  found
+}
+
+// Sizes for a complete code in which common symbols are short. At least two have to be used.
+pub fn sizes_for(counts: [Int]) -> List<CodeSize> {
+  var used = List.filled_by(counts.size, symbol => symbol).filter(symbol => counts[symbol] > 0)
+  used.sort_by_int(symbol => counts[symbol])
+
+  // Making the counts more alike makes the tree shallower.
+  var weights = used.map(symbol => counts[symbol]), depths = leaf_depths(weights)
+  while depths.any(depth => depth > max_bits) {
+    for edit weight in weights { weight = weight.ceil_div(2) }
+    depths = leaf_depths(weights)
+  }
+
+  var sizes = List<CodeSize>.filled(counts.size, 0)
+  for n, symbol in used { sizes[symbol] = CodeSize(depths[n]) }
+  sizes
+}
+
+// Huffman's method. The leaves are sorted, and so are the nodes as they're made, so the lightest
+// is always first among one or the other.
+fn leaf_depths(leaves: [Int]) -> List<Int> {
+  require leaves.size >= 2
+
+  count = 2 * leaves.size - 1
+  var weights = copy leaves, parents = List.filled(count, 0), leaf = 0, node = leaves.size
+  weights.grow_to(count, 0)
+  for parent in leaves.size..count {
+    for _ in 0..2 {
+      is_leaf = leaf < leaves.size and (node == parent or weights[leaf] <= weights[node])
+      child = if is_leaf { leaf } else { node }
+      if is_leaf { leaf += 1 } else { node += 1 }
+      parents[child] = parent
+      weights[parent] += weights[child]
+    }
+  }
+
+  var depths = List.filled(count, 0)
+  for child in reverse 0..count - 1 { depths[child] = depths[parents[child]] + 1 }
+  depths.truncate(leaves.size)
+  depths
+}
