@@ -1,4 +1,5 @@
 // The whole job, from a colored picture to the sheets to print and what's wrong with them.
+import parallel
 import ./assignment { Assignment }
 import ./confusions { Confusions }
 import ./key
@@ -10,6 +11,7 @@ import ./render
 import ./runs
 import ./sheet { Sheet }
 import ./textures { Pattern }
+import ./tile { Tile }
 import ./too_small { Gauge, MinPatch, SmallRegion }
 import ./touching
 
@@ -50,11 +52,11 @@ pub fn convert(
   assigned = assignment.assign(legend.entries.map(entry => entry.pinned), neighbors, confusions)
 
   // Both sheets are drawn from this one list, which is what makes the key match.
-  patterns = assigned.textures.map(texture => Pattern(texture, dpi))
+  tiles = parallel.map(assigned.textures, texture => Tile(Pattern(texture, dpi)))
   labels = legend.entries.map(entry => entry.label)
   Conversion {
-    map: render.map(matched.plan, scale, patterns, margin),
-    key: key.draw(labels, patterns, dpi) catch key.TooLong(_) { fail TooLarge.key },
+    map: render.map(plan, scale, tiles, margin),
+    key: key.draw(labels, tiles, dpi) catch key.TooLong(_) { fail TooLarge.key },
     small: gauge.list(gauge.places(plan), assigned.textures),
     gauge,
     entries: legend.entries,

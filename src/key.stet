@@ -2,8 +2,9 @@
 import ./braille { Cell }
 import ./paper { Dpi, Mm }
 import ./raster { Side }
-import ./sheet { Sheet }
+import ./sheet { Canvas, Sheet }
 import ./textures { Pattern }
+import ./tile { Tile }
 
 // With short labels, all 16 features fit on A4 or Letter paper.
 const page_width: Mm = 185
@@ -23,55 +24,100 @@ const line_cells = 24
 
 pub data TooLong {}
 
-// There's a label and a pattern for each feature.
-pub fn draw(labels: [List<Cell>], patterns: [Pattern], dpi: Dpi) -> Sheet {
-  require labels.size == patterns.size, not labels.is_empty()
+// Each core draws this many rows at a time.
+const band_rows = 1024
+
+// There's a label and a tile for each feature.
+pub fn draw(labels: [List<Cell>], tiles: [Tile], dpi: Dpi) -> Sheet {
+  require labels.size == tiles.size, not labels.is_empty()
 
   entries = labels.map(label => braille.wrap(label, line_cells))
   length = entries.sum(lines => entry_height(lines.size)) - entry_gap
   height = Side.of(paper.dots(length, dpi)) else fail TooLong {}
 
-  var page = Page { drawn: Sheet.white(paper.dots(page_width, dpi), height), dpi }, top: Mm = 0
-  for feature, lines in entries {
-    page.draw_sample(patterns[feature], top)
-    for n, line in lines { page.draw_braille(line, top + label_top + line_pitch * n) }
+  var page = Page(dpi), top: Mm = 0
+  for lines in entries {
+    page.samples.push(Sample { top: page.dots(top), bottom: page.dots(top + sample_height) })
+    for n, line in lines { page.add_braille(line, top + label_top + line_pitch * n) }
     top += entry_height(lines.size)
   }
 
-  page.drawn
+  Sheet.draw(page.dots(page_width), height, band_rows, (first, end, edit canvas) => {
+    for y in first..end { page.draw_row(y, tiles, edit canvas) }
+  })
 }
 
 fn entry_height(lines: Size) -> Mm { sample_height + line_pitch * (lines - 1) + entry_gap }
 
-type Page { drawn: Sheet, dpi: Dpi }
+// Where everything is, in dots and from the top down.
+type Page {
+  dpi: Dpi,
+  solid: Tile,
+  bump_insets: List<Size>,  // for each of a bump's rows, how many dots are white at each side
+  samples: List<Sample> = [],
+  bump_rows: List<BumpRow> = [],
+}
+
+type Sample { top: Size, bottom: Size }
+
+// The bumps that are level with each other. A line of braille has three such rows.
+type BumpRow { top: Size, lefts: List<Size> }
+
+fn Page.new(dpi: Dpi) -> Page {
+  size = paper.dots(bump_diameter, dpi)
+  bump_insets = List.filled_by(size, y => {
+    var x = 0
+    while (2 * x + 1 - size).pow(2) + (2 * y + 1 - size).pow(2) > size * size { x += 1 }
+    Size(x)
+  })
+
+  Page { dpi, solid: Tile(Pattern(:solid, dpi)), bump_insets }
+}
 
 fn Page.dots(self, length: Mm) -> Size { paper.dots(length, @dpi) }
 
-fn Page.draw_sample(edit self, pattern: Pattern, top: Mm) {
-  (first_row, width, edge) = (@dots(top), @dots(sample_width), @dots(outline))
-  height = @dots(top + sample_height) - first_row
-  @drawn.paint(0, first_row, width, height, (x, y) => {
-    // A finger couldn't find a blank sample without its outline.
-    if pattern.shape is :blank {
-      return min(min(x, width - 1 - x), min(y, height - 1 - y)) < edge
+fn Page.add_braille(edit self, line: [Cell], top: Mm) {
+  for row in 0..3 {
+    var lefts = List<Size>()
+    for n, cell in line {
+      for column in 0..2 {
+        if ((cell >> (3 * column + row)) & 1) == 0 { continue }
+        lefts.push(@dots(label_left + cell_pitch * n + bump_pitch * column))
+      }
     }
 
-    (pattern.ink(x, y) & 1) == 1
-  })
-}
-
-fn Page.draw_braille(edit self, line: [Cell], top: Mm) {
-  for n, cell in line {
-    for bit in 0..6 {
-      if ((cell >> bit) & 1) == 0 { continue }
-      @draw_bump(label_left + cell_pitch * n + bump_pitch * (bit / 3), top + bump_pitch * (bit % 3))
-    }
+    @bump_rows.push(BumpRow { top: @dots(top + bump_pitch * row), lefts })
   }
 }
 
-fn Page.draw_bump(edit self, left: Mm, top: Mm) {
-  size = @dots(bump_diameter)
-  @drawn.paint(@dots(left), @dots(top), size, size, (x, y) => {
-    (2 * x + 1 - size).pow(2) + (2 * y + 1 - size).pow(2) <= size * size
-  })
+simd fn Page.draw_row(self, y: Size, tiles: [Tile], edit canvas: Canvas) {
+  feature = @samples.partition_point(sample => sample.top <= y) - 1
+  Sample { top, bottom } = @samples[feature]
+  if y < bottom {
+    @draw_sample(tiles[feature], y - top, bottom - top, edit canvas)
+  }
+
+  size = @bump_insets.size
+  next = @bump_rows.partition_point(row => row.top + size <= y)
+  if @bump_rows.get(next) is some(row) and row.top <= y {
+    inset = @bump_insets[y - row.top]
+    for left in row.lefts { canvas.paint(left + inset, left + size - inset, @solid, 0) }
+  }
+
+  canvas.finish_row()
+}
+
+// Draws row `y` of a sample.
+inline fn Page.draw_sample(self, tile: Tile, y: Size, height: Size, edit canvas: Canvas) {
+  (width, edge) = (@dots(sample_width), @dots(outline))
+
+  // A finger couldn't find a blank sample without its outline.
+  if tile.shape is not :blank {
+    canvas.paint(0, width, tile, y)
+  } else if y < edge or y >= height - edge {
+    canvas.paint(0, width, @solid, 0)
+  } else {
+    canvas.paint(0, edge, @solid, 0)
+    canvas.paint(width - edge, width, @solid, 0)
+  }
 }

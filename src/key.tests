@@ -1,14 +1,15 @@
 import ./plain
-import ./samples
+import ./samples { Unpacked }
 import ./textures { Texture }
 
 // At 254 dpi, a dot is a tenth of a millimeter.
-fn drawn(names: [Str], assigned: [Texture]) -> Sheet {
-  draw(
+fn drawn(names: [Str], assigned: [Texture]) -> Unpacked {
+  page = draw(
     names.map(name => braille.transcribe(name)),
-    assigned.map(texture => Pattern(texture, 254)),
+    assigned.map(texture => Tile(Pattern(texture, 254))),
     254,
   )
+  samples.unpacked(page)
 }
 
 test "a sample is its texture, at the map's spacing" {
@@ -28,7 +29,7 @@ test "a blank sample has an outline" {
 }
 
 // Feels for a bump at each place where standard braille can have one.
-fn read_line(page: Sheet, top: Int) -> List<Cell> {
+fn read_line(page: Unpacked, top: Int) -> List<Cell> {
   var cells = List.filled(line_cells, u8(0))
   for n in 0..line_cells {
     for bit, (x, y) in [(0, 0), (0, 25), (0, 50), (25, 0), (25, 25), (25, 50)] {

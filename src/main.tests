@@ -7,14 +7,13 @@ import ./plain
 import ./png { Chunk }
 import ./raster { Raster, Rgb }
 import ./samples
-import ./sheet { Sheet }
 
 const command = "plan.png --legend legend.csv --confusable table.csv --out out --dpi 150"
 
 // The plan is a black pixel beside a white one.
 fn with_tool(scene: fn()) {
   scenarios.run(main, autostart: false, () => {
-    write_file("plan.png", png.encode(Sheet { width: 2, height: 1, words: [1] }, 300))
+    write_file("plan.png", png.encode(samples.sheet_of(["#."]), 300))
     write_file("legend.csv", "color,name\nblack,Hall\nwhite,Shop\n")
     write_file("table.csv", "dots_fine,horizontal_coarse\n")
     scene()

@@ -45,6 +45,9 @@ pub fn Scale.to_width(plan_width: Side, plan_height: Side, width: Int) -> Scale?
 // The plan's column or row that's shown in this column or row of the map.
 pub fn Scale.pixel_under(self, dot: Int) -> Int { dot * @plan_width / @width }
 
+// How many of the map's columns show the plan's first few.
+pub fn Scale.dots_before(self, pixels: Int) -> Int { (pixels * @width).ceil_div(@plan_width) }
+
 // How many whole dots a run of the plan's pixels is sure to cover.
 pub fn Scale.dots_within(self, pixels: Int) -> Int { pixels * @width / @plan_width }
 

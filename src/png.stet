@@ -1,7 +1,6 @@
 // PNG's container, which is a signature and then checksummed chunks, and the writing of a sheet.
 import crc
 import cursor
-import gzip
 import ./paper { Dpi }
 import ./sheet { Sheet }
 
@@ -60,23 +59,9 @@ pub fn encode(printed: Sheet, dpi: Dpi) -> List<u8> {
   unit_is_meter: [u8; 1] = [1]
   resolution = concat([per_meter, per_meter, unit_is_meter])
 
-  compressed = gzip.compress(scanlines(printed), :zlib)
   assemble([
     Chunk { kind: "IHDR", body: header },
     Chunk { kind: "pHYs", body: resolution },
-    Chunk { kind: "IDAT", body: compressed },
+    Chunk { kind: "IDAT", body: printed.stream },
   ])
-}
-
-// Each line starts with a 0, for no filter. In PNG, a set bit is white and the highest is leftmost.
-fn scanlines(printed: Sheet) -> List<u8> {
-  line_size = 1 + printed.width.ceil_div(8)
-  var lines = List<u8>()
-  for y in 0..printed.height {
-    lines.push(0)
-    for word in printed.row(y) { lines.put_be32(~word.reverse_bits()) }
-    lines.truncate((y + 1) * line_size)
-  }
-
-  lines
 }

@@ -1,6 +1,7 @@
-fn sample() -> List<u8> {
-  encode(Sheet { width: 9, height: 2, words: [0b1_0000_0011, 0] }, 300)
-}
+import gzip
+import ./samples
+
+fn sample() -> List<u8> { encode(samples.sheet_of(["##......#", "........."]), 300) }
 
 test "a sheet is written with one bit for each dot, and its resolution" {
   file = sample()

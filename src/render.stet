@@ -1,79 +1,40 @@
 // Draws the map: each feature in its texture, with a gutter wherever two features meet.
-import masks
-import ./features { FeatureSet }
-import ./nearby { Window }
+import ./gutters { Clearing }
 import ./paper { Scale }
-import ./raster { Raster }
+import ./runs { Plan, Run }
 import ./sheet { Sheet }
-import ./textures { Pattern, lanes }
+import ./tile { Tile }
 
-// Each core draws this many rows at a time.
-const band_rows = 512
+// A band also reads a margin of rows on each side, so it's many margins tall.
+fn band_rows(margin: Size) -> Size { max(256, 12 * margin) }
 
-// `patterns` has one for each feature. A dot is left white if another feature is within `margin`
-// dots of it, so a gutter is twice that wide.
-pub fn map(plan: Raster<FeatureSet>, scale: Scale, patterns: [Pattern], margin: Size) -> Sheet {
+// `tiles` has one for each feature. A dot is left white if another feature is within `margin` dots
+// of it, so a gutter is twice that wide.
+pub fn map(plan: Plan, scale: Scale, tiles: [Tile], margin: Size) -> Sheet {
   require plan.width == scale.plan_width, plan.height == scale.plan_height
 
-  window = Window { width: scale.width, height: scale.height, radius: margin }
-  columns = List.filled_by(scale.width, x => u16(scale.pixel_under(x)))
-  stride = sheet.words_in_row(scale.width)
-  var drawn = Sheet.white(scale.width, scale.height)
-  drawn.words.parallel_chunks(band_rows * stride, (start, edit band) => {
-    top = start / stride
-    var scaled = ScaledRow { columns, sets: List.filled(scale.width, u16(0)) }
-    window.slide(
-      top,
-      top + band.size / stride,
-      (y, edit row) => {
-        scaled.move_to(plan, scale.pixel_under(y))
-        row.copy_from(scaled.sets)
-      },
-      (y, near) => ink_row(near, y, patterns, edit band[(y - top) * stride..][..stride]),
-    )
+  columns = List.filled_by(plan.width + 1, x => u16(scale.dots_before(x)))
+  Sheet.draw(scale.width, scale.height, band_rows(margin), (top, bottom, edit canvas) => {
+    var clearing = Clearing(scale.width, scale.height, margin), scaled = List<Run>()
+    for newest in max(top - margin, 0)..min(bottom + margin, scale.height) {
+      scaled.clear()
+      for run in plan.row(scale.pixel_under(newest)) {
+        runs.add(edit scaled, columns[run.end], run.set)
+      }
+
+      clearing.add(newest, scaled, (y, near) => {
+        if top <= y < bottom { ink_row(near, y, tiles, edit canvas) }
+      })
+    }
   })
-
-  drawn
 }
 
-// A row of the plan at the map's width. An enlarged plan shows each row several times, so it's
-// kept.
-type ScaledRow { columns: [u16], sets: List<FeatureSet>, plan_y: Int? = none }
-
-fn ScaledRow.move_to(edit self, plan: Raster<FeatureSet>, plan_y: Int) {
-  if @plan_y == plan_y { return }
-  row = plan.row(plan_y)
-  for x, column in @columns { @sets[x] = row[column] }
-  @plan_y = plan_y
-}
-
-simd fn ink_row(near: [FeatureSet], y: Size, patterns: [Pattern], edit words: [u32]) {
-  whole = near.size / lanes
-  for word in 0..whole {
-    x = word * lanes
-    words[word] = ink_word(near[x..x + lanes], x, y, patterns)
+simd fn ink_row(near: [Run], y: Size, tiles: [Tile], edit canvas: sheet.Canvas) {
+  var left = 0
+  for run in near {
+    if gutters.survivor(run.set) is some(feature) { canvas.paint(left, run.end, tiles[feature], y) }
+    left = run.end
   }
 
-  rest = near[whole * lanes..]
-  if not rest.is_empty() {
-    var padded = [u16(0); lanes]
-    padded[..rest.size].copy_from(rest)
-    words[whole] = ink_word(padded, whole * lanes, y, patterns)
-  }
-}
-
-// A dot gets a feature's texture if that's the only feature near it.
-inline fn ink_word(near: [FeatureSet], x: Size, y: Size, patterns: [Pattern]) -> u32 {
-  require near.size == lanes
-
-  var present: FeatureSet = 0, ink: u32 = 0
-  for k in 0..lanes { present |= near[k] }
-  while present != 0 {
-    feature = features.first(present)
-    alone = features.only(feature)
-    ink |= masks.bitmask_x32(k => near[k] == alone) & patterns[feature].ink(x, y)
-    present ^= alone
-  }
-
-  ink
+  canvas.finish_row()
 }

@@ -1,8 +1,9 @@
 import random
 import ./paper { Dpi }
 import ./plain
+import ./raster { Raster }
 import ./samples { AnyPlan }
-import ./textures { Texture }
+import ./textures { Pattern, Texture }
 
 type Margin = Int where 1 <= it <= 3
 type Percent = Int where 30 <= it <= 170
@@ -15,7 +16,8 @@ fn draw(
   margin: Size,
 ) -> Raster<Bool> {
   scale = Scale.to_width(plan.width, plan.height, width) else panic("it's small")
-  samples.black_dots(map(plan, scale, assigned.map(texture => Pattern(texture, dpi)), margin))
+  tiles = assigned.map(texture => Tile(Pattern(texture, dpi)))
+  samples.black_dots(map(samples.as_runs(plan), scale, tiles, margin))
 }
 
 test "every dot matches the plain version" (
@@ -32,8 +34,8 @@ test "every dot matches the plain version" (
 }
 
 test "bands join without a seam, even at a boundary" {
-  boundary = band_rows + each(-2, 0, 1)
-  plan = plain.raster(33, 2 * band_rows + 1, (_, y) => if y < boundary { u16(1) } else { 2 })
+  boundary = band_rows(2) + each(-2, 0, 1)
+  plan = plain.raster(33, 2 * band_rows(2) + 1, (_, y) => if y < boundary { u16(1) } else { 2 })
   assigned = [Texture.solid, :crosshatch]
   expect draw(plan, 33, assigned, 150, 2) == plain.map(plan, 33, assigned, 150, 2)
 }

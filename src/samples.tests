@@ -1,9 +1,12 @@
 // Inputs and helpers that several modules' tests use.
+import gzip
 import random
 import ./plain
 import ./raster { Raster }
 import ./runs { Plan, Rows, Run }
 import ./sheet { Sheet }
+import ./textures { Pattern }
+import ./tile { Tile }
 
 // Wide enough for two vectors and a remainder.
 pub type SmallSide = Int where 1 <= it <= 70
@@ -51,10 +54,34 @@ pub fn as_runs(plan: Raster<u16>) -> Plan {
   Plan { width: plan.width, height: plan.height, bands }
 }
 
-pub fn is_black(printed: Sheet, x: Int, y: Int) -> Bool {
-  ((printed.row(y)[x / 32] >> (x % 32)) & 1) == 1
+// A sheet's lines, as the library reads them.
+pub data Unpacked { width: Int, height: Int, lines: List<u8> }
+
+pub fn unpacked(printed: Sheet) -> Unpacked {
+  lines = gzip.decompress(printed.stream, format: :zlib) catch _ { panic("it's a zlib stream") }
+  expect lines.size == printed.height * (1 + printed.width.ceil_div(8))
+  Unpacked { width: printed.width, height: printed.height, lines }
+}
+
+pub fn is_black(printed: Unpacked, x: Int, y: Int) -> Bool {
+  ((printed.lines[y * (printed.lines.size / printed.height) + 1 + x / 8] >> (7 - x % 8)) & 1) == 0
 }
 
 pub fn black_dots(printed: Sheet) -> Raster<Bool> {
-  plain.raster(printed.width, printed.height, (x, y) => is_black(printed, x, y))
+  dots = unpacked(printed)
+  plain.raster(printed.width, printed.height, (x, y) => is_black(dots, x, y))
+}
+
+// A sheet that's black wherever there's a #.
+pub fn sheet_of(rows: [Str]) -> Sheet {
+  solid = Tile(Pattern(:solid, 300))
+  Sheet.draw(rows[0].size, rows.size, rows.size, (_, _, edit canvas) => {
+    for row in rows {
+      for x, dot in row.bytes {
+        if dot == '#' { canvas.paint(x, x + 1, solid, 0) }
+      }
+
+      canvas.finish_row()
+    }
+  })
 }

@@ -3,6 +3,7 @@ import ./raster
 import ./render
 import ./samples { AnyPlan, SmallSide }
 import ./textures { Pattern }
+import ./tile { Tile }
 
 // A pixel is 0.5 mm on paper, and the gutter is 2 mm.
 fn shortfall(square: u16, texture: Texture) -> Text? {
@@ -35,9 +36,9 @@ test "a solid region that passes has a black square of 1.5 mm in print" (
   gauge = Gauge { scale, dpi: 150, margin: 2, min_patch: 6 }
   for region in regions.find(samples.as_runs(plan), raster.max_side) {
     if gauge.check(region, :solid) is not none { continue }
-    patterns =
-      List.filled_by(16, n => Pattern(if n == region.feature { :solid } else { :blank }, 150))
-    drawn = samples.black_dots(render.map(plan, scale, patterns, 2))
+    tiles =
+      List.filled_by(16, n => Tile(Pattern(if n == region.feature { :solid } else { :blank }, 150)))
+    drawn = samples.black_dots(render.map(samples.as_runs(plan), scale, tiles, 2))
     marks =
       plain.raster(drawn.width, drawn.height, (x, y) => u16(1) << Int(plain.pixel(drawn, x, y)))
     expect plain.find_regions(marks).any(mark => mark.feature == 1 and mark.square >= 9)
