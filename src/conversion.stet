@@ -1,14 +1,13 @@
-// The whole job, from a colored picture to the sheets to print and what's wrong with them.
+// The whole job, from a plan that's been matched to its legend to the sheets to print and what's
+// wrong with them.
 import parallel
 import ./assignment { Assignment }
 import ./confusions { Confusions }
 import ./key
 import ./legend { Entry, Legend }
-import ./matching { Strays }
+import ./matching { Matched, Strays }
 import ./paper { Dpi, Mm, Scale }
-import ./raster { Raster, Rgb }
 import ./render
-import ./runs
 import ./sheet { Sheet }
 import ./textures { Pattern }
 import ./tile { Tile }
@@ -35,19 +34,17 @@ pub data Conversion {
 pub type TooLarge = map | key
 
 pub fn convert(
-  picture: Raster<Rgb>,
+  matched: Matched,
   legend: Legend,
   confusions: Confusions,
   settings: Settings,
 ) -> Conversion {
   Settings { width, dpi, gutter, min_patch } = settings
-  scale =
-    Scale.to_width(picture.width, picture.height, paper.dots(width, dpi)) else fail TooLarge.map
+  plan = matched.plan
+  scale = Scale.to_width(plan.width, plan.height, paper.dots(width, dpi)) else fail TooLarge.map
   margin = paper.dots_covering(gutter, dpi).ceil_div(2)
   gauge = Gauge { scale, dpi, margin, min_patch }
 
-  matched = matching.match_colors(picture, legend.swatches)
-  plan = runs.Plan.of(matched.plan)
   neighbors = touching.pairs(plan, touching.reach(scale, margin))
   assigned = assignment.assign(legend.entries.map(entry => entry.pinned), neighbors, confusions)
 

@@ -6,6 +6,7 @@ import system
 import ./confusions
 import ./conversion { Conversion, Gutter, Settings, Width }
 import ./legend
+import ./matching
 import ./paper { Dpi }
 import ./png
 import ./png_read
@@ -75,11 +76,13 @@ fn convert(options: Options) -> Conversion {
   }
 
   file = io.read(options.plan.path()) catch e { fail bad_input("{e.unquoted()}") }
-  picture = png_read.decode(file) catch e { fail bad_input("{options.plan.text()}: {e.message}") }
+  picture = png_read.map_bands(file, band => matching.match_band(band, meanings.swatches)) catch e {
+    fail bad_input("{options.plan.text()}: {e.message}")
+  }
 
   Options { width, dpi, gutter, min_patch, .. } = options
   settings = Settings { width, dpi, gutter, min_patch }
-  conversion.convert(picture, meanings, confusable, settings) catch sheet {
+  conversion.convert(matching.join(picture), meanings, confusable, settings) catch sheet {
     fail bad_input("the {sheet.name} would be more than {raster.max_side.with_commas()} dots long")
   }
 }

@@ -21,7 +21,7 @@ fn with_tool(scene: fn()) {
 }
 
 fn printed(path: Str) -> Raster<Bool> {
-  picture = png_read.decode(read_file_bytes(path) else panic("it was saved"))
+  picture = samples.decode(read_file_bytes(path) else panic("it was saved"))
   expect picture.pixels.all(color => color == 0 or color == 0xffffff)
   Raster {
     width: picture.width,

@@ -1,5 +1,6 @@
 import random { Rng }
 import ./plain
+import ./raster { Raster }
 import ./samples { AnyPlan }
 
 const red: Rgb = 0xff0000
@@ -15,7 +16,14 @@ const three_swatches: List<Swatch> = [
   Swatch { color: purple, feature: 2 },
 ]
 
-fn match_row(colors: [Rgb]) -> Matched {
+fn match_colors(picture: Raster<Rgb>, swatches: [Swatch]) -> plain.Matched {
+  Matched { plan, unsure, strays } = samples.matched(picture, swatches)
+  var pixels = List<u16>()
+  for y in 0..plan.height { pixels.append(samples.row_sets(plan.row(y))) }
+  plain.Matched { plan: Raster { width: plan.width, height: plan.height, pixels }, unsure, strays }
+}
+
+fn match_row(colors: [Rgb]) -> plain.Matched {
   match_colors(Raster { width: colors.size, height: 1, pixels: colors }, three_swatches)
 }
 
@@ -46,7 +54,9 @@ fn any_mix(edit rng: Rng, first: Rgb, second: Rgb, noise: Int) -> Rgb {
   part = rng.below(256)
   var mix: Rgb = 0
   for shift in [0, 8, 16] {
-    level = (Int(channel(first, shift)) * (255 - part) + Int(channel(second, shift)) * part) / 255
+    level = (
+      Int(shades.channel(first, shift)) * (255 - part) + Int(shades.channel(second, shift)) * part
+    ) / 255
     mix |= u32((level + rng.below(2 * noise + 1) - noise).clamp(0, 255)) << shift
   }
 
@@ -68,6 +78,18 @@ test "matches the plain version where the legend's colors are mixes of each othe
     palette[if is_speck { rng.below(16) } else { plain.pixel(plan, x, y).trailing_zeros() }]
   })
 
+  expect match_colors(picture, swatches) == plain.match_colors(picture, swatches)
+}
+
+// Specks and runs of every mix lie on both sides of two seams.
+test "bands join without a seam" (seed: u32) {
+  var rng = random.new(seed), pixels = List<Rgb>()
+  (first, second) = (any_color(edit rng), any_color(edit rng))
+  palette = List.filled_by(7, _ => any_mix(edit rng, first, second, 12))
+  swatches = one_name_each(palette[..5])
+  height = 2 * runs.band_rows + rng.below(6)
+  while pixels.size < 4 * height { pixels.grow_by(1 + rng.below(7), palette[rng.below(7)]) }
+  picture = Raster { width: 4, height, pixels: pixels[..4 * height] }
   expect match_colors(picture, swatches) == plain.match_colors(picture, swatches)
 }
 
@@ -132,23 +154,23 @@ test "every other thin line is kept" (sample: AnyPlan, kind: RealLine, is_turned
     (x, y) => features.only(plain.pixel(drawn, x, y).feature),
   )
   expect match_colors(turned(picture, is_turned), swatches)
-    == Matched { plan: turned(plan, is_turned) }
+    == plain.Matched { plan: turned(plan, is_turned) }
 }
 
 test "a blended edge doesn't become a third feature" {
   expect match_row([red, 0x900070, 0x700090, blue])
-    == Matched { plan: samples.drawn(["0011"]), unsure: 2 }
+    == plain.Matched { plan: samples.drawn(["0011"]), unsure: 2 }
 }
 
 test "a pixel is sure up to a distance of 12" {
-  expect match_row([red, 0x802c80, red]) == Matched { plan: samples.drawn(["020"]) }
+  expect match_row([red, 0x802c80, red]) == plain.Matched { plan: samples.drawn(["020"]) }
   expect match_row([red, 0x802d80, red]).unsure == 1
 }
 
 test "a thin line in the wrong shade is kept, and noticed" {
   strays = Strays { count: 1, x: 1, y: 0, color: 0x802d80 }
   expect match_row([red, 0x802d80, red])
-    == Matched { plan: samples.drawn(["020"]), unsure: 1, strays }
+    == plain.Matched { plan: samples.drawn(["020"]), unsure: 1, strays }
 }
 
 test "an area in a color that the legend lacks is noticed" {
@@ -163,7 +185,7 @@ test "even the farthest color is matched" {
 }
 
 // Each digit is a pixel in the color of that swatch.
-fn match_drawn(rows: [Str], swatches: [Swatch]) -> Matched {
+fn match_drawn(rows: [Str], swatches: [Swatch]) -> plain.Matched {
   picture = plain.raster(rows[0].size, rows.size, (x, y) => swatches[rows[y][x] - '0'].color)
   match_colors(picture, swatches)
 }
@@ -181,20 +203,23 @@ test "a smoothed edge is up to 12 from a mix, beside the stretch or past its end
 
 test "both names of a mix have to be within two pixels" {
   swatches = one_name_each([white, black, gray])
-  expect match_drawn(["00201"], swatches) == Matched { plan: samples.drawn(["00001"]), unsure: 1 }
-  expect match_drawn(["02001"], swatches) == Matched { plan: samples.drawn(["02001"]) }
+  expect match_drawn(["00201"], swatches)
+    == plain.Matched { plan: samples.drawn(["00001"]), unsure: 1 }
+  expect match_drawn(["02001"], swatches) == plain.Matched { plan: samples.drawn(["02001"]) }
 }
 
 test "a mix can be of any color that a nearby name has" {
   swatches = one_name_each([white, red, gray]) + [Swatch { color: black, feature: 1 }]
-  expect match_drawn(["021"], swatches) == Matched { plan: samples.drawn(["001"]), unsure: 1 }
+  expect match_drawn(["021"], swatches) == plain.Matched { plan: samples.drawn(["001"]), unsure: 1 }
 }
 
 test "smoothed pixels are judged at once, and lend no name" {
   // The light gray is a mix only of white and the gray, and is the nearest color to the gray.
   swatches = one_name_each([white, black, gray, 0xc0c0c0, 0x000040])
-  expect match_drawn(["03241"], swatches) == Matched { plan: samples.drawn(["00441"]), unsure: 2 }
-  expect match_drawn(["14230"], swatches) == Matched { plan: samples.drawn(["14400"]), unsure: 2 }
+  expect match_drawn(["03241"], swatches)
+    == plain.Matched { plan: samples.drawn(["00441"]), unsure: 2 }
+  expect match_drawn(["14230"], swatches)
+    == plain.Matched { plan: samples.drawn(["14400"]), unsure: 2 }
 }
 
 test "a smoothed pixel that's as near to both sides takes the earlier row" {
@@ -208,7 +233,7 @@ test "a smoothed pixel that's as near to both sides takes the earlier row" {
 test "a smoothed pixel near a real region of its color joins that name, even across a corner" {
   rows = ["22000", "22000", "11200", "11100", "11100"]
   expect match_drawn(rows, one_name_each([white, black, gray]))
-    == Matched { plan: samples.drawn(rows), unsure: 1 }
+    == plain.Matched { plan: samples.drawn(rows), unsure: 1 }
 }
 
 test "a smoothed pixel with only smoothed neighbors is kept, and noticed" {

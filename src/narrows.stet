@@ -18,7 +18,7 @@ pub fn each_row(plan: Plan, margin: Size, visit: fn([Run])) {
       widen_survivors(cleared, reach, edit spans)
       overlay(spans, u16(plan.width), edit widened)
       window.add(cleared_y, widened, (y, near) => {
-        runs.combine(plan.row(y), near, edit narrow, (own, kept) => own & ~kept)
+        runs.subtract(plan.row(y), near, edit narrow)
         visit(narrow)
       })
     })

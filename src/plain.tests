@@ -1,7 +1,7 @@
 // The plain version: slow, obvious code that works one pixel at a time. The vector code is tested
 // against it, so it must never call that code.
 import ./legend { Swatch }
-import ./matching { Matched, Strays }
+import ./matching { Strays }
 import ./raster { Raster }
 import ./regions { Region }
 import ./textures { Texture }
@@ -134,6 +134,8 @@ fn is_smoothed(named: Raster<u16>, x: Int, y: Int, color: u32, swatches: [Swatch
     first.feature != second.feature and is_near_mix(color, first.color, second.color)
   }))
 }
+
+pub data Matched { plan: Raster<u16>, unsure: Int = 0, strays: Strays? = none }
 
 pub fn match_colors(picture: Raster<u32>, swatches: [Swatch]) -> Matched {
   named = raster(picture.width, picture.height, (x, y) => {

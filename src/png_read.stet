@@ -1,11 +1,13 @@
 // Reads a PNG picture.
 import gzip
+import ./bands { Band, Banded }
 import ./png { Chunk, Problem }
 import ./png_filters
 import ./png_pixels { PixelFormat }
-import ./raster { Raster, Rgb, Side }
+import ./raster { Rgb, Side }
 
-pub fn decode(file: [u8]) -> Raster<Rgb> {
+// Calls `make` with each band of the picture, on all cores.
+pub fn map_bands<T: Owned>(file: [u8], make: pure fn(Band) -> T) -> Banded<T> {
   chunks = png.chunks(file)
   Header { width, height, format, passes } = read_header(chunks)
 
@@ -17,15 +19,18 @@ pub fn decode(file: [u8]) -> Raster<Rgb> {
 
   if lines.size != expected { fail Problem.damaged }
 
-  var pixels = List.filled(width * height, u32(0)), start = 0
-  for pass in passes {
-    end = start + pass.size(format)
-    png_filters.undo(edit lines[start..end], format.size_of(pass.columns), format.size_of(1))
-    pass.place(lines[start..end], format, width, edit pixels)
-    start = end
+  var starts: List<Size> = [0]
+  for n, pass in passes {
+    starts.push(starts[n] + pass.size(format))
+    edit own_lines = lines[starts[n]..starts[n + 1]]
+    png_filters.undo(edit own_lines, format.size_of(pass.columns), format.size_of(1))
   }
 
-  Raster { width, height, pixels }
+  bands.map_pixels(width, height, (y, edit colors) => {
+    for n, pass in passes {
+      pass.place(lines[starts[n]..starts[n + 1]], format, y, edit colors)
+    }
+  }, make)
 }
 
 // The bodies of all the chunks of one kind, joined.
@@ -93,17 +98,16 @@ fn Lattice.over(self, width: Side, height: Side) -> Pass? {
 
 fn Pass.size(self, format: PixelFormat) -> Size { @rows * (1 + format.size_of(@columns)) }
 
-fn Pass.place(self, lines: [u8], format: PixelFormat, width: Side, edit pixels: [Rgb]) {
+// Fills in the pixels that this pass has in row `y` of the picture.
+fn Pass.place(self, lines: [u8], format: PixelFormat, y: Size, edit colors: [Rgb]) {
   Lattice { left, top, across, down } = @lattice
-  line_size = lines.size / @rows
-  pixels.parallel_chunks(width, (start, edit colors) => {
-    y = start / width
-    if y % down != top { return }
-    row = lines[y / down * line_size..][1..line_size]
-    if across == 1 {
-      format.read_row(row, edit colors)
-    } else {
-      for n in 0..@columns { colors[left + n * across] = format.color_at(row, n) }
-    }
-  })
+  if y % down != top { return }
+  row = lines.chunk(y / down, lines.size / @rows)[1..]
+  if across == 1 {
+    format.read_row(row, edit colors)
+  } else {
+    var spaced = List.filled(@columns, u32(0))
+    format.read_row(row, edit spaced)
+    for n, color in spaced { colors[left + n * across] = color }
+  }
 }

@@ -1,4 +1,6 @@
 import ./plain
+import ./raster { Raster }
+import ./samples { decode }
 
 // The pass that each pixel of a tile is in, as the PNG standard draws it.
 const tile = [

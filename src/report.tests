@@ -2,6 +2,7 @@ import ./confusions
 import ./conversion { Settings }
 import ./legend
 import ./plain
+import ./samples
 
 // A hall and a shop, each about 20 mm square, with a wall between them that's thinner than a dot.
 fn converted(shop_color: u32, table_text: Str) -> Conversion {
@@ -13,11 +14,12 @@ fn converted(shop_color: u32, table_text: Str) -> Conversion {
     shop_color
   })
 
+  meanings = legend.parse(
+    "color,name,texture\nred,Hall,dots_fine\nblue,Shop,dots_coarse\nblack,\"Wall, thin\",solid"
+  )
   conversion.convert(
-    picture,
-    legend.parse(
-      "color,name,texture\nred,Hall,dots_fine\nblue,Shop,dots_coarse\nblack,\"Wall, thin\",solid"
-    ),
+    samples.matched(picture, meanings.swatches),
+    meanings,
     confusions.parse(table_text),
     Settings { width: 40.1, dpi: 150, gutter: 2, min_patch: 6 },
   )
@@ -53,9 +55,10 @@ test "a color that the legend lacks is a warning" {
 test "a thin wall is listed though it's joined to a thick one" {
   picture =
     plain.raster(400, 250, (x, y) => if x < 50 or 120 <= y < 130 { u32(0) } else { 0xffffff })
+  meanings = legend.parse("color,name,texture\nwhite,Hall,blank\nblack,Wall,solid")
   made = conversion.convert(
-    picture,
-    legend.parse("color,name,texture\nwhite,Hall,blank\nblack,Wall,solid"),
+    samples.matched(picture, meanings.swatches),
+    meanings,
     confusions.parse(""),
     Settings { width: 40, dpi: 254, gutter: 2, min_patch: 6 },
   )

@@ -41,6 +41,10 @@ pub fn unite(first: [Run], second: [Run], edit union: List<Run>) {
   combine(first, second, edit union, (one, other) => one | other)
 }
 
+pub fn subtract(whole: [Run], part: [Run], edit rest: List<Run>) {
+  combine(whole, part, edit rest, (one, other) => one & ~other)
+}
+
 // Rows of any length, one after another in one list.
 pub data Rows<T> { items: List<T> = [], starts: List<Size> = [0] }
 
@@ -52,8 +56,11 @@ pub fn Rows.push<T: Copy>(edit self, row: [T]) {
   from row
 
   @items.extend(row)
-  @starts.push(@items.size)
+  @end_row()
 }
+
+// Makes a row of the items that have been added since the last one.
+pub fn Rows.end_row(edit self) { @starts.push(@items.size) }
 
 // A plan is made and stored in bands of this many rows. Its last band may have fewer.
 pub const band_rows = 128
@@ -62,29 +69,3 @@ pub const band_rows = 128
 pub data Plan { width: Side, height: Side, bands: List<Rows<Run>> }
 
 pub fn Plan.row(self, y: Size) -> [Run] { @bands[y / band_rows].row(y % band_rows) }
-
-pub fn Plan.of(picture: raster.Raster<FeatureSet>) -> Plan {
-  var bands = List.filled(picture.height.ceil_div(band_rows), Rows<Run> {}), row = List<Run>()
-  for y in 0..picture.height {
-    row.clear()
-    sets = picture.row(y)
-    var end = 0
-    while end < sets.size {
-      end += run_length(sets[end..])
-      row.push(Run { end: u16(end), set: sets[end - 1] })
-    }
-
-    bands[y / band_rows].push(row)
-  }
-
-  Plan { width: picture.width, height: picture.height, bands }
-}
-
-simd fn run_length(sets: [FeatureSet]) -> Size {
-  first = sets[0]
-  for x, set in sets {
-    if set != first { return x }
-  }
-
-  sets.size
-}

@@ -1,8 +1,12 @@
 // Inputs and helpers that several modules' tests use.
 import gzip
 import random
+import ./bands { Band }
+import ./legend { Swatch }
+import ./matching { Matched }
 import ./plain
-import ./raster { Raster }
+import ./png_read
+import ./raster { Raster, Rgb }
 import ./runs { Plan, Rows, Run }
 import ./sheet { Sheet }
 import ./textures { Pattern }
@@ -52,6 +56,31 @@ pub fn as_runs(plan: Raster<u16>) -> Plan {
   var bands = List.filled(plan.height.ceil_div(runs.band_rows), Rows<Run> {})
   for y in 0..plan.height { bands[y / runs.band_rows].push(row_runs(plan.row(y))) }
   Plan { width: plan.width, height: plan.height, bands }
+}
+
+pub fn matched(picture: Raster<Rgb>, swatches: [Swatch]) -> Matched {
+  banded = bands.map_pixels(
+    picture.width,
+    picture.height,
+    (y, edit colors) => colors.copy_from(picture.row(y)),
+    band => matching.match_band(band, swatches),
+  )
+  matching.join(banded)
+}
+
+pub fn own_pixels(band: Band) -> List<Rgb> {
+  var pixels = List<Rgb>()
+  for y in band.top..band.bottom {
+    start = pixels.size
+    for run in band.rows.row(y - band.first()) { pixels.grow_to(start + run.end, run.color) }
+  }
+
+  pixels
+}
+
+pub fn decode(file: [u8]) -> Raster<Rgb> {
+  picture = png_read.map_bands(file, band => own_pixels(band))
+  Raster { width: picture.width, height: picture.height, pixels: picture.bands.flatten() }
 }
 
 // A sheet's lines, as the library reads them.
