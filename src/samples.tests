@@ -1,7 +1,9 @@
 // Inputs and helpers that several modules' tests use.
 import gzip
-import random
+import random { Rng }
+import ./adler { Adler }
 import ./bands { Band }
+import ./deflate
 import ./legend { Swatch }
 import ./matching { Matched }
 import ./plain
@@ -81,6 +83,65 @@ pub fn own_pixels(band: Band) -> List<Rgb> {
 pub fn decode(file: [u8]) -> Raster<Rgb> {
   picture = png_read.map_bands(file, band => own_pixels(band))
   Raster { width: picture.width, height: picture.height, pixels: picture.bands.flatten() }
+}
+
+// New bytes, and copies from near and far.
+pub fn repetitive_bytes(edit rng: Rng, size: Int) -> List<u8> {
+  var bytes = List<u8>()
+  while bytes.size < size {
+    if bytes.is_empty() or rng.below(2) == 0 {
+      bytes.push(u8(rng.below(1 << rng.below(9))))
+    } else {
+      distance = 1 + rng.below(min(bytes.size, 1 << rng.below(12)))
+      for _ in 0..rng.below(1 << rng.below(11)) { bytes.push(bytes[bytes.size - distance]) }
+    }
+  }
+
+  bytes[..size]
+}
+
+// A zlib stream of the bytes, by the library, or with no compression, or with copies from any
+// distance that fits, which no compressor would choose.
+pub fn any_stream(edit rng: Rng, bytes: [u8]) -> List<u8> {
+  var sum = Adler {}
+  for piece in bytes.chunks(65_536) { sum.append(Adler.of(piece)) }
+  match rng.below(5) {
+    0 | 1 => gzip.compress(bytes, :zlib)
+    2 => {
+      var stored = List<u8>()
+      for piece in bytes.chunks(1 + rng.below(2000)) {
+        stored.append(concat([
+          [0],
+          u16(piece.size).le_bytes(),
+          (~u16(piece.size)).le_bytes(),
+          piece,
+        ]))
+      }
+
+      deflate.join([deflate.Part { bytes: stored, sum }])
+    }
+    else => {
+      var packer = deflate.Packer(), at = 0
+      while at < bytes.size {
+        distance = 1 + rng.below(1 << rng.below(9))
+        length = if distance > at {
+          0
+        } else {
+          bytes[at..].common_prefix(bytes[at - distance..]).size
+        }
+
+        if length < 3 {
+          packer.add_byte(bytes[at])
+        } else {
+          packer.add_copy(length, deflate.Distance(distance))
+        }
+
+        at += if length < 3 { 1 } else { length }
+      }
+
+      deflate.join([packer.into_part(sum)])
+    }
+  }
 }
 
 // A sheet's lines, as the library reads them.
