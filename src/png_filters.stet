@@ -39,7 +39,7 @@ simd fn undo_row(filter: u8, above: [u8], edit row: [u8], step: Size) {
 }
 
 // The neighbor that's nearest to left + up - corner.
-inline fn paeth(left: u8, up: u8, corner: u8) -> u8 {
+pub inline fn paeth(left: u8, up: u8, corner: u8) -> u8 {
   // This is nearly always so in a flat-colored picture.
   if up == corner { return left }
 

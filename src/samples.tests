@@ -85,6 +85,40 @@ pub fn decode(file: [u8]) -> Raster<Rgb> {
   Raster { width: picture.width, height: picture.height, pixels: picture.bands.flatten() }
 }
 
+// Rows of pixels that have `step` bytes. Each is the one above with a few runs painted over it.
+pub fn flat_rows(edit rng: Rng, width: Int, height: Int, step: Int) -> List<List<u8>> {
+  var row = List.filled(width * step, u8(0))
+  List.filled_by(height, _ => {
+    for _ in 0..rng.below(4) {
+      pixel = List.filled_by(step, _ => [u8(0), 0, 0, 1, 2, 128, 255][rng.below(7)])
+      left = rng.below(width)
+      count = 1 + rng.below(1 + ((width - left - 1) >> rng.below(4)))
+      row[left * step..(left + count) * step].copy_from(pixel.repeat(count))
+    }
+
+    row
+  })
+}
+
+// PNG's lines for some rows, with any filters, as the standard words them.
+pub fn filtered(edit rng: Rng, rows: [List<u8>], step: Int) -> List<u8> {
+  var lines = List<u8>(), above = List.filled(rows[0].size, u8(0))
+  for row in rows {
+    filter = rng.below(5)
+    lines.push(u8(filter))
+    for n, byte in row {
+      (left, up) = (Int(row.get(n - step) else 0), Int(above[n]))
+      corner = Int(above.get(n - step) else 0)
+      nearest = [left, up, corner].min_by(other => (left + up - corner - other).abs()) else 0
+      lines.push(u8.wrap(byte - [0, left, up, (left + up) / 2, nearest][filter]))
+    }
+
+    above = row
+  }
+
+  lines
+}
+
 // New bytes, and copies from near and far.
 pub fn repetitive_bytes(edit rng: Rng, size: Int) -> List<u8> {
   var bytes = List<u8>()
