@@ -21,6 +21,28 @@ pub fn Band.new(width: Side, height: Side, number: Size) -> Band {
 // The picture's row that comes first in `rows`.
 pub fn Band.first(self) -> Size { max(@top - overlap, 0) }
 
+// Puts a picture's rows into bands as they arrive.
+pub type Cutter { height: Side, band: Band, finished: List<Band> = [] }
+
+pub fn Cutter.new(width: Side, height: Side) -> Cutter {
+  Cutter { height, band: Band(width, height, 0) }
+}
+
+pub fn Cutter.add(edit self, row: [ColorRun]) {
+  @band.rows.push(row)
+  end = @band.first() + @band.rows.count()
+
+  // The last row finishes two bands, if the second lies within the overlap of the first.
+  while @band.top < @height and end == min(@band.bottom + overlap, @height) {
+    var next = Band(@band.width, @height, @band.top / band_rows + 1)
+    next.rows.items.reserve(@band.rows.items.size)
+    for y in next.first()..end { next.rows.push(@band.rows.row(y - @band.first())) }
+    @finished.push(replace(edit @band, next))
+  }
+}
+
+pub fn Cutter.take_finished(edit self) -> List<Band> { @finished.take() }
+
 // What was made from each of a picture's bands, from the top down.
 pub data Banded<T> { width: Side, height: Side, bands: List<T> }
 

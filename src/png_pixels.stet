@@ -1,4 +1,5 @@
 // Turns PNG's kinds of pixel into colors. Whatever is transparent shows the white of the paper.
+import ./bands { ColorRun }
 import ./png { Problem }
 import ./raster { Rgb, rgb }
 
@@ -41,6 +42,20 @@ pub fn PixelFormat.new(code: u8, depth: u8, palette: [u8], transparency: [u8]) -
 // How many bytes this many pixels take.
 pub fn PixelFormat.size_of(self, pixels: Int) -> Size {
   (pixels * @kind.channels * @depth).ceil_div(8)
+}
+
+// How many bytes a pixel takes, unless it shares one with others.
+pub fn PixelFormat.whole_bytes(self) -> Size? {
+  if @depth >= 8 { @size_of(1) } else { none }
+}
+
+// Each run comes with a pixel's bytes, the first one lowest, and leaves with its color.
+pub simd fn PixelFormat.read_runs(self, edit found: [ColorRun]) {
+  if (@kind, @depth, @clear) is (:color, 8, none) {
+    for edit run in found { run.color = run.color.swap_bytes() >> 8 }
+  } else {
+    for edit run in found { run.color = @color_at(run.color.le_bytes(), 0) }
+  }
 }
 
 pub fn PixelFormat.read_row(self, row: [u8], edit colors: [Rgb]) {

@@ -1,21 +1,33 @@
 // Reads a PNG picture.
 import gzip
 import ./bands { Band, Banded }
+import ./inflate
 import ./png { Chunk, Problem }
 import ./png_filters
 import ./png_pixels { PixelFormat }
+import ./png_stages
 import ./raster { Rgb, Side }
 
 // Calls `make` with each band of the picture, on all cores.
 pub fn map_bands<T: Owned>(file: [u8], make: pure fn(Band) -> T) -> Banded<T> {
   chunks = png.chunks(file)
-  Header { width, height, format, passes } = read_header(chunks)
+  header = read_header(chunks)
+  stream = contents(chunks, "IDAT", inflate.padding)
+  if not header.is_interlaced {
+    Header { width, height, format, .. } = header
+    if png_stages.map_bands(stream, width, height, format, make) is some(picture) { return picture }
+  }
+
+  map_as_bytes(stream[..stream.size - inflate.padding], header, make)
+}
+
+// This reads any picture, and has the last word on whether one is damaged.
+fn map_as_bytes<T: Owned>(stream: [u8], header: Header, make: pure fn(Band) -> T) -> Banded<T> {
+  Header { width, height, format, passes, .. } = header
 
   // Nothing as large as the header says is allocated until the file has proved to hold that much.
   expected = passes.sum(pass => pass.size(format))
-  var lines = gzip.decompress(contents(chunks, "IDAT"), expected, :zlib) catch _ {
-    fail Problem.damaged
-  }
+  var lines = gzip.decompress(stream, expected, :zlib) catch _ { fail Problem.damaged }
 
   if lines.size != expected { fail Problem.damaged }
 
@@ -33,17 +45,23 @@ pub fn map_bands<T: Owned>(file: [u8], make: pure fn(Band) -> T) -> Banded<T> {
   }, make)
 }
 
-// The bodies of all the chunks of one kind, joined.
-fn contents(chunks: [Chunk], kind: Str) -> List<u8> {
+// The bodies of all the chunks of one kind, joined, and then some zeros.
+fn contents(chunks: [Chunk], kind: Str, padding: Size = 0) -> List<u8> {
+  wanted = chunks.filter(chunk => chunk.kind == kind.bytes)
   var joined = List<u8>()
-  for chunk in chunks {
-    if chunk.kind == kind.bytes { joined.extend(chunk.body) }
-  }
-
+  joined.reserve_exact(wanted.sum(chunk => chunk.body.size) + padding)
+  for chunk in wanted { joined.extend(chunk.body) }
+  joined.grow_by(padding, 0)
   joined
 }
 
-type Header { width: Side, height: Side, format: PixelFormat, passes: List<Pass> }
+type Header {
+  width: Side,
+  height: Side,
+  format: PixelFormat,
+  is_interlaced: Bool,
+  passes: List<Pass>,
+}
 
 fn read_header(chunks: [Chunk]) -> Header {
   header = contents(chunks, "IHDR")
@@ -60,6 +78,7 @@ fn read_header(chunks: [Chunk]) -> Header {
     width,
     height,
     format: PixelFormat(color_type, depth, contents(chunks, "PLTE"), contents(chunks, "tRNS")),
+    is_interlaced: interlace == 1,
     passes: lattices.filter_map(lattice => lattice.over(width, height)),
   }
 }

@@ -1,3 +1,4 @@
+import random { Rng }
 import ./plain
 import ./raster { Raster }
 import ./samples { decode }
@@ -72,4 +73,83 @@ test "any contents are either read or refused" (
 
   picture = decode(file) catch :damaged { return }
   expect picture.pixels.size == width
+}
+
+// A header and a stream, for a flat picture in any format of one to four bytes a pixel.
+fn any_picture(edit rng: Rng, width: Int, height: Int) -> (Header, List<u8>) {
+  (code, depth, step) = [
+    (0, 8, 1),
+    (3, 8, 1),
+    (0, 16, 2),
+    (4, 8, 2),
+    (2, 8, 3),
+    (2, 8, 3),
+    (6, 8, 4),
+    (4, 16, 4),
+  ][rng.below(8)]
+  palette = List.filled_by(3 * 256, _ => u8(rng.below(256)))
+  transparency = List.filled(if code == 2 { 6 * rng.below(2) } else { 2 * rng.below(2) }, u8(0))
+  header = Header {
+    width,
+    height,
+    format: PixelFormat(u8(code), u8(depth), palette, transparency),
+    is_interlaced: false,
+    passes: whole_picture.filter_map(lattice => lattice.over(width, height)),
+  }
+
+  lines = samples.filtered(edit rng, samples.flat_rows(edit rng, width, height, step), step)
+  (header, samples.any_stream(edit rng, lines))
+}
+
+fn in_stages(header: Header, stream: [u8]) -> Banded<Band>? {
+  padded = stream + List.filled(inflate.padding, u8(0))
+  png_stages.map_bands(padded, header.width, header.height, header.format, band => band)
+}
+
+// Runs of one color may be cut in different places, so they're compared as pixels.
+fn spelled_out(picture: Banded<Band>) -> List<(Int, Int, Int, List<Rgb>)> {
+  picture.bands.map(band => {
+    whole = Band { ..band, top: 0, bottom: band.rows.count() }
+    (Int(band.top), Int(band.bottom), Int(band.width), samples.own_pixels(whole))
+  })
+}
+
+fn expect_same_both_ways(header: Header, stream: [u8]) {
+  staged = in_stages(header, stream) else panic("it's flat and undamaged")
+  expect spelled_out(staged) == spelled_out(map_as_bytes(stream, header, band => band))
+}
+
+test "a flat picture is read in stages as it is by bytes" (seed: u32) {
+  var rng = random.new(seed)
+  (width, height) = (1 + rng.below(1 << rng.below(9)), 1 + rng.below(8))
+  (header, stream) = any_picture(edit rng, width, height)
+  expect_same_both_ways(header, stream)
+}
+
+test "both ways cut the same bands, wherever the picture ends" {
+  var rng = random.new(1)
+  (header, stream) = any_picture(edit rng, 2, each(127, 128, 129, 132, 133, 256, 261))
+  expect_same_both_ways(header, stream)
+}
+
+test "the stages leave a picture that has the wrong size or checksum" (seed: u32) {
+  var rng = random.new(seed)
+  (header, stream) = any_picture(edit rng, 5, 3)
+  for height in [2, 4] {
+    expect in_stages(Header { ..header, height }, stream) is none
+  }
+
+  var changed = copy stream
+  changed[stream.size - 1 - rng.below(4)] ^= u8(1) << rng.below(8)
+  expect in_stages(header, changed) is none
+  expect map_as_bytes(changed, header, band => band) fails :damaged
+}
+
+test "a busy picture is left by the stages, and still read" {
+  var rng = random.new(1)
+  grays = List.filled_by(6000, _ => u8(rng.below(256)))
+  file = gray_file(6000, 1, 0, [u8(0)] + grays)
+  chunks = png.chunks(file)
+  expect in_stages(read_header(chunks), contents(chunks, "IDAT")) is none
+  expect decode(file).pixels == grays.map(gray => u32(gray) * 0x010101)
 }

@@ -44,6 +44,7 @@ pub fn Expander.add(edit self, tokens: [Token]) -> Lines {
   limit = before + @spare_stretches
   @size = expand(tokens, edit @stretches, @size, limit, @step)
   @spare_stretches -= @stretches.size - before
+  if @spare_stretches < 0 { fail Unreadable {} }
 
   (start, end) = (@delivered, @size - @size % @line_size)
   lines = Lines { stretches: @stretches[covering(@stretches, start)..], start, end }
