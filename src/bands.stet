@@ -5,7 +5,7 @@ import ./raster { Rgb, Side }
 import ./runs { Rows, band_rows }
 
 // As a Run, but of one color. Neighbors may have the same one.
-pub data ColorRun { end: u16, color: Rgb }
+pub data ColorRun { end: u32 where it <= raster.max_side, color: Rgb }
 
 // A band also has this many rows of each neighbor.
 pub const overlap = 4
@@ -74,7 +74,7 @@ simd fn add_runs(colors: [Rgb], edit found: List<ColorRun>) {
     var changes = masks.bitmask_x32(k => here[k] != next[k])
     while changes != 0 {
       x = at + changes.trailing_zeros()
-      found.push(ColorRun { end: u16(x + 1), color: colors[x] })
+      found.push(ColorRun { end: u32(x + 1), color: colors[x] })
       changes &= changes - 1
     }
 
@@ -82,6 +82,6 @@ simd fn add_runs(colors: [Rgb], edit found: List<ColorRun>) {
   }
 
   for x in at..colors.size {
-    if colors.get(x + 1) != colors[x] { found.push(ColorRun { end: u16(x + 1), color: colors[x] }) }
+    if colors.get(x + 1) != colors[x] { found.push(ColorRun { end: u32(x + 1), color: colors[x] }) }
   }
 }

@@ -36,11 +36,14 @@ type DistanceSymbol = u8 where it <= no_distance
 // How far back a copy starts, in the form that's written.
 pub type Distance { pub readonly bytes: Size, symbol: DistanceSymbol, extra: u16 }
 
-pub fn Distance.new(bytes: Size) -> Distance {
+pub inline fn Distance.new(bytes: Size) -> Distance {
   require 1 <= bytes <= huffman.max_distance
 
-  symbol = huffman.distances.partition_point(range => range.base <= bytes) - 1
-  Distance { bytes, symbol: u8(symbol), extra: u16(bytes - huffman.distances[symbol].base) }
+  // The symbol gives the highest two bits of one less than the distance.
+  less = u16(bytes - 1)
+  extra_bits = max(less.bit_width() - 2, 0)
+  high = less >> extra_bits
+  Distance { bytes, symbol: u8(2 * extra_bits + high), extra: less - (high << extra_bits) }
 }
 
 pub type Packer { tokens: List<Token> = [], written: Bits = Bits {} }

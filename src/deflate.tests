@@ -50,3 +50,11 @@ test "a copy can have any length" {
   stream = join([packer.into_part(Adler(size, 0, 0))])
   expect gzip.decompress(stream, format: :zlib) == List.filled(size, u8(0))
 }
+
+test "every distance is in its symbol's range" {
+  for bytes in 1..=huffman.max_distance {
+    distance = Distance(bytes)
+    range = huffman.distances[distance.symbol]
+    expect range.base + distance.extra == bytes and (distance.extra >> range.extra_bits) == 0
+  }
+}

@@ -4,6 +4,7 @@
 // of red and blue would become a sliver of the legend's purple. So a pixel that's close to no color
 // of the legend chooses only among the features that are close to it on the plan. So does a
 // smoothed edge, which is a thin blend that happens to be close to a color of the legend.
+import arrays
 import ./bands { Band, Banded, ColorRun }
 import ./features { FeatureSet }
 import ./legend { Swatch }
@@ -65,104 +66,125 @@ pub fn match_band(band: Band, swatches: [Swatch]) -> MatchedBand {
 
 // Leaves the empty set at each pixel that's close to no swatch.
 simd fn match_close(picture: Rows<ColorRun>, swatches: [Swatch]) -> Rows<Run> {
-  var sets = List<FeatureSet>()
-  for block in picture.items.chunks(lanes) {
-    var colors = [u32(0); lanes]
-    for k, run in block { colors[k] = run.color }
-    sets.extend(shades.nearest(colors, swatches, [features.all; lanes], shades.close))
+  size = picture.items.size
+  var colors = picture.items.map(run => run.color), sets = List.filled(size.round_up(lanes), u16(0))
+  colors.grow_to(sets.size, 0)
+  for at in 0..sets.size by lanes {
+    found = shades.nearest(block(colors, at), swatches, [features.all; lanes], shades.close)
+    sets[at..at + lanes].copy_from(found)
   }
 
-  var named = Rows<Run> {}, row = List<Run>()
+  var named = List.filled(size, Run { end: 0, set: 0 }), starts: List<Size> = [0], count = 0
   for y in 0..picture.count() {
-    row.clear()
-    for n, run in picture.row(y) { runs.add(edit row, run.end, sets[picture.starts[y] + n]) }
-    named.push(row)
+    var last = -1
+    for n in picture.starts[y]..picture.starts[y + 1] {
+      count += Int(sets[n] != last)
+      named[count - 1] = Run { end: u16(picture.items[n].end), set: sets[n] }
+      last = sets[n]
+    }
+
+    starts.push(count)
   }
 
-  named
+  named.truncate(count)
+  Rows { items: named, starts }
+}
+
+inline fn block<T: Plain>(items: [T], at: Size) -> [T; lanes] {
+  var found = [items[at]; lanes]
+  found.copy_from(items[at..at + lanes])
+  found
 }
 
 // Takes the names from smoothed edges: pixels that are in no two-by-two block of their own feature,
 // and whose color is a mix of two other features nearby.
 fn without_smoothed(band: Band, named: Rows<Run>, swatches: [Swatch]) -> Rows<Run> {
-  var sure = Rows<Run> {}, mixes = Mixes(swatches)
-  var window = Window(band.width, named.count(), blend_radius)
-  nothing: List<Run> = [Run { end: u16(band.width), set: 0 }]
-  var above = copy nothing, below = List<Run>()
-  var blocks = List<Run>(), thin = List<Run>(), smoothed = List<Run>(), kept = List<Run>()
-  for newest in 0..named.count() {
-    window.add(newest, named.row(newest), (y, columns) => {
-      row = named.row(y)
-      find_blocks(
-        row,
-        if y + 1 < named.count() { named.row(y + 1) } else { nothing[..] },
-        edit below,
-      )
-      runs.unite(above, below, edit blocks)
-      swap(edit above, edit below)
-      runs.subtract(row, blocks, edit thin)
+  var sure = Rows<Run> {}, mixes = Mixes(swatches), smoothed = List<Run>(), kept = List<Run>()
+  sure.items.reserve(named.items.size)
+  nothing = [Run { end: u16(band.width), set: 0 }]
+  for y in 0..named.count() {
+    var around = arrays.map([-2, -1, 0, 1, 2], down => Walk {
+      row: if 0 <= y + down < named.count() { named.row(y + down) } else { nothing[..] },
+    })
 
-      smoothed.clear()
-      var around = Surroundings { colors: band.rows.row(y), columns }, start: u16 = 0
-      for run in thin {
-        if run.set != 0 {
-          around.each_stretch(start, run.end, (left, right, color, near) => {
-            if not mixes.has(color, near & ~run.set) { return }
-            runs.add(edit smoothed, left, 0)
-            runs.add(edit smoothed, right, run.set)
-          })
+    (row, colors) = (named.row(y), band.rows.row(y))
+    var color = 0
+    smoothed.clear()
+    each_thin_stretch(around[1].row, row, around[3].row, (start, end, own) => {
+      var left = start
+      while left < end {
+        while colors[color].end <= left { color += 1 }
+        var near = Near { right: min(end, colors[color].end) }
+        for edit walk in around { walk.look(left, edit near) }
+        if mixes.has(colors[color].color, near.set & ~own) {
+          runs.add(edit smoothed, u16(left), 0)
+          runs.add(edit smoothed, u16(near.right), own)
         }
 
-        start = run.end
+        left = near.right
       }
+    })
 
+    if smoothed.is_empty() {
+      sure.push(row)
+    } else {
       runs.add(edit smoothed, u16(band.width), 0)
       runs.subtract(row, smoothed, edit kept)
       sure.push(kept)
-    })
+    }
   }
 
   sure
 }
 
-// Keeps the pixels that are in a two-by-two block of one feature, within these two rows.
-fn find_blocks(row: [Run], below: [Run], edit blocks: List<Run>) {
-  runs.combine(row, below, edit blocks, (one, other) => one & other)
-  var start = 0
-  for edit run in blocks {
-    if run.end - start < 2 { run.set = 0 }
+// Visits the start, end and set of each stretch of named pixels that's in no two-by-two block.
+inline fn each_thin_stretch(
+  above: [Run],
+  row: [Run],
+  below: [Run],
+  visit: fn(Int, Int, FeatureSet),
+) {
+  var start = 0, over: Size = 0, under: Size = 0
+  for run in row {
+    var x = if run.set == 0 { Int(run.end) } else { start }
+    while x < run.end {
+      while above[over].end <= x { over += 1 }
+      var end = Int(min(run.end, above[over].end))
+      if not makes_block(above, over, start, run) {
+        under = runs.seek(below, under, x)
+        end = min(end, below[under].end)
+        if not makes_block(below, under, start, run) { visit(x, end, run.set) }
+      }
+
+      x = end
+    }
+
     start = run.end
   }
 }
 
-// Walks along a row from left to right. `columns` has the features within the radius of each pixel,
-// straight above and below it.
-type Surroundings { colors: [ColorRun], columns: [Run], color: Size = 0, column: Size = 0 }
+// Whether run `n` of the next row has the same feature as a run, and shares two of its columns.
+inline fn makes_block(other: [Run], n: Size, start: Int, run: Run) -> Bool {
+  if other[n].set != run.set { return false }
+  min(run.end, other[n].end) - max(start, if n == 0 { 0 } else { Int(other[n - 1].end) }) >= 2
+}
 
-// Cuts the pixels from `start` up to `end` into stretches that have one color, and one set of
-// features near them.
-inline fn Surroundings.each_stretch(
-  edit self,
-  start: u16,
-  end: u16,
-  visit: fn(u16, u16, Rgb, FeatureSet),
-) {
-  var left = Int(start)
-  while left < end {
-    while @colors[@color].end <= left { @color += 1 }
-    while @columns[@column].end <= left - blend_radius { @column += 1 }
-    var right = min(Int(min(end, @colors[@color].end)), @columns[@column].end + blend_radius)
-    var near: FeatureSet = 0
-    for run in @columns[@column..] {
-      near |= run.set
-      if run.end > left + blend_radius {
-        right = min(right, run.end - blend_radius)
-        break
-      }
+// The features near a pixel, which are the same for those after it as far as `right`.
+type Near { set: FeatureSet = 0, right: Int }
+
+// Goes along a row from left to right.
+type Walk { row: [Run], at: Size = 0 }
+
+// Adds the features that this row has within the radius of column `x`.
+inline fn Walk.look(edit self, x: Int, edit near: Near) {
+  @at = runs.seek(@row, @at, x - blend_radius)
+  near.right = min(near.right, @row[@at].end + blend_radius)
+  for run in @row[@at..] {
+    near.set |= run.set
+    if run.end > x + blend_radius {
+      near.right = min(near.right, run.end - blend_radius)
+      break
     }
-
-    visit(u16(left), u16(right), @colors[@color].color, near)
-    left = right
   }
 }
 
@@ -175,23 +197,25 @@ type RoughMatches {
   settled: List<Run> = [],
 }
 
+// `columns` has the sure features within the radius of each pixel, straight above and below it.
 fn RoughMatches.collect(edit self, colors: [ColorRun], sure: [Run], columns: [Run]) {
   @row.clear()
   @colors.clear()
   @near.clear()
-  var around = Surroundings { colors, columns }, start: u16 = 0
+  var walk = Walk { row: columns }, color = 0, left = 0
   for run in sure {
-    if run.set != 0 {
-      @row.push(run)
-    } else {
-      around.each_stretch(start, run.end, (_, end, color, near) => {
-        @row.push(Run { end, set: 0 })
-        @colors.push(color)
-        @near.push(near)
-      })
+    while run.set == 0 and left < run.end {
+      while colors[color].end <= left { color += 1 }
+      var near = Near { right: min(run.end, colors[color].end) }
+      walk.look(left, edit near)
+      @row.push(Run { end: u16(near.right), set: 0 })
+      @colors.push(colors[color].color)
+      @near.push(near.set)
+      left = near.right
     }
 
-    start = run.end
+    if run.set != 0 { @row.push(run) }
+    left = run.end
   }
 
   @colors.grow_to(@colors.size.round_up(lanes), 0)
@@ -236,9 +260,8 @@ inline fn RoughMatches.match_block(
   first: Size,
   swatches: [Swatch],
 ) -> ([FeatureSet; lanes], u16) {
-  var colors = [u32(0); lanes], allowed = [u16(0); lanes]
-  colors.copy_from(@colors[first..first + lanes])
-  allowed.copy_from(@near[first..first + lanes])
+  colors = block(@colors, first)
+  var allowed = block(@near, first)
   blends = shades.blends(colors, swatches, allowed)
   for k in 0..lanes {
     allowed[k] = if ((blends >> k) & 1) == 1 { allowed[k] } else { features.all }

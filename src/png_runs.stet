@@ -18,7 +18,7 @@ pub type Unfilterer {
 }
 
 pub fn Unfilterer.new(width: Side, step: Step) -> Unfilterer {
-  Unfilterer { width, step, above: [ColorRun { end: u16(width), color: 0 }] }
+  Unfilterer { width, step, above: [ColorRun { end: u32(width), color: 0 }] }
 }
 
 // Calls `visit` with each row.
@@ -55,7 +55,7 @@ inline fn Unfilterer.read_line_by(
   @row.clear()
   match filter {
     0 => swap(edit @row, edit @changes)
-    1 => undo(@changes, [ColorRun { end: u16(@width), color: 0 }], edit @row, :left, step)
+    1 => undo(@changes, [ColorRun { end: u32(@width), color: 0 }], edit @row, :left, step)
     2 => undo(@changes, @above, edit @row, :up, step)
     3 => undo(@changes, @above, edit @row, :average, step)
     4 => undo(@changes, @above, edit @row, :paeth, step)
@@ -102,9 +102,9 @@ inline fn cut_into_pixels(
 
 inline fn add_run(edit row: List<ColorRun>, end: Size, color: u32) {
   if edit row.last() is some(last) and last.color == color {
-    last.end = u16(end)
+    last.end = u32(end)
   } else {
-    row.push(ColorRun { end: u16(end), color })
+    row.push(ColorRun { end: u32(end), color })
   }
 }
 

@@ -36,8 +36,8 @@ pub type Finder {
 }
 
 // A run, and the piece that it belongs to. `square` is the largest that's been found in the runs
-// that lead down to this one.
-type Strip { left: u16, right: u16, set: FeatureSet, square: u16, piece: Size }
+// that lead down to this one. The strips above it have had its sides since the row `top`.
+type Strip { left: u16, right: u16, top: u16, set: FeatureSet, square: u16, piece: u32 }
 
 // Squares are only measured up to a side of `enough`, which saves most of the work.
 pub fn Finder.new(width: Side, enough: Size) -> Finder {
@@ -49,7 +49,12 @@ pub simd fn Finder.add(edit self, row: [Run]) {
   for run in row {
     if run.set != 0 {
       while passed < @above.size and @above[passed].right <= left { passed += 1 }
-      @add_strip(left, run.end, run.set, passed)
+      if @above.get(passed) is some(other)
+          and (other.left, other.right, other.set) == (left, run.end, run.set) {
+        @continue_strip(other)
+      } else {
+        @add_strip(left, run.end, run.set, passed)
+      }
     }
 
     left = run.end
@@ -58,6 +63,23 @@ pub simd fn Finder.add(edit self, row: [Run]) {
   swap(edit @strips, edit @above)
   @strips.clear()
   @y += 1
+}
+
+// Most strips are just like the one above them.
+inline fn Finder.continue_strip(edit self, take above: Strip) {
+  var strip = above
+  strip.square = @grown_square(strip)
+  edit piece = @pieces[strip.piece]
+  (piece.bottom, piece.square) = (@y + 1, max(piece.square, strip.square))
+  @strips.push(strip)
+}
+
+// A square that ends in this row holds one that's a pixel smaller, and ends in the row above.
+inline fn Finder.grown_square(self, strip: Strip) -> u16 {
+  Strip { left, right, square, .. } = strip
+  if square >= @enough or square >= right - left { return square }
+  top = @y - square
+  square + u16(strip.top <= top or has_square(@tops[left..right], top, square + 1))
 }
 
 // `first` is the first strip above that ends after this one starts.
@@ -75,13 +97,12 @@ inline fn Finder.add_strip(edit self, left: u16, right: u16, set: FeatureSet, fi
 
   if covered < right { @tops[covered..right].fill(@y) }
 
-  // A square that ends in this row holds one that's a pixel smaller, and ends in the row above.
-  if square < @enough and has_square(@tops[left..right], @y - square, square + 1) { square += 1 }
-
+  var strip = Strip { left, right, top: @y, set, square, piece: u32(joined else @pieces.size) }
+  strip.square = @grown_square(strip)
   feature = features.first(set)
-  extent = Region { feature, left, top: @y, right, bottom: @y + 1, square }
+  extent = Region { feature, left, top: @y, right, bottom: @y + 1, square: strip.square }
   if joined is some(piece) { @pieces[piece].absorb(extent) } else { @pieces.push(extent) }
-  @strips.push(Strip { left, right, set, square, piece: joined else @pieces.size - 1 })
+  @strips.push(strip)
 }
 
 // Whether `side` columns in a row all reach up to `top`. A column that's too short rules out every

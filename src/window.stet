@@ -18,7 +18,7 @@ pub fn RecentRows.new(width: Side, count: Size) -> RecentRows {
 }
 
 // Replaces the oldest row.
-pub fn RecentRows.push(edit self, row: [Run]) {
+pub simd fn RecentRows.push(edit self, row: [Run]) {
   @ring[@next].clear()
   @ring[@next].extend(row)
   runs.unite(if @next == 0 { row } else { @since_full[..] }, row, edit @union)
