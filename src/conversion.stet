@@ -8,6 +8,7 @@ import ./legend { Entry, Legend }
 import ./matching { Matched, Strays }
 import ./paper { Dpi, Mm, Scale }
 import ./render
+import ./runs { Plan }
 import ./sheet { Sheet }
 import ./textures { Pattern }
 import ./tile { Tile }
@@ -45,20 +46,38 @@ pub fn convert(
   margin = paper.dots_covering(gutter, dpi).ceil_div(2)
   gauge = Gauge { scale, dpi, margin, min_patch }
 
+  // Finding the regions doesn't depend on their textures.
+  (sheets, places) = parallel.both_complete(
+    () => draw_sheets(plan, legend, confusions, gauge),
+    () => gauge.places(plan),
+  )
+
+  Sheets { assigned, map, key: key_sheet } = take sheets
+  Conversion {
+    map,
+    key: key_sheet,
+    small: gauge.list(places, assigned.textures),
+    gauge,
+    entries: legend.entries,
+    assigned,
+    unsure: matched.unsure,
+    strays: matched.strays,
+  }
+}
+
+type Sheets { assigned: Assignment, map: Sheet, key: Sheet }
+
+fn draw_sheets(plan: Plan, legend: Legend, confusions: Confusions, gauge: Gauge) -> Sheets {
+  Gauge { scale, dpi, margin, .. } = gauge
   neighbors = touching.pairs(plan, touching.reach(scale, margin))
   assigned = assignment.assign(legend.entries.map(entry => entry.pinned), neighbors, confusions)
 
   // Both sheets are drawn from this one list, which is what makes the key match.
   tiles = parallel.map(assigned.textures, texture => Tile(Pattern(texture, dpi)))
   labels = legend.entries.map(entry => entry.label)
-  Conversion {
+  Sheets {
     map: render.map(plan, scale, tiles, margin),
     key: key.draw(labels, tiles, dpi) catch key.TooLong(_) { fail TooLarge.key },
-    small: gauge.list(gauge.places(plan), assigned.textures),
-    gauge,
-    entries: legend.entries,
     assigned,
-    unsure: matched.unsure,
-    strays: matched.strays,
   }
 }

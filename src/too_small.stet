@@ -1,4 +1,5 @@
 // Decides which regions are too small to feel.
+import parallel
 import ./narrows
 import ./paper { Dpi, Mm, Scale }
 import ./regions { Finder, Region }
@@ -44,12 +45,19 @@ fn Gauge.ample_square(self) -> Size {
 
 // The regions, and then their narrow parts. A square that's ample isn't measured any further.
 pub fn Gauge.places(self, plan: Plan) -> Set<Region> {
-  var narrow = Finder(plan.width, @ample_square())
-  narrows.each_row(plan, @scale.pixels_spanning(@margin), row => narrow.add(row))
+  ample = @ample_square()
+  (narrow, whole) = parallel.both_complete(
+    () => {
+      var finder = Finder(plan.width, ample)
+      narrows.each_row(plan, @scale.pixels_spanning(@margin), row => finder.add(row))
+      finder.into_regions()
+    },
+    () => regions.find(plan, ample),
+  )
 
   // A region that's narrow all over is found both ways, and listed once.
-  var places = Set.of(regions.find(plan, @ample_square()))
-  places.extend(narrow.into_regions())
+  var places = Set.of(whole)
+  places.extend(narrow)
   places
 }
 
