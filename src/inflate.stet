@@ -8,8 +8,8 @@ pub data Unreadable {}
 // A copy of `count` bytes from `distance` back. If that's 0, `count` is one new byte.
 pub data Token { count: u16, distance: u16 }
 
-// The stream has to be followed by this many spare bytes, since it's read a word at a time.
-pub const padding = 8
+// The stream has to be followed by this many spare bytes, since it's read ahead by the word.
+pub const padding = 16
 
 // `checksum` is the one that the stream ends with, once that's been reached.
 pub type Reader {
@@ -64,7 +64,7 @@ pub fn Reader.next(edit self, stream: [u8], max_tokens: Size, max_bytes: Size) -
 
 // At least the next 57 bits, lowest first.
 inline fn peek(stream: [u8], at: Size) -> u64 {
-  if at / 8 > stream.size - padding { fail Unreadable {} }
+  if at / 8 > stream.size - 8 { fail Unreadable {} }
   stream.load_le64(at / 8) >> (at % 8)
 }
 
@@ -149,7 +149,7 @@ fn Reader.read_sizes(edit self, stream: [u8], count: Size) -> List<CodeSize> {
 }
 
 // What a code stands for, its size, and its size with the extra bits.
-type Entry { base: u16 = 0, size: CodeSize = 0, whole_size: u8 where it < 32 = 0 }
+type Entry { base: u16 = 0, size: CodeSize = 0, whole_size: u8 where it <= 28 = 0 }
 
 inline fn Entry.value(self, bits: u64) -> Int { @base + Int(low_bits(bits, @whole_size) >> @size) }
 
@@ -205,11 +205,12 @@ fn Code.new(sizes: [CodeSize], meanings: [Range]) -> Code {
 
 inline fn Code.find(self, bits: u64) -> Entry {
   entry = @quick[Int(low_bits(bits, quick_bits))]
-  if entry.size > 0 { entry } else { @find_slowly(u16.wrap(bits).reverse_bits()) }
+  if entry.size > 0 { entry } else { @find_slowly(bits) }
 }
 
-fn Code.find_slowly(self, bits: u16) -> Entry {
+fn Code.find_slowly(self, lowest_first: u64) -> Entry {
   hint.no_inline()
+  bits = u16.wrap(lowest_first).reverse_bits()
   (_, entry) = @slow.get(@slow.partition_point(((code, _)) => code <= bits) - 1)
     else fail Unreadable {}
   entry
@@ -226,49 +227,69 @@ simd fn read_tokens(
   edit tokens: [Token],
   edit read: Progress,
 ) -> Bool {
-  var at = read.at, next = read.tokens, bytes_left = read.bytes_left, has_ended = false
+  var input = BitBuffer(stream, read.at), next = read.tokens, bytes_left = read.bytes_left
+  var last_distance = 0, has_ended = false
   while next < tokens.size and bytes_left > 0 {
-    bits = peek(stream, at)
-    head = heads.find(bits)
+    // What's left in the word is nearly always enough to look up the next code, which then doesn't
+    // have to wait for the word to be filled.
+    if input.count < max_bits { input.fill(stream) }
+    head = heads.find(input.word)
     if head.base <= end_of_block {
-      at += head.size
+      input.skip(head.size)
       has_ended = head.base == end_of_block
       if has_ended { break }
       tokens[next] = Token { count: head.base, distance: 0 }
-      next += 1
-      bytes_left -= 1
+      (next, bytes_left, last_distance) = (next + 1, bytes_left - 1, 0)
       continue
     }
 
-    rest = bits >> head.whole_size
+    input.fill(stream)
+    rest = input.word >> head.whole_size
     tail = distances.find(rest)
-    (length, distance) = (head.value(bits) - end_of_block, tail.value(rest))
+    (length, distance) = (head.value(input.word) - end_of_block, tail.value(rest))
     if distance > window { fail Unreadable {} }
 
-    size = Int(head.whole_size) + tail.whole_size
-    var repeats = 1
-    if length == huffman.max_length { repeats += count_repeats(stream, at, size) }
-    at += repeats * size
-    count = repeats * length
-    bytes_left -= count
+    // A flat color is the same longest copy over and over, which often takes just two bits.
+    var size = Int(head.whole_size) + tail.whole_size, count = length
+    same_bits = (input.word ^ (input.word >> size)).trailing_zeros()
+    if same_bits >= size {
+      repeats = u8(min(same_bits + size, filled_bits)) / u8(size)
+      (size, count) = (size * repeats, count * repeats)
+    }
 
-    if next > 0
-        and tokens[next - 1].distance == distance
-        and tokens[next - 1].count + count <= 0xffff {
+    input.skip(size)
+    bytes_left -= count
+    if distance == last_distance and tokens[next - 1].count + count <= 0xffff {
       tokens[next - 1].count += u16(count)
     } else {
       tokens[next] = Token { count: u16(count), distance: u16(distance) }
-      next += 1
+      (next, last_distance) = (next + 1, distance)
     }
   }
 
-  read = Progress { at, tokens: next, bytes_left }
+  read = Progress { at: 8 * input.at - input.count, tokens: next, bytes_left }
   has_ended
 }
 
-// How many times some bits come again straight after themselves, as far as one word shows. A flat
-// color is the same longest copy over and over, which often takes just two bits.
-inline fn count_repeats(stream: [u8], at: Size, size: Size) -> Int {
-  changes = peek(stream, at) ^ peek(stream, at + size)
-  Int(u8(min(changes.trailing_zeros(), 57)) / u8(size))
+// The stream's next `count` bits are in `word`, lowest first, and the rest start at the byte `at`.
+type BitBuffer { word: u64, count: BitCount, at: Size }
+
+// A filled word has at least this many bits, which is more than any token takes.
+const filled_bits = 56
+
+inline fn BitBuffer.new(stream: [u8], bit: Size) -> BitBuffer {
+  BitBuffer { word: peek(stream, bit), count: 8 - bit % 8, at: bit / 8 + 1 }
+}
+
+// Any bits past the count are the stream's too, so it does no harm to add them again.
+inline fn BitBuffer.fill(edit self, stream: [u8]) {
+  if @at > stream.size - 8 { fail Unreadable {} }
+  @word |= stream.load_le64(@at) <<% @count
+  @at += 7 - @count / 8
+  @count |= filled_bits
+}
+
+inline fn BitBuffer.skip(edit self, count: BitCount) {
+  @word >>= count
+  @count -= count
 }
