@@ -23,6 +23,9 @@ pub fn find(plan: Plan, enough: Size) -> List<Region> {
   finder.into_regions()
 }
 
+// How many columns are tested at once. `tops` has this many to spare.
+const lanes = 32
+
 // Finds regions a row at a time. An empty pixel is in none.
 pub type Finder {
   enough: Size,
@@ -41,7 +44,7 @@ type Strip { left: u16, right: u16, top: u16, set: FeatureSet, square: u16, piec
 
 // Squares are only measured up to a side of `enough`, which saves most of the work.
 pub fn Finder.new(width: Side, enough: Size) -> Finder {
-  Finder { enough, tops: List.filled(width, u16(0)) }
+  Finder { enough, tops: List.filled(width + lanes, u16(0)) }
 }
 
 pub simd fn Finder.add(edit self, row: [Run]) {
@@ -79,7 +82,7 @@ inline fn Finder.grown_square(self, strip: Strip) -> u16 {
   Strip { left, right, square, .. } = strip
   if square >= @enough or square >= right - left { return square }
   top = @y - square
-  square + u16(strip.top <= top or has_square(@tops[left..right], top, square + 1))
+  square + u16(strip.top <= top or @has_square(strip, top, square + 1))
 }
 
 // `first` is the first strip above that ends after this one starts.
@@ -105,27 +108,33 @@ inline fn Finder.add_strip(edit self, left: u16, right: u16, set: FeatureSet, fi
   @strips.push(strip)
 }
 
-// Whether `side` columns in a row all reach up to `top`. A column that's too short rules out every
-// square that would cover it, so each try starts from its right side.
-inline fn has_square(tops: [u16], top: u16, side: Size) -> Bool {
-  var checked = 0, right = side
-  while right <= tops.size {
-    short = last_below(tops[checked..right], top) else return true
-    (checked, right) = (right, checked + short + 1 + side)
+// Whether `side` neighboring columns of a strip all reach up to `top`. A column that's too short
+// rules out every square that would cover it, so each try starts from its right side.
+inline fn Finder.has_square(self, strip: Strip, top: u16, side: Size) -> Bool {
+  var checked = Int(strip.left), right = checked + side
+  while right <= strip.right {
+    short = last_below(@tops, checked, right, top) else return true
+    (checked, right) = (right, short + 1 + side)
   }
 
   false
 }
 
-inline fn last_below(tops: [u16], top: u16) -> Int? {
-  var end = tops.size
-  while end >= 32 {
-    end -= 32
-    found = masks.bitmask_x32(k => tops[end + k] > top)
-    if found != 0 { return end + found.bit_width() - 1 }
+// The last column from `start` up to `end` that doesn't reach up to `top`.
+inline fn last_below(tops: [u16], start: Size, end: Size, top: u16) -> Int? {
+  // Along a thin wall, it's nearly always the very last.
+  if tops[end - 1] > top { return end - 1 }
+
+  var right = end
+  while right > start {
+    left = max(right - lanes, start)
+    block = tops[left..left + lanes]
+    found = masks.bitmask_x32(k => block[k] > top) & (u32.max_value() >> (lanes - (right - left)))
+    if found != 0 { return left + found.bit_width() - 1 }
+    right = left
   }
 
-  tops[..end].find_last_where(other => other > top)
+  none
 }
 
 pub fn Finder.into_regions(take self) -> List<Region> {

@@ -1,9 +1,12 @@
 // Finds which features touch somewhere on the plan.
 import masks
+import parallel
 import ./features { Feature, FeatureSet, max_features }
 import ./paper { Scale }
 import ./runs { Plan, Run }
 import ./window { RecentRows }
+
+const min_band_rows = 1024
 
 // Two features, with the one that's earlier in the legend first.
 pub data Pair { first: Feature, second: Feature }
@@ -14,17 +17,25 @@ pub fn reach(scale: Scale, margin: Size) -> Size { scale.pixels_spanning(2 * mar
 
 // The pairs of features that come within `distance` pixels of each other, across and down.
 pub fn pairs(plan: Plan, distance: Size) -> List<Pair> {
-  var neighbors = [u16(0); max_features]
-  var recent = RecentRows(plan.width, min(distance + 1, plan.height))
-  for y in 0..plan.height {
-    recent.push(plan.row(y))
-    add_neighbors(edit neighbors, recent.union, u16(min(distance, plan.width)))
-  }
+  // Each core takes a band, and the rows within the distance above it.
+  band_rows = max(min_band_rows, 8 * distance)
+  by_band = parallel.filled_by(plan.height.ceil_div(band_rows), band => {
+    var neighbors = [u16(0); max_features]
+    var recent = RecentRows(plan.width, min(distance + 1, plan.height))
+    for y in max(band * band_rows - distance, 0)..min((band + 1) * band_rows, plan.height) {
+      recent.push(plan.row(y))
+      add_neighbors(edit neighbors, recent.union, u16(min(distance, plan.width)))
+    }
+
+    neighbors
+  })
 
   var found = List<Pair>()
   for first in 0..max_features {
     for second in first + 1..max_features {
-      if features.has(neighbors[first], second) { found.push(Pair { first, second }) }
+      if by_band.any(neighbors => features.has(neighbors[first], second)) {
+        found.push(Pair { first, second })
+      }
     }
   }
 

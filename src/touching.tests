@@ -34,3 +34,12 @@ test "a wall parts two regions only if it's wider than the gutter" {
 test "regions that meet at a corner touch" {
   expect numbers(pairs(samples.as_runs(samples.drawn(["10", "02"])), 1)).has((1, 2))
 }
+
+test "regions touch across the seam between two bands" {
+  (top, gap) = (min_band_rows - each(1..=4), each(2, 3))
+  plan = plain.raster(1, min_band_rows + 5, (_, y) => {
+    if y <= top { u16(1) } else if y <= top + gap { 4 } else { 2 }
+  })
+
+  expect numbers(pairs(samples.as_runs(plan), 3)).has((0, 1)) == (gap == 2)
+}
