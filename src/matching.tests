@@ -18,9 +18,7 @@ const three_swatches: List<Swatch> = [
 
 fn match_colors(picture: Raster<Rgb>, swatches: [Swatch]) -> plain.Matched {
   Matched { plan, unsure, strays } = samples.matched(picture, swatches)
-  var pixels = List<u16>()
-  for y in 0..plan.height { pixels.append(samples.row_sets(plan.row(y))) }
-  plain.Matched { plan: Raster { width: plan.width, height: plan.height, pixels }, unsure, strays }
+  plain.Matched { plan: samples.as_pixels(plan), unsure, strays }
 }
 
 fn match_row(colors: [Rgb]) -> plain.Matched {

@@ -1,28 +1,49 @@
 // Finds the parts of regions that the gutter erases. A thin wall that's joined to a thick one
 // belongs to a large region, yet in print it would feel like a doorway.
+import parallel
 import ./features { Feature, FeatureSet, max_features }
 import ./gutters { Clearing }
-import ./runs { Plan, Run }
+import ./runs { Plan, Rows, Run, band_rows }
 import ./window { Window }
 
-// Visits each row, with just the pixels that are far from all that's left of their feature, once
-// `margin` pixels are cleared along each boundary. The others are empty.
-pub fn each_row(plan: Plan, margin: Size, visit: fn([Run])) {
+// Each core takes at least this many rows at a time.
+const min_share = 16 * band_rows
+
+// Keeps just the pixels that are far from all that's left of their feature, once `margin` pixels
+// are cleared along each boundary. The others become empty.
+pub fn find(plan: Plan, margin: Size) -> Plan {
+  share = max(min_share, 32 * margin).round_up(band_rows)
+  shares = parallel.filled_by(plan.height.ceil_div(share), n => {
+    find_between(plan, margin, n * share, min((n + 1) * share, plan.height))
+  })
+
+  var bands = List<Rows<Run>>()
+  for found in take shares { bands.append(found) }
+  Plan { width: plan.width, height: plan.height, bands }
+}
+
+// The bands from row `top` up to `bottom`.
+fn find_between(plan: Plan, margin: Size, top: Size, bottom: Size) -> List<Rows<Run>> {
   // Even a square corner loses two margins if it's turned on its point.
   reach = 3 * margin
   var clearing = Clearing(plan.width, plan.height, margin)
   var window = Window(plan.width, plan.height, reach)
   var spans = List<Span>(), widened = List<Run>(), narrow = List<Run>()
-  for newest in 0..plan.height {
+  var bands = List.filled((bottom - top).ceil_div(band_rows), Rows<Run> {})
+  for newest in max(top - reach - margin, 0)..min(bottom + reach + margin, plan.height) {
     clearing.add(newest, plan.row(newest), (cleared_y, cleared) => {
+      if cleared_y < top - reach { return }
       widen_survivors(cleared, reach, edit spans)
       overlay(spans, u16(plan.width), edit widened)
       window.add(cleared_y, widened, (y, near) => {
+        if not top <= y < bottom { return }
         runs.subtract(plan.row(y), near, edit narrow)
-        visit(narrow)
+        bands[(y - top) / band_rows].push(narrow)
       })
     })
   }
+
+  bands
 }
 
 type Span { start: u16, end: u16, feature: Feature }

@@ -16,7 +16,8 @@ fn Region.absorb(edit self, other: Region) {
   @square = max(@square, other.square)
 }
 
-// The regions, in the order that their first pixels are read. `enough` is as for a Finder.
+// The regions, in the order that their first pixels are read. An empty pixel is in none. Squares
+// are only measured up to a side of `enough`, which saves most of the work.
 pub fn find(plan: Plan, enough: Size) -> List<Region> {
   var finder = Finder(plan.width, enough)
   for y in 0..plan.height { finder.add(plan.row(y)) }
@@ -26,8 +27,8 @@ pub fn find(plan: Plan, enough: Size) -> List<Region> {
 // How many columns are tested at once. `tops` has this many to spare.
 const lanes = 32
 
-// Finds regions a row at a time. An empty pixel is in none.
-pub type Finder {
+// Finds regions a row at a time.
+type Finder {
   enough: Size,
   y: u16 = 0,
   tops: List<u16>,  // for each column, the row since which it has had the same feature
@@ -42,12 +43,11 @@ pub type Finder {
 // that lead down to this one. The strips above it have had its sides since the row `top`.
 type Strip { left: u16, right: u16, top: u16, set: FeatureSet, square: u16, piece: u32 }
 
-// Squares are only measured up to a side of `enough`, which saves most of the work.
-pub fn Finder.new(width: Side, enough: Size) -> Finder {
+fn Finder.new(width: Side, enough: Size) -> Finder {
   Finder { enough, tops: List.filled(width + lanes, u16(0)) }
 }
 
-pub simd fn Finder.add(edit self, row: [Run]) {
+simd fn Finder.add(edit self, row: [Run]) {
   var left: u16 = 0, passed = 0
   for run in row {
     if run.set != 0 {
@@ -137,7 +137,7 @@ inline fn last_below(tops: [u16], start: Size, end: Size, top: u16) -> Int? {
   none
 }
 
-pub fn Finder.into_regions(take self) -> List<Region> {
+fn Finder.into_regions(take self) -> List<Region> {
   var regions = List<Region>(), positions = List<Size>()
   for piece, extent in @pieces {
     // A set's root is its earliest piece.

@@ -121,7 +121,7 @@ pub fn Rows.end_row(edit self) { @starts.push(@items.size) }
 // A plan is made and stored in bands of this many rows. Its last band may have fewer.
 pub const band_rows = 128
 
-// Each pixel has the set of its one feature.
+// Each pixel has the set of its one feature, or is empty.
 pub data Plan { width: Side, height: Side, bands: List<Rows<Run>> }
 
 pub fn Plan.row(self, y: Size) -> [Run] { @bands[y / band_rows].row(y % band_rows) }

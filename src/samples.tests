@@ -60,6 +60,12 @@ pub fn as_runs(plan: Raster<u16>) -> Plan {
   Plan { width: plan.width, height: plan.height, bands }
 }
 
+pub fn as_pixels(plan: Plan) -> Raster<u16> {
+  var pixels = List<u16>()
+  for y in 0..plan.height { pixels.append(row_sets(plan.row(y))) }
+  Raster { width: plan.width, height: plan.height, pixels }
+}
+
 pub fn matched(picture: Raster<Rgb>, swatches: [Swatch]) -> Matched {
   banded = bands.map_pixels(
     picture.width,

@@ -2,7 +2,7 @@
 import parallel
 import ./narrows
 import ./paper { Dpi, Mm, Scale }
-import ./regions { Finder, Region }
+import ./regions { Region }
 import ./runs { Plan }
 import ./textures { Texture }
 
@@ -47,11 +47,7 @@ fn Gauge.ample_square(self) -> Size {
 pub fn Gauge.places(self, plan: Plan) -> Set<Region> {
   ample = @ample_square()
   (narrow, whole) = parallel.both_complete(
-    () => {
-      var finder = Finder(plan.width, ample)
-      narrows.each_row(plan, @scale.pixels_spanning(@margin), row => finder.add(row))
-      finder.into_regions()
-    },
+    () => regions.find(narrows.find(plan, @scale.pixels_spanning(@margin)), ample),
     () => regions.find(plan, ample),
   )
 
