@@ -26,6 +26,18 @@ pub fn chunks(file: [u8]) -> List<Chunk> {
   }
 }
 
+// The start in the file, and the size, of each body of one kind.
+pub fn places(all: [Chunk], kind: Str) -> List<(Size, Size)> {
+  var found = List<(Size, Size)>(), at: Size = signature.size
+  for chunk in all {
+    // A body comes after its size and its kind, and before its checksum.
+    if chunk.kind == kind.bytes { found.push((at + 8, chunk.body.size)) }
+    at += 8 + chunk.body.size + 4
+  }
+
+  found
+}
+
 fn read_chunk(edit input: cursor.Cursor) -> Chunk {
   size = input.be32()
   chunk = Chunk { kind: input.bytes(4), body: input.bytes(size) }

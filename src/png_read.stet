@@ -9,16 +9,26 @@ import ./png_stages
 import ./raster { Rgb, Side }
 
 // Calls `make` with each band of the picture, on all cores.
-pub fn map_bands<T: Owned>(file: [u8], make: pure fn(Band) -> T) -> Banded<T> {
+pub fn map_bands<T: Owned>(take file: List<u8>, make: pure fn(Band) -> T) -> Banded<T> {
   chunks = png.chunks(file)
   header = read_header(chunks)
-  stream = contents(chunks, "IDAT", inflate.padding)
+  places = png.places(chunks, "IDAT")
+
+  // The stream is gathered where it lies, since it's most of the file.
+  var stream = take file, size = 0
+  for (start, count) in places {
+    stream.copy_items(start, size, count)
+    size += count
+  }
+
+  stream.truncate(size)
+  stream.grow_by(inflate.padding, 0)
   if not header.is_interlaced {
     Header { width, height, format, .. } = header
     if png_stages.map_bands(stream, width, height, format, make) is some(picture) { return picture }
   }
 
-  map_as_bytes(stream[..stream.size - inflate.padding], header, make)
+  map_as_bytes(stream[..size], header, make)
 }
 
 // This reads any picture, and has the last word on whether one is damaged.
@@ -45,13 +55,13 @@ fn map_as_bytes<T: Owned>(stream: [u8], header: Header, make: pure fn(Band) -> T
   }, make)
 }
 
-// The bodies of all the chunks of one kind, joined, and then some zeros.
-fn contents(chunks: [Chunk], kind: Str, padding: Size = 0) -> List<u8> {
-  wanted = chunks.filter(chunk => chunk.kind == kind.bytes)
+// The bodies of all the chunks of one kind, joined.
+fn contents(chunks: [Chunk], kind: Str) -> List<u8> {
   var joined = List<u8>()
-  joined.reserve_exact(wanted.sum(chunk => chunk.body.size) + padding)
-  for chunk in wanted { joined.extend(chunk.body) }
-  joined.grow_by(padding, 0)
+  for chunk in chunks {
+    if chunk.kind == kind.bytes { joined.extend(chunk.body) }
+  }
+
   joined
 }
 
