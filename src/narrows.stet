@@ -29,7 +29,7 @@ fn find_between(plan: Plan, margin: Size, top: Size, bottom: Size) -> List<Rows<
   var clearing = Clearing(plan.width, plan.height, margin)
   var window = Window(plan.width, plan.height, reach)
   var spans = List<Span>(), widened = List<Run>(), narrow = List<Run>()
-  var bands = List.filled((bottom - top).ceil_div(band_rows), Rows<Run> {})
+  var bands = List<Rows<Run>>(), band = Rows<Run> {}
   for newest in max(top - reach - margin, 0)..min(bottom + reach + margin, plan.height) {
     clearing.add(newest, plan.row(newest), (cleared_y, cleared) => {
       if cleared_y < top - reach { return }
@@ -38,7 +38,8 @@ fn find_between(plan: Plan, margin: Size, top: Size, bottom: Size) -> List<Rows<
       window.add(cleared_y, widened, (y, near) => {
         if not top <= y < bottom { return }
         runs.subtract(plan.row(y), near, edit narrow)
-        bands[(y - top) / band_rows].push(narrow)
+        band.push(narrow)
+        if band.count() == band_rows or y == bottom - 1 { bands.push(band.take_rows()) }
       })
     })
   }

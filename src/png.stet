@@ -50,6 +50,7 @@ fn checksum(kind: [u8], body: [u8]) -> u32 { crc.crc32(crc.crc32(0, kind), body)
 // Makes a file of these chunks and the end marker.
 pub fn assemble(contents: [Chunk]) -> List<u8> {
   var file = copy signature[..]
+  file.reserve_exact(contents.sum(chunk => chunk.body.size + 12) + 12)
   for chunk in contents { put_chunk(edit file, chunk.kind, chunk.body) }
   put_chunk(edit file, "IEND", [])
   file

@@ -10,7 +10,7 @@ import ./raster { Side }
 import ./stretches { Expander, Lines, Step }
 
 // A batch is small enough to stay in the cache between stages.
-const batch_tokens = 16_384
+const batch_tokens = 8192
 const batch_bytes = 32 << 20
 
 // A stage waits when it has this many results waiting for the next.

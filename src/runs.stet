@@ -118,6 +118,14 @@ pub fn Rows.push<T: Copy>(edit self, row: [T]) {
 // Makes a row of the items that have been added since the last one.
 pub fn Rows.end_row(edit self) { @starts.push(@items.size) }
 
+// Returns a copy that has no room to spare, and keeps the room for the next rows.
+pub fn Rows.take_rows<T: Copy>(edit self) -> Rows<T> {
+  taken = Rows { items: copy @items[..], starts: copy @starts[..] }
+  @items.clear()
+  @starts.truncate(1)
+  taken
+}
+
 // A plan is made and stored in bands of this many rows. Its last band may have fewer.
 pub const band_rows = 128
 

@@ -32,6 +32,9 @@ pub fn Sheet.draw(
   Sheet { width, height, stream: deflate.join(parts) }
 }
 
+// How many bytes are compared at once. The last line is followed by this many to spare.
+const lanes = 64
+
 // The row that's being drawn, which starts at `lines[start]`, after some of the earlier ones.
 pub type Canvas {
   line_size: Size,
@@ -50,7 +53,7 @@ fn history(line_size: Size) -> Size { min(8 * line_size + 1, max_distance) }
 
 fn Canvas.new(width: Side) -> Canvas {
   line_size = 1 + width.ceil_div(8)
-  var canvas = Canvas { line_size, lines: List.filled(32 * line_size + 2 * block_size, u8(255)) }
+  var canvas = Canvas { line_size, lines: List.filled(32 * line_size + lanes, u8(255)) }
   canvas.lines[0] = 0
   canvas
 }
@@ -99,7 +102,7 @@ pub simd fn Canvas.finish_row(edit self) {
   @guesses.clear()
 
   @start = end
-  if end + @line_size + 2 * block_size > @lines.size {
+  if end + @line_size + lanes > @lines.size {
     @start = history(@line_size)
     @lines.copy_items(end - @start, 0, @start)
   }
@@ -142,9 +145,9 @@ inline fn pack(lines: [u8], start: Size, end: Size, guesses: [Guess], edit packe
 // How many bytes from `start` up to `end` are the same as those a distance before them.
 inline fn repeat_length(lines: [u8], start: Size, end: Size, distance: Size) -> Size {
   if distance > start { return 0 }
-  for at in start..end by block_size {
-    (here, earlier) = (lines[at..at + block_size], lines[at - distance..][..block_size])
-    changed = masks.bitmask_x32(k => here[k] != earlier[k])
+  for at in start..end by lanes {
+    (here, earlier) = (lines[at..at + lanes], lines[at - distance..][..lanes])
+    changed = masks.bitmask_x64(k => here[k] != earlier[k])
     if changed != 0 { return min(at + changed.trailing_zeros(), end) - start }
   }
 
