@@ -1,5 +1,6 @@
 import gzip
 import random { Rng }
+import ./samples
 
 // Returns a part, and adds the bytes that it stands for to `whole`.
 fn any_part(edit rng: Rng, tokens: Int, longest: Int, edit whole: List<u8>) -> Part {
@@ -18,10 +19,8 @@ fn any_part(edit rng: Rng, tokens: Int, longest: Int, edit whole: List<u8>) -> P
     packer.write_if_full()
   }
 
-  var sum = Adler {}
-  for piece in bytes.chunks(65_536) { sum.append(Adler.of(piece)) }
   whole.extend(bytes)
-  packer.into_part(sum)
+  packer.into_part(samples.sum_of(bytes))
 }
 
 test "the library reads back what was written" (seed: u32) {

@@ -1,7 +1,6 @@
 import codec
 import gzip
 import random
-import ./adler { Adler }
 import ./samples
 
 // Makes the copies a byte at a time. It returns none if the stream is refused.
@@ -18,9 +17,7 @@ fn unpacked(stream: [u8], max_tokens: Size, max_bytes: Size) -> List<u8>? {
     }
   }
 
-  var sum = Adler {}
-  for piece in bytes.chunks(65_536) { sum.append(Adler.of(piece)) }
-  if reader.checksum == sum.checksum() { bytes } else { none }
+  if reader.checksum == samples.sum_of(bytes).checksum() { bytes } else { none }
 }
 
 test "it reads what was compressed, wherever it's made to pause" (seed: u32) {

@@ -1,4 +1,5 @@
 import random { Rng }
+import ./deflate
 import ./plain
 import ./raster { Raster }
 import ./samples { decode }
@@ -152,4 +153,18 @@ test "a busy picture is left by the stages, and still read" {
   chunks = png.chunks(file)
   expect in_stages(read_header(chunks), contents(chunks, "IDAT")) is none
   expect decode(file).pixels == grays.map(gray => u32(gray) * 0x010101)
+}
+
+test "a picture that takes several batches is read as it is by bytes" {
+  var rng = random.new(1), packer = deflate.Packer()
+  (header, _) = any_picture(edit rng, 3000, 1)
+  rows = samples.flat_rows(edit rng, 3000, 7, header.format.size_of(1))
+  lines = rows.flat_map(row => [u8(0)] + row)
+
+  // Each byte is a token, and a batch has fewer tokens than three of these lines have bytes.
+  for byte in lines { packer.add_byte(byte) }
+  passes = whole_picture.filter_map(lattice => lattice.over(3000, 7))
+  expect_same_both_ways(Header { ..header, height: 7, passes }, deflate.join([
+    packer.into_part(samples.sum_of(lines)),
+  ]))
 }

@@ -140,11 +140,16 @@ pub fn repetitive_bytes(edit rng: Rng, size: Int) -> List<u8> {
   bytes[..size]
 }
 
+pub fn sum_of(bytes: [u8]) -> Adler {
+  var sum = Adler {}
+  for piece in bytes.chunks(65_536) { sum.append(Adler.of(piece)) }
+  sum
+}
+
 // A zlib stream of the bytes, by the library, or with no compression, or with copies from any
 // distance that fits, which no compressor would choose.
 pub fn any_stream(edit rng: Rng, bytes: [u8]) -> List<u8> {
-  var sum = Adler {}
-  for piece in bytes.chunks(65_536) { sum.append(Adler.of(piece)) }
+  sum = sum_of(bytes)
   match rng.below(5) {
     0 | 1 => gzip.compress(bytes, :zlib)
     2 => {
