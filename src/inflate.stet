@@ -1,5 +1,4 @@
 // Reads a zlib stream as its bytes and copies, without making the copies.
-import hint
 import ./huffman { CodeSize, Range, distance_symbols, end_of_block, length_symbols, max_bits }
 
 // The stream is damaged, or is in a form that this reader leaves to the library.
@@ -209,7 +208,6 @@ inline fn Code.find(self, bits: u64) -> Entry {
 }
 
 fn Code.find_slowly(self, lowest_first: u64) -> Entry {
-  hint.no_inline()
   bits = u16.wrap(lowest_first).reverse_bits()
   (_, entry) = @slow.get(@slow.partition_point(((code, _)) => code <= bits) - 1)
     else fail Unreadable {}

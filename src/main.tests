@@ -3,9 +3,10 @@ import gzip
 import server/scenarios {
   CommandResult, check_concurrent, main_host, read_file, read_file_bytes, run_command, write_file,
 }
+import ./pixels { Raster }
 import ./plain
 import ./png { Chunk }
-import ./raster { Raster, Rgb }
+import ./raster { Rgb }
 import ./samples
 
 const command = "plan.png --legend legend.csv --confusable table.csv --out out --dpi 150"

@@ -4,7 +4,6 @@
 // of red and blue would become a sliver of the legend's purple. So a pixel that's close to no color
 // of the legend chooses only among the features that are close to it on the plan. So does a
 // smoothed edge, which is a thin blend that happens to be close to a color of the legend.
-import arrays
 import ./bands { Band, Banded, ColorRun }
 import ./features { FeatureSet }
 import ./legend { Swatch }
@@ -103,14 +102,16 @@ fn without_smoothed(band: Band, named: Rows<Run>, swatches: [Swatch]) -> Rows<Ru
   sure.items.reserve(named.items.size)
   nothing = [Run { end: u16(band.width), set: 0 }]
   for y in 0..named.count() {
-    var around = arrays.map([-2, -1, 0, 1, 2], down => Walk {
-      row: if 0 <= y + down < named.count() { named.row(y + down) } else { nothing[..] },
-    })
+    var around = [Walk { row: nothing }; 2 * blend_radius + 1]
+    for near_y in max(y - blend_radius, 0)..min(y + blend_radius + 1, named.count()) {
+      around[near_y - y + blend_radius].row = named.row(near_y)
+    }
 
     (row, colors) = (named.row(y), band.rows.row(y))
     var color = 0
     smoothed.clear()
-    each_thin_stretch(around[1].row, row, around[3].row, (start, end, own) => {
+    (above, below) = (around[blend_radius - 1].row, around[blend_radius + 1].row)
+    each_thin_stretch(above, row, below, (start, end, own) => {
       var left = start
       while left < end {
         while colors[color].end <= left { color += 1 }

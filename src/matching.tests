@@ -1,6 +1,6 @@
 import random { Rng }
+import ./pixels { Raster }
 import ./plain
-import ./raster { Raster }
 import ./samples { AnyPlan }
 
 const red: Rgb = 0xff0000

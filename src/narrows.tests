@@ -1,6 +1,7 @@
 import random
+import ./pixels { Raster }
 import ./plain
-import ./raster { Raster }
+import ./raster
 import ./regions
 import ./samples { AnyPlan }
 

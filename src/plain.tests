@@ -2,7 +2,7 @@
 // against it, so it must never call that code.
 import ./legend { Swatch }
 import ./matching { Strays }
-import ./raster { Raster }
+import ./pixels { Raster }
 import ./regions { Region }
 import ./textures { Texture }
 

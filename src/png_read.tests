@@ -1,7 +1,7 @@
 import random { Rng }
 import ./deflate
+import ./pixels { Raster }
 import ./plain
-import ./raster { Raster }
 import ./samples { decode }
 
 // The pass that each pixel of a tile is in, as the PNG standard draws it.

@@ -1,6 +1,6 @@
 import random
+import ./pixels { Raster }
 import ./plain
-import ./raster { Raster }
 import ./samples { AnyPlan }
 
 fn find_in(plan: Raster<u16>) -> List<Region> { find(samples.as_runs(plan), raster.max_side) }

@@ -1,7 +1,7 @@
 import random
 import ./paper { Dpi }
+import ./pixels { Raster }
 import ./plain
-import ./raster { Raster }
 import ./samples { AnyPlan }
 import ./textures { Pattern, Texture }
 

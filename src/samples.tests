@@ -6,9 +6,10 @@ import ./bands { Band }
 import ./deflate
 import ./legend { Swatch }
 import ./matching { Matched }
+import ./pixels { Raster }
 import ./plain
 import ./png_read
-import ./raster { Raster, Rgb }
+import ./raster { Rgb }
 import ./runs { Plan, Rows, Run }
 import ./sheet { Sheet }
 import ./textures { Pattern }

@@ -1,5 +1,5 @@
+import ./pixels { Raster }
 import ./plain
-import ./raster { Raster }
 import ./samples { AnyPlan }
 
 type Radius = Int where 0 <= it <= 6
