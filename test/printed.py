@@ -75,6 +75,19 @@ def smoothed_edges_print_as_sharp_ones():
     assert "808080" not in Path("out/too-small.csv").read_text()
 
 
+def the_longest_plans_are_read_to_their_ends():
+    for size, edge, wall, width in [
+        ((65535, 10), (65533, 0, 65534, 10), (65534, 0, 65535, 10), "6553.5"),
+        ((10, 65535), (0, 65533, 10, 65534), (0, 65534, 10, 65535), "1"),
+    ]:
+        write_plan("plan.png", *size, [("808080", *edge), ("000000", *wall)])
+        convert("--width", width, "--dpi", "254")
+        assert "rough match in the legend: 10." in Path("out/report.txt").read_text()
+        left, top, right, bottom = wall
+        listed = f"000000,{left},{top},{right - left},{bottom - top},"
+        assert listed in Path("out/too-small.csv").read_text()
+
+
 def an_a3_plan_at_600_dpi_fills_the_widest_sheet():
     write_plan("plan.png", 9921, 7016, [("000000", 9000, 7000, 9921, 7016)])
     sheet = convert("--width", "6553.5", "--dpi", "254")
@@ -91,4 +104,5 @@ Path("table.csv").write_text("")
 every_dot_matches_a_plain_version()
 spacing_is_the_same_at_every_scale()
 smoothed_edges_print_as_sharp_ones()
+the_longest_plans_are_read_to_their_ends()
 an_a3_plan_at_600_dpi_fills_the_widest_sheet()
