@@ -2,6 +2,7 @@
 
 ## Open questions
 - Should a smoothed pixel be barred from taking its own name back? Today the rule for blends decides, as the ticket says, and in two places that clashes with rule 7. Within two pixels of a real street, a gray edge pixel becomes Street, and if it isn't joined to the street side to side, it's a speck that's listed and can conflict. And where the neighbors that made it a mix are smoothed too, as in an edge blurred over several legend colors, it can keep its name, with the "Not in the legend" warning. Both happen to any rough match, and hiding them would break rules 2 and 6.
+- Is a run of pixels enough for the spec's "SIMD loops match every pixel"? For speed, the vector loops match each run of one color once, and work out a texture's formula for one repeat, which is then copied. Every dot is still the plain version's.
 
 ## Rules that must always hold
 1. Every pixel that I print is pure black or white, and is the one that the plain version gives.

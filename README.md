@@ -23,7 +23,7 @@ It exits with 0 when the files are saved, and with 1 if they're saved but there'
 
 ## What you supply
 
-**The plan** is any PNG. The plan and the map can each be up to 65,535 pixels on a side. An A3 plan at 600 dpi takes under a second on four cores, and 700 MB, which is about 10 bytes a pixel.
+**The plan** is any PNG. The plan and the map can each be up to 65,535 pixels on a side. An A3 plan at 1200 dpi takes about 20 ms on four cores, and 13 MB, since the work goes by its edges and not by its pixels. That's so for a flat-colored PNG with 8 bits a channel. One that's interlaced, grainy or in a rarer format is unpacked whole, which for that plan in RGB takes half a second or more, and 3 bytes a pixel.
 
 Its edges may be smoothed. **A line one pixel thick, in a mix of the colors beside it, is read as an edge, so draw it thicker.** A gray line between a black wall and a white aisle, for example, becomes wall or aisle, and the report counts its pixels as rough matches. Where a smoothed wall meets a real gray street, a few specks of street may still be listed as too small.
 
@@ -61,11 +61,11 @@ Its edges may be smoothed. **A line one pixel thick, in a mix of the colors besi
 **Checked on every run:** no two names get the same texture. Every dot is pure black or white, because a sheet has only one bit for each.
 
 **Only tested**
-- The vector code matches the plain version in src/plain.tests, pixel for pixel: colors, textures, gutters, touching and regions.
+- The fast code, which works on runs of pixels, matches the plain version in src/plain.tests, pixel for pixel: colors, textures, gutters, touching and regions.
 - A smoothed edge that is one pixel thick, with only two regions near it, leaves just those two. Other thin lines are kept.
 - Textures measure the same on paper at every scale, and the key has the map's textures.
-- The search finds the fewest conflicts, or says that it was cut short.
+- The search finds the fewest conflicts, or says that it was cut short. It gives the same answer as the plain one in src/plain_search.tests.
 - A crash, a failing disk or a second run never leaves a map beside another run's key or report.
-- PNG reading and writing, and the braille.
+- PNG reading and writing, and the braille. A plan that's read as runs has the same pixels as when it's unpacked whole, and the sheets' compression is read back by two other libraries.
 
 Nothing has been tried on real swell paper yet.

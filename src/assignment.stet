@@ -5,7 +5,8 @@ import ./search
 import ./textures { Texture }
 import ./touching { Pair }
 
-// About a second's work. It's counted in steps, so that every machine gives the same answer.
+// At most a fraction of a second's work. It's counted in steps, so that every machine gives the
+// same answer.
 const max_search_steps = 1_000_000
 
 // `textures` has one for each feature, and no two are the same. `is_best` says that no other choice
