@@ -33,6 +33,7 @@ pub simd fn Adler.of(bytes: [u8]) -> Adler {
   var totals = [u32(0); lanes], running = [u32(0); lanes]
   blocks = bytes.size / lanes
   for block in 0..blocks {
+    // This shows that the sums fit, so the loop needs no checks for overflow.
     invariant every k in 0..lanes { totals[k] <= 255 * block and running[k] <= 600_000 * block }
 
     for k in 0..lanes {
