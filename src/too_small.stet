@@ -2,6 +2,7 @@
 import parallel
 import ./narrows
 import ./paper { Dpi, Mm, Scale }
+import ./raster
 import ./regions { Region }
 import ./runs { Plan }
 import ./textures { Texture }
@@ -26,6 +27,18 @@ fn Gauge.needed(self, texture: Texture) -> Mm {
   if texture is :solid { min_solid_patch } else { max(@min_patch, texture.spacing * 2) }
 }
 
+// Whether a square of the plan's pixels leaves `length` of texture on paper, inside its gutter.
+// Only whole dots count, and an inch is 2,540 of a length's units.
+spec fn Gauge.leaves(self, square: Int, length: Mm) -> Bool {
+  (square * @scale.width / @scale.plan_width - 2 * @margin) * 2540 >= length.units * @dpi
+}
+
+// The rule on size, for a region whose largest square has this side.
+pub spec fn Gauge.can_feel(self, square: Int, texture: Texture) -> Bool {
+  if texture is :solid { return @leaves(square, 1.5) }
+  @leaves(square, @min_patch) and @leaves(square, texture.spacing * 2)
+}
+
 // Returns none if the region can be felt.
 pub fn Gauge.check(self, region: Region, texture: Texture) -> SmallRegion? {
   // A region is never passed if its largest square is no wider on paper than the gutter.
@@ -33,12 +46,19 @@ pub fn Gauge.check(self, region: Region, texture: Texture) -> SmallRegion? {
     result is not none
   }
 
+  claim (result is none) == @can_feel(region.square, texture)
+  claim if result is some(small) { small.region == region and small.patch < small.needed }
+
   (patch, needed) = (@patch(region), @needed(texture))
   if patch < needed { SmallRegion { region, patch, needed } } else { none }
 }
 
 // A region with a square this large can be felt, whatever its texture.
 fn Gauge.ample_square(self) -> Size {
+  claim every texture: Texture {
+    every square in result..=raster.max_side { @can_feel(square, texture) }
+  }
+
   most_needed = Texture.all.map(texture => @needed(texture)).max() else panic("there are textures")
   @scale.pixels_spanning(paper.dots_covering(most_needed, @dpi) + 2 * @margin)
 }
@@ -59,5 +79,14 @@ pub fn Gauge.places(self, plan: Plan) -> Set<Region> {
 
 // The places that are too small. `assigned` has a texture for each feature.
 pub fn Gauge.list(self, places: Set<Region>, assigned: [Texture]) -> List<SmallRegion> {
+  claim every region in places {
+    @can_feel(region.square, assigned[region.feature])
+      or any small in result { small.region == region }
+  }
+
+  claim every small in result {
+    places.has(small.region) and not @can_feel(small.region.square, assigned[small.region.feature])
+  }
+
   places.filter_map(region => @check(region, assigned[region.feature]))
 }
