@@ -29,6 +29,70 @@ pub table Texture   | shape: Shape | spacing: Mm | stroke: Mm {
 // so the instructor has to ask for those.
 pub fn Texture.is_pattern(self) -> Bool { @shape is not :blank | :solid }
 
+// The plain version of the formulas: whether a texture is black at a dot of the sheet. It doesn't
+// know the map's scale.
+pub spec fn is_black(texture: Texture, dpi: Dpi, x: Int, y: Int) -> Bool {
+  is_inked(texture.shape, period_of(texture, dpi), stroke_of(texture, dpi), x, y)
+}
+
+pub spec fn period_of(texture: Texture, dpi: Dpi) -> Int {
+  claim 1 <= result <= 400
+
+  max(nearest_dots(texture.spacing, texture.shape, dpi), 1)
+}
+
+spec fn stroke_of(texture: Texture, dpi: Dpi) -> Int {
+  nearest_dots(texture.stroke, texture.shape, dpi)
+}
+
+// A length is in hundredths of a millimeter, and an inch has 2,540 of them.
+spec fn nearest_dots(length: Mm, shape: Shape, dpi: Dpi) -> Int {
+  slant = if shape is :rising | :falling | :crosshatch { 141_421 } else { 100_000 }
+  ((length.units * slant + 50_000) / 100_000 * dpi + 1270) / 2540
+}
+
+spec fn is_inked(shape: Shape, period: Int, stroke: Int, x: Int, y: Int) -> Bool {
+  require period >= 1
+
+  (across, down) = (x.floor_mod(period), y.floor_mod(period))
+  (rising, falling) = ((x + y).floor_mod(period), (x - y).floor_mod(period))
+  match shape {
+    :blank => false
+    :solid => true
+    :horizontal => down < stroke
+    :vertical => across < stroke
+    :grid => across < stroke or down < stroke
+    :rising => rising < stroke
+    :falling => falling < stroke
+    :crosshatch => rising < stroke or falling < stroke
+    :dots => squared(2 * across + 1 - stroke) + squared(2 * down + 1 - stroke) <= squared(stroke)
+  }
+}
+
+spec fn squared(n: Int) -> Int { n * n }
+
+// A pattern repeats at its spacing, to the nearest dot, and has both strokes and gaps. A row
+// crosses diagonal lines at the square root of 2 times that, which is rounded to 0.01 mm first.
+pub proof fn repeats_at_its_spacing(texture: Texture, dpi: Dpi, x: Int, y: Int) {
+  require texture.is_pattern()
+
+  spec period = period_of(texture, dpi)
+  claim is_black(texture, dpi, x + period, y) == is_black(texture, dpi, x, y)
+  claim is_black(texture, dpi, x, y + period) == is_black(texture, dpi, x, y)
+  claim 3 <= stroke_of(texture, dpi) <= (period + 1) / 2
+  claim if texture.shape is :rising | :falling | :crosshatch {
+    (period * 254_000 - texture.spacing.units * 14_142 * dpi / 100).abs() <= 127_000 + 50 * dpi
+  } else {
+    (period * 2540 - texture.spacing.units * dpi).abs() <= 1270
+  }
+
+  same_remainder(x, period, period)
+  same_remainder(y, period, period)
+  same_remainder(x + y, period, period)
+  same_remainder(x - y, period, period)
+  same_remainder(x - y - period, period, period)
+}
+
 // How many dots of a row are worked out at once.
 pub const lanes = 32
 
@@ -44,6 +108,17 @@ pub type Pattern {
   // phases[n] is n % period. Vectors can't divide, so they load their remainders from here.
   phases: List<Phase>,
 } where period >= 1, phases.size == period + lanes
+  claim every n, phase in @phases { phase == n % @period }
+
+pub spec fn Pattern.is_black(self, x: Int, y: Int) -> Bool {
+  is_inked(@shape, @period, @stroke, x, y)
+}
+
+pub spec fn Pattern.is_of(self, texture: Texture, dpi: Dpi) -> Bool {
+  @shape == texture.shape
+    and @period == period_of(texture, dpi)
+    and @stroke == stroke_of(texture, dpi)
+}
 
 type Ratio = Decimal(5)
 const root_two: Ratio = 1.41421
@@ -55,6 +130,8 @@ fn along_row(length: Mm, shape: Shape) -> Mm {
 }
 
 pub fn Pattern.new(texture: Texture, dpi: Dpi) -> Pattern {
+  claim result.is_of(texture, dpi)
+
   shape = texture.shape
   period = if texture.is_pattern() { paper.dots(along_row(texture.spacing, shape), dpi) } else { 1 }
   stroke = paper.dots(along_row(texture.stroke, shape), dpi)
@@ -63,6 +140,8 @@ pub fn Pattern.new(texture: Texture, dpi: Dpi) -> Pattern {
 
 // Bit k of the result says whether the dot at (x + k, y) is black.
 pub inline fn Pattern.ink(self, x: Size, y: Size) -> u32 {
+  claim every k in 0..lanes { has_bit(result, k) == @is_black(x + k, y) }
+
   match @shape {
     :blank => 0
     :solid => u32.max_value()
@@ -81,7 +160,15 @@ inline fn Pattern.whole_row(self, y: Size) -> u32 {
 }
 
 inline fn Pattern.stripes(self, position: Int) -> u32 {
+  claim every k in 0..lanes {
+    has_bit(result, k) == ((position + k).floor_mod(@period) < @stroke)
+  }
+
   first = position.floor_mod(@period)
+  prove every k in 0..lanes { @phases[first + k] == (position + k).floor_mod(@period) } by {
+    remainder_of_sum(position, k, @period)
+  }
+
   stroke = u16(@stroke)
   masks.bitmask_x32(k => @phases[first + k] < stroke)
 }
@@ -89,7 +176,15 @@ inline fn Pattern.stripes(self, position: Int) -> u32 {
 // Each period starts with a circle whose diameter is the stroke. Distances from its center are
 // doubled, to keep them whole.
 inline fn Pattern.round_dots(self, x: Size, y: Size) -> u32 {
+  claim every k in 0..lanes {
+    has_bit(result, k) == is_inked(:dots, @period, @stroke, x + k, y)
+  }
+
   first = x % @period
+  prove every k in 0..lanes { @phases[first + k] == (x + k).floor_mod(@period) } by {
+    remainder_of_sum(x, k, @period)
+  }
+
   down = 2 * (y % @period) + 1 - @stroke
   room = i32(@stroke * @stroke - down * down)
   stroke = i32(@stroke)
@@ -97,4 +192,29 @@ inline fn Pattern.round_dots(self, x: Size, y: Size) -> u32 {
     across = 2 * i32(@phases[first + k]) + 1 - stroke
     across * across <= room
   })
+}
+
+proof fn remainder_of_sum(first: Int, second: Int, period: Int) {
+  require period >= 1, second >= 0
+  claim (first.floor_mod(period) + second) % period == (first + second).floor_mod(period)
+}
+
+// A pattern repeats after any whole number of periods, across and down.
+pub proof fn repeats(pattern: Pattern, x: Int, y: Int, across: Int, down: Int) {
+  require across % pattern.period == 0, down % pattern.period == 0 or pattern.shape is :vertical
+  claim pattern.is_black(x + across, y + down) == pattern.is_black(x, y)
+
+  same_remainder(x, across, pattern.period)
+  if pattern.shape is not :vertical {
+    same_remainder(y, down, pattern.period)
+    same_remainder(x + y, across, pattern.period)
+    same_remainder(x + y + across, down, pattern.period)
+    same_remainder(x - y, across, pattern.period)
+    same_remainder(x - y + across - down, down, pattern.period)
+  }
+}
+
+proof fn same_remainder(n: Int, more: Int, period: Int) {
+  require period >= 1, more % period == 0
+  claim (n + more).floor_mod(period) == n.floor_mod(period)
 }
