@@ -1,4 +1,5 @@
 // A feature is one kind of place in the legend, such as stalls or stairs.
+import masks
 
 // Each feature has a texture to itself, so there are no more of them than textures.
 pub const max_features = 16
@@ -15,6 +16,16 @@ pub const all: FeatureSet = 0xffff
 pub fn only(feature: Feature) -> FeatureSet { u16(1) << feature }
 
 pub fn has(set: FeatureSet, feature: Feature) -> Bool { (set & only(feature)) != 0 }
+
+pub spec fn is_single(set: FeatureSet) -> Bool { set.is_power_of_two() }
+
+pub spec fn set_of(has: fn(Feature) -> Bool) -> FeatureSet {
+  opaque
+
+  claim every feature in 0..max_features { has_bit(result, feature) == has(feature) }
+
+  masks.bitmask_x16(feature => has(feature))
+}
 
 pub fn first(set: FeatureSet) -> Feature {
   require set != 0

@@ -48,8 +48,9 @@ pub fn match_band(band: Band, swatches: [Swatch]) -> MatchedBand {
   require not swatches.is_empty()
 
   sure = without_smoothed(band, match_close(band.rows, swatches), swatches)
-  var matched = MatchedBand {}, window = Window(band.width, sure.count(), blend_radius)
-  var rough = RoughMatches {}
+  spec picture = runs.picture_of(sure, band.width)
+  var window = Window(band.width, sure.count(), blend_radius, proof_only(picture), 0)
+  var matched = MatchedBand {}, rough = RoughMatches {}
   for newest in 0..sure.count() {
     window.add(newest, sure.row(newest), (n, columns) => {
       y = band.first() + n

@@ -3,6 +3,7 @@
 import parallel
 import ./features { Feature, FeatureSet, max_features }
 import ./gutters { Clearing }
+import ./pictures { Picture }
 import ./runs { Plan, Rows, Run, band_rows }
 import ./window { Window }
 
@@ -22,15 +23,27 @@ pub fn find(plan: Plan, margin: Size) -> Plan {
   Plan { width: plan.width, height: plan.height, bands }
 }
 
+// Each pixel has the features that are left within three margins of it, along its row.
+spec fn widened_picture(picture: Picture, margin: Int) -> Picture {
+  Picture(picture.width, picture.height, (x, y) => {
+    features.set_of(feature => any near_x in x - 3 * margin..x + 3 * margin + 1 {
+      picture.at(near_x, y) == features.only(feature)
+        and gutters.is_left(picture, margin, near_x, y)
+    })
+  })
+}
+
 // The bands from row `top` up to `bottom`.
 fn find_between(plan: Plan, margin: Size, top: Size, bottom: Size) -> List<Rows<Run>> {
   // Even a square corner loses two margins if it's turned on its point.
   reach = 3 * margin
-  var clearing = Clearing(plan.width, plan.height, margin)
-  var window = Window(plan.width, plan.height, reach)
+  (first, first_cleared) = (max(top - reach - margin, 0), max(top - reach, 0))
+  spec wide = widened_picture(plan.picture(), margin)
+  var clearing = Clearing(plan.width, plan.height, margin, proof_only(plan.picture()), first)
+  var window = Window(plan.width, plan.height, reach, proof_only(wide), first_cleared)
   var spans = List<Span>(), widened = List<Run>(), narrow = List<Run>()
   var bands = List<Rows<Run>>(), band = Rows<Run> {}
-  for newest in max(top - reach - margin, 0)..min(bottom + reach + margin, plan.height) {
+  for newest in first..min(bottom + reach + margin, plan.height) {
     clearing.add(newest, plan.row(newest), (cleared_y, cleared) => {
       if cleared_y < top - reach { return }
       widen_survivors(cleared, reach, edit spans)

@@ -1,12 +1,20 @@
 // Draws the map: each feature in its texture, with a gutter wherever two features meet.
 import ./gutters { Clearing }
 import ./paper { Scale }
+import ./pictures { Picture }
 import ./runs { Plan, Run }
 import ./sheet { Sheet }
 import ./tile { Tile }
 
 // A band also reads a margin of rows on each side, so it's many margins tall.
 fn band_rows(margin: Size) -> Size { max(256, 12 * margin) }
+
+// The plan at the map's size, with a pixel for each dot.
+pub spec fn shown(plan: Plan, scale: Scale) -> Picture {
+  Picture(scale.width, scale.height, (x, y) => {
+    plan.picture().at(x * scale.plan_width / scale.width, y * scale.plan_width / scale.width)
+  })
+}
 
 // `tiles` has one for each feature. A dot is left white if another feature is within `margin` dots
 // of it, so a gutter is twice that wide.
@@ -15,18 +23,34 @@ pub fn map(plan: Plan, scale: Scale, tiles: [Tile], margin: Size) -> Sheet {
 
   columns = List.filled_by(plan.width + 1, x => u16(scale.dots_before(x)))
   Sheet.draw(scale.width, scale.height, band_rows(margin), (top, bottom, edit canvas) => {
-    var clearing = Clearing(scale.width, scale.height, margin), scaled = List<Run>()
-    for newest in max(top - margin, 0)..min(bottom + margin, scale.height) {
-      scaled.clear()
-      for run in plan.row(scale.pixel_under(newest)) {
-        runs.add(edit scaled, columns[run.end], run.set)
-      }
-
-      clearing.add(newest, scaled, (y, near) => {
-        if top <= y < bottom { ink_row(near, y, tiles, edit canvas) }
-      })
-    }
+    draw_band(plan, scale, columns, tiles, margin, top, bottom, edit canvas)
   })
+}
+
+// `columns` has the first dot of each of the plan's columns.
+fn draw_band(
+  plan: Plan,
+  scale: Scale,
+  columns: [u16],
+  tiles: [Tile],
+  margin: Size,
+  top: Size,
+  bottom: Size,
+  edit canvas: sheet.Canvas,
+) {
+  first = max(top - margin, 0)
+  var clearing = Clearing(scale.width, scale.height, margin, proof_only(shown(plan, scale)), first)
+  var scaled = List<Run>()
+  for newest in first..min(bottom + margin, scale.height) {
+    scaled.clear()
+    for run in plan.row(scale.pixel_under(newest)) {
+      runs.add(edit scaled, columns[run.end], run.set)
+    }
+
+    clearing.add(newest, scaled, (y, near) => {
+      if top <= y < bottom { ink_row(near, y, tiles, edit canvas) }
+    })
+  }
 }
 
 simd fn ink_row(near: [Run], y: Size, tiles: [Tile], edit canvas: sheet.Canvas) {

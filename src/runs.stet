@@ -1,6 +1,7 @@
 // Pictures that are stored as runs. A flat-colored plan has a few dozen in a row, however many
 // pixels wide it is, so whatever works on runs doesn't slow down with the plan's width.
 import ./features { FeatureSet }
+import ./pictures { Picture }
 import ./raster { Side }
 
 // Pixels side by side that have one set. A run starts where the one before it ends.
@@ -282,10 +283,34 @@ pub data Rows<T> { items: List<T> = [], starts: List<Size> = [0] }
 
 pub fn Rows.count(self) -> Size { @starts.size - 1 }
 
-pub fn Rows.row(self, y: Int) -> [T] { @items[@starts[y]..@starts[y + 1]] }
+// Whether every item is in a row, so that the next row can be added.
+pub spec fn Rows.is_closed(self) -> Bool {
+  @starts.size >= 1
+    and @starts[@starts.size - 1] == @items.size
+    and every start in @starts { start <= @items.size }
+}
+
+// As `row`, but it's empty if there's no such row.
+pub spec fn Rows.line(self, y: Int) -> [T] {
+  if 0 <= y < @starts.size - 1 and @starts[y] <= @starts[y + 1] <= @items.size {
+    @items[@starts[y]..@starts[y + 1]]
+  } else {
+    []
+  }
+}
+
+pub fn Rows.row(self, y: Int) -> [T] {
+  claim identical(result, @line(y))
+
+  @items[@starts[y]..@starts[y + 1]]
+}
 
 pub fn Rows.push<T: Copy>(edit self, row: [T]) {
   from row
+  proved require @is_closed()
+  claim @is_closed(), @starts.size == old @starts.size + 1
+  claim identical(@line(@starts.size - 2), row)
+  claim every y in 0..@starts.size - 2 { identical(@line(y), (old self).line(y)) }
 
   @items.extend(row)
   @end_row()
@@ -309,3 +334,19 @@ pub const band_rows = 128
 pub data Plan { width: Side, height: Side, bands: List<Rows<Run>> }
 
 pub fn Plan.row(self, y: Size) -> [Run] { @bands[y / band_rows].row(y % band_rows) }
+
+pub spec fn Plan.line(self, y: Int) -> [Run] {
+  if 0 <= y and y / band_rows < @bands.size {
+    @bands[y / band_rows].line(y % band_rows)
+  } else {
+    []
+  }
+}
+
+pub spec fn Plan.picture(self) -> Picture {
+  Picture(@width, @height, (x, y) => set_at(@line(y), x))
+}
+
+pub spec fn picture_of(rows: Rows<Run>, width: Int) -> Picture {
+  Picture(width, rows.starts.size - 1, (x, y) => set_at(rows.line(y), x))
+}

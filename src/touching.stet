@@ -20,14 +20,7 @@ pub fn pairs(plan: Plan, distance: Size) -> List<Pair> {
   // Each core takes a band, and the rows within the distance above it.
   band_rows = max(min_band_rows, 8 * distance)
   by_band = parallel.filled_by(plan.height.ceil_div(band_rows), band => {
-    var neighbors = [u16(0); max_features]
-    var recent = RecentRows(plan.width, min(distance + 1, plan.height))
-    for y in max(band * band_rows - distance, 0)..min((band + 1) * band_rows, plan.height) {
-      recent.push(plan.row(y))
-      add_neighbors(edit neighbors, recent.union, u16(min(distance, plan.width)))
-    }
-
-    neighbors
+    neighbors_between(plan, distance, band * band_rows, min((band + 1) * band_rows, plan.height))
   })
 
   var found = List<Pair>()
@@ -40,6 +33,25 @@ pub fn pairs(plan: Plan, distance: Size) -> List<Pair> {
   }
 
   found
+}
+
+// For each feature, those that it touches in the rows from `top` up to `bottom`, or from above
+// them.
+fn neighbors_between(
+  plan: Plan,
+  distance: Size,
+  top: Size,
+  bottom: Size,
+) -> [FeatureSet; max_features] {
+  (first, count) = (max(top - distance, 0), min(distance + 1, plan.height))
+  var recent = RecentRows(plan.width, count, proof_only(plan.picture()), first)
+  var neighbors = [u16(0); max_features]
+  for y in first..bottom {
+    recent.push(plan.row(y))
+    add_neighbors(edit neighbors, recent.union, u16(min(distance, plan.width)))
+  }
+
+  neighbors
 }
 
 // `columns` is the union of some rows that are all within the distance of each other. So the

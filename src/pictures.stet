@@ -1,0 +1,114 @@
+// Pictures with every pixel spelled out. They're never built: claims use them to say what the
+// plain version would find, and what a row of runs stands for.
+import ./features { FeatureSet, max_features }
+import ./runs { Run, is_row, set_at }
+
+pub spec data Picture { width: Int, height: Int, rows: List<List<FeatureSet>> }
+
+pub spec fn Picture.new(width: Int, height: Int, set: fn(Int, Int) -> FeatureSet) -> Picture {
+  opaque
+
+  claim result.width == width and result.height == height
+  claim every y in 0..height {
+    every x in 0..width { result.at(x, y) == set(x, y) }
+  }
+
+  rows = range_list(0, height).map(y => range_list(0, width).map(x => set(x, y)))
+  Picture { width, height, rows }
+}
+
+// There are no features beyond the edges.
+pub spec fn Picture.at(self, x: Int, y: Int) -> FeatureSet {
+  opaque
+
+  claim @has_pixel(x, y) or result == 0
+
+  if @has_pixel(x, y) and y < @rows.size and x < @rows[y].size { @rows[y][x] } else { 0 }
+}
+
+pub spec fn Picture.has_pixel(self, x: Int, y: Int) -> Bool { 0 <= x < @width and 0 <= y < @height }
+
+// Whether each pixel has exactly one feature.
+pub spec fn Picture.is_full(self) -> Bool {
+  every y in 0..@height {
+    every x in 0..@width { features.is_single(@at(x, y)) }
+  }
+}
+
+// Whether some runs are row `y`.
+pub spec fn Picture.has_row(self, y: Int, row: [Run]) -> Bool {
+  is_row(row, @width) and every x in 0..@width { set_at(row, x) == @at(x, y) }
+}
+
+// The features in column `x`, from row `top` up to `bottom`.
+pub spec fn Picture.column(self, x: Int, top: Int, bottom: Int) -> FeatureSet {
+  opaque
+
+  decreases bottom - top
+
+  if bottom <= top { 0 } else { @column(x, top, bottom - 1) | @at(x, bottom - 1) }
+}
+
+// Whether some runs have each column's features, from row `top` up to `bottom`.
+pub spec fn Picture.has_columns(self, top: Int, bottom: Int, row: [Run]) -> Bool {
+  is_row(row, @width) and every x in 0..@width { set_at(row, x) == @column(x, top, bottom) }
+}
+
+pub proof fn features_of_column(picture: Picture, x: Int, top: Int, bottom: Int, feature: Int) {
+  require 0 <= feature < max_features
+  decreases bottom - top
+  claim has_bit(picture.column(x, top, bottom), feature)
+    == any y in top..bottom { has_bit(picture.at(x, y), feature) }
+
+  unfold picture.column(x, top, bottom)
+  if top < bottom { features_of_column(picture, x, top, bottom - 1, feature) }
+}
+
+pub proof fn column_in_two(picture: Picture, x: Int, top: Int, middle: Int, bottom: Int) {
+  require top <= middle <= bottom
+  decreases bottom - middle
+  claim picture.column(x, top, bottom)
+    == (picture.column(x, top, middle) | picture.column(x, middle, bottom))
+
+  unfold picture.column(x, middle, bottom)
+  if middle < bottom {
+    unfold picture.column(x, top, bottom)
+    column_in_two(picture, x, top, middle, bottom - 1)
+    (a, b, c) = (
+      picture.column(x, top, middle),
+      picture.column(x, middle, bottom - 1),
+      picture.at(x, bottom - 1),
+    )
+    prove ((a | b) | c) == (a | (b | c)) by bits
+  }
+}
+
+pub proof fn short_columns(picture: Picture, y: Int) {
+  claim every x in 0..picture.width { picture.column(x, y, y + 1) == picture.at(x, y) }
+  claim every x in 0..picture.width { picture.column(x, y, y) == 0 }
+
+  prove every x in 0..picture.width { picture.column(x, y, y + 1) == picture.at(x, y) } by {
+    unfold picture.column(x, y, y + 1) 2
+  }
+}
+
+pub proof fn column_has(picture: Picture, x: Int, top: Int, y: Int, bottom: Int) {
+  require top <= y < bottom
+  claim (picture.column(x, top, bottom) & picture.at(x, y)) == picture.at(x, y)
+
+  column_in_two(picture, x, top, y, bottom)
+  column_in_two(picture, x, y, y + 1, bottom)
+  unfold picture.column(x, y, y + 1) 2
+  (above, own, below) =
+    (picture.column(x, top, y), picture.at(x, y), picture.column(x, y + 1, bottom))
+  prove ((above | (own | below)) & own) == own by bits
+}
+
+pub proof fn column_of_one(picture: Picture, x: Int, top: Int, bottom: Int, set: FeatureSet) {
+  require every y in top..bottom { picture.at(x, y) == set or picture.at(x, y) == 0 }
+  decreases bottom - top
+  claim picture.column(x, top, bottom) == set or picture.column(x, top, bottom) == 0
+
+  unfold picture.column(x, top, bottom)
+  if top < bottom { column_of_one(picture, x, top, bottom - 1, set) }
+}
