@@ -13,9 +13,35 @@ pub type FeatureSet = u16
 
 pub const all: FeatureSet = 0xffff
 
-pub fn only(feature: Feature) -> FeatureSet { u16(1) << feature }
+pub fn only(feature: Feature) -> FeatureSet {
+  claim is_single(result)
+    and every other in 0..max_features { has_bit(result, other) == (other == feature) }
 
-pub fn has(set: FeatureSet, feature: Feature) -> Bool { (set & only(feature)) != 0 }
+  u16(1) << feature
+}
+
+pub fn has(set: FeatureSet, feature: Feature) -> Bool {
+  claim result == has_bit(set, feature)
+
+  (set & only(feature)) != 0
+}
+
+pub spec fn is_within(part: FeatureSet, whole: FeatureSet) -> Bool {
+  every feature in 0..max_features {
+    if has_bit(part, feature) { has_bit(whole, feature) }
+  }
+}
+
+pub proof fn in_union(first: FeatureSet, second: FeatureSet) {
+  claim every feature in 0..max_features {
+    has_bit(first | second, feature) == (has_bit(first, feature) or has_bit(second, feature))
+  } by bits
+}
+
+pub proof fn same_features(first: FeatureSet, second: FeatureSet) {
+  require every feature in 0..max_features { has_bit(first, feature) == has_bit(second, feature) }
+  claim first == second by bits
+}
 
 pub spec fn is_single(set: FeatureSet) -> Bool { set.is_power_of_two() }
 

@@ -1,5 +1,8 @@
 // Compares colors with the legend's, by their distance in RGB.
+part proofs/shades
+
 import masks
+import ./color_rules { apart, level }
 import ./features { FeatureSet }
 import ./legend { Swatch }
 import ./raster { Rgb }
@@ -22,15 +25,28 @@ pub inline fn nearest(
   allowed: [FeatureSet; lanes],
   limit: i32,
 ) -> [FeatureSet; lanes] {
+  claim every k in 0..lanes {
+    result[k] == color_rules.nearest_feature(colors[k], swatches, allowed[k], limit)
+  }
+
   var least = [limit + 1; lanes], sets = [u32(0); lanes]
   wanted = union(allowed)
-  for swatch in swatches {
+  for n, swatch in swatches {
+    invariant every k in 0..lanes {
+      is_best_so_far(least[k], sets[k], colors[k], swatches, allowed[k], limit, n)
+    }
+
     (color, alone) = (swatch.color, u32(features.only(swatch.feature)))
+    prove every set: u16 { ((u32(set) & alone) != 0) == has_bit(set, swatch.feature) } by bits
     if (wanted & alone) == 0 { continue }
     for k in 0..lanes {
-      apart = distance(colors[k], color)
-      is_nearest = (apart < least[k]) & ((u32(allowed[k]) & alone) != 0)
-      least[k] = if is_nearest { apart } else { least[k] }
+      invariant every j in 0..lanes {
+        is_best_so_far(least[j], sets[j], colors[j], swatches, allowed[j], limit, n + Int(j < k))
+      }
+
+      gap = distance(colors[k], color)
+      is_nearest = (gap < least[k]) & ((u32(allowed[k]) & alone) != 0)
+      least[k] = if is_nearest { gap } else { least[k] }
       sets[k] = if is_nearest { alone } else { sets[k] }
     }
   }
@@ -43,21 +59,44 @@ pub inline fn nearest(
 // Returns a bit for each color, which says if it could be a blend of its features' swatches. Each
 // channel of a blend lies between those of the colors that it's made of.
 pub inline fn blends(colors: [Rgb; lanes], swatches: [Swatch], near: [FeatureSet; lanes]) -> u16 {
+  claim every k in 0..lanes {
+    has_bit(result, k) == color_rules.is_blend(colors[k], swatches, near[k])
+  }
+
   // Each channel has a bit for a swatch that's low enough, and one for a swatch that's high enough.
   var bounds = [u16(0); lanes]
   wanted = union(near)
-  for swatch in swatches {
+  for n, swatch in swatches {
+    invariant every k in 0..lanes { has_bounds(bounds[k], colors[k], swatches, near[k], n) }
+
     (color, alone) = (swatch.color, features.only(swatch.feature))
+    prove every set: u16 { ((set & alone) != 0) == has_bit(set, swatch.feature) } by bits
     if (wanted & alone) == 0 { continue }
     for k in 0..lanes {
-      found = sides(color, colors[k], 0)
-        | (sides(color, colors[k], 8) << 2)
-        | (sides(color, colors[k], 16) << 4)
-      bounds[k] |= if (near[k] & alone) != 0 { found } else { 0 }
+      invariant every j in 0..lanes {
+        has_bounds(bounds[j], colors[j], swatches, near[j], n + Int(j < k))
+      }
+
+      found = all_sides(color, colors[k])
+      added = if (near[k] & alone) != 0 { found } else { 0 }
+      proof one_more_bound(bounds[k], added, colors[k], swatches, near[k], n)
+      bounds[k] |= added
     }
   }
 
+  prove every k in 0..lanes {
+    (bounds[k] == 0b11_11_11) == color_rules.is_blend(colors[k], swatches, near[k])
+  } by {
+    all_bounds(bounds[k], colors[k], swatches, near[k])
+  }
+
   masks.bitmask_x16(k => bounds[k] == 0b11_11_11)
+}
+
+inline fn all_sides(swatch: Rgb, color: Rgb) -> u16 {
+  claim result < 64 and every bit in 0..6 { has_bit(result, bit) == is_bound(swatch, color, bit) }
+
+  sides(swatch, color, 0) | (sides(swatch, color, 8) << 2) | (sides(swatch, color, 16) << 4)
 }
 
 inline fn sides(swatch: Rgb, color: Rgb, shift: Int) -> u16 {
@@ -66,19 +105,36 @@ inline fn sides(swatch: Rgb, color: Rgb, shift: Int) -> u16 {
 }
 
 inline fn union(sets: [FeatureSet; lanes]) -> FeatureSet {
+  claim every set in sets { features.is_within(set, result) }
+
   var all: FeatureSet = 0
-  for set in sets { all |= set }
+  for k, set in sets {
+    invariant every j in 0..k { features.is_within(sets[j], all) }
+
+    proof features.in_union(all, set)
+    all |= set
+  }
+
   all
 }
 
 // A long legend has many pairs of colors to try, and a line asks the same thing at every pixel. So
 // the answers are kept.
-pub type Mixes { swatches: [Swatch], answers: Map<(Rgb, FeatureSet), Bool> = Map() }
+pub type Mixes { pub readonly swatches: [Swatch], answers: Map<(Rgb, FeatureSet), Bool> = Map() }
+  claim every key, answer in @answers { answer == color_rules.is_mix(key.0, @swatches, key.1) }
 
 pub fn Mixes.new(swatches: [Swatch]) -> Mixes { Mixes { swatches } }
 
 // Whether a color is close to a mix of the swatches of two different features in a set.
 pub fn Mixes.has(edit self, color: Rgb, set: FeatureSet) -> Bool {
+  claim result == color_rules.is_mix(color, @swatches, set), @swatches == old @swatches
+
+  prove every first in 0..16 {
+    every second in 0..16 {
+      if first < second and has_bit(set, first) and has_bit(set, second) { set.count_ones() >= 2 }
+    }
+  } by bits
+
   if set.count_ones() < 2 { return false }
   if @answers.get((color, set)) is some(known) { return known }
 
@@ -93,11 +149,13 @@ pub fn Mixes.has(edit self, color: Rgb, set: FeatureSet) -> Bool {
 
 // Whether a color is close to the straight stretch between two others, which stops at them.
 fn is_close_to_stretch(color: Rgb, start: Rgb, end: Rgb) -> Bool {
+  claim result == color_rules.is_near_stretch(color, start, end)
+
   // This is how far along the stretch the color lies, times the stretch's length.
-  along = [0, 8, 16].sum(shift => {
-    origin = channel(start, shift)
-    Int((channel(color, shift) - origin) * (channel(end, shift) - origin))
-  })
+  along =
+    product(color, start, end, 0) + product(color, start, end, 8) + product(color, start, end, 16)
+  prove along == dot_product(color, start, end)
+  proof nearest_point(color, start, end)
 
   length_squared = Int(distance(start, end))
   if along <= 0 { return distance(color, start) <= close }
@@ -107,9 +165,16 @@ fn is_close_to_stretch(color: Rgb, start: Rgb, end: Rgb) -> Bool {
   distance(color, start) * length_squared - along * along <= close * length_squared
 }
 
+fn product(color: Rgb, start: Rgb, end: Rgb, shift: Int) -> Int {
+  origin = channel(start, shift)
+  Int((channel(color, shift) - origin) * (channel(end, shift) - origin))
+}
+
 pub inline fn channel(color: Rgb, shift: Int) -> i32 { i32((color >> shift) & 255) }
 
 inline fn distance(first: Rgb, second: Rgb) -> i32 {
+  claim result == apart(first, second)
+
   red = channel(first, 16) - channel(second, 16)
   green = channel(first, 8) - channel(second, 8)
   blue = channel(first, 0) - channel(second, 0)

@@ -1,0 +1,123 @@
+// The rules for matching colors, a pixel at a time, as NOTES.md words them. This is the plain
+// version that the claims compare the fast code with, so it must never call that code.
+import ./features { FeatureSet }
+import ./legend { Swatch }
+import ./raster { Rgb }
+
+pub spec fn level(color: Rgb, channel: Int) -> Int {
+  claim 0 <= result <= 255
+
+  if channel == 0 {
+    color % 256
+  } else if channel == 1 {
+    color / 256 % 256
+  } else {
+    color / 65_536 % 256
+  }
+}
+
+// The square of the distance between two colors.
+pub spec fn apart(first: Rgb, second: Rgb) -> Int {
+  opaque
+
+  claim 0 <= result <= 3 * 255 * 255
+
+  squared(level(first, 0) - level(second, 0))
+    + squared(level(first, 1) - level(second, 1))
+    + squared(level(first, 2) - level(second, 2))
+}
+
+pub spec fn squared(n: Int) -> Int { n * n }
+
+// Which of the first `count` swatches is nearest, of those that are allowed and within the limit. A
+// tie goes to the earlier one.
+pub spec fn nearest_place(
+  color: Rgb,
+  swatches: [Swatch],
+  allowed: FeatureSet,
+  limit: Int,
+  count: Int,
+) -> Int? {
+  require 0 <= count <= swatches.size
+  decreases count
+  claim if result is some(best) {
+    0 <= best < count
+      and has_bit(allowed, swatches[best].feature)
+      and apart(color, swatches[best].color) <= limit
+  }
+
+  claim every n in 0..count {
+    if has_bit(allowed, swatches[n].feature) and apart(color, swatches[n].color) <= limit {
+      result is some(best)
+        and apart(color, swatches[best].color) + Int(n < best) <= apart(color, swatches[n].color)
+    }
+  }
+
+  if count == 0 { return none }
+  (earlier, last) = (nearest_place(color, swatches, allowed, limit, count - 1), swatches[count - 1])
+  to_beat = if earlier is some(best) { apart(color, swatches[best].color) } else { limit + 1 }
+  if has_bit(allowed, last.feature) and apart(color, last.color) < to_beat {
+    count - 1
+  } else {
+    earlier
+  }
+}
+
+pub spec fn nearest_feature(
+  color: Rgb,
+  swatches: [Swatch],
+  allowed: FeatureSet,
+  limit: Int,
+) -> FeatureSet {
+  best = nearest_place(color, swatches, allowed, limit, swatches.size) else return 0
+  features.only(swatches[best].feature)
+}
+
+// Whether each channel of a color is within 12 of the range that some features' swatches span.
+pub spec fn is_blend(color: Rgb, swatches: [Swatch], set: FeatureSet) -> Bool {
+  every channel in 0..3 {
+    (any low in swatches {
+      has_bit(set, low.feature) and level(low.color, channel) <= level(color, channel) + 12
+    })
+      and (any high in swatches {
+        has_bit(set, high.feature) and level(high.color, channel) >= level(color, channel) - 12
+      })
+  }
+}
+
+// Whether a color is within 12 of the stretch between the swatches of two of a set's features.
+pub spec fn is_mix(color: Rgb, swatches: [Swatch], set: FeatureSet) -> Bool {
+  any first in swatches {
+    any second in swatches {
+      has_bit(set, first.feature)
+        and has_bit(set, second.feature)
+        and first.feature < second.feature
+        and is_near_stretch(color, first.color, second.color)
+    }
+  }
+}
+
+// Finds the nearest point of the stretch, with everything multiplied by `whole` to keep it exact.
+pub spec fn is_near_stretch(color: Rgb, first: Rgb, second: Rgb) -> Bool {
+  opaque
+
+  whole = 2 * apart(first, second)
+  if whole == 0 { return apart(color, first) <= 144 }
+  part = min(max(apart(first, second) + apart(color, first) - apart(color, second), 0), whole)
+  off_mix(color, first, second, part, whole, 0)
+      + off_mix(color, first, second, part, whole, 1)
+      + off_mix(color, first, second, part, whole, 2)
+    <= 144 * whole * whole
+}
+
+pub spec fn off_mix(
+  color: Rgb,
+  first: Rgb,
+  second: Rgb,
+  part: Int,
+  whole: Int,
+  channel: Int,
+) -> Int {
+  mix = level(first, channel) * (whole - part) + level(second, channel) * part
+  squared(level(color, channel) * whole - mix)
+}
