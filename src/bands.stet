@@ -7,6 +7,46 @@ import ./runs { Rows, band_rows }
 // As a Run, but of one color. Neighbors may have the same one.
 pub data ColorRun { end: u32 where it <= raster.max_side, color: Rgb }
 
+// As `runs.is_row`, for runs of colors.
+pub spec fn is_color_row(row: [ColorRun], width: Int) -> Bool {
+  color_start(row, row.size) == width and every j in 0..row.size {
+    row[j].end > 0 and every i in 0..j { row[i].end < row[j].end }
+  }
+}
+
+pub spec fn color_start(row: [ColorRun], n: Int) -> Int {
+  if 0 < n <= row.size { row[n - 1].end } else { 0 }
+}
+
+pub spec fn color_run_at(row: [ColorRun], x: Int) -> Int {
+  opaque
+
+  claim 0 <= result <= row.size
+  claim every n in 0..result { row[n].end <= x }
+  claim result == row.size or x < row[result].end
+
+  row.find_where(run => x < run.end) else row.size
+}
+
+// The color of pixel `x`, which is 0 beyond the row's ends.
+pub spec fn color_at(row: [ColorRun], x: Int) -> Rgb {
+  opaque
+
+  claim if 0 <= x and color_run_at(row, x) < row.size { result == row[color_run_at(row, x)].color }
+  claim if x < 0 or color_run_at(row, x) == row.size { result == 0 }
+
+  if 0 <= x and color_run_at(row, x) < row.size { row[color_run_at(row, x)].color } else { 0 }
+}
+
+pub proof fn colors_of_run(row: [ColorRun], n: Int) {
+  require is_color_row(row, color_start(row, row.size)), 0 <= n < row.size
+  claim every x in color_start(row, n)..row[n].end { color_at(row, x) == row[n].color }
+}
+
+pub spec fn are_color_rows(rows: Rows<ColorRun>, width: Int) -> Bool {
+  rows.is_closed() and every y in 0..rows.starts.size - 1 { is_color_row(rows.line(y), width) }
+}
+
 // A band also has this many rows of each neighbor.
 pub const overlap = 4
 

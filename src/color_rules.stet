@@ -1,8 +1,64 @@
 // The rules for matching colors, a pixel at a time, as NOTES.md words them. This is the plain
 // version that the claims compare the fast code with, so it must never call that code.
+import ./bands { ColorRun, color_at }
 import ./features { FeatureSet }
 import ./legend { Swatch }
+import ./pictures { Picture }
 import ./raster { Rgb }
+import ./runs { Rows }
+
+// A colored picture, and the legend to read it by.
+pub spec data Drawing { width: Int, rows: Rows<ColorRun>, swatches: List<Swatch> }
+
+pub spec fn Drawing.height(self) -> Int { @rows.starts.size - 1 }
+
+pub spec fn Drawing.color(self, x: Int, y: Int) -> Rgb { color_at(@rows.line(y), x) }
+
+// A pixel within 12 of a swatch is named by the nearest one.
+pub spec fn Drawing.named(self) -> Picture {
+  Picture(@width, @height(), (x, y) => nearest_feature(@color(x, y), @swatches, features.all, 144))
+}
+
+pub spec fn is_in_block(named: Picture, x: Int, y: Int) -> Bool {
+  is_block(named, x, y, -1, -1)
+    or is_block(named, x, y, 1, -1)
+    or is_block(named, x, y, -1, 1)
+    or is_block(named, x, y, 1, 1)
+}
+
+pub spec fn is_block(named: Picture, x: Int, y: Int, across: Int, down: Int) -> Bool {
+  own = named.at(x, y)
+  named.at(x + across, y) == own
+    and named.at(x, y + down) == own
+    and named.at(x + across, y + down) == own
+}
+
+// A smoothed edge is in no two-by-two block of its name, and is a mix of two other names nearby.
+pub spec fn Drawing.is_smoothed(self, x: Int, y: Int) -> Bool {
+  opaque
+
+  not is_in_block(@named(), x, y)
+    and is_mix(@color(x, y), @swatches, @named().near(x, y, 2) & ~@named().at(x, y))
+}
+
+pub spec fn Drawing.sure(self) -> Picture {
+  Picture(@width, @height(), (x, y) => if @is_smoothed(x, y) { 0 } else { @named().at(x, y) })
+}
+
+// A stray is a rough match that can't be a blend of the sure pixels near it.
+pub spec fn Drawing.is_stray(self, x: Int, y: Int) -> Bool {
+  @sure().at(x, y) == 0 and not is_blend(@color(x, y), @swatches, @sure().near(x, y, 2))
+}
+
+pub spec fn Drawing.matched(self, x: Int, y: Int) -> FeatureSet {
+  if @sure().at(x, y) != 0 { return @sure().at(x, y) }
+  rough_match(@color(x, y), @swatches, @sure().near(x, y, 2))
+}
+
+pub spec fn rough_match(color: Rgb, swatches: [Swatch], near: FeatureSet) -> FeatureSet {
+  allowed = if is_blend(color, swatches, near) { near } else { features.all }
+  nearest_feature(color, swatches, allowed, 3 * 255 * 255)
+}
 
 pub spec fn level(color: Rgb, channel: Int) -> Int {
   claim 0 <= result <= 255
@@ -69,6 +125,15 @@ pub spec fn nearest_feature(
   allowed: FeatureSet,
   limit: Int,
 ) -> FeatureSet {
+  opaque
+
+  claim result == 0 or features.is_single(result)
+  claim if any swatch in swatches {
+    has_bit(allowed, swatch.feature) and apart(color, swatch.color) <= limit
+  } {
+    result != 0
+  }
+
   best = nearest_place(color, swatches, allowed, limit, swatches.size) else return 0
   features.only(swatches[best].feature)
 }
@@ -87,6 +152,8 @@ pub spec fn is_blend(color: Rgb, swatches: [Swatch], set: FeatureSet) -> Bool {
 
 // Whether a color is within 12 of the stretch between the swatches of two of a set's features.
 pub spec fn is_mix(color: Rgb, swatches: [Swatch], set: FeatureSet) -> Bool {
+  opaque
+
   any first in swatches {
     any second in swatches {
       has_bit(set, first.feature)

@@ -4,11 +4,15 @@
 // of red and blue would become a sliver of the legend's purple. So a pixel that's close to no color
 // of the legend chooses only among the features that are close to it on the plan. So does a
 // smoothed edge, which is a thin blend that happens to be close to a color of the legend.
-import ./bands { Band, Banded, ColorRun }
+part proofs/matching
+
+import ./bands { Band, Banded, ColorRun, color_start }
+import ./color_rules { Drawing }
 import ./features { FeatureSet }
 import ./legend { Swatch }
-import ./raster { Rgb }
-import ./runs { Plan, Rows, Run }
+import ./pictures { Picture }
+import ./raster { Rgb, Side }
+import ./runs { Plan, Rows, Run, is_row, set_at, start_of, width_of }
 import ./shades { Mixes, lanes }
 import ./window { Window }
 
@@ -43,54 +47,140 @@ pub fn join(take picture: Banded<MatchedBand>) -> Matched {
   matched
 }
 
+pub spec fn drawing_of(band: Band, swatches: [Swatch]) -> Drawing {
+  Drawing { width: band.width, rows: band.rows, swatches }
+}
+
+// Whether some runs have the features that the rules give to row `y`.
+pub spec fn is_matched_row(row: [Run], drawing: Drawing, y: Int) -> Bool {
+  is_row(row, drawing.width)
+    and every x in 0..drawing.width { set_at(row, x) == drawing.matched(x, y) }
+}
+
+pub spec fn has_stray(drawing: Drawing, top: Int, bottom: Int) -> Bool {
+  any y in top..bottom {
+    any x in 0..drawing.width { drawing.is_stray(x, y) }
+  }
+}
+
 // The band is matched as if it were a whole picture, which is right for all but its overlap.
 pub fn match_band(band: Band, swatches: [Swatch]) -> MatchedBand {
   require not swatches.is_empty()
+  proved require bands.are_color_rows(band.rows, band.width)
+  spec drawing = drawing_of(band, swatches)
+  spec own = band.top - band.first()
+  spec count = result_count(band)
+  claim result.rows.starts.size - 1 == count
+  claim every n in 0..count { is_matched_row(result.rows.line(n), drawing, own + n) }
+  claim (result.strays is not none) == has_stray(drawing, own, own + count)
 
-  sure = without_smoothed(band, match_close(band.rows, swatches), swatches)
-  spec picture = runs.picture_of(sure, band.width)
-  var window = Window(band.width, sure.count(), blend_radius, proof_only(picture), 0)
-  var matched = MatchedBand {}, rough = RoughMatches {}
+  sure = without_smoothed(band, match_close(band, swatches), swatches)
+  var window = Window(band.width, sure.count(), blend_radius, proof_only(drawing.sure()), 0)
+  var rows = Rows<Run> {}, doubts = Doubts {}, rough = RoughMatches {}
+  known: ProofOnly<Drawing> = proof_only(drawing)
   for newest in 0..sure.count() {
+    invariant window.is_at(drawing.sure(), blend_radius, 0, newest)
+    invariant is_done(rows, doubts, drawing, own, min(max(window.next_visit() - own, 0), count))
+
     window.add(newest, sure.row(newest), (n, columns) => {
+      invariant is_done(rows, doubts, drawing, own, min(max(n - own, 0), count))
+
       y = band.first() + n
       if not band.top <= y < band.bottom { return }
-      rough.collect(band.rows.row(n), sure.row(n), columns)
-      rough.settle(swatches, y, edit matched)
+      proof near_by_columns(drawing.sure(), n, columns)
+      rough.collect(band.rows.row(n), sure.row(n), columns, known, n)
+      rough.settle(swatches, y, edit doubts, known, n)
+      rows.push(rough.settled)
     })
   }
 
-  matched.rows.items.shrink_to_fit()
-  matched
+  rows.items.shrink_to_fit()
+  MatchedBand { rows, unsure: doubts.unsure, strays: doubts.strays }
 }
 
+type Doubts { unsure: Int = 0, strays: Strays? = none }
+
 // Leaves the empty set at each pixel that's close to no swatch.
-simd fn match_close(picture: Rows<ColorRun>, swatches: [Swatch]) -> Rows<Run> {
-  size = picture.items.size
-  var colors = picture.items.map(run => run.color), sets = List.filled(size.round_up(lanes), u16(0))
+simd fn match_close(band: Band, swatches: [Swatch]) -> Rows<Run> {
+  spec drawing = drawing_of(band, swatches)
+  proved require bands.are_color_rows(band.rows, band.width)
+  claim drawing.named().has_rows(result, drawing.height())
+
+  picture = band.rows
+  sets = close_sets(picture.items, swatches)
+  var named = Rows { items: List.filled(picture.items.size, Run { end: 0, set: 0 }) }, count = 0
+  for y in 0..picture.count() {
+    invariant drawing.named().has_rows(named, y)
+    invariant count == named.starts[y], every start in named.starts { start <= count }
+
+    spec before = named
+    (first, end) = (picture.starts[y], picture.starts[y + 1])
+    prove picture.line(y) == picture.items[first..end]
+    added =
+      name_row(picture.items[first..end], sets[first..end], edit named.items[count..], swatches)
+    spec row = named.items[count..count + added]
+    count += added
+    named.starts.push(count)
+    prove named.line(y) == row
+    prove every above in 0..y { named.line(above) == before.line(above) }
+  }
+
+  spec whole = named
+  named.items.truncate(count)
+  prove every y in 0..picture.count() { named.line(y) == whole.line(y) }
+  named
+}
+
+// The feature that each run is close to, and then some to spare.
+inline fn close_sets(all: [ColorRun], swatches: [Swatch]) -> List<FeatureSet> {
+  claim result.size >= all.size
+  claim every n, run in all { result[n] == close_feature(run.color, swatches) }
+
+  var colors = all.map(run => run.color), sets = List.filled(all.size.round_up(lanes), u16(0))
   colors.grow_to(sets.size, 0)
   for at in 0..sets.size by lanes {
+    invariant every n in 0..min(at, sets.size) { sets[n] == close_feature(colors[n], swatches) }
+
     found = shades.nearest(block(colors, at), swatches, [features.all; lanes], shades.close)
     sets[at..at + lanes].copy_from(found)
   }
 
-  var named = List.filled(size, Run { end: 0, set: 0 }), starts: List<Size> = [0], count = 0
-  for y in 0..picture.count() {
-    var last = -1
-    for n in picture.starts[y]..picture.starts[y + 1] {
-      count += Int(sets[n] != last)
-      named[count - 1] = Run { end: u16(picture.items[n].end), set: sets[n] }
-      last = sets[n]
-    }
+  sets
+}
 
-    starts.push(count)
+// Joins the neighbors that have one set, and returns how many runs that leaves.
+inline fn name_row(
+  row: [ColorRun],
+  sets: [FeatureSet],
+  edit named: [Run],
+  _swatches: [Swatch],
+) -> Size {
+  spec width = color_start(row, row.size)
+  proved require bands.is_color_row(row, width), sets.size == row.size
+  proved require every n, run in row { sets[n] == close_feature(run.color, _swatches) }
+  claim result <= named.size, is_named(named[..result], row, width, _swatches)
+
+  var count: Size = 0, last = -1
+  for n, run in row {
+    invariant count <= named.size, is_named(named[..count], row, color_start(row, n), _swatches)
+    invariant last == if count == 0 { -1 } else { Int(named[count - 1].set) }
+
+    spec before = named[..count]
+    count += Int(sets[n] != last)
+    named[count - 1] = Run { end: u16(run.end), set: sets[n] }
+    last = sets[n]
+    proof {
+      runs.one_more_run(before, named[..count])
+      bands.colors_of_run(row, n)
+    }
   }
 
-  named.truncate(count)
-  Rows { items: named, starts }
+  count
 }
 
 inline fn block<T: Plain>(items: [T], at: Size) -> [T; lanes] {
+  claim at + lanes <= items.size, every k in 0..lanes { identical(result[k], items[at + k]) }
+
   var found = [items[at]; lanes]
   found.copy_from(items[at..at + lanes])
   found
@@ -99,39 +189,43 @@ inline fn block<T: Plain>(items: [T], at: Size) -> [T; lanes] {
 // Takes the names from smoothed edges: pixels that are in no two-by-two block of their own feature,
 // and whose color is a mix of two other features nearby.
 fn without_smoothed(band: Band, named: Rows<Run>, swatches: [Swatch]) -> Rows<Run> {
+  spec drawing = drawing_of(band, swatches)
+  proved require bands.are_color_rows(band.rows, band.width)
+  proved require drawing.named().has_rows(named, drawing.height())
+  claim drawing.sure().has_rows(result, drawing.height())
+
   var sure = Rows<Run> {}, mixes = Mixes(swatches), smoothed = List<Run>(), kept = List<Run>()
   sure.items.reserve(named.items.size)
   nothing = [Run { end: u16(band.width), set: 0 }]
+  proof runs.pixels_of_run(nothing, 0)
   for y in 0..named.count() {
+    invariant sure.is_closed(), drawing.sure().has_rows(sure, y), mixes.swatches == swatches
+
     var around = [Walk { row: nothing }; 2 * blend_radius + 1]
-    for near_y in max(y - blend_radius, 0)..min(y + blend_radius + 1, named.count()) {
-      around[near_y - y + blend_radius].row = named.row(near_y)
+    for n in 0..around.size {
+      invariant every k in 0..n { around[k].is_on(drawing.named(), y + k - blend_radius, 0) }
+      invariant every k in n..around.size { around[k].row == nothing and around[k].at == 0 }
+
+      near_y = y + n - blend_radius
+      if 0 <= near_y < named.count() { around[n].row = named.row(near_y) }
     }
 
-    (row, colors) = (named.row(y), band.rows.row(y))
-    var color = 0
-    smoothed.clear()
-    (above, below) = (around[blend_radius - 1].row, around[blend_radius + 1].row)
-    each_thin_stretch(above, row, below, (start, end, own) => {
-      var left = start
-      while left < end {
-        while colors[color].end <= left { color += 1 }
-        var near = Near { right: min(end, colors[color].end) }
-        for edit walk in around { walk.look(left, edit near) }
-        if mixes.has(colors[color].color, near.set & ~own) {
-          runs.add(edit smoothed, u16(left), 0)
-          runs.add(edit smoothed, u16(near.right), own)
-        }
-
-        left = near.right
-      }
-    })
-
+    row = named.row(y)
+    find_smoothed(
+      band.rows.row(y),
+      edit around,
+      edit mixes,
+      edit smoothed,
+      proof_only(drawing),
+      proof_only(y),
+    )
     if smoothed.is_empty() {
       sure.push(row)
     } else {
       runs.add(edit smoothed, u16(band.width), 0)
       runs.subtract(row, smoothed, edit kept)
+      prove every set: u16 { (set & ~set) == 0 and (set & ~u16(0)) == set } by bits
+      prove drawing.sure().has_row(y, kept)
       sure.push(kept)
     }
   }
@@ -139,29 +233,123 @@ fn without_smoothed(band: Band, named: Rows<Run>, swatches: [Swatch]) -> Rows<Ru
   sure
 }
 
-// Visits the start, end and set of each stretch of named pixels that's in no two-by-two block.
-inline fn each_thin_stretch(
-  above: [Run],
-  row: [Run],
-  below: [Run],
-  visit: fn(Int, Int, FeatureSet),
+// The rows within the radius of one, from the top down.
+type Around = [Walk; 2 * blend_radius + 1]
+
+// Makes a row that has just the names of the smoothed pixels, and stops after the last of them.
+inline fn find_smoothed(
+  colors: [ColorRun],
+  edit around: Around,
+  edit mixes: Mixes,
+  edit smoothed: List<Run>,
+  drawing: ProofOnly<Drawing>,
+  y: ProofOnly<Int>,
 ) {
-  var start = 0, over: Size = 0, under: Size = 0
-  for run in row {
+  proved require is_drawn_row(colors, drawing, y), mixes.swatches == drawing.swatches
+  proved require is_around(around, drawing.named(), y, 0)
+  claim has_smoothed(smoothed, drawing, y, drawing.width), mixes.swatches == drawing.swatches
+
+  smoothed.clear()
+  (above, row) = (around[blend_radius - 1].row, around[blend_radius].row)
+  below = around[blend_radius + 1].row
+  var start = 0, over: Size = 0, under: Size = 0, color: Size = 0
+  for n, run in row {
+    invariant start == start_of(row, n), mixes.swatches == drawing.swatches
+    invariant has_smoothed(smoothed, drawing, y, start),
+      is_around(around, drawing.named(), y, start)
+    invariant start_of(above, over) <= start, start_of(below, under) <= start
+    invariant color_start(colors, color) <= start
+
+    proof runs.pixels_of_run(row, n)
     var x = if run.set == 0 { Int(run.end) } else { start }
     while x < run.end {
+      invariant start <= x <= run.end, mixes.swatches == drawing.swatches
+      invariant has_smoothed(smoothed, drawing, y, x), is_around(around, drawing.named(), y, x)
+      invariant start_of(above, over) <= x,
+        start_of(below, under) <= x,
+        color_start(colors, color) <= x
+
       while above[over].end <= x { over += 1 }
-      var end = Int(min(run.end, above[over].end))
+      var end = Int(min(run.end, above[over].end)), is_thin = false
       if not makes_block(above, over, start, run) {
         under = runs.seek(below, under, x)
         end = min(end, below[under].end)
-        if not makes_block(below, under, start, run) { visit(x, end, run.set) }
+        is_thin = not makes_block(below, under, start, run)
+      }
+
+      prove every at in x..end { is_thin != color_rules.is_in_block(drawing.named(), at, y) } by {
+        block_of_runs(drawing.named(), at, y, -1, row, n, above, over)
+        if not makes_block(above, over, start, run) {
+          block_of_runs(drawing.named(), at, y, 1, row, n, below, under)
+        }
+      }
+
+      if is_thin {
+        add_mixes(
+          x,
+          end,
+          run.set,
+          colors,
+          edit color,
+          edit around,
+          edit mixes,
+          edit smoothed,
+          drawing,
+          y,
+        )
       }
 
       x = end
     }
 
     start = run.end
+  }
+}
+
+// Adds the mixes in a stretch of one name that's in no block. `color` is a place in `colors`.
+inline fn add_mixes(
+  start: Int,
+  end: Int,
+  own: FeatureSet,
+  colors: [ColorRun],
+  edit color: Size,
+  edit around: Around,
+  edit mixes: Mixes,
+  edit smoothed: List<Run>,
+  drawing: ProofOnly<Drawing>,
+  y: ProofOnly<Int>,
+) {
+  spec named = drawing.named()
+  proved require 0 <= start <= end <= drawing.width, is_drawn_row(colors, drawing, y)
+  proved require every x in start..end {
+    named.at(x, y) == own and not color_rules.is_in_block(named, x, y)
+  }
+
+  proved require has_smoothed(smoothed, drawing, y, start), is_around(around, named, y, start)
+  proved require color_start(colors, color) <= start, mixes.swatches == drawing.swatches
+  claim has_smoothed(smoothed, drawing, y, end), is_around(around, named, y, end)
+  claim color_start(colors, color) <= end, mixes.swatches == drawing.swatches
+
+  var left = start
+  while left < end {
+    invariant start <= left <= end
+    invariant has_smoothed(smoothed, drawing, y, left), is_around(around, named, y, left)
+    invariant color_start(colors, color) <= left, mixes.swatches == drawing.swatches
+
+    while colors[color].end <= left { color += 1 }
+    near = look_around(edit around, left, min(end, colors[color].end), proof_only(named), y)
+    is_mix = mixes.has(colors[color].color, near.set & ~own)
+    prove every x in left..near.right { drawing.is_smoothed(x, y) == is_mix } by {
+      bands.colors_of_run(colors, color)
+      unfold drawing.is_smoothed(x, y)
+    }
+
+    if is_mix {
+      runs.add(edit smoothed, u16(left), 0)
+      runs.add(edit smoothed, u16(near.right), own)
+    }
+
+    left = near.right
   }
 }
 
@@ -174,19 +362,68 @@ inline fn makes_block(other: [Run], n: Size, start: Int, run: Run) -> Bool {
 // The features near a pixel, which are the same for those after it as far as `right`.
 type Near { set: FeatureSet = 0, right: Int }
 
+inline fn look_around(
+  edit around: Around,
+  x: Int,
+  end: Int,
+  named: ProofOnly<Picture>,
+  y: ProofOnly<Int>,
+) -> Near {
+  proved require 0 <= x < end <= named.width, is_around(around, named, y, x)
+  claim x < result.right <= end, is_around(around, named, y, x)
+  claim every at in x..result.right { result.set == named.near(at, y, blend_radius) }
+
+  var near = Near { right: end }
+  for n in 0..around.size {
+    invariant x < near.right <= end, is_around(around, named, y, x)
+    invariant every at in x..near.right { has_rows_near(near.set, named, at, y - blend_radius, n) }
+
+    spec before = near.set
+    spec row = around[n].row
+    around[n].look(x, edit near)
+    prove every at in x..near.right {
+      has_rows_near(near.set, named, at, y - blend_radius, n + 1)
+    } by {
+      one_more_row_near(before, near.set, named, at, y - blend_radius, n, row)
+    }
+  }
+
+  prove every at in x..near.right { near.set == named.near(at, y, blend_radius) } by {
+    features.same_features(near.set, named.near(at, y, blend_radius))
+  }
+
+  near
+}
+
 // Goes along a row from left to right.
 type Walk { row: [Run], at: Size = 0 }
 
 // Adds the features that this row has within the radius of column `x`.
 inline fn Walk.look(edit self, x: Int, edit near: Near) {
+  proved require is_row(@row, width_of(@row)), @can_look(x), 0 <= x < near.right <= width_of(@row)
+  claim @row == old @row, @can_look(x), x < near.right <= old near.right
+  claim every at in x..near.right { adds_near(near.set, old near.set, @row, at) }
+
   @at = runs.seek(@row, @at, x - blend_radius)
   near.right = min(near.right, @row[@at].end + blend_radius)
-  for run in @row[@at..] {
+  spec var end: Int = @at
+  for n in @at..@row.size {
+    invariant end == n, n == @at or @row[n - 1].end <= x + blend_radius
+    invariant adds_runs(near.set, old near.set, @row, @at, n)
+    invariant near.right == min(old near.right, @row[@at].end + blend_radius)
+
+    run = @row[n]
+    proof features.in_union(near.set, run.set)
     near.set |= run.set
+    spec end += 1
     if run.end > x + blend_radius {
       near.right = min(near.right, run.end - blend_radius)
       break
     }
+  }
+
+  prove every at in x..near.right { adds_near(near.set, old near.set, @row, at) } by {
+    runs_near(near.set, old near.set, @row, @at, end, at)
   }
 }
 
@@ -197,48 +434,113 @@ type RoughMatches {
   colors: List<Rgb> = [],
   near: List<FeatureSet> = [],
   settled: List<Run> = [],
+  // For each run, and then for the end, how many unsure stretches come before it.
+  places: ProofOnly<List<Int>> = proof_only([0]),
 }
 
 // `columns` has the sure features within the radius of each pixel, straight above and below it.
-fn RoughMatches.collect(edit self, colors: [ColorRun], sure: [Run], columns: [Run]) {
+fn RoughMatches.collect(
+  edit self,
+  colors: [ColorRun],
+  sure: [Run],
+  columns: [Run],
+  drawing: ProofOnly<Drawing>,
+  _y: Int,
+) {
+  proved require is_drawn_row(colors, drawing, _y), drawing.sure().has_row(_y, sure)
+  proved require has_near(columns, drawing.sure(), _y)
+  claim @is_collected(drawing, _y, drawing.width)
+
   @row.clear()
   @colors.clear()
   @near.clear()
-  var walk = Walk { row: columns }, color = 0, left = 0
-  for run in sure {
+  @places = proof_only([0])
+  var walk = Walk { row: columns }, color: Size = 0, left = 0
+  for n, run in sure {
+    invariant left == start_of(sure, n), @is_collected(drawing, _y, left), @is_unpadded()
+    invariant walk.row == columns, walk.can_look(left), color_start(colors, color) <= left
+
+    proof runs.pixels_of_run(sure, n)
     while run.set == 0 and left < run.end {
+      invariant start_of(sure, n) <= left <= run.end,
+        @is_collected(drawing, _y, left),
+        @is_unpadded()
+      invariant walk.row == columns, walk.can_look(left), color_start(colors, color) <= left
+      invariant run.set == 0 or left == start_of(sure, n)
+
       while colors[color].end <= left { color += 1 }
       var near = Near { right: min(run.end, colors[color].end) }
       walk.look(left, edit near)
+      proof bands.colors_of_run(colors, color)
+      prove every x in left..near.right {
+        near.set == drawing.sure().near(x, _y, blend_radius)
+      } by {
+        features.same_features(near.set, drawing.sure().near(x, _y, blend_radius))
+      }
+
+      spec before = self
       @row.push(Run { end: u16(near.right), set: 0 })
       @colors.push(colors[color].color)
       @near.push(near.set)
+      @places = proof_only(@places + [@colors.size])
+      proof one_more_stretch(before, self, drawing, _y, left)
       left = near.right
     }
 
-    if run.set != 0 { @row.push(run) }
+    if run.set != 0 {
+      spec before = self
+      @row.push(run)
+      @places = proof_only(@places + [@colors.size])
+      proof one_more_stretch(before, self, drawing, _y, left)
+    }
+
     left = run.end
   }
 
+  spec unpadded = self
   @colors.grow_to(@colors.size.round_up(lanes), 0)
   @near.grow_to(@colors.size, 0)
+  proof same_stretches(unpadded, self, drawing, _y, drawing.width)
 }
 
 // Gives each stretch the nearest of the features that it could be a blend of. One that's no blend
 // takes the nearest in the whole legend, or a thin wall in the wrong shade would melt into its
 // neighbors unnoticed.
-simd fn RoughMatches.settle(edit self, swatches: [Swatch], y: Int, edit matched: MatchedBand) {
+simd fn RoughMatches.settle(
+  edit self,
+  swatches: [Swatch],
+  y: Int,
+  edit doubts: Doubts,
+  drawing: ProofOnly<Drawing>,
+  _y: Int,
+) {
+  proved require @is_collected(drawing, _y, drawing.width), swatches == drawing.swatches
+  claim is_matched_row(@settled, drawing, _y)
+  claim (doubts.strays is not none)
+    == (old doubts.strays is not none or any x in 0..drawing.width { drawing.is_stray(x, _y) })
+
   @settled.clear()
   var sets = [u16(0); lanes], blends: u16 = 0, next = 0, start = 0
-  for run in @row {
+  for n, run in @row {
+    invariant start == start_of(@row, n), next == @places[n], is_row(@settled, start)
+    invariant every x in 0..start { set_at(@settled, x) == drawing.matched(x, _y) }
+    invariant next % lanes == 0
+      or is_block(sets, blends, @colors, @near, next - next % lanes, swatches)
+    invariant (doubts.strays is not none)
+      == (old doubts.strays is not none or any x in 0..start { drawing.is_stray(x, _y) })
+
+    prove (old self).is_stretch(n, drawing, _y)
     var set = run.set
     if set == 0 {
       lane = next % lanes
       if lane == 0 { (sets, blends) = @match_block(next, swatches) }
       set = sets[lane]
-      matched.unsure += run.end - start
+      prove set == color_rules.rough_match(@colors[next], swatches, @near[next])
+      prove every x in start..run.end { drawing.is_stray(x, _y) == not has_bit(blends, lane) }
+      prove drawing.is_stray(start, _y) == not has_bit(blends, lane)
+      doubts.unsure += run.end - start
       if ((blends >> lane) & 1) == 0 {
-        add_strays(edit matched.strays, Strays {
+        add_strays(edit doubts.strays, Strays {
           count: run.end - start,
           x: start,
           y,
@@ -249,11 +551,10 @@ simd fn RoughMatches.settle(edit self, swatches: [Swatch], y: Int, edit matched:
       next += 1
     }
 
+    prove every x in start..run.end { set == drawing.matched(x, _y) }
     runs.add(edit @settled, run.end, set)
     start = run.end
   }
-
-  matched.rows.push(@settled)
 }
 
 // Returns the features of the stretches from `first` on, and a bit for each that's a blend.
@@ -262,10 +563,16 @@ inline fn RoughMatches.match_block(
   first: Size,
   swatches: [Swatch],
 ) -> ([FeatureSet; lanes], u16) {
+  claim is_block(result.0, result.1, @colors, @near, first, swatches)
+
   colors = block(@colors, first)
   var allowed = block(@near, first)
   blends = shades.blends(colors, swatches, allowed)
   for k in 0..lanes {
+    invariant every j in 0..lanes {
+      allowed[j] == if j >= k or has_bit(blends, j) { @near[first + j] } else { features.all }
+    }
+
     allowed[k] = if ((blends >> k) & 1) == 1 { allowed[k] } else { features.all }
   }
 

@@ -1,7 +1,7 @@
 // Pictures with every pixel spelled out. They're never built: claims use them to say what the
 // plain version would find, and what a row of runs stands for.
 import ./features { FeatureSet, max_features }
-import ./runs { Run, is_row, set_at }
+import ./runs { Rows, Run, is_row, set_at }
 
 pub spec data Picture { width: Int, height: Int, rows: List<List<FeatureSet>> }
 
@@ -40,6 +40,18 @@ pub spec fn Picture.has_row(self, y: Int, row: [Run]) -> Bool {
   is_row(row, @width) and every x in 0..@width { set_at(row, x) == @at(x, y) }
 }
 
+// Whether some rows are the first `count`, and no more.
+pub spec fn Picture.has_rows(self, rows: Rows<Run>, count: Int) -> Bool {
+  rows.starts.size == count + 1 and every y in 0..count { @has_row(y, rows.line(y)) }
+}
+
+// The features within a radius of a pixel, across and down.
+pub spec fn Picture.near(self, x: Int, y: Int, radius: Int) -> FeatureSet {
+  features.set_of(feature => any near_y in y - radius..y + radius + 1 {
+    any near_x in x - radius..x + radius + 1 { has_bit(@at(near_x, near_y), feature) }
+  })
+}
+
 // The features in column `x`, from row `top` up to `bottom`.
 pub spec fn Picture.column(self, x: Int, top: Int, bottom: Int) -> FeatureSet {
   opaque
@@ -54,14 +66,32 @@ pub spec fn Picture.has_columns(self, top: Int, bottom: Int, row: [Run]) -> Bool
   is_row(row, @width) and every x in 0..@width { set_at(row, x) == @column(x, top, bottom) }
 }
 
-pub proof fn features_of_column(picture: Picture, x: Int, top: Int, bottom: Int, feature: Int) {
-  require 0 <= feature < max_features
+pub proof fn features_of_columns(picture: Picture, x: Int, top: Int, bottom: Int) {
   decreases bottom - top
-  claim has_bit(picture.column(x, top, bottom), feature)
-    == any y in top..bottom { has_bit(picture.at(x, y), feature) }
+  claim every feature in 0..max_features {
+    has_bit(picture.column(x, top, bottom), feature)
+      == any y in top..bottom { has_bit(picture.at(x, y), feature) }
+  }
 
   unfold picture.column(x, top, bottom)
-  if top < bottom { features_of_column(picture, x, top, bottom - 1, feature) }
+  if top < bottom {
+    features_of_columns(picture, x, top, bottom - 1)
+    features.in_union(picture.column(x, top, bottom - 1), picture.at(x, bottom - 1))
+  }
+}
+
+// A run's pixels have its set, and those on each side of it don't.
+pub proof fn run_in_picture(picture: Picture, y: Int, row: [Run], n: Int) {
+  require picture.has_row(y, row), 0 <= n < row.size
+  claim every x in runs.start_of(row, n)..row[n].end { picture.at(x, y) == row[n].set }
+  claim if row[n].set != 0 {
+    picture.at(runs.start_of(row, n) - 1, y) != row[n].set
+      and picture.at(row[n].end, y) != row[n].set
+  }
+
+  runs.pixels_of_run(row, n)
+  if n > 0 { runs.pixels_of_run(row, n - 1) }
+  if n + 1 < row.size { runs.pixels_of_run(row, n + 1) }
 }
 
 pub proof fn column_in_two(picture: Picture, x: Int, top: Int, middle: Int, bottom: Int) {

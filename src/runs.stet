@@ -346,7 +346,3 @@ pub spec fn Plan.line(self, y: Int) -> [Run] {
 pub spec fn Plan.picture(self) -> Picture {
   Picture(@width, @height, (x, y) => set_at(@line(y), x))
 }
-
-pub spec fn picture_of(rows: Rows<Run>, width: Int) -> Picture {
-  Picture(width, rows.starts.size - 1, (x, y) => set_at(rows.line(y), x))
-}
