@@ -1,4 +1,6 @@
 // A colored picture, as bands of runs that can be worked on side by side.
+part proofs/bands
+
 import masks
 import parallel
 import ./raster { Rgb, Side }
@@ -38,11 +40,6 @@ pub spec fn color_at(row: [ColorRun], x: Int) -> Rgb {
   if 0 <= x and color_run_at(row, x) < row.size { row[color_run_at(row, x)].color } else { 0 }
 }
 
-pub proof fn colors_of_run(row: [ColorRun], n: Int) {
-  require is_color_row(row, color_start(row, row.size)), 0 <= n < row.size
-  claim every x in color_start(row, n)..row[n].end { color_at(row, x) == row[n].color }
-}
-
 pub spec fn are_color_rows(rows: Rows<ColorRun>, width: Int) -> Bool {
   rows.is_closed() and every y in 0..rows.starts.size - 1 { is_color_row(rows.line(y), width) }
 }
@@ -51,34 +48,125 @@ pub spec fn are_color_rows(rows: Rows<ColorRun>, width: Int) -> Bool {
 pub const overlap = 4
 
 // Its own rows are the picture's from `top` up to `bottom`.
-pub data Band { width: Side, top: Size, bottom: Size, rows: Rows<ColorRun> = Rows {} }
+pub type Band {
+  pub readonly width: Side,
+  pub readonly height: Side,  // of the whole picture
+  pub readonly number: Size,
+  pub readonly rows: Rows<ColorRun>,
+}
+  claim @number * band_rows < @height and are_color_rows(@rows, @width)
+  claim @rows.starts.size - 1 == end_of(@number, @height) - first_of(@number)
 
-// Makes a band that has no rows yet.
-pub fn Band.new(width: Side, height: Side, number: Size) -> Band {
-  Band { width, top: number * band_rows, bottom: min((number + 1) * band_rows, height) }
+// The picture's row that comes first in a band's `rows`, and the one after its last.
+pub fn first_of(number: Size) -> Size { max(number * band_rows - overlap, 0) }
+
+pub fn end_of(number: Size, height: Side) -> Size {
+  min((number + 1) * band_rows + overlap, height)
 }
 
-// The picture's row that comes first in `rows`.
-pub fn Band.first(self) -> Size { max(@top - overlap, 0) }
+pub fn Band.first(self) -> Size { first_of(@number) }
 
-// Puts a picture's rows into bands as they arrive.
-pub type Cutter { height: Side, band: Band, finished: List<Band> = [] }
+pub fn Band.top(self) -> Size { @number * band_rows }
 
-pub fn Cutter.new(width: Side, height: Side) -> Cutter {
-  Cutter { height, band: Band(width, height, 0) }
+pub fn Band.bottom(self) -> Size { min((@number + 1) * band_rows, @height) }
+
+// Gives each run the color that `change` makes of its own.
+pub inline fn Band.recolor<E>(edit self, change: fn(Rgb) -> Rgb fails E) {
+  spec before = @rows
+  edit all = @rows.items[..]
+  for n in 0..all.size {
+    invariant every k in 0..all.size { all[k].end == before.items[k].end }
+
+    all[n].color = change(all[n].color)
+  }
+
+  prove every y in 0..@rows.starts.size - 1 { is_color_row(@rows.line(y), @width) } by {
+    prove is_color_row(before.line(y), @width)
+    prove every n in 0..before.line(y).size { @rows.line(y)[n].end == before.line(y)[n].end }
+  }
 }
+
+// Whether some rows are those of a whole picture, from its row `first` on.
+pub spec fn are_rows_of(rows: Rows<ColorRun>, whole: [List<ColorRun>], first: Int) -> Bool {
+  0 <= first
+    and first + rows.starts.size - 1 <= whole.size
+    and every y in 0..rows.starts.size - 1 { rows.line(y) == whole[first + y] }
+}
+
+// Puts a picture's rows into bands as they arrive. `rows` is the start of band `number`.
+pub type Cutter {
+  pub readonly width: Side,
+  height: Side,
+  number: Size = 0,
+  rows: Rows<ColorRun> = Rows {},
+  finished: List<Band> = [],
+  given: ProofOnly<List<List<ColorRun>>> = proof_only([]),
+}
+  claim are_color_rows(@rows, @width)
+  claim @number * band_rows >= @height or is_filling(@rows, @given, @number, @height)
+  // A band has the rows that it should, and its neighbors'.
+  claim every band in @finished { are_rows_of(band.rows, @given, first_of(band.number)) }
+
+spec fn is_filling(
+  rows: Rows<ColorRun>,
+  given: [List<ColorRun>],
+  number: Size,
+  height: Side,
+) -> Bool {
+  are_rows_of(rows, given, first_of(number))
+    and first_of(number) + rows.starts.size - 1 == given.size
+    and given.size < end_of(number, height)
+}
+
+pub fn Cutter.new(width: Side, height: Side) -> Cutter { Cutter { width, height } }
 
 pub fn Cutter.add(edit self, row: [ColorRun]) {
-  @band.rows.push(row)
-  end = @band.first() + @band.rows.count()
+  proved require is_color_row(row, @width)
+  claim @width == old @width, @given == old @given + [row]
+
+  @given = proof_only(@given + [row])
+  @rows.push(row)
+  end = first_of(@number) + @rows.count()
 
   // The last row finishes two bands, if the second lies within the overlap of the first.
-  while @band.top < @height and end == min(@band.bottom + overlap, @height) {
-    var next = Band(@band.width, @height, @band.top / band_rows + 1)
-    next.rows.items.reserve(@band.rows.items.size)
-    for y in next.first()..end { next.rows.push(@band.rows.row(y - @band.first())) }
-    @finished.push(replace(edit @band, next))
+  while @number * band_rows < @height and end == end_of(@number, @height) {
+    invariant are_color_rows(@rows, @width)
+    invariant every band in @finished { are_rows_of(band.rows, @given, first_of(band.number)) }
+    invariant if @number * band_rows < @height {
+      are_rows_of(@rows, @given, first_of(@number))
+        and first_of(@number) + @rows.starts.size - 1 == end
+        and end == @given.size
+        and end <= end_of(@number, @height)
+    }
+
+    next = last_rows(@rows, min(first_of(@number + 1), end) - first_of(@number))
+    @finished.push(Band {
+      width: @width,
+      height: @height,
+      number: @number,
+      rows: replace(edit @rows, next),
+    })
+
+    @number += 1
   }
+}
+
+// The rows from `first` on, with room for as many runs as all of them have.
+fn last_rows(rows: Rows<ColorRun>, first: Size) -> Rows<ColorRun> {
+  proved require first < rows.starts.size
+  claim result.is_closed(), result.starts.size == rows.starts.size - first
+  claim every y in 0..result.starts.size - 1 { result.line(y) == rows.line(first + y) }
+
+  var kept = Rows<ColorRun> {}
+  kept.items.reserve(rows.items.size)
+  for y in first..rows.count() {
+    invariant kept.is_closed(), kept.starts.size == y - first + 1
+    invariant every n in 0..y - first { kept.line(n) == rows.line(first + n) }
+
+    kept.push(rows.row(y))
+  }
+
+  kept
 }
 
 pub fn Cutter.take_finished(edit self) -> List<Band> { @finished.take() }
@@ -94,34 +182,106 @@ pub fn map_pixels<T: Owned, E>(
   make: pure fn(Band) -> T,
 ) -> Banded<T> {
   bands = parallel.filled_by(height.ceil_div(band_rows), number => {
-    var band = Band(width, height, number), colors = List.filled(width, u32(0))
-    for y in band.first()..min(band.bottom + overlap, height) {
-      read_row(y, edit colors)
-      add_runs(colors, edit band.rows.items)
-      band.rows.end_row()
-    }
-
-    make(band)
+    make(read_band(width, height, number, read_row))
   })
 
   Banded { width, height, bands }
 }
 
+inline fn read_band<E>(
+  width: Side,
+  height: Side,
+  number: Size,
+  read_row: fn(Size, edit [Rgb]) fails E,
+) -> Band {
+  require number * band_rows < height
+
+  var rows = Rows<ColorRun> {}, colors = List.filled(width, u32(0))
+  for y in first_of(number)..end_of(number, height) {
+    invariant are_color_rows(rows, width), rows.starts.size - 1 == y - first_of(number)
+    invariant colors.size == width
+
+    read_row(y, edit colors)
+    add_row(colors, edit rows)
+  }
+
+  Band { width, height, number, rows }
+}
+
+inline fn add_row(colors: [Rgb], edit rows: Rows<ColorRun>) {
+  spec count = old rows.starts.size - 1
+  proved require are_color_rows(rows, colors.size)
+  claim are_color_rows(rows, colors.size), rows.starts.size - 1 == count + 1
+  claim spells(rows.line(count), colors, colors.size)
+
+  spec before = rows
+  add_runs(colors, edit rows.items)
+  rows.end_row()
+  prove rows.line(count) == rows.items[before.items.size..]
+  prove every y in 0..count { rows.line(y) == before.line(y) }
+}
+
+// Whether some runs have the first `width` colors.
+spec fn spells(row: [ColorRun], colors: [Rgb], width: Int) -> Bool {
+  width <= colors.size
+    and is_color_row(row, width)
+    and every x in 0..width { color_at(row, x) == colors[x] }
+}
+
+// Whether the runs after those in `before` have the colors up to the last change before `x`.
+spec fn is_cut(found: [ColorRun], before: [ColorRun], colors: [Rgb], x: Int) -> Bool {
+  if not before.is_prefix_of(found) or x > colors.size { return false }
+  row = found[before.size..]
+  done = color_start(row, row.size)
+  spells(row, colors, done)
+    and done <= x
+    and (x < colors.size or done == x)
+    and every at in done..x { colors.get(at + 1) == colors[at] }
+}
+
 simd fn add_runs(colors: [Rgb], edit found: List<ColorRun>) {
+  claim (old found).is_prefix_of(found), spells(found[old found.size..], colors, colors.size)
+
   var at = 0
   while at + 32 < colors.size {
+    invariant at >= 0, is_cut(found, old found, colors, at)
+
     (here, next) = (colors[at..at + 32], colors[at + 1..at + 33])
     var changes = masks.bitmask_x32(k => here[k] != next[k])
+    spec var from = at
     while changes != 0 {
+      invariant at <= from <= at + 32, is_cut(found, old found, colors, from)
+      invariant every k in 0..32 {
+        has_bit(changes, k) == (at + k >= from and here[k] != next[k])
+      }
+
       x = at + changes.trailing_zeros()
+      proof first_change(changes)
+      prove every p in from..x { colors[p + 1] == colors[p] } by {
+        prove not has_bit(changes, p - at)
+      }
+
+      spec before = found
       found.push(ColorRun { end: u32(x + 1), color: colors[x] })
+      proof one_more_cut(before, found, old found, colors, x)
+      spec from = x + 1
       changes &= changes - 1
+    }
+
+    prove every p in from..at + 32 { colors[p + 1] == colors[p] } by {
+      prove not has_bit(changes, p - at)
     }
 
     at += 32
   }
 
   for x in at..colors.size {
-    if colors.get(x + 1) != colors[x] { found.push(ColorRun { end: u32(x + 1), color: colors[x] }) }
+    invariant is_cut(found, old found, colors, x)
+
+    if colors.get(x + 1) != colors[x] {
+      spec before = found
+      found.push(ColorRun { end: u32(x + 1), color: colors[x] })
+      proof one_more_cut(before, found, old found, colors, x)
+    }
   }
 }

@@ -60,6 +60,21 @@ pub spec fn rough_match(color: Rgb, swatches: [Swatch], near: FeatureSet) -> Fea
   nearest_feature(color, swatches, allowed, 3 * 255 * 255)
 }
 
+pub proof fn every_pixel_is_matched(drawing: Drawing, y: Int) {
+  require 0 <= y < drawing.height(), not drawing.swatches.is_empty()
+  claim every x in 0..drawing.width { features.is_single(drawing.matched(x, y)) }
+
+  prove has_bit(features.all, drawing.swatches[0].feature)
+  prove every x in 0..drawing.width { features.is_single(drawing.matched(x, y)) } by {
+    near = drawing.sure().near(x, y, 2)
+    prove if is_blend(drawing.color(x, y), drawing.swatches, near) {
+      any swatch in drawing.swatches { has_bit(near, swatch.feature) }
+    } by {
+      prove level(drawing.color(x, y), 0) >= 0
+    }
+  }
+}
+
 pub spec fn level(color: Rgb, channel: Int) -> Int {
   claim 0 <= result <= 255
 

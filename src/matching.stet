@@ -25,9 +25,25 @@ expect bands.overlap == 2 * blend_radius
 // `unsure` counts the smoothed edges and the pixels that are close to no swatch. Some of those may
 // be strays, which can't be blends of their sure neighbors. That usually means that a color was
 // left out of the legend.
-pub data Matched { plan: Plan, unsure: Int = 0, strays: Strays? = none }
+pub type Matched { pub readonly plan: Plan, pub readonly unsure: Int, pub readonly strays: Strays? }
+  claim @plan.picture().is_full()
 
-pub data MatchedBand { rows: Rows<Run> = Rows {}, unsure: Int = 0, strays: Strays? = none }
+// The band's own rows, in which each pixel has one feature.
+pub type MatchedBand { width: Side, height: Side, number: Size, rows: Rows<Run>, doubts: Doubts }
+  claim is_full_band(@rows, @width, @height, @number)
+
+spec fn is_full_band(rows: Rows<Run>, width: Int, height: Int, number: Int) -> Bool {
+  opaque
+
+  runs.is_band(rows, width, height, number)
+    and every y in 0..rows.starts.size - 1 { is_full_row(rows.line(y), width) }
+}
+
+spec fn is_full_row(row: [Run], width: Int) -> Bool {
+  every x in 0..width { features.is_single(set_at(row, x)) }
+}
+
+type Doubts { unsure: Int = 0, strays: Strays? = none }
 
 // How many strays there are, and the place and color of the first.
 pub data Strays { count: Int, x: Int, y: Int, color: Rgb }
@@ -36,16 +52,42 @@ fn add_strays(edit strays: Strays?, later: Strays) {
   if edit strays is some(earlier) { earlier.count += later.count } else { strays = later }
 }
 
+// The bands come from several cores, so it checks that they're all there, and in order.
 pub fn join(take picture: Banded<MatchedBand>) -> Matched {
-  var matched = Matched { plan: Plan { width: picture.width, height: picture.height, bands: [] } }
-  for band in take picture.bands {
-    matched.unsure += band.unsure
-    if band.strays is some(strays) { add_strays(edit matched.strays, strays) }
-    matched.plan.bands.push(band.rows)
+  require picture.bands.size == picture.height.ceil_div(runs.band_rows)
+  require every n in 0..picture.bands.size {
+    picture.bands[n].is_band_of(picture.width, picture.height, n)
   }
 
-  matched
+  claim result.plan.width == picture.width, result.plan.height == picture.height
+  claim every n, band in picture.bands { result.plan.bands.get(n) == band.rows }
+  claim (result.strays is not none) == any band in picture.bands { band.doubts.strays is not none }
+
+  spec given = picture.bands
+  (width, height) = (picture.width, picture.height)
+  var all = List<Rows<Run>>(), doubts = Doubts {}
+  for n, band in take picture.bands {
+    invariant all.size == n, every k in 0..n { all[k] == given[k].rows }
+    invariant (doubts.strays is not none) == any k in 0..n { given[k].doubts.strays is not none }
+
+    doubts.unsure += band.doubts.unsure
+    if band.doubts.strays is some(strays) { add_strays(edit doubts.strays, strays) }
+    all.push(band.into_rows())
+  }
+
+  plan = Plan(width, height, all)
+  prove every y in 0..height { is_full_row(plan.line(y), width) } by {
+    prove plan.line(y) == given[y / runs.band_rows].rows.line(y % runs.band_rows)
+  }
+
+  Matched { plan, unsure: doubts.unsure, strays: doubts.strays }
 }
+
+fn MatchedBand.is_band_of(self, width: Side, height: Side, number: Int) -> Bool {
+  @width == width and @height == height and @number == number
+}
+
+fn MatchedBand.into_rows(take self) -> Rows<Run> { take @rows }
 
 pub spec fn drawing_of(band: Band, swatches: [Swatch]) -> Drawing {
   Drawing { width: band.width, rows: band.rows, swatches }
@@ -66,13 +108,12 @@ pub spec fn has_stray(drawing: Drawing, top: Int, bottom: Int) -> Bool {
 // The band is matched as if it were a whole picture, which is right for all but its overlap.
 pub fn match_band(band: Band, swatches: [Swatch]) -> MatchedBand {
   require not swatches.is_empty()
-  proved require bands.are_color_rows(band.rows, band.width)
   spec drawing = drawing_of(band, swatches)
-  spec own = band.top - band.first()
-  spec count = result_count(band)
-  claim result.rows.starts.size - 1 == count
+  spec own = band.top() - band.first()
+  spec count = band.bottom() - band.top()
+  claim result.is_band_of(band.width, band.height, band.number)
   claim every n in 0..count { is_matched_row(result.rows.line(n), drawing, own + n) }
-  claim (result.strays is not none) == has_stray(drawing, own, own + count)
+  claim (result.doubts.strays is not none) == has_stray(drawing, own, own + count)
 
   sure = without_smoothed(band, match_close(band, swatches), swatches)
   var window = Window(band.width, sure.count(), blend_radius, proof_only(drawing.sure()), 0)
@@ -86,7 +127,7 @@ pub fn match_band(band: Band, swatches: [Swatch]) -> MatchedBand {
       invariant is_done(rows, doubts, drawing, own, min(max(n - own, 0), count))
 
       y = band.first() + n
-      if not band.top <= y < band.bottom { return }
+      if not band.top() <= y < band.bottom() { return }
       proof near_by_columns(drawing.sure(), n, columns)
       rough.collect(band.rows.row(n), sure.row(n), columns, known, n)
       rough.settle(swatches, y, edit doubts, known, n)
@@ -95,15 +136,16 @@ pub fn match_band(band: Band, swatches: [Swatch]) -> MatchedBand {
   }
 
   rows.items.shrink_to_fit()
-  MatchedBand { rows, unsure: doubts.unsure, strays: doubts.strays }
-}
+  prove every n in 0..count { is_full_row(rows.line(n), band.width) } by {
+    color_rules.every_pixel_is_matched(drawing, own + n)
+  }
 
-type Doubts { unsure: Int = 0, strays: Strays? = none }
+  MatchedBand { width: band.width, height: band.height, number: band.number, rows, doubts }
+}
 
 // Leaves the empty set at each pixel that's close to no swatch.
 simd fn match_close(band: Band, swatches: [Swatch]) -> Rows<Run> {
   spec drawing = drawing_of(band, swatches)
-  proved require bands.are_color_rows(band.rows, band.width)
   claim drawing.named().has_rows(result, drawing.height())
 
   picture = band.rows
@@ -190,7 +232,6 @@ inline fn block<T: Plain>(items: [T], at: Size) -> [T; lanes] {
 // and whose color is a mix of two other features nearby.
 fn without_smoothed(band: Band, named: Rows<Run>, swatches: [Swatch]) -> Rows<Run> {
   spec drawing = drawing_of(band, swatches)
-  proved require bands.are_color_rows(band.rows, band.width)
   proved require drawing.named().has_rows(named, drawing.height())
   claim drawing.sure().has_rows(result, drawing.height())
 

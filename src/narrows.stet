@@ -20,7 +20,7 @@ pub fn find(plan: Plan, margin: Size) -> Plan {
 
   var bands = List<Rows<Run>>()
   for found in take shares { bands.append(found) }
-  Plan { width: plan.width, height: plan.height, bands }
+  Plan(plan.width, plan.height, bands)
 }
 
 // Each pixel has the features that are left within three margins of it, along its row.

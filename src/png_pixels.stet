@@ -1,5 +1,5 @@
 // Turns PNG's kinds of pixel into colors. Whatever is transparent shows the white of the paper.
-import ./bands { ColorRun }
+import ./bands { Band }
 import ./png { Problem }
 import ./raster { Rgb, rgb }
 
@@ -50,11 +50,11 @@ pub fn PixelFormat.whole_bytes(self) -> Size? {
 }
 
 // Each run comes with a pixel's bytes, the first one lowest, and leaves with its color.
-pub simd fn PixelFormat.read_runs(self, edit found: [ColorRun]) {
+pub simd fn PixelFormat.read_runs(self, edit band: Band) {
   if (@kind, @depth, @clear) is (:color, 8, none) {
-    for edit run in found { run.color = run.color.swap_bytes() >> 8 }
+    band.recolor(bytes => bytes.swap_bytes() >> 8)
   } else {
-    for edit run in found { run.color = @color_at(run.color.le_bytes(), 0) }
+    band.recolor(bytes => @color_at(bytes.le_bytes(), 0))
   }
 }
 

@@ -9,7 +9,7 @@ import ./png_stages
 import ./raster { Rgb, Side }
 
 // Calls `make` with each band of the picture, on all cores.
-pub fn map_bands<T: Owned>(take file: List<u8>, make: pure fn(Band) -> T) -> Banded<T> {
+pub inline fn map_bands<T: Owned>(take file: List<u8>, make: pure fn(Band) -> T) -> Banded<T> {
   chunks = png.chunks(file)
   header = read_header(chunks)
   places = png.places(chunks, "IDAT")

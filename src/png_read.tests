@@ -110,8 +110,8 @@ fn in_stages(header: Header, stream: [u8]) -> Banded<Band>? {
 // Runs of one color may be cut in different places, so they're compared as pixels.
 fn spelled_out(picture: Banded<Band>) -> List<(Int, Int, Int, List<Rgb>)> {
   picture.bands.map(band => {
-    whole = Band { ..band, top: 0, bottom: band.rows.count() }
-    (Int(band.top), Int(band.bottom), Int(band.width), samples.own_pixels(whole))
+    pixels = samples.pixels_between(band, band.first(), band.first() + band.rows.count())
+    (Int(band.top()), Int(band.bottom()), Int(band.width), pixels)
   })
 }
 

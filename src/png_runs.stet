@@ -10,7 +10,7 @@ import ./stretches { Lines, Step, Stretch, advanced, byte_mask }
 // lines so far.
 pub type Unfilterer {
   pub readonly sum: Adler = Adler {},
-  width: Side,
+  pub readonly width: Side,
   step: Step,
   above: List<ColorRun>,
   row: List<ColorRun> = [],

@@ -25,6 +25,8 @@ pub fn map_bands<T: Owned>(
   format: PixelFormat,
   make: pure fn(Band) -> T,
 ) -> Banded<T>? {
+  claim if result is some(picture) { picture.width == width and picture.height == height }
+
   step = try Step.of(try format.whole_bytes())
   line_size = 1 + width * step
   size = line_size * height
@@ -48,17 +50,19 @@ pub fn map_bands<T: Owned>(
     return none
   }
 
-  var made = take done.made
-  made.sort_by(((top, _)) => top)
+  Banded { width, height, bands: all_of(take done.made) }
+}
+
+fn all_of<T: Owned>(take made: List<T?>) -> List<T> {
   var results = List<T>()
-  for (_, result) in take made { results.push(result) }
-  Banded { width, height, bands: results }
+  for result in take made { results.push(result else panic("every band was made")) }
+  results
 }
 
 // With more stretches than this, bytes are quicker.
 fn max_stretches(size: Size) -> Size { 4096 + size / 32 }
 
-type RowStage { unfilterer: Unfilterer, cutter: Cutter }
+type RowStage { unfilterer: Unfilterer, cutter: Cutter } where unfilterer.width == cutter.width
 
 // A job takes its stage's state with it, and its result brings that back.
 type Job = read(Reader) | expand(Expander, List<Token>) | unfilter(RowStage, Lines) | make(Band)
@@ -67,7 +71,7 @@ type Result<T> =
   | read(Reader, List<Token>)
   | expanded(Expander, Lines)
   | unfiltered(RowStage, List<Band>)
-  | made(top: Size, T)
+  | made(number: Size, T)
   | failed
 
 fn run<T: Owned>(
@@ -98,8 +102,8 @@ fn run<T: Owned>(
     }
     :make(taken) => {
       var band = taken
-      format.read_runs(edit band.rows.items)
-      :made(band.top, make(band))
+      format.read_runs(edit band)
+      :made(band.number, make(band))
     }
   }
 }
@@ -112,7 +116,7 @@ type Agenda<T> {
   lines: Deque<Lines> = Deque(),
   rows: RowStage?,
   bands: Deque<Band> = Deque(),
-  made: List<(Size, T)> = [],
+  made: List<T?> = [],  // by each band's number
   has_failed: Bool = false,
 }
 
@@ -148,7 +152,10 @@ fn Agenda.finish(edit self, take result: Result<T>) {
       @rows = rows
       for band in take finished { @bands.push_back(band) }
     }
-    :made(top, value) => @made.push((top, value))
+    :made(number, value) => {
+      while @made.size <= number { @made.push(none) }
+      @made[number] = value
+    }
     :failed => @has_failed = true
   }
 }

@@ -330,10 +330,37 @@ pub fn Rows.take_rows<T: Copy>(edit self) -> Rows<T> {
 // A plan is made and stored in bands of this many rows. Its last band may have fewer.
 pub const band_rows = 128
 
-// Each pixel has the set of its one feature, or is empty.
-pub data Plan { width: Side, height: Side, bands: List<Rows<Run>> }
+// Whether some rows are all those of a plan's band.
+pub spec fn is_band(rows: Rows<Run>, width: Int, height: Int, number: Int) -> Bool {
+  rows.starts.size - 1 == min(height - number * band_rows, band_rows)
+    and every y in 0..rows.starts.size - 1 { is_row(rows.line(y), width) }
+}
 
-pub fn Plan.row(self, y: Size) -> [Run] { @bands[y / band_rows].row(y % band_rows) }
+// Whether a plan of this size would have all of its rows, and no more.
+pub spec fn are_bands(bands: [Rows<Run>], width: Int, height: Int) -> Bool {
+  bands.size == height.ceil_div(band_rows)
+    and every n, rows in bands { is_band(rows, width, height, n) }
+}
+
+// Each pixel has the set of its one feature, or is empty.
+pub type Plan {
+  pub readonly width: Side,
+  pub readonly height: Side,
+  pub readonly bands: List<Rows<Run>>,
+}
+  claim are_bands(@bands, @width, @height)
+
+pub fn Plan.new(width: Side, height: Side, take bands: List<Rows<Run>>) -> Plan {
+  proved require are_bands(bands, width, height)
+
+  Plan { width, height, bands }
+}
+
+pub fn Plan.row(self, y: Size) -> [Run] {
+  claim y < @height, result == @line(y), @picture().has_row(y, result)
+
+  @bands[y / band_rows].row(y % band_rows)
+}
 
 pub spec fn Plan.line(self, y: Int) -> [Run] {
   if 0 <= y and y / band_rows < @bands.size {

@@ -58,7 +58,7 @@ pub fn row_sets(row: [Run]) -> List<u16> {
 pub fn as_runs(plan: Raster<u16>) -> Plan {
   var bands = List.filled(plan.height.ceil_div(runs.band_rows), Rows<Run> {})
   for y in 0..plan.height { bands[y / runs.band_rows].push(row_runs(plan.row(y))) }
-  Plan { width: plan.width, height: plan.height, bands }
+  Plan(plan.width, plan.height, bands)
 }
 
 pub fn as_pixels(plan: Plan) -> Raster<u16> {
@@ -77,9 +77,11 @@ pub fn matched(picture: Raster<Rgb>, swatches: [Swatch]) -> Matched {
   matching.join(banded)
 }
 
-pub fn own_pixels(band: Band) -> List<Rgb> {
+pub fn own_pixels(band: Band) -> List<Rgb> { pixels_between(band, band.top(), band.bottom()) }
+
+pub fn pixels_between(band: Band, top: Int, bottom: Int) -> List<Rgb> {
   var pixels = List<Rgb>()
-  for y in band.top..band.bottom {
+  for y in top..bottom {
     start = pixels.size
     for run in band.rows.row(y - band.first()) { pixels.grow_to(start + run.end, run.color) }
   }

@@ -1,10 +1,5 @@
 part of matching
 
-// How many of a band's own rows it has.
-pub spec fn result_count(band: Band) -> Int {
-  max(min(band.bottom, band.first() + band.rows.starts.size - 1) - band.top, 0)
-}
-
 // Whether `count` rows have been matched, from row `own` on.
 spec fn is_done(rows: Rows<Run>, doubts: Doubts, drawing: Drawing, own: Int, count: Int) -> Bool {
   rows.is_closed()
