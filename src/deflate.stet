@@ -9,18 +9,32 @@ import ./huffman {
 const block_tokens = 16_384
 
 // Part of a stream. It ends at a whole byte, and copies nothing from other parts.
-pub data Part { bytes: List<u8>, sum: Adler }
+pub data Part { bytes: List<u8>, sum: Adler, contents: ProofOnly<List<u8>> = proof_only([]) }
+
+pub spec fn contents_of(parts: [Part]) -> [u8] { parts.flat_map(part => part.contents) }
+
+pub spec fn ends_with_checksum(stream: [u8], contents: [u8]) -> Bool {
+  stream.size >= 4 and big_endian(stream[stream.size - 4..]) == adler.checksum_of(contents)
+}
 
 pub fn join(parts: [Part]) -> List<u8> {
+  proved require every part in parts { part.sum.is_of(part.contents) }
+  claim ends_with_checksum(result, contents_of(parts))
+
   var stream: List<u8> = [0x78, 0x01], sum = Adler {}
   stream.reserve_exact(parts.sum(part => part.bytes.size) + 6)
-  for part in parts {
+  for n, part in parts {
+    invariant sum.is_of(contents_of(parts[..n]))
+
+    spec before = sum
     stream.extend(part.bytes)
     sum.append(part.sum)
+    proof adler.joined(sum, before, part.sum, contents_of(parts[..n]), part.contents)
   }
 
   empty_last_block: [u8; 2] = [3, 0]
   stream.extend(empty_last_block)
+  proof adler.checksum_is_right(sum, contents_of(parts))
   stream.put_be32(sum.checksum())
   stream
 }
@@ -35,9 +49,19 @@ type DistanceSymbol = u8 where it <= no_distance
 
 // How far back a copy starts, in the form that's written.
 pub type Distance { pub readonly bytes: Size, symbol: DistanceSymbol, extra: u16 }
+  claim @symbol < no_distance and @extra < 1 << extra_bits_of(@symbol)
+  claim @bytes == distance_of(@symbol, @extra)
+
+// What a reader makes of a distance's symbol and extra bits, by RFC 1951.
+spec fn distance_of(symbol: DistanceSymbol, extra: u16) -> Int {
+  1 + extra + if symbol < 4 { Int(symbol) } else { (2 + Int(symbol) % 2) << extra_bits_of(symbol) }
+}
+
+spec fn extra_bits_of(symbol: DistanceSymbol) -> Int { max(Int(symbol) / 2 - 1, 0) }
 
 pub inline fn Distance.new(bytes: Size) -> Distance {
   require 1 <= bytes <= huffman.max_distance
+  claim result.bytes == bytes
 
   // The symbol gives the highest two bits of one less than the distance.
   less = u16(bytes - 1)
@@ -46,41 +70,94 @@ pub inline fn Distance.new(bytes: Size) -> Distance {
   Distance { bytes, symbol: u8(2 * extra_bits + high), extra: less - (high << extra_bits) }
 }
 
-pub type Packer { tokens: List<Token> = [], written: Bits = Bits {} }
+// `contents` is all that it's been given, and `places` has where each waiting token starts in that,
+// and then its size.
+pub type Packer {
+  pub readonly contents: ProofOnly<List<u8>> = proof_only([]),
+  tokens: List<Token> = [],
+  places: ProofOnly<Places> = proof_only(Places { all: [0] }),
+  written: Bits = Bits {},
+}
+  claim stand_for(@tokens, @places.all, @contents) and @places.all.last() == @contents.size
+
+spec data Places { all: List<Int> }
+
+spec fn stand_for(tokens: [Token], places: [Int], contents: [u8]) -> Bool {
+  places.size == tokens.size + 1
+    and every n, token in tokens { token.stands_for(contents, places[n], places[n + 1]) }
+}
+
+spec fn Token.stands_for(self, contents: [u8], start: Int, end: Int) -> Bool {
+  if @head < 256 {
+    0 <= start < contents.size
+      and end == start + 1
+      and contents[start] == @head
+      and @distance_symbol == no_distance
+  } else {
+    end == start + @head - 256
+      and end - start >= min_length
+      and @distance_symbol < no_distance
+      and huffman.is_copy(contents, start, end, distance_of(@distance_symbol, @distance_extra))
+  }
+}
 
 pub fn Packer.new() -> Packer { Packer {} }
 
 pub inline fn Packer.add_byte(edit self, byte: u8) {
+  claim @contents == old @contents + [byte]
+
   @tokens.push(Token { head: byte, distance_symbol: no_distance, distance_extra: 0 })
+  @contents = proof_only(@contents + [byte])
+  @places = proof_only(Places { all: @places.all + [@contents.size] })
 }
 
 pub inline fn Packer.add_copy(edit self, length: Size, distance: Distance) {
   require length >= min_length
+  proved require distance.bytes <= @contents.size
+  claim @contents == huffman.copied(old @contents, length, distance.bytes)
 
+  @contents = proof_only(huffman.copied(@contents, length, distance.bytes))
   var left = length
   while left > 0 {
+    invariant left <= length, left == 0 or left >= min_length
+    invariant stand_for(@tokens, @places.all, @contents),
+      @places.all.last() == @contents.size - left
+
     piece = if left <= max_length { left } else { min(max_length, left - min_length) }
     head = Head(256 + piece)
     @tokens.push(Token { head, distance_symbol: distance.symbol, distance_extra: distance.extra })
     left -= piece
+    @places = proof_only(Places { all: @places.all + [@contents.size - left] })
   }
 }
 
 // Call this now and then.
 pub fn Packer.write_if_full(edit self) {
-  if @tokens.size >= block_tokens { @write_block() }
+  claim @contents == old @contents
+
+  if @tokens.size >= block_tokens { @write_tokens() }
+}
+
+fn Packer.write_tokens(edit self) {
+  claim @contents == old @contents
+
+  @written.add_block(@tokens)
+  @tokens.clear()
+  @places = proof_only(Places { all: [@contents.size] })
 }
 
 // `sum` is of the bytes that it stands for.
 pub fn Packer.into_part(take self, sum: Adler) -> Part {
+  claim result.sum == sum, result.contents == @contents
+
   var packer = self
-  if not packer.tokens.is_empty() { packer.write_block() }
+  if not packer.tokens.is_empty() { packer.write_tokens() }
 
   // An empty block that isn't compressed is what ends at a whole byte.
   packer.written.add(Code { bits: 0, size: 3 })
   packer.written.add(Code { bits: 0, size: u8((8 - packer.written.waiting) % 8) })
   packer.written.add(Code { bits: 0xffff_0000, size: 32 })
-  Part { bytes: packer.written.bytes[..packer.written.size], sum }
+  Part { bytes: packer.written.bytes[..packer.written.size], sum, contents: packer.contents }
 }
 
 // For each length that a copy can have, its place in `huffman.lengths`.
@@ -92,9 +169,9 @@ fn symbol_of(head: Int) -> Int {
   if head < 256 { head } else { huffman.first_length + length_ranges[head - 256] }
 }
 
-fn Packer.write_block(edit self) {
+fn Bits.add_block(edit self, tokens: [Token]) {
   var head_counts = [0; heads], distance_counts = [0; no_distance + 1]
-  for token in @tokens {
+  for token in tokens {
     head_counts[token.head] += 1
     distance_counts[token.distance_symbol] += 1
   }
@@ -108,7 +185,7 @@ fn Packer.write_block(edit self) {
 
   sizes = huffman.sizes_for(counts)
   distance_sizes = huffman.sizes_for(distance_counts[..distance_symbols])
-  @written.add_header(sizes + distance_sizes)
+  @add_header(sizes + distance_sizes)
 
   (codes, distance_codes) = (codes_of(sizes), codes_of(distance_sizes))
   var head_codes = [Code {}; heads], tail_codes = [Tail {}; no_distance + 1]
@@ -123,9 +200,8 @@ fn Packer.write_block(edit self) {
     tail_codes[symbol] = Tail { code, extra_bits: huffman.distances[symbol].extra_bits }
   }
 
-  @written.add_tokens(@tokens, head_codes, tail_codes)
-  @written.add(codes[end_of_block])
-  @tokens.clear()
+  @add_tokens(tokens, head_codes, tail_codes)
+  @add(codes[end_of_block])
 }
 
 // Bits to write, lowest first.

@@ -13,6 +13,26 @@ pub const min_length = 3
 pub const max_length = 258
 pub const max_distance = 32_768
 
+// What a copy does: it adds bytes one at a time, each the same as the one a distance before it.
+pub spec fn copied(bytes: [u8], count: Int, distance: Int) -> [u8] {
+  opaque
+
+  require 1 <= distance <= bytes.size, count >= 0
+  decreases count
+  claim result.size == bytes.size + count, every at in 0..bytes.size { result[at] == bytes[at] }
+  claim is_copy(result, bytes.size, result.size, distance)
+
+  if count == 0 { return bytes }
+  before = copied(bytes, count - 1, distance)
+  before + [before[before.size - distance]]
+}
+
+pub spec fn is_copy(bytes: [u8], start: Int, end: Int, distance: Int) -> Bool {
+  1 <= distance <= start
+    and end <= bytes.size
+    and every at in start..end { bytes[at] == bytes[at - distance] }
+}
+
 // The order in which a block's header describes the code for the other codes' sizes.
 pub const header_order: [u8; 19] = [
   16, 17, 18, 0, 8, 7, 9, 6, 10, 5, 11, 4, 12, 3, 13, 2, 14, 1, 15,

@@ -1,8 +1,9 @@
 // Draws the key: a sample of each texture, with its label beside it in braille.
+import parallel
 import ./braille { Cell }
 import ./paper { Dpi, Mm }
 import ./raster { Side }
-import ./sheet { Canvas, Sheet }
+import ./sheet { Canvas, Sheet, Strip }
 import ./textures { Pattern }
 import ./tile { Tile }
 
@@ -42,9 +43,12 @@ pub fn draw(labels: [List<Cell>], tiles: [Tile], dpi: Dpi) -> Sheet {
     top += entry_height(lines.size)
   }
 
-  Sheet.draw(page.dots(page_width), height, band_rows, (first, end, edit canvas) => {
-    for y in first..end { page.draw_row(y, tiles, edit canvas) }
+  width = Side(page.dots(page_width))
+  strips = parallel.filled_by(height.ceil_div(band_rows), n => {
+    page.draw_band(tiles, width, n * band_rows, min((n + 1) * band_rows, height))
   })
+
+  Sheet(width, height, strips, band_rows)
 }
 
 fn entry_height(lines: Size) -> Mm { sample_height + line_pitch * (lines - 1) + entry_gap }
@@ -90,7 +94,22 @@ fn Page.add_braille(edit self, line: [Cell], top: Mm) {
   }
 }
 
+fn Page.draw_band(self, tiles: [Tile], width: Side, top: Size, bottom: Size) -> Strip {
+  claim result.width == width, result.lines.size == max(bottom - top, 0)
+
+  var canvas = Canvas(width)
+  for y in top..bottom {
+    invariant canvas.width == width, canvas.finished.size == y - top
+
+    @draw_row(y, tiles, edit canvas)
+  }
+
+  canvas.into_strip()
+}
+
 simd fn Page.draw_row(self, y: Size, tiles: [Tile], edit canvas: Canvas) {
+  claim canvas.width == old canvas.width, canvas.finished.size == old canvas.finished.size + 1
+
   feature = @samples.partition_point(sample => sample.top <= y) - 1
   Sample { top, bottom } = @samples[feature]
   if y < bottom {

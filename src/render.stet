@@ -1,9 +1,10 @@
 // Draws the map: each feature in its texture, with a gutter wherever two features meet.
+import parallel
 import ./gutters { Clearing }
 import ./paper { Scale }
 import ./pictures { Picture }
 import ./runs { Plan, Run }
-import ./sheet { Sheet }
+import ./sheet { Canvas, Sheet, Strip }
 import ./tile { Tile }
 
 // A band also reads a margin of rows on each side, so it's many margins tall.
@@ -22,9 +23,12 @@ pub fn map(plan: Plan, scale: Scale, tiles: [Tile], margin: Size) -> Sheet {
   require plan.width == scale.plan_width, plan.height == scale.plan_height
 
   columns = List.filled_by(plan.width + 1, x => u16(scale.dots_before(x)))
-  Sheet.draw(scale.width, scale.height, band_rows(margin), (top, bottom, edit canvas) => {
-    draw_band(plan, scale, columns, tiles, margin, top, bottom, edit canvas)
+  rows = band_rows(margin)
+  strips = parallel.filled_by(scale.height.ceil_div(rows), n => {
+    draw_band(plan, scale, columns, tiles, margin, n * rows, min((n + 1) * rows, scale.height))
   })
+
+  Sheet(scale.width, scale.height, strips, rows)
 }
 
 // `columns` has the first dot of each of the plan's columns.
@@ -36,11 +40,12 @@ fn draw_band(
   margin: Size,
   top: Size,
   bottom: Size,
-  edit canvas: sheet.Canvas,
-) {
+) -> Strip {
+  claim result.width == scale.width, result.lines.size == bottom - top
+
   first = max(top - margin, 0)
   var clearing = Clearing(scale.width, scale.height, margin, proof_only(shown(plan, scale)), first)
-  var scaled = List<Run>()
+  var canvas = Canvas(scale.width), scaled = List<Run>()
   for newest in first..min(bottom + margin, scale.height) {
     scaled.clear()
     for run in plan.row(scale.pixel_under(newest)) {
@@ -51,9 +56,11 @@ fn draw_band(
       if top <= y < bottom { ink_row(near, y, tiles, edit canvas) }
     })
   }
+
+  canvas.into_strip()
 }
 
-simd fn ink_row(near: [Run], y: Size, tiles: [Tile], edit canvas: sheet.Canvas) {
+simd fn ink_row(near: [Run], y: Size, tiles: [Tile], edit canvas: Canvas) {
   var left = 0
   for run in near {
     if gutters.survivor(run.set) is some(feature) { canvas.paint(left, run.end, tiles[feature], y) }

@@ -11,7 +11,7 @@ import ./plain
 import ./png_read
 import ./raster { Rgb }
 import ./runs { Plan, Rows, Run }
-import ./sheet { Sheet }
+import ./sheet { Canvas, Sheet }
 import ./textures { Pattern }
 import ./tile { Tile }
 
@@ -213,13 +213,14 @@ pub fn black_dots(printed: Sheet) -> Raster<Bool> {
 // A sheet that's black wherever there's a #.
 pub fn sheet_of(rows: [Str]) -> Sheet {
   solid = Tile(Pattern(:solid, 300))
-  Sheet.draw(rows[0].size, rows.size, rows.size, (_, _, edit canvas) => {
-    for row in rows {
-      for x, dot in row.bytes {
-        if dot == '#' { canvas.paint(x, x + 1, solid, 0) }
-      }
-
-      canvas.finish_row()
+  var canvas = Canvas(rows[0].size)
+  for row in rows {
+    for x, dot in row.bytes {
+      if dot == '#' { canvas.paint(x, x + 1, solid, 0) }
     }
-  })
+
+    canvas.finish_row()
+  }
+
+  Sheet(rows[0].size, rows.size, [canvas.into_strip()], rows.size)
 }
