@@ -68,6 +68,8 @@ pub fn convert(
 type Sheets { assigned: Assignment, map: Sheet, key: Sheet }
 
 fn draw_sheets(plan: Plan, legend: Legend, confusions: Confusions, gauge: Gauge) -> Sheets {
+  proved require plan.picture().is_full()
+
   Gauge { scale, dpi, margin, .. } = gauge
   neighbors = touching.pairs(plan, touching.reach(scale, margin))
   assigned = assignment.assign(legend.entries.map(entry => entry.pinned), neighbors, confusions)

@@ -29,6 +29,7 @@ pub type Scale {
   pub readonly width: Side,
   pub readonly height: Side,
 }
+  claim (@height - 1) * @plan_width < @plan_height * @width <= @height * @plan_width
 
 // Returns none if the map would be too large to print.
 pub fn Scale.to_width(plan_width: Side, plan_height: Side, width: Int) -> Scale? {
@@ -54,4 +55,15 @@ pub fn Scale.dots_within(self, pixels: Int) -> Int { pixels * @width / @plan_wid
 // How far apart two pixels of the plan can be, if they're shown this many dots apart.
 pub fn Scale.pixels_spanning(self, dot_count: Int) -> Int {
   (dot_count * @plan_width).ceil_div(@width)
+}
+
+// The dots that show some of the plan's columns.
+pub proof fn dots_showing(scale: Scale, start: Int, end: Int) {
+  spec first = (start * scale.width).ceil_div(scale.plan_width)
+  spec last = (end * scale.width).ceil_div(scale.plan_width)
+
+  require 0 <= start <= end
+
+  claim first <= last
+  claim every dot in first..last { start <= dot * scale.plan_width / scale.width < end }
 }

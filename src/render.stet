@@ -1,10 +1,11 @@
 // Draws the map: each feature in its texture, with a gutter wherever two features meet.
 import parallel
+import ./features { FeatureSet, max_features }
 import ./gutters { Clearing }
 import ./paper { Scale }
 import ./pictures { Picture }
-import ./runs { Plan, Run }
-import ./sheet { Canvas, Sheet, Strip }
+import ./runs { Plan, Run, is_row, set_at, start_of }
+import ./sheet { Canvas, Sheet, Strip, is_black_in }
 import ./tile { Tile }
 
 // A band also reads a margin of rows on each side, so it's many margins tall.
@@ -17,18 +18,81 @@ pub spec fn shown(plan: Plan, scale: Scale) -> Picture {
   })
 }
 
+// The plain version of the map. A dot is black if the gutter leaves it, and its texture is black.
+pub spec fn is_black(picture: Picture, tiles: [Tile], margin: Int, x: Int, y: Int) -> Bool {
+  gutters.is_left(picture, margin, x, y) and is_inked(picture.at(x, y), tiles, x, y)
+}
+
+spec fn is_inked(set: FeatureSet, tiles: [Tile], x: Int, y: Int) -> Bool {
+  any feature in 0..min(tiles.size, max_features) {
+    set == features.only(feature) and tiles[feature].pattern.is_black(x, y)
+  }
+}
+
 // `tiles` has one for each feature. A dot is left white if another feature is within `margin` dots
 // of it, so a gutter is twice that wide.
 pub fn map(plan: Plan, scale: Scale, tiles: [Tile], margin: Size) -> Sheet {
   require plan.width == scale.plan_width, plan.height == scale.plan_height
+  proved require plan.picture().is_full()
+  claim result.width == scale.width, result.height == scale.height
+  claim every y in 0..scale.height {
+    every x in 0..scale.width {
+      result.is_black(x, y) == is_black(shown(plan, scale), tiles, margin, x, y)
+    }
+  }
 
   columns = List.filled_by(plan.width + 1, x => u16(scale.dots_before(x)))
   rows = band_rows(margin)
+  proof shown_is_full(plan, scale)
   strips = parallel.filled_by(scale.height.ceil_div(rows), n => {
     draw_band(plan, scale, columns, tiles, margin, n * rows, min((n + 1) * rows, scale.height))
   })
 
-  Sheet(scale.width, scale.height, strips, rows)
+  spec drawn = strips
+  printed = Sheet(scale.width, scale.height, strips, rows)
+  prove every y in 0..scale.height {
+    every x in 0..scale.width {
+      printed.is_black(x, y) == is_black(shown(plan, scale), tiles, margin, x, y)
+    }
+  } by {
+    prove y / rows < drawn.size, y % rows < drawn[y / rows].lines.size
+    prove is_line(
+      drawn[y / rows].lines[y % rows],
+      shown(plan, scale),
+      tiles,
+      margin,
+      y / rows * rows + y % rows,
+    )
+  }
+
+  printed
+}
+
+pub proof fn shown_is_full(plan: Plan, scale: Scale) {
+  require plan.width == scale.plan_width, plan.height == scale.plan_height, plan.picture().is_full()
+  claim shown(plan, scale).is_full()
+
+  prove every y in 0..scale.height { 0 <= y * scale.plan_width / scale.width < plan.height }
+  prove every x in 0..scale.width { 0 <= x * scale.plan_width / scale.width < plan.width }
+}
+
+spec fn is_line(line: [u8], picture: Picture, tiles: [Tile], margin: Int, y: Int) -> Bool {
+  every x in 0..picture.width {
+    is_black_in(line, x) == is_black(picture, tiles, margin, x, y)
+  }
+}
+
+// Whether just the rows from `top` up to `bottom` have been drawn.
+spec fn are_drawn(
+  lines: [List<u8>],
+  picture: Picture,
+  tiles: [Tile],
+  margin: Int,
+  top: Int,
+  bottom: Int,
+) -> Bool {
+  lines.size == bottom - top
+    and every n, line in lines { is_line(line, picture, tiles, margin, top + n) }
 }
 
 // `columns` has the first dot of each of the plan's columns.
@@ -41,28 +105,92 @@ fn draw_band(
   top: Size,
   bottom: Size,
 ) -> Strip {
-  claim result.width == scale.width, result.lines.size == bottom - top
+  require top < bottom <= scale.height
+  spec picture = shown(plan, scale)
+  proved require plan.width == scale.plan_width, picture.is_full(), are_columns(columns, scale)
+  claim result.width == scale.width, are_drawn(result.lines, picture, tiles, margin, top, bottom)
 
   first = max(top - margin, 0)
-  var clearing = Clearing(scale.width, scale.height, margin, proof_only(shown(plan, scale)), first)
+  var clearing = Clearing(scale.width, scale.height, margin, proof_only(picture), first)
   var canvas = Canvas(scale.width), scaled = List<Run>()
   for newest in first..min(bottom + margin, scale.height) {
-    scaled.clear()
-    for run in plan.row(scale.pixel_under(newest)) {
-      runs.add(edit scaled, columns[run.end], run.set)
+    invariant clearing.is_at(picture, margin, first, newest)
+    invariant canvas.width == scale.width, canvas.is_white_from(0)
+    invariant are_drawn(
+      canvas.finished,
+      picture,
+      tiles,
+      margin,
+      top,
+      min(max(clearing.next_visit(), top), bottom),
+    )
+
+    scale_row(plan.row(scale.pixel_under(newest)), columns, edit scaled, proof_only(scale))
+    prove picture.has_row(newest, scaled) by {
+      prove every x in 0..scale.width { 0 <= x * scale.plan_width / scale.width < plan.width }
     }
 
     clearing.add(newest, scaled, (y, near) => {
-      if top <= y < bottom { ink_row(near, y, tiles, edit canvas) }
+      invariant canvas.width == scale.width, canvas.is_white_from(0)
+      invariant are_drawn(canvas.finished, picture, tiles, margin, top, min(max(y, top), bottom))
+
+      if top <= y < bottom {
+        proof gutters.visit_is_cleared(picture, margin, first, y, near)
+        ink_row(near, y, tiles, edit canvas)
+        prove is_line(canvas.finished[y - top], picture, tiles, margin, y)
+      }
     })
   }
 
   canvas.into_strip()
 }
 
+spec fn are_columns(columns: [u16], scale: Scale) -> Bool {
+  columns.size == scale.plan_width + 1
+    and every x, dot in columns { dot == (x * scale.width).ceil_div(scale.plan_width) }
+}
+
+inline fn scale_row(row: [Run], columns: [u16], edit scaled: List<Run>, scale: ProofOnly<Scale>) {
+  proved require is_row(row, scale.plan_width), are_columns(columns, scale)
+  claim is_row(scaled, scale.width)
+  claim every x in 0..scale.width {
+    set_at(scaled, x) == set_at(row, x * scale.plan_width / scale.width)
+  }
+
+  scaled.clear()
+  for n, run in row {
+    invariant is_row(scaled, columns[start_of(row, n)])
+    invariant every x in 0..columns[start_of(row, n)] {
+      set_at(scaled, x) == set_at(row, x * scale.plan_width / scale.width)
+    }
+
+    proof {
+      runs.pixels_of_run(row, n)
+      paper.dots_showing(scale, start_of(row, n), run.end)
+    }
+
+    runs.add(edit scaled, columns[run.end], run.set)
+  }
+}
+
 simd fn ink_row(near: [Run], y: Size, tiles: [Tile], edit canvas: Canvas) {
+  spec count = old canvas.finished.size
+  proved require is_row(near, canvas.width), canvas.is_white_from(0)
+  claim canvas.width == old canvas.width, canvas.is_white_from(0)
+  claim canvas.finished.size == count + 1, (old canvas.finished).is_prefix_of(canvas.finished)
+  claim every x in 0..canvas.width {
+    is_black_in(canvas.finished[count], x) == is_inked(set_at(near, x), tiles, x, y)
+  }
+
   var left = 0
-  for run in near {
+  for n, run in near {
+    invariant canvas.width == old canvas.width, canvas.finished == old canvas.finished
+    invariant left == start_of(near, n), canvas.is_white_from(left)
+    invariant every x in 0..left {
+      is_black_in(canvas.line(), x) == is_inked(set_at(near, x), tiles, x, y)
+    }
+
+    proof runs.pixels_of_run(near, n)
     if gutters.survivor(run.set) is some(feature) { canvas.paint(left, run.end, tiles[feature], y) }
     left = run.end
   }
