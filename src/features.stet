@@ -38,6 +38,12 @@ pub proof fn in_union(first: FeatureSet, second: FeatureSet) {
   } by bits
 }
 
+pub proof fn in_difference(first: FeatureSet, second: FeatureSet) {
+  claim every feature in 0..max_features {
+    has_bit(first & ~second, feature) == (has_bit(first, feature) and not has_bit(second, feature))
+  } by bits
+}
+
 pub proof fn same_features(first: FeatureSet, second: FeatureSet) {
   require every feature in 0..max_features { has_bit(first, feature) == has_bit(second, feature) }
   claim first == second by bits

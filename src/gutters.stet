@@ -28,7 +28,10 @@ pub spec fn Clearing.is_at(self, picture: Picture, margin: Int, first: Int, end:
     and @window.is_at(narrowed_picture(picture, margin), margin, first, end)
 }
 
-pub spec fn Clearing.next_visit(self) -> Int { @window.next_visit() }
+pub spec fn Clearing.seen(self) -> window.Seen { @window.seen() }
+
+// How far above the newest row is the one that's been cleared.
+pub fn Clearing.lag(self) -> Size { @window.radius }
 
 // It'll be given the rows of `picture`, from `first` on.
 pub fn Clearing.new(
@@ -45,14 +48,39 @@ pub fn Clearing.new(
   Clearing { window, margin, picture }
 }
 
-// Takes rows and visits them as `Window.add` does. Pass a visited run's set to `survivor`.
-pub inline fn Clearing.add(edit self, y: Int, row: [Run], visit: fn(Int, [Run])) {
-  proved require @is_at(@picture, @margin, @window.seen().first, y)
+pub inline fn Clearing.add(edit self, row: [Run]) {
+  spec first = old @seen().first
+  spec y = old @seen().end
+  proved require @is_at(@picture, @margin, first, y)
   proved require 0 <= y < @picture.height, @picture.has_row(y, row)
+  claim @is_at(old @picture, old @margin, first, y + 1)
 
   narrow(row, @margin, edit @narrowed)
   proof narrowed_row(@picture, @margin, y, row, @narrowed)
-  @window.add(y, @narrowed, visit)
+  @window.add(@narrowed)
+}
+
+// Slides a row further past the picture's bottom edge.
+pub fn Clearing.add_empty(edit self) {
+  spec first = old @seen().first
+  spec y = old @seen().end
+  proved require @is_at(@picture, @margin, first, y), y >= @picture.height
+  claim @is_at(old @picture, old @margin, first, y + 1)
+
+  @window.add_empty()
+}
+
+// The row that's been cleared. Pass each of its sets to `survivor`.
+pub fn Clearing.row(self) -> [Run] {
+  spec first = @seen().first
+  spec y = @seen().end - 1 - @window.radius
+  proved require @is_at(@picture, @margin, first, @seen().end), @picture.is_full()
+  proved require 0 <= y < @picture.height, first <= max(y - @margin, 0)
+  claim is_cleared(@picture, @margin, y, result)
+
+  near = @window.union()
+  proof union_is_cleared(@picture, @margin, first, y, near)
+  near
 }
 
 // A pixel is left if it has just one feature near it.
@@ -63,7 +91,7 @@ pub fn survivor(near: FeatureSet) -> Feature? {
   if near.is_power_of_two() { features.first(near) } else { none }
 }
 
-// Whether a visited row has the feature of each pixel that's left, and no single one elsewhere.
+// Whether a row has the feature of each pixel that's left, and no single one elsewhere.
 pub spec fn is_cleared(picture: Picture, margin: Int, y: Int, near: [Run]) -> Bool {
   is_row(near, picture.width) and every x in 0..picture.width {
     if is_left(picture, margin, x, y) {
@@ -74,8 +102,7 @@ pub spec fn is_cleared(picture: Picture, margin: Int, y: Int, near: [Run]) -> Bo
   }
 }
 
-// A Clearing's visits are right, once it has been given all the rows within the margin.
-pub proof fn visit_is_cleared(picture: Picture, margin: Int, first: Int, y: Int, near: [Run]) {
+proof fn union_is_cleared(picture: Picture, margin: Int, first: Int, y: Int, near: [Run]) {
   spec reach = min(margin, picture.height)
   spec narrowed = narrowed_picture(picture, margin)
 

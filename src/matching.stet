@@ -118,21 +118,20 @@ pub fn match_band(band: Band, swatches: [Swatch]) -> MatchedBand {
   sure = without_smoothed(band, match_close(band, swatches), swatches)
   var window = Window(band.width, sure.count(), blend_radius, proof_only(drawing.sure()), 0)
   var rows = Rows<Run> {}, doubts = Doubts {}, rough = RoughMatches {}
-  known: ProofOnly<Drawing> = proof_only(drawing)
-  for newest in 0..sure.count() {
+  (first, lag) = (band.first(), window.radius)
+  for newest in 0..band.bottom() - first + lag {
     invariant window.is_at(drawing.sure(), blend_radius, 0, newest)
-    invariant is_done(rows, doubts, drawing, own, min(max(window.next_visit() - own, 0), count))
+    invariant is_done(rows, doubts, drawing, own, max(newest - lag - own, 0))
 
-    window.add(newest, sure.row(newest), (n, columns) => {
-      invariant is_done(rows, doubts, drawing, own, min(max(n - own, 0), count))
+    if newest < sure.count() { window.add(sure.row(newest)) } else { window.add_empty() }
+    n = newest - lag
+    if first + n < band.top() { continue }
 
-      y = band.first() + n
-      if not band.top() <= y < band.bottom() { return }
-      proof near_by_columns(drawing.sure(), n, columns)
-      rough.collect(band.rows.row(n), sure.row(n), columns, known, n)
-      rough.settle(swatches, y, edit doubts, known, n)
-      rows.push(rough.settled)
-    })
+    columns = window.union()
+    proof near_by_columns(drawing.sure(), n, columns)
+    rough.collect(band.rows.row(n), sure.row(n), columns, proof_only(drawing), proof_only(n))
+    rough.settle(swatches, first + n, edit doubts, proof_only(drawing), proof_only(n))
+    rows.push(rough.settled)
   }
 
   rows.items.shrink_to_fit()
@@ -486,11 +485,11 @@ fn RoughMatches.collect(
   sure: [Run],
   columns: [Run],
   drawing: ProofOnly<Drawing>,
-  _y: Int,
+  y: ProofOnly<Int>,
 ) {
-  proved require is_drawn_row(colors, drawing, _y), drawing.sure().has_row(_y, sure)
-  proved require has_near(columns, drawing.sure(), _y)
-  claim @is_collected(drawing, _y, drawing.width)
+  proved require is_drawn_row(colors, drawing, y), drawing.sure().has_row(y, sure)
+  proved require has_near(columns, drawing.sure(), y)
+  claim @is_collected(drawing, y, drawing.width)
 
   @row.clear()
   @colors.clear()
@@ -498,13 +497,13 @@ fn RoughMatches.collect(
   @places = proof_only([0])
   var walk = Walk { row: columns }, color: Size = 0, left = 0
   for n, run in sure {
-    invariant left == start_of(sure, n), @is_collected(drawing, _y, left), @is_unpadded()
+    invariant left == start_of(sure, n), @is_collected(drawing, y, left), @is_unpadded()
     invariant walk.row == columns, walk.can_look(left), color_start(colors, color) <= left
 
     proof runs.pixels_of_run(sure, n)
     while run.set == 0 and left < run.end {
       invariant start_of(sure, n) <= left <= run.end,
-        @is_collected(drawing, _y, left),
+        @is_collected(drawing, y, left),
         @is_unpadded()
       invariant walk.row == columns, walk.can_look(left), color_start(colors, color) <= left
       invariant run.set == 0 or left == start_of(sure, n)
@@ -513,10 +512,8 @@ fn RoughMatches.collect(
       var near = Near { right: min(run.end, colors[color].end) }
       walk.look(left, edit near)
       proof bands.colors_of_run(colors, color)
-      prove every x in left..near.right {
-        near.set == drawing.sure().near(x, _y, blend_radius)
-      } by {
-        features.same_features(near.set, drawing.sure().near(x, _y, blend_radius))
+      prove every x in left..near.right { near.set == drawing.sure().near(x, y, blend_radius) } by {
+        features.same_features(near.set, drawing.sure().near(x, y, blend_radius))
       }
 
       spec before = self
@@ -524,7 +521,7 @@ fn RoughMatches.collect(
       @colors.push(colors[color].color)
       @near.push(near.set)
       @places = proof_only(@places + [@colors.size])
-      proof one_more_stretch(before, self, drawing, _y, left)
+      proof one_more_stretch(before, self, drawing, y, left)
       left = near.right
     }
 
@@ -532,7 +529,7 @@ fn RoughMatches.collect(
       spec before = self
       @row.push(run)
       @places = proof_only(@places + [@colors.size])
-      proof one_more_stretch(before, self, drawing, _y, left)
+      proof one_more_stretch(before, self, drawing, y, left)
     }
 
     left = run.end
@@ -541,7 +538,7 @@ fn RoughMatches.collect(
   spec unpadded = self
   @colors.grow_to(@colors.size.round_up(lanes), 0)
   @near.grow_to(@colors.size, 0)
-  proof same_stretches(unpadded, self, drawing, _y, drawing.width)
+  proof same_stretches(unpadded, self, drawing, y, drawing.width)
 }
 
 // Gives each stretch the nearest of the features that it could be a blend of. One that's no blend
@@ -553,32 +550,32 @@ simd fn RoughMatches.settle(
   y: Int,
   edit doubts: Doubts,
   drawing: ProofOnly<Drawing>,
-  _y: Int,
+  line: ProofOnly<Int>,
 ) {
-  proved require @is_collected(drawing, _y, drawing.width), swatches == drawing.swatches
-  claim is_matched_row(@settled, drawing, _y)
+  proved require @is_collected(drawing, line, drawing.width), swatches == drawing.swatches
+  claim is_matched_row(@settled, drawing, line)
   claim (doubts.strays is not none)
-    == (old doubts.strays is not none or any x in 0..drawing.width { drawing.is_stray(x, _y) })
+    == (old doubts.strays is not none or any x in 0..drawing.width { drawing.is_stray(x, line) })
 
   @settled.clear()
   var sets = [u16(0); lanes], blends: u16 = 0, next = 0, start = 0
   for n, run in @row {
     invariant start == start_of(@row, n), next == @places[n], is_row(@settled, start)
-    invariant every x in 0..start { set_at(@settled, x) == drawing.matched(x, _y) }
+    invariant every x in 0..start { set_at(@settled, x) == drawing.matched(x, line) }
     invariant next % lanes == 0
       or is_block(sets, blends, @colors, @near, next - next % lanes, swatches)
     invariant (doubts.strays is not none)
-      == (old doubts.strays is not none or any x in 0..start { drawing.is_stray(x, _y) })
+      == (old doubts.strays is not none or any x in 0..start { drawing.is_stray(x, line) })
 
-    prove (old self).is_stretch(n, drawing, _y)
+    prove (old self).is_stretch(n, drawing, line)
     var set = run.set
     if set == 0 {
       lane = next % lanes
       if lane == 0 { (sets, blends) = @match_block(next, swatches) }
       set = sets[lane]
       prove set == color_rules.rough_match(@colors[next], swatches, @near[next])
-      prove every x in start..run.end { drawing.is_stray(x, _y) == not has_bit(blends, lane) }
-      prove drawing.is_stray(start, _y) == not has_bit(blends, lane)
+      prove every x in start..run.end { drawing.is_stray(x, line) == not has_bit(blends, lane) }
+      prove drawing.is_stray(start, line) == not has_bit(blends, lane)
       doubts.unsure += run.end - start
       if ((blends >> lane) & 1) == 0 {
         add_strays(edit doubts.strays, Strays {
@@ -592,7 +589,7 @@ simd fn RoughMatches.settle(
       next += 1
     }
 
-    prove every x in start..run.end { set == drawing.matched(x, _y) }
+    prove every x in start..run.end { set == drawing.matched(x, line) }
     runs.add(edit @settled, run.end, set)
     start = run.end
   }

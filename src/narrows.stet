@@ -1,99 +1,191 @@
 // Finds the parts of regions that the gutter erases. A thin wall that's joined to a thick one
 // belongs to a large region, yet in print it would feel like a doorway.
+part proofs/narrows
+
 import parallel
 import ./features { Feature, FeatureSet, max_features }
 import ./gutters { Clearing }
 import ./pictures { Picture }
-import ./runs { Plan, Rows, Run, band_rows }
+import ./runs { Plan, Rows, Run, band_rows, is_row, set_at, start_of, width_of }
 import ./window { Window }
 
 // Each core takes at least this many rows at a time.
 const min_share = 16 * band_rows
 
+// The plain version: a pixel is kept if it's more than three margins from all that the gutter
+// leaves of its feature.
+pub spec fn narrow_parts(picture: Picture, margin: Int) -> Picture {
+  Picture(picture.width, picture.height, (x, y) => {
+    is_near_enough = any near_y in y - 3 * margin..y + 3 * margin + 1 {
+      is_left_near(picture, margin, picture.at(x, y), x, near_y)
+    }
+
+    if is_near_enough { 0 } else { picture.at(x, y) }
+  })
+}
+
+// Whether the gutter leaves a pixel of this set within three margins of column `x`, in row `y`.
+spec fn is_left_near(picture: Picture, margin: Int, set: FeatureSet, x: Int, y: Int) -> Bool {
+  any near_x in x - 3 * margin..x + 3 * margin + 1 {
+    picture.at(near_x, y) == set and gutters.is_left(picture, margin, near_x, y)
+  }
+}
+
 // Keeps just the pixels that are far from all that's left of their feature, once `margin` pixels
 // are cleared along each boundary. The others become empty.
 pub fn find(plan: Plan, margin: Size) -> Plan {
-  share = max(min_share, 32 * margin).round_up(band_rows)
-  shares = parallel.filled_by(plan.height.ceil_div(share), n => {
-    find_between(plan, margin, n * share, min((n + 1) * share, plan.height))
+  spec parts = narrow_parts(plan.picture(), margin)
+  proved require plan.picture().is_full()
+  claim result.width == plan.width, result.height == plan.height
+  claim every y in 0..plan.height { parts.has_row(y, result.line(y)) }
+
+  share = max(min_share, 32 * margin).ceil_div(band_rows)
+  count = plan.bands.size
+  shares = parallel.filled_by(count.ceil_div(share), n => {
+    find_between(plan, margin, n * share, min((n + 1) * share, count))
   })
 
+  spec found = shares
   var bands = List<Rows<Run>>()
-  for found in take shares { bands.append(found) }
+  for n, more in take shares {
+    invariant are_bands_of(bands, parts, 0, min(n * share, count))
+
+    prove are_bands_of(found[n], parts, n * share, min((n + 1) * share, count))
+    proof more_bands(bands, more, parts, n * share, min((n + 1) * share, count))
+    bands.append(more)
+  }
+
+  prove every n, rows in bands { is_band_of(rows, parts, n) }
   Plan(plan.width, plan.height, bands)
 }
 
-// Each pixel has the features that are left within three margins of it, along its row.
-spec fn widened_picture(picture: Picture, margin: Int) -> Picture {
-  Picture(picture.width, picture.height, (x, y) => {
-    features.set_of(feature => any near_x in x - 3 * margin..x + 3 * margin + 1 {
-      picture.at(near_x, y) == features.only(feature)
-        and gutters.is_left(picture, margin, near_x, y)
-    })
-  })
-}
+// The bands from number `first_band` up to `end_band`.
+fn find_between(plan: Plan, margin: Size, first_band: Size, end_band: Size) -> List<Rows<Run>> {
+  require first_band < end_band <= plan.bands.size
+  spec picture = plan.picture()
+  spec parts = narrow_parts(picture, margin)
+  proved require picture.is_full()
+  claim are_bands_of(result, parts, first_band, end_band)
 
-// The bands from row `top` up to `bottom`.
-fn find_between(plan: Plan, margin: Size, top: Size, bottom: Size) -> List<Rows<Run>> {
   // Even a square corner loses two margins if it's turned on its point.
   reach = 3 * margin
+  (top, bottom) = (first_band * band_rows, min(end_band * band_rows, plan.height))
   (first, first_cleared) = (max(top - reach - margin, 0), max(top - reach, 0))
-  spec wide = widened_picture(plan.picture(), margin)
-  var clearing = Clearing(plan.width, plan.height, margin, proof_only(plan.picture()), first)
+  var clearing = Clearing(plan.width, plan.height, margin, proof_only(picture), first)
+  spec wide = widened_picture(picture, margin)
   var window = Window(plan.width, plan.height, reach, proof_only(wide), first_cleared)
   var spans = List<Span>(), widened = List<Run>(), narrow = List<Run>()
   var bands = List<Rows<Run>>(), band = Rows<Run> {}
-  for newest in first..min(bottom + reach + margin, plan.height) {
-    clearing.add(newest, plan.row(newest), (cleared_y, cleared) => {
-      if cleared_y < top - reach { return }
+  (lag, radius) = (clearing.lag(), window.radius)
+  for newest in first..bottom + radius + lag {
+    invariant clearing.is_at(picture, margin, first, newest)
+    invariant window.is_at(wide, reach, first_cleared, max(newest - lag, first_cleared))
+    invariant is_done(bands, band, parts, first_band, max(newest - lag - radius, top))
+
+    if newest < plan.height { clearing.add(plan.row(newest)) } else { clearing.add_empty() }
+    cleared_y = newest - lag
+    if cleared_y < first_cleared { continue }
+    if cleared_y < plan.height {
+      cleared = clearing.row()
       widen_survivors(cleared, reach, edit spans)
       overlay(spans, u16(plan.width), edit widened)
-      window.add(cleared_y, widened, (y, near) => {
-        if not top <= y < bottom { return }
-        runs.subtract(plan.row(y), near, edit narrow)
-        band.push(narrow)
-        if band.count() == band_rows or y == bottom - 1 { bands.push(band.take_rows()) }
-      })
-    })
+      proof widened_row(picture, margin, cleared_y, cleared, spans, widened)
+      window.add(widened)
+    } else {
+      window.add_empty()
+    }
+
+    y = cleared_y - radius
+    if y < top { continue }
+    near = window.union()
+    runs.subtract(plan.row(y), near, edit narrow)
+    proof narrow_row(picture, margin, first_cleared, y, plan.line(y), near, narrow)
+    add_row(edit bands, edit band, narrow, y, plan.height, proof_only(parts), first_band)
   }
 
   bands
 }
 
+// Adds row `y` to the band that's being filled.
+inline fn add_row(
+  edit bands: List<Rows<Run>>,
+  edit band: Rows<Run>,
+  row: [Run],
+  y: Int,
+  height: Int,
+  parts: ProofOnly<Picture>,
+  _first_band: Size,
+) {
+  proved require y < height, height == parts.height, parts.has_row(y, row)
+  proved require is_done(bands, band, parts, _first_band, y)
+  claim is_done(bands, band, parts, _first_band, y + 1)
+
+  band.push(row)
+  prove has_lines(band, parts, _first_band + bands.size)
+  if band.count() == band_rows or y == height - 1 { bands.push(band.take_rows()) }
+}
+
 type Span { start: u16, end: u16, feature: Feature }
 
-// The spans are in order of their starts, and of their ends too.
 fn widen_survivors(cleared: [Run], reach: Size, edit spans: List<Span>) {
+  proved require is_row(cleared, width_of(cleared))
+  claim are_in_order(spans, width_of(cleared)),
+    are_widened(spans, cleared, reach, width_of(cleared))
+
   spans.clear()
   width = cleared[cleared.size - 1].end
   var start = 0
-  for run in cleared {
+  for n, run in cleared {
+    invariant start == start_of(cleared, n), are_in_order(spans, width)
+    invariant every span in spans {
+      span.start <= max(start - reach, 0) and span.end <= start + reach
+    }
+
+    invariant are_widened(spans, cleared, reach, start)
+
+    spec before = spans
     if gutters.survivor(run.set) is some(feature) {
       end = u16(min(run.end + reach, width))
       spans.push(Span { start: u16(max(start - reach, 0)), end, feature })
     }
 
+    proof one_more_span(before, spans, cleared, reach, n)
     start = run.end
   }
 }
 
 // Gives each pixel the features of all the spans that cover it.
 fn overlay(spans: [Span], width: u16, edit row: List<Run>) {
+  proved require are_in_order(spans, width)
+  claim is_overlaid(row, spans), width_of(row) == width
+
   row.clear()
-  var covering: FeatureSet = 0, last_ends = [u16(0); max_features], started = 0
-  for ending in spans {
+  var covering: FeatureSet = 0, last_ends = [u16(0); max_features], started: Size = 0
+  for n, ending in spans {
+    invariant is_overlaid(row, spans), width_of(row) <= width
+    invariant is_sweep(spans, n, started, width_of(row), covering, last_ends)
+
     while spans.get(started) is some(next) and next.start < ending.end {
+      invariant is_overlaid(row, spans), width_of(row) <= width
+      invariant is_sweep(spans, n, started, width_of(row), covering, last_ends)
+
+      proof swept(spans, width, n, started, width_of(row), covering, last_ends, next.start)
       runs.add(edit row, next.start, covering)
+      proof features.in_union(covering, features.only(next.feature))
       covering |= features.only(next.feature)
       last_ends[next.feature] = next.end
       started += 1
+      prove started <= spans.size, spans[started - 1] == next
     }
 
     if last_ends[ending.feature] == ending.end {
+      proof swept(spans, width, n, started, width_of(row), covering, last_ends, ending.end)
       runs.add(edit row, ending.end, covering)
+      proof features.in_difference(covering, features.only(ending.feature))
       covering &= ~features.only(ending.feature)
     }
   }
 
+  proof swept(spans, width, spans.size, started, width_of(row), covering, last_ends, width)
   runs.add(edit row, width, 0)
 }

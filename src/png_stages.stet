@@ -25,8 +25,6 @@ pub fn map_bands<T: Owned>(
   format: PixelFormat,
   make: pure fn(Band) -> T,
 ) -> Banded<T>? {
-  claim if result is some(picture) { picture.width == width and picture.height == height }
-
   step = try Step.of(try format.whole_bytes())
   line_size = 1 + width * step
   size = line_size * height

@@ -113,33 +113,28 @@ fn draw_band(
   first = max(top - margin, 0)
   var clearing = Clearing(scale.width, scale.height, margin, proof_only(picture), first)
   var canvas = Canvas(scale.width), scaled = List<Run>()
-  for newest in first..min(bottom + margin, scale.height) {
+  lag = clearing.lag()
+  for newest in first..bottom + lag {
     invariant clearing.is_at(picture, margin, first, newest)
     invariant canvas.width == scale.width, canvas.is_white_from(0)
-    invariant are_drawn(
-      canvas.finished,
-      picture,
-      tiles,
-      margin,
-      top,
-      min(max(clearing.next_visit(), top), bottom),
-    )
+    invariant are_drawn(canvas.finished, picture, tiles, margin, top, max(newest - lag, top))
 
-    scale_row(plan.row(scale.pixel_under(newest)), columns, edit scaled, proof_only(scale))
-    prove picture.has_row(newest, scaled) by {
-      prove every x in 0..scale.width { 0 <= x * scale.plan_width / scale.width < plan.width }
+    if newest < scale.height {
+      scale_row(plan.row(scale.pixel_under(newest)), columns, edit scaled, proof_only(scale))
+      prove picture.has_row(newest, scaled) by {
+        prove every x in 0..scale.width { 0 <= x * scale.plan_width / scale.width < plan.width }
+      }
+
+      clearing.add(scaled)
+    } else {
+      clearing.add_empty()
     }
 
-    clearing.add(newest, scaled, (y, near) => {
-      invariant canvas.width == scale.width, canvas.is_white_from(0)
-      invariant are_drawn(canvas.finished, picture, tiles, margin, top, min(max(y, top), bottom))
-
-      if top <= y < bottom {
-        proof gutters.visit_is_cleared(picture, margin, first, y, near)
-        ink_row(near, y, tiles, edit canvas)
-        prove is_line(canvas.finished[y - top], picture, tiles, margin, y)
-      }
-    })
+    y = newest - lag
+    if y >= top {
+      ink_row(clearing.row(), y, tiles, edit canvas)
+      prove is_line(canvas.finished[y - top], picture, tiles, margin, y)
+    }
   }
 
   canvas.into_strip()

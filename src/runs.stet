@@ -321,9 +321,12 @@ pub fn Rows.end_row(edit self) { @starts.push(@items.size) }
 
 // Returns a copy that has no room to spare, and keeps the room for the next rows.
 pub fn Rows.take_rows<T: Copy>(edit self) -> Rows<T> {
+  claim identical(result, old self), @is_closed(), @starts.size == 1
+
   taken = Rows { items: copy @items[..], starts: copy @starts[..] }
   @items.clear()
-  @starts.truncate(1)
+  @starts.clear()
+  @end_row()
   taken
 }
 

@@ -65,6 +65,8 @@ fn Gauge.ample_square(self) -> Size {
 
 // The regions, and then their narrow parts. A square that's ample isn't measured any further.
 pub fn Gauge.places(self, plan: Plan) -> Set<Region> {
+  proved require plan.picture().is_full()
+
   ample = @ample_square()
   (narrow, whole) = parallel.both_complete(
     () => regions.find(narrows.find(plan, @scale.pixels_spanning(@margin)), ample),

@@ -126,10 +126,18 @@ proof fn joined(
   }
 }
 
-// Slides down a picture. There are no features beyond the picture's edges.
-pub type Window { recent: RecentRows, width: Side, height: Side, radius: Size }
-  claim @recent.seen.picture.width == @width and @recent.seen.picture.height == @height
-  claim @recent.seen.count == 2 * @radius + 1
+// Slides down a picture, and has the union of the rows within `radius` of its middle one. That's as
+// many rows above the newest. There are no features beyond the picture's edges.
+pub type Window { pub readonly radius: Size, recent: RecentRows, width: Side }
+  claim @recent.seen.picture.width == @width and @recent.seen.count == 2 * @radius + 1
+
+pub spec fn Window.seen(self) -> Seen { @recent.seen }
+
+// Whether it has been given a picture's rows from `first` up to `end`.
+pub spec fn Window.is_at(self, picture: Picture, radius: Int, first: Int, end: Int) -> Bool {
+  @radius == min(radius, picture.height)
+    and @seen() == Seen { picture, count: 2 * @radius + 1, first, end }
+}
 
 // It'll be given the rows of `picture`, from `first` on, and takes the earlier ones to be empty.
 pub fn Window.new(
@@ -144,37 +152,26 @@ pub fn Window.new(
 
   // A window that reaches past both edges finds nothing more.
   reach = min(radius, height)
-  Window { recent: RecentRows(width, 2 * reach + 1, picture, first), width, height, radius: reach }
+  Window { radius: reach, recent: RecentRows(width, 2 * reach + 1, picture, first), width }
 }
 
-pub spec fn Window.seen(self) -> Seen { @recent.seen }
+pub inline fn Window.add(edit self, row: [Run]) {
+  proved require @seen().picture.has_row(@seen().end, row)
+  claim @radius == old @radius, @seen() == Seen { ..old @seen(), end: old @seen().end + 1 }
 
-// Takes the picture's rows in order. As soon as it has those within the radius of a row, it calls
-// `visit` with that row's number and their union.
-pub inline fn Window.add(edit self, y: Int, row: [Run], visit: fn(Int, [Run])) {
-  proved require y == @seen().end, y >= 0, @seen().picture.has_row(y, row)
-
-  empty_row = [Run { end: u16(@width), set: 0 }]
-  end = if y == @height - 1 { @height + @radius } else { y + 1 }
-  for newest in y..end {
-    invariant @seen() == Seen { ..old @seen(), end: newest }
-    invariant @radius == old @radius, @height == old @height, @width == old @width
-
-    @recent.push(if newest == y { row } else { empty_row[..] })
-    if newest >= @radius { visit(newest - @radius, @recent.union) }
-  }
+  @recent.push(row)
 }
 
-// What a window has seen once it's been given the rows from `first` up to `end`.
-pub spec fn seen_after(picture: Picture, radius: Int, first: Int, end: Int) -> Seen {
-  reach = min(radius, picture.height)
-  last = if end == picture.height and first < end { end + reach } else { end }
-  Seen { picture, count: 2 * reach + 1, first, end: last }
+// Slides a row further past the picture's bottom edge.
+pub fn Window.add_empty(edit self) {
+  proved require @seen().end >= @seen().picture.height
+  claim @radius == old @radius, @seen() == Seen { ..old @seen(), end: old @seen().end + 1 }
+
+  @recent.push([Run { end: u16(@width), set: 0 }])
 }
 
-pub spec fn Window.is_at(self, picture: Picture, radius: Int, first: Int, end: Int) -> Bool {
-  @radius == min(radius, picture.height) and @seen() == seen_after(picture, radius, first, end)
-}
+pub fn Window.union(self) -> [Run] {
+  claim @seen().end == @seen().first or @seen().has_since(@seen().end - 2 * @radius - 1, result)
 
-// The row that it will visit next.
-pub spec fn Window.next_visit(self) -> Int { @seen().end - @radius }
+  @recent.union
+}

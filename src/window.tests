@@ -21,22 +21,29 @@ test "any band of rows has the plain version's sets" (sample: AnyPlan, radius: R
   first = Int(skip) % plan.height
   start = max(first - radius, 0)
   var window = Window(plan.width, plan.height, radius, proof_only(any_picture()), start)
-  var next = first
-  for newest in start..plan.height {
-    window.add(newest, samples.row_runs(plan.row(newest)), (y, near) => {
-      if y < first { return }
-      expect y == next and near == samples.row_runs(plain_row(plan, y, radius))
-      next += 1
-    })
+  for newest in start..plan.height + window.radius {
+    slide(edit window, plan, newest)
+    y = newest - window.radius
+    if y >= first {
+      expect window.union() == samples.row_runs(plain_row(plan, y, radius))
+    }
   }
+}
 
-  expect next == plan.height
+fn slide(edit window: Window, plan: Raster<u16>, newest: Int) {
+  if newest < plan.height {
+    window.add(samples.row_runs(plan.row(newest)))
+  } else {
+    window.add_empty()
+  }
 }
 
 test "a window that's far larger than the picture finds everything" {
   var window = Window(3, 2, 1 << 40, proof_only(any_picture()), 0), rows = List<List<Run>>()
-  for y, sets in [[u16(2), 1, 1], [u16(1), 1, 4]] {
-    window.add(y, samples.row_runs(sets), (_, near) => rows.push(near))
+  plan = samples.drawn(["100", "002"])
+  for newest in 0..2 + window.radius {
+    slide(edit window, plan, newest)
+    if newest >= window.radius { rows.push(window.union()) }
   }
 
   expect rows == List.filled(2, samples.row_runs([3, 1, 5]))
