@@ -1,5 +1,7 @@
 // Makes a stream's copies without writing out its bytes. They're kept as stretches that repeat one
 // pixel's worth, so a copy costs the same however long a flat color goes on.
+part proofs/stretches
+
 import ./huffman { max_distance }
 import ./inflate { Token, Unreadable }
 
@@ -14,14 +16,99 @@ type ByteCount = Int where 0 <= it <= 4
 // The lowest few bytes.
 pub inline fn byte_mask(count: ByteCount) -> u32 { u32((u64(1) << (8 * count)) - 1) }
 
+// Byte `k` of a word, counting from the lowest.
+pub spec fn byte_of(word: u32, k: Int) -> Int {
+  claim 0 <= result <= 255
+
+  match k {
+    0 => word & 255
+    1 => (word >> 8) & 255
+    2 => (word >> 16) & 255
+    3 => word >> 24
+    else => 0
+  }
+}
+
+// Byte `n` of a pattern that's repeated for ever.
+pub spec fn repeated(pattern: u32, n: Int, step: Step) -> Int {
+  opaque
+
+  claim 0 <= result <= 255
+
+  byte_of(pattern, n.floor_mod(step))
+}
+
 // The same pattern, starting some bytes later.
 pub inline fn advanced(pattern: u32, bytes: Size, step: Step) -> u32 {
+  claim result <= byte_mask(step)
+  claim if pattern <= byte_mask(step) { is_advanced(result, pattern, bytes, step) }
+
   twice = u64(pattern) | (u64(pattern) << (8 * step))
-  u32.wrap(twice >> (8 * (bytes % step))) & byte_mask(step)
+  turned = u32.wrap(twice >> (8 * (bytes % step))) & byte_mask(step)
+  proof if pattern <= byte_mask(step) { turned_bytes(turned, pattern, bytes % step, step) }
+  turned
+}
+
+pub spec fn is_advanced(turned: u32, pattern: u32, bytes: Int, step: Step) -> Bool {
+  every k in 0..step {
+    byte_of(turned, k) == byte_of(pattern, (bytes + k).floor_mod(step))
+  }
+}
+
+// Stretches are in order, and their patterns have no more than a step of bytes.
+pub spec fn are_stretches(stretches: [Stretch], step: Step) -> Bool {
+  stretches.size > 0 and every j in 0..stretches.size {
+    stretches[j].pattern <= byte_mask(step)
+      and every i in 0..j { stretches[i].start < stretches[j].start }
+  }
+}
+
+// Whether some stretches have a stream's bytes, from where they start up to `size`.
+pub spec fn hold(stretches: [Stretch], step: Step, bytes: [u8], size: Int) -> Bool {
+  are_stretches(stretches, step)
+    and stretches[stretches.size - 1].start <= size <= bytes.size
+    and every n, stretch in stretches {
+      has_bytes(stretch, step, bytes, end_of(stretches, n, size))
+    }
+}
+
+pub spec fn end_of(stretches: [Stretch], n: Int, size: Int) -> Int {
+  if 0 <= n + 1 < stretches.size { stretches[n + 1].start } else { size }
+}
+
+pub spec fn has_bytes(stretch: Stretch, step: Step, bytes: [u8], end: Int) -> Bool {
+  end <= bytes.size and every at in stretch.start..end {
+    bytes[at] == repeated(stretch.pattern, at - stretch.start, step)
+  }
 }
 
 // Whole lines of a picture, which are the stream from `start` up to `end`.
-pub data Lines { stretches: List<Stretch>, start: Size, end: Size }
+pub type Lines {
+  pub readonly stretches: List<Stretch>,
+  pub readonly step: Step,
+  pub readonly start: Size,
+  pub readonly end: Size,
+  pub readonly stream: ProofOnly<List<u8>>,
+}
+  claim hold(@stretches, @step, @stream, @stream.size)
+  claim @stretches[0].start <= @start and @end <= @stream.size
+
+// The plain version: makes each token's bytes, one at a time.
+pub spec fn expanded(bytes: [u8], tokens: [Token]) -> [u8] {
+  opaque
+
+  last = tokens.last() else return bytes
+  with_token(expanded(bytes, tokens[..tokens.size - 1]), last)
+}
+
+spec fn with_token(bytes: [u8], token: Token) -> [u8] {
+  if token.distance == 0 { return bytes + [u8.wrap(token.count)] }
+  if token.distance > bytes.size {
+    bytes
+  } else {
+    huffman.copied(bytes, token.count, token.distance)
+  }
+}
 
 // Every stretch but the last is at least a step long.
 pub type Expander {
@@ -31,30 +118,52 @@ pub type Expander {
   stretches: List<Stretch> = [Stretch { start: 0, pattern: 0 }],
   delivered: Size = 0,
   spare_stretches: Int,
+  stream: ProofOnly<List<u8>> = proof_only([]),
 }
+  claim @size == @stream.size and hold(@stretches, @step, @stream, @size)
 
 // It gives up after `max_stretches`, since a picture that isn't flat is quicker to read as bytes.
 pub fn Expander.new(step: Step, line_size: Size, max_stretches: Size) -> Expander {
   Expander { step, line_size, spare_stretches: max_stretches }
 }
 
-// Returns the lines that these tokens finish.
+// Returns the lines that these tokens finish. If it fails, the expander is of no more use.
 pub fn Expander.add(edit self, tokens: [Token]) -> Lines {
-  before = @stretches.size
-  limit = before + @spare_stretches
-  @size = expand(tokens, edit @stretches, @size, limit, @step)
-  @spare_stretches -= @stretches.size - before
+  claim if succeeds {
+    @stream == expanded(old @stream, tokens) and result.stream == @stream
+  }
+
+  claim if succeeds { result.start == old @delivered and result.end == @delivered }
+
+  // They're taken out, so that a failure can't leave them half made.
+  spec earlier = @stream
+  var stretches = replace(edit @stretches, [Stretch { start: @size, pattern: 0 }])
+  before = stretches.size
+  size = expand(tokens, edit stretches, @size, before + @spare_stretches, @step, @stream)
+  @spare_stretches -= stretches.size - before
   if @spare_stretches < 0 { fail Unreadable {} }
 
-  (start, end) = (@delivered, @size - @size % @line_size)
-  lines = Lines { stretches: @stretches[covering(@stretches, start)..], start, end }
-  @delivered = end
-  @stretches.remove_range(0, covering(@stretches, max(min(end, @size - max_distance), 0)))
+  stream: ProofOnly<List<u8>> = proof_only(expanded(earlier, tokens))
+  (start, end) = (@delivered, size - size % @line_size)
+  first = covering(stretches, start)
+  proof later_stretches(stretches, first, @step, stream, size)
+  lines = Lines { stretches: stretches[first..], step: @step, start, end, stream }
+
+  kept = covering(stretches, max(min(end, size - max_distance), 0))
+  proof later_stretches(stretches, kept, @step, stream, size)
+  stretches.remove_range(0, kept)
+  (@stretches, @size, @stream, @delivered) = (stretches, size, stream, end)
   lines
 }
 
 // Which stretch has this place in it. A copy is usually from close by, so the search starts there.
 inline fn covering(stretches: [Stretch], place: Size) -> Size {
+  proved require every j in 0..stretches.size {
+    every i in 0..j { stretches[i].start < stretches[j].start }
+  }
+
+  claim result < stretches.size, stretches[result].start <= place
+
   var n = stretches.size - 1
   for _ in 0..8 {
     if stretches[n].start <= place { return n }
@@ -74,12 +183,19 @@ simd fn expand(
   size: Size,
   limit: Int,
   step: Step,
+  stream: ProofOnly<List<u8>>,
 ) -> Size {
+  proved require size == stream.size, hold(stretches, step, stream, size)
+  claim if succeeds {
+    result == expanded(stream, tokens).size
+      and hold(stretches, step, expanded(stream, tokens), result)
+  }
+
   match step {
-    1 => expand_by(tokens, edit stretches, size, limit, 1)
-    2 => expand_by(tokens, edit stretches, size, limit, 2)
-    3 => expand_by(tokens, edit stretches, size, limit, 3)
-    4 => expand_by(tokens, edit stretches, size, limit, 4)
+    1 => expand_by(tokens, edit stretches, size, limit, 1, stream)
+    2 => expand_by(tokens, edit stretches, size, limit, 2, stream)
+    3 => expand_by(tokens, edit stretches, size, limit, 3, stream)
+    4 => expand_by(tokens, edit stretches, size, limit, 4, stream)
   }
 }
 
@@ -90,48 +206,108 @@ inline fn expand_by(
   old_size: Size,
   limit: Int,
   step: Step,
+  stream: ProofOnly<List<u8>>,
 ) -> Size {
+  proved require old_size == stream.size, hold(stretches, step, stream, old_size)
+  claim if succeeds {
+    result == expanded(stream, tokens).size
+      and hold(stretches, step, expanded(stream, tokens), result)
+  }
+
   var size = old_size
-  for token in tokens {
+  for n, token in tokens {
+    invariant size == expanded(stream, tokens[..n]).size
+    invariant hold(stretches, step, expanded(stream, tokens[..n]), size)
+
+    bytes: ProofOnly<List<u8>> = proof_only(expanded(stream, tokens[..n + 1]))
+    proof one_more_token(stretches, step, stream, tokens, n)
     if token.distance == 0 {
-      append(edit stretches, size, token.count, 1, step)
+      byte = u32(u8(token.count))
+      proof first_byte(byte, step)
+      append(edit stretches, size, byte, 1, step, bytes)
       size += 1
-      continue
-    }
-
-    if token.distance > size or stretches.size > limit { fail Unreadable {} }
-    end = size + token.count
-    var source = covering(stretches, size - token.distance)
-    while size < end {
-      from = size - token.distance
-      while source + 1 < stretches.size and stretches[source + 1].start <= from { source += 1 }
-      stretch = stretches[source]
-      var pattern = advanced(stretch.pattern, from - stretch.start, step), count = end - size
-      if token.distance == 1 {
-        pattern = ((pattern & 255) * 0x0101_0101) & byte_mask(step)
-      } else if source + 1 < stretches.size {
-        count = min(count, stretches[source + 1].start - from)
-      } else if size - stretch.start < step or pattern != advanced(pattern, token.distance, step) {
-        // The copy runs into its own bytes, and they don't simply carry on the last stretch.
-        count = min(count, token.distance)
-      }
-
-      append(edit stretches, size, pattern, count, step)
-      size += count
+    } else {
+      if token.distance > size or stretches.size > limit { fail Unreadable {} }
+      add_copy(edit stretches, size, size + token.count, token.distance, step, bytes)
+      size += token.count
     }
   }
 
   size
 }
 
+// Adds the bytes from `start` up to `end`, which are the same as those a distance before them.
+inline fn add_copy(
+  edit stretches: List<Stretch>,
+  start: Size,
+  end: Size,
+  distance: Size,
+  step: Step,
+  bytes: ProofOnly<List<u8>>,
+) {
+  proved require start <= end,
+    hold(stretches, step, bytes, start),
+    huffman.is_copy(bytes, start, end, distance)
+  claim hold(stretches, step, bytes, end)
+
+  var size = start, source = covering(stretches, start - distance)
+  while size < end {
+    invariant start <= size <= end, hold(stretches, step, bytes, size)
+    invariant source < stretches.size, stretches[source].start <= size - distance
+
+    from = size - distance
+    while source + 1 < stretches.size and stretches[source + 1].start <= from {
+      invariant source < stretches.size, stretches[source].start <= from
+
+      source += 1
+    }
+
+    stretch = stretches[source]
+    var pattern = advanced(stretch.pattern, from - stretch.start, step), count = end - size
+    proof rest_of_stretch(stretch, pattern, from, step, bytes, end_of(stretches, source, size))
+    if distance == 1 {
+      spec first = pattern
+      pattern = ((pattern & 255) * 0x0101_0101) & byte_mask(step)
+      proof one_byte_repeated(first, pattern, step, bytes, size, end)
+    } else if source + 1 < stretches.size {
+      count = min(count, stretches[source + 1].start - from)
+      proof same_bytes(pattern, step, bytes, from, size, count)
+    } else if size - stretch.start < step or pattern != advanced(pattern, distance, step) {
+      // The copy runs into its own bytes, and they don't simply carry on the last stretch.
+      count = min(count, distance)
+      proof same_bytes(pattern, step, bytes, from, size, count)
+    } else {
+      proof carried_on(pattern, step, bytes, from, size, end)
+    }
+
+    append(edit stretches, size, pattern, count, step, bytes)
+    size += count
+  }
+}
+
 // Adds `count` bytes of a pattern to a stream that has `size` so far.
-inline fn append(edit stretches: List<Stretch>, size: Size, pattern: u32, count: Size, step: Step) {
-  edit last = stretches[stretches.size - 1]
-  length = size - last.start
+inline fn append(
+  edit stretches: List<Stretch>,
+  size: Size,
+  pattern: u32,
+  count: Size,
+  step: Step,
+  bytes: ProofOnly<List<u8>>,
+) {
+  spec added = Stretch { start: size, pattern }
+  proved require hold(stretches, step, bytes, size), pattern <= byte_mask(step)
+  proved require has_bytes(added, step, bytes, size + count)
+  claim hold(stretches, step, bytes, size + count), stretches.size >= old stretches.size
+  claim every n in 0..old stretches.size { stretches[n].start == (old stretches)[n].start }
+
+  n = stretches.size - 1
+  length = size - stretches[n].start
   if length >= step {
-    expected = advanced(last.pattern, length, step)
+    expected = advanced(stretches[n].pattern, length, step)
     if ((expected ^ pattern) & byte_mask(min(count, step))) != 0 {
       stretches.push(Stretch { start: size, pattern })
+    } else {
+      proof goes_on(stretches[n], expected, added, step, bytes, size + count)
     }
 
     return
@@ -139,11 +315,18 @@ inline fn append(edit stretches: List<Stretch>, size: Size, pattern: u32, count:
 
   // The last stretch hasn't repeated yet, so it can take any bytes until it does.
   taken = step - length
-  last.pattern = (last.pattern & byte_mask(length)) | ((pattern & byte_mask(taken)) << (8 * length))
+  spec short = stretches[n]
+  filled =
+    (stretches[n].pattern & byte_mask(length)) | ((pattern & byte_mask(taken)) << (8 * length))
+  stretches[n].pattern = filled
+  proof filled_up(short, stretches[n], added, step, bytes, size + min(count, taken))
   if count > taken {
-    rest = advanced(pattern, taken, step)
-    if ((last.pattern ^ rest) & byte_mask(min(count - taken, step))) != 0 {
-      stretches.push(Stretch { start: size + taken, pattern: rest })
+    rest = Stretch { start: size + taken, pattern: advanced(pattern, taken, step) }
+    proof rest_of_stretch(added, rest.pattern, rest.start, step, bytes, size + count)
+    if ((filled ^ rest.pattern) & byte_mask(min(count - taken, step))) != 0 {
+      stretches.push(rest)
+    } else {
+      proof goes_on(stretches[n], filled, rest, step, bytes, size + count)
     }
   }
 }
