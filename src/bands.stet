@@ -95,7 +95,7 @@ pub spec fn are_rows_of(rows: Rows<ColorRun>, whole: [List<ColorRun>], first: In
 
 // Puts a picture's rows into bands as they arrive. `rows` is the start of band `number`.
 pub type Cutter {
-  pub readonly width: Side,
+  width: Side,
   height: Side,
   number: Size = 0,
   rows: Rows<ColorRun> = Rows {},
@@ -121,8 +121,9 @@ spec fn is_filling(
 pub fn Cutter.new(width: Side, height: Side) -> Cutter { Cutter { width, height } }
 
 pub fn Cutter.add(edit self, row: [ColorRun]) {
-  proved require is_color_row(row, @width)
-  claim @width == old @width, @given == old @given + [row]
+  require row[row.size - 1].end == @width
+  proved require is_color_row(row, color_start(row, row.size))
+  claim @given == old @given + [row]
 
   @given = proof_only(@given + [row])
   @rows.push(row)

@@ -60,7 +60,7 @@ fn all_of<T: Owned>(take made: List<T?>) -> List<T> {
 // With more stretches than this, bytes are quicker.
 fn max_stretches(size: Size) -> Size { 4096 + size / 32 }
 
-type RowStage { unfilterer: Unfilterer, cutter: Cutter } where unfilterer.width == cutter.width
+type RowStage { unfilterer: Unfilterer, cutter: Cutter }
 
 // A job takes its stage's state with it, and its result brings that back.
 type Job = read(Reader) | expand(Expander, List<Token>) | unfilter(RowStage, Lines) | make(Band)
