@@ -36,8 +36,7 @@ spec fn is_left_near(picture: Picture, margin: Int, set: FeatureSet, x: Int, y: 
 pub fn find(plan: Plan, margin: Size) -> Plan {
   spec parts = narrow_parts(plan.picture(), margin)
   proved require plan.picture().is_full()
-  claim result.width == plan.width, result.height == plan.height
-  claim every y in 0..plan.height { parts.has_row(y, result.line(y)) }
+  claim result.picture() == parts, parts.has_no_mixes()
 
   share = max(min_share, 32 * margin).ceil_div(band_rows)
   count = plan.bands.size
@@ -56,7 +55,10 @@ pub fn find(plan: Plan, margin: Size) -> Plan {
   }
 
   prove every n, rows in bands { is_band_of(rows, parts, n) }
-  Plan(plan.width, plan.height, bands)
+  narrow = Plan(plan.width, plan.height, bands)
+  prove every y in 0..plan.height { parts.has_row(y, narrow.line(y)) }
+  proof pictures.same_pixels(narrow.picture(), parts)
+  narrow
 }
 
 // The bands from number `first_band` up to `end_band`.

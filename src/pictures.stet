@@ -8,13 +8,20 @@ pub spec data Picture { width: Int, height: Int, rows: List<List<FeatureSet>> }
 pub spec fn Picture.new(width: Int, height: Int, set: fn(Int, Int) -> FeatureSet) -> Picture {
   opaque
 
-  claim result.width == width and result.height == height
+  claim result.width == width and result.height == height and result.is_whole()
   claim every y in 0..height {
     every x in 0..width { result.at(x, y) == set(x, y) }
   }
 
   rows = range_list(0, height).map(y => range_list(0, width).map(x => set(x, y)))
   Picture { width, height, rows }
+}
+
+// Whether it has exactly the pixels that its width and height call for.
+pub spec fn Picture.is_whole(self) -> Bool {
+  opaque
+
+  @rows.size == max(@height, 0) and every row in @rows { row.size == max(@width, 0) }
 }
 
 // There are no features beyond the edges.
@@ -32,6 +39,13 @@ pub spec fn Picture.has_pixel(self, x: Int, y: Int) -> Bool { 0 <= x < @width an
 pub spec fn Picture.is_full(self) -> Bool {
   every y in 0..@height {
     every x in 0..@width { features.is_single(@at(x, y)) }
+  }
+}
+
+// Whether no pixel has more than one feature.
+pub spec fn Picture.has_no_mixes(self) -> Bool {
+  every y in 0..@height {
+    every x in 0..@width { @at(x, y) == 0 or features.is_single(@at(x, y)) }
   }
 }
 
@@ -64,6 +78,24 @@ pub spec fn Picture.column(self, x: Int, top: Int, bottom: Int) -> FeatureSet {
 // Whether some runs have each column's features, from row `top` up to `bottom`.
 pub spec fn Picture.has_columns(self, top: Int, bottom: Int, row: [Run]) -> Bool {
   is_row(row, @width) and every x in 0..@width { set_at(row, x) == @column(x, top, bottom) }
+}
+
+pub proof fn same_pixels(one: Picture, other: Picture) {
+  require one.is_whole(), other.is_whole(), one.width == other.width, one.height == other.height
+  require every y in 0..one.height {
+    every x in 0..one.width { one.at(x, y) == other.at(x, y) }
+  }
+
+  claim one == other
+
+  unfold one.is_whole()
+  unfold other.is_whole()
+  prove every y in 0..one.height { one.rows[y] == other.rows[y] } by {
+    prove every x in 0..one.width { one.rows[y][x] == other.rows[y][x] } by {
+      unfold one.at(x, y)
+      unfold other.at(x, y)
+    }
+  }
 }
 
 pub proof fn features_of_columns(picture: Picture, x: Int, top: Int, bottom: Int) {
