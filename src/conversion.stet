@@ -56,7 +56,7 @@ pub fn convert(
   Conversion {
     map,
     key: key_sheet,
-    small: gauge.list(places, assigned.textures),
+    small: gauge.list(places, assigned.textures, proof_only(plan.picture())),
     gauge,
     entries: legend.entries,
     assigned,

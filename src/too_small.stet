@@ -1,8 +1,13 @@
 // Decides which regions are too small to feel.
+part proofs/too_small
+
 import parallel
+import ./features { max_features }
 import ./narrows
 import ./paper { Dpi, Mm, Scale }
-import ./raster
+import ./pictures { Picture }
+import ./raster { max_side }
+import ./region_rules { Pixel, has_square, is_region_of, is_some_region }
 import ./regions { Region }
 import ./runs { Plan }
 import ./textures { Texture }
@@ -39,6 +44,51 @@ pub spec fn Gauge.can_feel(self, square: Int, texture: Texture) -> Bool {
   @leaves(square, @min_patch) and @leaves(square, texture.spacing * 2)
 }
 
+// The plain version: whether a pixel's region has any square that can be felt in its texture.
+pub spec fn Gauge.is_felt(self, picture: Picture, pixel: Pixel, assigned: [Texture]) -> Bool {
+  any feature in 0..min(assigned.size, max_features) {
+    picture.at(pixel.x, pixel.y) == features.only(feature) and any side in 0..=max_side {
+      has_square(picture, pixel, side) and @can_feel(side, assigned[feature])
+    }
+  }
+}
+
+// Whether a list has each region and each narrow part that can't be felt, and nothing else.
+pub spec fn Gauge.is_the_list(
+  self,
+  list: [SmallRegion],
+  picture: Picture,
+  assigned: [Texture],
+) -> Bool {
+  narrow = @narrow_parts(picture)
+  @has_all(list, picture, assigned) and @has_all(list, narrow, assigned) and every small in list {
+    @is_too_small(small.region, picture, assigned) or @is_too_small(small.region, narrow, assigned)
+  }
+}
+
+spec fn Gauge.narrow_parts(self, picture: Picture) -> Picture {
+  narrows.narrow_parts(picture, (@margin * @scale.plan_width).ceil_div(@scale.width))
+}
+
+spec fn Gauge.has_all(self, list: [SmallRegion], picture: Picture, assigned: [Texture]) -> Bool {
+  every y in 0..picture.height {
+    every x in 0..picture.width {
+      picture.at(x, y) == 0 or @is_felt(picture, Pixel { x, y }, assigned) or any small in list {
+        is_region_of(small.region, picture, Pixel { x, y }, max_side)
+      }
+    }
+  }
+}
+
+spec fn Gauge.is_too_small(self, region: Region, picture: Picture, assigned: [Texture]) -> Bool {
+  any y in 0..picture.height {
+    any x in 0..picture.width {
+      is_region_of(region, picture, Pixel { x, y }, max_side)
+        and not @is_felt(picture, Pixel { x, y }, assigned)
+    }
+  }
+}
+
 // Returns none if the region can be felt.
 pub fn Gauge.check(self, region: Region, texture: Texture) -> SmallRegion? {
   // A region is never passed if its largest square is no wider on paper than the gutter.
@@ -55,9 +105,7 @@ pub fn Gauge.check(self, region: Region, texture: Texture) -> SmallRegion? {
 
 // A region with a square this large can be felt, whatever its texture.
 fn Gauge.ample_square(self) -> Size {
-  claim every texture: Texture {
-    every square in result..=raster.max_side { @can_feel(square, texture) }
-  }
+  claim @is_ample(result)
 
   most_needed = Texture.all.map(texture => @needed(texture)).max() else panic("there are textures")
   @scale.pixels_spanning(paper.dots_covering(most_needed, @dpi) + 2 * @margin)
@@ -66,6 +114,7 @@ fn Gauge.ample_square(self) -> Size {
 // The regions, and then their narrow parts. A square that's ample isn't measured any further.
 pub fn Gauge.places(self, plan: Plan) -> Set<Region> {
   proved require plan.picture().is_full()
+  claim any enough: Int { @are_places(result, plan.picture(), enough) }
 
   ample = @ample_square()
   (narrow, whole) = parallel.both_complete(
@@ -76,19 +125,28 @@ pub fn Gauge.places(self, plan: Plan) -> Set<Region> {
   // A region that's narrow all over is found both ways, and listed once.
   var places = Set.of(whole)
   places.extend(narrow)
+  prove @are_places(places, plan.picture(), ample)
   places
 }
 
 // The places that are too small. `assigned` has a texture for each feature.
-pub fn Gauge.list(self, places: Set<Region>, assigned: [Texture]) -> List<SmallRegion> {
-  claim every region in places {
-    @can_feel(region.square, assigned[region.feature])
-      or any small in result { small.region == region }
+pub fn Gauge.list(
+  self,
+  places: Set<Region>,
+  assigned: [Texture],
+  picture: ProofOnly<Picture>,
+) -> List<SmallRegion> {
+  proved require any enough: Int { @are_places(places, picture, enough) }
+  claim @is_the_list(result, picture, assigned)
+
+  small = places.filter_map(region => @check(region, assigned[region.feature]))
+  proof {
+    prove every enough: Int {
+      if @are_places(places, picture, enough) { @is_the_list(small, picture, assigned) }
+    } by {
+      the_list(self, places, small, picture, assigned, enough)
+    }
   }
 
-  claim every small in result {
-    places.has(small.region) and not @can_feel(small.region.square, assigned[small.region.feature])
-  }
-
-  places.filter_map(region => @check(region, assigned[region.feature]))
+  small
 }

@@ -1,0 +1,130 @@
+part of too_small
+
+spec fn Gauge.is_ample(self, side: Int) -> Bool {
+  every texture: Texture {
+    every square in side..=max_side { @can_feel(square, texture) }
+  }
+}
+
+// Whether these are the regions and the narrow parts, measured until they're ample.
+pub spec fn Gauge.are_places(self, places: Set<Region>, picture: Picture, enough: Int) -> Bool {
+  narrow = @narrow_parts(picture)
+  @is_ample(enough)
+    and has_regions(places, picture, enough)
+    and has_regions(places, narrow, enough)
+    and every region in places {
+      is_some_region(region, picture, enough) or is_some_region(region, narrow, enough)
+    }
+}
+
+spec fn has_regions(places: Set<Region>, picture: Picture, enough: Int) -> Bool {
+  every y in 0..picture.height {
+    every x in 0..picture.width {
+      picture.at(x, y) == 0
+        or any region in places { is_region_of(region, picture, Pixel { x, y }, enough) }
+    }
+  }
+}
+
+spec fn Gauge.passes(self, region: Region, assigned: [Texture]) -> Bool {
+  region.feature < assigned.size and @can_feel(region.square, assigned[region.feature])
+}
+
+// It makes no difference to the verdict that an ample square is measured no further.
+proof fn verdict(
+  gauge: Gauge,
+  region: Region,
+  picture: Picture,
+  pixel: Pixel,
+  assigned: [Texture],
+  enough: Int,
+) {
+  require is_region_of(region, picture, pixel, enough), gauge.is_ample(enough)
+  require region.feature < assigned.size
+  claim gauge.is_felt(picture, pixel, assigned) == gauge.passes(region, assigned)
+  claim gauge.passes(region, assigned) or is_region_of(region, picture, pixel, max_side)
+
+  unfold region_rules.is_reached(region, picture, pixel)
+  if not gauge.passes(region, assigned) {
+    prove region.square < enough
+    prove every y in 0..picture.height {
+      every x in 0..picture.width {
+        if region_rules.are_joined(picture, pixel, x, y) {
+          not region_rules.is_square(picture, x, y, region.square + 1)
+            and region_rules.is_largest(picture, x, y, region.square, max_side)
+        }
+      }
+    } by {
+      unfold region_rules.is_largest(picture, x, y, region.square, enough)
+      unfold region_rules.is_largest(picture, x, y, region.square, max_side)
+    }
+
+    prove every side in region.square + 1..=max_side { not has_square(picture, pixel, side) } by {
+      unfold has_square(picture, pixel, side)
+    }
+
+    prove every side in 0..=region.square { not gauge.can_feel(side, assigned[region.feature]) }
+  }
+}
+
+spec fn Gauge.are_checked(
+  self,
+  places: Set<Region>,
+  list: [SmallRegion],
+  assigned: [Texture],
+) -> Bool {
+  (every region in places {
+    region.feature < assigned.size
+      and (@passes(region, assigned) or any small in list { small.region == region })
+  })
+    and every small in list {
+      places.has(small.region) and not @passes(small.region, assigned)
+    }
+}
+
+proof fn the_list(
+  gauge: Gauge,
+  places: Set<Region>,
+  list: [SmallRegion],
+  picture: Picture,
+  assigned: [Texture],
+  enough: Int,
+) {
+  require gauge.are_places(places, picture, enough), gauge.are_checked(places, list, assigned)
+  claim gauge.is_the_list(list, picture, assigned)
+
+  verdicts(gauge, places, list, picture, assigned, enough)
+  verdicts(gauge, places, list, gauge.narrow_parts(picture), assigned, enough)
+}
+
+proof fn verdicts(
+  gauge: Gauge,
+  places: Set<Region>,
+  list: [SmallRegion],
+  picture: Picture,
+  assigned: [Texture],
+  enough: Int,
+) {
+  require gauge.is_ample(enough), has_regions(places, picture, enough)
+  require gauge.are_checked(places, list, assigned)
+  claim gauge.has_all(list, picture, assigned)
+  claim every small in list {
+    if is_some_region(small.region, picture, enough) {
+      gauge.is_too_small(small.region, picture, assigned)
+    }
+  }
+
+  prove every region in places {
+    every y in 0..picture.height {
+      every x in 0..picture.width {
+        if is_region_of(region, picture, Pixel { x, y }, enough) {
+          gauge.is_felt(picture, Pixel { x, y }, assigned) == gauge.passes(region, assigned)
+            and (gauge.passes(region, assigned)
+              or is_region_of(region, picture, Pixel { x, y }, max_side))
+        }
+      }
+    }
+  } by {
+    verdict(gauge, region, picture, Pixel { x, y }, assigned, enough)
+  }
+}
