@@ -7,6 +7,7 @@ import ./key
 import ./legend { Entry, Legend }
 import ./matching { Matched, Strays }
 import ./paper { Dpi, Mm, Scale }
+import ./promises
 import ./render
 import ./runs { Plan }
 import ./sheet { Sheet }
@@ -40,6 +41,13 @@ pub fn convert(
   confusions: Confusions,
   settings: Settings,
 ) -> Conversion {
+  claim if succeeds {
+    promises.is_as_asked(result.gauge, matched.plan, settings)
+      and promises.is_plain_map(result.map, matched.plan, result.gauge, result.assigned.textures)
+      and promises.are_conflicts(result.assigned, matched.plan, result.gauge, confusions)
+      and result.gauge.is_the_list(result.small, matched.plan.picture(), result.assigned.textures)
+  }
+
   Settings { width, dpi, gutter, min_patch } = settings
   plan = matched.plan
   scale = Scale.to_width(plan.width, plan.height, paper.dots(width, dpi)) else fail TooLarge.map
@@ -69,6 +77,10 @@ type Sheets { assigned: Assignment, map: Sheet, key: Sheet }
 
 fn draw_sheets(plan: Plan, legend: Legend, confusions: Confusions, gauge: Gauge) -> Sheets {
   proved require plan.picture().is_full()
+  claim if succeeds {
+    promises.is_plain_map(result.map, plan, gauge, result.assigned.textures)
+      and promises.are_conflicts(result.assigned, plan, gauge, confusions)
+  }
 
   Gauge { scale, dpi, margin, .. } = gauge
   neighbors = touching.pairs(plan, touching.reach(scale, margin))
@@ -77,8 +89,11 @@ fn draw_sheets(plan: Plan, legend: Legend, confusions: Confusions, gauge: Gauge)
   // Both sheets are drawn from this one list, which is what makes the key match.
   tiles = parallel.map(assigned.textures, texture => Tile(Pattern(texture, dpi)))
   labels = legend.entries.map(entry => entry.label)
+  map = render.map(plan, scale, tiles, margin)
+  proof promises.map_of_tiles(map, plan, gauge, assigned.textures, tiles)
+  prove promises.are_conflicts(assigned, plan, gauge, confusions)
   Sheets {
-    map: render.map(plan, scale, tiles, margin),
+    map,
     key: key.draw(labels, tiles, dpi) catch key.TooLong(_) { fail TooLarge.key },
     assigned,
   }

@@ -1,6 +1,6 @@
 // Lengths on paper, and the scale at which a plan is printed. A "dot" is a pixel of the printer,
 // and a "pixel" is one of the plan.
-import ./raster { Side }
+import ./raster { Side, max_side }
 
 pub type Mm = Decimal(2)
 pub type Dpi = Int where 150 <= it <= 1200
@@ -38,6 +38,9 @@ pub fn Scale.to_width(plan_width: Side, plan_height: Side, width: Int) -> Scale?
     (scale.height - 1) * plan_width < plan_height * width <= scale.height * plan_width
   }
 
+  claim (result is none)
+    == (width < 1 or width > max_side or plan_height * width > max_side * plan_width)
+
   map_width = try Side.of(width)
   height = try Side.of((plan_height * map_width).ceil_div(plan_width))
   Scale { plan_width, plan_height, width: map_width, height }
@@ -66,4 +69,17 @@ pub proof fn dots_showing(scale: Scale, start: Int, end: Int) {
 
   claim first <= last
   claim every dot in first..last { start <= dot * scale.plan_width / scale.width < end }
+}
+
+// Dots that are close together show pixels that are close together.
+pub proof fn pixels_under(scale: Scale, dot: Int, other: Int, apart: Int) {
+  spec (pixels, dots) = (scale.plan_width, scale.width)
+
+  require dot >= 0, other >= 0, dot - other <= apart
+
+  claim dot * pixels / dots - other * pixels / dots <= (apart * pixels).ceil_div(dots)
+
+  prove dot * pixels <= other * pixels + apart * pixels
+  prove dot * pixels / dots * dots
+    < (other * pixels / dots + (apart * pixels).ceil_div(dots) + 1) * dots
 }

@@ -23,7 +23,7 @@ pub spec fn is_black(picture: Picture, tiles: [Tile], margin: Int, x: Int, y: In
   gutters.is_left(picture, margin, x, y) and is_inked(picture.at(x, y), tiles, x, y)
 }
 
-spec fn is_inked(set: FeatureSet, tiles: [Tile], x: Int, y: Int) -> Bool {
+pub spec fn is_inked(set: FeatureSet, tiles: [Tile], x: Int, y: Int) -> Bool {
   any feature in 0..min(tiles.size, max_features) {
     set == features.only(feature) and tiles[feature].pattern.is_black(x, y)
   }

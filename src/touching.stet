@@ -48,6 +48,23 @@ spec fn are_near_between(
   }
 }
 
+pub proof fn near_pixels(
+  picture: Picture,
+  pair: Pair,
+  distance: Int,
+  x: Int,
+  y: Int,
+  other_x: Int,
+  other_y: Int,
+) {
+  require picture.at(x, y) == features.only(pair.first)
+  require picture.at(other_x, other_y) == features.only(pair.second)
+  require (x - other_x).abs() <= distance, (y - other_y).abs() <= distance
+  claim are_near(picture, pair.first, pair.second, distance)
+
+  unfold are_near_between(picture, pair.first, pair.second, distance, 0, picture.height)
+}
+
 // The pairs of features that come within `distance` pixels of each other, across and down.
 pub fn pairs(plan: Plan, distance: Size) -> List<Pair> {
   // No pair is missed, and none is made up.

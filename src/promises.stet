@@ -1,0 +1,217 @@
+// What's promised of a finished map, in dots and millimeters. `conversion.convert` claims the first
+// few, which give the plain version's answers. The proofs after them show that those answers can't
+// do the harm that the rules are there to prevent.
+import ./assignment { Assignment }
+import ./confusions { Confusions }
+import ./conversion { Settings }
+import ./features { max_features }
+import ./gutters
+import ./paper { Dpi }
+import ./pictures { Picture }
+import ./region_rules { Pixel }
+import ./render
+import ./runs { Plan }
+import ./sheet { Sheet }
+import ./textures { Texture }
+import ./tile { Tile }
+import ./too_small { Gauge }
+import ./touching { Pair, are_near }
+
+// The map's width is the nearest in dots, and its gutter is rounded up to an even number of them.
+// An inch is 2,540 of a length's units.
+pub spec fn is_as_asked(gauge: Gauge, plan: Plan, settings: Settings) -> Bool {
+  Settings { width, dpi, gutter, min_patch } = settings
+  (gauge.scale.plan_width, gauge.scale.plan_height) == (plan.width, plan.height)
+    and (gauge.scale.width * 2540 - width.units * dpi).abs() <= 1270
+    and 2 * (gauge.margin - 1) * 2540 < gutter.units * dpi <= 2 * gauge.margin * 2540
+    and (gauge.dpi, gauge.min_patch) == (dpi, min_patch)
+}
+
+// The scale says which feature is under a dot, and has no say in whether its texture is black.
+pub spec fn is_plain_map(map: Sheet, plan: Plan, gauge: Gauge, assigned: [Texture]) -> Bool {
+  shown = render.shown(plan, gauge.scale)
+  map.width == shown.width and map.height == shown.height and every y in 0..map.height {
+    every x in 0..map.width {
+      map.is_black(x, y)
+        == (gutters.is_left(shown, gauge.margin, x, y)
+          and is_inked(shown, assigned, gauge.dpi, x, y))
+    }
+  }
+}
+
+pub spec fn is_inked(shown: Picture, assigned: [Texture], dpi: Dpi, x: Int, y: Int) -> Bool {
+  any feature in 0..min(assigned.size, max_features) {
+    shown.at(x, y) == features.only(feature) and textures.is_black(assigned[feature], dpi, x, y)
+  }
+}
+
+// Two features are in conflict just when they touch, and a row of the table has both textures.
+pub spec fn are_conflicts(
+  assigned: Assignment,
+  plan: Plan,
+  gauge: Gauge,
+  confusions: Confusions,
+) -> Bool {
+  reach = ((2 * gauge.margin + 1) * gauge.scale.plan_width).ceil_div(gauge.scale.width)
+  every first in 0..max_features {
+    every second in 0..max_features {
+      assigned.conflicts.has(Pair { first, second })
+        == (first < second
+          and are_near(plan.picture(), first, second, reach)
+          and are_confusable(assigned.textures, first, second, confusions))
+    }
+  }
+}
+
+spec fn are_confusable(
+  assigned: [Texture],
+  first: Int,
+  second: Int,
+  confusions: Confusions,
+) -> Bool {
+  0 <= first < assigned.size and 0 <= second < assigned.size and any group in confusions.groups {
+    group.has(assigned[first]) and group.has(assigned[second])
+  }
+}
+
+// How many dots lie between two others, across or down.
+spec fn gap(one: Pixel, other: Pixel) -> Int {
+  max((one.x - other.x).abs(), (one.y - other.y).abs()) - 1
+}
+
+// Black dots of two features always have the whole of `--gutter` between them.
+pub proof fn gutter_is_clear(
+  map: Sheet,
+  plan: Plan,
+  settings: Settings,
+  gauge: Gauge,
+  assigned: [Texture],
+  one: Pixel,
+  other: Pixel,
+) {
+  spec shown = render.shown(plan, gauge.scale)
+
+  require is_as_asked(gauge, plan, settings), is_plain_map(map, plan, gauge, assigned)
+  require shown.has_pixel(one.x, one.y), shown.has_pixel(other.x, other.y)
+  require map.is_black(one.x, one.y), map.is_black(other.x, other.y)
+  require shown.at(one.x, one.y) != shown.at(other.x, other.y)
+
+  claim gap(one, other) * 2540 >= settings.gutter.units * settings.dpi
+
+  (x, y) = ((one.x + other.x) / 2, (one.y + other.y) / 2)
+  if gap(one, other) < 2 * gauge.margin {
+    prove shown.at(x, y) == shown.at(one.x, one.y), shown.at(x, y) == shown.at(other.x, other.y)
+  }
+}
+
+// If confusable textures face each other on paper, across no more than a gutter, it's a conflict.
+pub proof fn no_conflict_is_hidden(
+  plan: Plan,
+  settings: Settings,
+  gauge: Gauge,
+  assigned: Assignment,
+  confusions: Confusions,
+  pair: Pair,
+  one: Pixel,
+  other: Pixel,
+) {
+  spec shown = render.shown(plan, gauge.scale)
+
+  require is_as_asked(gauge, plan, settings), are_conflicts(assigned, plan, gauge, confusions)
+  require shown.at(one.x, one.y) == features.only(pair.first)
+  require shown.at(other.x, other.y) == features.only(pair.second)
+  require pair.first < pair.second, gap(one, other) <= 2 * gauge.margin
+  require are_confusable(assigned.textures, pair.first, pair.second, confusions)
+
+  claim assigned.conflicts.has(pair)
+
+  (pixels, dots, apart) = (gauge.scale.plan_width, gauge.scale.width, 2 * gauge.margin + 1)
+  reach = (apart * pixels).ceil_div(dots)
+  (x, other_x) = (one.x * pixels / dots, other.x * pixels / dots)
+  (y, other_y) = (one.y * pixels / dots, other.y * pixels / dots)
+  prove plan.picture().at(x, y) == features.only(pair.first)
+  prove plan.picture().at(other_x, other_y) == features.only(pair.second)
+  paper.pixels_under(gauge.scale, one.x, other.x, apart)
+  paper.pixels_under(gauge.scale, other.x, one.x, apart)
+  paper.pixels_under(gauge.scale, one.y, other.y, apart)
+  paper.pixels_under(gauge.scale, other.y, one.y, apart)
+  touching.near_pixels(plan.picture(), pair, reach, x, y, other_x, other_y)
+}
+
+// A square of the plan that passes the rule on size is printed as a square of dots that the gutter
+// leaves whole, and that's as large on paper as the rule asks.
+pub proof fn patch_is_printed(
+  plan: Plan,
+  settings: Settings,
+  gauge: Gauge,
+  texture: Texture,
+  corner: Pixel,
+  side: Int,
+) {
+  spec shown = render.shown(plan, gauge.scale)
+  spec (pixels, dots) = (gauge.scale.plan_width, gauge.scale.width)
+  spec left = ((corner.x + 1 - side) * dots).ceil_div(pixels) + gauge.margin
+  spec top = ((corner.y + 1 - side) * dots).ceil_div(pixels) + gauge.margin
+  spec patch = side * dots / pixels - 2 * gauge.margin
+
+  require is_as_asked(gauge, plan, settings), plan.picture().at(corner.x, corner.y) != 0, side >= 0
+  require region_rules.is_square(plan.picture(), corner.x, corner.y, side)
+  require gauge.can_feel(side, texture)
+
+  claim if texture is :solid {
+    patch * 2540 >= 150 * settings.dpi
+  } else {
+    patch * 2540 >= max(settings.min_patch.units, 2 * texture.spacing.units) * settings.dpi
+  }
+
+  claim every y in top..top + patch {
+    every x in left..left + patch {
+      shown.at(x, y) == plan.picture().at(corner.x, corner.y)
+        and gutters.is_left(shown, gauge.margin, x, y)
+    }
+  }
+
+  prove side >= 1
+  prove plan.picture().at(corner.x + 1 - side, corner.y + 1 - side) != 0
+  paper.dots_showing(gauge.scale, corner.x + 1 - side, corner.x + 1)
+  paper.dots_showing(gauge.scale, corner.y + 1 - side, corner.y + 1)
+  (right, bottom) = (left + patch + gauge.margin, top + patch + gauge.margin)
+  prove right <= ((corner.x + 1) * dots).ceil_div(pixels) <= shown.width
+  prove bottom <= ((corner.y + 1) * dots).ceil_div(pixels) <= shown.height
+  prove every y in top - gauge.margin..bottom {
+    every x in left - gauge.margin..right {
+      shown.at(x, y) == plan.picture().at(corner.x, corner.y)
+    }
+  }
+}
+
+// Tiles that have the textures' formulas give the plain map.
+pub proof fn map_of_tiles(
+  map: Sheet,
+  plan: Plan,
+  gauge: Gauge,
+  assigned: [Texture],
+  tiles: [Tile],
+) {
+  spec shown = render.shown(plan, gauge.scale)
+
+  require map.width == shown.width, map.height == shown.height, tiles.size == assigned.size
+  require every n, tile in tiles { tile.pattern.is_of(assigned[n], gauge.dpi) }
+  require every y in 0..map.height {
+    every x in 0..map.width {
+      map.is_black(x, y) == render.is_black(shown, tiles, gauge.margin, x, y)
+    }
+  }
+
+  claim is_plain_map(map, plan, gauge, assigned)
+
+  prove every y in 0..map.height {
+    every x in 0..map.width {
+      render.is_inked(shown.at(x, y), tiles, x, y) == is_inked(shown, assigned, gauge.dpi, x, y)
+    }
+  } by {
+    prove every n, tile in tiles {
+      tile.pattern.is_black(x, y) == textures.is_black(assigned[n], gauge.dpi, x, y)
+    }
+  }
+}
