@@ -44,6 +44,7 @@ pub fn convert(
   claim if succeeds {
     promises.is_as_asked(result.gauge, matched.plan, settings)
       and promises.is_plain_map(result.map, matched.plan, result.gauge, result.assigned.textures)
+      and promises.is_plain_key(result.key, result.assigned.textures, settings.dpi)
       and promises.are_conflicts(result.assigned, matched.plan, result.gauge, confusions)
       and result.gauge.is_the_list(result.small, matched.plan.picture(), result.assigned.textures)
   }
@@ -79,6 +80,7 @@ fn draw_sheets(plan: Plan, legend: Legend, confusions: Confusions, gauge: Gauge)
   proved require plan.picture().is_full()
   claim if succeeds {
     promises.is_plain_map(result.map, plan, gauge, result.assigned.textures)
+      and promises.is_plain_key(result.key, result.assigned.textures, gauge.dpi)
       and promises.are_conflicts(result.assigned, plan, gauge, confusions)
   }
 
@@ -92,9 +94,7 @@ fn draw_sheets(plan: Plan, legend: Legend, confusions: Confusions, gauge: Gauge)
   map = render.map(plan, scale, tiles, margin)
   proof promises.map_of_tiles(map, plan, gauge, assigned.textures, tiles)
   prove promises.are_conflicts(assigned, plan, gauge, confusions)
-  Sheets {
-    map,
-    key: key.draw(labels, tiles, dpi) catch key.TooLong(_) { fail TooLarge.key },
-    assigned,
-  }
+  key_sheet = key.draw(labels, tiles, dpi) catch key.TooLong(_) { fail TooLarge.key }
+  prove promises.are_tiles_of(tiles, assigned.textures, dpi)
+  Sheets { assigned, map, key: key_sheet }
 }

@@ -3,7 +3,7 @@ import parallel
 import ./braille { Cell }
 import ./paper { Dpi, Mm }
 import ./raster { Side }
-import ./sheet { Canvas, Sheet, Strip }
+import ./sheet { Canvas, Sheet, Strip, is_black_in }
 import ./textures { Pattern }
 import ./tile { Tile }
 
@@ -28,27 +28,64 @@ pub data TooLong {}
 // Each core draws this many rows at a time.
 const band_rows = 1024
 
+// Whether a key has a sample of each pattern, in order from the top, and 30 by 12.5 mm to a dot.
+pub spec fn has_samples(key: Sheet, tiles: [Tile], dpi: Dpi) -> Bool {
+  any samples: List<Sample> { are_samples(samples, key, tiles, dpi) }
+}
+
+spec fn are_samples(samples: [Sample], key: Sheet, tiles: [Tile], dpi: Dpi) -> Bool {
+  samples.size == tiles.size and are_in_order(samples, key.height, dpi) and every n, tile in tiles {
+    tile.pattern.shape is :blank or every y in samples[n].top..samples[n].bottom {
+      every x in 0..3000 * dpi / 2540 {
+        key.is_black(x, y) == tile.pattern.is_black(x, y - samples[n].top)
+      }
+    }
+  }
+}
+
+spec fn are_in_order(samples: [Sample], height: Int, dpi: Dpi) -> Bool {
+  every n, sample in samples {
+    sample.top + 1250 * dpi / 2540 <= sample.bottom <= height
+      and every k in 0..n { samples[k].bottom <= sample.top }
+  }
+}
+
 // There's a label and a tile for each feature.
 pub fn draw(labels: [List<Cell>], tiles: [Tile], dpi: Dpi) -> Sheet {
   require labels.size == tiles.size, not labels.is_empty()
-
-  entries = labels.map(label => braille.wrap(label, line_cells))
-  length = entries.sum(lines => entry_height(lines.size)) - entry_gap
-  height = Side.of(paper.dots(length, dpi)) else fail TooLong {}
+  claim if succeeds { has_samples(result, tiles, dpi) }
 
   var page = Page(dpi), top: Mm = 0
-  for lines in entries {
+  for feature, label in labels {
+    invariant page.dpi == dpi, page.is_laid_out(), page.samples.size == feature, top >= 0
+    invariant are_in_order(page.samples, paper.dots(top - entry_gap, dpi), dpi)
+
+    lines = braille.wrap(label, line_cells)
     page.samples.push(Sample { top: page.dots(top), bottom: page.dots(top + sample_height) })
     for n, line in lines { page.add_braille(line, top + label_top + line_pitch * n) }
     top += entry_height(lines.size)
   }
 
   width = Side(page.dots(page_width))
+  height = Side.of(paper.dots(top - entry_gap, dpi)) else fail TooLong {}
   strips = parallel.filled_by(height.ceil_div(band_rows), n => {
     page.draw_band(tiles, width, n * band_rows, min((n + 1) * band_rows, height))
   })
 
-  Sheet(width, height, strips, band_rows)
+  spec drawn = strips
+  key = Sheet(width, height, strips, band_rows)
+  prove every y in 0..height {
+    page.has_sample_row(drawn[y / band_rows].lines[y % band_rows], tiles, y)
+  }
+
+  prove every y in 0..height {
+    every x in 0..width {
+      key.is_black(x, y) == is_black_in(drawn[y / band_rows].lines[y % band_rows], x)
+    }
+  }
+
+  prove are_samples(page.samples, key, tiles, dpi)
+  key
 }
 
 fn entry_height(lines: Size) -> Mm { sample_height + line_pitch * (lines - 1) + entry_gap }
@@ -67,6 +104,26 @@ type Sample { top: Size, bottom: Size }
 // The bumps that are level with each other. A line of braille has three such rows.
 type BumpRow { top: Size, lefts: List<Size> }
 
+// The labels keep clear of the samples.
+spec fn Page.is_laid_out(self) -> Bool {
+  every row in @bump_rows {
+    every left in row.lefts { left >= 3000 * @dpi / 2540 }
+  }
+}
+
+spec fn Page.has_sample_row(self, line: [u8], tiles: [Tile], y: Int) -> Bool {
+  every n, sample in @samples {
+    if n < tiles.size and sample.top <= y < sample.bottom {
+      is_sample_row(line, tiles[n].pattern, y - sample.top, @dpi)
+    }
+  }
+}
+
+spec fn is_sample_row(line: [u8], pattern: Pattern, y: Int, dpi: Dpi) -> Bool {
+  pattern.shape is :blank
+    or every x in 0..3000 * dpi / 2540 { is_black_in(line, x) == pattern.is_black(x, y) }
+}
+
 fn Page.new(dpi: Dpi) -> Page {
   size = paper.dots(bump_diameter, dpi)
   bump_insets = List.filled_by(size, y => {
@@ -81,6 +138,9 @@ fn Page.new(dpi: Dpi) -> Page {
 fn Page.dots(self, length: Mm) -> Size { paper.dots(length, @dpi) }
 
 fn Page.add_braille(edit self, line: [Cell], top: Mm) {
+  proved require @is_laid_out()
+  claim @is_laid_out(), @dpi == old @dpi, @samples == old @samples
+
   for row in 0..3 {
     var lefts = List<Size>()
     for n, cell in line {
@@ -95,11 +155,14 @@ fn Page.add_braille(edit self, line: [Cell], top: Mm) {
 }
 
 fn Page.draw_band(self, tiles: [Tile], width: Side, top: Size, bottom: Size) -> Strip {
+  proved require @is_laid_out(), any height: Int { are_in_order(@samples, height, @dpi) }
   claim result.width == width, result.lines.size == max(bottom - top, 0)
+  claim every n, line in result.lines { @has_sample_row(line, tiles, top + n) }
 
   var canvas = Canvas(width)
   for y in top..bottom {
-    invariant canvas.width == width, canvas.finished.size == y - top
+    invariant canvas.width == width, canvas.finished.size == y - top, canvas.is_white_from(0)
+    invariant every n, line in canvas.finished { @has_sample_row(line, tiles, top + n) }
 
     @draw_row(y, tiles, edit canvas)
   }
@@ -108,7 +171,12 @@ fn Page.draw_band(self, tiles: [Tile], width: Side, top: Size, bottom: Size) -> 
 }
 
 simd fn Page.draw_row(self, y: Size, tiles: [Tile], edit canvas: Canvas) {
-  claim canvas.width == old canvas.width, canvas.finished.size == old canvas.finished.size + 1
+  spec count = old canvas.finished.size
+  proved require @is_laid_out(), any height: Int { are_in_order(@samples, height, @dpi) }
+  proved require canvas.is_white_from(0)
+  claim canvas.width == old canvas.width, canvas.is_white_from(0)
+  claim canvas.finished.size == count + 1, (old canvas.finished).is_prefix_of(canvas.finished)
+  claim @has_sample_row(canvas.finished[count], tiles, y)
 
   feature = @samples.partition_point(sample => sample.top <= y) - 1
   Sample { top, bottom } = @samples[feature]
@@ -120,7 +188,12 @@ simd fn Page.draw_row(self, y: Size, tiles: [Tile], edit canvas: Canvas) {
   next = @bump_rows.partition_point(row => row.top + size <= y)
   if @bump_rows.get(next) is some(row) and row.top <= y {
     inset = @bump_insets[y - row.top]
-    for left in row.lefts { canvas.paint(left + inset, left + size - inset, @solid, 0) }
+    for left in row.lefts {
+      invariant canvas.width == old canvas.width, canvas.finished == old canvas.finished
+      invariant @has_sample_row(canvas.line(), tiles, y)
+
+      canvas.paint(left + inset, left + size - inset, @solid, 0)
+    }
   }
 
   canvas.finish_row()
@@ -128,6 +201,10 @@ simd fn Page.draw_row(self, y: Size, tiles: [Tile], edit canvas: Canvas) {
 
 // Draws row `y` of a sample.
 inline fn Page.draw_sample(self, tile: Tile, y: Size, height: Size, edit canvas: Canvas) {
+  proved require canvas.is_white_from(0)
+  claim canvas.width == old canvas.width, canvas.finished == old canvas.finished
+  claim is_sample_row(canvas.line(), tile.pattern, y, @dpi)
+
   (width, edge) = (@dots(sample_width), @dots(outline))
 
   // A finger couldn't find a blank sample without its outline.

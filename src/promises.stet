@@ -6,6 +6,7 @@ import ./confusions { Confusions }
 import ./conversion { Settings }
 import ./features { max_features }
 import ./gutters
+import ./key
 import ./paper { Dpi }
 import ./pictures { Picture }
 import ./region_rules { Pixel }
@@ -43,6 +44,17 @@ pub spec fn is_inked(shown: Picture, assigned: [Texture], dpi: Dpi, x: Int, y: I
   any feature in 0..min(assigned.size, max_features) {
     shown.at(x, y) == features.only(feature) and textures.is_black(assigned[feature], dpi, x, y)
   }
+}
+
+// The key has a sample of each feature's texture, by the same formula as the map.
+pub spec fn is_plain_key(printed: Sheet, assigned: [Texture], dpi: Dpi) -> Bool {
+  any tiles: List<Tile> {
+    are_tiles_of(tiles, assigned, dpi) and key.has_samples(printed, tiles, dpi)
+  }
+}
+
+pub spec fn are_tiles_of(tiles: [Tile], assigned: [Texture], dpi: Dpi) -> Bool {
+  tiles.size == assigned.size and every n, tile in tiles { tile.pattern.is_of(assigned[n], dpi) }
 }
 
 // Two features are in conflict just when they touch, and a row of the table has both textures.
@@ -195,8 +207,8 @@ pub proof fn map_of_tiles(
 ) {
   spec shown = render.shown(plan, gauge.scale)
 
-  require map.width == shown.width, map.height == shown.height, tiles.size == assigned.size
-  require every n, tile in tiles { tile.pattern.is_of(assigned[n], gauge.dpi) }
+  require map.width == shown.width, map.height == shown.height
+  require are_tiles_of(tiles, assigned, gauge.dpi)
   require every y in 0..map.height {
     every x in 0..map.width {
       map.is_black(x, y) == render.is_black(shown, tiles, gauge.margin, x, y)
