@@ -75,6 +75,55 @@ pub proof fn every_pixel_is_matched(drawing: Drawing, y: Int) {
   }
 }
 
+// Whether a drawing is some of a larger one's rows, from row `first` on.
+pub spec fn Drawing.is_part_of(self, whole: Drawing, first: Int) -> Bool {
+  (@width, @swatches) == (whole.width, whole.swatches)
+    and 0 <= first
+    and first + @height() <= whole.height()
+    and every y in 0..@height() { @rows.line(y) == whole.rows.line(first + y) }
+}
+
+// A pixel is matched alike in a part and in the whole, unless it's within four rows of a cut.
+pub proof fn far_from_a_cut(part: Drawing, whole: Drawing, first: Int, x: Int, y: Int) {
+  require part.is_part_of(whole, first), 0 <= y < part.height()
+  require y >= 4 or first == 0, y + 4 < part.height() or first + part.height() == whole.height()
+  claim part.matched(x, y) == whole.matched(x, first + y)
+  claim part.is_stray(x, y) == whole.is_stray(x, first + y)
+
+  prove are_alike(part.named(), whole.named(), first, x, y, 4)
+  prove every near_y in y - 2..y + 3 {
+    every near_x in x - 2..x + 3 {
+      part.sure().at(near_x, near_y) == whole.sure().at(near_x, first + near_y)
+    }
+  } by {
+    alike_near(part.named(), whole.named(), first, near_x, near_y)
+    unfold part.is_smoothed(near_x, near_y)
+    unfold whole.is_smoothed(near_x, first + near_y)
+  }
+
+  alike_near(part.sure(), whole.sure(), first, x, y)
+}
+
+spec fn are_alike(part: Picture, whole: Picture, first: Int, x: Int, y: Int, radius: Int) -> Bool {
+  every near_y in y - radius..y + radius + 1 {
+    every near_x in x - radius..x + radius + 1 {
+      part.at(near_x, near_y) == whole.at(near_x, first + near_y)
+    }
+  }
+}
+
+proof fn alike_near(part: Picture, whole: Picture, first: Int, x: Int, y: Int) {
+  require are_alike(part, whole, first, x, y, 2)
+  claim part.near(x, y, 2) == whole.near(x, first + y, 2)
+  claim is_in_block(part, x, y) == is_in_block(whole, x, first + y)
+
+  prove every near_y in first + y - 2..first + y + 3 {
+    every near_x in x - 2..x + 3 { part.at(near_x, near_y - first) == whole.at(near_x, near_y) }
+  }
+
+  features.same_features(part.near(x, y, 2), whole.near(x, first + y, 2))
+}
+
 pub spec fn level(color: Rgb, channel: Int) -> Int {
   claim 0 <= result <= 255
 

@@ -142,6 +142,26 @@ pub fn match_band(band: Band, swatches: [Swatch]) -> MatchedBand {
   MatchedBand { width: band.width, height: band.height, number: band.number, rows, doubts }
 }
 
+// The seams don't show: a band's own rows are matched as they would be in the whole picture.
+pub proof fn band_in_the_whole(band: Band, whole: Drawing, y: Int) {
+  spec drawing = drawing_of(band, whole.swatches)
+
+  require whole.height() == band.height, drawing.is_part_of(whole, band.first())
+  require band.top() <= y < band.bottom()
+
+  claim every x in 0..whole.width {
+    drawing.matched(x, y - band.first()) == whole.matched(x, y)
+      and drawing.is_stray(x, y - band.first()) == whole.is_stray(x, y)
+  }
+
+  prove every x in 0..whole.width {
+    drawing.matched(x, y - band.first()) == whole.matched(x, y)
+      and drawing.is_stray(x, y - band.first()) == whole.is_stray(x, y)
+  } by {
+    color_rules.far_from_a_cut(drawing, whole, band.first(), x, y - band.first())
+  }
+}
+
 // Leaves the empty set at each pixel that's close to no swatch.
 simd fn match_close(band: Band, swatches: [Swatch]) -> Rows<Run> {
   spec drawing = drawing_of(band, swatches)
