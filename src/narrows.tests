@@ -3,7 +3,7 @@ import ./pixels { Raster }
 import ./plain
 import ./raster
 import ./regions
-import ./samples { AnyPlan }
+import ./samples { AnyPlan, RealPrint }
 
 type Margin = Int where 1 <= it <= 2
 
@@ -16,6 +16,14 @@ test "matches the plain version" (sample: AnyPlan, margin: Margin) {
   narrow = plain.narrows(plan, margin)
   expect find_in(plan, margin) == narrow
   expect regions.find(samples.as_runs(narrow), raster.max_side) == plain.find_regions(narrow)
+}
+
+test "matches the plain version, at real gutters and scales" {
+  (dpi, zoom) = (each(300, 1200), each(samples.real_zooms))
+  RealPrint { plan, scale, margin, .. } = samples.real_print(dpi, zoom, 0)
+  narrow = plain.narrows(plan, scale.pixels_spanning(margin))
+  expect narrow.pixels.has(0) and narrow.pixels.any(set => set != 0)
+  expect find_in(plan, scale.pixels_spanning(margin)) == narrow
 }
 
 test "a margin that's far larger than the plan leaves only a plan of one feature" {

@@ -4,6 +4,7 @@ import ./legend { Swatch }
 import ./matching { Strays }
 import ./pixels { Raster }
 import ./regions { Region }
+import ./samples { AnyPlan }
 import ./textures { Texture }
 
 // Whether a texture is black at a dot of the sheet.
@@ -44,6 +45,29 @@ pub fn features_near(picture: Raster<u16>, x: Int, y: Int, radius: Int) -> u16 {
   found
 }
 
+// `features_near` of every pixel. It's quick enough for real gutters, since a square is made of
+// nine that are half as large.
+pub fn spread(picture: Raster<u16>, radius: Int) -> Raster<u16> {
+  if radius == 0 { return picture }
+  (half, step) = (spread(picture, radius / 2), radius - radius / 2)
+  raster(picture.width, picture.height, (x, y) => {
+    var found: u16 = 0
+    for near_y in [max(y - step, 0), y, min(y + step, picture.height - 1)] {
+      for near_x in [max(x - step, 0), x, min(x + step, picture.width - 1)] {
+        found |= pixel(half, near_x, near_y)
+      }
+    }
+
+    found
+  })
+}
+
+test "spreading gives each pixel the features in its square" (sample: AnyPlan) {
+  (plan, radius) = (sample.features(), Int(sample.seed % 14))
+  expect spread(plan, radius)
+    == raster(plan.width, plan.height, (x, y) => features_near(plan, x, y, radius))
+}
+
 pub fn pixel<T: Plain>(picture: Raster<T>, x: Int, y: Int) -> T {
   picture.pixels[y * picture.width + x]
 }
@@ -68,19 +92,18 @@ pub fn map(
   margin: Int,
 ) -> Raster<Bool> {
   shown = scaled(plan, width)
+  near = spread(shown, margin)
   raster(shown.width, shown.height, (x, y) => {
     own = pixel(shown, x, y)
-    is_black(assigned[own.trailing_zeros()], dpi, x, y)
-      and features_near(shown, x, y, margin) == own
+    pixel(near, x, y) == own and is_black(assigned[own.trailing_zeros()], dpi, x, y)
   })
 }
 
 // The pairs of features that come within a distance of each other, in order.
 pub fn touching(plan: Raster<u16>, distance: Int) -> List<(Int, Int)> {
   var found = Set<(Int, Int)>()
-  for n, own in plan.pixels {
-    near = features_near(plan, n % plan.width, n / plan.width, distance)
-    feature = Int(own.trailing_zeros())
+  for n, near in spread(plan, distance).pixels {
+    feature = Int(plan.pixels[n].trailing_zeros())
     for other in feature + 1..16 {
       if ((near >> other) & 1) == 1 { found.add((feature, other)) }
     }
@@ -213,13 +236,10 @@ fn is_square_of(plan: Raster<u16>, own: u16, left: Int, top: Int, side: Int) -> 
 
 // The pixels that are more than three margins from all that the gutter leaves of their feature.
 pub fn narrows(plan: Raster<u16>, margin: Int) -> Raster<u16> {
-  remaining = raster(plan.width, plan.height, (x, y) => {
-    near = features_near(plan, x, y, margin)
-    if near.count_ones() == 1 { near } else { 0 }
-  })
-
+  left = spread(plan, margin).pixels.map(near => if near.count_ones() == 1 { near } else { 0 })
+  near_left = spread(Raster { ..plan, pixels: left }, 3 * margin)
   raster(plan.width, plan.height, (x, y) => {
     own = pixel(plan, x, y)
-    if (features_near(remaining, x, y, 3 * margin) & own) == 0 { own } else { 0 }
+    if (pixel(near_left, x, y) & own) == 0 { own } else { 0 }
   })
 }

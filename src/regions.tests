@@ -10,6 +10,11 @@ test "matches the plain version" (sample: AnyPlan) {
   expect find_in(plan) == plain.find_regions(plan)
 }
 
+test "matches the plain version on rooms that are many vectors wide" {
+  plan = samples.real_print(300, each(47, 100, 213), each(0..3)).plan
+  expect find_in(plan) == plain.find_regions(plan)
+}
+
 test "matches the plain version on noise, where many pieces join late" (seed: u32) {
   var rng = random.new(seed)
   plan = plain.raster(20, 20, (_, _) => if rng.below(5) < 3 { u16(1) } else { 2 })

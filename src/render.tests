@@ -2,7 +2,7 @@ import random
 import ./paper { Dpi }
 import ./pixels { Raster }
 import ./plain
-import ./samples { AnyPlan }
+import ./samples { AnyPlan, RealPrint }
 import ./textures { Pattern, Texture }
 
 type Margin = Int where 1 <= it <= 3
@@ -31,6 +31,16 @@ test "every dot matches the plain version" (
   var assigned = Texture.all.map(texture => texture), rng = random.new(sample.seed)
   rng.shuffle(edit assigned)
   expect draw(plan, width, assigned, dpi, margin) == plain.map(plan, width, assigned, dpi, margin)
+}
+
+test "every dot matches the plain version, at real gutters and scales" {
+  (dpi, zoom, seed) = (each(300, 1200), each(samples.real_zooms), each(0..3))
+  RealPrint { plan, scale, margin, .. } = samples.real_print(dpi, zoom, seed)
+  var assigned = Texture.all.map(texture => texture), rng = random.new(seed + zoom)
+  rng.shuffle(edit assigned)
+  expected = plain.map(plan, scale.width, assigned, dpi, margin)
+  expect expected.height > band_rows(margin) and expected.pixels.has(true)
+  expect draw(plan, scale.width, assigned, dpi, margin) == expected
 }
 
 test "bands join without a seam, even at a boundary" {

@@ -6,6 +6,7 @@ import ./bands { Band }
 import ./deflate
 import ./legend { Swatch }
 import ./matching { Matched }
+import ./paper { Dpi, Scale }
 import ./pixels { Raster }
 import ./plain
 import ./png_read
@@ -35,6 +36,48 @@ pub fn AnyPlan.features(self) -> Raster<u16> {
   }
 
   Raster { width: @width, height: @height, pixels }
+}
+
+// A plan that's printed as real ones are, with the usual gutter of 2 mm.
+pub data RealPrint { plan: Raster<u16>, scale: Scale, dpi: Dpi, margin: Size }
+
+// From a quarter of the plan's size to eight times it, in percent.
+pub const real_zooms = [25, 47, 100, 213, 800]
+
+// The map is a little taller than one core's band of rows.
+pub fn real_print(dpi: Dpi, zoom: Int, seed: Int) -> RealPrint {
+  margin = dpi / 25
+  (dots_across, dots_down) = (5 * margin + 70, max(256, 12 * margin) + 2 * margin)
+  (width, height) = (dots_across * 100 / zoom, dots_down * 100 / zoom)
+  plan = floor_plan(1000 * seed + zoom, width, height, 2 * margin * 100 / zoom)
+  scale = Scale.to_width(width, height, dots_across) else panic("it's small")
+  RealPrint { plan, scale, dpi, margin }
+}
+
+// A plan of upright, slanted and round rooms, and of walls that are about a gutter thick.
+fn floor_plan(seed: Int, width: Int, height: Int, gutter: Int) -> Raster<u16> {
+  var rng = random.new(seed), pixels = List.filled(width * height, u16(1))
+  for n in 0..15 {
+    (across, down) = (1 + rng.below(width), 1 + rng.below(height / 2))
+    wall = max(gutter - 2 + rng.below(5), 1)
+    (wide, tall) = match n % 5 {
+      3 => (wall, down)
+      4 => (across, wall)
+      else => (across, down)
+    }
+
+    (left, top) = (rng.below(width) - wide / 2, rng.below(height) - tall / 2)
+    slant = if n % 5 == 1 { rng.below(9) - 4 } else { 0 }
+    for y in max(top, 0)..min(top + tall, height) {
+      inset = if n % 5 == 2 { wide * (2 * (y - top) - tall).pow(2) / (2 * tall * tall) } else { 0 }
+      start = left + slant * (y - top) / 3
+      for x in max(start + inset, 0)..min(start + wide - inset, width) {
+        pixels[y * width + x] = u16(2) << n
+      }
+    }
+  }
+
+  Raster { width, height, pixels }
 }
 
 // A plan in which each digit is a pixel of that feature.

@@ -1,5 +1,5 @@
 import ./plain
-import ./samples { AnyPlan, SmallSide }
+import ./samples { AnyPlan, RealPrint, SmallSide }
 
 type Distance = Int where 1 <= it <= 3
 
@@ -21,6 +21,16 @@ test "features that are a gutter apart on paper touch, at any scale" (
     Scale.to_width(plan.width, plan.height, min(width, 2 * plan.width)) else panic("it's small")
   found = numbers(pairs(samples.as_runs(plan), reach(scale, 1)))
   for pair in plain.touching(plain.scaled(plan, scale.width), 3) { expect found.has(pair) }
+}
+
+test "it finds the plain version's pairs, and all that are printed, at real gutters and scales" {
+  (dpi, zoom) = (each(300, 1200), each(samples.real_zooms))
+  RealPrint { plan, scale, margin, .. } = samples.real_print(dpi, zoom, 0)
+  found = numbers(pairs(samples.as_runs(plan), reach(scale, margin)))
+  expect found == plain.touching(plan, reach(scale, margin))
+  for pair in plain.touching(plain.scaled(plan, scale.width), 2 * margin + 1) {
+    expect found.has(pair)
+  }
 }
 
 test "a wall parts two regions only if it's wider than the gutter" {
