@@ -1,13 +1,14 @@
 #!/usr/bin/env python3
 """Converts an A3 plan of a covered market at 1200 dpi, which is the load that the program is tuned
-for. The answers are those of the last version that worked on every pixel by itself."""
+for. plain.py says whether the answers are right. The checksums only say whether they've changed,
+which also covers the choice of textures and the key."""
 import math
-import os
 import shutil
-import subprocess
 import zlib
 from pathlib import Path
 
+import compare
+import plain
 from pictures import Sheet, write_lines
 
 WIDTH, HEIGHT = 19843, 14031
@@ -67,12 +68,14 @@ def drawn_row(shapes, y):
     return row
 
 
-def lines():
-    """A third of the rows have the filter Up, which is worked out on whole rows as numbers."""
+def lines(runs):
+    """A third of the rows have the filter Up, which is worked out on whole rows as numbers. It adds
+    each row's colors to `runs`."""
     shapes, above = market(), b""
     high = int.from_bytes(b"\x80" * 3 * WIDTH, "big")
     for y in range(HEIGHT):
         row = drawn_row(shapes, (y + 0.5) / PIXELS_PER_MM)
+        runs.append(runs[-1] if row == above else plain.color_runs(row))
         if y // 100 % 3 == 1:
             new, old = int.from_bytes(row, "big"), int.from_bytes(above, "big")
             change = ((new | high) - (old ^ (old & high))) ^ ((new ^ old ^ high) & high)
@@ -82,23 +85,23 @@ def lines():
         above = row
 
 
-def convert(dpi):
-    files = ["plan.png", "--legend", "legend.csv", "--confusable", "table.csv", "--out", "out"]
-    command = [os.environ["PROGRAM"], *files, "--width", "420", "--dpi", dpi]
-    code = subprocess.run(command, stdout=subprocess.DEVNULL).returncode
+def checksums():
     saved = [Sheet("out/map.png").lines, Sheet("out/key.png").lines]
     saved += [Path("out/report.txt").read_bytes(), Path("out/too-small.csv").read_bytes()]
-    return code, [f"{zlib.crc32(contents):08x}" for contents in saved]
+    return [f"{zlib.crc32(contents):08x}" for contents in saved]
 
 
 pins = {"Aisle": "blank", "Wall": "solid"}
 rows = [f"#{color},{name},{pins.get(name, '')}\n" for name, color in NAMES.items()]
 Path("legend.csv").write_text("color,name,texture\n" + "".join(rows))
 shutil.copy(Path(__file__).parent / "../examples/station/confusable.csv", "table.csv")
-write_lines("plan.png", WIDTH, HEIGHT, lines())
+table = [line.split(",") for line in Path("table.csv").read_text().splitlines()]
+runs = []
+write_lines("plan.png", WIDTH, HEIGHT, lines(runs))
+plan = plain.Matched(runs, [(bytes.fromhex(color), n) for n, color in enumerate(NAMES.values())])
 for dpi, expected in [
-    ("300", (1, ["6c2b844a", "90a5307f", "51b6539c", "c593656a"])),
-    ("1200", (1, ["ba53a2ff", "3a1ed7fc", "15281ff7", "e581fd6e"])),
+    (300, (1, ["6c2b844a", "90a5307f", "51b6539c", "c593656a"])),
+    (1200, (1, ["ba53a2ff", "3a1ed7fc", "15281ff7", "e581fd6e"])),
 ]:
-    found = convert(dpi)
+    found = compare.convert(plan, list(NAMES), table, 420_00, dpi), checksums()
     assert found == expected, (dpi, found)

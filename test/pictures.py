@@ -2,6 +2,9 @@
 import struct
 import zlib
 
+# A byte with its dots the other way round, and a 1 for black.
+BLACK_DOTS = bytes(int(f"{255 - byte:08b}"[::-1], 2) for byte in range(256))
+
 
 def write_plan(path, width, height, rectangles):
     """Draws (color, left, top, right, bottom) rectangles on white, in order."""
@@ -13,9 +16,9 @@ def write_plan(path, width, height, rectangles):
     write_lines(path, width, height, (b"\0" + row for row in rows))
 
 
-def write_lines(path, width, height, lines):
+def write_lines(path, width, height, lines, packer=None):
     """Each line is a filter's number, and then the bytes of a row of RGB pixels."""
-    packer = zlib.compressobj()
+    packer = packer or zlib.compressobj()
     chunks = [
         (b"IHDR", struct.pack(">IIBBBBB", width, height, 8, 2, 0, 0, 0)),
         (b"IDAT", b"".join(map(packer.compress, lines)) + packer.flush()),
@@ -52,3 +55,9 @@ class Sheet:
         line = self.lines[y * self.line_size + 1:(y + 1) * self.line_size]
         bits = "".join(f"{byte:08b}" for byte in line)[:self.width]
         return bits.replace("0", "#").replace("1", ".")
+
+    def black_dots(self, y):
+        """A row as a number, whose bit x says whether dot x is black."""
+        line = self.lines[y * self.line_size:(y + 1) * self.line_size]
+        assert line[0] == 0, "it has a filter"
+        return int.from_bytes(line[1:].translate(BLACK_DOTS), "little") & ((1 << self.width) - 1)

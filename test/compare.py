@@ -1,0 +1,54 @@
+"""Runs the built program, and compares what it saves with the answers of plain.py. The one thing
+that's taken from the program is its choice of textures."""
+import os
+import re
+import subprocess
+from pathlib import Path
+
+import plain
+from pictures import Sheet
+
+
+def mm(hundredths):
+    return f"{hundredths // 100}.{hundredths % 100:02}"
+
+
+def convert(plan, names, table, width, dpi, gutter=200, min_patch=600):
+    """`plan` is plan.png as plain.Matched reads it, and `table` is the rows of table.csv."""
+    files = ["plan.png", "--legend", "legend.csv", "--confusable", "table.csv", "--out", "out"]
+    lengths = ["--width", mm(width), "--gutter", mm(gutter), "--min-patch", mm(min_patch)]
+    command = [os.environ["PROGRAM"], *files, *lengths, "--dpi", str(dpi)]
+    code = subprocess.run(command, stdout=subprocess.DEVNULL).returncode
+    report = Path("out/report.txt").read_text().splitlines()
+    key = zip(names, report[3:])
+    textures = [re.fullmatch(rf"  {name} \((\w+)\)", line)[1] for name, line in key]
+    assert len(set(textures)) == len(names), textures
+    printed = plain.Printed(plan, width, dpi, gutter, min_patch)
+
+    sheet = Sheet("out/map.png")
+    assert (sheet.width, sheet.height) == (printed.width, printed.height), command
+    for y, row in enumerate(printed.map(textures)):
+        assert sheet.black_dots(y) == row, (command, "row", y)
+
+    small = [
+        f"{names[name]},{left},{top},{across},{down},{mm(patch)},{mm(needed)}"
+        for name, left, top, across, down, patch, needed, _ in printed.too_small(textures)
+    ]
+    assert Path("out/too-small.csv").read_text().splitlines()[1:] == small, (command, small)
+
+    rough = f"Pixels that had only a rough match in the legend: {plan.unsure:,}."
+    findings = ([rough] if plan.unsure else []) + [f"Regions too small to feel: {len(small):,}."]
+    described = [f"{name} ({texture})" for name, texture in zip(names, textures)]
+    warnings = [
+        f"Conflict: {described[first]} touches {described[second]}."
+        for first, second in printed.conflicts(textures, table)
+    ]
+    if warnings:
+        warnings += [line for line in report if line.startswith("The search for textures was cut")]
+    for x, y, color in plan.strays[:1]:
+        count = "1 pixel" if len(plan.strays) == 1 else f"{len(plan.strays):,} pixels"
+        first = f"#{color.hex()} at pixel {x},{y}"
+        warnings.append(f"Not in the legend: {count}, starting with {first}.")
+    assert report[3 + len(names):] == findings + warnings, (command, findings + warnings)
+    assert code == (1 if warnings else 0), command
+    return code

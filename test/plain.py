@@ -1,0 +1,279 @@
+"""The rules of README.md and NOTES.md, with none of the program's code, and quick enough for a real
+plan. A picture has a layer for each name. A layer has a number for each row, whose bit x is
+pixel x."""
+import math
+import re
+from bisect import bisect_left
+from fractions import Fraction
+from functools import cache, reduce
+from operator import or_
+
+# The spacing and the stroke of each pattern, in hundredths of a millimeter.
+PATTERNS = {
+    "dots_fine": (250, 100), "dots_coarse": (500, 250), "dots_sparse": (500, 120),
+    "grid_fine": (300, 60), "grid_coarse": (500, 100), "crosshatch": (400, 80),
+}
+for lines in ["horizontal", "vertical", "rising", "falling"]:
+    PATTERNS |= {f"{lines}_fine": (250, 60), f"{lines}_coarse": (500, 120)}
+
+
+def span(left, right):
+    return (1 << right) - (1 << left)
+
+
+def spans(row):
+    """The left and right of each stretch of set bits, from left to right."""
+    changes, sides = row ^ row << 1, []
+    while changes:
+        sides.append(changes.bit_length() - 1)
+        changes ^= 1 << sides[-1]
+    return list(zip(sides[::-2], sides[-2::-2]))
+
+
+def each_row(change, *layers):
+    """Changes each row, or copies the answer if the row is like the one above."""
+    changed, above = [], None
+    for rows in zip(*layers):
+        changed.append(changed[-1] if rows == above else change(*rows))
+        above = rows
+    return changed
+
+
+def steps(length):
+    """Steps whose sums are just the numbers from 0 to `length`."""
+    return steps(length // 2) + [length - length // 2] if length else []
+
+
+def spread(layer, radius):
+    """The pixels that are within a radius of a layer's, across and down."""
+    def widen(row):
+        for step in steps(2 * radius):
+            row |= row << step
+        return row >> radius
+
+    near = each_row(widen, layer) + [0] * radius
+    for step in steps(2 * radius):
+        near = each_row(or_, near, [0] * step + near)
+    return near[radius:]
+
+
+def without(layer, other):
+    return each_row(lambda row, gone: row ^ (row & gone), layer, other)
+
+
+def cleared(picture, margin):
+    """What the gutter leaves: the pixels that have just one name within the margin."""
+    once = twice = [0] * len(picture[0])
+    for layer in picture:
+        near = spread(layer, margin)
+        twice = each_row(lambda two, one, row: two | one & row, twice, once, near)
+        once = each_row(or_, once, near)
+    return [without(layer, twice) for layer in picture]
+
+
+# ### Colors
+def apart(first, second):
+    return sum((a - b) ** 2 for a, b in zip(first, second))
+
+
+def is_mix(color, first, second):
+    along = sum((c - a) * (b - a) for c, a, b in zip(color, first, second))
+    part = min(max(Fraction(along, apart(first, second)), 0), 1)
+    return apart(color, [a + part * (b - a) for a, b in zip(first, second)]) <= 144
+
+
+def color_runs(row):
+    """The left, right and color of each run, in a row of RGB bytes."""
+    changes = (int.from_bytes(row[3:]) ^ int.from_bytes(row[:-3])).to_bytes(len(row) - 3)
+    starts = sorted({0} | {1 + found.start() // 3 for found in re.finditer(rb"[^\0]", changes)})
+    ends = starts[1:] + [len(row) // 3]
+    return [(x, end, bytes(row[3 * x:3 * x + 3])) for x, end in zip(starts, ends)]
+
+
+class Matched:
+    """`rows` has each row's color runs, and `swatches` is a list of (color, name's number)."""
+
+    def __init__(self, rows, swatches):
+        names = range(1 + max(name for _, name in swatches))
+
+        @cache
+        def nearest(color, allowed):
+            return min((s for s in swatches if s[1] in allowed), key=lambda s: apart(color, s[0]))
+
+        @cache
+        def is_smoothed(color, others):
+            near = [swatch for swatch in swatches if swatch[1] in others]
+            return any(m < n and is_mix(color, a, b) for a, m in near for b, n in near)
+
+        @cache
+        def is_blend(color, near):
+            levels = list(zip(*(swatch for swatch, name in swatches if name in near)))
+            return near and all(min(ls) - 12 <= c <= max(ls) + 12 for c, ls in zip(color, levels))
+
+        @cache
+        def close_name(color):
+            swatch, name = nearest(color, names)
+            return name if apart(color, swatch) <= 144 else None
+
+        def named_row(runs):
+            row = [0] * len(names)
+            for left, right, color in runs:
+                if close_name(color) is not None:
+                    row[close_name(color)] |= span(left, right)
+            return row
+
+        def pixels(runs, wanted, five_rows):
+            """Each wanted pixel, with its color and the names within two pixels of it."""
+            columns = [reduce(or_, layer) for layer in zip(*five_rows)]
+            for left, right in spans(wanted):
+                for x in range(left, right):
+                    near = 31 << x >> 2
+                    color = runs[bisect_left(runs, (x + 1,)) - 1][2]
+                    yield x, color, tuple(name for name in names if columns[name] & near)
+
+        def sure_row(runs, *named):
+            sure = list(named[2])
+            for name, (above, own, below) in enumerate(zip(*named[1:4])):
+                blocks = own & own >> 1 & (above & above >> 1 | below & below >> 1)
+                for x, color, near in pixels(runs, own & ~(blocks | blocks << 1), named):
+                    if is_smoothed(color, tuple(other for other in near if other != name)):
+                        sure[name] ^= 1 << x
+            return sure
+
+        def matched_row(runs, *sure):
+            row, strays = list(sure[2]), []
+            unsure = span(0, runs[-1][1]) ^ reduce(or_, row)
+            for x, color, near in pixels(runs, unsure, sure):
+                if not is_blend(color, near):
+                    strays.append((x, color))
+                row[nearest(color, near if is_blend(color, near) else names)[1]] |= 1 << x
+            return row, unsure.bit_count(), strays
+
+        def fives(found):
+            padded = [[0] * len(names)] * 2 + found + [[0] * len(names)] * 2
+            return [padded[n:] for n in range(5)]
+
+        sure = each_row(sure_row, rows, *fives(each_row(named_row, rows)))
+        matched = each_row(matched_row, rows, *fives(sure))
+        self.width, self.height = rows[0][-1][1], len(rows)
+        self.picture = [[row[name] for row, _, _ in matched] for name in names]
+        self.unsure = sum(count for _, count, _ in matched)
+        self.strays = [(x, y, color) for y, row in enumerate(matched) for x, color in row[2]]
+
+
+# ### Textures
+def nearest_dots(hundredths, dpi):
+    return (hundredths * dpi + 1270) // 2540
+
+
+def texture_rows(texture, dpi, width):
+    """The rows of a texture, until it repeats."""
+    if texture not in PATTERNS:
+        return [{"blank": 0, "solid": span(0, width)}[texture]]
+    shape = texture.split("_")[0]
+    slant = math.sqrt(2) if shape in ["rising", "falling", "crosshatch"] else 1
+    period, stroke = (nearest_dots(round(length * slant), dpi) for length in PATTERNS[texture])
+    is_black = {
+        "horizontal": lambda x, y: y < stroke,
+        "vertical": lambda x, y: x < stroke,
+        "grid": lambda x, y: x < stroke or y < stroke,
+        "rising": lambda x, y: (x + y) % period < stroke,
+        "falling": lambda x, y: (x - y) % period < stroke,
+        "crosshatch": lambda x, y: (x + y) % period < stroke or (x - y) % period < stroke,
+        "dots": lambda x, y: math.hypot(2 * x + 1 - stroke, 2 * y + 1 - stroke) <= stroke,
+    }[shape]
+    repeats = sum(1 << x for x in range(0, width, period))
+    return [repeats * sum(is_black(x, y) << x for x in range(period)) for y in range(period)]
+
+
+# ### Regions
+def regions(layer):
+    """Each region as its (y, left, right) stretches, in the order that they're first read."""
+    rows, found = each_row(spans, layer), []
+    seen = [set() for _ in rows]
+    for top, row in enumerate(rows):
+        for first in row:
+            if first in seen[top]:
+                continue
+            seen[top].add(first)
+            region = [(top, *first)]
+            for y, left, right in region:
+                for next_y in [n for n in [y - 1, y + 1] if 0 <= n < len(rows)]:
+                    for other in rows[next_y]:
+                        if other[0] < right and left < other[1] and other not in seen[next_y]:
+                            seen[next_y].add(other)
+                            region.append((next_y, *other))
+            found.append(region)
+    return found
+
+
+def has_square(rows, side):
+    for step in steps(side - 1):
+        rows = each_row(lambda row, below: (row & below) & (row & below) >> step, rows, rows[step:])
+    return any(rows)
+
+
+class Printed:
+    """What a matched plan gives with these options, whose lengths are in hundredths of a mm."""
+
+    def __init__(self, plan, width, dpi, gutter=200, min_patch=600):
+        self.plan, self.dpi, self.min_patch = plan, dpi, min_patch
+        self.width = nearest_dots(width, dpi)
+        self.scale = Fraction(self.width, plan.width)
+        self.height = math.ceil(plan.height * self.scale)
+        self.margin = math.ceil(Fraction(gutter * dpi, 2 * 2540))
+
+    def map(self, textures):
+        """Each row's black dots."""
+        under = [dot * self.plan.width // self.width for dot in range(max(self.width, self.height))]
+
+        def scaled(row):
+            return sum(span(*(bisect_left(under, x) for x in sides)) for sides in spans(row))
+
+        rows = under[:self.height]
+        shown = [each_row(scaled, [layer[y] for y in rows]) for layer in self.plan.picture]
+        black = [0] * self.height
+        for layer, texture in zip(cleared(shown, self.margin), textures):
+            ink = texture_rows(texture, self.dpi, self.width)
+            for y, row in enumerate(layer):
+                black[y] |= row & ink[y % len(ink)]
+        return black
+
+    def conflicts(self, textures, table):
+        picture, reach = self.plan.picture, math.ceil((2 * self.margin + 1) / self.scale)
+        found = []
+        for first, texture in enumerate(textures):
+            confusable = {other for row in table if texture in row for other in row}
+            later = [n for n in range(first + 1, len(textures)) if textures[n] in confusable]
+            near = spread(picture[first], reach) if later else []
+            found += [(first, n) for n in later if any(a & b for a, b in zip(near, picture[n]))]
+        return found
+
+    def too_small(self, textures):
+        """The regions and then the narrow parts, as `shortfall` gives them."""
+        picture, margin = self.plan.picture, math.ceil(self.margin / self.scale)
+        remains = zip(picture, cleared(picture, margin))
+        narrow = [without(layer, spread(left, 3 * margin)) for layer, left in remains]
+        listed = []
+        for layers in [picture, narrow]:
+            found = [(region, n) for n, layer in enumerate(layers) for region in regions(layer)]
+            listed += [self.shortfall(region, n, textures[n]) for region, n in sorted(found)]
+        return [place for place in dict.fromkeys(listed) if place]
+
+    def shortfall(self, region, name, texture):
+        """A row of too-small.csv and then the square's side, or None if it can be felt."""
+        def patch(side):
+            return max(math.floor(side * self.scale) - 2 * self.margin, 0) * 2540 // self.dpi
+
+        spacing = PATTERNS[texture][0] if texture in PATTERNS else 0
+        needed = 150 if texture == "solid" else max(self.min_patch, 2 * spacing)
+        top, bottom = region[0][0], max(y for y, _, _ in region) + 1
+        left, right = min(x for _, x, _ in region), max(x for _, _, x in region)
+        rows = [0] * (bottom - top)
+        for y, start, end in region:
+            rows[y - top] |= span(start - left, end - left)
+        enough = bisect_left(range(1 << 40), needed, key=patch)
+        if has_square(rows, enough):
+            return None
+        square = bisect_left(range(1, enough), True, key=lambda side: not has_square(rows, side))
+        return name, left, top, right - left, bottom - top, patch(square), needed, square
