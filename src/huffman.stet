@@ -1,4 +1,5 @@
 // The codes of DEFLATE (RFC 1951), which is PNG's compression.
+import ./bit_strings { highest_first, spells }
 
 pub const max_bits = 15
 pub type CodeSize = u8 where it <= max_bits
@@ -61,16 +62,80 @@ fn ranges(first: Int, count: Size, group: Size) -> List<Range> {
 expect lengths[8] == Range { base: 11, extra_bits: 1 } and lengths[27].base == 227
 expect distances[29] == Range { base: 24_577, extra_bits: 13 }
 
+// How many of the first `end` symbols have codes of a size.
+spec fn count_of(sizes: [CodeSize], size: Int, end: Int) -> Int {
+  require 0 <= end <= sizes.size
+  decreases end
+  claim 0 <= result <= end
+
+  if end == 0 { 0 } else { count_of(sizes, size, end - 1) + Int(sizes[end - 1] == size) }
+}
+
+// Codes are numbered in order of size, and then of symbol (RFC 1951, 3.2.2).
+spec fn first_code(sizes: [CodeSize], size: Int) -> Int {
+  decreases size
+  claim result >= 0
+
+  if size <= 1 {
+    0
+  } else {
+    2 * (first_code(sizes, size - 1) + count_of(sizes, size - 1, sizes.size))
+  }
+}
+
+pub spec fn code_of(sizes: [CodeSize], symbol: Int) -> [Bool] {
+  opaque
+
+  claim result.size == if 0 <= symbol < sizes.size { Int(sizes[symbol]) } else { 0 }
+
+  if not 0 <= symbol < sizes.size { return [] }
+  size = sizes[symbol]
+  highest_first(u16((first_code(sizes, size) + count_of(sizes, size, symbol)) % 65_536), size)
+}
+
+// Whether the codes use up every string of bits, and no more. A reader refuses any others.
+pub spec fn is_complete_code(sizes: [CodeSize]) -> Bool {
+  first_code(sizes, max_bits) + count_of(sizes, max_bits, sizes.size) == 1 << max_bits
+}
+
 // Each symbol's code, with its first bit lowest. A symbol whose size is 0 has none.
 pub fn codes(sizes: [CodeSize]) -> List<u16> {
+  claim is_complete_code(sizes), result.size == sizes.size
+  claim every symbol, bits in result { spells(bits, code_of(sizes, symbol)) }
+
   var counts = [0; max_bits + 1], next = [0; max_bits + 1]
-  for size in sizes { counts[size] += 1 }
-  for size in 1..max_bits { next[size + 1] = 2 * (next[size] + counts[size]) }
+  for symbol, size in sizes {
+    invariant every n in 0..=max_bits { counts[n] == count_of(sizes, n, symbol) }
+
+    counts[size] += 1
+  }
+
+  for size in 1..max_bits {
+    invariant every n in 0..=size { next[n] == first_code(sizes, n) }
+
+    next[size + 1] = 2 * (next[size] + counts[size])
+  }
+
+  if next[max_bits] + counts[max_bits] != 1 << max_bits { panic("the code is complete") }
 
   var found = List.filled(sizes.size, u16(0))
   for symbol, size in sizes {
+    invariant every n in 1..=max_bits {
+      next[n] == first_code(sizes, n) + count_of(sizes, n, symbol)
+    }
+
+    invariant every n, bits in found {
+      if n < symbol { spells(bits, code_of(sizes, n)) } else { bits == 0 }
+    }
+
+    proof unfold spells(0, code_of(sizes, symbol))
     if size == 0 { continue }
     found[symbol] = u16(next[size]).reverse_bits() >> (16 - size)
+    proof {
+      unfold code_of(sizes, symbol)
+      bit_strings.reversed_spells(u16(next[size]), size)
+    }
+
     next[size] += 1
   }
 
@@ -79,6 +144,8 @@ pub fn codes(sizes: [CodeSize]) -> List<u16> {
 
 // Sizes for a complete code in which common symbols are short. At least two have to be used.
 pub fn sizes_for(counts: [Int]) -> List<CodeSize> {
+  claim result.size == counts.size, every n, count in counts { count <= 0 or result[n] > 0 }
+
   var used = List.filled_by(counts.size, symbol => symbol).filter(symbol => counts[symbol] > 0)
   used.sort_by_int(symbol => counts[symbol])
 
@@ -91,6 +158,7 @@ pub fn sizes_for(counts: [Int]) -> List<CodeSize> {
 
   var sizes = List<CodeSize>.filled(counts.size, 0)
   for n, symbol in used { sizes[symbol] = CodeSize(depths[n]) }
+  if any n in 0..counts.size { counts[n] > 0 and sizes[n] == 0 } { panic("each symbol has a code") }
   sizes
 }
 

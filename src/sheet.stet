@@ -17,9 +17,9 @@ pub type Sheet {
   pub readonly stream: List<u8>,
   lines: ProofOnly<List<List<u8>>>,
 }
-  // It has exactly the dots that its width and height call for, and a reader will check them.
+  // It has exactly the dots that its width and height call for, and the stream unpacks to them.
   claim @lines.size == @height and are_lines(@lines, @width)
-  claim deflate.ends_with_checksum(@stream, joined(@lines))
+  claim deflate.is_stream_of(@stream, joined(@lines))
 
 // Each line is a 0, for no filter, and then dots as in a Tile.
 spec fn are_lines(lines: [List<u8>], width: Int) -> Bool {
@@ -43,7 +43,7 @@ pub type Strip {
   part: Part,
 }
   claim are_lines(@lines, @width) and @part.contents == joined(@lines)
-  claim @part.sum.is_of(@part.contents)
+  claim @part.sum.is_of(@part.contents) and deflate.is_part_of(@part.bytes, @part.contents)
 
 // Whether these are all of a sheet's strips, and each has all of its rows.
 pub spec fn are_strips(strips: [Strip], width: Int, height: Int, strip_rows: Int) -> Bool {
