@@ -7,6 +7,9 @@ import ./sheet { Sheet }
 
 // What could mislead the map's reader.
 pub fn warnings(made: Conversion) -> List<Text> {
+  claim result.size
+    == made.assigned.conflicts.size + Int(not made.assigned.is_best) + Int(made.strays is not none)
+
   var lines = made.assigned.conflicts.map(pair => {
     "Conflict: {describe(made, pair.first)} touches {describe(made, pair.second)}."
   })
