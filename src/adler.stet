@@ -89,7 +89,6 @@ pub simd fn Adler.of(bytes: [u8]) -> Adler {
   for at in blocks * lanes..bytes.size {
     invariant total == bytes[..at].sum(), weighted == weighted_sum(bytes[..at])
 
-    proof one_more_byte(bytes, at)
     total += bytes[at]
     weighted += total
   }

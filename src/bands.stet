@@ -72,18 +72,10 @@ pub fn Band.bottom(self) -> Size { min((@number + 1) * band_rows, @height) }
 
 // Gives each run the color that `change` makes of its own.
 pub inline fn Band.recolor<E>(edit self, change: fn(Rgb) -> Rgb fails E) {
-  spec before = @rows
   edit all = @rows.items[..]
-  for n in 0..all.size {
-    invariant every k in 0..all.size { all[k].end == before.items[k].end }
+  for n in 0..all.size { all[n].color = change(all[n].color) }
 
-    all[n].color = change(all[n].color)
-  }
-
-  prove every y in 0..@rows.starts.size - 1 { is_color_row(@rows.line(y), @width) } by {
-    prove is_color_row(before.line(y), @width)
-    prove every n in 0..before.line(y).size { @rows.line(y)[n].end == before.line(y)[n].end }
-  }
+  prove every y in 0..@rows.starts.size - 1 { is_color_row(@rows.line(y), @width) }
 }
 
 // Whether some rows are those of a whole picture, from its row `first` on.
@@ -131,8 +123,6 @@ pub fn Cutter.add(edit self, row: [ColorRun]) {
 
   // The last row finishes two bands, if the second lies within the overlap of the first.
   while @number * band_rows < @height and end == end_of(@number, @height) {
-    invariant are_color_rows(@rows, @width)
-    invariant every band in @finished { are_rows_of(band.rows, @given, first_of(band.number)) }
     invariant if @number * band_rows < @height {
       are_rows_of(@rows, @given, first_of(@number))
         and first_of(@number) + @rows.starts.size - 1 == end
@@ -160,12 +150,7 @@ fn last_rows(rows: Rows<ColorRun>, first: Size) -> Rows<ColorRun> {
 
   var kept = Rows<ColorRun> {}
   kept.items.reserve(rows.items.size)
-  for y in first..rows.count() {
-    invariant kept.is_closed(), kept.starts.size == y - first + 1
-    invariant every n in 0..y - first { kept.line(n) == rows.line(first + n) }
-
-    kept.push(rows.row(y))
-  }
+  for y in first..rows.count() { kept.push(rows.row(y)) }
 
   kept
 }
@@ -199,9 +184,6 @@ inline fn read_band<E>(
 
   var rows = Rows<ColorRun> {}, colors = List.filled(width, u32(0))
   for y in first_of(number)..end_of(number, height) {
-    invariant are_color_rows(rows, width), rows.starts.size - 1 == y - first_of(number)
-    invariant colors.size == width
-
     read_row(y, edit colors)
     add_row(colors, edit rows)
   }
@@ -215,11 +197,8 @@ inline fn add_row(colors: [Rgb], edit rows: Rows<ColorRun>) {
   claim are_color_rows(rows, colors.size), rows.starts.size - 1 == count + 1
   claim spells(rows.line(count), colors, colors.size)
 
-  spec before = rows
   add_runs(colors, edit rows.items)
   rows.end_row()
-  prove rows.line(count) == rows.items[before.items.size..]
-  prove every y in 0..count { rows.line(y) == before.line(y) }
 }
 
 // Whether some runs have the first `width` colors.
@@ -245,8 +224,6 @@ simd fn add_runs(colors: [Rgb], edit found: List<ColorRun>) {
 
   var at = 0
   while at + 32 < colors.size {
-    invariant at >= 0, is_cut(found, old found, colors, at)
-
     (here, next) = (colors[at..at + 32], colors[at + 1..at + 33])
     var changes = masks.bitmask_x32(k => here[k] != next[k])
     spec var from = at
@@ -258,9 +235,6 @@ simd fn add_runs(colors: [Rgb], edit found: List<ColorRun>) {
 
       x = at + changes.trailing_zeros()
       proof first_change(changes)
-      prove every p in from..x { colors[p + 1] == colors[p] } by {
-        prove not has_bit(changes, p - at)
-      }
 
       spec before = found
       found.push(ColorRun { end: u32(x + 1), color: colors[x] })
@@ -269,20 +243,12 @@ simd fn add_runs(colors: [Rgb], edit found: List<ColorRun>) {
       changes &= changes - 1
     }
 
-    prove every p in from..at + 32 { colors[p + 1] == colors[p] } by {
-      prove not has_bit(changes, p - at)
-    }
-
     at += 32
   }
 
   for x in at..colors.size {
     invariant is_cut(found, old found, colors, x)
 
-    if colors.get(x + 1) != colors[x] {
-      spec before = found
-      found.push(ColorRun { end: u32(x + 1), color: colors[x] })
-      proof one_more_cut(before, found, old found, colors, x)
-    }
+    if colors.get(x + 1) != colors[x] { found.push(ColorRun { end: u32(x + 1), color: colors[x] }) }
   }
 }

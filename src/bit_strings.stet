@@ -37,39 +37,17 @@ pub spec fn spells(word: u64, bits: [Bool]) -> Bool {
 pub proof fn number_spells(value: u64, count: Size) {
   require count <= 32, value >> count == 0
   claim spells(value, lowest_first(value, count))
-
-  unfold spells(value, lowest_first(value, count))
-  prove every k in count..64 { not has_bit(value, k) } by bits
 }
 
 pub proof fn reversed_spells(value: u16, count: Size) {
   require 1 <= count <= 16
   claim spells(value.reverse_bits() >> (16 - count), highest_first(value, count))
-
-  reversed = value.reverse_bits() >> (16 - count)
-  unfold spells(reversed, highest_first(value, count))
-  prove every k in 0..64 {
-    has_bit(value.reverse_bits() >> (16 - count), k)
-      == (k < count and has_bit(value, count - 1 - k))
-  } by bits
 }
 
 pub proof fn both_spelled(first: u64, first_bits: [Bool], second: u64, second_bits: [Bool]) {
   require spells(first, first_bits), spells(second, second_bits)
   require first_bits.size < 64, first_bits.size + second_bits.size <= 64
   claim spells(first | (second <<% first_bits.size), first_bits + second_bits)
-
-  unfold spells(first, first_bits)
-  unfold spells(second, second_bits)
-  unfold spells(first | (second <<% first_bits.size), first_bits + second_bits)
-  shifted_in(first, second, first_bits.size)
-}
-
-proof fn shifted_in(first: u64, second: u64, shift: Int) {
-  require 0 <= shift < 64
-  claim every k in 0..64 {
-    has_bit(first | (second <<% shift), k) == (has_bit(first, k) or has_bit(second, k - shift))
-  } by bits
 }
 
 // Whether some bits are the first `size` bytes, and then the `count` that are in a word.
@@ -93,9 +71,6 @@ pub proof fn more_held(
   require are_held(bits, bytes, size, word, count), spells(added, added_bits)
   require count + added_bits.size < 64
   claim are_held(bits + added_bits, bytes, size, word | (added <<% count), count + added_bits.size)
-
-  both_spelled(word, bits[8 * size..], added, added_bits)
-  prove (bits + added_bits)[8 * size..] == bits[8 * size..] + added_bits
 }
 
 // Storing the word moves its whole bytes out of it.
@@ -111,31 +86,4 @@ pub proof fn word_stored(
   require every n in 0..at { bytes[n] == old_bytes[n] }
   require every n in 0..8 { bytes[at + n] == u8.wrap(word >> (8 * n)) }
   claim are_held(bits, bytes, at + count / 8, word >> (count / 8 * 8), count % 8)
-
-  shift = count / 8 * 8
-  unfold spells(word, bits[8 * at..])
-  unfold spells(word >> shift, bits[8 * (at + count / 8)..])
-  shifted_out(word, shift)
-  prove every n in 8 * at..8 * at + shift { bits[n] == has_bit(bytes[n / 8], n % 8) } by {
-    byte_of_word(word, n / 8 - at, n % 8)
-    prove bytes[at + (n / 8 - at)] == u8.wrap(word >> (8 * (n / 8 - at)))
-    prove bits[8 * at..][n - 8 * at] == has_bit(word, n - 8 * at)
-  }
-
-  prove every k in 0..64 {
-    has_bit(word >> shift, k) == (k < count % 8 and bits[8 * at + shift + k])
-  } by {
-    prove k + shift >= 64
-      or has_bit(word, k + shift) == (k + shift < count and bits[8 * at..][k + shift])
-  }
-}
-
-proof fn shifted_out(word: u64, shift: Int) {
-  require 0 <= shift < 64
-  claim every k in 0..64 { has_bit(word >> shift, k) == has_bit(word, k + shift) } by bits
-}
-
-proof fn byte_of_word(word: u64, n: Int, k: Int) {
-  require 0 <= n < 8, 0 <= k < 8
-  claim has_bit(u8.wrap(word >> (8 * n)), k) == has_bit(word, 8 * n + k) by bits
 }

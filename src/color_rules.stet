@@ -69,8 +69,6 @@ pub proof fn every_pixel_is_matched(drawing: Drawing, y: Int) {
     near = drawing.sure().near(x, y, 2)
     prove if is_blend(drawing.color(x, y), drawing.swatches, near) {
       any swatch in drawing.swatches { has_bit(near, swatch.feature) }
-    } by {
-      prove level(drawing.color(x, y), 0) >= 0
     }
   }
 }
@@ -90,6 +88,7 @@ pub proof fn far_from_a_cut(part: Drawing, whole: Drawing, first: Int, x: Int, y
   claim part.matched(x, y) == whole.matched(x, first + y)
   claim part.is_stray(x, y) == whole.is_stray(x, first + y)
 
+  // The names agree for four pixels around, so the sure pixels agree for two.
   prove are_alike(part.named(), whole.named(), first, x, y, 4)
   prove every near_y in y - 2..y + 3 {
     every near_x in x - 2..x + 3 {
@@ -98,7 +97,6 @@ pub proof fn far_from_a_cut(part: Drawing, whole: Drawing, first: Int, x: Int, y
   } by {
     alike_near(part.named(), whole.named(), first, near_x, near_y)
     unfold part.is_smoothed(near_x, near_y)
-    unfold whole.is_smoothed(near_x, first + near_y)
   }
 
   alike_near(part.sure(), whole.sure(), first, x, y)

@@ -37,8 +37,6 @@ pub fn join(parts: [Part]) -> List<u8> {
   stream.extend(empty_last_block)
   proof adler.checksum_is_right(sum, contents_of(parts))
   stream.put_be32(sum.checksum())
-  proof unfold is_stream_of(stream, contents_of(parts))
-  prove stream[..stream.size - 4] == [0x78, 0x01] + bytes_of(parts) + [3, 0]
   stream
 }
 
@@ -82,7 +80,6 @@ pub type Packer {
 pub fn Packer.new() -> Packer {
   claim result.contents.is_empty()
 
-  proof unfold are_blocks([], [])
   Packer {}
 }
 
@@ -143,7 +140,6 @@ pub fn Packer.into_part(take self, sum: Adler) -> Part {
 
   // An empty block that isn't compressed is what ends at a whole byte.
   spec blocks = packer.written.all
-  prove packer.done == packer.contents
   packer.written.add_number(0, 3)
   packer.written.add_number(0, u8((8 - packer.written.waiting) % 8))
   packer.written.add_number(0xffff_0000, 32)
@@ -164,7 +160,6 @@ const length_ranges: List<u8> = List.filled_by(max_length + 1, length => {
 fn symbol_of(head: Int) -> Int {
   claim if head < 256 or head >= 256 + min_length { result == head_symbol(head) }
 
-  proof if 256 + min_length <= head < heads { length_tables(head - 256) }
   if head < 256 { head } else { huffman.first_length + length_ranges[head - 256] }
 }
 
@@ -233,12 +228,7 @@ inline fn head_codes_of(codes: [Code], sizes: ProofOnly<Sizes>) -> [Code; heads]
   claim are_head_codes(result, sizes, heads)
 
   var head_codes = [Code {}; heads]
-  for head in 0..256 {
-    invariant are_head_codes(head_codes, sizes, head)
-
-    proof unfold sizes.head_bits(head)
-    head_codes[head] = codes[head]
-  }
+  for head in 0..256 { head_codes[head] = codes[head] }
 
   for length in min_length..=max_length {
     invariant are_head_codes(head_codes, sizes, 256 + length)
@@ -259,8 +249,6 @@ inline fn tail_codes_of(codes: [Code], sizes: ProofOnly<Sizes>) -> [Tail; no_dis
 
   var tails = [Tail {}; no_distance + 1]
   for symbol, code in codes {
-    invariant are_tail_codes(tails, sizes, symbol)
-
     tails[symbol] = Tail { code, extra_bits: huffman.distances[symbol].extra_bits }
   }
 
@@ -284,7 +272,6 @@ fn Bits.add(edit self, code: Code, bits: ProofOnly<List<Bool>>) {
   claim @all == old @all + bits
 
   @bytes.grow_to(@size + 8, 0)
-  proof bit_strings.more_held(@all, @bytes, @size, @word, @waiting, code.bits, bits)
   @all = proof_only(@all + bits)
   (@size, @word, @waiting) =
     put(edit @bytes, @size, @word | (u64(code.bits) << @waiting), @waiting + code.size, @all)
@@ -294,7 +281,6 @@ fn Bits.add_number(edit self, bits: u32, size: u8) {
   proved require size <= 32, u64(bits) >> size == 0
   claim @all == old @all + lowest_first(bits, size)
 
-  proof bit_strings.number_spells(bits, size)
   @add(Code { bits, size }, proof_only(lowest_first(bits, size)))
 }
 
@@ -311,7 +297,6 @@ inline fn put(
   claim are_held(all, bytes, result.0, result.1, result.2)
 
   bytes.store_le64(at, word)
-  proof bit_strings.word_stored(all, old bytes, bytes, at, word, count)
   (at + count / 8, word >> (count / 8 * 8), count % 8)
 }
 
@@ -339,8 +324,6 @@ fn Bits.add_header(edit self, sizes: [CodeSize], chosen: ProofOnly<Sizes>) {
     proof bit_strings.reversed_spells(size, 4)
     @add(Code { bits: u16(size).reverse_bits() >> 12, size: 4 }, proof_only(highest_first(size, 4)))
   }
-
-  proof unfold chosen.header()
 }
 
 simd fn Bits.add_tokens(

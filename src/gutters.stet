@@ -115,10 +115,6 @@ proof fn union_is_cleared(picture: Picture, margin: Int, first: Int, y: Int, nea
   prove every x in 0..picture.width {
     if is_left(picture, margin, x, y) { set_at(near, x) == picture.at(x, y) }
   } by {
-    prove every near_y in top..y + reach + 1 {
-      narrowed.at(x, near_y) == picture.at(x, y) or narrowed.at(x, near_y) == 0
-    }
-
     pictures.column_of_one(narrowed, x, top, y + reach + 1, picture.at(x, y))
     pictures.column_has(narrowed, x, top, y, y + reach + 1)
   }
@@ -165,14 +161,10 @@ proof fn narrowed_row(picture: Picture, margin: Int, y: Int, row: [Run], narrowe
     n = runs.run_at(row, x)
     runs.pixels_of_run(row, n)
     if n > 0 {
-      runs.pixels_of_run(row, n - 1)
       prove picture.at(start_of(row, n) - 1, y) != picture.at(x, y)
     }
 
-    if n + 1 < row.size {
-      runs.pixels_of_run(row, n + 1)
-      prove picture.at(row[n].end, y) != picture.at(x, y)
-    }
+    if n + 1 < row.size { prove picture.at(row[n].end, y) != picture.at(x, y) }
   }
 }
 
@@ -197,14 +189,10 @@ fn narrow(row: [Run], margin: Size, edit narrowed: List<Run>) {
     spec done = width_of(narrowed)
 
     invariant start == if n == 0 { 0 } else { start_of(row, n) + margin }
-    invariant is_row(narrowed, done), done <= start_of(row, n)
     invariant every x in 0..done { set_at(narrowed, x) == narrowed_set(row, margin, x) }
     invariant every x in done..start_of(row, n) { narrowed_set(row, margin, x) == features.all }
 
     end = if run.end == width { Int(width) } else { run.end - margin }
-    prove every x in start_of(row, n)..run.end {
-      narrowed_set(row, margin, x) == if start <= x < end { run.set } else { features.all }
-    }
 
     if start < end {
       runs.add(edit narrowed, u16(start), features.all)

@@ -162,7 +162,6 @@ fn Page.draw_band(self, tiles: [Tile], width: Side, top: Size, bottom: Size) -> 
   var canvas = Canvas(width)
   for y in top..bottom {
     invariant canvas.width == width, canvas.finished.size == y - top, canvas.is_white_from(0)
-    invariant every n, line in canvas.finished { @has_sample_row(line, tiles, top + n) }
 
     @draw_row(y, tiles, edit canvas)
   }
@@ -189,7 +188,6 @@ simd fn Page.draw_row(self, y: Size, tiles: [Tile], edit canvas: Canvas) {
   if @bump_rows.get(next) is some(row) and row.top <= y {
     inset = @bump_insets[y - row.top]
     for left in row.lefts {
-      invariant canvas.width == old canvas.width, canvas.finished == old canvas.finished
       invariant @has_sample_row(canvas.line(), tiles, y)
 
       canvas.paint(left + inset, left + size - inset, @solid, 0)

@@ -76,9 +76,7 @@ pub fn join(take picture: Banded<MatchedBand>) -> Matched {
   }
 
   plan = Plan(width, height, all)
-  prove every y in 0..height { is_full_row(plan.line(y), width) } by {
-    prove plan.line(y) == given[y / runs.band_rows].rows.line(y % runs.band_rows)
-  }
+  prove every y in 0..height { is_full_row(plan.line(y), width) }
 
   Matched { plan, unsure: doubts.unsure, strays: doubts.strays }
 }
@@ -174,21 +172,14 @@ simd fn match_close(band: Band, swatches: [Swatch]) -> Rows<Run> {
     invariant drawing.named().has_rows(named, y)
     invariant count == named.starts[y], every start in named.starts { start <= count }
 
-    spec before = named
     (first, end) = (picture.starts[y], picture.starts[y + 1])
-    prove picture.line(y) == picture.items[first..end]
     added =
       name_row(picture.items[first..end], sets[first..end], edit named.items[count..], swatches)
-    spec row = named.items[count..count + added]
     count += added
     named.starts.push(count)
-    prove named.line(y) == row
-    prove every above in 0..y { named.line(above) == before.line(above) }
   }
 
-  spec whole = named
   named.items.truncate(count)
-  prove every y in 0..picture.count() { named.line(y) == whole.line(y) }
   named
 }
 
@@ -200,8 +191,6 @@ inline fn close_sets(all: [ColorRun], swatches: [Swatch]) -> List<FeatureSet> {
   var colors = all.map(run => run.color), sets = List.filled(all.size.round_up(lanes), u16(0))
   colors.grow_to(sets.size, 0)
   for at in 0..sets.size by lanes {
-    invariant every n in 0..min(at, sets.size) { sets[n] == close_feature(colors[n], swatches) }
-
     found = shades.nearest(block(colors, at), swatches, [features.all; lanes], shades.close)
     sets[at..at + lanes].copy_from(found)
   }
@@ -223,17 +212,11 @@ inline fn name_row(
 
   var count: Size = 0, last = -1
   for n, run in row {
-    invariant count <= named.size, is_named(named[..count], row, color_start(row, n), _swatches)
     invariant last == if count == 0 { -1 } else { Int(named[count - 1].set) }
 
-    spec before = named[..count]
     count += Int(sets[n] != last)
     named[count - 1] = Run { end: u16(run.end), set: sets[n] }
     last = sets[n]
-    proof {
-      runs.one_more_run(before, named[..count])
-      bands.colors_of_run(row, n)
-    }
   }
 
   count
@@ -257,15 +240,11 @@ fn without_smoothed(band: Band, named: Rows<Run>, swatches: [Swatch]) -> Rows<Ru
   var sure = Rows<Run> {}, mixes = Mixes(swatches), smoothed = List<Run>(), kept = List<Run>()
   sure.items.reserve(named.items.size)
   nothing = [Run { end: u16(band.width), set: 0 }]
-  proof runs.pixels_of_run(nothing, 0)
   for y in 0..named.count() {
     invariant sure.is_closed(), drawing.sure().has_rows(sure, y), mixes.swatches == swatches
 
     var around = [Walk { row: nothing }; 2 * blend_radius + 1]
     for n in 0..around.size {
-      invariant every k in 0..n { around[k].is_on(drawing.named(), y + k - blend_radius, 0) }
-      invariant every k in n..around.size { around[k].row == nothing and around[k].at == 0 }
-
       near_y = y + n - blend_radius
       if 0 <= near_y < named.count() { around[n].row = named.row(near_y) }
     }
@@ -315,15 +294,10 @@ inline fn find_smoothed(
   var start = 0, over: Size = 0, under: Size = 0, color: Size = 0
   for n, run in row {
     invariant start == start_of(row, n), mixes.swatches == drawing.swatches
-    invariant has_smoothed(smoothed, drawing, y, start),
-      is_around(around, drawing.named(), y, start)
-    invariant start_of(above, over) <= start, start_of(below, under) <= start
-    invariant color_start(colors, color) <= start
 
     proof runs.pixels_of_run(row, n)
     var x = if run.set == 0 { Int(run.end) } else { start }
     while x < run.end {
-      invariant start <= x <= run.end, mixes.swatches == drawing.swatches
       invariant has_smoothed(smoothed, drawing, y, x), is_around(around, drawing.named(), y, x)
       invariant start_of(above, over) <= x,
         start_of(below, under) <= x,
@@ -399,10 +373,7 @@ inline fn add_mixes(
     while colors[color].end <= left { color += 1 }
     near = look_around(edit around, left, min(end, colors[color].end), proof_only(named), y)
     is_mix = mixes.has(colors[color].color, near.set & ~own)
-    prove every x in left..near.right { drawing.is_smoothed(x, y) == is_mix } by {
-      bands.colors_of_run(colors, color)
-      unfold drawing.is_smoothed(x, y)
-    }
+    prove every x in left..near.right { drawing.is_smoothed(x, y) == is_mix }
 
     if is_mix {
       runs.add(edit smoothed, u16(left), 0)
@@ -435,7 +406,6 @@ inline fn look_around(
 
   var near = Near { right: end }
   for n in 0..around.size {
-    invariant x < near.right <= end, is_around(around, named, y, x)
     invariant every at in x..near.right { has_rows_near(near.set, named, at, y - blend_radius, n) }
 
     spec before = near.set
@@ -468,12 +438,7 @@ inline fn Walk.look(edit self, x: Int, edit near: Near) {
   near.right = min(near.right, @row[@at].end + blend_radius)
   spec var end: Int = @at
   for n in @at..@row.size {
-    invariant end == n, n == @at or @row[n - 1].end <= x + blend_radius
-    invariant adds_runs(near.set, old near.set, @row, @at, n)
-    invariant near.right == min(old near.right, @row[@at].end + blend_radius)
-
     run = @row[n]
-    proof features.in_union(near.set, run.set)
     near.set |= run.set
     spec end += 1
     if run.end > x + blend_radius {
@@ -520,7 +485,6 @@ fn RoughMatches.collect(
     invariant left == start_of(sure, n), @is_collected(drawing, y, left), @is_unpadded()
     invariant walk.row == columns, walk.can_look(left), color_start(colors, color) <= left
 
-    proof runs.pixels_of_run(sure, n)
     while run.set == 0 and left < run.end {
       invariant start_of(sure, n) <= left <= run.end,
         @is_collected(drawing, y, left),
@@ -531,34 +495,27 @@ fn RoughMatches.collect(
       while colors[color].end <= left { color += 1 }
       var near = Near { right: min(run.end, colors[color].end) }
       walk.look(left, edit near)
-      proof bands.colors_of_run(colors, color)
       prove every x in left..near.right { near.set == drawing.sure().near(x, y, blend_radius) } by {
         features.same_features(near.set, drawing.sure().near(x, y, blend_radius))
       }
 
-      spec before = self
       @row.push(Run { end: u16(near.right), set: 0 })
       @colors.push(colors[color].color)
       @near.push(near.set)
       @places = proof_only(@places + [@colors.size])
-      proof one_more_stretch(before, self, drawing, y, left)
       left = near.right
     }
 
     if run.set != 0 {
-      spec before = self
       @row.push(run)
       @places = proof_only(@places + [@colors.size])
-      proof one_more_stretch(before, self, drawing, y, left)
     }
 
     left = run.end
   }
 
-  spec unpadded = self
   @colors.grow_to(@colors.size.round_up(lanes), 0)
   @near.grow_to(@colors.size, 0)
-  proof same_stretches(unpadded, self, drawing, y, drawing.width)
 }
 
 // Gives each stretch the nearest of the features that it could be a blend of. One that's no blend
@@ -593,8 +550,6 @@ simd fn RoughMatches.settle(
       lane = next % lanes
       if lane == 0 { (sets, blends) = @match_block(next, swatches) }
       set = sets[lane]
-      prove set == color_rules.rough_match(@colors[next], swatches, @near[next])
-      prove every x in start..run.end { drawing.is_stray(x, line) == not has_bit(blends, lane) }
       prove drawing.is_stray(start, line) == not has_bit(blends, lane)
       doubts.unsure += run.end - start
       if ((blends >> lane) & 1) == 0 {
@@ -609,7 +564,6 @@ simd fn RoughMatches.settle(
       next += 1
     }
 
-    prove every x in start..run.end { set == drawing.matched(x, line) }
     runs.add(edit @settled, run.end, set)
     start = run.end
   }
@@ -627,10 +581,6 @@ inline fn RoughMatches.match_block(
   var allowed = block(@near, first)
   blends = shades.blends(colors, swatches, allowed)
   for k in 0..lanes {
-    invariant every j in 0..lanes {
-      allowed[j] == if j >= k or has_bit(blends, j) { @near[first + j] } else { features.all }
-    }
-
     allowed[k] = if ((blends >> k) & 1) == 1 { allowed[k] } else { features.all }
   }
 

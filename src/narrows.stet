@@ -44,13 +44,10 @@ pub fn find(plan: Plan, margin: Size) -> Plan {
     find_between(plan, margin, n * share, min((n + 1) * share, count))
   })
 
-  spec found = shares
   var bands = List<Rows<Run>>()
   for n, more in take shares {
     invariant are_bands_of(bands, parts, 0, min(n * share, count))
 
-    prove are_bands_of(found[n], parts, n * share, min((n + 1) * share, count))
-    proof more_bands(bands, more, parts, n * share, min((n + 1) * share, count))
     bands.append(more)
   }
 
@@ -123,7 +120,6 @@ inline fn add_row(
   claim is_done(bands, band, parts, _first_band, y + 1)
 
   band.push(row)
-  prove has_lines(band, parts, _first_band + bands.size)
   if band.count() == band_rows or y == height - 1 { bands.push(band.take_rows()) }
 }
 
@@ -142,8 +138,6 @@ fn widen_survivors(cleared: [Run], reach: Size, edit spans: List<Span>) {
     invariant every span in spans {
       span.start <= max(start - reach, 0) and span.end <= start + reach
     }
-
-    invariant are_widened(spans, cleared, reach, start)
 
     spec before = spans
     if gutters.survivor(run.set) is some(feature) {
@@ -171,23 +165,17 @@ fn overlay(spans: [Span], width: u16, edit row: List<Run>) {
       invariant is_overlaid(row, spans), width_of(row) <= width
       invariant is_sweep(spans, n, started, width_of(row), covering, last_ends)
 
-      proof swept(spans, width, n, started, width_of(row), covering, last_ends, next.start)
       runs.add(edit row, next.start, covering)
-      proof features.in_union(covering, features.only(next.feature))
       covering |= features.only(next.feature)
       last_ends[next.feature] = next.end
       started += 1
-      prove started <= spans.size, spans[started - 1] == next
     }
 
     if last_ends[ending.feature] == ending.end {
-      proof swept(spans, width, n, started, width_of(row), covering, last_ends, ending.end)
       runs.add(edit row, ending.end, covering)
-      proof features.in_difference(covering, features.only(ending.feature))
       covering &= ~features.only(ending.feature)
     }
   }
 
-  proof swept(spans, width, spans.size, started, width_of(row), covering, last_ends, width)
   runs.add(edit row, width, 0)
 }

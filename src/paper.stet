@@ -78,8 +78,4 @@ pub proof fn pixels_under(scale: Scale, dot: Int, other: Int, apart: Int) {
   require dot >= 0, other >= 0, dot - other <= apart
 
   claim dot * pixels / dots - other * pixels / dots <= (apart * pixels).ceil_div(dots)
-
-  prove dot * pixels <= other * pixels + apart * pixels
-  prove dot * pixels / dots * dots
-    < (other * pixels / dots + (apart * pixels).ceil_div(dots) + 1) * dots
 }

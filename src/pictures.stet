@@ -87,15 +87,6 @@ pub proof fn same_pixels(one: Picture, other: Picture) {
   }
 
   claim one == other
-
-  unfold one.is_whole()
-  unfold other.is_whole()
-  prove every y in 0..one.height { one.rows[y] == other.rows[y] } by {
-    prove every x in 0..one.width { one.rows[y][x] == other.rows[y][x] } by {
-      unfold one.at(x, y)
-      unfold other.at(x, y)
-    }
-  }
 }
 
 pub proof fn features_of_columns(picture: Picture, x: Int, top: Int, bottom: Int) {
@@ -105,11 +96,7 @@ pub proof fn features_of_columns(picture: Picture, x: Int, top: Int, bottom: Int
       == any y in top..bottom { has_bit(picture.at(x, y), feature) }
   }
 
-  unfold picture.column(x, top, bottom)
-  if top < bottom {
-    features_of_columns(picture, x, top, bottom - 1)
-    features.in_union(picture.column(x, top, bottom - 1), picture.at(x, bottom - 1))
-  }
+  if top < bottom { features_of_columns(picture, x, top, bottom - 1) }
 }
 
 // A run's pixels have its set, and those on each side of it don't.
@@ -120,10 +107,6 @@ pub proof fn run_in_picture(picture: Picture, y: Int, row: [Run], n: Int) {
     picture.at(runs.start_of(row, n) - 1, y) != row[n].set
       and picture.at(row[n].end, y) != row[n].set
   }
-
-  runs.pixels_of_run(row, n)
-  if n > 0 { runs.pixels_of_run(row, n - 1) }
-  if n + 1 < row.size { runs.pixels_of_run(row, n + 1) }
 }
 
 pub proof fn column_in_two(picture: Picture, x: Int, top: Int, middle: Int, bottom: Int) {
@@ -132,9 +115,7 @@ pub proof fn column_in_two(picture: Picture, x: Int, top: Int, middle: Int, bott
   claim picture.column(x, top, bottom)
     == (picture.column(x, top, middle) | picture.column(x, middle, bottom))
 
-  unfold picture.column(x, middle, bottom)
   if middle < bottom {
-    unfold picture.column(x, top, bottom)
     column_in_two(picture, x, top, middle, bottom - 1)
     (a, b, c) = (
       picture.column(x, top, middle),
@@ -148,22 +129,11 @@ pub proof fn column_in_two(picture: Picture, x: Int, top: Int, middle: Int, bott
 pub proof fn short_columns(picture: Picture, y: Int) {
   claim every x in 0..picture.width { picture.column(x, y, y + 1) == picture.at(x, y) }
   claim every x in 0..picture.width { picture.column(x, y, y) == 0 }
-
-  prove every x in 0..picture.width { picture.column(x, y, y + 1) == picture.at(x, y) } by {
-    unfold picture.column(x, y, y + 1) 2
-  }
 }
 
 pub proof fn column_has(picture: Picture, x: Int, top: Int, y: Int, bottom: Int) {
   require top <= y < bottom
   claim (picture.column(x, top, bottom) & picture.at(x, y)) == picture.at(x, y)
-
-  column_in_two(picture, x, top, y, bottom)
-  column_in_two(picture, x, y, y + 1, bottom)
-  unfold picture.column(x, y, y + 1) 2
-  (above, own, below) =
-    (picture.column(x, top, y), picture.at(x, y), picture.column(x, y + 1, bottom))
-  prove ((above | (own | below)) & own) == own by bits
 }
 
 pub proof fn column_of_one(picture: Picture, x: Int, top: Int, bottom: Int, set: FeatureSet) {

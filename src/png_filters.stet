@@ -81,8 +81,6 @@ pub fn undo(edit lines: [u8], row_size: Size, step: Size) {
       prove row_of(lines, done - 1, row_size) == row_of(before, done - 1, row_size)
     }
 
-    prove row_of(lines, y - 1, row_size) == before[start - row_size..start]
-    prove row_of(old lines, y, row_size) == before[start + 1..start + 1 + row_size]
     prove is_line_undone(lines, old lines, y, row_size, step)
   }
 }
@@ -94,11 +92,7 @@ simd fn undo_row(filter: u8, above: [u8], edit row: [u8], step: Size) {
 
   match filter {
     0 => {}
-    1 => for n in step..row.size {
-      invariant is_undone(row, 1, old row, above, step, n), row[n..] == (old row)[n..]
-
-      row[n] = row[n] +% row[n - step]
-    }
+    1 => for n in step..row.size { row[n] = row[n] +% row[n - step] }
     2 => for n in 0..row.size { row[n] = row[n] +% above[n] }
     3 => {
       for n in 0..step { row[n] = row[n] +% above[n] / 2 }

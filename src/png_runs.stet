@@ -68,18 +68,12 @@ pub inline fn Unfilterer.add(edit self, lines: Lines, visit: fn([ColorRun])) {
   line_size = 1 + @width * @step
   var first = 0
   for y in 0..(lines.end - lines.start) / line_size {
-    invariant @width == old @width, @step == old @step
     invariant 0 <= first < lines.stretches.size,
       lines.stretches[first].start <= lines.start + y * line_size
 
     start = lines.start + y * line_size
-    while lines.stretches.get(first + 1) is some(next) and next.start <= start {
-      invariant 0 <= first < lines.stretches.size, lines.stretches[first].start <= start
+    while lines.stretches.get(first + 1) is some(next) and next.start <= start { first += 1 }
 
-      first += 1
-    }
-
-    proof later_stretches(lines.stretches, first, @step, lines.stream, lines.stream.size)
     prove start + line_size <= lines.end
     first += @read_line(lines.stretches[first..], start, lines.stream)
     visit(@above)
@@ -121,17 +115,14 @@ inline fn Unfilterer.read_line_by(
 
   turned = advanced(stretches[0].pattern, start - stretches[0].start, step)
   filter = turned & 255
-  proof filter_byte(stretches[0], turned, step, stream, start, end_of(stretches, 0, stream.size))
   finished = cut_into_pixels(stretches, start + 1, @width, step, edit @changes, stream)
 
   spec line = stream[start..end]
   spec (changes, earlier) = (@changes, @sum)
-  proof in_line(changes, stream, start, @width, step)
   sum = line_sum(filter, @changes, @width, step, proof_only(line))
   @sum.append(sum)
   proof if earlier.is_of(stream[..start]) {
     adler.joined(@sum, earlier, sum, stream[..start], line)
-    prove stream[..start] + line == stream[..end]
   }
 
   match filter {
@@ -152,7 +143,6 @@ inline fn Unfilterer.read_line_by(
     undone(@row, changes, @above, @above, guess, stream, start, @width, step)
   }
 
-  prove is_unfiltered(@row, @above, stream, start, @width, step)
   swap(edit @row, edit @above)
   finished
 }
@@ -218,12 +208,6 @@ inline fn add_run(edit row: List<ColorRun>, end: Size, color: u32) {
   } else {
     row.push(ColorRun { end: u32(end), color })
   }
-
-  prove is_color_row(row, end)
-  proof {
-    bands.same_colors(old row, row)
-    bands.colors_of_run(row, row.size - 1)
-  }
 }
 
 inline fn line_sum(
@@ -238,17 +222,13 @@ inline fn line_sum(
 
   line_size = 1 + width * step
   var total = Int(filter), twice_weighted = 2 * line_size * filter, start = 0
-  proof first_sums(line)
   for n, run in row {
     invariant start == color_start(row, n), start * step <= width * step
     invariant total == line[..1 + start * step].sum(),
       twice_weighted == 2 * weight_of(line, 1 + start * step)
 
     count = run.end - start
-    proof {
-      bands.colors_of_run(row, n)
-      sums_of_run(line, run.color, start, run.end, width, step)
-    }
+    proof sums_of_run(line, run.color, start, run.end, width, step)
 
     start = run.end
     if run.color == 0 { continue }
@@ -258,7 +238,6 @@ inline fn line_sum(
       invariant pixel_total == bytes_total(run.color, k),
         pixel_weighted == bytes_weighted(run.color, k)
 
-      prove ((run.color >> (8 * k)) & 255) == byte_of(run.color, k) by { cases k }
       pixel_total += (run.color >> (8 * k)) & 255
       pixel_weighted += pixel_total
     }
@@ -317,7 +296,6 @@ inline fn undo(
         over = copy_above(above, over, change.end, edit row)
         (x, left, corner) = (change.end, above[over].color, above[over].color)
         proof {
-          bands.colors_of_run(above, over)
           same_as_above(before, row, changes, above, guess, step, start, x)
         }
       } else {
@@ -349,23 +327,13 @@ inline fn copy_above(above: [ColorRun], over: Int, end: Size, edit row: List<Col
     color_at(row, x) == if x < start { color_at(old row, x) } else { color_at(above, x) }
   }
 
-  proof bands.colors_of_run(above, over)
   add_run(edit row, min(end, above[over].end), above[over].color)
   if end <= above[over].end { return over }
 
   var last = over + 1
-  while above[last].end < end {
-    invariant last > over, color_start(above, last) < end, last <= above.size
+  while above[last].end < end { last += 1 }
 
-    last += 1
-  }
-
-  spec before = row
   row.extend(above[over + 1..last])
-  proof {
-    more_runs(before, row, above, over + 1, last)
-    bands.colors_of_run(above, last)
-  }
 
   add_run(edit row, end, above[last].color)
   last
@@ -392,15 +360,7 @@ inline fn guessed(guess: Guess, left: u32, up: u32, corner: u32, step: Step) -> 
     :paeth => {
       var pixel: u32 = 0
       for k in 0..step {
-        invariant pixel <= byte_mask(k)
-        invariant every j in 0..k { byte_of(pixel, j) == guess_of(guess, left, up, corner, j) }
-
         byte = png_filters.paeth(left.le_bytes()[k], up.le_bytes()[k], corner.le_bytes()[k])
-        proof {
-          byte_in_memory(left, k)
-          byte_in_memory(up, k)
-          byte_in_memory(corner, k)
-        }
 
         proof one_more_byte(pixel, byte, k)
         pixel |= u32(byte) << (8 * k)

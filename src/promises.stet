@@ -141,6 +141,8 @@ pub proof fn no_conflict_is_hidden(
   reach = (apart * pixels).ceil_div(dots)
   (x, other_x) = (one.x * pixels / dots, other.x * pixels / dots)
   (y, other_y) = (one.y * pixels / dots, other.y * pixels / dots)
+
+  // The pixels under the two dots are within the reach that's searched.
   prove plan.picture().at(x, y) == features.only(pair.first)
   prove plan.picture().at(other_x, other_y) == features.only(pair.second)
   paper.pixels_under(gauge.scale, one.x, other.x, apart)
@@ -220,10 +222,6 @@ pub proof fn map_of_tiles(
   prove every y in 0..map.height {
     every x in 0..map.width {
       render.is_inked(shown.at(x, y), tiles, x, y) == is_inked(shown, assigned, gauge.dpi, x, y)
-    }
-  } by {
-    prove every n, tile in tiles {
-      tile.pattern.is_black(x, y) == textures.is_black(assigned[n], gauge.dpi, x, y)
     }
   }
 }

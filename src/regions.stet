@@ -33,10 +33,8 @@ pub fn find(plan: Plan, enough: Size) -> List<Region> {
 
   var finder = Finder(plan.width, enough, proof_only(plan.picture()))
   for y in 0..plan.height {
-    invariant finder.is_at(0),
-      finder.y == y,
-      finder.enough == enough,
-      finder.known.picture == plan.picture()
+    // The pieces so far describe just the rows above this one.
+    invariant finder.is_at(0), finder.y == y
 
     finder.add(plan.row(y))
   }
@@ -80,9 +78,7 @@ simd fn Finder.add(edit self, row: [Run]) {
   var left: u16 = 0, passed = 0
   for n, run in row {
     invariant left == start_of(row, n), @is_at(left), @is_like(old self)
-    invariant 0 <= passed <= @above.size, every k in 0..passed { @above[k].right <= left }
 
-    proof pictures.run_in_picture(picture, @y, row, n)
     if run.set != 0 {
       while passed < @above.size and @above[passed].right <= left {
         invariant 0 <= passed <= @above.size, every k in 0..passed { @above[k].right <= left }
@@ -97,8 +93,6 @@ simd fn Finder.add(edit self, row: [Run]) {
       } else {
         @add_strip(left, run.end, run.set, passed)
       }
-    } else {
-      proof empty_run(self, left, run.end)
     }
 
     left = run.end
@@ -116,15 +110,7 @@ inline fn Finder.continue_strip(edit self, take above: Strip) {
   proved require is_run(picture, @y, above.left, above.right, above.set)
   claim @is_at(above.right), @is_like(old self)
 
-  prove is_strip(above, @known, @enough, @y - 1)
-  prove every x in above.left..above.right { is_top(@tops[x], picture, x, @y) } by {
-    next_top(@tops[x], picture, x, @y)
-  }
-
-  proof {
-    strip_above(self, above.left, above.right, above.set, above)
-    own_links(@links, picture, @known.seeds)
-  }
+  proof strip_above(self, above.left, above.right, above.set, above)
 
   var strip = above
   strip.square = @grown_square(strip)
@@ -158,8 +144,6 @@ inline fn Finder.grown_square(self, strip: Strip) -> u16 {
   prove if strip.top <= top { is_square(picture, left + square, @y, square + 1) }
   prove every x in left + square..right {
     reach_up(@tops, x + 1, square + 1, top) == is_square(picture, x, @y, square + 1)
-  } by {
-    square_by_tops(@tops, picture, @y, strip, x, square + 1)
   }
 
   square + u16(strip.top <= top or has_columns(@tops, strip, top, square + 1))
@@ -204,17 +188,13 @@ inline fn Finder.link_above(
     are_tops(@tops, picture, right, @y)
 
   var joined: Size? = none, square: u16 = 0, covered = left
-  proof {
-    own_links(@links, picture, @known.seeds)
-    joined_to_itself(picture, Pixel { x: left, y: @y })
-  }
+  proof joined_to_itself(picture, Pixel { x: left, y: @y })
 
   spec var end = first
   for n in first..@above.size {
     invariant end == n, left <= covered, n == first or covered <= max(@above[n - 1].right, left)
     invariant is_linked(old self, @links, left, min(covered, right), set, joined, square)
     invariant are_tops(@tops, picture, min(covered, right), @y)
-    invariant every k in first..n { @above[k].set != set or @above[k].right <= covered }
 
     other = @above[n]
     if other.left >= right { break }
@@ -265,6 +245,8 @@ inline fn has_columns(tops: [u16], strip: Strip, top: u16, side: Size) -> Bool {
   while right <= strip.right {
     invariant strip.left <= right - side <= checked < right, checked <= strip.right
     invariant every x in right - side..checked { tops[x] <= top }
+
+    // No square has been jumped over.
     invariant every x in strip.left + side - 1..right - 1 { not reach_up(tops, x + 1, side, top) }
 
     short = last_below(tops, checked, right, top) else {
@@ -289,16 +271,11 @@ inline fn last_below(tops: [u16], start: Size, end: Size, top: u16) -> Int? {
 
   var right = end
   while right > start {
-    invariant start <= right <= end, every x in right..end { tops[x] <= top }
-
     left = max(right - lanes, start)
     block = tops[left..left + lanes]
     all = masks.bitmask_x32(k => block[k] > top)
     found = all & (u32.max_value() >> (lanes - (right - left)))
     proof last_bit(all, found, right - left)
-    prove every x in left + found.bit_width()..right { tops[x] <= top } by {
-      prove not has_bit(all, x - left)
-    }
 
     if found != 0 { return left + found.bit_width() - 1 }
     right = left
@@ -323,9 +300,7 @@ fn Finder.into_regions(take self) -> List<Region> {
 
     // A set's root is its earliest piece.
     root = links.find(piece)
-    prove is_link(finder.links, finder.known.picture, seeds, piece) by {
-      unfold are_links(finder.links, finder.known.picture, seeds)
-    }
+    prove is_link(finder.links, finder.known.picture, seeds, piece)
 
     if root == piece {
       positions.push(regions.size)
@@ -333,7 +308,6 @@ fn Finder.into_regions(take self) -> List<Region> {
       spec roots = roots + [piece]
     } else {
       proof {
-        same_region(finder.known.picture, seeds[piece], seeds[root])
         same_reach(extent, finder.known.picture, seeds[root], seeds[piece])
         both_reached(regions[positions[root]], extent, finder.known.picture, seeds[root])
       }

@@ -56,13 +56,6 @@ pub fn map(plan: Plan, scale: Scale, tiles: [Tile], margin: Size) -> Sheet {
     }
   } by {
     prove y / rows < drawn.size, y % rows < drawn[y / rows].lines.size
-    prove is_line(
-      drawn[y / rows].lines[y % rows],
-      shown(plan, scale),
-      tiles,
-      margin,
-      y / rows * rows + y % rows,
-    )
   }
 
   printed
@@ -116,14 +109,11 @@ fn draw_band(
   lag = clearing.lag()
   for newest in first..bottom + lag {
     invariant clearing.is_at(picture, margin, first, newest)
-    invariant canvas.width == scale.width, canvas.is_white_from(0)
     invariant are_drawn(canvas.finished, picture, tiles, margin, top, max(newest - lag, top))
 
     if newest < scale.height {
       scale_row(plan.row(scale.pixel_under(newest)), columns, edit scaled, proof_only(scale))
-      prove picture.has_row(newest, scaled) by {
-        prove every x in 0..scale.width { 0 <= x * scale.plan_width / scale.width < plan.width }
-      }
+      prove picture.has_row(newest, scaled)
 
       clearing.add(scaled)
     } else {
@@ -159,10 +149,7 @@ inline fn scale_row(row: [Run], columns: [u16], edit scaled: List<Run>, scale: P
       set_at(scaled, x) == set_at(row, x * scale.plan_width / scale.width)
     }
 
-    proof {
-      runs.pixels_of_run(row, n)
-      paper.dots_showing(scale, start_of(row, n), run.end)
-    }
+    proof paper.dots_showing(scale, start_of(row, n), run.end)
 
     runs.add(edit scaled, columns[run.end], run.set)
   }
@@ -179,13 +166,11 @@ simd fn ink_row(near: [Run], y: Size, tiles: [Tile], edit canvas: Canvas) {
 
   var left = 0
   for n, run in near {
-    invariant canvas.width == old canvas.width, canvas.finished == old canvas.finished
     invariant left == start_of(near, n), canvas.is_white_from(left)
     invariant every x in 0..left {
       is_black_in(canvas.line(), x) == is_inked(set_at(near, x), tiles, x, y)
     }
 
-    proof runs.pixels_of_run(near, n)
     if gutters.survivor(run.set) is some(feature) { canvas.paint(left, run.end, tiles[feature], y) }
     left = run.end
   }

@@ -60,10 +60,6 @@ pub proof fn same_start(row: [Run], other: [Run], count: Int) {
   require every n in 0..count { row[n].set == other[n].set and row[n].end <= other[n].end }
   require every n in 0..count - 1 { row[n].end == other[n].end }
   claim every x in 0..start_of(row, count) { set_at(other, x) == set_at(row, x) }
-
-  prove every x in 0..start_of(row, count) { set_at(other, x) == set_at(row, x) } by {
-    pixels_of_run(other, run_at(row, x))
-  }
 }
 
 inline fn Run.bits(self) -> u32 { u32(@end) | (u32(@set) << 16) }
@@ -81,22 +77,12 @@ pub inline fn add(edit row: List<Run>, end: u16, set: FeatureSet) {
     if end <= last.end { return }
     if last.set == set {
       last.end = end
-      proof {
-        same_start(old row, row, row.size)
-        pixels_of_run(row, row.size - 1)
-      }
 
       return
     }
   }
 
-  if end > 0 {
-    row.push(Run { end, set })
-    proof {
-      same_start(old row, row, row.size - 1)
-      pixels_of_run(row, row.size - 1)
-    }
-  }
+  if end > 0 { row.push(Run { end, set }) }
 }
 
 // How many runs are compared at once.
@@ -180,10 +166,6 @@ pub proof fn one_more_run(row: [Run], longer: [Run]) {
   claim every x in 0..longer[last].end {
     set_at(longer, x) == if x < width_of(row) { set_at(row, x) } else { longer[last].set }
   }
-
-  prove is_in_order(longer)
-  same_start(row, longer, row.size)
-  pixels_of_run(longer, last)
 }
 
 // A union goes on with the runs that both rows have next.
@@ -202,16 +184,12 @@ proof fn shared_runs(row: [Run], longer: [Run], first: [Run], i: Int, second: [R
   claim longer[longer.size - 1] == first[i + same - 1], first[i + same - 1] == second[j + same - 1]
   claim is_merged(longer, first[i + same - 1].end, first, second, :union)
 
-  prove is_in_order(longer)
   same_start(row, longer, row.size)
   prove every x in width_of(row)..width_of(longer) {
     set_at(longer, x) == set_at(first, x) and set_at(longer, x) == set_at(second, x)
   } by {
     n = run_at(longer, x)
     prove row.size <= n < longer.size
-    prove start_of(longer, n) <= x
-    pixels_of_run(first, i + n - row.size)
-    pixels_of_run(second, j + n - row.size)
   }
 }
 

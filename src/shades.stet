@@ -37,7 +37,6 @@ pub inline fn nearest(
     }
 
     (color, alone) = (swatch.color, u32(features.only(swatch.feature)))
-    prove every set: u16 { ((u32(set) & alone) != 0) == has_bit(set, swatch.feature) } by bits
     if (wanted & alone) == 0 { continue }
     for k in 0..lanes {
       invariant every j in 0..lanes {
@@ -67,10 +66,7 @@ pub inline fn blends(colors: [Rgb; lanes], swatches: [Swatch], near: [FeatureSet
   var bounds = [u16(0); lanes]
   wanted = union(near)
   for n, swatch in swatches {
-    invariant every k in 0..lanes { has_bounds(bounds[k], colors[k], swatches, near[k], n) }
-
     (color, alone) = (swatch.color, features.only(swatch.feature))
-    prove every set: u16 { ((set & alone) != 0) == has_bit(set, swatch.feature) } by bits
     if (wanted & alone) == 0 { continue }
     for k in 0..lanes {
       invariant every j in 0..lanes {
@@ -108,12 +104,7 @@ inline fn union(sets: [FeatureSet; lanes]) -> FeatureSet {
   claim every set in sets { features.is_within(set, result) }
 
   var all: FeatureSet = 0
-  for k, set in sets {
-    invariant every j in 0..k { features.is_within(sets[j], all) }
-
-    proof features.in_union(all, set)
-    all |= set
-  }
+  for set in sets { all |= set }
 
   all
 }
@@ -128,12 +119,6 @@ pub fn Mixes.new(swatches: [Swatch]) -> Mixes { Mixes { swatches } }
 // Whether a color is close to a mix of the swatches of two different features in a set.
 pub fn Mixes.has(edit self, color: Rgb, set: FeatureSet) -> Bool {
   claim result == color_rules.is_mix(color, @swatches, set), @swatches == old @swatches
-
-  prove every first in 0..16 {
-    every second in 0..16 {
-      if first < second and has_bit(set, first) and has_bit(set, second) { set.count_ones() >= 2 }
-    }
-  } by bits
 
   if set.count_ones() < 2 { return false }
   if @answers.get((color, set)) is some(known) { return known }

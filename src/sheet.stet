@@ -61,11 +61,7 @@ pub fn Sheet.new(width: Side, height: Side, take strips: List<Strip>, _strip_row
 
   spec given = strips
   var parts = List<Part>()
-  for n, strip in take strips {
-    invariant parts.size == n, every k in 0..n { parts[k] == given[k].part }
-
-    parts.push(take strip.part)
-  }
+  for strip in take strips { parts.push(take strip.part) }
 
   proof all_strips(given, parts, width, height, _strip_rows)
   Sheet { width, height, stream: deflate.join(parts), lines: proof_only(lines_of(given)) }
@@ -136,9 +132,7 @@ pub inline fn Canvas.paint(edit self, left: Size, right: Size, tile: Tile, y: Si
 
   if tile.shape is :blank { return }
   (first, end) = (left / 8, (right + 7) / 8)
-  spec (before, dots) = (@lines, @start + 1)
   paint_bytes(edit @lines[@start + 1 + first..][..end - first + block_size], left, right, tile, y)
-  proof painted(before, @lines, @start, @line_size, left, right, tile.pattern, y)
 
   if tile.shape is not :solid {
     @guesses.push(Guess { end: @start + 1 + end, distance: repeat_distance(tile, @line_size) })
@@ -156,7 +150,6 @@ inline fn paint_bytes(edit bytes: [u8], left: Size, right: Size, tile: Tile, y: 
   (earlier, source) = (bytes[0], tile.row(y))
   var phase = first % tile.period
   spec var skipped = first - phase
-  proof whole_periods_before(tile, first)
   for at in 0..count by block_size {
     invariant 0 <= phase < tile.period,
       skipped == first + at - phase,
@@ -171,7 +164,6 @@ inline fn paint_bytes(edit bytes: [u8], left: Size, right: Size, tile: Tile, y: 
     phase += block_size
     if phase >= tile.period {
       phase -= tile.period
-      proof sum_of_multiples(8 * skipped, 8 * tile.period, tile.pattern.period)
       spec skipped += tile.period
     }
   }
@@ -237,14 +229,11 @@ inline fn pack(lines: [u8], start: Size, end: Size, guesses: [Guess], edit packe
     guessed = Distance(guess.distance)
     next_guess += 1
     while at < guess.end {
-      invariant start <= at <= end, packer.contents == old packer.contents + lines[start..at]
-
       var distance = before, length = repeat_length(lines, at, end, 1)
 
       // A copy of the byte before takes the fewest bits, so a long one can't be beaten.
       if length < max_length {
         for other in [above, guessed] {
-          invariant at + length <= end
           invariant length == 0 or huffman.is_copy(lines, at, at + length, distance.bytes)
 
           other_length = repeat_length(lines, at, end, other.bytes)
@@ -272,13 +261,8 @@ inline fn repeat_length(lines: [u8], start: Size, end: Size, distance: Size) -> 
 
   if distance > start { return 0 }
   for at in start..end by lanes {
-    invariant huffman.is_copy(lines, start, min(at, end), distance)
-
     (here, earlier) = (lines[at..at + lanes], lines[at - distance..][..lanes])
     changed = masks.bitmask_x64(k => here[k] != earlier[k])
-    prove every n in at..at + changed.trailing_zeros() { lines[n] == lines[n - distance] } by {
-      prove not has_bit(changed, n - at)
-    }
 
     if changed != 0 { return min(at + changed.trailing_zeros(), end) - start }
   }

@@ -146,11 +146,9 @@ pub fn Expander.add(edit self, tokens: [Token]) -> Lines {
   stream: ProofOnly<List<u8>> = proof_only(expanded(earlier, tokens))
   (start, end) = (@delivered, size - size % @line_size)
   first = covering(stretches, start)
-  proof later_stretches(stretches, first, @step, stream, size)
   lines = Lines { stretches: stretches[first..], step: @step, start, end, stream }
 
   kept = covering(stretches, max(min(end, size - max_distance), 0))
-  proof later_stretches(stretches, kept, @step, stream, size)
   stretches.remove_range(0, kept)
   (@stretches, @size, @stream, @delivered) = (stretches, size, stream, end)
   lines
@@ -217,13 +215,10 @@ inline fn expand_by(
   var size = old_size
   for n, token in tokens {
     invariant size == expanded(stream, tokens[..n]).size
-    invariant hold(stretches, step, expanded(stream, tokens[..n]), size)
 
     bytes: ProofOnly<List<u8>> = proof_only(expanded(stream, tokens[..n + 1]))
-    proof one_more_token(stretches, step, stream, tokens, n)
     if token.distance == 0 {
       byte = u32(u8(token.count))
-      proof first_byte(byte, step)
       append(edit stretches, size, byte, 1, step, bytes)
       size += 1
     } else {

@@ -86,7 +86,6 @@ pub proof fn repeats_at_its_spacing(texture: Texture, dpi: Dpi, x: Int, y: Int) 
     (period * 2540 - texture.spacing.units * dpi).abs() <= 1270
   }
 
-  same_remainder(x, period, period)
   same_remainder(y, period, period)
   same_remainder(x + y, period, period)
   same_remainder(x - y, period, period)
@@ -165,9 +164,7 @@ inline fn Pattern.stripes(self, position: Int) -> u32 {
   }
 
   first = position.floor_mod(@period)
-  prove every k in 0..lanes { @phases[first + k] == (position + k).floor_mod(@period) } by {
-    remainder_of_sum(position, k, @period)
-  }
+  prove every k in 0..lanes { @phases[first + k] == (position + k).floor_mod(@period) }
 
   stroke = u16(@stroke)
   masks.bitmask_x32(k => @phases[first + k] < stroke)
@@ -181,9 +178,7 @@ inline fn Pattern.round_dots(self, x: Size, y: Size) -> u32 {
   }
 
   first = x % @period
-  prove every k in 0..lanes { @phases[first + k] == (x + k).floor_mod(@period) } by {
-    remainder_of_sum(x, k, @period)
-  }
+  prove every k in 0..lanes { @phases[first + k] == (x + k).floor_mod(@period) }
 
   down = 2 * (y % @period) + 1 - @stroke
   room = i32(@stroke * @stroke - down * down)
@@ -194,17 +189,11 @@ inline fn Pattern.round_dots(self, x: Size, y: Size) -> u32 {
   })
 }
 
-proof fn remainder_of_sum(first: Int, second: Int, period: Int) {
-  require period >= 1, second >= 0
-  claim (first.floor_mod(period) + second) % period == (first + second).floor_mod(period)
-}
-
 // A pattern repeats after any whole number of periods, across and down.
 pub proof fn repeats(pattern: Pattern, x: Int, y: Int, across: Int, down: Int) {
   require across % pattern.period == 0, down % pattern.period == 0 or pattern.shape is :vertical
   claim pattern.is_black(x + across, y + down) == pattern.is_black(x, y)
 
-  same_remainder(x, across, pattern.period)
   if pattern.shape is not :vertical {
     same_remainder(y, down, pattern.period)
     same_remainder(x + y, across, pattern.period)

@@ -41,19 +41,13 @@ pub simd fn Tile.new(pattern: Pattern) -> Tile {
   period = block_size.round_up(pattern.period / pattern.period.gcd(8))
   rows = if pattern.shape is :vertical { 1 } else { pattern.period }
   row_size = period + block_size
-  proof whole_periods(period, pattern.period, pattern.period.gcd(8))
 
   // A row's last word may spill into the next row, which is written later.
   var bytes = List.filled(rows * row_size + lanes / 8, u8(0))
   for y in 0..rows {
     invariant has_rows(bytes, pattern, row_size, y)
 
-    spec before = bytes
     add_row(edit bytes, y * row_size, row_size, pattern, y)
-    prove every above in 0..y { has_row(bytes, above * row_size, row_size, pattern, above) } by {
-      prove above * row_size + row_size <= y * row_size
-      prove has_row(before, above * row_size, row_size, pattern, above)
-    }
   }
 
   Tile { shape: pattern.shape, period, pattern: proof_only(pattern), rows, bytes }
@@ -63,12 +57,7 @@ inline fn add_row(edit bytes: [u8], start: Size, size: Size, pattern: Pattern, y
   claim every at in 0..min(start, bytes.size) { bytes[at] == (old bytes)[at] }
   claim size == 0 or has_row(bytes, start, size, pattern, y)
 
-  for n in 0..size by lanes / 8 {
-    invariant every at in 0..min(start, bytes.size) { bytes[at] == (old bytes)[at] }
-    invariant n == 0 or has_row(bytes, start, n, pattern, y)
-
-    store_dots(edit bytes, start + n, pattern, n, y)
-  }
+  for n in 0..size by lanes / 8 { store_dots(edit bytes, start + n, pattern, n, y) }
 }
 
 // Stores four bytes of a pattern's row, from its byte `n` on.
@@ -94,15 +83,7 @@ pub inline fn Tile.row(self, y: Size) -> [u8] {
   claim every n, byte in result { is_byte_of(byte, @pattern, n, y) }
 
   row = @bytes.chunk(y % @rows, @period + block_size)
-  prove has_row(
-    @bytes,
-    y % @rows * (@period + block_size),
-    @period + block_size,
-    @pattern,
-    y % @rows,
-  )
   prove every n, byte in row { is_byte_of(byte, @pattern, n, y) } by {
-    prove is_byte_of(byte, @pattern, n, y % @rows)
     byte_repeats(byte, @pattern, n, y % @rows, 0, y - y % @rows)
   }
 
@@ -120,12 +101,4 @@ pub proof fn byte_repeats(byte: u8, pattern: Pattern, n: Int, y: Int, across: In
   } by {
     textures.repeats(pattern, 8 * n + k, y, 8 * across, down)
   }
-}
-
-proof fn whole_periods(bytes: Int, dots: Int, divisor: Int) {
-  require dots >= 1, divisor >= 1, dots % divisor == 0, 8 % divisor == 0
-  require dots / divisor >= 1, bytes % (dots / divisor) == 0
-  claim 8 * bytes % dots == 0
-
-  prove 8 * bytes == bytes / (dots / divisor) * (8 / divisor) * dots by { cases divisor }
 }

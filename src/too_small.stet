@@ -108,7 +108,12 @@ fn Gauge.ample_square(self) -> Size {
   claim @is_ample(result)
 
   most_needed = Texture.all.map(texture => @needed(texture)).max() else panic("there are textures")
-  @scale.pixels_spanning(paper.dots_covering(most_needed, @dpi) + 2 * @margin)
+  dots = paper.dots_covering(most_needed, @dpi) + 2 * @margin
+  side = @scale.pixels_spanning(dots)
+
+  // Any larger square covers those dots too.
+  prove every square in side..=max_side { square * @scale.width / @scale.plan_width >= dots }
+  side
 }
 
 // The regions, and then their narrow parts. A square that's ample isn't measured any further.

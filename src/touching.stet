@@ -101,8 +101,6 @@ fn pairs_in(by_band: [Neighbors]) -> List<Pair> {
 
   var found = List<Pair>()
   for first in 0..max_features {
-    invariant are_pairs_before(found, by_band, first, 0)
-
     for second in first + 1..max_features {
       invariant are_pairs_before(found, by_band, first, second)
 
@@ -127,7 +125,6 @@ fn neighbors_between(plan: Plan, distance: Size, top: Size, bottom: Size) -> Nei
   (first, count) = (max(top - distance, 0), min(distance + 1, plan.height))
   var recent = RecentRows(plan.width, count, proof_only(plan.picture()), first)
   var neighbors = [u16(0); max_features]
-  proof no_neighbors(neighbors, plan.picture(), distance, first)
   for y in first..bottom {
     invariant recent.seen == window.Seen { picture: plan.picture(), count, first, end: y }
     invariant are_neighbors(neighbors, plan.picture(), distance, first, y)
@@ -153,14 +150,8 @@ simd fn add_neighbors(edit neighbors: Neighbors, columns: [Run], distance: u16) 
       adds_meetings(found, neighbors, columns, distance, start)
     invariant every k in 0..max_features { is_last_end(last_ends[k], columns, k, start) }
 
-    spec (ends_before, found_before) = (last_ends, found)
     for k in 0..max_features {
       last_ends[k] = if features.has(run.set, k) { run.end } else { last_ends[k] }
-    }
-
-    prove every k in 0..max_features { is_last_end(last_ends[k], columns, k, run.end) } by {
-      prove last_ends[k] == if has_bit(run.set, k) { run.end } else { ends_before[k] }
-      runs.pixels_of_run(columns, n)
     }
 
     leftmost = start - min(distance, start)
@@ -174,8 +165,6 @@ simd fn add_neighbors(edit neighbors: Neighbors, columns: [Run], distance: u16) 
         has_bit(found[a], b) == (has_bit(neighbors[a], b) or meet(columns, a, b, distance, run.end))
       }
     } by {
-      prove found[a] == (found_before[a] | if last_ends[a] > leftmost { near } else { 0 })
-      features.in_union(found_before[a], near)
       one_more_run(columns, n, a, b, distance, last_ends[a], last_ends[b])
     }
 

@@ -44,10 +44,6 @@ pub fn RecentRows.new(
   claim result.seen == Seen { picture, count, first, end: first }
 
   empty_row: List<Run> = [Run { end: u16(width), set: 0 }]
-  proof {
-    pictures.short_columns(picture, first)
-    runs.pixels_of_run(empty_row, 0)
-  }
 
   spec seen = Seen { picture, count, first, end: first }
   RecentRows { seen: proof_only(seen), ring: List.filled(count, empty_row) }
@@ -67,9 +63,7 @@ pub simd fn RecentRows.push(edit self, row: [Run]) {
   @ring[@next].clear()
   @ring[@next].extend(row)
   runs.unite(if @next == 0 { row } else { @since_full[..] }, row, edit @union)
-  prove picture.has_columns(top, y + 1, @union) by {
-    if @next > 0 { joined(picture, top, y, y + 1, @since_full, row, @union) }
-  }
+  prove picture.has_columns(top, y + 1, @union)
 
   @next += 1
   if @next < @ring.size {

@@ -4,8 +4,6 @@ pub proof fn one_more_byte(bytes: [u8], at: Int) {
   require 0 <= at < bytes.size
   claim bytes[..at + 1].sum() == bytes[..at].sum() + bytes[at]
   claim weighted_sum(bytes[..at + 1]) == weighted_sum(bytes[..at]) + bytes[..at + 1].sum()
-
-  unfold weighted_sum(bytes[..at + 1])
 }
 
 proof fn weighted_in_two(first: [u8], later: [u8]) {
@@ -13,12 +11,7 @@ proof fn weighted_in_two(first: [u8], later: [u8]) {
   claim weighted_sum(first + later)
     == weighted_sum(first) + first.sum() * later.size + weighted_sum(later)
 
-  unfold weighted_sum(later)
-  if not later.is_empty() {
-    unfold weighted_sum(first + later)
-    prove (first + later)[..first.size + later.size - 1] == first + later[..later.size - 1]
-    weighted_in_two(first, later[..later.size - 1])
-  }
+  if not later.is_empty() { weighted_in_two(first, later[..later.size - 1]) }
 }
 
 // Sums can be added up in pieces.
@@ -33,12 +26,6 @@ pub proof fn joined(
   claim whole.is_of(first_bytes + later_bytes)
 
   weighted_in_two(first_bytes, later_bytes)
-  remainder_of_product(first_bytes.sum(), later_bytes.size)
-}
-
-proof fn remainder_of_product(a: Int, b: Int) {
-  require a >= 0, b >= 0
-  claim a % modulus * (b % modulus) % modulus == a * b % modulus
 }
 
 pub proof fn checksum_is_right(sum: Adler, bytes: [u8]) {
@@ -107,10 +94,7 @@ proof fn one_more_block(bytes: [u8], count: Int, blocks: Int) {
       - count * bytes[..start].sum()
       + (lanes - count) * added
 
-  if count > 0 {
-    one_more_block(bytes, count - 1, blocks)
-    one_more_byte(bytes, start + count - 1)
-  }
+  if count > 0 { one_more_block(bytes, count - 1, blocks) }
 }
 
 proof fn all_lanes(bytes: [u8], blocks: Int) {
@@ -121,7 +105,6 @@ proof fn all_lanes(bytes: [u8], blocks: Int) {
 
   if blocks == 0 {
     no_blocks(bytes, lanes)
-    unfold weighted_sum(bytes[..0])
   } else {
     all_lanes(bytes, blocks - 1)
     one_more_block(bytes, lanes, blocks - 1)

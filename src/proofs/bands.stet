@@ -18,10 +18,6 @@ pub proof fn same_colors(row: [ColorRun], other: [ColorRun]) {
   require every n in 0..row.size - 1 { row[n].end == other[n].end }
 
   claim every x in 0..width { color_at(other, x) == color_at(row, x) }
-
-  prove every x in 0..width { color_at(other, x) == color_at(row, x) } by {
-    colors_of_run(other, color_run_at(row, x))
-  }
 }
 
 proof fn first_change(changes: u32) {
@@ -45,18 +41,4 @@ proof fn one_more_cut(
   require more.size == found.size + 1, found.is_prefix_of(more)
   require more[found.size].end == x + 1, more[found.size].color == colors[x]
   claim is_cut(more, before, colors, x + 1)
-
-  (row, longer) = (found[before.size..], more[before.size..])
-  prove is_color_row(longer, x + 1)
-  same_colors(row, longer)
-  colors_of_run(longer, row.size)
-  all_alike(colors, color_start(row, row.size), x)
-}
-
-proof fn all_alike(colors: [Rgb], start: Int, last: Int) {
-  require 0 <= start <= last < colors.size, every at in start..last { colors[at + 1] == colors[at] }
-  decreases last - start
-  claim every at in start..last + 1 { colors[at] == colors[last] }
-
-  if start < last { all_alike(colors, start + 1, last) }
 }

@@ -33,8 +33,6 @@ proof fn length_tables(length: Int) {
   claim huffman.lengths[place].base == first_lengths[place]
   claim huffman.lengths[place].extra_bits == length_extra_bits(place)
   claim 0 <= length - first_lengths[place] < 1 << length_extra_bits(place)
-
-  unfold length_place(length)
 }
 
 proof fn length_spelled(length: Int, sizes: Sizes, code: Code, extra: Code, both: Code) {
@@ -46,15 +44,8 @@ proof fn length_spelled(length: Int, sizes: Sizes, code: Code, extra: Code, both
   require both.size == code.size + extra.size
   claim both.is(sizes.head_bits(256 + length)), both.size <= 20
 
-  unfold sizes.head_bits(256 + length)
   length_tables(length)
   bit_strings.number_spells(extra.bits, extra.size)
-  bit_strings.both_spelled(
-    code.bits,
-    code_of(sizes.heads, head_symbol(256 + length)),
-    extra.bits,
-    lowest_first(extra.bits, extra.size),
-  )
 }
 
 proof fn one_more_block(before: [Bool], done: [u8], contents: [u8], block: Block, after: [Bool]) {
@@ -68,12 +59,7 @@ proof fn one_more_block(before: [Bool], done: [u8], contents: [u8], block: Block
       + code_of(block.sizes.heads, 256)
   claim are_blocks(after, contents)
 
-  unfold are_blocks(after, contents)
   unfold is_block(after[before.size..], contents, done.size)
-  prove after[..before.size] == before, contents[..done.size] == done
-  prove after[before.size..]
-    == block.sizes.header() + block.sizes.body(block.tokens) + code_of(block.sizes.heads, 256)
-  prove is_block(after[before.size..], contents, done.size)
 }
 
 proof fn whole_part(blocks: [Bool], all: [Bool], bytes: [u8], contents: [u8]) {
@@ -81,11 +67,6 @@ proof fn whole_part(blocks: [Bool], all: [Bool], bytes: [u8], contents: [u8]) {
   require all.size == 8 * bytes.size,
     every n in 0..all.size { all[n] == has_bit(bytes[n / 8], n % 8) }
   claim is_part_of(bytes, contents)
-
-  unfold is_part_of(bytes, contents)
-  prove bits_of(bytes) == all
-  prove bits_of(bytes)[..blocks.size] == blocks
-  prove bits_of(bytes)[blocks.size..] == empty_block(blocks.size)
 }
 
 // What's written for a token, as the tables give it.
@@ -103,13 +84,9 @@ proof fn token_spelled(token: Token, sizes: Sizes, head: Code, tail: Tail) {
   claim spells(u64(head.bits) | (distance <<% head.size), sizes.bits_for(token))
   claim sizes.bits_for(token).size == head.size + tail.code.size + tail.extra_bits
 
-  unfold sizes.bits_for(token)
   if token.head >= 256 {
     code = code_of(sizes.distances, token.distance_symbol)
     extra = lowest_first(token.distance_extra, tail.extra_bits)
-    bit_strings.number_spells(token.distance_extra, tail.extra_bits)
-    bit_strings.both_spelled(tail.code.bits, code, token.distance_extra, extra)
     bit_strings.both_spelled(head.bits, sizes.head_bits(token.head), distance, code + extra)
-    prove sizes.bits_for(token) == sizes.head_bits(token.head) + (code + extra)
   }
 }

@@ -57,9 +57,6 @@ proof fn block_of_runs(
   require named.has_row(y + down, other), m < other.size, start_of(other, m) <= x < other[m].end
   claim makes_block(other, m, start_of(row, n), row[n])
     == (color_rules.is_block(named, x, y, -1, down) or color_rules.is_block(named, x, y, 1, down))
-
-  pictures.run_in_picture(named, y, row, n)
-  pictures.run_in_picture(named, y + down, other, m)
 }
 
 spec fn is_near_in_row(row: [Run], x: Int, feature: Int) -> Bool {
@@ -93,13 +90,8 @@ proof fn runs_near(set: FeatureSet, before: FeatureSet, row: [Run], first: Int, 
       if has_bit(row[n].set, feature) { is_near_in_row(row, x, feature) }
     }
   } by {
-    runs.pixels_of_run(row, n)
     near_x = max(start_of(row, n), x - blend_radius)
     prove set_at(row, near_x) == row[n].set, near_x <= x + blend_radius
-  }
-
-  prove every near_x in x - blend_radius..x + blend_radius + 1 {
-    set_at(row, near_x) == 0 or first <= runs.run_at(row, near_x) < end
   }
 }
 
@@ -126,10 +118,6 @@ proof fn one_more_row_near(
   require count >= 0, has_rows_near(before, picture, x, top, count)
   require picture.has_row(top + count, row), adds_near(set, before, row, x)
   claim has_rows_near(set, picture, x, top, count + 1)
-
-  prove every near_x in x - blend_radius..x + blend_radius + 1 {
-    set_at(row, near_x) == picture.at(near_x, top + count)
-  }
 }
 
 // Whether looking along a row finds the features that are near each pixel of row `y`.
@@ -186,45 +174,6 @@ spec fn RoughMatches.is_collected(self, drawing: Drawing, y: Int, end: Int) -> B
 
 spec fn RoughMatches.is_unpadded(self) -> Bool {
   @places.last() == @colors.size and @near.size == @colors.size
-}
-
-spec fn RoughMatches.is_start_of(self, more: RoughMatches) -> Bool {
-  @row.is_prefix_of(more.row)
-    and @colors.is_prefix_of(more.colors)
-    and @near.is_prefix_of(more.near)
-    and @places.is_prefix_of(more.places)
-    and more.places.size == more.row.size + 1
-}
-
-proof fn same_stretches(
-  rough: RoughMatches,
-  more: RoughMatches,
-  drawing: Drawing,
-  y: Int,
-  end: Int,
-) {
-  require rough.is_collected(drawing, y, end), rough.is_start_of(more)
-  claim every n in 0..rough.row.size { more.is_stretch(n, drawing, y) }
-
-  prove every n in 0..rough.row.size { more.is_stretch(n, drawing, y) } by {
-    prove rough.is_stretch(n, drawing, y), start_of(more.row, n) == start_of(rough.row, n)
-  }
-}
-
-proof fn one_more_stretch(
-  rough: RoughMatches,
-  more: RoughMatches,
-  drawing: Drawing,
-  y: Int,
-  end: Int,
-) {
-  require rough.is_collected(drawing, y, end),
-    rough.is_start_of(more),
-    more.row.size == rough.row.size + 1
-  require end < width_of(more.row), more.is_stretch(rough.row.size, drawing, y)
-  claim more.is_collected(drawing, y, width_of(more.row))
-
-  same_stretches(rough, more, drawing, y, end)
 }
 
 // Whether the lanes have the answers for the stretches from `first` on.

@@ -13,17 +13,6 @@ spec fn are_bands_of(bands: [Rows<Run>], picture: Picture, first: Int, end: Int)
   bands.size == end - first and every n, rows in bands { is_band_of(rows, picture, first + n) }
 }
 
-proof fn more_bands(
-  bands: [Rows<Run>],
-  more: [Rows<Run>],
-  picture: Picture,
-  middle: Int,
-  end: Int,
-) {
-  require are_bands_of(bands, picture, 0, middle), are_bands_of(more, picture, middle, end)
-  claim are_bands_of(bands + more, picture, 0, end)
-}
-
 // Whether the rows before `y` are in the finished bands, or the one that's being filled.
 spec fn is_done(bands: [Rows<Run>], band: Rows<Run>, picture: Picture, first: Int, y: Int) -> Bool {
   number = first + bands.size
@@ -87,7 +76,6 @@ proof fn one_more_span(spans: [Span], more: [Span], cleared: [Run], reach: Int, 
 
   claim are_widened(more, cleared, reach, cleared[n].end)
 
-  runs.pixels_of_run(cleared, n)
   prove every x in 0..width_of(cleared) {
     every feature in 0..max_features {
       is_covered(more, feature, x) == is_near_survivor(cleared, reach, cleared[n].end, feature, x)
@@ -99,9 +87,6 @@ proof fn one_more_span(spans: [Span], more: [Span], cleared: [Run], reach: Int, 
     prove if is_new {
       set_at(cleared, max(start, x - reach)) == features.only(feature)
     }
-
-    prove is_near_survivor(cleared, reach, cleared[n].end, feature, x)
-      == (is_near_survivor(cleared, reach, start, feature, x) or is_new)
   }
 }
 
@@ -138,27 +123,6 @@ spec fn is_sweep(
         last_ends[feature] <= x
       }
     }
-}
-
-// Nothing changes before the next start or end.
-proof fn swept(
-  spans: [Span],
-  width: Int,
-  ended: Int,
-  started: Int,
-  x: Int,
-  covering: FeatureSet,
-  last_ends: [u16; max_features],
-  end: Int,
-) {
-  require are_in_order(spans, width), is_sweep(spans, ended, started, x, covering, last_ends)
-  require ended == spans.size or end <= spans[ended].end,
-    started == spans.size or end <= spans[started].start
-  claim every at in x..end {
-    every feature in 0..max_features {
-      has_bit(covering, feature) == is_covered(spans, feature, at)
-    }
-  }
 }
 
 proof fn widened_row(

@@ -7,22 +7,6 @@ spec fn has_line(stretches: [Stretch], step: Step, stream: [u8], start: Int, end
     and end <= stream.size
 }
 
-proof fn filter_byte(
-  stretch: Stretch,
-  turned: u32,
-  step: Step,
-  stream: [u8],
-  start: Int,
-  end: Int,
-) {
-  require has_bytes(stretch, step, stream, end), stretch.start <= start < end
-  require is_advanced(turned, stretch.pattern, start - stretch.start, step)
-  claim (turned & 255) == stream[start]
-
-  unfold repeated(stretch.pattern, start - stretch.start, step)
-  prove byte_of(turned, 0) == stream[start]
-}
-
 // Whether a pixel's first `count` bytes are the stream's, from `at` on.
 spec fn has_pixel(pixel: u32, stream: [u8], at: Int, count: Int) -> Bool {
   every k in 0..count { byte_of(pixel, k) == byte_at(stream, at + k) }
@@ -31,21 +15,6 @@ spec fn has_pixel(pixel: u32, stream: [u8], at: Int, count: Int) -> Bool {
 spec fn is_cut(row: [ColorRun], stream: [u8], origin: Int, width: Int, step: Step) -> Bool {
   is_color_row(row, width)
     and every x in 0..width { has_pixel(color_at(row, x), stream, origin + x * step, step) }
-}
-
-proof fn in_line(row: [ColorRun], stream: [u8], start: Int, width: Int, step: Step) {
-  spec end = start + 1 + width * step
-
-  require 0 <= start, width >= 0, end <= stream.size, is_cut(row, stream, start + 1, width, step)
-
-  claim is_cut(row, stream[start..end], 1, width, step)
-
-  prove every x in 0..width {
-    has_pixel(color_at(row, x), stream[start..end], 1 + x * step, step)
-  } by {
-    prove x * step + step <= width * step
-    prove has_pixel(color_at(row, x), stream, start + 1 + x * step, step)
-  }
 }
 
 // A stretch finishes the pixel that was begun, and then has whole ones and the start of another.
@@ -76,57 +45,12 @@ proof fn pixels_of_stretch(
   claim end / step >= x, end == end / step * step + end % step
 
   mixed_bytes(first, begun, pixel, split)
-  bytes_of_pixel(stretch, pixel, step, stream, origin, width, x, split, min(end - x * step, step))
-  prove every later in x + 1..end / step {
-    has_pixel(pixel, stream, origin + later * step, step)
-  } by {
-    prove x * step + step <= later * step, later * step + step <= end by { cases step }
-    bytes_of_pixel(stretch, pixel, step, stream, origin, width, later, 0, step)
-  }
-
-  prove end / step >= x by { cases step }
-  if end / step > x {
-    prove x * step + step <= end / step * step by { cases step }
-    bytes_of_pixel(stretch, pixel, step, stream, origin, width, end / step, 0, end % step)
-  }
 }
 
 proof fn mixed_bytes(mixed: u32, low: u32, high: u32, split: Int) {
   require 0 <= split < 4, mixed == ((low & byte_mask(split)) | (high & ~byte_mask(split)))
   claim every k in 0..4 {
     byte_of(mixed, k) == byte_of(if k < split { low } else { high }, k)
-  } by {
-    cases split
-  }
-}
-
-proof fn bytes_of_pixel(
-  stretch: Stretch,
-  pixel: u32,
-  step: Step,
-  stream: [u8],
-  origin: Int,
-  width: Int,
-  x: Int,
-  first: Int,
-  end: Int,
-) {
-  spec at = origin + x * step
-
-  require 0 <= first,
-    end <= step,
-    stretch.start <= at + first,
-    has_bytes(stretch, step, stream, at + end)
-  require is_advanced(pixel, stretch.pattern, origin + width * step - stretch.start, step)
-
-  claim every k in first..end { byte_of(pixel, k) == byte_at(stream, at + k) }
-
-  prove every k in first..end { byte_of(pixel, k) == byte_at(stream, at + k) } by {
-    unfold repeated(stretch.pattern, at + k - stretch.start, step)
-    prove (origin + width * step - stretch.start + k).floor_mod(step)
-        == (at + k - stretch.start).floor_mod(step) by {
-      cases step
-    }
   }
 }
 
@@ -149,14 +73,6 @@ spec fn bytes_weighted(pixel: u32, count: Int) -> Int {
   if count <= 0 { 0 } else { bytes_weighted(pixel, count - 1) + bytes_total(pixel, count) }
 }
 
-proof fn first_sums(line: [u8]) {
-  require line.size >= 1
-  claim line[..1].sum() == line[0], weight_of(line, 1) == line.size * line[0]
-
-  adler.one_more_byte(line, 0)
-  unfold weighted_sum(line[..0])
-}
-
 proof fn sums_of_pixel(line: [u8], pixel: u32, at: Int, count: Int) {
   require 0 <= at, 0 <= count, at + count <= line.size, has_pixel(pixel, line, at, count)
   decreases count
@@ -164,10 +80,7 @@ proof fn sums_of_pixel(line: [u8], pixel: u32, at: Int, count: Int) {
   claim weighted_sum(line[..at + count])
     == weighted_sum(line[..at]) + count * line[..at].sum() + bytes_weighted(pixel, count)
 
-  if count > 0 {
-    sums_of_pixel(line, pixel, at, count - 1)
-    adler.one_more_byte(line, at + count - 1)
-  }
+  if count > 0 { sums_of_pixel(line, pixel, at, count - 1) }
 }
 
 proof fn sums_of_run(line: [u8], pixel: u32, start: Int, end: Int, width: Int, step: Step) {
@@ -186,10 +99,6 @@ proof fn sums_of_run(line: [u8], pixel: u32, start: Int, end: Int, width: Int, s
   if start < end {
     sums_of_run(line, pixel, start, end - 1, width, step)
     sums_of_pixel(line, pixel, 1 + (end - 1) * step, step)
-    prove weight_of(line, 1 + end * step)
-      == weight_of(line, 1 + (end - 1) * step)
-        + bytes_weighted(pixel, step)
-        + (width - end) * step * total
   }
 }
 
@@ -249,27 +158,6 @@ spec fn is_under(row: [ColorRun], n: Int, x: Int) -> Bool {
   0 <= n <= row.size and color_start(row, n) <= x and (n == row.size or x < row[n].end)
 }
 
-proof fn more_runs(row: [ColorRun], longer: [ColorRun], above: [ColorRun], first: Int, end: Int) {
-  spec start = color_start(above, first)
-
-  require 0 <= first <= end <= above.size, is_color_row(above, color_start(above, above.size))
-  require is_color_row(row, start), longer == row + above[first..end]
-
-  claim is_color_row(longer, color_start(above, end))
-  claim every x in 0..color_start(above, end) {
-    color_at(longer, x) == color_at(if x < start { row } else { above }, x)
-  }
-
-  prove every n in row.size..longer.size { longer[n] == above[first + n - row.size] }
-  prove is_color_row(longer, color_start(above, end))
-  bands.same_colors(row, longer)
-  prove every x in start..color_start(above, end) { color_at(longer, x) == color_at(above, x) } by {
-    n = bands.color_run_at(above, x)
-    prove first <= n < end
-    bands.colors_of_run(longer, row.size + n - first)
-  }
-}
-
 proof fn same_as_above(
   row: [ColorRun],
   longer: [ColorRun],
@@ -291,12 +179,6 @@ proof fn same_as_above(
   require guess is :up
     or (guess is :paeth and color_at(row, start - 1) == color_at(above, start - 1))
   claim is_undone(longer, changes, above, guess, step, end)
-
-  prove every x in start..end { is_undone_at(longer, changes, above, guess, step, x) } by {
-    (left, up, corner) = (color_at(longer, x - 1), color_at(above, x), color_at(above, x - 1))
-    prove guess is :up or left == corner
-    unfold is_pixel(up, 0, guess, left, up, corner, step)
-  }
 }
 
 proof fn all_alike(
@@ -327,10 +209,6 @@ proof fn all_alike(
   require end == start + 1 or guess is :up or (pixel == left and up == corner)
 
   claim is_undone(longer, changes, above, guess, step, end)
-
-  unfold is_pixel(pixel, change, guess, left, up, corner, step)
-  unfold is_pixel(pixel, change, guess, pixel, up, up, step)
-  prove end == start + 1 or is_pixel(pixel, change, guess, pixel, up, up, step)
 }
 
 // `used` is the row that the guesses were made from, which doesn't matter to the left one.
@@ -377,16 +255,11 @@ proof fn undone(
   }
 }
 
-proof fn byte_in_memory(word: u32, k: Int) {
-  require 0 <= k < 4
-  claim word.le_bytes()[k] == byte_of(word, k) by { cases k }
-}
-
 proof fn one_more_byte(word: u32, byte: u8, k: Int) {
   spec longer = word | (u32(byte) << (8 * k))
 
   require 0 <= k < 4, word <= byte_mask(k)
 
-  claim longer <= byte_mask(k + 1), byte_of(longer, k) == byte by { cases k }
-  claim every j in 0..k { byte_of(longer, j) == byte_of(word, j) } by { cases k }
+  claim longer <= byte_mask(k + 1), byte_of(longer, k) == byte
+  claim every j in 0..k { byte_of(longer, j) == byte_of(word, j) }
 }

@@ -5,10 +5,6 @@ part of regions
 proof fn joined_to_itself(picture: Picture, pixel: Pixel) {
   require picture.at(pixel.x, pixel.y) != 0
   claim are_joined(picture, pixel, pixel.x, pixel.y), has_square(picture, pixel, 0)
-
-  unfold are_joined(picture, pixel, pixel.x, pixel.y)
-  unfold has_square(picture, pixel, 0)
-  prove is_square(picture, pixel.x, pixel.y, 0)
 }
 
 spec fn is_with(picture: Picture, first: Pixel, second: Pixel) -> Bool {
@@ -26,41 +22,11 @@ proof fn same_region(picture: Picture, first: Pixel, second: Pixel) {
       are_joined(picture, first, x, y) == are_joined(picture, second, x, y)
     }
   }
-
-  unfold are_joined(picture, first, second.x, second.y)
-  unfold are_joined(picture, second, first.x, first.y)
-  prove every y in 0..picture.height {
-    every x in 0..picture.width {
-      are_joined(picture, first, x, y) == are_joined(picture, second, x, y)
-    }
-  } by {
-    unfold are_joined(picture, first, x, y)
-    unfold are_joined(picture, second, x, y)
-  }
 }
 
 proof fn joined_through(picture: Picture, first: Pixel, middle: Pixel, last: Pixel) {
   require is_with(picture, first, middle), is_with(picture, middle, last)
   claim is_with(picture, first, last), is_with(picture, last, first)
-
-  same_region(picture, first, middle)
-  same_region(picture, middle, last)
-  same_region(picture, first, last)
-}
-
-proof fn joined_by_a_side(picture: Picture, pixel: Pixel, other: Pixel) {
-  require other == Pixel { x: pixel.x - 1, y: pixel.y }
-    or other == Pixel { x: pixel.x, y: pixel.y - 1 }
-  require picture.at(pixel.x, pixel.y) != 0,
-    picture.at(other.x, other.y) == picture.at(pixel.x, pixel.y)
-  claim is_with(picture, pixel, other), is_with(picture, other, pixel)
-
-  unfold are_joined(picture, pixel, other.x, other.y)
-  prove every marks: Marks {
-    if marks.follow(picture) { marks.follow_at(picture, pixel.x, pixel.y) }
-  }
-
-  same_region(picture, pixel, other)
 }
 
 proof fn joined_along(picture: Picture, start: Pixel, end: Int) {
@@ -69,46 +35,29 @@ proof fn joined_along(picture: Picture, start: Pixel, end: Int) {
   decreases end - start.x
   claim every x in start.x..end { are_joined(picture, start, x, start.y) }
 
-  if end == start.x + 1 {
-    joined_to_itself(picture, start)
-  } else {
-    (before, last) = (Pixel { x: end - 2, y: start.y }, Pixel { x: end - 1, y: start.y })
-    joined_along(picture, start, end - 1)
-    joined_by_a_side(picture, last, before)
-    joined_through(picture, start, before, last)
-  }
+  if end > start.x + 1 { joined_along(picture, start, end - 1) }
 }
 
 proof fn same_square(picture: Picture, first: Pixel, second: Pixel, side: Int) {
   require is_with(picture, first, second), has_square(picture, second, side)
   claim has_square(picture, first, side)
-
-  same_region(picture, first, second)
-  unfold has_square(picture, first, side)
-  unfold has_square(picture, second, side)
 }
 
 proof fn same_reach(region: Region, picture: Picture, first: Pixel, second: Pixel) {
   require is_with(picture, first, second), is_reached(region, picture, second)
   claim is_reached(region, picture, first)
 
-  unfold is_reached(region, picture, first)
-  unfold is_reached(region, picture, second)
   same_square(picture, first, second, region.square)
   prove every y in 0..picture.height {
     every x in 0..65_537 {
       if are_joined(picture, second, x - 1, y) { are_joined(picture, first, x - 1, y) }
     }
-  } by {
-    joined_through(picture, first, second, Pixel { x: x - 1, y })
   }
 
   prove every x in 0..picture.width {
     every y in 0..65_537 {
       if are_joined(picture, second, x, y - 1) { are_joined(picture, first, x, y - 1) }
     }
-  } by {
-    joined_through(picture, first, second, Pixel { x, y: y - 1 })
   }
 }
 
@@ -136,25 +85,16 @@ spec fn both(first: Region, second: Region) -> Region {
 proof fn both_reached(first: Region, second: Region, picture: Picture, pixel: Pixel) {
   require is_reached(first, picture, pixel), is_reached(second, picture, pixel)
   claim is_reached(both(first, second), picture, pixel)
-
-  unfold is_reached(first, picture, pixel)
-  unfold is_reached(second, picture, pixel)
-  unfold is_reached(both(first, second), picture, pixel)
 }
 
 proof fn still_largest(picture: Picture, x: Int, y: Int, square: Int, larger: Int, enough: Int) {
   require is_largest(picture, x, y, square, enough), square <= larger
   claim is_largest(picture, x, y, larger, enough)
-
-  unfold is_largest(picture, x, y, square, enough)
-  unfold is_largest(picture, x, y, larger, enough)
 }
 
 proof fn still_covered(part: Region, whole: Region, picture: Picture, x: Int, y: Int, enough: Int) {
   require covers(part, picture, x, y, enough), is_within(part, whole)
   claim covers(whole, picture, x, y, enough)
-
-  still_largest(picture, x, y, part.square, whole.square, enough)
 }
 
 // ### What a Finder knows
@@ -292,20 +232,6 @@ spec fn are_tops(tops: [u16], picture: Picture, end: Int, y: Int) -> Bool {
   }
 }
 
-proof fn next_top(top: Int, picture: Picture, x: Int, y: Int) {
-  require is_top(top, picture, x, y - 1)
-  claim is_top(
-    if picture.at(x, y) == 0 or picture.at(x, y) == picture.at(x, y - 1) { top } else { y },
-    picture,
-    x,
-    y,
-  )
-
-  unfold is_top(top, picture, x, y - 1)
-  unfold is_top(top, picture, x, y)
-  unfold is_top(y, picture, x, y)
-}
-
 // Whether it has read the rows above, and its own row up to column `end`.
 spec fn Finder.is_at(self, end: Int) -> Bool {
   are_links(@links, @known.picture, @known.seeds)
@@ -331,39 +257,11 @@ spec fn is_run(picture: Picture, y: Int, left: Int, right: Int, set: FeatureSet)
     and every x in left..right { picture.at(x, y) == set }
 }
 
-proof fn empty_run(finder: Finder, left: Int, right: Int) {
-  spec picture = finder.known.picture
-
-  require finder.is_at(left),
-    0 <= left <= right <= picture.width,
-    every x in left..right { picture.at(x, finder.y) == 0 }
-
-  claim finder.is_at(right)
-
-  prove every x in left..right { is_top(finder.tops[x], picture, x, finder.y) } by {
-    next_top(finder.tops[x], picture, x, finder.y)
-  }
-}
-
 // ### Squares
 
 // Whether `side` columns before `right` all reach up to `top`.
 spec fn reach_up(tops: [u16], right: Int, side: Int, top: Int) -> Bool {
   0 <= right - side and right <= tops.size and every x in right - side..right { tops[x] <= top }
-}
-
-proof fn square_by_tops(tops: [u16], picture: Picture, y: Int, strip: Strip, x: Int, side: Int) {
-  require is_run(picture, y, strip.left, strip.right, strip.set), strip.right <= tops.size
-  require side >= 1, strip.left + side <= x + 1 <= strip.right
-  require every column in strip.left..strip.right { is_top(tops[column], picture, column, y) }
-  claim reach_up(tops, x + 1, side, y + 1 - side) == is_square(picture, x, y, side)
-
-  prove every column in x + 1 - side..x + 1 {
-    (tops[column] <= y + 1 - side)
-      == every row in y + 1 - side..y + 1 { picture.at(column, row) == strip.set }
-  } by {
-    unfold is_top(tops[column], picture, column, y)
-  }
 }
 
 // Whether a run has no square above it that's larger than `square`.
@@ -393,16 +291,6 @@ proof fn grown(picture: Picture, y: Int, strip: Strip, square: Int, enough: Int)
   claim is_measured(strip, picture, enough, y)
 
   joined_along(picture, strip.start(y), strip.right)
-  if is_larger { unfold has_square(picture, strip.start(y), square + 1) }
-  prove every x in strip.left..strip.right { is_largest(picture, x, y, strip.square, enough) } by {
-    unfold is_largest(picture, x, y, strip.square, enough)
-    unfold is_largest(picture, x, y - 1, square, enough)
-    prove if is_square(picture, x, y, square + 2) {
-      picture.at(x, y - 1) == strip.set and is_square(picture, x, y - 1, square + 1)
-    }
-
-    prove if is_square(picture, x, y, square + 1) { strip.left + square <= x }
-  }
 }
 
 // ### Adding a strip
@@ -426,9 +314,6 @@ proof fn extent_is_reached(strip: Strip, picture: Picture, y: u16) {
   claim is_reached(extent_of(strip, y), picture, strip.start(y))
 
   joined_along(picture, strip.start(y), strip.right)
-  prove are_joined(picture, strip.start(y), strip.left, y),
-    are_joined(picture, strip.start(y), strip.right - 1, y)
-  unfold is_reached(extent_of(strip, y), picture, strip.start(y))
 }
 
 // What's known once a strip has been added to row `y`.
@@ -475,17 +360,11 @@ proof fn strip_above(finder: Finder, left: Int, right: Int, set: FeatureSet, oth
   (x, y) = (max(left, other.left), Int(finder.y))
   (lower, upper) = (Pixel { x, y }, Pixel { x, y: y - 1 })
   prove is_strip(other, finder.known, finder.enough, y - 1), picture.at(x, y - 1) == set
-  prove is_owned(finder.pieces, finder.links, finder.known, finder.enough, x, y - 1)
-  unfold is_owned(finder.pieces, finder.links, finder.known, finder.enough, x, y - 1)
   joined_along(picture, start, right)
   joined_along(picture, other.start(y - 1), other.right)
-  joined_by_a_side(picture, lower, upper)
   joined_through(picture, start, lower, upper)
   same_region(picture, other.start(y - 1), upper)
-  joined_through(picture, start, upper, other.start(y - 1))
   same_square(picture, start, other.start(y - 1), other.square)
-  same_region(picture, finder.known.seeds[other.piece], upper)
-  joined_through(picture, start, upper, finder.known.seeds[other.piece])
 }
 
 proof fn linked(
@@ -511,28 +390,6 @@ proof fn linked(
   }
 
   claim are_links(links, picture, seeds)
-
-  unfold are_links(before, picture, seeds)
-  unfold are_links(links, picture, seeds)
-  prove is_link(before, picture, seeds, a), is_link(before, picture, seeds, b)
-  joined_through(picture, pixel, seeds[a], seeds[before.smallest_in_set(a)])
-  joined_through(picture, pixel, seeds[b], seeds[before.smallest_in_set(b)])
-  joined_through(picture, seeds[high], pixel, seeds[low])
-  prove every n in 0..seeds.size { is_link(links, picture, seeds, n) } by {
-    prove is_link(before, picture, seeds, n)
-    if before.smallest_in_set(n) == high {
-      joined_through(picture, seeds[n], seeds[high], seeds[low])
-    }
-  }
-}
-
-proof fn own_links(links: UnionFind, picture: Picture, seeds: [Pixel]) {
-  require are_links(links, picture, seeds)
-  claim keeps_links(links, links, seeds.size),
-    every n in 0..seeds.size { 0 <= links.smallest_in_set(n) <= n }
-
-  unfold are_links(links, picture, seeds)
-  prove every n in 0..seeds.size { is_link(links, picture, seeds, n) }
 }
 
 // Whether a run has been linked with what's above it, before column `end`.
@@ -567,14 +424,6 @@ proof fn nothing_above(finder: Finder, left: Int, set: FeatureSet, n: Int, start
   require every k in 0..n { finder.above[k].set != set or finder.above[k].right <= start }
   require n == finder.above.size or end <= finder.above[n].left
   claim every x in start..end { finder.known.picture.at(x, finder.y - 1) != set }
-
-  prove every other in finder.above {
-    other.left < other.right and every x in other.left..other.right {
-      finder.known.picture.at(x, finder.y - 1) == other.set
-    }
-  } by {
-    prove is_strip(other, finder.known, finder.enough, finder.y - 1)
-  }
 }
 
 proof fn one_more_above(
@@ -621,27 +470,14 @@ proof fn one_more_above(
   (picture, y, end) = (known.picture, Int(finder.y), min(other.right, right))
   strip_above(finder, left, right, set, other)
   linked(links, before, picture, known.seeds, Pixel { x: left, y }, piece, other.piece)
-  own_links(finder.links, picture, known.seeds)
   prove is_strip(other, known, finder.enough, y - 1)
   prove every x in left..end {
     picture.at(x, y - 1) != set
       or is_largest(picture, x, y - 1, max(square, other.square), finder.enough)
-  } by {
-    still_largest(
-      picture,
-      x,
-      y - 1,
-      if x < covered { square } else { Int(other.square) },
-      max(square, other.square),
-      finder.enough,
-    )
   }
 
   prove every x in left..end {
     picture.at(x, y - 1) != set or known.root_at(links, x, y - 1) == links.smallest_in_set(piece)
-  } by {
-    prove is_owned(finder.pieces, finder.links, known, finder.enough, x, y - 1)
-    unfold is_owned(finder.pieces, finder.links, known, finder.enough, x, y - 1)
   }
 }
 
@@ -669,10 +505,6 @@ proof fn more_tops(
   }
 
   claim are_tops(tops, picture, end, y)
-
-  prove every x in start..end { is_top(tops[x], picture, x, y) } by {
-    next_top(before[x], picture, x, y)
-  }
 }
 
 proof fn within_piece(finder: Finder, above: Strip) {
@@ -683,12 +515,8 @@ proof fn within_piece(finder: Finder, above: Strip) {
     and piece.top <= finder.y
 
   (known, y) = (finder.known, finder.y - 1)
-  prove is_strip(above, known, finder.enough, y)
   prove known.picture.at(above.left, y) != 0, known.picture.at(above.right - 1, y) != 0
   prove is_owned(finder.pieces, finder.links, known, finder.enough, above.left, y)
-  prove is_owned(finder.pieces, finder.links, known, finder.enough, above.right - 1, y)
-  unfold is_owned(finder.pieces, finder.links, known, finder.enough, above.left, y)
-  unfold is_owned(finder.pieces, finder.links, known, finder.enough, above.right - 1, y)
 }
 
 proof fn last_bit(all: u32, found: u32, count: Int) {
@@ -757,16 +585,8 @@ proof fn pieces_after(after: Finder, before: Finder, strip: Strip) {
   (picture, seeds, y) = (before.known.picture, before.known.seeds, before.y)
   extent_is_reached(strip, picture, y)
   if strip.piece < seeds.size {
-    same_region(picture, strip.start(y), seeds[strip.piece])
     same_reach(extent_of(strip, y), picture, seeds[strip.piece], strip.start(y))
     both_reached(before.pieces[strip.piece], extent_of(strip, y), picture, seeds[strip.piece])
-  } else {
-    joined_to_itself(picture, strip.start(y))
-    unfold are_links(after.links, picture, seeds)
-    unfold are_links(after.links, picture, after.known.seeds)
-    prove every n in 0..seeds.size { is_link(after.links, picture, after.known.seeds, n) } by {
-      prove is_link(after.links, picture, seeds, n)
-    }
   }
 }
 
@@ -775,15 +595,9 @@ proof fn strips_after(after: Finder, before: Finder, strip: Strip) {
   claim are_strips(after.above, after.known, after.enough, after.y - 1, after.known.picture.width)
   claim are_strips(after.strips, after.known, after.enough, after.y, strip.right)
 
-  prove every other in before.above { is_strip(other, after.known, after.enough, after.y - 1) } by {
-    prove is_strip(other, before.known, after.enough, after.y - 1)
-    prove every x in other.left..other.right { before.known.picture.at(x, after.y - 1) != 0 }
-  }
+  prove every other in before.above { is_strip(other, after.known, after.enough, after.y - 1) }
 
-  prove every other in before.strips { is_strip(other, after.known, after.enough, after.y) } by {
-    prove is_strip(other, before.known, after.enough, after.y)
-    prove every x in other.left..other.right { before.known.picture.at(x, after.y) != 0 }
-  }
+  prove every other in before.strips { is_strip(other, after.known, after.enough, after.y) }
 
   prove is_strip(strip, after.known, after.enough, after.y),
     after.strips[before.strips.size] == strip
@@ -796,18 +610,14 @@ proof fn still_owned(after: Finder, before: Finder, strip: Strip, x: Int, y: Int
 
   (known, enough) = (before.known, before.enough)
   prove is_owned(before.pieces, before.links, known, enough, x, y)
-  unfold is_owned(before.pieces, before.links, known, enough, x, y)
-  unfold is_owned(after.pieces, after.links, after.known, enough, x, y)
   owner = known.owners.at(x, y)
   still_covered(before.pieces[owner], after.pieces[owner], known.picture, x, y, enough)
   if known.picture.at(x - 1, y) != 0 {
     prove is_owned(before.pieces, before.links, known, enough, x - 1, y)
-    unfold is_owned(before.pieces, before.links, known, enough, x - 1, y)
   }
 
   if known.picture.at(x, y - 1) != 0 {
     prove is_owned(before.pieces, before.links, known, enough, x, y - 1)
-    unfold is_owned(before.pieces, before.links, known, enough, x, y - 1)
   }
 }
 
@@ -816,11 +626,7 @@ proof fn newly_owned(after: Finder, before: Finder, strip: Strip, x: Int) {
   claim is_owned(after.pieces, after.links, after.known, after.enough, x, after.y)
 
   (picture, y) = (before.known.picture, Int(before.y))
-  unfold is_owned(after.pieces, after.links, after.known, after.enough, x, y)
   joined_along(picture, strip.start(y), strip.right)
-  if strip.piece < before.pieces.size {
-    same_region(picture, strip.start(y), before.known.seeds[strip.piece])
-  }
 
   still_largest(picture, x, y, strip.square, after.pieces[strip.piece].square, after.enough)
 }
@@ -862,10 +668,6 @@ proof fn owned_pixel(finder: Finder, x: Int, y: Int) {
   claim 0 <= owner < finder.pieces.size, is_link(finder.links, picture, finder.known.seeds, owner)
   claim covers(finder.pieces[owner], picture, x, y, finder.enough)
   claim are_joined(picture, finder.known.seeds[owner], x, y)
-
-  prove is_owned(finder.pieces, finder.links, finder.known, finder.enough, x, y)
-  unfold is_owned(finder.pieces, finder.links, finder.known, finder.enough, x, y)
-  unfold are_links(finder.links, picture, finder.known.seeds)
 }
 
 // The roots are marks that follow the picture, so a region has just one.
@@ -879,14 +681,7 @@ proof fn one_root(finder: Finder, pixel: Pixel, x: Int, y: Int) {
   roots = Marks(known.picture, (column, row) => known.root_at(finder.links, column, row))
   prove every row in 0..known.picture.height {
     every column in 0..known.picture.width { roots.follow_at(known.picture, column, row) }
-  } by {
-    prove known.picture.at(column, row) == 0
-      or is_owned(finder.pieces, finder.links, known, finder.enough, column, row)
-    unfold is_owned(finder.pieces, finder.links, known, finder.enough, column, row)
   }
-
-  prove roots.follow(known.picture)
-  unfold are_joined(known.picture, pixel, x, y)
 }
 
 proof fn region_of_pixel(
@@ -909,20 +704,14 @@ proof fn region_of_pixel(
   owned_pixel(finder, pixel.x, pixel.y)
   (seeds, root) = (finder.known.seeds, finder.links.smallest_in_set(owner))
   region = regions[positions[owner]]
-  same_region(picture, seeds[owner], pixel)
-  joined_through(picture, pixel, seeds[owner], seeds[root])
   same_reach(region, picture, pixel, seeds[root])
   prove every y in 0..picture.height {
     every x in 0..picture.width {
       if are_joined(picture, pixel, x, y) { covers(region, picture, x, y, finder.enough) }
     }
   } by {
-    same_region(picture, pixel, Pixel { x, y })
     owned_pixel(finder, x, y)
     one_root(finder, pixel, x, y)
-    other = finder.known.owners.at(x, y)
-    prove positions[other] == positions[root], positions[owner] == positions[root]
-    still_covered(finder.pieces[other], region, picture, x, y, finder.enough)
   }
 }
 
@@ -940,13 +729,5 @@ proof fn all_regions(regions: [Region], positions: [Size], roots: [Int], finder:
     }
   } by {
     region_of_pixel(regions, positions, roots, finder, Pixel { x, y })
-  }
-
-  prove every n, region in regions {
-    region_rules.is_some_region(region, picture, finder.enough)
-  } by {
-    seed = finder.known.seeds[roots[n]]
-    region_of_pixel(regions, positions, roots, finder, seed)
-    prove is_region_of(region, picture, Pixel { x: seed.x, y: seed.y }, finder.enough)
   }
 }

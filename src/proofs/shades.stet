@@ -54,10 +54,6 @@ proof fn one_more_bound(
   }
 
   claim has_bounds(bounds | found, color, swatches, near, n + 1)
-
-  prove every bit in 0..6 {
-    has_bit(bounds | found, bit) == (has_bit(bounds, bit) or has_bit(found, bit))
-  } by bits
 }
 
 proof fn all_bounds(bounds: u16, color: Rgb, swatches: [Swatch], near: FeatureSet) {
@@ -71,17 +67,6 @@ proof fn all_bounds(bounds: u16, color: Rgb, swatches: [Swatch], near: FeatureSe
       and has_bit(bounds, 3)
       and has_bit(bounds, 4)
       and has_bit(bounds, 5)) by bits
-  prove every n in 0..3 {
-    has_bit(bounds, 2 * n) == any low in swatches {
-      has_bit(near, low.feature) and level(low.color, n) <= level(color, n) + 12
-    }
-  }
-
-  prove every n in 0..3 {
-    has_bit(bounds, 2 * n + 1) == any high in swatches {
-      has_bit(near, high.feature) and level(high.color, n) >= level(color, n) - 12
-    }
-  }
 }
 
 spec fn dot_product(color: Rgb, start: Rgb, end: Rgb) -> Int {
@@ -103,11 +88,6 @@ proof fn nearest_point(color: Rgb, start: Rgb, end: Rgb) {
       apart(color, start) * length - along * along <= 144 * length
     }
 
-  unfold apart(start, end)
-  unfold apart(color, start)
-  unfold apart(color, end)
-  unfold color_rules.is_near_stretch(color, start, end)
-  prove 2 * along == length + apart(color, start) - apart(color, end)
   prove if length == 0 { along == 0 } by {
     prove level(start, 0) == level(end, 0),
       level(start, 1) == level(end, 1),
@@ -126,9 +106,6 @@ proof fn off_stretch(color: Rgb, start: Rgb, end: Rgb, part: Int, whole: Int) {
     == apart(color, start) * whole * whole
       - 2 * dot_product(color, start, end) * whole * part
       + apart(start, end) * part * part
-
-  unfold apart(start, end)
-  unfold apart(color, start)
 }
 
 proof fn three_cases(from_start: Int, along: Int, length: Int, part: Int) {
@@ -145,17 +122,4 @@ proof fn three_cases(from_start: Int, along: Int, length: Int, part: Int) {
     } else {
       from_start * length - along * along <= 144 * length
     }
-
-  if along <= 0 {
-    scaled(from_start, 144, whole * whole)
-  } else if along >= length {
-    scaled(from_start - 2 * along + length, 144, whole * whole)
-  } else {
-    scaled(from_start * length - along * along, 144 * length, 4 * length)
-  }
-}
-
-proof fn scaled(first: Int, second: Int, factor: Int) {
-  require factor > 0
-  claim (first * factor <= second * factor) == (first <= second)
 }

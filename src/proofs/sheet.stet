@@ -11,31 +11,6 @@ proof fn same_copy(contents: [u8], lines: [u8], at: Int, length: Int, distance: 
     length >= 0,
     huffman.is_copy(lines, at, at + length, distance)
   claim huffman.copied(contents, length, distance) == contents + lines[at..at + length]
-
-  more = huffman.copied(contents, length, distance)
-  prove every n in 0..length { more[contents.size + n] == lines[at + n] } by {
-    same_byte(contents, more, lines, at, length, distance, n)
-  }
-}
-
-proof fn same_byte(
-  contents: [u8],
-  more: [u8],
-  lines: [u8],
-  at: Int,
-  length: Int,
-  distance: Int,
-  n: Int,
-) {
-  require ends_with(contents, lines, at), huffman.is_copy(lines, at, at + length, distance)
-  require huffman.is_copy(more, contents.size, contents.size + length, distance), 0 <= n < length
-  require every k in 0..contents.size { more[k] == contents[k] }
-  decreases n
-  claim more[contents.size + n] == lines[at + n]
-
-  if n >= distance {
-    same_byte(contents, more, lines, at, length, distance, n - distance)
-  }
 }
 
 // Whether byte `n` of a row has its earlier dots as they were, then a pattern's, and then white.
@@ -74,50 +49,6 @@ proof fn right_edge(byte: u8, last: Int) {
   } by bits
 }
 
-proof fn painted(
-  before: [u8],
-  lines: [u8],
-  start: Int,
-  size: Int,
-  left: Int,
-  right: Int,
-  pattern: Pattern,
-  y: Int,
-) {
-  spec first = start + 1 + left / 8
-  spec end = start + 1 + (right + 7) / 8 + block_size
-  spec was = before[start..start + size]
-  spec line = lines[start..start + size]
-
-  require 0 <= start, 0 <= left < right <= 8 * (size - 1), before.size == lines.size
-  require start + size <= lines.size, end <= lines.size
-  require every at in 0..lines.size { first <= at < end or lines[at] == before[at] }
-  require every at in first..end {
-    is_painted(lines[at], before[first], at - start - 1, left, right, pattern, y)
-  }
-
-  claim every x in 0..left { is_black_in(line, x) == is_black_in(was, x) }
-  claim every x in left..8 * (size - 1) {
-    is_black_in(was, x) or is_black_in(line, x) == (x < right and pattern.is_black(x, y))
-  }
-
-  prove every x in 0..8 * (size - 1) {
-    line[1 + x / 8] == lines[start + 1 + x / 8] and was[1 + x / 8] == before[start + 1 + x / 8]
-  }
-}
-
-proof fn whole_periods_before(tile: Tile, first: Size) {
-  claim 8 * (first - first % tile.period) % tile.pattern.period == 0
-
-  prove 8 * (first - first % tile.period)
-    == first / tile.period * (8 * tile.period / tile.pattern.period) * tile.pattern.period
-}
-
-proof fn sum_of_multiples(first: Int, second: Int, divisor: Int) {
-  require divisor >= 1, first % divisor == 0, second % divisor == 0
-  claim (first + second) % divisor == 0
-}
-
 spec fn lines_of(strips: [Strip]) -> [List<u8>] { strips.flat_map(strip => strip.lines) }
 
 proof fn all_strips(strips: [Strip], parts: [Part], width: Int, height: Int, strip_rows: Int) {
@@ -144,8 +75,5 @@ proof fn all_strips(strips: [Strip], parts: [Part], width: Int, height: Int, str
   if strips.size > 0 {
     last = strips.size - 1
     all_strips(strips[..last], parts[..last], width, height, strip_rows)
-    prove lines == lines_of(strips[..last]) + strips[last].lines
-    prove deflate.contents_of(parts) == deflate.contents_of(parts[..last]) + parts[last].contents
-    prove joined(lines) == joined(lines_of(strips[..last])) + joined(strips[last].lines)
   }
 }

@@ -44,7 +44,6 @@ proof fn verdict(
   claim gauge.is_felt(picture, pixel, assigned) == gauge.passes(region, assigned)
   claim gauge.passes(region, assigned) or is_region_of(region, picture, pixel, max_side)
 
-  unfold region_rules.is_reached(region, picture, pixel)
   if not gauge.passes(region, assigned) {
     prove region.square < enough
     prove every y in 0..picture.height {
@@ -54,16 +53,9 @@ proof fn verdict(
             and region_rules.is_largest(picture, x, y, region.square, max_side)
         }
       }
-    } by {
-      unfold region_rules.is_largest(picture, x, y, region.square, enough)
-      unfold region_rules.is_largest(picture, x, y, region.square, max_side)
     }
 
-    prove every side in region.square + 1..=max_side { not has_square(picture, pixel, side) } by {
-      unfold has_square(picture, pixel, side)
-    }
-
-    prove every side in 0..=region.square { not gauge.can_feel(side, assigned[region.feature]) }
+    prove every side in region.square + 1..=max_side { not has_square(picture, pixel, side) }
   }
 }
 

@@ -42,11 +42,9 @@ proof fn one_more_run(row: [Run], n: Int, a: Int, b: Int, distance: Int, a_end: 
   claim meet(row, a, b, distance, row[n].end)
     == (meet(row, a, b, distance, start) or (a_end > leftmost and b_end > leftmost))
 
-  runs.pixels_of_run(row, n)
   if a_end > leftmost and b_end > leftmost {
     prove has_bit(set_at(row, min(a_end - 1, start)), a),
       has_bit(set_at(row, min(b_end - 1, start)), b)
-    prove meet(row, a, b, distance, row[n].end)
   }
 }
 
@@ -62,11 +60,6 @@ spec fn are_neighbors(
       has_bit(found[a], b) == are_near_between(picture, a, b, distance, top, bottom)
     }
   }
-}
-
-proof fn no_neighbors(found: Neighbors, picture: Picture, distance: Int, y: Int) {
-  require every set in found { set == 0 }
-  claim are_neighbors(found, picture, distance, y, y)
 }
 
 proof fn one_more_row(
@@ -92,7 +85,6 @@ proof fn one_more_row(
     }
   } by {
     meet_in_columns(picture, a, b, distance, top, y + 1, columns)
-    near_in_two(picture, a, b, distance, first, y, y + 1)
   }
 }
 
@@ -124,29 +116,6 @@ proof fn meet_in_columns(
   }
 }
 
-// Two pixels that are near lie both above `middle`, or both within the distance of the rest.
-proof fn near_in_two(
-  picture: Picture,
-  a: Int,
-  b: Int,
-  distance: Int,
-  top: Int,
-  middle: Int,
-  bottom: Int,
-) {
-  spec overlap = max(middle - distance, top)
-
-  require top <= middle <= bottom, distance >= 0
-
-  claim are_near_between(picture, a, b, distance, top, bottom)
-    == (are_near_between(picture, a, b, distance, top, middle)
-      or are_near_between(picture, a, b, distance, overlap, bottom))
-
-  unfold are_near_between(picture, a, b, distance, top, bottom)
-  unfold are_near_between(picture, a, b, distance, top, middle)
-  unfold are_near_between(picture, a, b, distance, overlap, bottom)
-}
-
 proof fn near_in_some_band(
   picture: Picture,
   a: Int,
@@ -174,14 +143,9 @@ proof fn near_in_some_band(
   claim are_near_between(picture, a, b, distance, 0, bottom)
     == any found in by_band { has_bit(found[a], b) }
 
-  if by_band.size == 0 {
-    unfold are_near_between(picture, a, b, distance, 0, 0)
-  } else {
+  if by_band.size > 0 {
     last = by_band.size - 1
     near_in_some_band(picture, a, b, distance, band_rows, by_band[..last])
-    near_in_two(picture, a, b, distance, 0, last * band_rows, bottom)
-    prove has_bit(by_band[last][a], b)
-      == are_near_between(picture, a, b, distance, max(last * band_rows - distance, 0), bottom)
   }
 }
 
