@@ -54,18 +54,42 @@ Its edges may be smoothed. **A line one pixel thick, in a mix of the colors besi
 
 ## How it's checked
 
-**Proved**
-- If two names were found to touch, and a row of your table has both their textures, they're on the list of conflicts, and nothing else is. Reading the table, finding what touches and printing that list are only tested.
-- The size check never passes a region whose largest square is no wider on paper than the gutter. Finding and measuring the regions is only tested.
+    stet prove --thorough && stet test --thorough --scripts
 
-**Checked on every run:** no two names get the same texture. Every dot is pure black or white, because a sheet has only one bit for each.
+The claims compare the fast code with a plain version that goes a pixel at a time. Start with src/promises.stet, and `convert` in src/conversion.stet. Each proof is about a run that finishes. That the program doesn't crash, or refuse a good input, is only tested.
+
+**Proved, from the matched plan to the sheets**
+- **The map.** Every dot is the plain version's, at every scale, gutter and resolution: it's black just when the gutter leaves it, and its texture's formula is black there.
+- **The gutter.** Black dots of two names always have at least `--gutter` between them, across or down.
+- **Spacing.** The formulas don't depend on the scale. Each pattern repeats at its spacing, to the nearest dot, and a diagonal one at that times the square root of 2 along a row. The spacings themselves come from a table that's only tested.
+- **Conflicts.** Two names are in conflict just when they come within about a gutter of each other on the plan, and a row of your table has both their textures. That takes in all that face each other across a gutter on paper. Each conflict adds a warning.
+- **Size.** The list has every region and narrow part that has no square large enough for `--min-patch` and twice its spacing, or for 1.5 mm if it's solid. It has nothing else, and each one's place is right. A square that passes is really printed, with the gutter taking none of that size.
+- **The key** has a sample of each texture but blank, in the legend's order, drawn by the map's formula.
+- **Nothing is missing.** A row's runs are in order and end at its width, a plan has all of its rows, and a sheet has exactly the dots that its width and height call for.
+- **Packing.** A sheet's compressed stream is the form that zlib's standards give to its dots, bit for bit, with the right checksum. That's by our own reading of them, in src/deflate_rules.stet, so two other libraries also read it back in tests.
+
+**Proved a step at a time, from the PNG to the matched plan.** Passing each step's result to the next is only tested.
+- Once a stream's bits have been decoded to bytes and copies, the copies are made rightly.
+- Each line's filter is undone as PNG says, whether by runs or by bytes, and the checksum that's worked out from runs is the bytes' own.
+- A plan that's read as runs is cut into bands that have the right rows.
+- Each pixel of a band gets the name that the rules in NOTES.md give it, smoothed edges and all, and the same one as if there were no bands. There's a "Not in the legend" warning just when those rules call for one.
+
+**Checked on every run**
+- No two names get the same texture.
+- The decoding of a plan's bits isn't proved, so its bytes have to match the file's checksum. If they don't, Stet's own library reads the file instead, and has the last word.
+- Every band arrives, in order.
+- Each block of a sheet's stream has complete codes, with one for each symbol that it uses.
+- Every dot is pure black or white, because a sheet has only one bit for each.
 
 **Only tested**
-- The fast code, which works on runs of pixels, matches the plain version in src/plain.tests, pixel for pixel: colors, textures, gutters, touching and regions.
+- The whole built program gives the map, report and list of small regions that test/plain.py works out from the rules alone. That's tried on an A3 market at 300 and 1200 dpi, and on smoothed plans from a quarter of their size to eight times it, at real gutters, and packed with every filter and each of zlib's strategies. The market's choice of textures and its key are only compared with earlier answers.
+- Each step also matches the plain version in src/plain.tests, on generated plans.
 - A smoothed edge that is one pixel thick, with only two regions near it, leaves just those two. Other thin lines are kept.
-- Textures measure the same on paper at every scale, and the key has the map's textures.
-- The search finds the fewest conflicts, or says that it was cut short. It gives the same answer as the plain one in src/plain_search.tests.
+- PNG's chunks, pixel formats and interlacing, and the resolution that's saved with a sheet.
+- Reading the options, the legend and the table.
+- The search keeps the textures that you chose, and finds the fewest conflicts or says that it was cut short. It gives the same answer as the plain one in src/plain_search.tests.
+- The key's braille, and the outline of a blank sample.
+- The words and numbers in report.txt and too-small.csv, and the exit code.
 - A crash, a failing disk or a second run never leaves a map beside another run's key or report.
-- PNG reading and writing, and the braille. A plan that's read as runs has the same pixels as when it's unpacked whole, and the sheets' compression is read back by two other libraries.
 
 Nothing has been tried on real swell paper yet.
