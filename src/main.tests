@@ -68,6 +68,20 @@ test "a conflict is reported, and the map is still saved" with scenarios {
   })
 }
 
+test "a comment in a spreadsheet's table doesn't hide a conflict" with scenarios {
+  saved = each(
+    "# Ana's\rdots_fine,dots_coarse\r",
+    "\"# Dots, of any size\",\r\ndots_fine,dots_coarse\r\n",
+  )
+  with_tool(() => {
+    write_file("legend.csv", "color,name,texture\nblack,A,dots_coarse\nwhite,B,dots_fine\n")
+    write_file("table.csv", saved)
+    ran = run_command("{command} --width 30")
+    expect ran.exit_code == 1
+    expect ran.stdout.ends_with("Conflict: A (dots_coarse) touches B (dots_fine).\n")
+  })
+}
+
 test "a mistake in an input names its file, and nothing is saved" with scenarios {
   (file, contents, message) = each(
     ("plan.png", "hello", "it isn't a PNG picture"),
