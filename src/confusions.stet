@@ -13,8 +13,8 @@ pub fn Confusions.has(self, first: Texture, second: Texture) -> Bool {
 
 pub fn parse(text: Str) -> Confusions {
   // A comment becomes an empty line, so that later lines keep their numbers.
-  lines = text.trim_prefix("\u{feff}").lines()
-  uncommented = lines.map(line => line.cut('#').0).join("\n")
+  with_lf = text.trim_prefix("\u{feff}").replace("\r\n", "\n").replace("\r", "\n")
+  uncommented = with_lf.lines().map(without_comment).join("\n")
 
   var rows = csv.reader(uncommented, ','), groups = List<List<Texture>>()
   while rows.next() {
@@ -31,4 +31,11 @@ pub fn parse(text: Str) -> Confusions {
   }
 
   Confusions { groups }
+}
+
+fn without_comment(line: Str) -> Text {
+  (cells, comment) = line.cut('#')
+
+  // If a spreadsheet put the comment's cell in quotes, the closing one has just been cut off.
+  if comment is not none and cells.count("\"") % 2 == 1 { "{cells}\"" } else { cells }
 }
