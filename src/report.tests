@@ -64,3 +64,30 @@ test "a thin wall is listed though it's joined to a thick one" {
   )
   expect small_regions(made).lines()[1..] == ["Wall,70,120,330,10,0.00,1.50"]
 }
+
+// An upright wall that can be felt, and a partition that runs from it to the plan's right edge.
+test "an erased wall is listed, however coarse or fine the plan's pixels are" {
+  (plan_width, thick, thin, width) = each(
+    (60, 4, 2, conversion.Width(54)),
+    (28, 2, 1, conversion.Width(54)),
+    (800, 200, 99, conversion.Width(16.93)),
+  )
+  middle = plan_width / 4 + 1
+  picture = plain.raster(plan_width, plan_width * 3 / 4, (x, y) => {
+    if 5 <= x < 5 + thick or (x >= 5 and middle <= y < middle + thin) { u32(0) } else { 0xffffff }
+  })
+
+  meanings = legend.parse("color,name,texture\nwhite,Hall,blank\nblack,Wall,solid")
+  made = conversion.convert(
+    samples.matched(picture, meanings.swatches),
+    meanings,
+    confusions.parse(""),
+    Settings { width, dpi: 300, gutter: 2, min_patch: 6 },
+  )
+  map = samples.unpacked(made.map)
+  expect every y in 0..map.height { not samples.is_black(map, map.width - 1, y) }
+
+  walls = made.small.map(small => small.region).filter(region => region.feature == 1)
+  expect walls.map(wall => (Int(wall.top), Int(wall.bottom), Int(wall.right)))
+    == [(middle, middle + thin, plan_width)]
+}
