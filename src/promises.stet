@@ -15,7 +15,7 @@ import ./runs { Plan }
 import ./sheet { Sheet }
 import ./textures { Texture }
 import ./tile { Tile }
-import ./too_small { Gauge }
+import ./too_small { Gauge, SmallRegion }
 import ./touching { Pair, are_near }
 
 // The map's width is the nearest in dots, and its gutter is rounded up to an even number of them.
@@ -196,6 +196,38 @@ pub proof fn patch_is_printed(
     every x in left - gauge.margin..right {
       shown.at(x, y) == plan.picture().at(corner.x, corner.y)
     }
+  }
+}
+
+// Nothing vanishes unannounced. If the printed map has nothing left of a pixel's feature within two
+// gutters of it, then that pixel is in a place that's listed.
+pub proof fn no_erased_part_is_hidden(
+  plan: Plan,
+  settings: Settings,
+  gauge: Gauge,
+  assigned: [Texture],
+  list: [SmallRegion],
+  pixel: Pixel,
+) {
+  spec (picture, shown) = (plan.picture(), render.shown(plan, gauge.scale))
+  spec (pixels, dots) = (gauge.scale.plan_width, gauge.scale.width)
+  spec reach = 4 * ((gauge.margin + 1) * pixels).ceil_div(dots)
+
+  require is_as_asked(gauge, plan, settings), gauge.is_the_list(list, picture, assigned)
+  require picture.at(pixel.x, pixel.y) != 0
+  require every y in 0..shown.height {
+    every x in 0..shown.width {
+      if shown.at(x, y) == picture.at(pixel.x, pixel.y)
+          and gutters.is_left(shown, gauge.margin, x, y) {
+        (x * pixels / dots - pixel.x).abs() > reach or (y * pixels / dots - pixel.y).abs() > reach
+      }
+    }
+  }
+
+  claim any small in list {
+    features.only(small.region.feature) == picture.at(pixel.x, pixel.y)
+      and small.region.left <= pixel.x < small.region.right
+      and small.region.top <= pixel.y < small.region.bottom
   }
 }
 

@@ -1,3 +1,5 @@
+import random { Rng }
+import ./pixels { Raster }
 import ./plain
 import ./raster
 import ./render
@@ -58,5 +60,58 @@ test "an ample square passes with every texture, and no smaller one does" (
   for square in [ample - 1, ample] {
     region = Region { feature: 0, left: 0, top: 0, right: square, bottom: square, square }
     expect Texture.all.all(texture => gauge.check(region, texture) is none) == (square == ample)
+  }
+}
+
+// A wall runs down the plan, and three partitions run from it to the right edge. Each is about as
+// thick as what the gutter takes, which is half as much along the top and the bottom.
+fn partitions(edit rng: Rng, margin: Int, zoom: Int) -> Raster<u16> {
+  (gutter, room) = (200 * margin / zoom, 5 * (100 * (margin + 1)).ceil_div(zoom))
+  var rows = List<Bool>()
+  for n, taken in [gutter / 2, gutter, gutter / 2] {
+    if n > 0 { rows.grow_by(room, false) }
+    rows.grow_by(max(taken + rng.below(2 + 100 / zoom), 1), true)
+  }
+
+  // The wall itself can be felt, which takes nine dots.
+  wall = (100 * (2 * margin + 9)).ceil_div(zoom) + rng.below(2)
+  plain.raster(wall + 2 * room, rows.size, (x, y) => {
+    if 2 <= x < 2 + wall or (x >= 2 and rows[y]) { u16(2) } else { 1 }
+  })
+}
+
+// The plan's pixels that are under a black dot, if its second feature is solid.
+fn inked_pixels(plan: Raster<u16>, gauge: Gauge) -> Raster<u16> {
+  printed = plain.map(plan, gauge.scale.width, [:blank, :solid], gauge.dpi, gauge.margin)
+  var inked = plain.raster(plan.width, plan.height, (_, _) => u16(0))
+  for y in 0..printed.height {
+    for x in 0..printed.width {
+      (column, row) = (x * plan.width / printed.width, y * plan.width / printed.width)
+      if plain.pixel(printed, x, y) { inked.pixels[row * plan.width + column] = 2 }
+    }
+  }
+
+  inked
+}
+
+test "a wall that's two gutters from any ink is listed, at any size of pixel" (seed: u32) {
+  var rng = random.new(seed)
+  (margin, zoom) =
+    each((1 + rng.below(3), 20 + rng.below(80)), (3 + rng.below(6), 100 + rng.below(1500)))
+  drawn = partitions(edit rng, margin, zoom)
+  plan = each(drawn, plain.raster(drawn.height, drawn.width, (x, y) => plain.pixel(drawn, y, x)))
+  scale = Scale.to_width(plan.width, plan.height, plan.width * zoom / 100) else panic("it's small")
+  gauge = Gauge { scale, dpi: 150, margin, min_patch: 6 }
+  as_runs = samples.as_runs(plan)
+  list = gauge.list(gauge.places(as_runs), [:blank, :solid], proof_only(as_runs.picture()))
+  walls = list.map(small => small.region).filter(region => region.feature == 1)
+
+  near_ink = plain.spread(inked_pixels(plan, gauge), 4 * scale.pixels_spanning(margin + 1))
+  for y in 0..plan.height {
+    for x in 0..plan.width {
+      if plain.pixel(plan, x, y) == 2 and plain.pixel(near_ink, x, y) == 0 {
+        expect walls.any(wall => wall.left <= x < wall.right and wall.top <= y < wall.bottom)
+      }
+    }
   }
 }
