@@ -3,7 +3,7 @@ import ./features { Feature, FeatureSet }
 import ./pictures { Picture }
 import ./raster { Side }
 import ./runs { Run, is_row, set_at, start_of, width_of }
-import ./window { Window }
+import ./window { RecentRows }
 
 // The plain version: a pixel is left if all those within the margin, across and down, are like it.
 pub spec fn is_left(picture: Picture, margin: Int, x: Int, y: Int) -> Bool {
@@ -14,72 +14,89 @@ pub spec fn is_left(picture: Picture, margin: Int, x: Int, y: Int) -> Bool {
   }
 }
 
+// A square around a pixel. It reaches `before` pixels left and up, and `after` right and down, so
+// its side can be even.
+pub data Margins { before: Size, after: Size }
+
+// As `is_left`, for margins that may differ.
+pub spec fn is_inside(picture: Picture, margins: Margins, x: Int, y: Int) -> Bool {
+  every near_y in max(y - margins.before, 0)..min(y + margins.after + 1, picture.height) {
+    every near_x in max(x - margins.before, 0)..min(x + margins.after + 1, picture.width) {
+      picture.at(near_x, near_y) == picture.at(x, y)
+    }
+  }
+}
+
 // Slides down a picture in which each pixel has one feature.
 pub type Clearing {
-  window: Window,
-  margin: Size,
+  pub readonly lag: Size,  // how far above the newest row is the one that's been cleared
+  recent: RecentRows,
+  width: Side,
+  margins: Margins,
   narrowed: List<Run> = [],
   picture: ProofOnly<Picture>,
 }
 
-pub spec fn Clearing.is_at(self, picture: Picture, margin: Int, first: Int, end: Int) -> Bool {
+pub spec fn Clearing.is_at(self, picture: Picture, margins: Margins, first: Int, end: Int) -> Bool {
+  count = min(margins.before, picture.height) + 1 + @lag
   @picture == picture
-    and @margin == margin
-    and @window.is_at(narrowed_picture(picture, margin), margin, first, end)
+    and @margins == margins
+    and @width == picture.width
+    and @lag == min(margins.after, picture.height)
+    and @seen() == window.Seen { picture: narrowed_picture(picture, margins), count, first, end }
 }
 
-pub spec fn Clearing.seen(self) -> window.Seen { @window.seen() }
-
-// How far above the newest row is the one that's been cleared.
-pub fn Clearing.lag(self) -> Size { @window.radius }
+pub spec fn Clearing.seen(self) -> window.Seen { @recent.seen }
 
 // It'll be given the rows of `picture`, from `first` on.
 pub fn Clearing.new(
   width: Side,
   height: Side,
-  margin: Size,
+  margins: Margins,
   picture: ProofOnly<Picture>,
   first: Size,
 ) -> Clearing {
   proved require picture.width == width, picture.height == height
-  claim result.is_at(picture, margin, first, first)
+  claim result.is_at(picture, margins, first, first)
 
-  window = Window(width, height, margin, proof_only(narrowed_picture(picture, margin)), first)
-  Clearing { window, margin, picture }
+  // A margin that reaches past both edges finds nothing more.
+  (above, lag) = (min(margins.before, height), min(margins.after, height))
+  recent = RecentRows(width, above + 1 + lag, proof_only(narrowed_picture(picture, margins)), first)
+  Clearing { lag, recent, width, margins, picture }
 }
 
 pub inline fn Clearing.add(edit self, row: [Run]) {
   spec first = old @seen().first
   spec y = old @seen().end
-  proved require @is_at(@picture, @margin, first, y)
+  proved require @is_at(@picture, @margins, first, y)
   proved require 0 <= y < @picture.height, @picture.has_row(y, row)
-  claim @is_at(old @picture, old @margin, first, y + 1)
+  claim @is_at(old @picture, old @margins, first, y + 1)
 
-  narrow(row, @margin, edit @narrowed)
-  proof narrowed_row(@picture, @margin, y, row, @narrowed)
-  @window.add(@narrowed)
+  narrow(row, @margins, edit @narrowed)
+  proof narrowed_row(@picture, @margins, y, row, @narrowed)
+  @recent.push(@narrowed)
 }
 
 // Slides a row further past the picture's bottom edge.
 pub fn Clearing.add_empty(edit self) {
   spec first = old @seen().first
   spec y = old @seen().end
-  proved require @is_at(@picture, @margin, first, y), y >= @picture.height
-  claim @is_at(old @picture, old @margin, first, y + 1)
+  proved require @is_at(@picture, @margins, first, y), y >= @picture.height
+  claim @is_at(old @picture, old @margins, first, y + 1)
 
-  @window.add_empty()
+  @recent.push([Run { end: u16(@width), set: 0 }])
 }
 
 // The row that's been cleared. Pass each of its sets to `survivor`.
 pub fn Clearing.row(self) -> [Run] {
   spec first = @seen().first
-  spec y = @seen().end - 1 - @window.radius
-  proved require @is_at(@picture, @margin, first, @seen().end), @picture.is_full()
-  proved require 0 <= y < @picture.height, first <= max(y - @margin, 0)
-  claim is_cleared(@picture, @margin, y, result)
+  spec y = @seen().end - 1 - @lag
+  proved require @is_at(@picture, @margins, first, @seen().end), @picture.is_full()
+  proved require 0 <= y < @picture.height, first <= max(y - @margins.before, 0)
+  claim is_cleared(@picture, @margins, y, result)
 
-  near = @window.union()
-  proof union_is_cleared(@picture, @margin, first, y, near)
+  near = @recent.union[..]
+  proof union_is_cleared(@picture, @margins, first, y, near)
   near
 }
 
@@ -92,9 +109,9 @@ pub fn survivor(near: FeatureSet) -> Feature? {
 }
 
 // Whether a row has the feature of each pixel that's left, and no single one elsewhere.
-pub spec fn is_cleared(picture: Picture, margin: Int, y: Int, near: [Run]) -> Bool {
+pub spec fn is_cleared(picture: Picture, margins: Margins, y: Int, near: [Run]) -> Bool {
   is_row(near, picture.width) and every x in 0..picture.width {
-    if is_left(picture, margin, x, y) {
+    if is_inside(picture, margins, x, y) {
       set_at(near, x) == picture.at(x, y)
     } else {
       not features.is_single(set_at(near, x))
@@ -102,30 +119,30 @@ pub spec fn is_cleared(picture: Picture, margin: Int, y: Int, near: [Run]) -> Bo
   }
 }
 
-proof fn union_is_cleared(picture: Picture, margin: Int, first: Int, y: Int, near: [Run]) {
-  spec reach = min(margin, picture.height)
-  spec narrowed = narrowed_picture(picture, margin)
+proof fn union_is_cleared(picture: Picture, margins: Margins, first: Int, y: Int, near: [Run]) {
+  spec (above, below) = (min(margins.before, picture.height), min(margins.after, picture.height))
+  spec narrowed = narrowed_picture(picture, margins)
 
-  require picture.is_full(), margin >= 0, 0 <= y < picture.height, first <= max(y - margin, 0)
-  require narrowed.has_columns(max(y - reach, first), y + reach + 1, near)
+  require picture.is_full(), 0 <= y < picture.height, first <= max(y - margins.before, 0)
+  require narrowed.has_columns(max(y - above, first), y + below + 1, near)
 
-  claim is_cleared(picture, margin, y, near)
+  claim is_cleared(picture, margins, y, near)
 
-  top = max(y - reach, first)
+  top = max(y - above, first)
   prove every x in 0..picture.width {
-    if is_left(picture, margin, x, y) { set_at(near, x) == picture.at(x, y) }
+    if is_inside(picture, margins, x, y) { set_at(near, x) == picture.at(x, y) }
   } by {
-    pictures.column_of_one(narrowed, x, top, y + reach + 1, picture.at(x, y))
-    pictures.column_has(narrowed, x, top, y, y + reach + 1)
+    pictures.column_of_one(narrowed, x, top, y + below + 1, picture.at(x, y))
+    pictures.column_has(narrowed, x, top, y, y + below + 1)
   }
 
   prove every x in 0..picture.width {
-    if features.is_single(set_at(near, x)) { is_left(picture, margin, x, y) }
+    if features.is_single(set_at(near, x)) { is_inside(picture, margins, x, y) }
   } by {
-    prove every near_y in max(y - margin, 0)..min(y + margin + 1, picture.height) {
+    prove every near_y in max(y - margins.before, 0)..min(y + margins.after + 1, picture.height) {
       narrowed.at(x, near_y) == set_at(near, x)
     } by {
-      pictures.column_has(narrowed, x, top, near_y, y + reach + 1)
+      pictures.column_has(narrowed, x, top, near_y, y + below + 1)
       part_of_single(set_at(near, x), narrowed.at(x, near_y))
     }
   }
@@ -137,26 +154,21 @@ proof fn part_of_single(whole: FeatureSet, part: FeatureSet) {
 }
 
 // What `narrow` makes of each row.
-spec fn narrowed_picture(picture: Picture, margin: Int) -> Picture {
+spec fn narrowed_picture(picture: Picture, margins: Margins) -> Picture {
   Picture(picture.width, picture.height, (x, y) => {
-    is_even = every near_x in max(x - margin, 0)..min(x + margin + 1, picture.width) {
-      picture.at(near_x, y) == picture.at(x, y)
-    }
-
+    (left, right) = (max(x - margins.before, 0), min(x + margins.after + 1, picture.width))
+    is_even = every near_x in left..right { picture.at(near_x, y) == picture.at(x, y) }
     if is_even { picture.at(x, y) } else { features.all }
   })
 }
 
-proof fn narrowed_row(picture: Picture, margin: Int, y: Int, row: [Run], narrowed: [Run]) {
-  require margin >= 0,
-    0 <= y < picture.height,
-    picture.has_row(y, row),
-    is_row(narrowed, picture.width)
-  require every x in 0..picture.width { set_at(narrowed, x) == narrowed_set(row, margin, x) }
-  claim narrowed_picture(picture, margin).has_row(y, narrowed)
+proof fn narrowed_row(picture: Picture, margins: Margins, y: Int, row: [Run], narrowed: [Run]) {
+  require 0 <= y < picture.height, picture.has_row(y, row), is_row(narrowed, picture.width)
+  require every x in 0..picture.width { set_at(narrowed, x) == narrowed_set(row, margins, x) }
+  claim narrowed_picture(picture, margins).has_row(y, narrowed)
 
   prove every x in 0..picture.width {
-    narrowed_set(row, margin, x) == narrowed_picture(picture, margin).at(x, y)
+    narrowed_set(row, margins, x) == narrowed_picture(picture, margins).at(x, y)
   } by {
     n = runs.run_at(row, x)
     runs.pixels_of_run(row, n)
@@ -168,19 +180,19 @@ proof fn narrowed_row(picture: Picture, margin: Int, y: Int, row: [Run], narrowe
   }
 }
 
-spec fn narrowed_set(row: [Run], margin: Int, x: Int) -> FeatureSet {
+spec fn narrowed_set(row: [Run], margins: Margins, x: Int) -> FeatureSet {
   n = runs.run_at(row, x)
-  is_inside = (n == 0 or start_of(row, n) + margin <= x)
-    and (n + 1 == row.size or x + margin < start_of(row, n + 1))
-  if is_inside { set_at(row, x) } else { features.all }
+  is_clear = (n == 0 or start_of(row, n) + margins.before <= x)
+    and (n + 1 == row.size or x + margins.after < start_of(row, n + 1))
+  if is_clear { set_at(row, x) } else { features.all }
 }
 
-// Gives all the features to each pixel that's within the margin of another run. That leaves nothing
-// of a thin wall or a speck for the window to work on.
-fn narrow(row: [Run], margin: Size, edit narrowed: List<Run>) {
+// Gives all the features to each pixel that's within the margins of another run. That leaves
+// nothing of a thin wall or a speck for the window to work on.
+fn narrow(row: [Run], margins: Margins, edit narrowed: List<Run>) {
   proved require is_row(row, width_of(row))
   claim is_row(narrowed, width_of(row))
-  claim every x in 0..width_of(row) { set_at(narrowed, x) == narrowed_set(row, margin, x) }
+  claim every x in 0..width_of(row) { set_at(narrowed, x) == narrowed_set(row, margins, x) }
 
   narrowed.clear()
   width = row[row.size - 1].end
@@ -188,18 +200,18 @@ fn narrow(row: [Run], margin: Size, edit narrowed: List<Run>) {
   for n, run in row {
     spec done = width_of(narrowed)
 
-    invariant start == if n == 0 { 0 } else { start_of(row, n) + margin }
-    invariant every x in 0..done { set_at(narrowed, x) == narrowed_set(row, margin, x) }
-    invariant every x in done..start_of(row, n) { narrowed_set(row, margin, x) == features.all }
+    invariant start == if n == 0 { 0 } else { start_of(row, n) + margins.before }
+    invariant every x in 0..done { set_at(narrowed, x) == narrowed_set(row, margins, x) }
+    invariant every x in done..start_of(row, n) { narrowed_set(row, margins, x) == features.all }
 
-    end = if run.end == width { Int(width) } else { run.end - margin }
+    end = if run.end == width { Int(width) } else { run.end - margins.after }
 
     if start < end {
       runs.add(edit narrowed, u16(start), features.all)
       runs.add(edit narrowed, u16(end), run.set)
     }
 
-    start = run.end + margin
+    start = run.end + margins.before
   }
 
   runs.add(edit narrowed, width, features.all)

@@ -4,7 +4,7 @@ part proofs/narrows
 
 import parallel
 import ./features { Feature, FeatureSet, max_features }
-import ./gutters { Clearing }
+import ./gutters { Clearing, Margins }
 import ./pictures { Picture }
 import ./runs { Plan, Rows, Run, band_rows, is_row, set_at, start_of, width_of }
 import ./window { Window }
@@ -12,36 +12,39 @@ import ./window { Window }
 // Each core takes at least this many rows at a time.
 const min_share = 16 * band_rows
 
+// Three margins, since even a square corner loses two if it's turned on its point.
+pub spec fn reach_of(margins: Margins) -> Int { 2 * margins.before + margins.after }
+
 // The plain version: a pixel is kept if it's more than three margins from all that the gutter
 // leaves of its feature.
-pub spec fn narrow_parts(picture: Picture, margin: Int) -> Picture {
+pub spec fn narrow_parts(picture: Picture, margins: Margins) -> Picture {
   Picture(picture.width, picture.height, (x, y) => {
-    is_near_enough = any near_y in y - 3 * margin..y + 3 * margin + 1 {
-      is_left_near(picture, margin, picture.at(x, y), x, near_y)
+    is_near_enough = any near_y in y - reach_of(margins)..y + reach_of(margins) + 1 {
+      is_left_near(picture, margins, picture.at(x, y), x, near_y)
     }
 
     if is_near_enough { 0 } else { picture.at(x, y) }
   })
 }
 
-// Whether the gutter leaves a pixel of this set within three margins of column `x`, in row `y`.
-spec fn is_left_near(picture: Picture, margin: Int, set: FeatureSet, x: Int, y: Int) -> Bool {
-  any near_x in x - 3 * margin..x + 3 * margin + 1 {
-    picture.at(near_x, y) == set and gutters.is_left(picture, margin, near_x, y)
+// Whether the gutter leaves a pixel of this set within reach of column `x`, in row `y`.
+spec fn is_left_near(picture: Picture, margins: Margins, set: FeatureSet, x: Int, y: Int) -> Bool {
+  any near_x in x - reach_of(margins)..x + reach_of(margins) + 1 {
+    picture.at(near_x, y) == set and gutters.is_inside(picture, margins, near_x, y)
   }
 }
 
-// Keeps just the pixels that are far from all that's left of their feature, once `margin` pixels
-// are cleared along each boundary. The others become empty.
-pub fn find(plan: Plan, margin: Size) -> Plan {
-  spec parts = narrow_parts(plan.picture(), margin)
+// Keeps just the pixels that are far from all that's left of their feature, once the margins are
+// cleared along each boundary. The others become empty.
+pub fn find(plan: Plan, margins: Margins) -> Plan {
+  spec parts = narrow_parts(plan.picture(), margins)
   proved require plan.picture().is_full()
   claim result.picture() == parts, parts.has_no_mixes()
 
-  share = max(min_share, 32 * margin).ceil_div(band_rows)
+  share = max(min_share, 32 * margins.before).ceil_div(band_rows)
   count = plan.bands.size
   shares = parallel.filled_by(count.ceil_div(share), n => {
-    find_between(plan, margin, n * share, min((n + 1) * share, count))
+    find_between(plan, margins, n * share, min((n + 1) * share, count))
   })
 
   var bands = List<Rows<Run>>()
@@ -59,25 +62,24 @@ pub fn find(plan: Plan, margin: Size) -> Plan {
 }
 
 // The bands from number `first_band` up to `end_band`.
-fn find_between(plan: Plan, margin: Size, first_band: Size, end_band: Size) -> List<Rows<Run>> {
+fn find_between(plan: Plan, margins: Margins, first_band: Size, end_band: Size) -> List<Rows<Run>> {
   require first_band < end_band <= plan.bands.size
   spec picture = plan.picture()
-  spec parts = narrow_parts(picture, margin)
+  spec parts = narrow_parts(picture, margins)
   proved require picture.is_full()
   claim are_bands_of(result, parts, first_band, end_band)
 
-  // Even a square corner loses two margins if it's turned on its point.
-  reach = 3 * margin
+  reach = 2 * margins.before + margins.after
   (top, bottom) = (first_band * band_rows, min(end_band * band_rows, plan.height))
-  (first, first_cleared) = (max(top - reach - margin, 0), max(top - reach, 0))
-  var clearing = Clearing(plan.width, plan.height, margin, proof_only(picture), first)
-  spec wide = widened_picture(picture, margin)
+  (first, first_cleared) = (max(top - reach - margins.before, 0), max(top - reach, 0))
+  var clearing = Clearing(plan.width, plan.height, margins, proof_only(picture), first)
+  spec wide = widened_picture(picture, margins)
   var window = Window(plan.width, plan.height, reach, proof_only(wide), first_cleared)
   var spans = List<Span>(), widened = List<Run>(), narrow = List<Run>()
   var bands = List<Rows<Run>>(), band = Rows<Run> {}
-  (lag, radius) = (clearing.lag(), window.radius)
+  (lag, radius) = (clearing.lag, window.radius)
   for newest in first..bottom + radius + lag {
-    invariant clearing.is_at(picture, margin, first, newest)
+    invariant clearing.is_at(picture, margins, first, newest)
     invariant window.is_at(wide, reach, first_cleared, max(newest - lag, first_cleared))
     invariant is_done(bands, band, parts, first_band, max(newest - lag - radius, top))
 
@@ -88,7 +90,7 @@ fn find_between(plan: Plan, margin: Size, first_band: Size, end_band: Size) -> L
       cleared = clearing.row()
       widen_survivors(cleared, reach, edit spans)
       overlay(spans, u16(plan.width), edit widened)
-      proof widened_row(picture, margin, cleared_y, cleared, spans, widened)
+      proof widened_row(picture, margins, cleared_y, cleared, spans, widened)
       window.add(widened)
     } else {
       window.add_empty()
@@ -98,7 +100,7 @@ fn find_between(plan: Plan, margin: Size, first_band: Size, end_band: Size) -> L
     if y < top { continue }
     near = window.union()
     runs.subtract(plan.row(y), near, edit narrow)
-    proof narrow_row(picture, margin, first_cleared, y, plan.line(y), near, narrow)
+    proof narrow_row(picture, margins, first_cleared, y, plan.line(y), near, narrow)
     add_row(edit bands, edit band, narrow, y, plan.height, proof_only(parts), first_band)
   }
 

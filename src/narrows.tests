@@ -4,42 +4,45 @@ import ./plain
 import ./raster
 import ./regions
 import ./samples { AnyPlan, RealPrint }
+import ./too_small
 
 type Margin = Int where 1 <= it <= 2
 
-fn find_in(plan: Raster<u16>, margin: Size) -> Raster<u16> {
-  samples.as_pixels(find(samples.as_runs(plan), margin))
+fn find_in(plan: Raster<u16>, before: Size, after: Size) -> Raster<u16> {
+  samples.as_pixels(find(samples.as_runs(plan), Margins { before, after }))
 }
 
 test "matches the plain version" (sample: AnyPlan, margin: Margin) {
-  plan = sample.features()
-  narrow = plain.narrows(plan, margin)
-  expect find_in(plan, margin) == narrow
+  (plan, after) = (sample.features(), each(0..=margin))
+  narrow = plain.narrows(plan, margin, after)
+  expect find_in(plan, margin, after) == narrow
   expect regions.find(samples.as_runs(narrow), raster.max_side) == plain.find_regions(narrow)
 }
 
 test "matches the plain version, at real gutters and scales" {
   (dpi, zoom) = (each(300, 1200), each(samples.real_zooms))
   RealPrint { plan, scale, margin, .. } = samples.real_print(dpi, zoom, 0)
-  narrow = plain.narrows(plan, scale.pixels_spanning(margin))
+  Margins { before, after } = too_small.Gauge { scale, dpi, margin, min_patch: 6 }.plan_margins()
+  narrow = plain.narrows(plan, before, after)
   expect narrow.pixels.has(0) and narrow.pixels.any(set => set != 0)
-  expect find_in(plan, scale.pixels_spanning(margin)) == narrow
+  expect find_in(plan, before, after) == narrow
 }
 
 test "a margin that's far larger than the plan leaves only a plan of one feature" {
-  expect find_in(samples.drawn(["100", "002"]), 1 << 30) == samples.drawn(["100", "002"])
-  expect find_in(samples.drawn(["11", "11"]), 1 << 30).pixels == [0, 0, 0, 0]
+  expect find_in(samples.drawn(["100", "002"]), 1 << 30, 1 << 30) == samples.drawn(["100", "002"])
+  expect find_in(samples.drawn(["11", "11"]), 1 << 30, 1 << 30).pixels == [0, 0, 0, 0]
 }
 
 test "the corners of a diamond aren't narrow" {
   plan =
     plain.raster(60, 60, (x, y) => if (x - 30).abs() + (y - 30).abs() < 18 { u16(2) } else { 1 })
-  expect find_in(plan, 3).pixels.all(set => set == 0)
+  expect find_in(plan, 3, each(2, 3)).pixels.all(set => set == 0)
 }
 
 test "two cores' shares join without a seam" (seed: u32) {
   var rng = random.new(seed), sets = List.filled(min_share - 20, u16(1))
   while sets.size < min_share + 20 { sets.grow_by(1 + rng.below(4), u16(1) << rng.below(2)) }
   plan = Raster { width: 1, height: sets.size, pixels: sets }
-  expect find_in(plan, 1) == plain.narrows(plan, 1)
+  after = each(0, 1)
+  expect find_in(plan, 1, after) == plain.narrows(plan, 1, after)
 }

@@ -235,9 +235,18 @@ fn is_square_of(plan: Raster<u16>, own: u16, left: Int, top: Int, side: Int) -> 
 }
 
 // The pixels that are more than three margins from all that the gutter leaves of their feature.
-pub fn narrows(plan: Raster<u16>, margin: Int) -> Raster<u16> {
-  left = spread(plan, margin).pixels.map(near => if near.count_ones() == 1 { near } else { 0 })
-  near_left = spread(Raster { ..plan, pixels: left }, 3 * margin)
+// It clears `before` pixels at a region's left and top, and no more than that at its other sides.
+pub fn narrows(plan: Raster<u16>, before: Int, after: Int) -> Raster<u16> {
+  var near = spread(plan, after)
+  for _ in after..before {
+    near = raster(plan.width, plan.height, (x, y) => {
+      (left, up) = (max(x - 1, 0), max(y - 1, 0))
+      pixel(near, x, y) | pixel(near, left, y) | pixel(near, x, up) | pixel(near, left, up)
+    })
+  }
+
+  left = near.pixels.map(set => if set.count_ones() == 1 { set } else { 0 })
+  near_left = spread(Raster { ..plan, pixels: left }, 2 * before + after)
   raster(plan.width, plan.height, (x, y) => {
     own = pixel(plan, x, y)
     if (pixel(near_left, x, y) & own) == 0 { own } else { 0 }

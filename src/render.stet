@@ -1,7 +1,7 @@
 // Draws the map: each feature in its texture, with a gutter wherever two features meet.
 import parallel
 import ./features { FeatureSet, max_features }
-import ./gutters { Clearing }
+import ./gutters { Clearing, Margins }
 import ./paper { Scale }
 import ./pictures { Picture }
 import ./runs { Plan, Run, is_row, set_at, start_of }
@@ -103,12 +103,12 @@ fn draw_band(
   proved require plan.width == scale.plan_width, picture.is_full(), are_columns(columns, scale)
   claim result.width == scale.width, are_drawn(result.lines, picture, tiles, margin, top, bottom)
 
-  first = max(top - margin, 0)
-  var clearing = Clearing(scale.width, scale.height, margin, proof_only(picture), first)
+  (first, margins) = (max(top - margin, 0), Margins { before: margin, after: margin })
+  var clearing = Clearing(scale.width, scale.height, margins, proof_only(picture), first)
   var canvas = Canvas(scale.width), scaled = List<Run>()
-  lag = clearing.lag()
+  lag = clearing.lag
   for newest in first..bottom + lag {
-    invariant clearing.is_at(picture, margin, first, newest)
+    invariant clearing.is_at(picture, margins, first, newest)
     invariant are_drawn(canvas.finished, picture, tiles, margin, top, max(newest - lag, top))
 
     if newest < scale.height {

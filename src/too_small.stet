@@ -3,10 +3,11 @@ part proofs/too_small
 
 import parallel
 import ./features { max_features }
+import ./gutters { Margins }
 import ./narrows
 import ./paper { Dpi, Mm, Scale }
 import ./pictures { Picture }
-import ./raster { max_side }
+import ./raster { Side, max_side }
 import ./region_rules { Pixel, has_square, is_region_of, is_some_region }
 import ./regions { Region }
 import ./runs { Plan }
@@ -21,7 +22,7 @@ const min_solid_patch: Mm = 1.5
 pub data SmallRegion { region: Region, patch: Mm, needed: Mm }
 
 // How the map is printed, and the smallest patch that the reader can feel.
-pub data Gauge { scale: Scale, dpi: Dpi, margin: Size, min_patch: MinPatch }
+pub data Gauge { scale: Scale, dpi: Dpi, margin: Side, min_patch: MinPatch }
 
 fn Gauge.patch(self, region: Region) -> Mm {
   paper.millimeters(max(@scale.dots_within(region.square) - 2 * @margin, 0), @dpi)
@@ -67,7 +68,7 @@ pub spec fn Gauge.is_the_list(
 }
 
 spec fn Gauge.narrow_parts(self, picture: Picture) -> Picture {
-  narrows.narrow_parts(picture, (@margin * @scale.plan_width).ceil_div(@scale.width))
+  narrows.narrow_parts(picture, @plan_margins())
 }
 
 spec fn Gauge.has_all(self, list: [SmallRegion], picture: Picture, assigned: [Texture]) -> Bool {
@@ -116,6 +117,40 @@ fn Gauge.ample_square(self) -> Size {
   side
 }
 
+// Whether the gutter is sure to leave a dot of the square that these margins make, even where the
+// sheet's edge cuts one of them off.
+pub spec fn Gauge.leaves_a_dot(self, margins: Margins) -> Bool {
+  (pixels, dots) = (@scale.plan_width, @scale.width)
+  (margins.before + 1 + margins.after) * dots >= (2 * @margin + 1) * pixels
+    and (margins.before + 1) * dots >= (@margin + 1) * pixels
+    and (margins.after + 1) * dots > @margin * pixels
+}
+
+// The gutter's margins in the plan's pixels, rounded up. Their square has to be large enough that
+// it's sure to leave a dot in print. But whatever is narrower has to be too small to feel, or it
+// would pass, and take with it the erased parts that are joined to it.
+pub fn Gauge.plan_margins(self) -> Margins {
+  claim never panics
+  claim @leaves_a_dot(result), result.after <= result.before <= @scale.pixels_spanning(@margin + 1)
+  claim every texture: Texture {
+    every side in 0..=result.before + result.after { not @can_feel(side, texture) }
+  }
+
+  thinnest = paper.dots_covering(min(min_solid_patch, @min_patch), @dpi)
+  least = @scale.pixels_spanning(2 * @margin + 1)
+  most = @scale.pixels_spanning(2 * @margin + thinnest)
+  side = (2 * @scale.pixels_spanning(@margin) + 1).clamp(least, most)
+
+  // Along the sheet's edge, one margin has to leave a dot by itself.
+  before = max(side / 2, @scale.pixels_spanning(@margin + 1) - 1)
+  prove (most - 1) * @scale.width < (2 * @margin + thinnest) * @scale.plan_width
+  prove every narrower in 0..side {
+    narrower * @scale.width / @scale.plan_width < 2 * @margin + thinnest
+  }
+
+  Margins { before, after: side - 1 - before }
+}
+
 // The regions, and then their narrow parts. A square that's ample isn't measured any further.
 pub fn Gauge.places(self, plan: Plan) -> Set<Region> {
   proved require plan.picture().is_full()
@@ -123,7 +158,7 @@ pub fn Gauge.places(self, plan: Plan) -> Set<Region> {
 
   ample = @ample_square()
   (narrow, whole) = parallel.both_complete(
-    () => regions.find(narrows.find(plan, @scale.pixels_spanning(@margin)), ample),
+    () => regions.find(narrows.find(plan, @plan_margins()), ample),
     () => regions.find(plan, ample),
   )
 

@@ -44,28 +44,29 @@ def steps(length):
     return steps(length // 2) + [length - length // 2] if length else []
 
 
-def spread(layer, radius):
-    """The pixels that are within a radius of a layer's, across and down."""
+def spread(layer, before, after):
+    """The pixels that have one of a layer's within `before` left and up, or `after` right and
+    down."""
     def widen(row):
-        for step in steps(2 * radius):
+        for step in steps(before + after):
             row |= row << step
-        return row >> radius
+        return row >> after
 
-    near = each_row(widen, layer) + [0] * radius
-    for step in steps(2 * radius):
+    near = each_row(widen, layer) + [0] * after
+    for step in steps(before + after):
         near = each_row(or_, near, [0] * step + near)
-    return near[radius:]
+    return near[after:]
 
 
 def without(layer, other):
     return each_row(lambda row, gone: row ^ (row & gone), layer, other)
 
 
-def cleared(picture, margin):
-    """What the gutter leaves: the pixels that have just one name within the margin."""
+def cleared(picture, before, after):
+    """What the gutter leaves: the pixels that have just one name within the margins."""
     once = twice = [0] * len(picture[0])
     for layer in picture:
-        near = spread(layer, margin)
+        near = spread(layer, before, after)
         twice = each_row(lambda two, one, row: two | one & row, twice, once, near)
         once = each_row(or_, once, near)
     return [without(layer, twice) for layer in picture]
@@ -233,7 +234,7 @@ class Printed:
         rows = under[:self.height]
         shown = [each_row(scaled, [layer[y] for y in rows]) for layer in self.plan.picture]
         black = [0] * self.height
-        for layer, texture in zip(cleared(shown, self.margin), textures):
+        for layer, texture in zip(cleared(shown, self.margin, self.margin), textures):
             ink = texture_rows(texture, self.dpi, self.width)
             for y, row in enumerate(layer):
                 black[y] |= row & ink[y % len(ink)]
@@ -245,15 +246,30 @@ class Printed:
         for first, texture in enumerate(textures):
             confusable = {other for row in table if texture in row for other in row}
             later = [n for n in range(first + 1, len(textures)) if textures[n] in confusable]
-            near = spread(picture[first], reach) if later else []
+            near = spread(picture[first], reach, reach) if later else []
             found += [(first, n) for n in later if any(a & b for a, b in zip(near, picture[n]))]
         return found
 
+    def plan_margins(self):
+        """The gutter's square in pixels. It leaves a dot, and no smaller one can be felt."""
+        side = 2 * math.ceil(self.margin / self.scale) + 1
+        while self.patch(side) == 0:
+            side += 1
+        while self.patch(side - 1) >= min(150, self.min_patch):
+            side -= 1
+        before = side // 2
+        while math.floor((before + 1) * self.scale) <= self.margin:
+            before += 1
+        return before, side - 1 - before
+
+    def patch(self, side):
+        return max(math.floor(side * self.scale) - 2 * self.margin, 0) * 2540 // self.dpi
+
     def too_small(self, textures):
         """The regions and then the narrow parts, as `shortfall` gives them."""
-        picture, margin = self.plan.picture, math.ceil(self.margin / self.scale)
-        remains = zip(picture, cleared(picture, margin))
-        narrow = [without(layer, spread(left, 3 * margin)) for layer, left in remains]
+        picture, (before, after) = self.plan.picture, self.plan_margins()
+        remains, reach = zip(picture, cleared(picture, before, after)), 2 * before + after
+        narrow = [without(layer, spread(left, reach, reach)) for layer, left in remains]
         listed = []
         for layers in [picture, narrow]:
             found = [(region, n) for n, layer in enumerate(layers) for region in regions(layer)]
@@ -262,9 +278,6 @@ class Printed:
 
     def shortfall(self, region, name, texture):
         """A row of too-small.csv and then the square's side, or None if it can be felt."""
-        def patch(side):
-            return max(math.floor(side * self.scale) - 2 * self.margin, 0) * 2540 // self.dpi
-
         spacing = PATTERNS[texture][0] if texture in PATTERNS else 0
         needed = 150 if texture == "solid" else max(self.min_patch, 2 * spacing)
         top, bottom = region[0][0], max(y for y, _, _ in region) + 1
@@ -272,8 +285,8 @@ class Printed:
         rows = [0] * (bottom - top)
         for y, start, end in region:
             rows[y - top] |= span(start - left, end - left)
-        enough = bisect_left(range(1 << 40), needed, key=patch)
+        enough = bisect_left(range(1 << 40), needed, key=self.patch)
         if has_square(rows, enough):
             return None
         square = bisect_left(range(1, enough), True, key=lambda side: not has_square(rows, side))
-        return name, left, top, right - left, bottom - top, patch(square), needed, square
+        return name, left, top, right - left, bottom - top, self.patch(square), needed, square

@@ -27,10 +27,10 @@ spec fn is_done(bands: [Rows<Run>], band: Rows<Run>, picture: Picture, first: In
     }
 }
 
-// Each pixel has the features that are left within three margins of it, along its row.
-spec fn widened_picture(picture: Picture, margin: Int) -> Picture {
+// Each pixel has the features that are left within reach of it, along its row.
+spec fn widened_picture(picture: Picture, margins: Margins) -> Picture {
   Picture(picture.width, picture.height, (x, y) => {
-    features.set_of(feature => is_left_near(picture, margin, features.only(feature), x, y))
+    features.set_of(feature => is_left_near(picture, margins, features.only(feature), x, y))
   })
 }
 
@@ -127,24 +127,24 @@ spec fn is_sweep(
 
 proof fn widened_row(
   picture: Picture,
-  margin: Int,
+  margins: Margins,
   y: Int,
   cleared: [Run],
   spans: [Span],
   widened: [Run],
 ) {
-  spec wide = widened_picture(picture, margin)
+  spec wide = widened_picture(picture, margins)
 
-  require 0 <= y < picture.height, gutters.is_cleared(picture, margin, y, cleared)
-  require are_widened(spans, cleared, 3 * margin, picture.width)
+  require 0 <= y < picture.height, gutters.is_cleared(picture, margins, y, cleared)
+  require are_widened(spans, cleared, reach_of(margins), picture.width)
   require is_overlaid(widened, spans), width_of(widened) == picture.width
 
   claim wide.has_row(y, widened)
 
   prove every x in 0..picture.width { set_at(widened, x) == wide.at(x, y) } by {
     prove every feature in 0..max_features {
-      is_near_survivor(cleared, 3 * margin, picture.width, feature, x)
-        == is_left_near(picture, margin, features.only(feature), x, y)
+      is_near_survivor(cleared, reach_of(margins), picture.width, feature, x)
+        == is_left_near(picture, margins, features.only(feature), x, y)
     }
 
     features.same_features(set_at(widened, x), wide.at(x, y))
@@ -153,37 +153,38 @@ proof fn widened_row(
 
 proof fn narrow_row(
   picture: Picture,
-  margin: Int,
+  margins: Margins,
   first: Int,
   y: Int,
   row: [Run],
   near: [Run],
   narrow: [Run],
 ) {
-  spec reach = min(3 * margin, picture.height)
-  spec wide = widened_picture(picture, margin)
+  spec reach = min(reach_of(margins), picture.height)
+  spec wide = widened_picture(picture, margins)
 
-  require picture.is_full(), margin >= 0, 0 <= y < picture.height, first <= max(y - 3 * margin, 0)
+  require picture.is_full(), 0 <= y < picture.height, first <= max(y - reach_of(margins), 0)
   require picture.has_row(y, row), wide.has_columns(max(y - reach, first), y + reach + 1, near)
   require is_row(narrow, picture.width)
   require every x in 0..picture.width { set_at(narrow, x) == (set_at(row, x) & ~set_at(near, x)) }
 
-  claim narrow_parts(picture, margin).has_row(y, narrow)
+  claim narrow_parts(picture, margins).has_row(y, narrow)
 
   prove every x in 0..picture.width {
-    set_at(narrow, x) == narrow_parts(picture, margin).at(x, y)
+    set_at(narrow, x) == narrow_parts(picture, margins).at(x, y)
   } by {
     (own, found) = (picture.at(x, y), set_at(near, x))
     feature = features.first(own)
     prove own == features.only(feature)
     prove (own & ~found) == if has_bit(found, feature) { 0 } else { own } by bits
     pictures.features_of_columns(wide, x, max(y - reach, first), y + reach + 1)
-    prove every near_y in y - 3 * margin..y + 3 * margin + 1 {
-      has_bit(wide.at(x, near_y), feature) == is_left_near(picture, margin, own, x, near_y)
+    prove every near_y in y - reach_of(margins)..y + reach_of(margins) + 1 {
+      has_bit(wide.at(x, near_y), feature) == is_left_near(picture, margins, own, x, near_y)
     }
 
-    prove has_bit(found, feature) == any near_y in y - 3 * margin..y + 3 * margin + 1 {
-      is_left_near(picture, margin, own, x, near_y)
-    }
+    prove has_bit(found, feature)
+      == any near_y in y - reach_of(margins)..y + reach_of(margins) + 1 {
+        is_left_near(picture, margins, own, x, near_y)
+      }
   }
 }
