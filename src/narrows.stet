@@ -6,6 +6,7 @@ import parallel
 import ./features { Feature, FeatureSet, max_features }
 import ./gutters { Clearing, Margins }
 import ./pictures { Picture }
+import ./region_rules
 import ./runs { Plan, Rows, Run, band_rows, is_row, set_at, start_of, width_of }
 import ./window { Window }
 
@@ -31,6 +32,28 @@ pub spec fn narrow_parts(picture: Picture, margins: Margins) -> Picture {
 spec fn is_left_near(picture: Picture, margins: Margins, set: FeatureSet, x: Int, y: Int) -> Bool {
   any near_x in x - reach_of(margins)..x + reach_of(margins) + 1 {
     picture.at(near_x, y) == set and gutters.is_inside(picture, margins, near_x, y)
+  }
+}
+
+// A narrow part has no square as large as the margins make, or some of it would be left.
+pub proof fn has_no_square(picture: Picture, margins: Margins, x: Int, y: Int, side: Int) {
+  spec parts = narrow_parts(picture, margins)
+
+  require parts.at(x, y) != 0, side > margins.before + margins.after
+
+  claim not region_rules.is_square(parts, x, y, side)
+
+  if region_rules.is_square(parts, x, y, side) {
+    (middle_x, middle_y) = (x - margins.after, y - margins.after)
+    prove parts.at(middle_x, middle_y) == parts.at(x, y)
+    prove every near_y in middle_y - margins.before..y + 1 {
+      every near_x in middle_x - margins.before..x + 1 {
+        parts.at(near_x, near_y) == parts.at(x, y) and picture.at(near_x, near_y) == parts.at(x, y)
+      }
+    }
+
+    prove gutters.is_inside(picture, margins, middle_x, middle_y)
+    prove is_left_near(picture, margins, picture.at(middle_x, middle_y), middle_x, middle_y)
   }
 }
 

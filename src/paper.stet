@@ -79,3 +79,28 @@ pub proof fn pixels_under(scale: Scale, dot: Int, other: Int, apart: Int) {
 
   claim dot * pixels / dots - other * pixels / dots <= (apart * pixels).ceil_div(dots)
 }
+
+// The first dot that a margin leaves of the columns from `start` on, or 0 if they reach the edge.
+pub spec fn Scale.first_left(self, start: Int, margin: Int) -> Int {
+  if start < 0 { 0 } else { (start * @width).ceil_div(@plan_width) + margin }
+}
+
+// Some columns of a plan that has `size` are wide enough that a dot's margins show only them.
+pub proof fn dot_between(scale: Scale, size: Int, start: Int, at: Int, end: Int, margin: Int) {
+  spec (pixels, dots) = (scale.plan_width, scale.width)
+  spec (dot, count) = (scale.first_left(start, margin), (size * dots).ceil_div(pixels))
+
+  require start <= at < end, 0 <= at < size, margin >= 0
+  require (end - start) * dots >= (2 * margin + 1) * pixels
+  require (at + 1 - start) * dots >= (margin + 1) * pixels, (end - at) * dots > margin * pixels
+
+  claim 0 <= dot < count
+  claim every near in max(dot - margin, 0)..min(dot + margin + 1, count) {
+    max(start, 0) <= near * pixels / dots < min(end, size)
+  }
+
+  prove (at + 1) * dots <= size * dots, (end - at) * dots <= end * dots
+  prove dot + margin < (end * dots).ceil_div(pixels)
+  dots_showing(scale, max(start, 0), end)
+  dots_showing(scale, 0, size)
+}

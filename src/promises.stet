@@ -5,8 +5,9 @@ import ./assignment { Assignment }
 import ./confusions { Confusions }
 import ./conversion { Settings }
 import ./features { max_features }
-import ./gutters
+import ./gutters { Margins }
 import ./key
+import ./narrows
 import ./paper { Dpi }
 import ./pictures { Picture }
 import ./region_rules { Pixel }
@@ -229,6 +230,48 @@ pub proof fn no_erased_part_is_hidden(
       and small.region.left <= pixel.x < small.region.right
       and small.region.top <= pixel.y < small.region.bottom
   }
+
+  // A square of the plan that's any nearer would have left a dot, so the pixel is in a narrow part.
+  margins = gauge.plan_margins()
+  near = narrows.reach_of(margins)
+  prove near + margins.before <= reach
+  prove every y in pixel.y - near..pixel.y + near + 1 {
+    every x in pixel.x - near..pixel.x + near + 1 {
+      if picture.at(x, y) == picture.at(pixel.x, pixel.y) {
+        not gutters.is_inside(picture, margins, x, y)
+      }
+    }
+  } by {
+    if gutters.is_inside(picture, margins, x, y) { dot_is_left(plan, gauge, margins, x, y) }
+  }
+
+  too_small.narrow_part_is_listed(gauge, list, picture, assigned, pixel)
+}
+
+// The gutter leaves a dot of each square of the plan that the margins make.
+proof fn dot_is_left(plan: Plan, gauge: Gauge, margins: Margins, x: Int, y: Int) {
+  spec (picture, shown) = (plan.picture(), render.shown(plan, gauge.scale))
+  spec (pixels, dots) = (gauge.scale.plan_width, gauge.scale.width)
+  spec (left, top) = (x - margins.before, y - margins.before)
+  spec dot_x = gauge.scale.first_left(left, gauge.margin)
+  spec dot_y = gauge.scale.first_left(top, gauge.margin)
+
+  require (pixels, gauge.scale.plan_height) == (plan.width, plan.height),
+    gauge.leaves_a_dot(margins)
+  require picture.has_pixel(x, y), gutters.is_inside(picture, margins, x, y)
+
+  claim shown.has_pixel(dot_x, dot_y), shown.at(dot_x, dot_y) == picture.at(x, y)
+  claim gutters.is_left(shown, gauge.margin, dot_x, dot_y)
+  claim left <= dot_x * pixels / dots <= x + margins.after
+  claim top <= dot_y * pixels / dots <= y + margins.after
+
+  prove shown.width == (plan.width * dots).ceil_div(pixels),
+    shown.height == (plan.height * dots).ceil_div(pixels)
+  paper.dot_between(gauge.scale, plan.width, left, x, x + margins.after + 1, gauge.margin)
+  paper.dot_between(gauge.scale, plan.height, top, y, y + margins.after + 1, gauge.margin)
+  prove max(left, 0) <= dot_x * pixels / dots < min(x + margins.after + 1, plan.width)
+  prove max(top, 0) <= dot_y * pixels / dots < min(y + margins.after + 1, plan.height)
+  prove picture.at(dot_x * pixels / dots, dot_y * pixels / dots) == picture.at(x, y)
 }
 
 // Tiles that have the textures' formulas give the plain map.

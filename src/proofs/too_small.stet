@@ -120,3 +120,55 @@ proof fn verdicts(
     verdict(gauge, region, picture, Pixel { x, y }, assigned, enough)
   }
 }
+
+// No narrow part can be felt, so each of its pixels is in a place that's listed.
+pub proof fn narrow_part_is_listed(
+  gauge: Gauge,
+  list: [SmallRegion],
+  picture: Picture,
+  assigned: [Texture],
+  pixel: Pixel,
+) {
+  spec margins = gauge.plan_margins()
+  spec narrow = narrows.narrow_parts(picture, margins)
+
+  require gauge.is_the_list(list, picture, assigned), narrow.at(pixel.x, pixel.y) != 0
+
+  claim any small in list {
+    features.only(small.region.feature) == picture.at(pixel.x, pixel.y)
+      and small.region.left <= pixel.x < small.region.right
+      and small.region.top <= pixel.y < small.region.bottom
+  }
+
+  prove every side in margins.before + margins.after + 1..=max_side {
+    not has_square(narrow, pixel, side)
+  } by {
+    unfold has_square(narrow, pixel, side)
+    prove every y in 0..narrow.height {
+      every x in 0..narrow.width {
+        if region_rules.are_joined(narrow, pixel, x, y) {
+          not region_rules.is_square(narrow, x, y, side)
+        }
+      }
+    } by {
+      unfold region_rules.are_joined(narrow, pixel, x, y)
+      narrows.has_no_square(picture, margins, x, y, side)
+    }
+  }
+
+  prove not gauge.is_felt(narrow, pixel, assigned)
+  prove region_rules.are_joined(narrow, pixel, pixel.x, pixel.y) by {
+    unfold region_rules.are_joined(narrow, pixel, pixel.x, pixel.y)
+  }
+
+  prove narrow.at(pixel.x, pixel.y) == picture.at(pixel.x, pixel.y)
+  prove any small in list { is_region_of(small.region, narrow, pixel, max_side) }
+  prove every small in list {
+    if is_region_of(small.region, narrow, pixel, max_side) {
+      features.only(small.region.feature) == narrow.at(pixel.x, pixel.y)
+        and region_rules.covers(small.region, narrow, pixel.x, pixel.y, max_side)
+    }
+  } by {
+    unfold region_rules.is_reached(small.region, narrow, pixel)
+  }
+}
