@@ -19,3 +19,10 @@ test "long labels are wrapped" {
   expect wrap(transcribe("main way out"), 4) == ["main", "way", "out"].map(line => transcribe(line))
   expect wrap(transcribe("platform"), 5) == ["platf", "orm"].map(line => transcribe(line))
 }
+
+test "a list of numbers that's longer than a line still reads as numbers" {
+  expect wrap(transcribe("Stalls 101,102,103,104,105,106,107,108"), 24)
+    == ["Stalls", "101,102,103,104,105,", "106,107,108"].map(line => transcribe(line))
+  expect wrap(transcribe("101-102-103-104-1051"), 24)
+    == ["101-102-103-104-", "1051"].map(line => transcribe(line))
+}
