@@ -11,6 +11,11 @@ const letters = cells("⠁⠃⠉⠙⠑⠋⠛⠓⠊⠚⠅⠇⠍⠝⠕⠏⠟⠗⠎
 const digits = cells("⠚⠁⠃⠉⠙⠑⠋⠛⠓⠊")
 const number_sign = cells("⠼")
 const letter_sign = cells("⠰")
+const comma = cell('⠂')
+
+// The cells that carry on a number, and those that only change the meaning of the next one.
+const in_numbers = digits + cells("⠂⠲")
+const prefixes = cells("⠼⠈⠘⠸⠐⠨⠰⠠")
 
 table punctuation(character: Char) -> Str? {
   ' '         => "\u{2800}"
@@ -54,17 +59,41 @@ pub fn transcribe(text: Str) -> List<Cell> {
   written
 }
 
-// Breaks lines at spaces, or inside a word that's longer than a line.
+// Breaks lines at spaces, or inside a word that's longer than a line. A number that's carried over
+// gets its sign again, or its digits would be read as letters.
 pub fn wrap(label: [Cell], line_size: Size) -> List<List<Cell>> {
-  require line_size >= 1
+  require line_size >= 2
 
-  var lines = List<List<Cell>>(), rest = label
-  while rest.size > line_size {
-    gap = rest[..line_size + 1].find_last(space)
-    lines.push(rest[..gap else line_size])
-    rest = if gap is some(at) { rest[at + 1..] } else { rest[line_size..] }
+  var lines = List<List<Cell>>(), rest = label, carried = List<Cell>()
+  while carried.size + rest.size > line_size {
+    too_long = concat([carried, rest[..line_size + 1 - carried.size]])
+    gap = too_long.find_last(space)
+    end = gap else best_break(too_long)
+    lines.push(too_long[..end])
+    rest = rest[end - carried.size + Int(gap is not none)..]
+    carried = if splits_number(too_long, end) { number_sign } else { [] }
   }
 
-  lines.push(rest)
+  lines.push(carried + rest)
   lines
+}
+
+// From the worst place to break a word to the best.
+type Break = in_sign | in_number | after_comma | between_signs
+
+// The last of the best places.
+fn best_break(word: [Cell]) -> Size {
+  places = List.filled_by(word.size - 1, n => n + 1)
+  places.max_by(at => (Int(break_before(word, at)), at)) else panic("it has two cells")
+}
+
+fn break_before(word: [Cell], at: Size) -> Break {
+  if prefixes.has(word[at - 1]) { return :in_sign }
+  if not splits_number(word, at) { return :between_signs }
+  if word[at - 1] == comma { :after_comma } else { :in_number }
+}
+
+fn splits_number(line: [Cell], at: Size) -> Bool {
+  in_numbers.has(line[at])
+    and line[..at].last_where(earlier => not in_numbers.has(earlier)) == number_sign[0]
 }
