@@ -58,6 +58,7 @@ test "every feature needs one label of its own" {
   (row, message) = each(
     ("blue,Café,", "\"é\" has no sign here, so respell it in the braille column"),
     ("blue,BAR,", "BAR and Bar are the same in braille"),
+    ("blue,Pub,⠃⠁⠗\u{2800}", "Pub and Bar are the same in braille"),
     ("blue,Bar,pub", "Bar already has other braille"),
   )
   expect refusal("color,name,braille\nred,Bar,\n{row}") == "line 3: {message}"
