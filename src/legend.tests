@@ -63,3 +63,15 @@ test "every feature needs one label of its own" {
   )
   expect refusal("color,name,braille\nred,Bar,\n{row}") == "line 3: {message}"
 }
+
+test "two labels are refused just when they have the same word" {
+  (first, second) = (each("bar", "⠃⠁⠗"), each("Bar", "bat"))
+  (before, after) = (each("", " ", "\u{2800}", "\u{2800} "), each("", " ", " \u{2800}\u{2800}"))
+  rows: List<Text> = ["red,A,{first}", "blue,B,{before}{second}{after}"]
+  answer = refusal("color,name,braille\n" + each(rows, rows.reversed()).join("\n"))
+  expect if second == "Bar" {
+    answer.ends_with("the same in braille")
+  } else {
+    answer == "accepted"
+  }
+}
