@@ -59,6 +59,11 @@ pub fn transcribe(text: Str) -> List<Cell> {
   written
 }
 
+// Blank cells print as nothing, so this is all that a reader can tell labels apart by.
+pub fn words(label: [Cell]) -> List<List<Cell>> {
+  label.split(space).filter(word => not word.is_empty()).map(word => copy word)
+}
+
 // Breaks lines at spaces, or inside a word that's longer than a line. A number that's carried over
 // gets its sign again, or its digits would be read as letters.
 pub fn wrap(label: [Cell], line_size: Size) -> List<List<Cell>> {

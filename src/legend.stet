@@ -74,7 +74,8 @@ fn Legend.feature_named(edit self, name: Str, wording: Str, line: Size) -> Featu
   }
 
   label = label_for(if wording.is_empty() { name } else { wording }, line)
-  if @entries.first_where(entry => entry.label == label) is some(twin) {
+  words = braille.words(label)
+  if @entries.first_where(entry => braille.words(entry.label) == words) is some(twin) {
     fail Mistake { line, message: "{name} and {twin.name} are the same in braille" }
   }
 
