@@ -49,6 +49,24 @@ test "a header that doesn't fit the pixels is refused" {
   expect decode(gray_file(65_536, 1, 0, [0, 1])) fails :too_large
 }
 
+test "unused bytes after the stream are ignored, and its checksum still counts" {
+  (interlace, unused) = (each(u8(0), 1), List.filled(each(1, 40), each(u8(0), 0x78)))
+  header: [u8; 13] = [0, 0, 0, 1, 0, 0, 0, 1, 8, 0, 0, 0, interlace]
+  var stream = gzip.compress([0, 5], :zlib)
+  is_damaged = each(false, true)
+  if is_damaged { stream[stream.size - 1] ^= 1 }
+
+  file = png.assemble([
+    Chunk { kind: "IHDR", body: header },
+    Chunk { kind: "IDAT", body: stream + unused },
+  ])
+  if is_damaged {
+    expect decode(file) fails :damaged
+  } else {
+    expect decode(file).pixels == [0x050505]
+  }
+}
+
 type Tiny = u8 where it <= 4
 type Depth = u8 where it <= 16
 
