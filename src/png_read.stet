@@ -37,7 +37,9 @@ fn map_as_bytes<T: Owned>(stream: [u8], header: Header, make: pure fn(Band) -> T
 
   // Nothing as large as the header says is allocated until the file has proved to hold that much.
   expected = passes.sum(pass => pass.size(format))
-  var lines = gzip.decompress(stream, expected, :zlib) catch _ { fail Problem.damaged }
+  var lines = gzip.decompress(stream, expected, :zlib, allow_trailing_data: true) catch _ {
+    fail Problem.damaged
+  }
 
   if lines.size != expected { fail Problem.damaged }
 
