@@ -49,6 +49,12 @@ pub fn convert(
       and result.gauge.is_the_list(result.small, matched.plan.picture(), result.assigned.textures)
   }
 
+  // The report gets the legend's names, and all the doubts about the plan's colors.
+  claim if succeeds {
+    result.entries == legend.entries
+      and (result.unsure, result.strays) == (matched.unsure, matched.strays)
+  }
+
   Settings { width, dpi, gutter, min_patch } = settings
   plan = matched.plan
   scale = Scale.to_width(plan.width, plan.height, paper.dots(width, dpi)) else fail TooLarge.map
