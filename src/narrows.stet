@@ -43,6 +43,7 @@ pub proof fn has_no_square(picture: Picture, margins: Margins, x: Int, y: Int, s
 
   claim not region_rules.is_square(parts, x, y, side)
 
+  // This pixel of the square would be left, and so would be in no narrow part.
   if region_rules.is_square(parts, x, y, side) {
     (middle_x, middle_y) = (x - margins.after, y - margins.after)
     prove parts.at(middle_x, middle_y) == parts.at(x, y)
@@ -51,9 +52,6 @@ pub proof fn has_no_square(picture: Picture, margins: Margins, x: Int, y: Int, s
         parts.at(near_x, near_y) == parts.at(x, y) and picture.at(near_x, near_y) == parts.at(x, y)
       }
     }
-
-    prove gutters.is_inside(picture, margins, middle_x, middle_y)
-    prove is_left_near(picture, margins, picture.at(middle_x, middle_y), middle_x, middle_y)
   }
 }
 

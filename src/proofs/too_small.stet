@@ -143,7 +143,6 @@ pub proof fn narrow_part_is_listed(
   prove every side in margins.before + margins.after + 1..=max_side {
     not has_square(narrow, pixel, side)
   } by {
-    unfold has_square(narrow, pixel, side)
     prove every y in 0..narrow.height {
       every x in 0..narrow.width {
         if region_rules.are_joined(narrow, pixel, x, y) {
@@ -151,24 +150,10 @@ pub proof fn narrow_part_is_listed(
         }
       }
     } by {
-      unfold region_rules.are_joined(narrow, pixel, x, y)
       narrows.has_no_square(picture, margins, x, y, side)
     }
   }
 
   prove not gauge.is_felt(narrow, pixel, assigned)
-  prove region_rules.are_joined(narrow, pixel, pixel.x, pixel.y) by {
-    unfold region_rules.are_joined(narrow, pixel, pixel.x, pixel.y)
-  }
-
-  prove narrow.at(pixel.x, pixel.y) == picture.at(pixel.x, pixel.y)
-  prove any small in list { is_region_of(small.region, narrow, pixel, max_side) }
-  prove every small in list {
-    if is_region_of(small.region, narrow, pixel, max_side) {
-      features.only(small.region.feature) == narrow.at(pixel.x, pixel.y)
-        and region_rules.covers(small.region, narrow, pixel.x, pixel.y, max_side)
-    }
-  } by {
-    unfold region_rules.is_reached(small.region, narrow, pixel)
-  }
+  prove region_rules.are_joined(narrow, pixel, pixel.x, pixel.y)
 }
