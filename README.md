@@ -14,7 +14,7 @@ That makes a map 270 mm wide, and saves four files. **Print the two pictures at 
 |-|-|
 | map.png | The map |
 | key.png | A sample of each texture, with its name in braille |
-| too-small.csv | Each region that's too small to feel, and each thin wall or passage that the gutter erases: where it is in the plan's pixels, the largest square of texture that's left in it, and the square that it needs |
+| too-small.csv | Each region that's too small to feel, and each thin wall or passage that the gutter erases, unless it's very short: where it is in the plan's pixels, the largest square of texture that's left in it, and the square that it needs |
 | report.txt | The sheets' sizes, the key in words, and any warnings. It's also printed |
 
 The other options are `--dpi` (300), `--gutter` (2 mm) and `--min-patch` (6 mm), which is the side of the smallest square of texture that your reader can feel.
@@ -25,7 +25,7 @@ It exits with 0 when the files are saved, and with 1 if they're saved but there'
 
 **The plan** is any PNG. The plan and the map can each be up to 65,535 pixels on a side. An A3 plan at 1200 dpi takes about 20 ms on four cores, and 13 MB, since the work goes by its edges and not by its pixels. That's so for a flat-colored PNG with 8 bits a channel. One that's interlaced, grainy or in a rarer format is unpacked whole, which for that plan in RGB takes half a second or more, and 3 bytes a pixel.
 
-Its edges may be smoothed. **A line one pixel thick, in a mix of the colors beside it, is read as an edge, so draw it thicker.** A gray line between a black wall and a white aisle, for example, becomes wall or aisle, and the report counts its pixels as rough matches. Where a smoothed wall meets a real gray street, a few specks of street may still be listed as too small.
+Its edges may be smoothed. **A line one pixel thick, in a mix of the colors beside it, is read as an edge, so draw it thicker.** A gray line between a black wall and a white aisle, for example, becomes wall or aisle, and the report counts its pixels as rough matches. Where a smoothed wall meets a real gray street, a few specks of street may still be listed as too small. A line up to two pixels thick, in a color that the legend lacks, can also be read as an edge, with no warning.
 
 **The legend** is a CSV file. The last two columns are optional.
 
@@ -63,7 +63,8 @@ The claims compare the fast code with a plain version that goes a pixel at a tim
 - **The gutter.** Black dots of two names always have at least `--gutter` between them, across or down.
 - **Spacing.** The formulas don't depend on the scale. Each pattern repeats at its spacing, to the nearest dot, and a diagonal one at that times the square root of 2 along a row. The spacings themselves come from a table that's only tested.
 - **Conflicts.** Two names are in conflict just when they come within about a gutter of each other on the plan, and a row of your table has both their textures. That takes in all that face each other across a gutter on paper. Each conflict adds a warning.
-- **Size.** The list has every region and narrow part that has no square large enough for `--min-patch` and twice its spacing, or for 1.5 mm if it's solid. It has nothing else, and each one's place is right. A square that passes is really printed, with the gutter taking none of that size.
+- **Size.** The list has every region and narrow part that has no square large enough for `--min-patch` and twice its spacing, or for 1.5 mm if it's solid. It has nothing else, and each one's place is right. A narrow part is a stretch of a region that's about as thin as the gutter, or thinner. A square that passes is really printed, with the gutter taking none of that size.
+- **Erased walls.** If the gutter leaves nothing of a name within about two gutters of one of its pixels, that pixel is in a place that's listed. The distance is rounded up to the plan's pixels. A wall that's joined to a thick one needn't be listed if it's shorter than that, or if it still leaves a hairline.
 - **The key** has a sample of each texture but blank, in the legend's order, drawn by the map's formula.
 - **Nothing is missing.** A row's runs are in order and end at its width, a plan has all of its rows, and a sheet has exactly the dots that its width and height call for.
 - **Packing.** A sheet's compressed stream is the form that zlib's standards give to its dots, bit for bit, with the right checksum. That's by our own reading of them, in src/deflate_rules.stet, so two other libraries also read it back in tests.
