@@ -241,6 +241,32 @@ test "a bad legend is refused before the plan is read" with scenarios {
   })
 }
 
+const shops_legend = """
+  color,name,texture
+  #ffffff,Aisle,blank
+  #000000,Wall,solid
+  #4caf50,Shops,dots_fine
+  #3b7dd8,Toilets,dots_coarse
+  #f2c230,Platform,horizontal_coarse
+  """
+
+test "the table, the labels and the options are checked before the plan is read" with scenarios {
+  twins = "color,name,texture,braille\n#ffffff,Aisle,blank,\n#4caf50,Shops,,⠎⠓⠕⠏\n#3b7dd8,Kiosk,,⠎⠓⠕⠏\u{2800}\n"
+  (legend_text, table_text, options, message) = each(
+    (shops_legend, "# Easily confused\rdots_fine,dots_huge\r", "", "dots_huge"),
+    (shops_legend, "\"# Easily confused, by touch\"\r\ndots_fine,dots_coarse\r\n", "", "PNG"),
+    (twins, "dots_fine,dots_coarse\n", "", "braille"),
+    (shops_legend, "dots_fine,dots_coarse\n", " --min-patch 0.99", "min-patch"),
+  )
+  with_tool(() => {
+    write_file("plan.png", "not a picture\n")
+    write_file("legend.csv", legend_text)
+    write_file("table.csv", table_text)
+    ran = run_command("{market_command}{options}")
+    expect ran.exit_code == 2 and ran.stdout == "" and ran.stderr.contains(message)
+  })
+}
+
 // Every one of its outputs differs from the usual command's.
 fn other_command() -> Text {
   write_file("other.csv", "color,name,texture\nblack,Wall,solid\nwhite,Wall,\n")
