@@ -135,17 +135,21 @@ fn color_png(picture: Raster<Rgb>) -> List<u8> {
 // `findings` is what the report says after the key, and `small` is the rows of too-small.csv.
 data MarketRun { exit_code: Int, findings: List<Text>, small: List<Text> = [] }
 
-fn run_market(picture: Raster<Rgb>) -> MarketRun {
+fn run_plan(picture: Raster<Rgb>, legend_text: Str, table_text: Str) -> MarketRun {
   write_file("plan.png", color_png(picture))
-  write_file("legend.csv", market_legend + "#ff0000,Rail,dots_fine\n")
-  write_file("table.csv", "grid_fine,solid\n")
+  write_file("legend.csv", legend_text)
+  write_file("table.csv", table_text)
   ran = run_command(market_command)
   small = read_file("out/too-small.csv") else panic("it was saved")
   MarketRun {
     exit_code: ran.exit_code,
-    findings: ran.stdout.lines()[7..].map(line => "{line}"),
+    findings: ran.stdout.lines()[2 + legend_text.lines().size..].map(line => "{line}"),
     small: small.lines()[1..].map(line => "{line}"),
   }
+}
+
+fn run_market(picture: Raster<Rgb>) -> MarketRun {
+  run_plan(picture, market_legend + "#ff0000,Rail,dots_fine\n", "grid_fine,solid\n")
 }
 
 // The color at a place along a street, an aisle, a line, a wall and another aisle.
@@ -158,13 +162,19 @@ fn market_band(at: Int, line: [Rgb], wall: Rgb = black) -> Rgb {
 }
 
 // The edge is no region, and the map is the one for `sharp`, which has no smoothing.
-fn expect_edge_absorbed(smoothed: Raster<Rgb>, sharp: Raster<Rgb>, rough_matches: Int) {
+fn expect_edge_absorbed(
+  smoothed: Raster<Rgb>,
+  sharp: Raster<Rgb>,
+  rough_matches: Int,
+  small: List<Text> = [],
+) {
   expect run_market(smoothed) == MarketRun {
     exit_code: 0,
     findings: [
       "Pixels that had only a rough match in the legend: {rough_matches}.",
-      "Regions too small to feel: 0.",
+      "Regions too small to feel: {small.size}.",
     ],
+    small,
   }
 
   map = read_file_bytes("out/map.png")
@@ -191,12 +201,17 @@ test "a darker row between an aisle and a wall becomes wall" with scenarios {
   )
 }
 
-test "a gray diagonal between an aisle and a wall becomes aisle" with scenarios {
+test "a gray diagonal between an aisle and a wall becomes aisle, and the tips are listed"
+    with scenarios {
   with_tool(
     () => expect_edge_absorbed(
       plain.raster(200, 200, (x, y) => if x < y { white } else if x == y { gray } else { black }),
       plain.raster(200, 200, (x, y) => if x <= y { white } else { black }),
       200,
+      [
+        "Aisle,0,0,7,7,0.00,6.00", "Wall,1,0,3,3,0.00,1.50", "Aisle,193,193,7,7,0.00,6.00",
+        "Wall,197,196,3,3,0.00,1.50",
+      ],
     )
   )
 }
@@ -249,6 +264,66 @@ const shops_legend = """
   #3b7dd8,Toilets,dots_coarse
   #f2c230,Platform,horizontal_coarse
   """
+
+const shops: Rgb = 0x4caf50
+const toilets: Rgb = 0x3b7dd8
+const platform: Rgb = 0xf2c230
+
+// Paints boxes on a white plan, in order. Each is a color, left, top, width and height.
+fn run_boxes(boxes: [(Rgb, Int, Int, Int, Int)]) -> MarketRun {
+  picture = plain.raster(400, 200, (x, y) => {
+    topmost = boxes.last_where(
+      ((_, left, top, width, height)) => left <= x < left + width and top <= y < top + height
+    )
+    topmost?.0 else white
+  })
+
+  run_plan(picture, shops_legend, "dots_fine,dots_coarse\n")
+}
+
+test "a footbridge that falls between two stripes is listed" with scenarios {
+  with_tool(() => {
+    ran = run_boxes([
+      (platform, 0, 0, 100, 200),
+      (platform, 300, 0, 100, 200),
+      (platform, 100, 82, 200, 20),
+    ])
+    expect ran == MarketRun {
+      exit_code: 0,
+      findings: ["Regions too small to feel: 1."],
+      small: ["Platform,125,82,150,20,2.96,10.00"],
+    }
+  })
+}
+
+test "a tiny booth off a large room is listed" with scenarios {
+  with_tool(() => {
+    ran = run_boxes([(shops, 0, 0, 100, 200), (shops, 100, 94, 12, 12), (shops, 112, 88, 24, 24)])
+    expect ran == MarketRun {
+      exit_code: 0,
+      findings: ["Regions too small to feel: 1."],
+      small: ["Shops,117,88,19,24,2.70,6.00"],
+    }
+  })
+}
+
+// A wall runs down from a thick one, between shops and toilets. At 15 pixels it can be felt.
+fn run_partition(width: Int) -> MarketRun {
+  run_boxes([
+    (shops, 0, 0, 200, 200),
+    (toilets, 200, 0, 200, 200),
+    (black, 0, 0, 400, 40),
+    (black, 195, 40, width, 160),
+  ])
+}
+
+test "a hairline wall is listed, though it's joined to a thick one" with scenarios {
+  with_tool(() => {
+    expect run_partition(14).small == ["Wall,195,48,14,152,1.43,1.50"]
+    expect run_partition(15)
+      == MarketRun { exit_code: 0, findings: ["Regions too small to feel: 0."] }
+  })
+}
 
 test "the table, the labels and the options are checked before the plan is read" with scenarios {
   twins = "color,name,texture,braille\n#ffffff,Aisle,blank,\n#4caf50,Shops,,⠎⠓⠕⠏\n#3b7dd8,Kiosk,,⠎⠓⠕⠏\u{2800}\n"
