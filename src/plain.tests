@@ -252,3 +252,42 @@ pub fn narrows(plan: Raster<u16>, before: Int, after: Int) -> Raster<u16> {
     if (pixel(near_left, x, y) & own) == 0 { own } else { 0 }
   })
 }
+
+// For each corner between pixels, how many are marked above it and to its left.
+fn totals(width: Int, height: Int, is_marked: fn(Int, Int) -> Bool) -> Raster<Int> {
+  var found = raster(width + 1, height + 1, (_, _) => 0)
+  for y in 0..height {
+    var in_row = 0
+    for x in 0..width {
+      in_row += Int(is_marked(x, y))
+      found.pixels[(y + 1) * found.width + x + 1] = pixel(found, x + 1, y) + in_row
+    }
+  }
+
+  found
+}
+
+// How many pixels are marked in a square, which may hang over the edges.
+fn count_in(sums: Raster<Int>, left: Int, top: Int, side: Int) -> Int {
+  (start, end) = (left.clamp(0, sums.width - 1), (left + side).clamp(0, sums.width - 1))
+  (upper, lower) = (top.clamp(0, sums.height - 1), (top + side).clamp(0, sums.height - 1))
+  pixel(sums, end, lower) - pixel(sums, start, lower) - pixel(sums, end, upper) + pixel(sums, start, upper)
+}
+
+// The pixels that no felt square of their feature comes within half its side of. `sides` has that
+// side for each feature.
+pub fn thin(plan: Raster<u16>, sides: [Int]) -> Raster<u16> {
+  var found = plan
+  for feature, side in sides {
+    (own, half) = (u16(1) << feature, side.ceil_div(2))
+    if not plan.pixels.has(own) { continue }
+    area = totals(plan.width, plan.height, (x, y) => pixel(plan, x, y) == own)
+    corners = totals(plan.width, plan.height, (x, y) => count_in(area, x, y, side) == side * side)
+    for n, set in plan.pixels {
+      (left, top) = (n % plan.width + 1 - side - half, n / plan.width + 1 - side - half)
+      if set == own and count_in(corners, left, top, side + 2 * half) > 0 { found.pixels[n] = 0 }
+    }
+  }
+
+  found
+}

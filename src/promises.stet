@@ -4,7 +4,7 @@
 import ./assignment { Assignment }
 import ./confusions { Confusions }
 import ./conversion { Settings }
-import ./features { max_features }
+import ./features { Feature, max_features }
 import ./gutters { Margins }
 import ./key
 import ./narrows
@@ -197,6 +197,39 @@ pub proof fn patch_is_printed(
     every x in left - gauge.margin..right {
       shown.at(x, y) == plan.picture().at(corner.x, corner.y)
     }
+  }
+}
+
+// Nothing that's too thin to feel goes unannounced. Take the smallest square that can be felt in a
+// pixel's texture. If its feature has none within half that side of it, it's in a listed place.
+pub proof fn no_thin_part_is_hidden(
+  picture: Picture,
+  gauge: Gauge,
+  assigned: [Texture],
+  list: [SmallRegion],
+  feature: Feature,
+  side: Int,
+  pixel: Pixel,
+) {
+  spec half = side.ceil_div(2)
+
+  require gauge.is_the_list(list, picture, assigned)
+  require feature < assigned.size, picture.at(pixel.x, pixel.y) == features.only(feature)
+  require gauge.can_feel(side, assigned[feature]), not gauge.can_feel(side - 1, assigned[feature])
+  require every bottom in 0..picture.height {
+    every right in 0..picture.width {
+      if picture.at(right, bottom) == features.only(feature)
+          and region_rules.is_square(picture, right, bottom, side) {
+        not (right + 1 - side - half <= pixel.x <= right + half
+          and bottom + 1 - side - half <= pixel.y <= bottom + half)
+      }
+    }
+  }
+
+  claim any small in list {
+    small.region.feature == feature
+      and small.region.left <= pixel.x < small.region.right
+      and small.region.top <= pixel.y < small.region.bottom
   }
 }
 

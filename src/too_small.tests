@@ -115,3 +115,41 @@ test "a wall that's two gutters from any ink is listed, at any size of pixel" (s
     }
   }
 }
+
+// The side of the smallest square that passes.
+fn smallest_felt(gauge: Gauge, texture: Texture) -> Int {
+  var region = Region { feature: 0, left: 0, top: 0, right: 1, bottom: 1, square: 1 }
+  while gauge.check(region, texture) is not none { region.square += 1 }
+  region.square
+}
+
+// A pixel is from 0.3 to 5 mm on paper, so a felt square is from one pixel to most of the plan.
+test "every pixel that's too thin to feel is in a listed place, whatever its texture" (
+  sample: AnyPlan,
+) {
+  var rng = random.new(sample.seed), assigned = copy Texture.all[..]
+  rng.shuffle(edit assigned)
+  plan = sample.features()
+  scale = Scale.to_width(plan.width, plan.height, plan.width * (200 + rng.below(2800)) / 100)
+    else panic("it's small")
+  gauge = Gauge {
+    scale,
+    dpi: 150,
+    margin: 1 + rng.below(8),
+    min_patch: Mm.units(100 + rng.below(900)),
+  }
+
+  as_runs = samples.as_runs(plan)
+  list = gauge.list(gauge.places(as_runs), assigned, proof_only(as_runs.picture()))
+
+  thin = plain.thin(plan, assigned.map(texture => smallest_felt(gauge, texture)))
+  for part in plain.find_regions(thin) {
+    expect list.map(small => small.region).any(place => {
+      place.feature == part.feature
+        and place.left <= part.left
+        and part.right <= place.right
+        and place.top <= part.top
+        and part.bottom <= place.bottom
+    })
+  }
+}

@@ -208,10 +208,22 @@ def regions(layer):
     return found
 
 
-def has_square(rows, side):
+def squares(rows, side):
+    """The top left corner of each square. It leaves out the rows that are too low to have one."""
     for step in steps(side - 1):
         rows = each_row(lambda row, below: (row & below) & (row & below) >> step, rows, rows[step:])
-    return any(rows)
+    return rows
+
+
+def has_square(rows, side):
+    return any(squares(rows, side))
+
+
+def thin(layer, side):
+    """The pixels that no square comes within half its side of."""
+    corners, half = squares(layer, side), math.ceil(side / 2)
+    corners = corners + [0] * (len(layer) - len(corners))
+    return without(layer, spread(corners, side - 1 + half, half))
 
 
 class Printed:
@@ -265,11 +277,22 @@ class Printed:
     def patch(self, side):
         return max(math.floor(side * self.scale) - 2 * self.margin, 0) * 2540 // self.dpi
 
+    def needed(self, texture):
+        spacing = PATTERNS[texture][0] if texture in PATTERNS else 0
+        return 150 if texture == "solid" else max(self.min_patch, 2 * spacing)
+
+    def felt_side(self, texture):
+        return bisect_left(range(1 << 40), self.needed(texture), key=self.patch)
+
     def too_small(self, textures):
         """The regions and then the narrow parts, as `shortfall` gives them."""
         picture, (before, after) = self.plan.picture, self.plan_margins()
         remains, reach = zip(picture, cleared(picture, before, after)), 2 * before + after
-        narrow = [without(layer, spread(left, reach, reach)) for layer, left in remains]
+        erased = [without(layer, spread(left, reach, reach)) for layer, left in remains]
+        narrow = [
+            each_row(or_, gone, thin(layer, self.felt_side(texture)))
+            for layer, gone, texture in zip(picture, erased, textures)
+        ]
         listed = []
         for layers in [picture, narrow]:
             found = [(region, n) for n, layer in enumerate(layers) for region in regions(layer)]
@@ -278,14 +301,12 @@ class Printed:
 
     def shortfall(self, region, name, texture):
         """A row of too-small.csv and then the square's side, or None if it can be felt."""
-        spacing = PATTERNS[texture][0] if texture in PATTERNS else 0
-        needed = 150 if texture == "solid" else max(self.min_patch, 2 * spacing)
+        needed, enough = self.needed(texture), self.felt_side(texture)
         top, bottom = region[0][0], max(y for y, _, _ in region) + 1
         left, right = min(x for _, x, _ in region), max(x for _, _, x in region)
         rows = [0] * (bottom - top)
         for y, start, end in region:
             rows[y - top] |= span(start - left, end - left)
-        enough = bisect_left(range(1 << 40), needed, key=self.patch)
         if has_square(rows, enough):
             return None
         square = bisect_left(range(1, enough), True, key=lambda side: not has_square(rows, side))
