@@ -114,11 +114,12 @@ pub fn match_band(band: Band, swatches: [Swatch]) -> MatchedBand {
   claim (result.doubts.strays is not none) == has_stray(drawing, own, own + count)
 
   sure = without_smoothed(band, match_close(band, swatches), swatches)
-  var window = Window(band.width, sure.count(), blend_radius, proof_only(drawing.sure()), 0)
+  var window =
+    Window(band.width, sure.count(), blend_radius, blend_radius, proof_only(drawing.sure()), 0)
   var rows = Rows<Run> {}, doubts = Doubts {}, rough = RoughMatches {}
-  (first, lag) = (band.first(), window.radius)
+  (first, lag) = (band.first(), window.lag)
   for newest in 0..band.bottom() - first + lag {
-    invariant window.is_at(drawing.sure(), blend_radius, 0, newest)
+    invariant window.is_at(drawing.sure(), blend_radius, blend_radius, 0, newest)
     invariant is_done(rows, doubts, drawing, own, max(newest - lag - own, 0))
 
     if newest < sure.count() { window.add(sure.row(newest)) } else { window.add_empty() }

@@ -95,13 +95,13 @@ fn find_between(plan: Plan, margins: Margins, first_band: Size, end_band: Size) 
   (first, first_cleared) = (max(top - reach - margins.before, 0), max(top - reach, 0))
   var clearing = Clearing(plan.width, plan.height, margins, proof_only(picture), first)
   spec wide = widened_picture(picture, margins)
-  var window = Window(plan.width, plan.height, reach, proof_only(wide), first_cleared)
+  var window = Window(plan.width, plan.height, reach, reach, proof_only(wide), first_cleared)
   var spans = List<Span>(), widened = List<Run>(), narrow = List<Run>()
   var bands = List<Rows<Run>>(), band = Rows<Run> {}
-  (lag, radius) = (clearing.lag, window.radius)
+  (lag, radius) = (clearing.lag, window.lag)
   for newest in first..bottom + radius + lag {
     invariant clearing.is_at(picture, margins, first, newest)
-    invariant window.is_at(wide, reach, first_cleared, max(newest - lag, first_cleared))
+    invariant window.is_at(wide, reach, reach, first_cleared, max(newest - lag, first_cleared))
     invariant is_done(bands, band, parts, first_band, max(newest - lag - radius, top))
 
     if newest < plan.height { clearing.add(plan.row(newest)) } else { clearing.add_empty() }

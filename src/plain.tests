@@ -271,7 +271,10 @@ fn totals(width: Int, height: Int, is_marked: fn(Int, Int) -> Bool) -> Raster<In
 fn count_in(sums: Raster<Int>, left: Int, top: Int, side: Int) -> Int {
   (start, end) = (left.clamp(0, sums.width - 1), (left + side).clamp(0, sums.width - 1))
   (upper, lower) = (top.clamp(0, sums.height - 1), (top + side).clamp(0, sums.height - 1))
-  pixel(sums, end, lower) - pixel(sums, start, lower) - pixel(sums, end, upper) + pixel(sums, start, upper)
+  pixel(sums, end, lower)
+    - pixel(sums, start, lower)
+    - pixel(sums, end, upper)
+    + pixel(sums, start, upper)
 }
 
 // The pixels that no felt square of their feature comes within half its side of. `sides` has that

@@ -120,38 +120,46 @@ proof fn joined(
   }
 }
 
-// Slides down a picture, and has the union of the rows within `radius` of its middle one. That's as
-// many rows above the newest. There are no features beyond the picture's edges.
-pub type Window { pub readonly radius: Size, recent: RecentRows, width: Side }
-  claim @recent.seen.picture.width == @width and @recent.seen.count == 2 * @radius + 1
+// Slides down a picture, and has the union of the rows near one, which is `lag` rows above the
+// newest. There are no features beyond the picture's edges.
+pub type Window { pub readonly lag: Size, recent: RecentRows, width: Side }
+  claim @recent.seen.picture.width == @width
 
 pub spec fn Window.seen(self) -> Seen { @recent.seen }
 
 // Whether it has been given a picture's rows from `first` up to `end`.
-pub spec fn Window.is_at(self, picture: Picture, radius: Int, first: Int, end: Int) -> Bool {
-  @radius == min(radius, picture.height)
-    and @seen() == Seen { picture, count: 2 * @radius + 1, first, end }
+pub spec fn Window.is_at(
+  self,
+  picture: Picture,
+  above: Int,
+  below: Int,
+  first: Int,
+  end: Int,
+) -> Bool {
+  @lag == min(below, picture.height)
+    and @seen() == Seen { picture, count: min(above, picture.height) + 1 + @lag, first, end }
 }
 
 // It'll be given the rows of `picture`, from `first` on, and takes the earlier ones to be empty.
 pub fn Window.new(
   width: Side,
   height: Side,
-  radius: Size,
+  above: Size,
+  below: Size,
   picture: ProofOnly<Picture>,
   first: Size,
 ) -> Window {
   proved require picture.width == width, picture.height == height
-  claim result.is_at(picture, radius, first, first)
+  claim result.is_at(picture, above, below, first, first)
 
   // A window that reaches past both edges finds nothing more.
-  reach = min(radius, height)
-  Window { radius: reach, recent: RecentRows(width, 2 * reach + 1, picture, first), width }
+  lag = min(below, height)
+  Window { lag, recent: RecentRows(width, min(above, height) + 1 + lag, picture, first), width }
 }
 
 pub inline fn Window.add(edit self, row: [Run]) {
   proved require @seen().picture.has_row(@seen().end, row)
-  claim @radius == old @radius, @seen() == Seen { ..old @seen(), end: old @seen().end + 1 }
+  claim @lag == old @lag, @seen() == Seen { ..old @seen(), end: old @seen().end + 1 }
 
   @recent.push(row)
 }
@@ -159,13 +167,13 @@ pub inline fn Window.add(edit self, row: [Run]) {
 // Slides a row further past the picture's bottom edge.
 pub fn Window.add_empty(edit self) {
   proved require @seen().end >= @seen().picture.height
-  claim @radius == old @radius, @seen() == Seen { ..old @seen(), end: old @seen().end + 1 }
+  claim @lag == old @lag, @seen() == Seen { ..old @seen(), end: old @seen().end + 1 }
 
   @recent.push([Run { end: u16(@width), set: 0 }])
 }
 
 pub fn Window.union(self) -> [Run] {
-  claim @seen().end == @seen().first or @seen().has_since(@seen().end - 2 * @radius - 1, result)
+  claim @seen().end == @seen().first or @seen().has_since(@seen().end - @seen().count, result)
 
   @recent.union
 }
