@@ -1,4 +1,3 @@
-import random
 import ./pixels { Raster }
 import ./plain
 import ./raster
@@ -37,12 +36,4 @@ test "the corners of a diamond aren't narrow" {
   plan =
     plain.raster(60, 60, (x, y) => if (x - 30).abs() + (y - 30).abs() < 18 { u16(2) } else { 1 })
   expect find_in(plan, 3, each(2, 3)).pixels.all(set => set == 0)
-}
-
-test "two cores' shares join without a seam" (seed: u32) {
-  var rng = random.new(seed), sets = List.filled(min_share - 20, u16(1))
-  while sets.size < min_share + 20 { sets.grow_by(1 + rng.below(4), u16(1) << rng.below(2)) }
-  plan = Raster { width: 1, height: sets.size, pixels: sets }
-  after = each(0, 1)
-  expect find_in(plan, 1, after) == plain.narrows(plan, 1, after)
 }

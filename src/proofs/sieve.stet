@@ -1,4 +1,4 @@
-part of narrows
+part of sieve
 
 spec fn is_band_of(rows: Rows<Run>, picture: Picture, number: Int) -> Bool {
   rows.starts.size - 1 == min(picture.height - number * band_rows, band_rows)
@@ -27,10 +27,13 @@ spec fn is_done(bands: [Rows<Run>], band: Rows<Run>, picture: Picture, first: In
     }
 }
 
-// Each pixel has the features that are left within reach of it, along its row.
-spec fn widened_picture(picture: Picture, margins: Margins) -> Picture {
+// Each pixel has the features that have a square within reach along its row, or can't be caught.
+spec fn widened_picture(picture: Picture, sieve: Sieve) -> Picture {
   Picture(picture.width, picture.height, (x, y) => {
-    features.set_of(feature => is_left_near(picture, margins, features.only(feature), x, y))
+    features.set_of(
+      feature => not has_bit(sieve.set, feature)
+        or sieve.finds_square(picture, features.only(feature), x, y)
+    )
   })
 }
 
@@ -47,53 +50,72 @@ spec fn is_covered(spans: [Span], feature: Int, x: Int) -> Bool {
   any span in spans { span.feature == feature and span.start <= x < span.end }
 }
 
-spec fn is_near_survivor(cleared: [Run], reach: Int, end: Int, feature: Feature, x: Int) -> Bool {
-  any near_x in max(x - reach, 0)..min(x + reach + 1, end) {
+spec fn is_near_survivor(
+  cleared: [Run],
+  inset: Int,
+  reach: Margins,
+  end: Int,
+  feature: Feature,
+  x: Int,
+) -> Bool {
+  any near_x in max(x - reach.before, inset)..min(x + reach.after + 1, end) {
     set_at(cleared, near_x) == features.only(feature)
   }
 }
 
 // Whether the spans cover just what's within reach of the survivors before column `end`.
-spec fn are_widened(spans: [Span], cleared: [Run], reach: Int, end: Int) -> Bool {
+spec fn are_widened(spans: [Span], cleared: [Run], inset: Int, reach: Margins, end: Int) -> Bool {
   every x in 0..width_of(cleared) {
     every feature in 0..max_features {
-      is_covered(spans, feature, x) == is_near_survivor(cleared, reach, end, feature, x)
+      is_covered(spans, feature, x) == is_near_survivor(cleared, inset, reach, end, feature, x)
     }
   }
 }
 
-proof fn one_more_span(spans: [Span], more: [Span], cleared: [Run], reach: Int, n: Int) {
+proof fn one_more_span(
+  spans: [Span],
+  more: [Span],
+  cleared: [Run],
+  inset: Int,
+  reach: Margins,
+  n: Int,
+) {
   spec start = start_of(cleared, n)
+  spec first = max(start, inset)
 
-  require is_row(cleared, width_of(cleared)), 0 <= n < cleared.size, reach >= 0
-  require are_widened(spans, cleared, reach, start), spans.is_prefix_of(more)
-  require more.size == spans.size + Int(features.is_single(cleared[n].set))
+  require is_row(cleared, width_of(cleared)), 0 <= n < cleared.size, inset >= 0
+  require are_widened(spans, cleared, inset, reach, start), spans.is_prefix_of(more)
+  require more.size
+    == spans.size + Int(cleared[n].end > inset and features.is_single(cleared[n].set))
   require if more.get(spans.size) is some(span) {
     cleared[n].set == features.only(span.feature)
-      and span.start == max(start - reach, 0)
-      and span.end == min(cleared[n].end + reach, width_of(cleared))
+      and span.start == max(first - reach.after, 0)
+      and span.end == min(cleared[n].end + reach.before, width_of(cleared))
   }
 
-  claim are_widened(more, cleared, reach, cleared[n].end)
+  claim are_widened(more, cleared, inset, reach, cleared[n].end)
 
   prove every x in 0..width_of(cleared) {
     every feature in 0..max_features {
-      is_covered(more, feature, x) == is_near_survivor(cleared, reach, cleared[n].end, feature, x)
+      is_covered(more, feature, x)
+        == is_near_survivor(cleared, inset, reach, cleared[n].end, feature, x)
     }
   } by {
-    is_new =
-      cleared[n].set == features.only(feature) and start - reach <= x < cleared[n].end + reach
+    is_new = cleared[n].set == features.only(feature)
+      and first < cleared[n].end
+      and first - reach.after <= x < cleared[n].end + reach.before
     prove is_covered(more, feature, x) == (is_covered(spans, feature, x) or is_new)
     prove if is_new {
-      set_at(cleared, max(start, x - reach)) == features.only(feature)
+      set_at(cleared, max(first, x - reach.before)) == features.only(feature)
     }
   }
 }
 
-spec fn is_overlaid(row: [Run], spans: [Span]) -> Bool {
+spec fn is_overlaid(row: [Run], spans: [Span], everywhere: FeatureSet) -> Bool {
   is_row(row, width_of(row)) and every x in 0..width_of(row) {
     every feature in 0..max_features {
-      has_bit(set_at(row, x), feature) == is_covered(spans, feature, x)
+      has_bit(set_at(row, x), feature)
+        == (has_bit(everywhere, feature) or is_covered(spans, feature, x))
     }
   }
 }
@@ -127,64 +149,68 @@ spec fn is_sweep(
 
 proof fn widened_row(
   picture: Picture,
-  margins: Margins,
+  sieve: Sieve,
   y: Int,
   cleared: [Run],
   spans: [Span],
   widened: [Run],
 ) {
-  spec wide = widened_picture(picture, margins)
+  spec wide = widened_picture(picture, sieve)
 
-  require 0 <= y < picture.height, gutters.is_cleared(picture, margins, y, cleared)
-  require are_widened(spans, cleared, reach_of(margins), picture.width)
-  require is_overlaid(widened, spans), width_of(widened) == picture.width
+  require 0 <= y < picture.height, gutters.is_cleared(picture, sieve.square, y, cleared)
+  require if y < sieve.inset {
+    spans.size == 0
+  } else {
+    are_widened(spans, cleared, sieve.inset, sieve.reach, picture.width)
+  }
+
+  require is_overlaid(widened, spans, ~sieve.set), width_of(widened) == picture.width
 
   claim wide.has_row(y, widened)
 
   prove every x in 0..picture.width { set_at(widened, x) == wide.at(x, y) } by {
     prove every feature in 0..max_features {
-      is_near_survivor(cleared, reach_of(margins), picture.width, feature, x)
-        == is_left_near(picture, margins, features.only(feature), x, y)
+      is_covered(spans, feature, x) == sieve.finds_square(picture, features.only(feature), x, y)
     }
 
     features.same_features(set_at(widened, x), wide.at(x, y))
   }
 }
 
-proof fn narrow_row(
+proof fn caught_row(
   picture: Picture,
-  margins: Margins,
+  sieve: Sieve,
   first: Int,
   y: Int,
   row: [Run],
   near: [Run],
-  narrow: [Run],
+  caught: [Run],
 ) {
-  spec reach = min(reach_of(margins), picture.height)
-  spec wide = widened_picture(picture, margins)
+  spec top = max(y - min(sieve.reach.before, picture.height), first)
+  spec bottom = y + min(sieve.reach.after, picture.height) + 1
+  spec wide = widened_picture(picture, sieve)
 
-  require picture.is_full(), 0 <= y < picture.height, first <= max(y - reach_of(margins), 0)
-  require picture.has_row(y, row), wide.has_columns(max(y - reach, first), y + reach + 1, near)
-  require is_row(narrow, picture.width)
-  require every x in 0..picture.width { set_at(narrow, x) == (set_at(row, x) & ~set_at(near, x)) }
+  require picture.is_full(), 0 <= y < picture.height, first <= max(y - sieve.reach.before, 0)
+  require picture.has_row(y, row), wide.has_columns(top, bottom, near)
+  require is_row(caught, picture.width)
+  require every x in 0..picture.width { set_at(caught, x) == (set_at(row, x) & ~set_at(near, x)) }
 
-  claim narrow_parts(picture, margins).has_row(y, narrow)
+  claim sieve.caught(picture).has_row(y, caught)
 
-  prove every x in 0..picture.width {
-    set_at(narrow, x) == narrow_parts(picture, margins).at(x, y)
-  } by {
+  prove every x in 0..picture.width { set_at(caught, x) == sieve.caught(picture).at(x, y) } by {
     (own, found) = (picture.at(x, y), set_at(near, x))
     feature = features.first(own)
     prove own == features.only(feature)
     prove (own & ~found) == if has_bit(found, feature) { 0 } else { own } by bits
-    pictures.features_of_columns(wide, x, max(y - reach, first), y + reach + 1)
-    prove every near_y in y - reach_of(margins)..y + reach_of(margins) + 1 {
-      has_bit(wide.at(x, near_y), feature) == is_left_near(picture, margins, own, x, near_y)
+    pictures.features_of_columns(wide, x, top, bottom)
+    prove every near_y in y - sieve.reach.before..y + sieve.reach.after + 1 {
+      if has_bit(sieve.set, feature) {
+        has_bit(wide.at(x, near_y), feature) == sieve.finds_square(picture, own, x, near_y)
+      }
     }
 
-    prove has_bit(found, feature)
-      == any near_y in y - reach_of(margins)..y + reach_of(margins) + 1 {
-        is_left_near(picture, margins, own, x, near_y)
-      }
+    prove ((own & sieve.set) != 0) == has_bit(sieve.set, feature)
+    prove has_bit(sieve.set, feature) or has_bit(wide.at(x, y), feature)
+    prove has_bit(found, feature) == not sieve.catches(picture, x, y)
   }
 }
