@@ -1,7 +1,6 @@
 # Notes
 
 ## Open questions
-- Should a wall that's only made narrow be listed, even if it's joined to a thick one? With the usual gutter, a 2.4 mm wall prints as a 0.3 mm hairline. Alone it's listed, as is any under about 3.6 mm. Joined to a thick wall it isn't, and the textures on its two sides never conflict. Nor is a booth listed that's too small to feel, if a short passage joins it to a large room of its name. Listing every part that's too thin to feel would catch these, and make the list longer.
 - Should a short piece of erased wall be listed? Between two thick walls, one up to about 4.4 mm long isn't, and it prints as an opening of about 6 mm. That allowance is what keeps the corners of rooms off the list.
 - Should a thin line in a color that the legend lacks be a warning? Beside a black wall in a white aisle, every color counts as a blend, so a red line one or two pixels thick disappears with exit code 0, and is only counted among the rough matches. That clashes with rule 8, but the ticket on smoothed edges kept this rule for blends. Asking for a true mix of the nearby colors would warn of it, and of more pixels along grainy edges.
 - Should regions touch across two erased lines that lie side by side? A wall and a curb of 1.2 mm each are both erased and listed, which leaves confusable textures 4.4 mm apart with no conflict.
@@ -14,7 +13,7 @@
 3. A texture has the same spacing on paper, however large or small I print the map.
 4. There's a clear gutter wherever two different regions meet.
 5. The key matches the map: each texture means one thing, and feels the same in both.
-6. I'm told of every region that's too small to feel, even one that vanishes in print.
+6. I'm told of every region that's too small to feel, even one that vanishes in print, and of every part of one that's thin or erased, by the rules below.
 7. A smoothed edge never becomes a region or a conflict of its own, except as the open questions say.
 8. Every other thin line is kept, and listed if it's too small to feel, except as the open questions say.
 
@@ -26,7 +25,9 @@
 - A wall that's no wider than the gutter is erased, and listed as too small.
 - A region is the pixels of one name that are joined side to side. Two colors with one name have no gutter between them, and there's none at the sheet's edge.
 - A region is too small unless an upright square fits inside its gutter, counting a gutter at the sheet's edge too. The square's side is `--min-patch` or twice the texture's spacing, whichever is more, and 1.5 mm for solid. Small regions are still drawn, and don't change the exit code.
-- A part of a larger region that the gutter erases is listed too, where it's more than about one and a half gutters from what's left of that name. A part that's only made narrow isn't, unless it's within about two of the plan's pixels of being erased, and less than 1.5 mm is left.
+- A name's felt square is the smallest upright square of the plan's pixels that isn't too small for its texture. A pixel is thin if no felt square that's all of its name, and inside the plan, comes within half that square's side of it, across and down. The half is rounded up to whole pixels.
+- A pixel is erased if it's more than about one and a half gutters from what the gutter leaves of its name.
+- A narrow part is the thin and the erased pixels of one name that are joined side to side. Narrow parts are measured like regions and listed after them, and don't change the map or the exit code. A region that's narrow all over is listed once.
 - Spacings are rounded to the nearest whole dot, and the gutter up to an even number of dots.
 - A conflict is reported once for each pair of names. The search for textures stops after a million steps, and keeps its best answer.
 - The key has every name in the legend, in order, even one that the plan doesn't use. Two names can't have the same words in braille.

@@ -14,12 +14,14 @@ That makes a map 270 mm wide, and saves four files. **Print the two pictures at 
 |-|-|
 | map.png | The map |
 | key.png | A sample of each texture, with its name in braille |
-| too-small.csv | Each region that's too small to feel, and each thin wall or passage that the gutter erases, unless it's very short: where it is in the plan's pixels, the largest square of texture that's left in it, and the square that it needs |
+| too-small.csv | Each region that's too small to feel, and each part of one that's too thin to feel or that the gutter erases: where it is in the plan's pixels, the largest square of texture that's left in it, and the square that it needs |
 | report.txt | The sheets' sizes, the key in words, and any warnings. It's also printed |
 
 The other options are `--dpi` (300), `--gutter` (2 mm) and `--min-patch` (6 mm), which is the side of the smallest square of texture that your reader can feel.
 
 It exits with 0 when the files are saved, and with 1 if they're saved but there's a conflict or a color that isn't in the legend. 2 means a mistake in an input, and 3 that the files couldn't be saved.
+
+**What the list leaves out, and adds.** A name's *felt square* is the smallest that can be felt in its texture, with its gutter. With the usual options, that's about 3.6 mm for a solid wall, and from 8 to 12 mm for the rest. A thin part isn't listed where it's within half a felt square of a roomy part of its name, so a bridge shorter than one square can be missed. The tip of a sharp corner may be listed, though the room is large.
 
 ## What you supply
 

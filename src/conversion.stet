@@ -11,7 +11,7 @@ import ./promises
 import ./render
 import ./runs { Plan }
 import ./sheet { Sheet }
-import ./textures { Pattern }
+import ./textures { Pattern, Texture }
 import ./tile { Tile }
 import ./too_small { Gauge, MinPatch, SmallRegion }
 import ./touching
@@ -60,18 +60,17 @@ pub fn convert(
   scale = Scale.to_width(plan.width, plan.height, paper.dots(width, dpi)) else fail TooLarge.map
   margin = paper.dots_covering(gutter, dpi).ceil_div(2)
   gauge = Gauge { scale, dpi, margin, min_patch }
-
-  // Finding the regions doesn't depend on their textures.
-  (sheets, places) = parallel.both_complete(
-    () => draw_sheets(plan, legend, confusions, gauge),
-    () => gauge.places(plan),
+  assigned = assign_textures(plan, legend, confusions, gauge)
+  (sheets, small) = parallel.both_complete(
+    () => draw_sheets(plan, legend, assigned.textures, gauge),
+    () => gauge.list(plan, assigned.textures),
   )
 
-  Sheets { assigned, map, key: key_sheet } = take sheets
+  Sheets { map, key: key_sheet } = take sheets
   Conversion {
     map,
     key: key_sheet,
-    small: gauge.list(places, assigned.textures, proof_only(plan.picture())),
+    small,
     gauge,
     entries: legend.entries,
     assigned,
@@ -80,27 +79,30 @@ pub fn convert(
   }
 }
 
-type Sheets { assigned: Assignment, map: Sheet, key: Sheet }
+fn assign_textures(plan: Plan, legend: Legend, confusions: Confusions, gauge: Gauge) -> Assignment {
+  claim promises.are_conflicts(result, plan, gauge, confusions)
 
-fn draw_sheets(plan: Plan, legend: Legend, confusions: Confusions, gauge: Gauge) -> Sheets {
+  neighbors = touching.pairs(plan, touching.reach(gauge.scale, gauge.margin))
+  assignment.assign(legend.entries.map(entry => entry.pinned), neighbors, confusions)
+}
+
+type Sheets { map: Sheet, key: Sheet }
+
+fn draw_sheets(plan: Plan, legend: Legend, assigned: [Texture], gauge: Gauge) -> Sheets {
   proved require plan.picture().is_full()
   claim if succeeds {
-    promises.is_plain_map(result.map, plan, gauge, result.assigned.textures)
-      and promises.is_plain_key(result.key, result.assigned.textures, gauge.dpi)
-      and promises.are_conflicts(result.assigned, plan, gauge, confusions)
+    promises.is_plain_map(result.map, plan, gauge, assigned)
+      and promises.is_plain_key(result.key, assigned, gauge.dpi)
   }
 
   Gauge { scale, dpi, margin, .. } = gauge
-  neighbors = touching.pairs(plan, touching.reach(scale, margin))
-  assigned = assignment.assign(legend.entries.map(entry => entry.pinned), neighbors, confusions)
 
   // Both sheets are drawn from this one list, which is what makes the key match.
-  tiles = parallel.map(assigned.textures, texture => Tile(Pattern(texture, dpi)))
+  tiles = parallel.map(assigned, texture => Tile(Pattern(texture, dpi)))
   labels = legend.entries.map(entry => entry.label)
   map = render.map(plan, scale, tiles, margin)
-  proof promises.map_of_tiles(map, plan, gauge, assigned.textures, tiles)
-  prove promises.are_conflicts(assigned, plan, gauge, confusions)
+  proof promises.map_of_tiles(map, plan, gauge, assigned, tiles)
   key_sheet = key.draw(labels, tiles, dpi) catch key.TooLong(_) { fail TooLarge.key }
-  prove promises.are_tiles_of(tiles, assigned.textures, dpi)
-  Sheets { assigned, map, key: key_sheet }
+  prove promises.are_tiles_of(tiles, assigned, dpi)
+  Sheets { map, key: key_sheet }
 }

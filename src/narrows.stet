@@ -1,62 +1,62 @@
-// Finds the parts of regions that the gutter erases. A thin wall that's joined to a thick one
-// belongs to a large region, yet in print it would feel like a doorway.
-import ./features { FeatureSet }
+// Finds the parts of regions that the gutter erases, or that are too thin to feel. A thin wall
+// that's joined to a thick one belongs to a large region, yet in print it would feel like a
+// doorway.
+import masks
+import ./features { Feature, max_features }
 import ./gutters { Margins }
 import ./pictures { Picture }
-import ./region_rules
+import ./region_rules { is_square }
 import ./runs { Plan }
 import ./sieve { Sieve }
+
+// The side of the smallest square of the plan's pixels that can be felt in some texture.
+pub type FeltSide = Size where it >= 1
+
+// The plain version keeps the pixels that are erased or thin. `sides` has one for each feature.
+pub spec fn narrow_parts(picture: Picture, margins: Margins, sides: [FeltSide]) -> Picture {
+  Picture(picture.width, picture.height, (x, y) => {
+    is_narrow = is_erased(picture, margins, x, y)
+      or any feature in 0..min(sides.size, max_features) {
+        picture.at(x, y) == features.only(feature) and is_thin(picture, sides[feature], x, y)
+      }
+
+    if is_narrow { picture.at(x, y) } else { 0 }
+  })
+}
 
 // Three margins, since even a square corner loses two if it's turned on its point.
 pub spec fn reach_of(margins: Margins) -> Int { 2 * margins.before + margins.after }
 
-// The plain version: a pixel is kept if it's more than three margins from all that the gutter
-// leaves of its feature.
-pub spec fn narrow_parts(picture: Picture, margins: Margins) -> Picture {
-  Picture(picture.width, picture.height, (x, y) => {
-    is_near_enough = any near_y in y - reach_of(margins)..y + reach_of(margins) + 1 {
-      is_left_near(picture, margins, picture.at(x, y), x, near_y)
-    }
-
-    if is_near_enough { 0 } else { picture.at(x, y) }
-  })
-}
-
-// Whether the gutter leaves a pixel of this set within reach of column `x`, in row `y`.
-spec fn is_left_near(picture: Picture, margins: Margins, set: FeatureSet, x: Int, y: Int) -> Bool {
-  any near_x in x - reach_of(margins)..x + reach_of(margins) + 1 {
-    picture.at(near_x, y) == set and gutters.is_inside(picture, margins, near_x, y)
-  }
-}
-
-// A narrow part has no square as large as the margins make, or some of it would be left.
-pub proof fn has_no_square(picture: Picture, margins: Margins, x: Int, y: Int, side: Int) {
-  spec parts = narrow_parts(picture, margins)
-
-  require parts.at(x, y) != 0, side > margins.before + margins.after
-
-  claim not region_rules.is_square(parts, x, y, side)
-
-  // This pixel of the square would be left, and so would be in no narrow part.
-  if region_rules.is_square(parts, x, y, side) {
-    (middle_x, middle_y) = (x - margins.after, y - margins.after)
-    prove parts.at(middle_x, middle_y) == parts.at(x, y)
-    prove every near_y in middle_y - margins.before..y + 1 {
-      every near_x in middle_x - margins.before..x + 1 {
-        parts.at(near_x, near_y) == parts.at(x, y) and picture.at(near_x, near_y) == parts.at(x, y)
-      }
+// Whether a pixel is more than three margins from all that the gutter leaves of its feature.
+pub spec fn is_erased(picture: Picture, margins: Margins, x: Int, y: Int) -> Bool {
+  not any near_y in y - reach_of(margins)..y + reach_of(margins) + 1 {
+    any near_x in x - reach_of(margins)..x + reach_of(margins) + 1 {
+      picture.at(near_x, near_y) == picture.at(x, y)
+        and gutters.is_inside(picture, margins, near_x, near_y)
     }
   }
 }
 
-// Keeps just the pixels that are far from all that's left of their feature, once the margins are
-// cleared along each boundary. The others become empty.
-pub fn find(plan: Plan, margins: Margins) -> Plan {
-  spec parts = narrow_parts(plan.picture(), margins)
+// Whether no square of a pixel's feature, inside the plan, comes within half its side of the pixel.
+pub spec fn is_thin(picture: Picture, side: Int, x: Int, y: Int) -> Bool {
+  half = side.ceil_div(2)
+  not any bottom in y - half..y + half + side {
+    any right in x - half..x + half + side {
+      picture.at(right, bottom) == picture.at(x, y) and is_square(picture, right, bottom, side)
+    }
+  }
+}
+
+// Keeps just the pixels that are erased or thin. The others become empty.
+pub fn find(plan: Plan, margins: Margins, sides: [FeltSide]) -> Plan {
+  spec parts = narrow_parts(plan.picture(), margins, sides)
   proved require plan.picture().is_full()
   claim result.picture() == parts, parts.has_no_mixes()
 
-  narrow = erased_sieve(margins).sift(plan)
+  // Features share a sieve if they have the same side, and there are only a few sides.
+  var sieves = Set.of(sides).map(side => thin_sieve(side, sides))
+  sieves.push(erased_sieve(margins))
+  narrow = sieve.sift(plan, sieves)
   proof pictures.same_pixels(narrow.picture(), parts)
   narrow
 }
@@ -68,5 +68,45 @@ fn erased_sieve(margins: Margins) -> Sieve {
     square: margins,
     inset: 0,
     reach: Margins { before: reach, after: reach },
+  }
+}
+
+// A square is known by its bottom right pixel, and the inset keeps it inside the plan.
+fn thin_sieve(side: FeltSide, sides: [FeltSide]) -> Sieve {
+  half = side.ceil_div(2)
+  Sieve {
+    set: masks.bitmask_x16(feature => sides.get(feature) == side),
+    square: Margins { before: side - 1, after: 0 },
+    inset: side - 1,
+    reach: Margins { before: half, after: half + side - 1 },
+  }
+}
+
+// A narrow part has no felt square, since none of that would be thin, and some of it would be left.
+pub proof fn has_no_square(
+  picture: Picture,
+  margins: Margins,
+  sides: [FeltSide],
+  feature: Feature,
+  x: Int,
+  y: Int,
+  side: Int,
+) {
+  spec parts = narrow_parts(picture, margins, sides)
+
+  require parts.at(x, y) == features.only(feature), feature < sides.size
+  require side >= sides[feature], sides[feature] > margins.before + margins.after
+
+  claim not is_square(parts, x, y, side)
+
+  // This pixel of the square would be left, and so would be in no narrow part.
+  if is_square(parts, x, y, side) {
+    (middle_x, middle_y) = (x - margins.after, y - margins.after)
+    prove parts.at(middle_x, middle_y) == parts.at(x, y)
+    prove every near_y in middle_y - margins.before..y + 1 {
+      every near_x in middle_x - margins.before..x + 1 {
+        parts.at(near_x, near_y) == parts.at(x, y) and picture.at(near_x, near_y) == parts.at(x, y)
+      }
+    }
   }
 }

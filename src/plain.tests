@@ -236,7 +236,7 @@ fn is_square_of(plan: Raster<u16>, own: u16, left: Int, top: Int, side: Int) -> 
 
 // The pixels that are more than three margins from all that the gutter leaves of their feature.
 // It clears `before` pixels at a region's left and top, and no more than that at its other sides.
-pub fn narrows(plan: Raster<u16>, before: Int, after: Int) -> Raster<u16> {
+pub fn erased(plan: Raster<u16>, before: Int, after: Int) -> Raster<u16> {
   var near = spread(plan, after)
   for _ in after..before {
     near = raster(plan.width, plan.height, (x, y) => {
@@ -280,7 +280,7 @@ fn count_in(sums: Raster<Int>, left: Int, top: Int, side: Int) -> Int {
 // The pixels that no felt square of their feature comes within half its side of. `sides` has that
 // side for each feature.
 pub fn thin(plan: Raster<u16>, sides: [Int]) -> Raster<u16> {
-  var found = plan
+  var found = raster(plan.width, plan.height, (_, _) => u16(0))
   for feature, side in sides {
     (own, half) = (u16(1) << feature, side.ceil_div(2))
     if not plan.pixels.has(own) { continue }
@@ -288,9 +288,14 @@ pub fn thin(plan: Raster<u16>, sides: [Int]) -> Raster<u16> {
     corners = totals(plan.width, plan.height, (x, y) => count_in(area, x, y, side) == side * side)
     for n, set in plan.pixels {
       (left, top) = (n % plan.width + 1 - side - half, n / plan.width + 1 - side - half)
-      if set == own and count_in(corners, left, top, side + 2 * half) > 0 { found.pixels[n] = 0 }
+      if set == own and count_in(corners, left, top, side + 2 * half) == 0 { found.pixels[n] = own }
     }
   }
 
   found
+}
+
+pub fn narrows(plan: Raster<u16>, before: Int, after: Int, sides: [Int]) -> Raster<u16> {
+  (gone, slim) = (erased(plan, before, after), thin(plan, sides))
+  raster(plan.width, plan.height, (x, y) => pixel(gone, x, y) | pixel(slim, x, y))
 }

@@ -62,7 +62,7 @@ test "a thin wall is listed though it's joined to a thick one" {
     confusions.parse(""),
     Settings { width: 40, dpi: 254, gutter: 2, min_patch: 6 },
   )
-  expect small_regions(made).lines()[1..] == ["Wall,70,120,330,10,0.00,1.50"]
+  expect small_regions(made).lines()[1..] == ["Wall,68,120,332,10,0.00,1.50"]
 }
 
 // An upright wall that can be felt, and a partition that runs from it to the plan's right edge.

@@ -5,6 +5,7 @@ import parallel
 import ./features { Feature, FeatureSet, max_features }
 import ./gutters { Clearing, Margins }
 import ./pictures { Picture }
+import ./raster { Side }
 import ./runs { Plan, Rows, Run, band_rows, is_row, set_at, start_of, width_of }
 import ./window { Window }
 
@@ -33,7 +34,7 @@ pub spec fn Sieve.finds_square(self, picture: Picture, set: FeatureSet, x: Int, 
   }
 }
 
-pub spec fn Sieve.caught(self, picture: Picture) -> Picture {
+spec fn Sieve.caught(self, picture: Picture) -> Picture {
   Picture(picture.width, picture.height, (x, y) => if @catches(picture, x, y) {
     picture.at(x, y)
   } else {
@@ -41,8 +42,41 @@ pub spec fn Sieve.caught(self, picture: Picture) -> Picture {
   })
 }
 
-// Keeps just the pixels that it catches. The others become empty.
-pub fn Sieve.sift(self, plan: Plan) -> Plan {
+// Keeps just the pixels that any of the sieves catches. The others become empty.
+pub fn sift(plan: Plan, sieves: [Sieve]) -> Plan {
+  spec picture = plan.picture()
+  proved require picture.is_full()
+  claim result.width == plan.width, result.height == plan.height
+  claim every y in 0..plan.height {
+    every x in 0..plan.width {
+      result.picture().at(x, y)
+        == if any sieve in sieves { sieve.catches(picture, x, y) } { picture.at(x, y) } else { 0 }
+    }
+  }
+
+  catches = parallel.map(sieves, sieve => sieve.sift(plan))
+  bands = parallel.filled_by(plan.bands.size, n => united_band(catches, plan.width, plan.height, n))
+  Plan(plan.width, plan.height, bands)
+}
+
+// One band of the union of some plans.
+fn united_band(plans: [Plan], width: Side, height: Side, number: Size) -> Rows<Run> {
+  var band = Rows<Run> {}, row = List<Run>(), united = List<Run>()
+  for y in number * band_rows..min((number + 1) * band_rows, height) {
+    row.clear()
+    runs.add(edit row, u16(width), 0)
+    for plan in plans {
+      runs.unite(row, plan.row(y), edit united)
+      swap(edit row, edit united)
+    }
+
+    band.push(row)
+  }
+
+  band
+}
+
+fn Sieve.sift(self, plan: Plan) -> Plan {
   spec parts = @caught(plan.picture())
   proved require plan.picture().is_full()
   claim result.picture() == parts

@@ -9,6 +9,14 @@ test "two cores' shares join without a seam" (seed: u32) {
   while sets.size < min_share + 20 { sets.grow_by(1 + rng.below(4), u16(1) << rng.below(2)) }
   plan = Raster { width: 1, height: sets.size, pixels: sets }
   after = each(0, 1)
-  found = narrows.find(samples.as_runs(plan), Margins { before: 1, after })
-  expect samples.as_pixels(found) == plain.narrows(plan, 1, after)
+  found = narrows.find(samples.as_runs(plan), Margins { before: 1, after }, [])
+  expect samples.as_pixels(found) == plain.erased(plan, 1, after)
+}
+
+test "a felt square is found across the seam between two shares" (seed: u32) {
+  var rng = random.new(seed), sets = List.filled(min_share - 20, u16(1))
+  while sets.size < min_share + 20 { sets.grow_by(1 + rng.below(4), u16(1) << rng.below(2)) }
+  plan = plain.raster(4, sets.size, (_, y) => sets[y])
+  found = narrows.find(samples.as_runs(plan), Margins { before: 0, after: 0 }, [3, 4])
+  expect samples.as_pixels(found) == plain.thin(plan, [3, 4])
 }

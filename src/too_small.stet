@@ -4,7 +4,7 @@ part proofs/too_small
 import parallel
 import ./features { max_features }
 import ./gutters { Margins }
-import ./narrows
+import ./narrows { FeltSide }
 import ./paper { Dpi, Mm, Scale }
 import ./pictures { Picture }
 import ./raster { Side, max_side }
@@ -61,14 +61,14 @@ pub spec fn Gauge.is_the_list(
   picture: Picture,
   assigned: [Texture],
 ) -> Bool {
-  narrow = @narrow_parts(picture)
+  narrow = @narrow_parts(picture, assigned)
   @has_all(list, picture, assigned) and @has_all(list, narrow, assigned) and every small in list {
     @is_too_small(small.region, picture, assigned) or @is_too_small(small.region, narrow, assigned)
   }
 }
 
-spec fn Gauge.narrow_parts(self, picture: Picture) -> Picture {
-  narrows.narrow_parts(picture, @plan_margins())
+spec fn Gauge.narrow_parts(self, picture: Picture, assigned: [Texture]) -> Picture {
+  narrows.narrow_parts(picture, @plan_margins(), assigned.map(texture => @felt_side(texture)))
 }
 
 spec fn Gauge.has_all(self, list: [SmallRegion], picture: Picture, assigned: [Texture]) -> Bool {
@@ -104,17 +104,19 @@ pub fn Gauge.check(self, region: Region, texture: Texture) -> SmallRegion? {
   if patch < needed { SmallRegion { region, patch, needed } } else { none }
 }
 
+// The side of a texture's felt square, which is the smallest that passes the rule on size.
+pub fn Gauge.felt_side(self, texture: Texture) -> FeltSide {
+  claim never panics
+  claim every side: Int { @can_feel(side, texture) == (side >= result) }
+
+  @scale.pixels_spanning(paper.dots_covering(@needed(texture), @dpi) + 2 * @margin)
+}
+
 // A region with a square this large can be felt, whatever its texture.
 fn Gauge.ample_square(self) -> Size {
   claim @is_ample(result)
 
-  most_needed = Texture.all.map(texture => @needed(texture)).max() else panic("there are textures")
-  dots = paper.dots_covering(most_needed, @dpi) + 2 * @margin
-  side = @scale.pixels_spanning(dots)
-
-  // Any larger square covers those dots too.
-  prove every square in side..=max_side { square * @scale.width / @scale.plan_width >= dots }
-  side
+  Texture.all.map(texture => @felt_side(texture)).max() else panic("there are textures")
 }
 
 // Whether the gutter is sure to leave a dot of the square that these margins make, even where the
@@ -151,42 +153,22 @@ pub fn Gauge.plan_margins(self) -> Margins {
   Margins { before, after: side - 1 - before }
 }
 
-// The regions, and then their narrow parts. A square that's ample isn't measured any further.
-pub fn Gauge.places(self, plan: Plan) -> Set<Region> {
+// The regions that are too small, and then the narrow parts. `assigned` has a texture for each
+// feature. A square that's ample isn't measured any further.
+pub fn Gauge.list(self, plan: Plan, assigned: [Texture]) -> List<SmallRegion> {
   proved require plan.picture().is_full()
-  claim any enough: Int { @are_places(result, plan.picture(), enough) }
+  claim @is_the_list(result, plan.picture(), assigned)
 
-  ample = @ample_square()
+  (ample, sides) = (@ample_square(), assigned.map(texture => @felt_side(texture)))
   (narrow, whole) = parallel.both_complete(
-    () => regions.find(narrows.find(plan, @plan_margins()), ample),
+    () => regions.find(narrows.find(plan, @plan_margins(), sides), ample),
     () => regions.find(plan, ample),
   )
 
   // A region that's narrow all over is found both ways, and listed once.
   var places = Set.of(whole)
   places.extend(narrow)
-  prove @are_places(places, plan.picture(), ample)
-  places
-}
-
-// The places that are too small. `assigned` has a texture for each feature.
-pub fn Gauge.list(
-  self,
-  places: Set<Region>,
-  assigned: [Texture],
-  picture: ProofOnly<Picture>,
-) -> List<SmallRegion> {
-  proved require any enough: Int { @are_places(places, picture, enough) }
-  claim @is_the_list(result, picture, assigned)
-
   small = places.filter_map(region => @check(region, assigned[region.feature]))
-  proof {
-    prove every enough: Int {
-      if @are_places(places, picture, enough) { @is_the_list(small, picture, assigned) }
-    } by {
-      the_list(self, places, small, picture, assigned, enough)
-    }
-  }
-
+  proof the_list(self, places, small, plan.picture(), assigned, ample)
   small
 }

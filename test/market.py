@@ -100,8 +100,8 @@ runs = []
 write_lines("plan.png", WIDTH, HEIGHT, lines(runs))
 plan = plain.Matched(runs, [(bytes.fromhex(color), n) for n, color in enumerate(NAMES.values())])
 for dpi, expected in [
-    (300, (1, ["6c2b844a", "90a5307f", "51b6539c", "c593656a"])),
-    (1200, (1, ["ba53a2ff", "3a1ed7fc", "15281ff7", "e581fd6e"])),
+    (300, (1, ["6c2b844a", "90a5307f", "31feffc4", "134a242f"])),
+    (1200, (1, ["ba53a2ff", "3a1ed7fc", "7560b3af", "3a13b9dc"])),
 ]:
     found = compare.convert(plan, list(NAMES), table, 420_00, dpi), checksums()
     assert found == expected, (dpi, found)

@@ -7,8 +7,14 @@ spec fn Gauge.is_ample(self, side: Int) -> Bool {
 }
 
 // Whether these are the regions and the narrow parts, measured until they're ample.
-pub spec fn Gauge.are_places(self, places: Set<Region>, picture: Picture, enough: Int) -> Bool {
-  narrow = @narrow_parts(picture)
+spec fn Gauge.are_places(
+  self,
+  places: Set<Region>,
+  picture: Picture,
+  assigned: [Texture],
+  enough: Int,
+) -> Bool {
+  narrow = @narrow_parts(picture, assigned)
   @is_ample(enough)
     and has_regions(places, picture, enough)
     and has_regions(places, narrow, enough)
@@ -82,11 +88,12 @@ proof fn the_list(
   assigned: [Texture],
   enough: Int,
 ) {
-  require gauge.are_places(places, picture, enough), gauge.are_checked(places, list, assigned)
+  require gauge.are_places(places, picture, assigned, enough),
+    gauge.are_checked(places, list, assigned)
   claim gauge.is_the_list(list, picture, assigned)
 
   verdicts(gauge, places, list, picture, assigned, enough)
-  verdicts(gauge, places, list, gauge.narrow_parts(picture), assigned, enough)
+  verdicts(gauge, places, list, gauge.narrow_parts(picture, assigned), assigned, enough)
 }
 
 proof fn verdicts(
@@ -130,7 +137,8 @@ pub proof fn narrow_part_is_listed(
   pixel: Pixel,
 ) {
   spec margins = gauge.plan_margins()
-  spec narrow = narrows.narrow_parts(picture, margins)
+  spec sides = assigned.map(texture => gauge.felt_side(texture))
+  spec narrow = narrows.narrow_parts(picture, margins, sides)
 
   require gauge.is_the_list(list, picture, assigned), narrow.at(pixel.x, pixel.y) != 0
 
@@ -150,7 +158,15 @@ pub proof fn narrow_part_is_listed(
         }
       }
     } by {
-      narrows.has_no_square(picture, margins, x, y, side)
+      narrows.has_no_square(
+        picture,
+        margins,
+        sides,
+        features.first(narrow.at(pixel.x, pixel.y)),
+        x,
+        y,
+        side,
+      )
     }
   }
 
