@@ -325,6 +325,31 @@ test "a hairline wall is listed, though it's joined to a thick one" with scenari
   })
 }
 
+const dots_conflict = "Conflict: Shops (dots_fine) touches Toilets (dots_coarse)."
+
+test "confusable textures conflict across a hairline wall" with scenarios {
+  with_tool(() => {
+    ran = run_partition(14)
+    expect ran.exit_code == 1 and ran.findings == ["Regions too small to feel: 1.", dots_conflict]
+  })
+}
+
+test "confusable textures conflict across two erased lines" with scenarios {
+  with_tool(() => {
+    ran = run_boxes([
+      (shops, 0, 0, 200, 200),
+      (toilets, 200, 0, 200, 200),
+      (black, 195, 0, 5, 200),
+      (platform, 200, 0, 5, 200),
+    ])
+    expect ran == MarketRun {
+      exit_code: 1,
+      findings: ["Regions too small to feel: 2.", dots_conflict],
+      small: ["Wall,195,0,5,200,0.00,1.50", "Platform,200,0,5,200,0.00,10.00"],
+    }
+  })
+}
+
 test "the table, the labels and the options are checked before the plan is read" with scenarios {
   twins = "color,name,texture,braille\n#ffffff,Aisle,blank,\n#4caf50,Shops,,⠎⠓⠕⠏\n#3b7dd8,Kiosk,,⠎⠓⠕⠏\u{2800}\n"
   (legend_text, table_text, options, message) = each(
