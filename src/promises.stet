@@ -117,7 +117,8 @@ pub proof fn gutter_is_clear(
   }
 }
 
-// If confusable textures face each other on paper, across no more than a gutter, it's a conflict.
+// If confusable textures face each other on paper, across less than a gutter and the 1.5 mm that a
+// wall needs to be felt, it's a conflict.
 pub proof fn no_conflict_is_hidden(
   plan: Plan,
   settings: Settings,
@@ -133,7 +134,7 @@ pub proof fn no_conflict_is_hidden(
   require is_as_asked(gauge, plan, settings), are_conflicts(assigned, plan, gauge, confusions)
   require shown.at(one.x, one.y) == features.only(pair.first)
   require shown.at(other.x, other.y) == features.only(pair.second)
-  require pair.first < pair.second, gap(one, other) <= 2 * gauge.margin
+  require pair.first < pair.second, (gap(one, other) - 2 * gauge.margin) * 2540 < 150 * settings.dpi
   require are_confusable(assigned.textures, pair.first, pair.second, confusions)
 
   claim assigned.conflicts.has(pair)

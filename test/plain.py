@@ -253,7 +253,7 @@ class Printed:
         return black
 
     def conflicts(self, textures, table):
-        picture, reach = self.plan.picture, math.ceil((2 * self.margin + 1) / self.scale)
+        picture, reach = self.plan.picture, self.felt_side("solid")
         found = []
         for first, texture in enumerate(textures):
             confusable = {other for row in table if texture in row for other in row}
