@@ -64,7 +64,7 @@ The claims compare the fast code with a plain version that goes a pixel at a tim
 - **The map.** Every dot is the plain version's, at every scale, gutter and resolution: it's black just when the gutter leaves it, and its texture's formula is black there.
 - **The gutter.** Black dots of two names always have at least `--gutter` between them, across or down.
 - **Spacing.** The formulas don't depend on the scale. Each pattern repeats at its spacing, to the nearest dot, and a diagonal one at that times the square root of 2 along a row. The spacings themselves come from a table that's only tested.
-- **Conflicts.** Two names are in conflict just when they come within about a gutter of each other on the plan, and a row of your table has both their textures. That takes in all that face each other across a gutter on paper. Each conflict adds a warning.
+- **Conflicts.** Two names are in conflict just when there's no room between them on the plan for a wall that can be felt, and a row of your table has both their textures. That takes in all that have less than a gutter and 1.5 mm between them on paper, whatever lies there. Each conflict adds a warning.
 - **Size.** The list has every region and narrow part that has no square large enough for `--min-patch` and twice its spacing, or for 1.5 mm if it's solid. It has nothing else, and each one's place is right. A narrow part is a stretch of a region that's about as thin as the gutter, or thinner. A square that passes is really printed, with the gutter taking none of that size.
 - **Erased walls.** If the gutter leaves nothing of a name within about two gutters of one of its pixels, that pixel is in a place that's listed. The distance is rounded up to the plan's pixels. A wall that's joined to a thick one needn't be listed if it's shorter than that, or if it still leaves a hairline.
 - **The key** has a sample of each texture but blank, in the legend's order, drawn by the map's formula.

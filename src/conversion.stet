@@ -82,7 +82,8 @@ pub fn convert(
 fn assign_textures(plan: Plan, legend: Legend, confusions: Confusions, gauge: Gauge) -> Assignment {
   claim promises.are_conflicts(result, plan, gauge, confusions)
 
-  neighbors = touching.pairs(plan, touching.reach(gauge.scale, gauge.margin))
+  // Features touch unless there's room between them for a wall that can be felt.
+  neighbors = touching.pairs(plan, gauge.felt_side(:solid))
   assignment.assign(legend.entries.map(entry => entry.pinned), neighbors, confusions)
 }
 

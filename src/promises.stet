@@ -59,13 +59,14 @@ pub spec fn are_tiles_of(tiles: [Tile], assigned: [Texture], dpi: Dpi) -> Bool {
 }
 
 // Two features are in conflict just when they touch, and a row of the table has both textures.
+// They touch if fewer pixels lie between them than the side of solid's felt square.
 pub spec fn are_conflicts(
   assigned: Assignment,
   plan: Plan,
   gauge: Gauge,
   confusions: Confusions,
 ) -> Bool {
-  reach = ((2 * gauge.margin + 1) * gauge.scale.plan_width).ceil_div(gauge.scale.width)
+  reach = gauge.felt_side(:solid)
   every first in 0..max_features {
     every second in 0..max_features {
       assigned.conflicts.has(Pair { first, second })
@@ -139,8 +140,10 @@ pub proof fn no_conflict_is_hidden(
 
   claim assigned.conflicts.has(pair)
 
-  (pixels, dots, apart) = (gauge.scale.plan_width, gauge.scale.width, 2 * gauge.margin + 1)
-  reach = (apart * pixels).ceil_div(dots)
+  (pixels, dots) = (gauge.scale.plan_width, gauge.scale.width)
+  apart = 2 * gauge.margin + (150 * settings.dpi).ceil_div(2540)
+  reach = gauge.felt_side(:solid)
+  prove reach == (apart * pixels).ceil_div(dots)
   (x, other_x) = (one.x * pixels / dots, other.x * pixels / dots)
   (y, other_y) = (one.y * pixels / dots, other.y * pixels / dots)
 

@@ -4,7 +4,6 @@ part proofs/touching
 import masks
 import parallel
 import ./features { Feature, FeatureSet, max_features }
-import ./paper { Scale }
 import ./pictures { Picture }
 import ./runs { Plan, Run, is_row, set_at, start_of, width_of }
 import ./window { RecentRows }
@@ -13,10 +12,6 @@ const min_band_rows = 1024
 
 // Two features, with the one that's earlier in the legend first.
 pub data Pair { first: Feature, second: Feature }
-
-// How many pixels apart two regions can be and still touch. Anything that's no wider than the
-// gutter is erased by it, which leaves the regions on either side of it next to each other.
-pub fn reach(scale: Scale, margin: Size) -> Size { scale.pixels_spanning(2 * margin + 1) }
 
 // The plain version: whether two features have pixels within a distance, across and down.
 pub spec fn are_near(picture: Picture, first: Int, second: Int, distance: Int) -> Bool {
