@@ -350,6 +350,35 @@ test "confusable textures conflict across two erased lines" with scenarios {
   })
 }
 
+const line_matches = "Pixels that had only a rough match in the legend: 400."
+
+fn run_line(color: Rgb) -> MarketRun {
+  run_boxes([(color, 198, 0, 2, 200), (black, 200, 0, 40, 200)])
+}
+
+// The pink is 48.2 from the nearest gray.
+test "a line that the legend lacks is a warning, even between white and black" with scenarios {
+  color = each(Rgb(0xff0000), Rgb(0xbb8080))
+  with_tool(() => {
+    expect run_line(color) == MarketRun {
+      exit_code: 1,
+      findings: [
+        line_matches,
+        "Regions too small to feel: 1.",
+        "Not in the legend: 400 pixels, starting with #{color.hex(6)} at pixel 198,0.",
+      ],
+      small: ["Platform,198,0,2,200,0.00,10.00"],
+    }
+  })
+}
+
+test "a line that's 47.4 from a mix of the colors beside it is an edge" with scenarios {
+  with_tool(() => {
+    expect run_line(0xba8080)
+      == MarketRun { exit_code: 0, findings: [line_matches, "Regions too small to feel: 0."] }
+  })
+}
+
 test "the table, the labels and the options are checked before the plan is read" with scenarios {
   twins = "color,name,texture,braille\n#ffffff,Aisle,blank,\n#4caf50,Shops,,⠎⠓⠕⠏\n#3b7dd8,Kiosk,,⠎⠓⠕⠏\u{2800}\n"
   (legend_text, table_text, options, message) = each(
