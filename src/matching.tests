@@ -155,6 +155,54 @@ test "every other thin line is kept" (sample: AnyPlan, kind: RealLine, is_turned
     == plain.Matched { plan: turned(plan, is_turned) }
 }
 
+// The square of the distance to the nearest of 256 mixes of each two swatches.
+fn from_nearest_mix(color: Rgb, swatches: [Swatch]) -> Int {
+  var least = Int(shades.farthest)
+  for first in swatches {
+    for second in swatches {
+      for part in 0..256 {
+        least = min(least, [0, 8, 16].sum(shift => {
+          (start, end) = (shades.channel(first.color, shift), shades.channel(second.color, shift))
+          (start + (end - start) * part / 255 - shades.channel(color, shift)).pow(2)
+        }))
+      }
+    }
+  }
+
+  least
+}
+
+// One side is dark and the other light, so nearly any color is in the range that they span.
+test "a thin line between two names is noticed, unless it's near a mix of their colors" (
+  seed: u32,
+  is_turned: Bool,
+) {
+  var rng = random.new(seed)
+  (dark, light) = (any_color(edit rng) & 0x1f1f1f, any_color(edit rng) | 0xe0e0e0)
+  var swatches = one_name_each([dark, light])
+  for _ in 0..rng.below(3) {
+    swatches.push(Swatch { color: any_color(edit rng), feature: rng.below(2) })
+  }
+
+  (start, end) = (swatches[rng.below(swatches.size)], swatches[rng.below(swatches.size)])
+  mix = any_mix(edit rng, start.color, end.color, 11)
+
+  (line, thickness) = (each(mix, any_color(edit rng)), each(1, 2))
+  picture = plain.raster(6 + thickness, 3, (x, _) => if x < 3 {
+    dark
+  } else if x < 3 + thickness {
+    line
+  } else {
+    light
+  })
+
+  strays = match_colors(turned(picture, is_turned), swatches).strays
+  if line == mix { expect strays is none }
+
+  // The mixes are rounded, by less than 3.
+  if from_nearest_mix(line, swatches) > 51 * 51 { expect strays?.count == 3 * thickness }
+}
+
 test "a blended edge doesn't become a third feature" {
   expect match_row([red, 0x900070, 0x700090, blue])
     == plain.Matched { plan: samples.drawn(["0011"]), unsure: 2 }

@@ -130,9 +130,9 @@ fn is_between(color: u32, swatches: [Swatch]) -> Bool {
 }
 
 // Finds the nearest point of the stretch, with everything multiplied by `whole` to keep it exact.
-pub fn is_near_mix(color: u32, first: u32, second: u32) -> Bool {
+pub fn is_near_mix(color: u32, first: u32, second: u32, limit: Int) -> Bool {
   whole = 2 * color_distance(first, second)
-  if whole == 0 { return color_distance(color, first) <= 144 }
+  if whole == 0 { return color_distance(color, first) <= limit * limit }
   along = whole / 2 + color_distance(color, first) - color_distance(color, second)
   part = along.clamp(0, whole)
   apart = [0, 1, 2].sum(n => {
@@ -140,7 +140,15 @@ pub fn is_near_mix(color: u32, first: u32, second: u32) -> Bool {
     (Int(color.le_bytes()[n]) * whole - mix).pow(2)
   })
 
-  apart <= 144 * whole * whole
+  apart <= limit * limit * whole * whole
+}
+
+fn is_blend(color: u32, near: u16, swatches: [Swatch]) -> Bool {
+  lent = swatches.filter(swatch => ((near >> swatch.feature) & 1) == 1)
+  if not is_between(color, lent) { return false }
+  near.count_ones() != 2 or lent.any(first => lent.any(second => {
+    first != second and is_near_mix(color, first.color, second.color, 48)
+  }))
 }
 
 fn is_smoothed(named: Raster<u16>, x: Int, y: Int, color: u32, swatches: [Swatch]) -> Bool {
@@ -154,7 +162,7 @@ fn is_smoothed(named: Raster<u16>, x: Int, y: Int, color: u32, swatches: [Swatch
     swatch => ((near >> swatch.feature) & 1) == 1 and (u16(1) << swatch.feature) != own
   )
   others.any(first => others.any(second => {
-    first.feature != second.feature and is_near_mix(color, first.color, second.color)
+    first.feature != second.feature and is_near_mix(color, first.color, second.color, 12)
   }))
 }
 
@@ -175,9 +183,7 @@ pub fn match_colors(picture: Raster<u32>, swatches: [Swatch]) -> Matched {
     if sure.pixels[n] != 0 { continue }
     (x, y) = (n % picture.width, n / picture.width)
     var near = features_near(sure, x, y, 2)
-    if not is_between(color, swatches.filter(swatch => ((near >> swatch.feature) & 1) == 1)) {
-      near = 0
-    }
+    if not is_blend(color, near, swatches) { near = 0 }
 
     if near == 0 { strays.push(Strays { count: 1, x, y, color }) }
     pixels[n] = nearest_feature(

@@ -6,6 +6,7 @@ import re
 from bisect import bisect_left
 from fractions import Fraction
 from functools import cache, reduce
+from itertools import combinations
 from operator import or_
 
 # The spacing and the stroke of each pattern, in hundredths of a millimeter.
@@ -77,10 +78,10 @@ def apart(first, second):
     return sum((a - b) ** 2 for a, b in zip(first, second))
 
 
-def is_mix(color, first, second):
+def is_mix(color, first, second, limit):
     along = sum((c - a) * (b - a) for c, a, b in zip(color, first, second))
     part = min(max(Fraction(along, apart(first, second)), 0), 1)
-    return apart(color, [a + part * (b - a) for a, b in zip(first, second)]) <= 144
+    return apart(color, [a + part * (b - a) for a, b in zip(first, second)]) <= limit ** 2
 
 
 def color_runs(row):
@@ -104,11 +105,14 @@ class Matched:
         @cache
         def is_smoothed(color, others):
             near = [swatch for swatch in swatches if swatch[1] in others]
-            return any(m < n and is_mix(color, a, b) for a, m in near for b, n in near)
+            return any(m < n and is_mix(color, a, b, 12) for a, m in near for b, n in near)
 
         @cache
         def is_blend(color, near):
-            levels = list(zip(*(swatch for swatch, name in swatches if name in near)))
+            lent = [swatch for swatch, name in swatches if name in near]
+            if len(near) == 2 and not any(is_mix(color, *two, 48) for two in combinations(lent, 2)):
+                return False
+            levels = list(zip(*lent))
             return near and all(min(ls) - 12 <= c <= max(ls) + 12 for c, ls in zip(color, levels))
 
         @cache
