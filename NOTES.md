@@ -2,7 +2,6 @@
 
 ## Open questions
 - Should a short piece of erased wall be listed? Between two thick walls, one up to about 4.4 mm long isn't, and it prints as an opening of about 6 mm. That allowance is what keeps the corners of rooms off the list.
-- Should a thin line in a color that the legend lacks be a warning? Beside a black wall in a white aisle, every color counts as a blend, so a red line one or two pixels thick disappears with exit code 0, and is only counted among the rough matches. That clashes with rule 8, but the ticket on smoothed edges kept this rule for blends. Asking for a true mix of the nearby colors would warn of it, and of more pixels along grainy edges.
 - Should a smoothed pixel be barred from taking its own name back? Today the rule for blends decides, as the ticket says, and in two places that clashes with rule 7. Within two pixels of a real street, a gray edge pixel becomes Street, and if it isn't joined to the street side to side, it's a speck that's listed and can conflict. And where the neighbors that made it a mix are smoothed too, as in an edge blurred over several legend colors, it can keep its name, with the "Not in the legend" warning. Both happen to any rough match, and hiding them would break rules 2 and 6.
 - Is a run of pixels enough for the spec's "SIMD loops match every pixel"? For speed, the vector loops match each run of one color once, and work out a texture's formula for one repeat, which is then copied. Every dot is still the plain version's.
 
@@ -18,7 +17,7 @@
 
 ## Other rules
 - Colors are compared by their distance in RGB, and a tie goes to the legend's earlier row. Whatever is transparent shows white.
-- A pixel within 12 of a legend color takes the nearest one, unless it's a smoothed edge. Any other is a rough match, and lends no name to its neighbors. If it could be a blend of the features within two pixels, it takes the nearest of their colors. That's so if its red, green and blue are each within 12 of the range that those colors span. The rest take the nearest in the whole legend, with a warning.
+- A pixel within 12 of a legend color takes the nearest one, unless it's a smoothed edge. Any other is a rough match, and lends no name to its neighbors. If it could be a blend of the features within two pixels, it takes the nearest of their colors. That's so if its red, green and blue are each within 12 of the range that those colors span, and, where they belong to exactly two names, it's also within 48 of the straight stretch in RGB between some two of them, which may be of one name. The rest take the nearest in the whole legend, with a warning.
 - A smoothed edge is a pixel within 12 of a legend color that's in no two-by-two block of its name, and is within 12 of the straight stretch in RGB between two legend colors. Those belong to two different names, neither its own, and each name has a pixel within two pixels, across and down. All pixels are judged at once, by the names that they get from being within 12. A block has to lie inside the plan, and any of a name's colors will do.
 - Two names touch when the pixels between them, across and down, are fewer than the side of solid's felt square, whatever lies between. The choice of textures goes by this too.
 - A wall that's no wider than the gutter is erased, and listed as too small.

@@ -27,7 +27,9 @@ It exits with 0 when the files are saved, and with 1 if they're saved but there'
 
 **The plan** is any PNG. The plan and the map can each be up to 65,535 pixels on a side. An A3 plan at 1200 dpi takes about 20 ms on four cores, and 13 MB, since the work goes by its edges and not by its pixels. That's so for a flat-colored PNG with 8 bits a channel. One that's interlaced, grainy or in a rarer format is unpacked whole, which for that plan in RGB takes half a second or more, and 3 bytes a pixel.
 
-Its edges may be smoothed. **A line one pixel thick, in a mix of the colors beside it, is read as an edge, so draw it thicker.** A gray line between a black wall and a white aisle, for example, becomes wall or aisle, and the report counts its pixels as rough matches. Where a smoothed wall meets a real gray street, a few specks of street may still be listed as too small. A line up to two pixels thick, in a color that the legend lacks, can also be read as an edge, with no warning.
+Its edges may be smoothed. **A line one pixel thick, in a mix of the colors beside it, is read as an edge, so draw it thicker.** A gray line between a black wall and a white aisle, for example, becomes wall or aisle, and the report counts its pixels as rough matches. Where a smoothed wall meets a real gray street, a few specks of street may still be listed as too small.
+
+A thin line in a color that the legend lacks is a warning, unless it could be a blend of what's within two pixels of it. Between two names, a line up to two pixels thick is still read as an edge if it's within 48 in RGB of a mix of their colors, as any gray or a dull pink is between white and black. Beside three or more names, or one name that has several colors, it's enough for its red, green and blue each to be within 12 of the range that those colors span.
 
 **The legend** is a CSV file. The last two columns are optional.
 

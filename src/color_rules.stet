@@ -200,8 +200,14 @@ pub spec fn nearest_feature(
   features.only(swatches[best].feature)
 }
 
-// Whether each channel of a color is within 12 of the range that some features' swatches span.
+// Whether a rough match could be a blend of the features near it.
 pub spec fn is_blend(color: Rgb, swatches: [Swatch], set: FeatureSet) -> Bool {
+  is_in_range(color, swatches, set)
+    and (set.count_ones() != 2 or is_rough_mix(color, swatches, set))
+}
+
+// Whether each channel of a color is within 12 of the range that some features' swatches span.
+pub spec fn is_in_range(color: Rgb, swatches: [Swatch], set: FeatureSet) -> Bool {
   every channel in 0..3 {
     (any low in swatches {
       has_bit(set, low.feature) and level(low.color, channel) <= level(color, channel) + 12
@@ -221,22 +227,37 @@ pub spec fn is_mix(color: Rgb, swatches: [Swatch], set: FeatureSet) -> Bool {
       has_bit(set, first.feature)
         and has_bit(set, second.feature)
         and first.feature < second.feature
-        and is_near_stretch(color, first.color, second.color)
+        and is_near_stretch(color, first.color, second.color, 12 * 12)
+    }
+  }
+}
+
+// Whether a color is within 48 of the stretch between any two of a set's swatches, even of one
+// feature.
+pub spec fn is_rough_mix(color: Rgb, swatches: [Swatch], set: FeatureSet) -> Bool {
+  opaque
+
+  any first in swatches {
+    any second in swatches {
+      has_bit(set, first.feature)
+        and has_bit(set, second.feature)
+        and is_near_stretch(color, first.color, second.color, 48 * 48)
     }
   }
 }
 
 // Finds the nearest point of the stretch, with everything multiplied by `whole` to keep it exact.
-pub spec fn is_near_stretch(color: Rgb, first: Rgb, second: Rgb) -> Bool {
+// `limit` is the square of a distance.
+pub spec fn is_near_stretch(color: Rgb, first: Rgb, second: Rgb, limit: Int) -> Bool {
   opaque
 
   whole = 2 * apart(first, second)
-  if whole == 0 { return apart(color, first) <= 144 }
+  if whole == 0 { return apart(color, first) <= limit }
   part = min(max(apart(first, second) + apart(color, first) - apart(color, second), 0), whole)
   off_mix(color, first, second, part, whole, 0)
       + off_mix(color, first, second, part, whole, 1)
       + off_mix(color, first, second, part, whole, 2)
-    <= 144 * whole * whole
+    <= limit * whole * whole
 }
 
 pub spec fn off_mix(

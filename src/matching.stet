@@ -116,11 +116,12 @@ pub fn match_band(band: Band, swatches: [Swatch]) -> MatchedBand {
   sure = without_smoothed(band, match_close(band, swatches), swatches)
   var window =
     Window(band.width, sure.count(), blend_radius, blend_radius, proof_only(drawing.sure()), 0)
-  var rows = Rows<Run> {}, doubts = Doubts {}, rough = RoughMatches {}
+  var rows = Rows<Run> {}, doubts = Doubts {}, rough = RoughMatches {}, mixes = Mixes(swatches)
   (first, lag) = (band.first(), window.lag)
   for newest in 0..band.bottom() - first + lag {
     invariant window.is_at(drawing.sure(), blend_radius, blend_radius, 0, newest)
     invariant is_done(rows, doubts, drawing, own, max(newest - lag - own, 0))
+    invariant mixes.swatches == swatches
 
     if newest < sure.count() { window.add(sure.row(newest)) } else { window.add_empty() }
     n = newest - lag
@@ -129,7 +130,7 @@ pub fn match_band(band: Band, swatches: [Swatch]) -> MatchedBand {
     columns = window.union()
     proof near_by_columns(drawing.sure(), n, columns)
     rough.collect(band.rows.row(n), sure.row(n), columns, proof_only(drawing), proof_only(n))
-    rough.settle(swatches, first + n, edit doubts, proof_only(drawing), proof_only(n))
+    rough.settle(edit mixes, first + n, edit doubts, proof_only(drawing), proof_only(n))
     rows.push(rough.settled)
   }
 
@@ -524,14 +525,14 @@ fn RoughMatches.collect(
 // neighbors unnoticed.
 simd fn RoughMatches.settle(
   edit self,
-  swatches: [Swatch],
+  edit mixes: Mixes,
   y: Int,
   edit doubts: Doubts,
   drawing: ProofOnly<Drawing>,
   line: ProofOnly<Int>,
 ) {
-  proved require @is_collected(drawing, line, drawing.width), swatches == drawing.swatches
-  claim is_matched_row(@settled, drawing, line)
+  proved require @is_collected(drawing, line, drawing.width), mixes.swatches == drawing.swatches
+  claim is_matched_row(@settled, drawing, line), mixes.swatches == drawing.swatches
   claim (doubts.strays is not none)
     == (old doubts.strays is not none or any x in 0..drawing.width { drawing.is_stray(x, line) })
 
@@ -541,7 +542,8 @@ simd fn RoughMatches.settle(
     invariant start == start_of(@row, n), next == @places[n], is_row(@settled, start)
     invariant every x in 0..start { set_at(@settled, x) == drawing.matched(x, line) }
     invariant next % lanes == 0
-      or is_block(sets, blends, @colors, @near, next - next % lanes, swatches)
+      or is_block(sets, blends, @colors, @near, next - next % lanes, drawing.swatches)
+    invariant mixes.swatches == drawing.swatches
     invariant (doubts.strays is not none)
       == (old doubts.strays is not none or any x in 0..start { drawing.is_stray(x, line) })
 
@@ -549,7 +551,7 @@ simd fn RoughMatches.settle(
     var set = run.set
     if set == 0 {
       lane = next % lanes
-      if lane == 0 { (sets, blends) = @match_block(next, swatches) }
+      if lane == 0 { (sets, blends) = @match_block(next, edit mixes) }
       set = sets[lane]
       prove drawing.is_stray(start, line) == not has_bit(blends, lane)
       doubts.unsure += run.end - start
@@ -574,16 +576,17 @@ simd fn RoughMatches.settle(
 inline fn RoughMatches.match_block(
   self,
   first: Size,
-  swatches: [Swatch],
+  edit mixes: Mixes,
 ) -> ([FeatureSet; lanes], u16) {
-  claim is_block(result.0, result.1, @colors, @near, first, swatches)
+  claim is_block(result.0, result.1, @colors, @near, first, mixes.swatches)
+  claim mixes.swatches == old mixes.swatches
 
   colors = block(@colors, first)
   var allowed = block(@near, first)
-  blends = shades.blends(colors, swatches, allowed)
+  blends = mixes.blends(colors, allowed)
   for k in 0..lanes {
     allowed[k] = if ((blends >> k) & 1) == 1 { allowed[k] } else { features.all }
   }
 
-  (shades.nearest(colors, swatches, allowed, shades.farthest), blends)
+  (shades.nearest(colors, mixes.swatches, allowed, shades.farthest), blends)
 }

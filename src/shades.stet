@@ -12,6 +12,7 @@ const tolerance = 12
 
 // Distances between colors are compared as their squares.
 pub const close = tolerance * tolerance
+const roughly_close = 48 * 48
 pub const farthest = 3 * 255 * 255
 
 // How many colors are compared at once.
@@ -55,11 +56,11 @@ pub inline fn nearest(
   found
 }
 
-// Returns a bit for each color, which says if it could be a blend of its features' swatches. Each
+// Returns a bit for each color, which says if it's in the range of its features' swatches. Each
 // channel of a blend lies between those of the colors that it's made of.
-pub inline fn blends(colors: [Rgb; lanes], swatches: [Swatch], near: [FeatureSet; lanes]) -> u16 {
+inline fn in_range(colors: [Rgb; lanes], swatches: [Swatch], near: [FeatureSet; lanes]) -> u16 {
   claim every k in 0..lanes {
-    has_bit(result, k) == color_rules.is_blend(colors[k], swatches, near[k])
+    has_bit(result, k) == color_rules.is_in_range(colors[k], swatches, near[k])
   }
 
   // Each channel has a bit for a swatch that's low enough, and one for a swatch that's high enough.
@@ -81,7 +82,7 @@ pub inline fn blends(colors: [Rgb; lanes], swatches: [Swatch], near: [FeatureSet
   }
 
   prove every k in 0..lanes {
-    (bounds[k] == 0b11_11_11) == color_rules.is_blend(colors[k], swatches, near[k])
+    (bounds[k] == 0b11_11_11) == color_rules.is_in_range(colors[k], swatches, near[k])
   } by {
     all_bounds(bounds[k], colors[k], swatches, near[k])
   }
@@ -111,8 +112,15 @@ inline fn union(sets: [FeatureSet; lanes]) -> FeatureSet {
 
 // A long legend has many pairs of colors to try, and a line asks the same thing at every pixel. So
 // the answers are kept.
-pub type Mixes { pub readonly swatches: [Swatch], answers: Map<(Rgb, FeatureSet), Bool> = Map() }
+pub type Mixes {
+  pub readonly swatches: [Swatch],
+  answers: Map<(Rgb, FeatureSet), Bool> = Map(),
+  rough_answers: Map<(Rgb, FeatureSet), Bool> = Map(),
+}
   claim every key, answer in @answers { answer == color_rules.is_mix(key.0, @swatches, key.1) }
+  claim every key, answer in @rough_answers {
+    answer == color_rules.is_rough_mix(key.0, @swatches, key.1)
+  }
 
 pub fn Mixes.new(swatches: [Swatch]) -> Mixes { Mixes { swatches } }
 
@@ -125,29 +133,68 @@ pub fn Mixes.has(edit self, color: Rgb, set: FeatureSet) -> Bool {
 
   ends = @swatches.filter(swatch => features.has(set, swatch.feature))
   is_mix = ends.any(first => ends.any(second => {
-    first.feature < second.feature and is_close_to_stretch(color, first.color, second.color)
+    first.feature < second.feature and is_close_to_stretch(color, first.color, second.color, close)
   }))
 
   @answers[(color, set)] = is_mix
   is_mix
 }
 
-// Whether a color is close to the straight stretch between two others, which stops at them.
-fn is_close_to_stretch(color: Rgb, start: Rgb, end: Rgb) -> Bool {
-  claim result == color_rules.is_near_stretch(color, start, end)
+// Returns a bit for each color, which says if it could be a blend of its features' swatches. White
+// and black span every color, so a blend of just two features has to be near a real mix too.
+pub inline fn Mixes.blends(edit self, colors: [Rgb; lanes], near: [FeatureSet; lanes]) -> u16 {
+  claim @swatches == old @swatches
+  claim every k in 0..lanes {
+    has_bit(result, k) == color_rules.is_blend(colors[k], @swatches, near[k])
+  }
+
+  ranged = in_range(colors, @swatches, near)
+  var found = [false; lanes]
+  for k in 0..lanes {
+    invariant @swatches == old @swatches
+    invariant every j in 0..k {
+      found[j] == color_rules.is_blend(colors[j], @swatches, near[j])
+    }
+
+    found[k] =
+      ((ranged >> k) & 1) == 1 and (near[k].count_ones() != 2 or @has_roughly(colors[k], near[k]))
+  }
+
+  masks.bitmask_x16(k => found[k])
+}
+
+// Whether a color is roughly a mix of any two swatches of the features in a set.
+fn Mixes.has_roughly(edit self, color: Rgb, set: FeatureSet) -> Bool {
+  claim result == color_rules.is_rough_mix(color, @swatches, set), @swatches == old @swatches
+
+  if @rough_answers.get((color, set)) is some(known) { return known }
+
+  ends = @swatches.filter(swatch => features.has(set, swatch.feature))
+  is_mix = ends.any(first => ends.any(second => {
+    is_close_to_stretch(color, first.color, second.color, roughly_close)
+  }))
+
+  @rough_answers[(color, set)] = is_mix
+  is_mix
+}
+
+// Whether a color is within `limit` of the straight stretch between two others, which stops at
+// them.
+fn is_close_to_stretch(color: Rgb, start: Rgb, end: Rgb, limit: i32) -> Bool {
+  claim result == color_rules.is_near_stretch(color, start, end, limit)
 
   // This is how far along the stretch the color lies, times the stretch's length.
   along =
     product(color, start, end, 0) + product(color, start, end, 8) + product(color, start, end, 16)
   prove along == dot_product(color, start, end)
-  proof nearest_point(color, start, end)
+  proof nearest_point(color, start, end, limit)
 
   length_squared = Int(distance(start, end))
-  if along <= 0 { return distance(color, start) <= close }
-  if along >= length_squared { return distance(color, end) <= close }
+  if along <= 0 { return distance(color, start) <= limit }
+  if along >= length_squared { return distance(color, end) <= limit }
 
   // This is Pythagoras's theorem, multiplied through so that nothing is rounded.
-  distance(color, start) * length_squared - along * along <= close * length_squared
+  distance(color, start) * length_squared - along * along <= limit * length_squared
 }
 
 fn product(color: Rgb, start: Rgb, end: Rgb, shift: Int) -> Int {

@@ -58,7 +58,7 @@ proof fn one_more_bound(
 
 proof fn all_bounds(bounds: u16, color: Rgb, swatches: [Swatch], near: FeatureSet) {
   require has_bounds(bounds, color, swatches, near, swatches.size)
-  claim (bounds == 0b11_11_11) == color_rules.is_blend(color, swatches, near)
+  claim (bounds == 0b11_11_11) == color_rules.is_in_range(color, swatches, near)
 
   prove (bounds == 63)
     == (has_bit(bounds, 0)
@@ -76,16 +76,16 @@ spec fn dot_product(color: Rgb, start: Rgb, end: Rgb) -> Int {
 }
 
 // The nearest point is one of the stretch's ends, or the foot of a perpendicular.
-proof fn nearest_point(color: Rgb, start: Rgb, end: Rgb) {
+proof fn nearest_point(color: Rgb, start: Rgb, end: Rgb, limit: Int) {
   spec along = dot_product(color, start, end)
   spec length = apart(start, end)
-  claim color_rules.is_near_stretch(color, start, end)
+  claim color_rules.is_near_stretch(color, start, end, limit)
     == if along <= 0 {
-      apart(color, start) <= 144
+      apart(color, start) <= limit
     } else if along >= length {
-      apart(color, end) <= 144
+      apart(color, end) <= limit
     } else {
-      apart(color, start) * length - along * along <= 144 * length
+      apart(color, start) * length - along * along <= limit * length
     }
 
   prove if length == 0 { along == 0 } by {
@@ -96,7 +96,7 @@ proof fn nearest_point(color: Rgb, start: Rgb, end: Rgb) {
 
   part = min(max(2 * along, 0), 2 * length)
   off_stretch(color, start, end, part, 2 * length)
-  if length > 0 { three_cases(apart(color, start), along, length, part) }
+  if length > 0 { three_cases(apart(color, start), along, length, part, limit) }
 }
 
 proof fn off_stretch(color: Rgb, start: Rgb, end: Rgb, part: Int, whole: Int) {
@@ -108,18 +108,18 @@ proof fn off_stretch(color: Rgb, start: Rgb, end: Rgb, part: Int, whole: Int) {
       + apart(start, end) * part * part
 }
 
-proof fn three_cases(from_start: Int, along: Int, length: Int, part: Int) {
+proof fn three_cases(from_start: Int, along: Int, length: Int, part: Int, limit: Int) {
   spec whole = 2 * length
   spec off = from_start * whole * whole - 2 * along * whole * part + length * part * part
 
   require length > 0, part == min(max(2 * along, 0), whole)
 
-  claim (off <= 144 * whole * whole)
+  claim (off <= limit * whole * whole)
     == if along <= 0 {
-      from_start <= 144
+      from_start <= limit
     } else if along >= length {
-      from_start - 2 * along + length <= 144
+      from_start - 2 * along + length <= limit
     } else {
-      from_start * length - along * along <= 144 * length
+      from_start * length - along * along <= limit * length
     }
 }
