@@ -1,6 +1,8 @@
 // Finds the parts of regions that the gutter erases, or that are too thin to feel. A thin wall
 // that's joined to a thick one belongs to a large region, yet in print it would feel like a
 // doorway.
+part proofs/narrows
+
 import masks
 import ./features { Feature, max_features }
 import ./gutters { Margins }
@@ -57,11 +59,22 @@ pub fn find(plan: Plan, margins: Margins, sides: [FeltSide]) -> Plan {
   var sieves = Set.of(sides).map(side => thin_sieve(side, sides))
   sieves.push(erased_sieve(margins))
   narrow = sieve.sift(plan, sieves)
-  proof pictures.same_pixels(narrow.picture(), parts)
+  proof {
+    prove every y in 0..plan.height {
+      every x in 0..plan.width { narrow.picture().at(x, y) == parts.at(x, y) }
+    } by {
+      caught_if_narrow(plan.picture(), margins, sides, sieves, x, y)
+    }
+
+    pictures.same_pixels(narrow.picture(), parts)
+  }
+
   narrow
 }
 
 fn erased_sieve(margins: Margins) -> Sieve {
+  claim sifts_erased(result, margins)
+
   reach = 2 * margins.before + margins.after
   Sieve {
     set: features.all,
@@ -73,40 +86,32 @@ fn erased_sieve(margins: Margins) -> Sieve {
 
 // A square is known by its bottom right pixel, and the inset keeps it inside the plan.
 fn thin_sieve(side: FeltSide, sides: [FeltSide]) -> Sieve {
+  claim sifts_thin(result, side, sides)
+
   half = side.ceil_div(2)
-  Sieve {
+  thin = Sieve {
     set: masks.bitmask_x16(feature => sides.get(feature) == side),
     square: Margins { before: side - 1, after: 0 },
     inset: side - 1,
     reach: Margins { before: half, after: half + side - 1 },
   }
-}
 
-// A narrow part has no felt square, since none of that would be thin, and some of it would be left.
-pub proof fn has_no_square(
-  picture: Picture,
-  margins: Margins,
-  sides: [FeltSide],
-  feature: Feature,
-  x: Int,
-  y: Int,
-  side: Int,
-) {
-  spec parts = narrow_parts(picture, margins, sides)
-
-  require parts.at(x, y) == features.only(feature), feature < sides.size
-  require side >= sides[feature], sides[feature] > margins.before + margins.after
-
-  claim not is_square(parts, x, y, side)
-
-  // This pixel of the square would be left, and so would be in no narrow part.
-  if is_square(parts, x, y, side) {
-    (middle_x, middle_y) = (x - margins.after, y - margins.after)
-    prove parts.at(middle_x, middle_y) == parts.at(x, y)
-    prove every near_y in middle_y - margins.before..y + 1 {
-      every near_x in middle_x - margins.before..x + 1 {
-        parts.at(near_x, near_y) == parts.at(x, y) and picture.at(near_x, near_y) == parts.at(x, y)
+  prove sifts_thin(thin, side, sides) by {
+    prove every picture: Picture {
+      every y in 0..picture.height {
+        every x in 0..picture.width {
+          if picture.at(x, y) != 0 {
+            is_square(picture, x, y, side)
+              == (x >= thin.inset
+                and y >= thin.inset
+                and gutters.is_inside(picture, thin.square, x, y))
+          }
+        }
       }
+    } by {
+      square_by_margins(picture, thin.square, x, y)
     }
   }
+
+  thin
 }

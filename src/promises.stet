@@ -235,6 +235,10 @@ pub proof fn no_thin_part_is_hidden(
       and small.region.left <= pixel.x < small.region.right
       and small.region.top <= pixel.y < small.region.bottom
   }
+
+  prove side == gauge.felt_side(assigned[feature])
+  prove narrows.is_thin(picture, side, pixel.x, pixel.y)
+  too_small.narrow_part_is_listed(gauge, list, picture, assigned, pixel)
 }
 
 // Nothing vanishes unannounced. If the printed map has nothing left of a pixel's feature within two

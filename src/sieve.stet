@@ -55,21 +55,41 @@ pub fn sift(plan: Plan, sieves: [Sieve]) -> Plan {
   }
 
   catches = parallel.map(sieves, sieve => sieve.sift(plan))
+  spec whole = united_picture(catches, plan.width, plan.height)
+  prove every n, one in catches { one.picture() == sieves[n].caught(picture) }
+  prove every one in catches { one.width == plan.width and one.height == plan.height }
   bands = parallel.filled_by(plan.bands.size, n => united_band(catches, plan.width, plan.height, n))
-  Plan(plan.width, plan.height, bands)
+  prove every n, rows in bands { is_band_of(rows, whole, n) }
+  united = Plan(plan.width, plan.height, bands)
+  prove every y in 0..plan.height { whole.has_row(y, united.line(y)) }
+  proof pictures.same_pixels(united.picture(), whole)
+  proof caught_by_any(picture, sieves, catches)
+  united
 }
 
 // One band of the union of some plans.
 fn united_band(plans: [Plan], width: Side, height: Side, number: Size) -> Rows<Run> {
+  spec whole = united_picture(plans, width, height)
+  proved require number * band_rows < height,
+    every plan in plans { plan.width == width and plan.height == height }
+  claim is_band_of(result, whole, number)
+
   var band = Rows<Run> {}, row = List<Run>(), united = List<Run>()
   for y in number * band_rows..min((number + 1) * band_rows, height) {
+    invariant band.is_closed(),
+      band.starts.size - 1 == y - number * band_rows,
+      has_lines(band, whole, number)
+
     row.clear()
     runs.add(edit row, u16(width), 0)
-    for plan in plans {
+    for n, plan in plans {
+      invariant is_united(row, plans, n, width, y)
+
       runs.unite(row, plan.row(y), edit united)
       swap(edit row, edit united)
     }
 
+    proof united_row(row, plans, width, height, y)
     band.push(row)
   }
 

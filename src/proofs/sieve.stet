@@ -214,3 +214,53 @@ proof fn caught_row(
     prove has_bit(found, feature) == not sieve.catches(picture, x, y)
   }
 }
+
+// Each pixel has the features that it has in any of the plans.
+spec fn united_picture(plans: [Plan], width: Int, height: Int) -> Picture {
+  Picture(width, height, (x, y) => {
+    features.set_of(feature => any plan in plans { has_bit(plan.picture().at(x, y), feature) })
+  })
+}
+
+// Whether a row is the union of row `y` in the first `count` plans.
+spec fn is_united(row: [Run], plans: [Plan], count: Int, width: Int, y: Int) -> Bool {
+  count <= plans.size and is_row(row, width) and every x in 0..width {
+    every feature in 0..max_features {
+      has_bit(set_at(row, x), feature)
+        == any n in 0..count { has_bit(plans[n].picture().at(x, y), feature) }
+    }
+  }
+}
+
+proof fn united_row(row: [Run], plans: [Plan], width: Int, height: Int, y: Int) {
+  spec whole = united_picture(plans, width, height)
+
+  require 0 <= y < height, is_united(row, plans, plans.size, width, y)
+
+  claim whole.has_row(y, row)
+
+  prove every x in 0..width { set_at(row, x) == whole.at(x, y) } by {
+    features.same_features(set_at(row, x), whole.at(x, y))
+  }
+}
+
+proof fn caught_by_any(picture: Picture, sieves: [Sieve], catches: [Plan]) {
+  spec whole = united_picture(catches, picture.width, picture.height)
+
+  require catches.size == sieves.size
+  require every n, one in catches { one.picture() == sieves[n].caught(picture) }
+
+  claim every y in 0..picture.height {
+    every x in 0..picture.width {
+      whole.at(x, y)
+        == if any sieve in sieves { sieve.catches(picture, x, y) } { picture.at(x, y) } else { 0 }
+    }
+  } by {
+    is_caught = any sieve in sieves { sieve.catches(picture, x, y) }
+    prove every n, one in catches {
+      one.picture().at(x, y) == if sieves[n].catches(picture, x, y) { picture.at(x, y) } else { 0 }
+    }
+
+    features.same_features(whole.at(x, y), if is_caught { picture.at(x, y) } else { 0 })
+  }
+}

@@ -148,25 +148,24 @@ pub proof fn narrow_part_is_listed(
       and small.region.top <= pixel.y < small.region.bottom
   }
 
-  prove every side in margins.before + margins.after + 1..=max_side {
-    not has_square(narrow, pixel, side)
+  prove every feature in 0..min(assigned.size, max_features) {
+    if narrow.at(pixel.x, pixel.y) == features.only(feature) {
+      every side in sides[feature]..=max_side { not has_square(narrow, pixel, side) }
+    }
   } by {
-    prove every y in 0..narrow.height {
-      every x in 0..narrow.width {
-        if region_rules.are_joined(narrow, pixel, x, y) {
-          not region_rules.is_square(narrow, x, y, side)
+    prove sides[feature] == gauge.felt_side(assigned[feature]),
+      gauge.can_feel(sides[feature], assigned[feature])
+    prove sides[feature] > margins.before + margins.after
+    prove every side in sides[feature]..=max_side { not has_square(narrow, pixel, side) } by {
+      prove every y in 0..narrow.height {
+        every x in 0..narrow.width {
+          if region_rules.are_joined(narrow, pixel, x, y) {
+            not region_rules.is_square(narrow, x, y, side)
+          }
         }
+      } by {
+        narrows.has_no_square(picture, margins, sides, feature, x, y, side)
       }
-    } by {
-      narrows.has_no_square(
-        picture,
-        margins,
-        sides,
-        features.first(narrow.at(pixel.x, pixel.y)),
-        x,
-        y,
-        side,
-      )
     }
   }
 
