@@ -121,7 +121,6 @@ pub fn match_band(band: Band, swatches: [Swatch]) -> MatchedBand {
   for newest in 0..band.bottom() - first + lag {
     invariant window.is_at(drawing.sure(), blend_radius, blend_radius, 0, newest)
     invariant is_done(rows, doubts, drawing, own, max(newest - lag - own, 0))
-    invariant mixes.swatches == swatches
 
     if newest < sure.count() { window.add(sure.row(newest)) } else { window.add_empty() }
     n = newest - lag
@@ -543,7 +542,6 @@ simd fn RoughMatches.settle(
     invariant every x in 0..start { set_at(@settled, x) == drawing.matched(x, line) }
     invariant next % lanes == 0
       or is_block(sets, blends, @colors, @near, next - next % lanes, drawing.swatches)
-    invariant mixes.swatches == drawing.swatches
     invariant (doubts.strays is not none)
       == (old doubts.strays is not none or any x in 0..start { drawing.is_stray(x, line) })
 

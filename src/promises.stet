@@ -143,7 +143,6 @@ pub proof fn no_conflict_is_hidden(
   (pixels, dots) = (gauge.scale.plan_width, gauge.scale.width)
   apart = 2 * gauge.margin + (150 * settings.dpi).ceil_div(2540)
   reach = gauge.felt_side(:solid)
-  prove reach == (apart * pixels).ceil_div(dots)
   (x, other_x) = (one.x * pixels / dots, other.x * pixels / dots)
   (y, other_y) = (one.y * pixels / dots, other.y * pixels / dots)
 

@@ -151,7 +151,6 @@ pub inline fn Mixes.blends(edit self, colors: [Rgb; lanes], near: [FeatureSet; l
   ranged = in_range(colors, @swatches, near)
   var found = [false; lanes]
   for k in 0..lanes {
-    invariant @swatches == old @swatches
     invariant every j in 0..k {
       found[j] == color_rules.is_blend(colors[j], @swatches, near[j])
     }

@@ -56,10 +56,7 @@ pub fn sift(plan: Plan, sieves: [Sieve]) -> Plan {
 
   catches = parallel.map(sieves, sieve => sieve.sift(plan))
   spec whole = united_picture(catches, plan.width, plan.height)
-  prove every n, one in catches { one.picture() == sieves[n].caught(picture) }
-  prove every one in catches { one.width == plan.width and one.height == plan.height }
   bands = parallel.filled_by(plan.bands.size, n => united_band(catches, plan.width, plan.height, n))
-  prove every n, rows in bands { is_band_of(rows, whole, n) }
   united = Plan(plan.width, plan.height, bands)
   prove every y in 0..plan.height { whole.has_row(y, united.line(y)) }
   proof pictures.same_pixels(united.picture(), whole)

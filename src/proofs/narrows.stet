@@ -35,10 +35,6 @@ proof fn square_by_margins(picture: Picture, margins: Margins, x: Int, y: Int) {
 
   claim is_square(picture, x, y, margins.before + 1)
     == (x >= margins.before and y >= margins.before and gutters.is_inside(picture, margins, x, y))
-
-  if is_square(picture, x, y, margins.before + 1) {
-    prove picture.at(x - margins.before, y - margins.before) != 0
-  }
 }
 
 proof fn caught_if_narrow(

@@ -60,8 +60,6 @@ proof fn verdict(
         }
       }
     }
-
-    prove every side in region.square + 1..=max_side { not has_square(picture, pixel, side) }
   }
 }
 
@@ -155,7 +153,6 @@ pub proof fn narrow_part_is_listed(
   } by {
     prove sides[feature] == gauge.felt_side(assigned[feature]),
       gauge.can_feel(sides[feature], assigned[feature])
-    prove sides[feature] > margins.before + margins.after
     prove every side in sides[feature]..=max_side { not has_square(narrow, pixel, side) } by {
       prove every y in 0..narrow.height {
         every x in 0..narrow.width {
