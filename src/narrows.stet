@@ -59,16 +59,8 @@ pub fn find(plan: Plan, margins: Margins, sides: [FeltSide]) -> Plan {
   var sieves = Set.of(sides).map(side => thin_sieve(side, sides))
   sieves.push(erased_sieve(margins))
   narrow = sieve.sift(plan, sieves)
-  proof {
-    prove every y in 0..plan.height {
-      every x in 0..plan.width { narrow.picture().at(x, y) == parts.at(x, y) }
-    } by {
-      caught_if_narrow(plan.picture(), margins, sides, sieves, x, y)
-    }
-
-    pictures.same_pixels(narrow.picture(), parts)
-  }
-
+  proof caught_if_narrow(plan.picture(), margins, sides, sieves)
+  proof pictures.same_pixels(narrow.picture(), parts)
   narrow
 }
 
@@ -96,22 +88,6 @@ fn thin_sieve(side: FeltSide, sides: [FeltSide]) -> Sieve {
     reach: Margins { before: half, after: half + side - 1 },
   }
 
-  prove sifts_thin(thin, side, sides) by {
-    prove every picture: Picture {
-      every y in 0..picture.height {
-        every x in 0..picture.width {
-          if picture.at(x, y) != 0 {
-            is_square(picture, x, y, side)
-              == (x >= thin.inset
-                and y >= thin.inset
-                and gutters.is_inside(picture, thin.square, x, y))
-          }
-        }
-      }
-    } by {
-      square_by_margins(picture, thin.square, x, y)
-    }
-  }
-
+  proof squares_by_margins(thin.square)
   thin
 }

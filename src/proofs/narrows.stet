@@ -30,22 +30,23 @@ spec fn sifts_thin(one: Sieve, side: FeltSide, sides: [FeltSide]) -> Bool {
 }
 
 // A square is inside the plan, where margins may hang over its edges.
-proof fn square_by_margins(picture: Picture, margins: Margins, x: Int, y: Int) {
-  require picture.at(x, y) != 0, margins.after == 0
+proof fn squares_by_margins(margins: Margins) {
+  require margins.after == 0
 
-  claim is_square(picture, x, y, margins.before + 1)
-    == (x >= margins.before and y >= margins.before and gutters.is_inside(picture, margins, x, y))
+  claim every picture: Picture {
+    every y in 0..picture.height {
+      every x in 0..picture.width {
+        if picture.at(x, y) != 0 {
+          is_square(picture, x, y, margins.before + 1)
+            == (min(x, y) >= margins.before and gutters.is_inside(picture, margins, x, y))
+        }
+      }
+    }
+  }
 }
 
-proof fn caught_if_narrow(
-  picture: Picture,
-  margins: Margins,
-  sides: [FeltSide],
-  sieves: [Sieve],
-  x: Int,
-  y: Int,
-) {
-  require picture.is_full(), picture.has_pixel(x, y)
+proof fn caught_if_narrow(picture: Picture, margins: Margins, sides: [FeltSide], sieves: [Sieve]) {
+  require picture.is_full()
   require any one in sieves { sifts_erased(one, margins) }
   require every side in sides {
     any one in sieves { sifts_thin(one, side, sides) }
@@ -55,11 +56,14 @@ proof fn caught_if_narrow(
     sifts_erased(one, margins) or any side in sides { sifts_thin(one, side, sides) }
   }
 
-  claim narrow_parts(picture, margins, sides).at(x, y)
-    == if any one in sieves { one.catches(picture, x, y) } { picture.at(x, y) } else { 0 }
-
-  feature = features.first(picture.at(x, y))
-  prove picture.at(x, y) == features.only(feature)
+  claim every y in 0..picture.height {
+    every x in 0..picture.width {
+      narrow_parts(picture, margins, sides).at(x, y)
+        == if any one in sieves { one.catches(picture, x, y) } { picture.at(x, y) } else { 0 }
+    }
+  } by {
+    prove picture.at(x, y) == features.only(features.first(picture.at(x, y)))
+  }
 }
 
 // A narrow part has no felt square, since none of that would be thin, and some of it would be left.
