@@ -1,9 +1,7 @@
 # Notes
 
 ## Open questions
-- Should a short piece of erased wall be listed? Between two thick walls, one up to about 4.4 mm long isn't, and it prints as an opening of about 6 mm. That allowance is what keeps the corners of rooms off the list.
-- Should a smoothed pixel be barred from taking its own name back? Today the rule for blends decides, as the ticket says, and in two places that clashes with rule 7. Within two pixels of a real street, a gray edge pixel becomes Street, and if it isn't joined to the street side to side, it's a speck that's listed and can conflict. And where the neighbors that made it a mix are smoothed too, as in an edge blurred over several legend colors, it can keep its name, with the "Not in the legend" warning. Both happen to any rough match, and hiding them would break rules 2 and 6.
-- Is a run of pixels enough for the spec's "SIMD loops match every pixel"? For speed, the vector loops match each run of one color once, and work out a texture's formula for one repeat, which is then copied. Every dot is still the plain version's.
+There are none.
 
 ## Rules that must always hold
 1. Every pixel that I print is pure black or white, and is the one that the plain version gives.
@@ -12,20 +10,21 @@
 4. There's a clear gutter wherever two different regions meet.
 5. The key matches the map: each texture means one thing, and feels the same in both.
 6. I'm told of every region that's too small to feel, even one that vanishes in print, and of every part of one that's thin or erased, by the rules below.
-7. A smoothed edge never becomes a region or a conflict of its own, except as the open questions say.
-8. Every other thin line is kept, and listed if it's too small to feel, except as the open questions say.
+7. A smoothed edge never becomes a region or a conflict of its own, except that a smoothed pixel may take its own name back by the rule for blends. Within two pixels of a real region of that name, it can become a speck that's listed and can conflict. If it can't be a blend, as where the neighbors that made it a mix are smoothed too, it keeps its name, with the "Not in the legend" warning.
+8. Every other thin line is kept, and listed if it's too small to feel, unless the legend lacks its color and it could be a blend, by the rule below.
 
 ## Other rules
 - Colors are compared by their distance in RGB, and a tie goes to the legend's earlier row. Whatever is transparent shows white.
 - A pixel within 12 of a legend color takes the nearest one, unless it's a smoothed edge. Any other is a rough match, and lends no name to its neighbors. If it could be a blend of the features within two pixels, it takes the nearest of their colors. That's so if its red, green and blue are each within 12 of the range that those colors span, and, where they belong to exactly two names, it's also within 48 of the straight stretch in RGB between some two of them, which may be of one name. The rest take the nearest in the whole legend, with a warning.
 - A smoothed edge is a pixel within 12 of a legend color that's in no two-by-two block of its name, and is within 12 of the straight stretch in RGB between two legend colors. Those belong to two different names, neither its own, and each name has a pixel within two pixels, across and down. All pixels are judged at once, by the names that they get from being within 12. A block has to lie inside the plan, and any of a name's colors will do.
 - Two names touch when the pixels between them, across and down, are fewer than the side of solid's felt square, whatever lies between. The choice of textures goes by this too.
-- A wall that's no wider than the gutter is erased, and listed as too small.
+- A wall that's no wider than the gutter is erased, and listed as too small. A short piece of one between thick walls needn't be listed.
 - A region is the pixels of one name that are joined side to side. Two colors with one name have no gutter between them, and there's none at the sheet's edge.
 - A region is too small unless an upright square fits inside its gutter, counting a gutter at the sheet's edge too. The square's side is `--min-patch` or twice the texture's spacing, whichever is more, and 1.5 mm for solid. Small regions are still drawn, and don't change the exit code.
 - A name's felt square is the smallest upright square of the plan's pixels that isn't too small for its texture. A pixel is thin if no felt square that's all of its name, and inside the plan, comes within half that square's side of it, across and down. The half is rounded up to whole pixels.
 - A pixel is erased if it's more than about one and a half gutters from what the gutter leaves of its name.
-- A narrow part is the thin and the erased pixels of one name that are joined side to side. Narrow parts are measured like regions and listed after them, and don't change the map or the exit code. A region that's narrow all over is listed once.
+- A narrow part is the thin and the erased pixels of one name that are joined side to side. Narrow parts are measured like regions and listed after them, and don't change the map or the exit code. A region that's narrow all over is listed once, but a small one that's narrow only in part has a row for that part too.
+- It's enough for the spec's SIMD loops to match each run of one color once, and to work out one repeat of a texture, so long as every dot is the plain version's.
 - Spacings are rounded to the nearest whole dot, and the gutter up to an even number of dots.
 - A conflict is reported once for each pair of names. The search for textures stops after a million steps, and keeps its best answer.
 - The key has every name in the legend, in order, even one that the plan doesn't use. Two names can't have the same words in braille.

@@ -21,11 +21,11 @@ The other options are `--dpi` (300), `--gutter` (2 mm) and `--min-patch` (6 mm),
 
 It exits with 0 when the files are saved, and with 1 if they're saved but there's a conflict or a color that isn't in the legend. 2 means a mistake in an input, and 3 that the files couldn't be saved.
 
-**What the list leaves out, and adds.** A name's *felt square* is the smallest that can be felt in its texture, with its gutter. With the usual options, that's about 3.6 mm for a solid wall, and from 8 to 12 mm for the rest. A thin part isn't listed where it's within half a felt square of a roomy part of its name, so a bridge shorter than one square can be missed. The tip of a sharp corner may be listed, though the room is large.
+**What the list leaves out, and adds.** A name's *felt square* is the smallest that can be felt in its texture, with its gutter. With the usual options, that's about 3.6 mm for a solid wall, and from 8 to 12 mm for the rest. A thin part isn't listed where it's within half a felt square of a roomy part of its name, so a bridge that's no longer than one square can be missed. So can a piece of erased wall up to about 4 mm long, between thick walls, which prints as an opening. The tip of a sharp corner may be listed, though the room is large.
 
 ## What you supply
 
-**The plan** is any PNG. The plan and the map can each be up to 65,535 pixels on a side. An A3 plan at 1200 dpi takes about 20 ms on four cores, and 13 MB, since the work goes by its edges and not by its pixels. That's so for a flat-colored PNG with 8 bits a channel. One that's interlaced, grainy or in a rarer format is unpacked whole, which for that plan in RGB takes half a second or more, and 3 bytes a pixel.
+**The plan** is any PNG. The plan and the map can each be up to 65,535 pixels on a side. An A3 plan at 1200 dpi takes about 30 ms on four cores, and 16 MB, since the work goes by its edges and not by its pixels. That's so for a flat-colored PNG with 8 bits a channel. One that's interlaced, grainy or in a rarer format is unpacked whole, which for that plan in RGB takes half a second or more, and 3 bytes a pixel.
 
 Its edges may be smoothed. **A line one pixel thick, in a mix of the colors beside it, is read as an edge, so draw it thicker.** A gray line between a black wall and a white aisle, for example, becomes wall or aisle, and the report counts its pixels as rough matches. Where a smoothed wall meets a real gray street, a few specks of street may still be listed as too small.
 
@@ -66,9 +66,10 @@ The claims compare the fast code with a plain version that goes a pixel at a tim
 - **The map.** Every dot is the plain version's, at every scale, gutter and resolution: it's black just when the gutter leaves it, and its texture's formula is black there.
 - **The gutter.** Black dots of two names always have at least `--gutter` between them, across or down.
 - **Spacing.** The formulas don't depend on the scale. Each pattern repeats at its spacing, to the nearest dot, and a diagonal one at that times the square root of 2 along a row. The spacings themselves come from a table that's only tested.
-- **Conflicts.** Two names are in conflict just when there's no room between them on the plan for a wall that can be felt, and a row of your table has both their textures. That takes in all that have less than a gutter and 1.5 mm between them on paper, whatever lies there. Each conflict adds a warning.
-- **Size.** The list has every region and narrow part that has no square large enough for `--min-patch` and twice its spacing, or for 1.5 mm if it's solid. It has nothing else, and each one's place is right. A narrow part is a stretch of a region that's about as thin as the gutter, or thinner. A square that passes is really printed, with the gutter taking none of that size.
-- **Erased walls.** If the gutter leaves nothing of a name within about two gutters of one of its pixels, that pixel is in a place that's listed. The distance is rounded up to the plan's pixels. A wall that's joined to a thick one needn't be listed if it's shorter than that, or if it still leaves a hairline.
+- **Conflicts.** Two names are in conflict just when, somewhere on the plan, fewer pixels lie between them than the side of solid's felt square, and a row of your table has both their textures. That takes in all that have less than a gutter and 1.5 mm between them on paper, whatever lies there. Names that are further apart never conflict, even across lines that are all erased. Each conflict adds a warning.
+- **Size.** The list has every region and narrow part that has no square large enough for `--min-patch` and twice its spacing, or for 1.5 mm if it's solid. It has nothing else, and each one's place is right. A narrow part is a stretch of a region that's thin or erased, as NOTES.md defines them. A square that passes is really printed, with the gutter taking none of that size.
+- **Thin parts.** If no felt square of a pixel's name comes within half that square's side of it, that pixel is in a place that's listed.
+- **Erased walls.** If the gutter leaves nothing of a name within about two gutters of one of its pixels, that pixel is in a place that's listed. The distance is rounded up to the plan's pixels.
 - **The key** has a sample of each texture but blank, in the legend's order, drawn by the map's formula.
 - **Nothing is missing.** A row's runs are in order and end at its width, a plan has all of its rows, and a sheet has exactly the dots that its width and height call for.
 - **Packing.** A sheet's compressed stream is the form that zlib's standards give to its dots, bit for bit, with the right checksum. That's by our own reading of them, in src/deflate_rules.stet, so two other libraries also read it back in tests.
@@ -89,7 +90,7 @@ The claims compare the fast code with a plain version that goes a pixel at a tim
 **Only tested**
 - The whole built program gives the map, report and list of small regions that test/plain.py works out from the rules alone. That's tried on an A3 market at 300 and 1200 dpi, and on smoothed plans from a quarter of their size to eight times it, at real gutters, and packed with every filter and each of zlib's strategies. The market's choice of textures and its key are only compared with earlier answers.
 - Each step also matches the plain version in src/plain.tests, on generated plans.
-- A smoothed edge that is one pixel thick, with only two regions near it, leaves just those two. Other thin lines are kept.
+- A smoothed edge that is one pixel thick, with only two regions near it, leaves just those two. Other thin lines in the legend's colors are kept.
 - PNG's chunks, pixel formats and interlacing, and the resolution that's saved with a sheet.
 - Reading the options, the legend and the table.
 - The search keeps the textures that you chose, and finds the fewest conflicts or says that it was cut short. It gives the same answer as the plain one in src/plain_search.tests.

@@ -275,7 +275,7 @@ test "a smoothed pixel that's as near to both sides takes the earlier row" {
     == samples.drawn(["100"])
 }
 
-// These two are the open question in NOTES.md: the rule for blends gives the pixel its name back.
+// These two are rule 7's exception in NOTES.md: the rule for blends gives the pixel its name back.
 test "a smoothed pixel near a real region of its color joins that name, even across a corner" {
   rows = ["22000", "22000", "11200", "11100", "11100"]
   expect match_drawn(rows, one_name_each([white, black, gray]))
