@@ -334,6 +334,20 @@ test "confusable textures conflict across a hairline wall" with scenarios {
   })
 }
 
+test "textures are chosen to differ across a hairline wall" with scenarios {
+  (width, chosen) = each((14, "Toilets (grid_fine)"), (15, "Toilets (horizontal_coarse)"))
+  with_tool(() => {
+    _ = run_partition(width)
+    write_file(
+      "legend.csv",
+      shops_legend.replace("dots_coarse", "").replace("horizontal_coarse", "crosshatch"),
+    )
+    write_file("table.csv", "dots_fine,horizontal_coarse\n")
+    ran = run_command(market_command)
+    expect ran.exit_code == 0 and ran.stdout.contains(chosen)
+  })
+}
+
 test "confusable textures conflict across two erased lines" with scenarios {
   with_tool(() => {
     ran = run_boxes([
