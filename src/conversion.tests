@@ -33,8 +33,8 @@ test "rooms conflict just when a wall between them couldn't be felt, at any scal
     meanings.swatches[name].color
   })
 
-  // The gap is from 0.5 to 5 mm on paper.
-  width = Mm.units((50 + rng.below(450)) * side / gap)
+  // The gap is from 0.5 to 5 mm on paper, and `--width` is never under 1 mm.
+  width = Mm.units(max((50 + rng.below(450)) * side / gap, 100))
   matched = samples.matched(picture, meanings.swatches)
   made = convert(matched, meanings, confusions.parse("dots_fine,dots_coarse"), Settings {
     width,
