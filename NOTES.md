@@ -12,6 +12,9 @@ There are none.
 6. I'm told of every region that's too small to feel, even one that vanishes in print, and of every part of one that's thin or erased, by the rules below.
 7. A smoothed edge never becomes a region or a conflict of its own, except that a smoothed pixel may take its own name back by the rule for blends. Within two pixels of a real region of that name, it can become a speck that's listed and can conflict. If it can't be a blend, as where the neighbors that made it a mix are smoothed too, it keeps its name, with the "Not in the legend" warning.
 8. Every other thin line is kept, and listed if it's too small to feel, unless the legend lacks its color and it could be a blend, by the rule below.
+9. All of my line is printed, at least `--line-width` wide at every scale, except where the sheet's edge cuts it.
+10. I'm told of every narrow opening and lost part.
+11. Every other texture stays a whole gutter from the line.
 
 ## Other rules
 - Colors are compared by their distance in RGB, and a tie goes to the legend's earlier row. Whatever is transparent shows white.
@@ -24,6 +27,13 @@ There are none.
 - A name's felt square is the smallest upright square of the plan's pixels that isn't too small for its texture. A pixel is thin if no felt square that's all of its name, and inside the plan, comes within half that square's side of it, across and down. The half is rounded up to whole pixels.
 - A pixel is erased if it's more than about one and a half gutters from what the gutter leaves of its name.
 - A narrow part is the thin and the erased pixels of one name that are joined side to side. Narrow parts are measured like regions and listed after them, and don't change the map or the exit code. A region that's narrow all over is listed once, but a small one that's narrow only in part has a row for that part too.
+- The *drawn line* is the pixels that are matched to the name whose texture is `line`. Distances from it are in the plan's pixels, across and down, and a length is rounded up to whole dots and then up to whole pixels. The *spread* is half the pixels of `--line-width`, rounded down. The *reach* is the spread plus the pixels of half the gutter. The *gap* is twice the spread plus the pixels of 3 mm.
+- Every pixel within the spread of the drawn line prints black. The *strip* is every pixel within the reach, and the rest of it prints white. For every other rule, the whole strip has the line's name, but it's never listed as too small.
+- A pixel that the strip takes from another name is *lost* if the strip takes its whole region as drawn, or if no pixel that's left to its name is within three reaches. Lost pixels of one name that are joined side to side get a row after the narrow parts, with a patch of 0.00 and that name's usual need. They don't change the exit code.
+- Two pixels of the drawn line make a *narrow opening* if fewer pixels lie between them than the gap, the upright box that they span has no other pixel of the drawn line, and the drawn line doesn't join them, even by corners, inside that box grown by two gaps on every side.
+- The other pixels of all such boxes, joined side to side, make places. Each gets a row after the lost parts, named like `Opening in Wall`, that needs 3.00. Its patch is the fewest pixels between any of its pairs, less twice the spread, rounded down to dots and then to millimeters, and never negative. With any, the report ends with a warning that counts them.
+- Lost parts and openings are each in the order of their first pixels, row by row, and count among the "Regions too small to feel".
+- The key's sample of a line is one bar, the sample's full length and `--line-width` thick, rounded up to dots. It's centered, with any odd white row below it.
 - It's enough for the spec's SIMD loops to match each run of one color once, and to work out one repeat of a texture, so long as every dot is the plain version's.
 - Spacings are rounded to the nearest whole dot, and the gutter up to an even number of dots.
 - A conflict is reported once for each pair of names. The search for textures stops after a million steps, and keeps its best answer.
