@@ -13,3 +13,8 @@ test "pinned textures are kept, and their conflict is listed" {
   expect assigned.textures == [:blank, :dots_sparse]
   expect assigned.conflicts == [neighbors] and assigned.is_best
 }
+
+test "a line's neighbor gets a texture that isn't confused with it" {
+  assigned = assign([:line, none], [neighbors], Confusions { groups: [[:line, :dots_fine]] })
+  expect assigned.textures == [:line, :horizontal_coarse] and assigned.conflicts.is_empty()
+}

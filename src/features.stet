@@ -1,7 +1,7 @@
 // A feature is one kind of place in the legend, such as stalls or stairs.
 import masks
 
-// Each feature has a texture to itself, so there are no more of them than textures.
+// A set of them fills one 16-bit lane of a vector.
 pub const max_features = 16
 
 // A position in the legend.

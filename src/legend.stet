@@ -81,7 +81,7 @@ fn Legend.feature_named(edit self, name: Str, wording: Str, line: Size) -> Featu
 
   feature = Feature.of(@entries.size) else fail Mistake {
     line,
-    message: "there are only {max_features} textures, so give some colors the same name",
+    message: "there can be only {max_features} names, so give some colors the same name",
   }
 
   @entries.push(Entry { name, label })

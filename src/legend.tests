@@ -37,15 +37,24 @@ test "an unknown texture is answered with the known ones" {
     .starts_with("line 2: \"waves\" isn't a texture. They are dots_fine, ")
 }
 
-test "there can be as many features as textures, and no more" {
-  expect Texture.all.size == max_features
+test "there can be 16 features, and no more" {
   rows = List.filled_by(15, n => "#{n.hex(6)},Place {n},")
   start = "color,name,texture\nwhite,Floor,blank\nred,Wall,solid\n"
   expect refusal(start + rows[..14].join("\n")) == "accepted"
   expect refusal(start + rows.join("\n"))
-    == "line 18: there are only 16 textures, so give some colors the same name"
+    == "line 18: there can be only 16 names, so give some colors the same name"
   expect refusal("color,name,texture\n" + rows.join("\n"))
     == "line 16: there are only 14 patterns, so make a name blank or solid"
+}
+
+test "a line goes to one name, which counts among the 16 and needs no pattern" {
+  rows = List.filled_by(15, n => "#{n.hex(6)},Place {n},")
+  start = "color,name,texture\nred,Wall,line\n"
+  expect refusal(start + "white,Floor,blank\n" + rows[..14].join("\n")) == "accepted"
+  expect refusal(start + "white,Floor,blank\nblue,Stairs,solid\n" + rows[..14].join("\n"))
+    .contains("only 16 names")
+  expect refusal(start + rows.join("\n")).contains("only 14 patterns")
+  expect refusal(start + "blue,Fence,line").contains("line already means Wall")
 }
 
 test "a label is the name, unless the braille column gives another" {

@@ -36,7 +36,7 @@ test "matches the plain version, at real gutters and scales" {
   expect narrow.pixels.has(0) and narrow.pixels.any(set => set != 0)
   expect find_in(plan, before, after) == narrow
 
-  sides = Texture.all.reversed().map(texture => gauge.felt_side(texture))
+  sides = Texture.all[..max_features].reversed().map(texture => gauge.felt_side(texture))
   expect find_in(plan, before, after, sides) == plain.narrows(plan, before, after, sides)
 }
 

@@ -14,7 +14,7 @@ pub fn is_black(texture: Texture, dpi: Int, x: Int, y: Int) -> Bool {
   stroke = nearest_dots(F64(texture.stroke.units) * slant, dpi)
   match texture.shape {
     :blank => false
-    :solid => true
+    :solid | :line => true
     :horizontal => y % period < stroke
     :vertical => x % period < stroke
     :grid => x % period < stroke or y % period < stroke

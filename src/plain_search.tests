@@ -35,13 +35,15 @@ pub fn propose(
   Proposal { textures: best.chosen.filter_map(texture => texture), is_best: not search.gave_up }
 }
 
+const texture_count = Texture.all.size
+
 // Textures for some of the features.
 type Partial {
   chosen: [Texture?; max_features] = [none; max_features],
-  is_taken: [Bool; max_features] = [false; max_features],
+  is_taken: [Bool; texture_count] = [false; texture_count],
   conflicts: Int = 0,
   // For each feature and texture, how many conflicts that choice would add.
-  costs: [[u8; max_features]; max_features] = [[0; max_features]; max_features],
+  costs: [[u8; texture_count]; max_features] = [[0; texture_count]; max_features],
 }
 
 fn Partial.is_free(self, texture: Texture) -> Bool {

@@ -41,12 +41,14 @@ pub fn propose(
   }
 }
 
+const texture_count = Texture.all.size
+
 // A position in `Texture.all`, and a set that has a bit for each.
-type Choice = Int where 0 <= it < max_features
-type TextureSet = u16
+type Choice = Int where 0 <= it < texture_count
+type TextureSet = u32
 
 fn texture_set(has: fn(Texture) -> Bool) -> TextureSet {
-  masks.bitmask_x16(k => has(Texture.all[k]))
+  masks.bitmask_x32(k => k < texture_count and has(Texture.all[k]))
 }
 
 // Two textures are twins if each of the others is confused with both or with neither.
@@ -68,7 +70,7 @@ type Partial {
   free: TextureSet,
   conflicts: Int = 0,
   // For each texture, how many conflicts it would add.
-  costs: [Counts; max_features] = [[0; max_features]; max_features],
+  costs: [Counts; texture_count] = [[0; max_features]; texture_count],
 }
 
 // For each feature, the least that a free texture would cost it, or 0 if it has a texture.
@@ -90,8 +92,8 @@ inline fn Partial.cheapest(self) -> Counts {
 type Search {
   neighbors: [Counts; max_features] = [[0; max_features]; max_features],  // of each feature
   degrees: Counts = [0; max_features],
-  similar: [TextureSet; max_features] = [0; max_features],  // to each texture
-  kinds: [Choice; max_features] = [0; max_features],        // the same for textures that are twins
+  similar: [TextureSet; texture_count] = [0; texture_count],  // to each texture
+  kinds: [Choice; texture_count] = [0; texture_count],  // the same for textures that are twins
   steps_left: Int,
   gave_up: Bool = false,
   best: Partial? = none,
@@ -109,7 +111,7 @@ inline fn Search.extended(self, partial: Partial, feature: Feature, choice: Choi
   var next = partial, similar = @similar[choice]
   next.chosen[feature] = u8(choice)
   next.is_open[feature] = 0
-  next.free &= ~(u16(1) << choice)
+  next.free &= ~(u32(1) << choice)
   next.conflicts += partial.costs[choice][feature]
   while similar != 0 {
     edit costs = next.costs[similar.trailing_zeros()]
@@ -152,9 +154,10 @@ simd fn Search.explore(edit self, partial: Partial) {
     return
   }
 
-  var untried = partial.free, cost = least[feature], branches = [Branch {}; max_features]
+  var untried = partial.free, cost = least[feature], branches = [Branch {}; texture_count]
   while untried != 0 {
-    var choices = masks.bitmask_x16(k => partial.costs[k][feature] == cost) & untried
+    // The patterns come first, so one vector covers all that can be free.
+    var choices = u32(masks.bitmask_x16(k => partial.costs[k][feature] == cost)) & untried
     untried ^= choices
     while choices != 0 {
       if @gave_up or at_least + (cost - least[feature]) >= @bound() { return }

@@ -13,7 +13,7 @@ fn fewest(chosen: [Texture], pins: [Texture?], touching: [Pair], groups: [List<T
   pin = pins[chosen.size]
   allowed = Texture.all.filter(texture => {
     if pin is not none { return pin == texture }
-    texture is not :blank | :solid and not chosen.has(texture) and not pins.has(texture)
+    texture is not :blank | :solid | :line and not chosen.has(texture) and not pins.has(texture)
   })
 
   allowed.map(texture => fewest(chosen + [texture], pins, touching, groups)).min()

@@ -134,7 +134,7 @@ pub inline fn Canvas.paint(edit self, left: Size, right: Size, tile: Tile, y: Si
   (first, end) = (left / 8, (right + 7) / 8)
   paint_bytes(edit @lines[@start + 1 + first..][..end - first + block_size], left, right, tile, y)
 
-  if tile.shape is not :solid {
+  if tile.shape is not :solid | :line {
     @guesses.push(Guess { end: @start + 1 + end, distance: repeat_distance(tile, @line_size) })
   }
 }

@@ -2,7 +2,17 @@
 import masks
 import ./paper { Dpi, Mm }
 
-pub type Shape = blank | solid | dots | horizontal | vertical | rising | falling | grid | crosshatch
+pub type Shape =
+  | blank
+  | solid
+  | line
+  | dots
+  | horizontal
+  | vertical
+  | rising
+  | falling
+  | grid
+  | crosshatch
 
 // `spacing` is from one line or dot to the next, and `stroke` is the width of each. Textures are
 // handed out in this order, so the ones that differ most come first.
@@ -23,11 +33,12 @@ pub table Texture   | shape: Shape | spacing: Mm | stroke: Mm {
   falling_coarse    | :falling     | 5.0         | 1.2
   blank             | :blank       | 0.0         | 0.0
   solid             | :solid       | 0.0         | 0.0
+  line              | :line        | 0.0         | 0.0
 }
 
-// Only patterns are handed out. Blank feels like nothing at all, and a large solid area blisters,
-// so the instructor has to ask for those.
-pub fn Texture.is_pattern(self) -> Bool { @shape is not :blank | :solid }
+// Only patterns are handed out. Blank feels like nothing at all, a large solid area blisters, and a
+// line takes room from its neighbors, so the instructor has to ask for those.
+pub fn Texture.is_pattern(self) -> Bool { @shape is not :blank | :solid | :line }
 
 // The plain version of the formulas: whether a texture is black at a dot of the sheet. It doesn't
 // know the map's scale.
@@ -58,7 +69,7 @@ spec fn is_inked(shape: Shape, period: Int, stroke: Int, x: Int, y: Int) -> Bool
   (rising, falling) = ((x + y).floor_mod(period), (x - y).floor_mod(period))
   match shape {
     :blank => false
-    :solid => true
+    :solid | :line => true
     :horizontal => down < stroke
     :vertical => across < stroke
     :grid => across < stroke or down < stroke
@@ -143,7 +154,7 @@ pub inline fn Pattern.ink(self, x: Size, y: Size) -> u32 {
 
   match @shape {
     :blank => 0
-    :solid => u32.max_value()
+    :solid | :line => u32.max_value()
     :dots => @round_dots(x, y)
     :horizontal => @whole_row(y)
     :vertical => @stripes(x)

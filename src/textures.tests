@@ -9,7 +9,9 @@ test "every lane has the plain formula's answer" (texture: Texture, dpi: Dpi, x:
 
 test "every texture has gaps between its strokes, at the lowest and highest resolutions" {
   pattern = Pattern(each(Texture.all), each(150, 1200))
-  if pattern.shape is not :blank | :solid { expect 3 <= pattern.stroke <= pattern.period / 2 }
+  if pattern.shape is not :blank | :solid | :line {
+    expect 3 <= pattern.stroke <= pattern.period / 2
+  }
 }
 
 fn sketch(texture: Texture, rows: Int) -> List<Text> {

@@ -126,7 +126,7 @@ fn smallest_felt(gauge: Gauge, texture: Texture) -> Int {
 test "every pixel that's too thin to feel is in a listed place, whatever its texture" (
   sample: AnyPlan,
 ) {
-  var rng = random.new(sample.seed), assigned = copy Texture.all[..]
+  var rng = random.new(sample.seed), assigned = Texture.all.filter(texture => texture is not :line)
   rng.shuffle(edit assigned)
   plan = sample.features()
   scale = Scale.to_width(plan.width, plan.height, plan.width * (200 + rng.below(2800)) / 100)
