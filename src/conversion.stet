@@ -18,8 +18,15 @@ import ./touching
 
 pub type Width = Mm where 1 <= it <= 10_000
 pub type Gutter = Mm where 0.1 <= it <= 20
+pub type LineWidth = Mm where 0.5 <= it <= 5
 
-pub data Settings { width: Width, dpi: Dpi, gutter: Gutter, min_patch: MinPatch }
+pub data Settings {
+  width: Width,
+  dpi: Dpi,
+  gutter: Gutter,
+  min_patch: MinPatch,
+  line_width: LineWidth,
+}
 
 pub data Conversion {
   map: Sheet,
@@ -44,7 +51,9 @@ pub fn convert(
   claim if succeeds {
     promises.is_as_asked(result.gauge, matched.plan, settings)
       and promises.is_plain_map(result.map, matched.plan, result.gauge, result.assigned.textures)
-      and promises.is_plain_key(result.key, result.assigned.textures, settings.dpi)
+      and promises.is_plain_key(
+        result.key, result.assigned.textures, settings.dpi, settings.line_width,
+      )
       and promises.are_conflicts(result.assigned, matched.plan, result.gauge, confusions)
       and result.gauge.is_the_list(result.small, matched.plan.picture(), result.assigned.textures)
   }
@@ -55,14 +64,14 @@ pub fn convert(
       and (result.unsure, result.strays) == (matched.unsure, matched.strays)
   }
 
-  Settings { width, dpi, gutter, min_patch } = settings
+  Settings { width, dpi, gutter, min_patch, line_width } = settings
   plan = matched.plan
   scale = Scale.to_width(plan.width, plan.height, paper.dots(width, dpi)) else fail TooLarge.map
   margin = paper.dots_covering(gutter, dpi).ceil_div(2)
   gauge = Gauge { scale, dpi, margin, min_patch }
   assigned = assign_textures(plan, legend, confusions, gauge)
   (sheets, small) = parallel.both_complete(
-    () => draw_sheets(plan, legend, assigned.textures, gauge),
+    () => draw_sheets(plan, legend, assigned.textures, gauge, line_width),
     () => gauge.list(plan, assigned.textures),
   )
 
@@ -89,11 +98,17 @@ fn assign_textures(plan: Plan, legend: Legend, confusions: Confusions, gauge: Ga
 
 type Sheets { map: Sheet, key: Sheet }
 
-fn draw_sheets(plan: Plan, legend: Legend, assigned: [Texture], gauge: Gauge) -> Sheets {
+fn draw_sheets(
+  plan: Plan,
+  legend: Legend,
+  assigned: [Texture],
+  gauge: Gauge,
+  line_width: LineWidth,
+) -> Sheets {
   proved require plan.picture().is_full()
   claim if succeeds {
     promises.is_plain_map(result.map, plan, gauge, assigned)
-      and promises.is_plain_key(result.key, assigned, gauge.dpi)
+      and promises.is_plain_key(result.key, assigned, gauge.dpi, line_width)
   }
 
   Gauge { scale, dpi, margin, .. } = gauge
@@ -103,7 +118,8 @@ fn draw_sheets(plan: Plan, legend: Legend, assigned: [Texture], gauge: Gauge) ->
   labels = legend.entries.map(entry => entry.label)
   map = render.map(plan, scale, tiles, margin)
   proof promises.map_of_tiles(map, plan, gauge, assigned, tiles)
-  key_sheet = key.draw(labels, tiles, dpi) catch key.TooLong(_) { fail TooLarge.key }
+  bar = paper.dots_covering(line_width, dpi)
+  key_sheet = key.draw(labels, tiles, dpi, bar) catch key.TooLong(_) { fail TooLarge.key }
   prove promises.are_tiles_of(tiles, assigned, dpi)
   Sheets { map, key: key_sheet }
 }

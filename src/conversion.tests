@@ -41,6 +41,7 @@ test "rooms conflict just when a wall between them couldn't be felt, at any scal
     dpi: 150,
     gutter: Mm.units(10 + rng.below(200)),
     min_patch: 6,
+    line_width: 1.5,
   })
 
   (felt, is_told) = (2 * made.gauge.margin + 9, not made.assigned.conflicts.is_empty())

@@ -29,18 +29,24 @@ pub data TooLong {}
 const band_rows = 1024
 
 // Whether a key has a sample of each pattern, in order from the top, and 30 by 12.5 mm to a dot.
-pub spec fn has_samples(key: Sheet, tiles: [Tile], dpi: Dpi) -> Bool {
-  any samples: List<Sample> { are_samples(samples, key, tiles, dpi) }
+pub spec fn has_samples(key: Sheet, tiles: [Tile], dpi: Dpi, bar: Int) -> Bool {
+  any samples: List<Sample> { are_samples(samples, key, tiles, dpi, bar) }
 }
 
-spec fn are_samples(samples: [Sample], key: Sheet, tiles: [Tile], dpi: Dpi) -> Bool {
+spec fn are_samples(samples: [Sample], key: Sheet, tiles: [Tile], dpi: Dpi, bar: Int) -> Bool {
   samples.size == tiles.size and are_in_order(samples, key.height, dpi) and every n, tile in tiles {
     tile.pattern.shape is :blank or every y in samples[n].top..samples[n].bottom {
       every x in 0..3000 * dpi / 2540 {
-        key.is_black(x, y) == tile.pattern.is_black(x, y - samples[n].top)
+        key.is_black(x, y) == samples[n].is_black(tile.pattern, bar, x, y)
       }
     }
   }
+}
+
+// A line's sample is `bar` rows in the middle, with any odd white row below them.
+spec fn Sample.is_black(self, pattern: Pattern, bar: Int, x: Int, y: Int) -> Bool {
+  above = (@bottom - @top - bar) / 2
+  pattern.is_black(x, y - @top) and (pattern.shape is not :line or above <= y - @top < above + bar)
 }
 
 spec fn are_in_order(samples: [Sample], height: Int, dpi: Dpi) -> Bool {
@@ -50,14 +56,18 @@ spec fn are_in_order(samples: [Sample], height: Int, dpi: Dpi) -> Bool {
   }
 }
 
-// There's a label and a tile for each feature.
-pub fn draw(labels: [List<Cell>], tiles: [Tile], dpi: Dpi) -> Sheet {
+// There's a label and a tile for each feature. `bar` is a line's width in dots.
+pub fn draw(labels: [List<Cell>], tiles: [Tile], dpi: Dpi, bar: Size) -> Sheet {
   require labels.size == tiles.size, not labels.is_empty()
-  claim if succeeds { has_samples(result, tiles, dpi) }
+  claim if succeeds { has_samples(result, tiles, dpi, bar) }
 
-  var page = Page(dpi), top: Mm = 0
+  var page = Page(dpi, bar), top: Mm = 0
   for feature, label in labels {
-    invariant page.dpi == dpi, page.is_laid_out(), page.samples.size == feature, top >= 0
+    invariant page.dpi == dpi,
+      page.bar == bar,
+      page.is_laid_out(),
+      page.samples.size == feature,
+      top >= 0
     invariant are_in_order(page.samples, paper.dots(top - entry_gap, dpi), dpi)
 
     lines = braille.wrap(label, line_cells)
@@ -84,7 +94,7 @@ pub fn draw(labels: [List<Cell>], tiles: [Tile], dpi: Dpi) -> Sheet {
     }
   }
 
-  prove are_samples(page.samples, key, tiles, dpi)
+  prove are_samples(page.samples, key, tiles, dpi, bar)
   key
 }
 
@@ -93,6 +103,7 @@ fn entry_height(lines: Size) -> Mm { sample_height + line_pitch * (lines - 1) + 
 // Where everything is, in dots and from the top down.
 type Page {
   dpi: Dpi,
+  bar: Size,
   solid: Tile,
   bump_insets: List<Size>,  // for each of a bump's rows, how many dots are white at each side
   samples: List<Sample> = [],
@@ -114,17 +125,18 @@ spec fn Page.is_laid_out(self) -> Bool {
 spec fn Page.has_sample_row(self, line: [u8], tiles: [Tile], y: Int) -> Bool {
   every n, sample in @samples {
     if n < tiles.size and sample.top <= y < sample.bottom {
-      is_sample_row(line, tiles[n].pattern, y - sample.top, @dpi)
+      @is_sample_row(line, sample, tiles[n].pattern, y)
     }
   }
 }
 
-spec fn is_sample_row(line: [u8], pattern: Pattern, y: Int, dpi: Dpi) -> Bool {
-  pattern.shape is :blank
-    or every x in 0..3000 * dpi / 2540 { is_black_in(line, x) == pattern.is_black(x, y) }
+spec fn Page.is_sample_row(self, line: [u8], sample: Sample, pattern: Pattern, y: Int) -> Bool {
+  pattern.shape is :blank or every x in 0..3000 * @dpi / 2540 {
+    is_black_in(line, x) == sample.is_black(pattern, @bar, x, y)
+  }
 }
 
-fn Page.new(dpi: Dpi) -> Page {
+fn Page.new(dpi: Dpi, bar: Size) -> Page {
   size = paper.dots(bump_diameter, dpi)
   bump_insets = List.filled_by(size, y => {
     var x = 0
@@ -132,14 +144,14 @@ fn Page.new(dpi: Dpi) -> Page {
     Size(x)
   })
 
-  Page { dpi, solid: Tile(Pattern(:solid, dpi)), bump_insets }
+  Page { dpi, bar, solid: Tile(Pattern(:solid, dpi)), bump_insets }
 }
 
 fn Page.dots(self, length: Mm) -> Size { paper.dots(length, @dpi) }
 
 fn Page.add_braille(edit self, line: [Cell], top: Mm) {
   proved require @is_laid_out()
-  claim @is_laid_out(), @dpi == old @dpi, @samples == old @samples
+  claim @is_laid_out(), @dpi == old @dpi, @bar == old @bar, @samples == old @samples
 
   for row in 0..3 {
     var lefts = List<Size>()
@@ -178,9 +190,9 @@ simd fn Page.draw_row(self, y: Size, tiles: [Tile], edit canvas: Canvas) {
   claim @has_sample_row(canvas.finished[count], tiles, y)
 
   feature = @samples.partition_point(sample => sample.top <= y) - 1
-  Sample { top, bottom } = @samples[feature]
-  if y < bottom {
-    @draw_sample(tiles[feature], y - top, bottom - top, edit canvas)
+  sample = @samples[feature]
+  if y < sample.bottom {
+    @draw_sample(sample, tiles[feature], y - sample.top, edit canvas)
   }
 
   size = @bump_insets.size
@@ -198,12 +210,14 @@ simd fn Page.draw_row(self, y: Size, tiles: [Tile], edit canvas: Canvas) {
 }
 
 // Draws row `y` of a sample.
-inline fn Page.draw_sample(self, tile: Tile, y: Size, height: Size, edit canvas: Canvas) {
+inline fn Page.draw_sample(self, sample: Sample, tile: Tile, y: Size, edit canvas: Canvas) {
   proved require canvas.is_white_from(0)
   claim canvas.width == old canvas.width, canvas.finished == old canvas.finished
-  claim is_sample_row(canvas.line(), tile.pattern, y, @dpi)
+  claim @is_sample_row(canvas.line(), sample, tile.pattern, sample.top + y)
 
-  (width, edge) = (@dots(sample_width), @dots(outline))
+  (width, height, edge) = (@dots(sample_width), sample.bottom - sample.top, @dots(outline))
+  bar_top = (height - @bar) / 2
+  if tile.shape is :line and not (bar_top <= y < bar_top + @bar) { return }
 
   // A finger couldn't find a blank sample without its outline.
   if tile.shape is not :blank {

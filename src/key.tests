@@ -3,21 +3,32 @@ import ./samples { Unpacked }
 import ./textures { Texture }
 
 // At 254 dpi, a dot is a tenth of a millimeter.
-fn drawn(names: [Str], assigned: [Texture]) -> Unpacked {
+fn drawn(names: [Str], assigned: [Texture], bar: Size = 15) -> Unpacked {
   page = draw(
     names.map(name => braille.transcribe(name)),
     assigned.map(texture => Tile(Pattern(texture, 254))),
     254,
+    bar,
   )
   samples.unpacked(page)
 }
 
 test "a sample is its texture, at the map's spacing" {
-  texture = each(Texture.all.filter(known => known is not :blank))
+  texture = each(Texture.all.filter(known => known is not :blank | :line))
   page = drawn(["a"], [texture])
   for y in 0..125 {
     for x in 0..330 {
       expect samples.is_black(page, x, y) == (x < 300 and plain.is_black(texture, 254, x, y))
+    }
+  }
+}
+
+test "a line's sample is a bar in the middle, with any odd white row below it" {
+  (bar, top) = each((5, 60), (15, 55), (16, 54), (50, 37))
+  page = drawn(["a"], [:line], bar)
+  for y in 0..125 {
+    for x in 0..330 {
+      expect samples.is_black(page, x, y) == (x < 300 and top <= y < top + bar)
     }
   }
 }

@@ -4,7 +4,7 @@ import io
 import printf
 import system
 import ./confusions
-import ./conversion { Conversion, Gutter, Settings, Width }
+import ./conversion { Conversion, Gutter, LineWidth, Settings, Width }
 import ./legend
 import ./matching
 import ./paper { Dpi }
@@ -24,6 +24,7 @@ data Options {
   dpi: Dpi = 300,  // the printer's resolution
   gutter: Gutter = 2,  // the clear gap between regions
   min_patch: MinPatch = 6,  // the side of the smallest square of texture that can be felt
+  line_width: LineWidth = 1.5,  // the least that the texture `line` is wide on paper
 }
 
 Options is cli.Cli {
@@ -31,7 +32,8 @@ Options is cli.Cli {
   out as "--out FOLDER",
   width as "--width MM",
   gutter as "--gutter MM",
-  min_patch as "--min-patch MM"
+  min_patch as "--min-patch MM",
+  line_width as "--line-width MM"
 }
 
 table Outcome    | exit_code: u8 {
@@ -80,8 +82,8 @@ fn convert(options: Options) -> Conversion {
     fail bad_input("{options.plan.text()}: {e.message}")
   }
 
-  Options { width, dpi, gutter, min_patch, .. } = options
-  settings = Settings { width, dpi, gutter, min_patch }
+  Options { width, dpi, gutter, min_patch, line_width, .. } = options
+  settings = Settings { width, dpi, gutter, min_patch, line_width }
   conversion.convert(matching.join(picture), meanings, confusable, settings) catch sheet {
     fail bad_input("the {sheet.name} would be more than {raster.max_side.with_commas()} dots long")
   }

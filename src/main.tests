@@ -410,6 +410,41 @@ test "the table, the labels and the options are checked before the plan is read"
   })
 }
 
+const line_legend = """
+  color,name,texture
+  #ffffff,Aisle,blank
+  #000000,Wall,line
+  #4caf50,Shops,dots_fine
+  #3b7dd8,Toilets,dots_coarse
+  #e03c31,Stairs,solid
+  """
+
+fn stalls(count: Int) -> Text {
+  List.filled_by(count, n => "\n#{n.hex(1)}84080,Stall {Char(u8('a' + n))},").join("")
+}
+
+test "a line and its width are checked before the plan is read" with scenarios {
+  (wall, aisle) = ("color,name,texture\n#000000,Wall,line", "\n#ffffff,Aisle,blank")
+  dots = "dots_fine,dots_coarse\n"
+  (legend_text, table_text, options, message) = each(
+    ("{line_legend}", "line,solid\n", " --line-width 0.5", "PNG"),
+    (line_legend.replace("Wall,line", "Wall,"), dots, " --line-width 5", "PNG"),
+    ("{line_legend}", dots, " --line-width 0.49", "line-width"),
+    ("{line_legend}", dots, " --line-width 5.01", "line-width"),
+    ("{line_legend}\n#808080,Fence,line", dots, "", "already"),
+    (wall + aisle + stalls(14), dots, "", "PNG"),
+    (wall + aisle + "\n#e03c31,Stairs,solid" + stalls(14), dots, "", "16"),
+    (wall + stalls(15), dots, "", "patterns"),
+  )
+  with_tool(() => {
+    write_file("plan.png", "not a picture\n")
+    write_file("legend.csv", legend_text)
+    write_file("table.csv", table_text)
+    ran = run_command("{market_command}{options}")
+    expect ran.exit_code == 2 and ran.stdout == "" and ran.stderr.contains(message)
+  })
+}
+
 // Every one of its outputs differs from the usual command's.
 fn other_command() -> Text {
   write_file("other.csv", "color,name,texture\nblack,Wall,solid\nwhite,Wall,\n")

@@ -3,7 +3,7 @@
 // do the harm that the rules are there to prevent.
 import ./assignment { Assignment }
 import ./confusions { Confusions }
-import ./conversion { Settings }
+import ./conversion { LineWidth, Settings }
 import ./features { Feature, max_features }
 import ./gutters { Margins }
 import ./key
@@ -22,7 +22,7 @@ import ./touching { Pair, are_near }
 // The map's width is the nearest in dots, and its gutter is rounded up to an even number of them.
 // An inch is 2,540 of a length's units.
 pub spec fn is_as_asked(gauge: Gauge, plan: Plan, settings: Settings) -> Bool {
-  Settings { width, dpi, gutter, min_patch } = settings
+  Settings { width, dpi, gutter, min_patch, .. } = settings
   (gauge.scale.plan_width, gauge.scale.plan_height) == (plan.width, plan.height)
     and (gauge.scale.width * 2540 - width.units * dpi).abs() <= 1270
     and 2 * (gauge.margin - 1) * 2540 < gutter.units * dpi <= 2 * gauge.margin * 2540
@@ -47,10 +47,17 @@ pub spec fn is_inked(shown: Picture, assigned: [Texture], dpi: Dpi, x: Int, y: I
   }
 }
 
-// The key has a sample of each feature's texture, by the same formula as the map.
-pub spec fn is_plain_key(printed: Sheet, assigned: [Texture], dpi: Dpi) -> Bool {
+// The key has a sample of each feature's texture, by the same formula as the map. A line's is a
+// bar of its width, rounded up to dots.
+pub spec fn is_plain_key(
+  printed: Sheet,
+  assigned: [Texture],
+  dpi: Dpi,
+  line_width: LineWidth,
+) -> Bool {
+  bar = (line_width.units * dpi).ceil_div(2540)
   any tiles: List<Tile> {
-    are_tiles_of(tiles, assigned, dpi) and key.has_samples(printed, tiles, dpi)
+    are_tiles_of(tiles, assigned, dpi) and key.has_samples(printed, tiles, dpi, bar)
   }
 }
 

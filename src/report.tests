@@ -21,7 +21,7 @@ fn converted(shop_color: u32, table_text: Str) -> Conversion {
     samples.matched(picture, meanings.swatches),
     meanings,
     confusions.parse(table_text),
-    Settings { width: 40.1, dpi: 150, gutter: 2, min_patch: 6 },
+    Settings { width: 40.1, dpi: 150, gutter: 2, min_patch: 6, line_width: 1.5 },
   )
 }
 
@@ -60,7 +60,7 @@ test "a thin wall is listed though it's joined to a thick one" {
     samples.matched(picture, meanings.swatches),
     meanings,
     confusions.parse(""),
-    Settings { width: 40, dpi: 254, gutter: 2, min_patch: 6 },
+    Settings { width: 40, dpi: 254, gutter: 2, min_patch: 6, line_width: 1.5 },
   )
   expect small_regions(made).lines()[1..] == ["Wall,68,120,332,10,0.00,1.50"]
 }
@@ -82,7 +82,7 @@ test "an erased wall is listed, however coarse or fine the plan's pixels are" {
     samples.matched(picture, meanings.swatches),
     meanings,
     confusions.parse(""),
-    Settings { width, dpi: 300, gutter: 2, min_patch: 6 },
+    Settings { width, dpi: 300, gutter: 2, min_patch: 6, line_width: 1.5 },
   )
   map = samples.unpacked(made.map)
   expect every y in 0..map.height { not samples.is_black(map, map.width - 1, y) }
