@@ -88,13 +88,14 @@ pub inline fn add(edit row: List<Run>, end: u16, set: FeatureSet) {
 // How many runs are compared at once.
 const lanes = 8
 
-// What becomes of a pixel's sets in two rows.
-type Merge = union | difference
+// What becomes of a pixel's sets in two rows. An erasure empties it if the other isn't empty.
+pub type Merge = union | difference | erasure
 
-inline fn Merge.of(self, one: FeatureSet, other: FeatureSet) -> FeatureSet {
+pub inline fn Merge.of(self, one: FeatureSet, other: FeatureSet) -> FeatureSet {
   match self {
     :union => one | other
     :difference => one & ~other
+    :erasure => if other == 0 { one } else { 0 }
   }
 }
 
@@ -243,6 +244,18 @@ pub fn subtract(whole: [Run], part: [Run], edit rest: List<Run>) {
   claim every x in 0..width_of(whole) { set_at(rest, x) == (set_at(whole, x) & ~set_at(part, x)) }
 
   combine(whole, part, edit rest, :difference)
+}
+
+pub fn merged(first: [Run], second: [Run], merge: Merge) -> List<Run> {
+  proved require is_row(first, width_of(first)), is_row(second, width_of(first))
+  claim is_row(result, width_of(first))
+  claim every x in 0..width_of(first) {
+    set_at(result, x) == merge.of(set_at(first, x), set_at(second, x))
+  }
+
+  var row = List<Run>()
+  combine(first, second, edit row, merge)
+  row
 }
 
 // Which run has pixel `x`, or the first if that's left of the row. It's not before run `from`.

@@ -1,10 +1,12 @@
-// Finds the pixels that are far from every square of their feature.
+// Finds the pixels that are far from every square of their feature, and the features that are near
+// each pixel.
 part proofs/sieve
 
 import parallel
 import ./features { Feature, FeatureSet, max_features }
 import ./gutters { Clearing, Margins }
 import ./pictures { Picture }
+import ./plans
 import ./raster { Side }
 import ./runs { Plan, Rows, Run, band_rows, is_row, set_at, start_of, width_of }
 import ./window { Window }
@@ -193,6 +195,34 @@ inline fn add_row(
 
   band.push(row)
   if band.count() == band_rows or y == height - 1 { bands.push(band.take_rows()) }
+}
+
+// Gives each pixel the features that are within a radius of it, across and down.
+pub fn spread(plan: Plan, radius: Size) -> Plan {
+  spec picture = plan.picture()
+  proved require picture.has_no_mixes()
+  claim result.width == plan.width, result.height == plan.height
+  claim every y in 0..plan.height {
+    every x in 0..plan.width { result.picture().at(x, y) == picture.near(x, y, radius) }
+  }
+
+  spec wide = spread_across(picture, radius)
+  var window = Window(plan.width, plan.height, radius, radius, proof_only(wide), 0)
+  var spans = List<Span>(), widened = List<Run>(), rows = List<List<Run>>()
+  lag = window.lag
+  for newest in 0..plan.height + lag {
+    if newest < plan.height {
+      widen_survivors(plan.row(newest), 0, Margins { before: radius, after: radius }, edit spans)
+      overlay(spans, 0, u16(plan.width), edit widened)
+      window.add(widened)
+    } else {
+      window.add_empty()
+    }
+
+    if newest >= lag { rows.push(window.union()) }
+  }
+
+  plans.of_rows(plan.width, plan.height, rows)
 }
 
 type Span { start: u16, end: u16, feature: Feature }

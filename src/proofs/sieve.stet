@@ -37,6 +37,15 @@ spec fn widened_picture(picture: Picture, sieve: Sieve) -> Picture {
   })
 }
 
+// Each pixel has the features that are within a radius along its row.
+spec fn spread_across(picture: Picture, radius: Int) -> Picture {
+  Picture(picture.width, picture.height, (x, y) => {
+    features.set_of(feature => any near_x in x - radius..x + radius + 1 {
+      has_bit(picture.at(near_x, y), feature)
+    })
+  })
+}
+
 // The spans are in order of their starts, and of their ends too.
 spec fn are_in_order(spans: [Span], width: Int) -> Bool {
   every j in 0..spans.size {
