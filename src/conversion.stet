@@ -8,6 +8,7 @@ import ./legend { Entry, Legend }
 import ./matching { Matched, Strays }
 import ./paper { Dpi, Mm, Scale }
 import ./promises
+import ./raised { LineWidth }
 import ./render
 import ./runs { Plan }
 import ./sheet { Sheet }
@@ -18,7 +19,6 @@ import ./touching
 
 pub type Width = Mm where 1 <= it <= 10_000
 pub type Gutter = Mm where 0.1 <= it <= 20
-pub type LineWidth = Mm where 0.5 <= it <= 5
 
 pub data Settings {
   width: Width,

@@ -4,12 +4,13 @@ import io
 import printf
 import system
 import ./confusions
-import ./conversion { Conversion, Gutter, LineWidth, Settings, Width }
+import ./conversion { Conversion, Gutter, Settings, Width }
 import ./legend
 import ./matching
 import ./paper { Dpi }
 import ./png
 import ./png_read
+import ./raised { LineWidth }
 import ./raster
 import ./report
 import ./too_small { MinPatch }

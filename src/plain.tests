@@ -305,3 +305,11 @@ pub fn narrows(plan: Raster<u16>, before: Int, after: Int, sides: [Int]) -> Rast
   (gone, slim) = (erased(plan, before, after), thin(plan, sides))
   raster(plan.width, plan.height, (x, y) => pixel(gone, x, y) | pixel(slim, x, y))
 }
+
+// Every pixel within the reach of a line gets the line's set.
+pub fn with_strip(drawn: Raster<u16>, line: u16, reach: Int) -> Raster<u16> {
+  near = spread(drawn, reach)
+  raster(drawn.width, drawn.height, (x, y) => {
+    if (pixel(near, x, y) & line) != 0 { line } else { pixel(drawn, x, y) }
+  })
+}

@@ -3,13 +3,14 @@
 // do the harm that the rules are there to prevent.
 import ./assignment { Assignment }
 import ./confusions { Confusions }
-import ./conversion { LineWidth, Settings }
+import ./conversion { Settings }
 import ./features { Feature, max_features }
 import ./gutters { Margins }
 import ./key
 import ./narrows
 import ./paper { Dpi }
 import ./pictures { Picture }
+import ./raised { LineWidth }
 import ./region_rules { Pixel }
 import ./render
 import ./runs { Plan }

@@ -1,0 +1,77 @@
+// Makes room for a raised line. It's widened until it can be felt, and takes a strip of the plan
+// that also holds its half of the gutter.
+import ./features { Feature }
+import ./paper { Mm }
+import ./pictures { Picture }
+import ./plans
+import ./runs { Plan }
+import ./sieve
+import ./too_small { Gauge }
+
+pub type LineWidth = Mm where 0.5 <= it <= 5
+
+// A doorway that prints any narrower feels like wall.
+pub const min_opening: Mm = 3
+
+// The distances are in the plan's pixels, across and down.
+pub data Line {
+  feature: Feature,
+  spread: Size,  // how far from the drawn line it prints black
+  reach: Size,   // how far its strip goes
+  gap: Size,     // how many pixels an opening needs, as it's drawn
+}
+
+pub fn Line.new(feature: Feature, width: LineWidth, gauge: Gauge) -> Line {
+  Gauge { scale, dpi, margin, .. } = gauge
+  spread = scale.pixels_spanning(paper.dots_covering(width, dpi)) / 2
+  Line {
+    feature,
+    spread,
+    reach: spread + scale.pixels_spanning(margin),
+    gap: 2 * spread + scale.pixels_spanning(paper.dots_covering(min_opening, dpi)),
+  }
+}
+
+// Whether a pixel is within a distance of the drawn line.
+pub spec fn Line.is_near(self, drawn: Picture, distance: Int, x: Int, y: Int) -> Bool {
+  any near_y in y - distance..y + distance + 1 {
+    any near_x in x - distance..x + distance + 1 {
+      drawn.at(near_x, near_y) == features.only(@feature)
+    }
+  }
+}
+
+// The plain version: the whole strip has the line's feature.
+pub spec fn Line.with_strip(self, drawn: Picture) -> Picture {
+  Picture(drawn.width, drawn.height, (x, y) => {
+    if @is_near(drawn, @reach, x, y) { features.only(@feature) } else { drawn.at(x, y) }
+  })
+}
+
+// Whether a pixel is in the part of the strip that prints white.
+pub spec fn Line.is_bare(self, drawn: Picture, x: Int, y: Int) -> Bool {
+  @is_near(drawn, @reach, x, y) and not @is_near(drawn, @spread, x, y)
+}
+
+// In `plan`, the strip has the line's feature. `bare` is empty but for the strip's white sides.
+pub data Raised { plan: Plan, bare: Plan }
+
+pub spec fn Raised.is_of(self, line: Line, drawn: Picture) -> Bool {
+  @plan.picture() == line.with_strip(drawn)
+    and (@bare.width, @bare.height) == (@plan.width, @plan.height)
+    and every y in 0..drawn.height {
+      every x in 0..drawn.width { (@bare.picture().at(x, y) != 0) == line.is_bare(drawn, x, y) }
+    }
+}
+
+pub fn Line.raise(self, drawn: Plan) -> Raised {
+  proved require drawn.picture().is_full()
+  claim result.is_of(self, drawn.picture()), result.plan.picture().is_full()
+
+  alone = plans.only(drawn, features.only(@feature))
+  (black, strip) = (sieve.spread(alone, @spread), sieve.spread(alone, @reach))
+  Raised {
+    plan: plans.merged(plans.merged(drawn, strip, :erasure), strip, :union),
+    bare: plans.merged(strip, black, :erasure),
+  }
+}
