@@ -34,8 +34,14 @@ pub fn assign(pins: [Texture?], touching: [Pair], confusions: Confusions) -> Ass
     }
   }
 
+  claim every n, pin in pins { (result.textures.get(n) == :line) == (pin == :line) }
+
   proposal = search.propose(pins, touching, confusions, max_search_steps)
   chosen = proposal.textures
+  if chosen.map(texture => texture is :line) != pins.map(pin => pin == :line) {
+    panic("the line goes just to the name that asked for it")
+  }
+
   conflicts = touching.filter(pair => confusions.has(chosen[pair.first], chosen[pair.second]))
   Assignment { textures: chosen, conflicts, is_best: proposal.is_best }
 }

@@ -8,7 +8,7 @@ import ./legend { Entry, Legend }
 import ./matching { Matched, Strays }
 import ./paper { Dpi, Mm, Scale }
 import ./promises
-import ./raised { LineWidth }
+import ./raised { Layout, Line, LineWidth }
 import ./render
 import ./runs { Plan }
 import ./sheet { Sheet }
@@ -32,6 +32,7 @@ pub data Conversion {
   map: Sheet,
   key: Sheet,
   gauge: Gauge,
+  line: Line?,
   entries: List<Entry>,
   assigned: Assignment,
   small: List<SmallRegion>,
@@ -49,13 +50,15 @@ pub fn convert(
   settings: Settings,
 ) -> Conversion {
   claim if succeeds {
-    promises.is_as_asked(result.gauge, matched.plan, settings)
-      and promises.is_plain_map(result.map, matched.plan, result.gauge, result.assigned.textures)
+    layout = Layout { drawn: matched.plan.picture(), line: result.line }
+    promises.is_as_asked(result.gauge, layout.picture(), settings)
+      and promises.is_line_as_asked(result.line, legend, result.gauge, settings)
+      and promises.is_plain_map(result.map, layout, result.gauge, result.assigned.textures)
       and promises.is_plain_key(
         result.key, result.assigned.textures, settings.dpi, settings.line_width,
       )
-      and promises.are_conflicts(result.assigned, matched.plan, result.gauge, confusions)
-      and result.gauge.is_the_list(result.small, matched.plan.picture(), result.assigned.textures)
+      and promises.are_conflicts(result.assigned, layout.picture(), result.gauge, confusions)
+      and result.gauge.is_the_list(result.small, layout.picture(), result.assigned.textures)
   }
 
   // The report gets the legend's names, and all the doubts about the plan's colors.
@@ -65,13 +68,17 @@ pub fn convert(
   }
 
   Settings { width, dpi, gutter, min_patch, line_width } = settings
-  plan = matched.plan
-  scale = Scale.to_width(plan.width, plan.height, paper.dots(width, dpi)) else fail TooLarge.map
+  drawn = matched.plan
+  scale = Scale.to_width(drawn.width, drawn.height, paper.dots(width, dpi)) else fail TooLarge.map
   margin = paper.dots_covering(gutter, dpi).ceil_div(2)
   gauge = Gauge { scale, dpi, margin, min_patch }
+  line =
+    legend.entries.find_where(entry => entry.pinned == :line).map(n => Line(n, line_width, gauge))
+  widened = line.map(asked => asked.raise(drawn))
+  plan = if widened is some(with_strip) { with_strip.plan } else { drawn }
   assigned = assign_textures(plan, legend, confusions, gauge)
   (sheets, small) = parallel.both_complete(
-    () => draw_sheets(plan, legend, assigned.textures, gauge, line_width),
+    () => draw_sheets(plan, widened?.bare, legend, assigned.textures, gauge, line_width),
     () => gauge.list(plan, assigned.textures),
   )
 
@@ -81,6 +88,7 @@ pub fn convert(
     key: key_sheet,
     small,
     gauge,
+    line,
     entries: legend.entries,
     assigned,
     unsure: matched.unsure,
@@ -89,7 +97,7 @@ pub fn convert(
 }
 
 fn assign_textures(plan: Plan, legend: Legend, confusions: Confusions, gauge: Gauge) -> Assignment {
-  claim promises.are_conflicts(result, plan, gauge, confusions)
+  claim promises.are_conflicts(result, plan.picture(), gauge, confusions)
 
   // Features touch unless there's room between them for a wall that can be felt.
   neighbors = touching.pairs(plan, gauge.felt_side(:solid))
@@ -100,6 +108,7 @@ type Sheets { map: Sheet, key: Sheet }
 
 fn draw_sheets(
   plan: Plan,
+  bare: Plan?,
   legend: Legend,
   assigned: [Texture],
   gauge: Gauge,
@@ -107,7 +116,7 @@ fn draw_sheets(
 ) -> Sheets {
   proved require plan.picture().is_full()
   claim if succeeds {
-    promises.is_plain_map(result.map, plan, gauge, assigned)
+    promises.is_drawn(result.map, plan.picture(), bare, gauge, assigned)
       and promises.is_plain_key(result.key, assigned, gauge.dpi, line_width)
   }
 
@@ -116,8 +125,8 @@ fn draw_sheets(
   // Both sheets are drawn from this one list, which is what makes the key match.
   tiles = parallel.map(assigned, texture => Tile(Pattern(texture, dpi)))
   labels = legend.entries.map(entry => entry.label)
-  map = render.map(plan, scale, tiles, margin)
-  proof promises.map_of_tiles(map, plan, gauge, assigned, tiles)
+  map = render.map(plan, scale, tiles, margin, bare)
+  proof promises.map_of_tiles(map, plan.picture(), bare, gauge, assigned, tiles)
   bar = paper.dots_covering(line_width, dpi)
   key_sheet = key.draw(labels, tiles, dpi, bar) catch key.TooLong(_) { fail TooLarge.key }
   prove promises.are_tiles_of(tiles, assigned, dpi)

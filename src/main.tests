@@ -135,11 +135,16 @@ fn color_png(picture: Raster<Rgb>) -> List<u8> {
 // `findings` is what the report says after the key, and `small` is the rows of too-small.csv.
 data MarketRun { exit_code: Int, findings: List<Text>, small: List<Text> = [] }
 
-fn run_plan(picture: Raster<Rgb>, legend_text: Str, table_text: Str) -> MarketRun {
+fn run_plan(
+  picture: Raster<Rgb>,
+  legend_text: Str,
+  table_text: Str,
+  options: Str = "",
+) -> MarketRun {
   write_file("plan.png", color_png(picture))
   write_file("legend.csv", legend_text)
   write_file("table.csv", table_text)
-  ran = run_command(market_command)
+  ran = run_command("{market_command}{options}")
   small = read_file("out/too-small.csv") else panic("it was saved")
   MarketRun {
     exit_code: ran.exit_code,
@@ -270,15 +275,17 @@ const toilets: Rgb = 0x3b7dd8
 const platform: Rgb = 0xf2c230
 
 // Paints boxes on a white plan, in order. Each is a color, left, top, width and height.
-fn run_boxes(boxes: [(Rgb, Int, Int, Int, Int)]) -> MarketRun {
-  picture = plain.raster(400, 200, (x, y) => {
+fn painted(boxes: [(Rgb, Int, Int, Int, Int)]) -> Raster<Rgb> {
+  plain.raster(400, 200, (x, y) => {
     topmost = boxes.last_where(
       ((_, left, top, width, height)) => left <= x < left + width and top <= y < top + height
     )
     topmost?.0 else white
   })
+}
 
-  run_plan(picture, shops_legend, "dots_fine,dots_coarse\n")
+fn run_boxes(boxes: [(Rgb, Int, Int, Int, Int)]) -> MarketRun {
+  run_plan(painted(boxes), shops_legend, "dots_fine,dots_coarse\n")
 }
 
 test "a footbridge that falls between two stripes is listed" with scenarios {
@@ -418,6 +425,66 @@ const line_legend = """
   #3b7dd8,Toilets,dots_coarse
   #e03c31,Stairs,solid
   """
+
+const stairs: Rgb = 0xe03c31
+
+fn run_walls(picture: Raster<Rgb>, options: Str = "") -> MarketRun {
+  run_plan(picture, line_legend, "dots_fine,dots_coarse\n", options)
+}
+
+fn no_findings() -> MarketRun {
+  MarketRun { exit_code: 0, findings: ["Regions too small to feel: 0."] }
+}
+
+fn is_printed(path: Str, is_black: fn(Int, Int) -> Bool) -> Bool {
+  dots = printed(path)
+  dots == plain.raster(dots.width, dots.height, is_black)
+}
+
+test "a hairline prints as a raised line, a gutter from the stairs" with scenarios {
+  with_tool(() => {
+    expect run_walls(painted([(stairs, 0, 0, 200, 200), (black, 200, 0, 1, 200)])) == no_findings()
+    expect is_printed("out/map.png", (x, _) => x <= 554 or 582 <= x <= 602)
+    expect (read_file("out/report.txt") else "").contains("\n  Wall (line)\n")
+
+    key = printed("out/key.png")
+    for y in 148..378 {
+      expect key.row(y)[..400] == List.filled_by(400, x => 254 <= y <= 271 and x <= 353)
+    }
+  })
+}
+
+test "a line that falls between two dots is printed" with scenarios {
+  with_tool(() => {
+    expect run_walls(plain.raster(4000, 400, (x, _) => if x == 2000 { black } else { white }))
+      == no_findings()
+    expect is_printed("out/map.png", (x, _) => 582 <= x <= 599)
+  })
+}
+
+test "a line parts its neighbors if its strip is wide enough, and touches them" with scenarios {
+  picture = painted([(shops, 0, 0, 200, 200), (toilets, 200, 0, 200, 200), (black, 200, 0, 1, 200)])
+  with_tool(() => {
+    expect run_walls(picture) == no_findings()
+    expect run_walls(picture, " --line-width 0.5")
+      == MarketRun { exit_code: 1, findings: ["Regions too small to feel: 0.", dots_conflict] }
+    expect run_plan(picture, line_legend, "line,dots_fine\n") == MarketRun {
+      exit_code: 1,
+      findings: [
+        "Regions too small to feel: 0.",
+        "Conflict: Wall (line) touches Shops (dots_fine).",
+      ],
+    }
+  })
+}
+
+test "a room is measured by what the strip leaves of it" with scenarios {
+  with_tool(() => {
+    expect run_walls(painted([(black, 100, 50, 52, 52), (shops, 102, 52, 48, 48)])).small
+      == ["Shops,110,60,32,32,5.92,6.00"]
+    expect run_walls(painted([(black, 100, 50, 53, 53), (shops, 102, 52, 49, 49)])) == no_findings()
+  })
+}
 
 fn stalls(count: Int) -> Text {
   List.filled_by(count, n => "\n#{n.hex(1)}84080,Stall {Char(u8('a' + n))},").join("")

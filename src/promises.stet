@@ -7,10 +7,11 @@ import ./conversion { Settings }
 import ./features { Feature, max_features }
 import ./gutters { Margins }
 import ./key
+import ./legend { Legend }
 import ./narrows
 import ./paper { Dpi }
 import ./pictures { Picture }
-import ./raised { LineWidth }
+import ./raised { Layout, Line, LineWidth }
 import ./region_rules { Pixel }
 import ./render
 import ./runs { Plan }
@@ -22,22 +23,73 @@ import ./touching { Pair, are_near }
 
 // The map's width is the nearest in dots, and its gutter is rounded up to an even number of them.
 // An inch is 2,540 of a length's units.
-pub spec fn is_as_asked(gauge: Gauge, plan: Plan, settings: Settings) -> Bool {
+pub spec fn is_as_asked(gauge: Gauge, picture: Picture, settings: Settings) -> Bool {
   Settings { width, dpi, gutter, min_patch, .. } = settings
-  (gauge.scale.plan_width, gauge.scale.plan_height) == (plan.width, plan.height)
+  (gauge.scale.plan_width, gauge.scale.plan_height) == (picture.width, picture.height)
     and (gauge.scale.width * 2540 - width.units * dpi).abs() <= 1270
     and 2 * (gauge.margin - 1) * 2540 < gutter.units * dpi <= 2 * gauge.margin * 2540
     and (gauge.dpi, gauge.min_patch) == (dpi, min_patch)
 }
 
-// The scale says which feature is under a dot, and has no say in whether its texture is black.
-pub spec fn is_plain_map(map: Sheet, plan: Plan, gauge: Gauge, assigned: [Texture]) -> Bool {
-  shown = render.shown(plan, gauge.scale)
+// There's a line just if the legend asks for one.
+pub spec fn is_line_as_asked(
+  line: Line?,
+  legend: Legend,
+  gauge: Gauge,
+  settings: Settings,
+) -> Bool {
+  found = line else return every entry in legend.entries { entry.pinned != :line }
+  legend.entries.get(found.feature)?.pinned == :line and is_measured(found, gauge, settings)
+}
+
+pub spec fn is_measured(line: Line, gauge: Gauge, settings: Settings) -> Bool {
+  line.spread == pixels_of(settings.line_width.units * settings.dpi, 2540, gauge) / 2
+    and line.reach == line.spread + pixels_of(settings.gutter.units * settings.dpi, 2 * 2540, gauge)
+    and line.gap == 2 * line.spread + pixels_of(300 * settings.dpi, 2540, gauge)
+}
+
+// A fraction of dots is rounded up to whole dots, and then up to whole pixels.
+spec fn pixels_of(dots: Int, divisor: Int, gauge: Gauge) -> Int {
+  require divisor > 0
+
+  (dots.ceil_div(divisor) * gauge.scale.plan_width).ceil_div(gauge.scale.width)
+}
+
+// The scale says which feature is under a dot, and has no say in whether its texture is black. A
+// line's strip is black just within the spread.
+pub spec fn is_plain_map(map: Sheet, layout: Layout, gauge: Gauge, assigned: [Texture]) -> Bool {
+  shown = render.shown(layout.picture(), gauge.scale)
+  (pixels, dots) = (gauge.scale.plan_width, gauge.scale.width)
+  map.width == shown.width and map.height == shown.height and every y in 0..map.height {
+    every x in 0..map.width {
+      (column, row) = (x * pixels / dots, y * pixels / dots)
+      if layout.line is some(line) and line.is_near(layout.drawn, line.reach, column, row) {
+        map.is_black(x, y) == line.is_near(layout.drawn, line.spread, column, row)
+      } else {
+        map.is_black(x, y)
+          == (gutters.is_left(shown, gauge.margin, x, y)
+            and is_inked(shown, assigned, gauge.dpi, x, y))
+      }
+    }
+  }
+}
+
+// The same, as the map is really drawn: a line's strip is inked like any region, except where it's
+// bare.
+pub spec fn is_drawn(
+  map: Sheet,
+  picture: Picture,
+  bare: Plan?,
+  gauge: Gauge,
+  assigned: [Texture],
+) -> Bool {
+  shown = render.shown(picture, gauge.scale)
   map.width == shown.width and map.height == shown.height and every y in 0..map.height {
     every x in 0..map.width {
       map.is_black(x, y)
         == (gutters.is_left(shown, gauge.margin, x, y)
-          and is_inked(shown, assigned, gauge.dpi, x, y))
+          and is_inked(shown, assigned, gauge.dpi, x, y)
+          and not (render.shown_if_any(bare, gauge.scale) is some(white) and white.at(x, y) != 0))
     }
   }
 }
@@ -70,7 +122,7 @@ pub spec fn are_tiles_of(tiles: [Tile], assigned: [Texture], dpi: Dpi) -> Bool {
 // They touch if fewer pixels lie between them than the side of solid's felt square.
 pub spec fn are_conflicts(
   assigned: Assignment,
-  plan: Plan,
+  picture: Picture,
   gauge: Gauge,
   confusions: Confusions,
 ) -> Bool {
@@ -79,7 +131,7 @@ pub spec fn are_conflicts(
     every second in 0..max_features {
       assigned.conflicts.has(Pair { first, second })
         == (first < second
-          and are_near(plan.picture(), first, second, reach)
+          and are_near(picture, first, second, reach)
           and are_confusable(assigned.textures, first, second, confusions))
     }
   }
@@ -104,16 +156,17 @@ spec fn gap(one: Pixel, other: Pixel) -> Int {
 // Black dots of two features always have the whole of `--gutter` between them.
 pub proof fn gutter_is_clear(
   map: Sheet,
-  plan: Plan,
+  layout: Layout,
   settings: Settings,
   gauge: Gauge,
   assigned: [Texture],
   one: Pixel,
   other: Pixel,
 ) {
-  spec shown = render.shown(plan, gauge.scale)
+  spec shown = render.shown(layout.picture(), gauge.scale)
 
-  require is_as_asked(gauge, plan, settings), is_plain_map(map, plan, gauge, assigned)
+  require is_as_asked(gauge, layout.picture(), settings), is_plain_map(map, layout, gauge, assigned)
+  require if layout.line is some(line) { is_measured(line, gauge, settings) }
   require shown.has_pixel(one.x, one.y), shown.has_pixel(other.x, other.y)
   require map.is_black(one.x, one.y), map.is_black(other.x, other.y)
   require shown.at(one.x, one.y) != shown.at(other.x, other.y)
@@ -129,7 +182,7 @@ pub proof fn gutter_is_clear(
 // If confusable textures face each other on paper, across less than a gutter and the 1.5 mm that a
 // wall needs to be felt, it's a conflict.
 pub proof fn no_conflict_is_hidden(
-  plan: Plan,
+  picture: Picture,
   settings: Settings,
   gauge: Gauge,
   assigned: Assignment,
@@ -138,9 +191,9 @@ pub proof fn no_conflict_is_hidden(
   one: Pixel,
   other: Pixel,
 ) {
-  spec shown = render.shown(plan, gauge.scale)
+  spec shown = render.shown(picture, gauge.scale)
 
-  require is_as_asked(gauge, plan, settings), are_conflicts(assigned, plan, gauge, confusions)
+  require is_as_asked(gauge, picture, settings), are_conflicts(assigned, picture, gauge, confusions)
   require shown.at(one.x, one.y) == features.only(pair.first)
   require shown.at(other.x, other.y) == features.only(pair.second)
   require pair.first < pair.second, (gap(one, other) - 2 * gauge.margin) * 2540 < 150 * settings.dpi
@@ -155,33 +208,33 @@ pub proof fn no_conflict_is_hidden(
   (y, other_y) = (one.y * pixels / dots, other.y * pixels / dots)
 
   // The pixels under the two dots are within the reach that's searched.
-  prove plan.picture().at(x, y) == features.only(pair.first)
-  prove plan.picture().at(other_x, other_y) == features.only(pair.second)
+  prove picture.at(x, y) == features.only(pair.first)
+  prove picture.at(other_x, other_y) == features.only(pair.second)
   paper.pixels_under(gauge.scale, one.x, other.x, apart)
   paper.pixels_under(gauge.scale, other.x, one.x, apart)
   paper.pixels_under(gauge.scale, one.y, other.y, apart)
   paper.pixels_under(gauge.scale, other.y, one.y, apart)
-  touching.near_pixels(plan.picture(), pair, reach, x, y, other_x, other_y)
+  touching.near_pixels(picture, pair, reach, x, y, other_x, other_y)
 }
 
 // A square of the plan that passes the rule on size is printed as a square of dots that the gutter
 // leaves whole, and that's as large on paper as the rule asks.
 pub proof fn patch_is_printed(
-  plan: Plan,
+  picture: Picture,
   settings: Settings,
   gauge: Gauge,
   texture: Texture,
   corner: Pixel,
   side: Int,
 ) {
-  spec shown = render.shown(plan, gauge.scale)
+  spec shown = render.shown(picture, gauge.scale)
   spec (pixels, dots) = (gauge.scale.plan_width, gauge.scale.width)
   spec left = ((corner.x + 1 - side) * dots).ceil_div(pixels) + gauge.margin
   spec top = ((corner.y + 1 - side) * dots).ceil_div(pixels) + gauge.margin
   spec patch = side * dots / pixels - 2 * gauge.margin
 
-  require is_as_asked(gauge, plan, settings), plan.picture().at(corner.x, corner.y) != 0, side >= 0
-  require region_rules.is_square(plan.picture(), corner.x, corner.y, side)
+  require is_as_asked(gauge, picture, settings), picture.at(corner.x, corner.y) != 0, side >= 0
+  require region_rules.is_square(picture, corner.x, corner.y, side)
   require gauge.can_feel(side, texture)
 
   claim if texture is :solid {
@@ -192,27 +245,26 @@ pub proof fn patch_is_printed(
 
   claim every y in top..top + patch {
     every x in left..left + patch {
-      shown.at(x, y) == plan.picture().at(corner.x, corner.y)
+      shown.at(x, y) == picture.at(corner.x, corner.y)
         and gutters.is_left(shown, gauge.margin, x, y)
     }
   }
 
   prove side >= 1
-  prove plan.picture().at(corner.x + 1 - side, corner.y + 1 - side) != 0
+  prove picture.at(corner.x + 1 - side, corner.y + 1 - side) != 0
   paper.dots_showing(gauge.scale, corner.x + 1 - side, corner.x + 1)
   paper.dots_showing(gauge.scale, corner.y + 1 - side, corner.y + 1)
   (right, bottom) = (left + patch + gauge.margin, top + patch + gauge.margin)
   prove right <= ((corner.x + 1) * dots).ceil_div(pixels) <= shown.width
   prove bottom <= ((corner.y + 1) * dots).ceil_div(pixels) <= shown.height
   prove every y in top - gauge.margin..bottom {
-    every x in left - gauge.margin..right {
-      shown.at(x, y) == plan.picture().at(corner.x, corner.y)
-    }
+    every x in left - gauge.margin..right { shown.at(x, y) == picture.at(corner.x, corner.y) }
   }
 }
 
 // Nothing that's too thin to feel goes unannounced. Take the smallest square that can be felt in a
-// pixel's texture. If its feature has none within half that side of it, it's in a listed place.
+// pixel's texture. If its feature has none within half that side of it, it's in a listed place,
+// unless it's in a line's strip.
 pub proof fn no_thin_part_is_hidden(
   picture: Picture,
   gauge: Gauge,
@@ -226,6 +278,7 @@ pub proof fn no_thin_part_is_hidden(
 
   require gauge.is_the_list(list, picture, assigned)
   require feature < assigned.size, picture.at(pixel.x, pixel.y) == features.only(feature)
+  require assigned[feature] is not :line
   require gauge.can_feel(side, assigned[feature]), not gauge.can_feel(side - 1, assigned[feature])
   require every bottom in 0..picture.height {
     every right in 0..picture.width {
@@ -249,21 +302,21 @@ pub proof fn no_thin_part_is_hidden(
 }
 
 // Nothing vanishes unannounced. If the printed map has nothing left of a pixel's feature within two
-// gutters of it, then that pixel is in a place that's listed.
+// gutters of it, then that pixel is in a place that's listed, unless it's in a line's strip.
 pub proof fn no_erased_part_is_hidden(
-  plan: Plan,
+  picture: Picture,
   settings: Settings,
   gauge: Gauge,
   assigned: [Texture],
   list: [SmallRegion],
   pixel: Pixel,
 ) {
-  spec (picture, shown) = (plan.picture(), render.shown(plan, gauge.scale))
+  spec shown = render.shown(picture, gauge.scale)
   spec (pixels, dots) = (gauge.scale.plan_width, gauge.scale.width)
   spec reach = 4 * ((gauge.margin + 1) * pixels).ceil_div(dots)
 
-  require is_as_asked(gauge, plan, settings), gauge.is_the_list(list, picture, assigned)
-  require picture.at(pixel.x, pixel.y) != 0
+  require is_as_asked(gauge, picture, settings), gauge.is_the_list(list, picture, assigned)
+  require picture.at(pixel.x, pixel.y) != 0, not too_small.is_in_strip(picture, pixel, assigned)
   require every y in 0..shown.height {
     every x in 0..shown.width {
       if shown.at(x, y) == picture.at(pixel.x, pixel.y)
@@ -290,21 +343,21 @@ pub proof fn no_erased_part_is_hidden(
       }
     }
   } by {
-    if gutters.is_inside(picture, margins, x, y) { dot_is_left(plan, gauge, margins, x, y) }
+    if gutters.is_inside(picture, margins, x, y) { dot_is_left(picture, gauge, margins, x, y) }
   }
 
   too_small.narrow_part_is_listed(gauge, list, picture, assigned, pixel)
 }
 
 // The gutter leaves a dot of each square of the plan that the margins make.
-proof fn dot_is_left(plan: Plan, gauge: Gauge, margins: Margins, x: Int, y: Int) {
-  spec (picture, shown) = (plan.picture(), render.shown(plan, gauge.scale))
+proof fn dot_is_left(picture: Picture, gauge: Gauge, margins: Margins, x: Int, y: Int) {
+  spec shown = render.shown(picture, gauge.scale)
   spec (pixels, dots) = (gauge.scale.plan_width, gauge.scale.width)
   spec (left, top) = (x - margins.before, y - margins.before)
   spec dot_x = gauge.scale.first_left(left, gauge.margin)
   spec dot_y = gauge.scale.first_left(top, gauge.margin)
 
-  require (pixels, gauge.scale.plan_height) == (plan.width, plan.height),
+  require (pixels, gauge.scale.plan_height) == (picture.width, picture.height),
     gauge.leaves_a_dot(margins)
   require picture.has_pixel(x, y), gutters.is_inside(picture, margins, x, y)
 
@@ -313,34 +366,36 @@ proof fn dot_is_left(plan: Plan, gauge: Gauge, margins: Margins, x: Int, y: Int)
   claim left <= dot_x * pixels / dots <= x + margins.after
   claim top <= dot_y * pixels / dots <= y + margins.after
 
-  prove shown.width == (plan.width * dots).ceil_div(pixels),
-    shown.height == (plan.height * dots).ceil_div(pixels)
-  paper.dot_between(gauge.scale, plan.width, left, x, x + margins.after + 1, gauge.margin)
-  paper.dot_between(gauge.scale, plan.height, top, y, y + margins.after + 1, gauge.margin)
-  prove max(left, 0) <= dot_x * pixels / dots < min(x + margins.after + 1, plan.width)
-  prove max(top, 0) <= dot_y * pixels / dots < min(y + margins.after + 1, plan.height)
+  prove shown.width == (picture.width * dots).ceil_div(pixels),
+    shown.height == (picture.height * dots).ceil_div(pixels)
+  paper.dot_between(gauge.scale, picture.width, left, x, x + margins.after + 1, gauge.margin)
+  paper.dot_between(gauge.scale, picture.height, top, y, y + margins.after + 1, gauge.margin)
+  prove max(left, 0) <= dot_x * pixels / dots < min(x + margins.after + 1, picture.width)
+  prove max(top, 0) <= dot_y * pixels / dots < min(y + margins.after + 1, picture.height)
   prove picture.at(dot_x * pixels / dots, dot_y * pixels / dots) == picture.at(x, y)
 }
 
 // Tiles that have the textures' formulas give the plain map.
 pub proof fn map_of_tiles(
   map: Sheet,
-  plan: Plan,
+  picture: Picture,
+  bare: Plan?,
   gauge: Gauge,
   assigned: [Texture],
   tiles: [Tile],
 ) {
-  spec shown = render.shown(plan, gauge.scale)
+  spec shown = render.shown(picture, gauge.scale)
 
   require map.width == shown.width, map.height == shown.height
   require are_tiles_of(tiles, assigned, gauge.dpi)
   require every y in 0..map.height {
     every x in 0..map.width {
-      map.is_black(x, y) == render.is_black(shown, tiles, gauge.margin, x, y)
+      map.is_black(x, y)
+        == render.is_black(shown, render.shown_if_any(bare, gauge.scale), tiles, gauge.margin, x, y)
     }
   }
 
-  claim is_plain_map(map, plan, gauge, assigned)
+  claim is_drawn(map, picture, bare, gauge, assigned)
 
   prove every y in 0..map.height {
     every x in 0..map.width {

@@ -75,3 +75,11 @@ pub fn Line.raise(self, drawn: Plan) -> Raised {
     bare: plans.merged(strip, black, :erasure),
   }
 }
+
+// A plan as it's drawn, and its line if it has one.
+pub spec data Layout { drawn: Picture, line: Line? }
+
+// What every rule but the line's own goes by.
+pub spec fn Layout.picture(self) -> Picture {
+  if @line is some(line) { line.with_strip(@drawn) } else { @drawn }
+}

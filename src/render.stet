@@ -12,15 +12,29 @@ import ./tile { Tile }
 fn band_rows(margin: Size) -> Size { max(256, 12 * margin) }
 
 // The plan at the map's size, with a pixel for each dot.
-pub spec fn shown(plan: Plan, scale: Scale) -> Picture {
+pub spec fn shown(plan: Picture, scale: Scale) -> Picture {
   Picture(scale.width, scale.height, (x, y) => {
-    plan.picture().at(x * scale.plan_width / scale.width, y * scale.plan_width / scale.width)
+    plan.at(x * scale.plan_width / scale.width, y * scale.plan_width / scale.width)
   })
 }
 
-// The plain version of the map. A dot is black if the gutter leaves it, and its texture is black.
-pub spec fn is_black(picture: Picture, tiles: [Tile], margin: Int, x: Int, y: Int) -> Bool {
-  gutters.is_left(picture, margin, x, y) and is_inked(picture.at(x, y), tiles, x, y)
+// The plain version of the map. A dot is black if the gutter leaves it, and its texture is black,
+// unless it's in `bare`.
+pub spec fn is_black(
+  picture: Picture,
+  bare: Picture?,
+  tiles: [Tile],
+  margin: Int,
+  x: Int,
+  y: Int,
+) -> Bool {
+  gutters.is_left(picture, margin, x, y)
+    and is_inked(picture.at(x, y), tiles, x, y)
+    and not (bare is some(white) and white.at(x, y) != 0)
+}
+
+pub spec fn shown_if_any(plan: Plan?, scale: Scale) -> Picture? {
+  if plan is some(given) { shown(given.picture(), scale) } else { none }
 }
 
 pub spec fn is_inked(set: FeatureSet, tiles: [Tile], x: Int, y: Int) -> Bool {
@@ -30,14 +44,16 @@ pub spec fn is_inked(set: FeatureSet, tiles: [Tile], x: Int, y: Int) -> Bool {
 }
 
 // `tiles` has one for each feature. A dot is left white if another feature is within `margin` dots
-// of it, so a gutter is twice that wide.
-pub fn map(plan: Plan, scale: Scale, tiles: [Tile], margin: Size) -> Sheet {
+// of it, so a gutter is twice that wide. It's also white wherever `bare` isn't empty.
+pub fn map(plan: Plan, scale: Scale, tiles: [Tile], margin: Size, bare: Plan? = none) -> Sheet {
   require plan.width == scale.plan_width, plan.height == scale.plan_height
+  require if bare is some(white) { white.width == plan.width and white.height == plan.height }
   proved require plan.picture().is_full()
   claim result.width == scale.width, result.height == scale.height
   claim every y in 0..scale.height {
     every x in 0..scale.width {
-      result.is_black(x, y) == is_black(shown(plan, scale), tiles, margin, x, y)
+      result.is_black(x, y)
+        == is_black(shown(plan.picture(), scale), shown_if_any(bare, scale), tiles, margin, x, y)
     }
   }
 
@@ -45,14 +61,24 @@ pub fn map(plan: Plan, scale: Scale, tiles: [Tile], margin: Size) -> Sheet {
   rows = band_rows(margin)
   proof shown_is_full(plan, scale)
   strips = parallel.filled_by(scale.height.ceil_div(rows), n => {
-    draw_band(plan, scale, columns, tiles, margin, n * rows, min((n + 1) * rows, scale.height))
+    draw_band(
+      plan,
+      bare,
+      scale,
+      columns,
+      tiles,
+      margin,
+      n * rows,
+      min((n + 1) * rows, scale.height),
+    )
   })
 
   spec drawn = strips
   printed = Sheet(scale.width, scale.height, strips, rows)
   prove every y in 0..scale.height {
     every x in 0..scale.width {
-      printed.is_black(x, y) == is_black(shown(plan, scale), tiles, margin, x, y)
+      printed.is_black(x, y)
+        == is_black(shown(plan.picture(), scale), shown_if_any(bare, scale), tiles, margin, x, y)
     }
   } by {
     prove y / rows < drawn.size, y % rows < drawn[y / rows].lines.size
@@ -63,15 +89,22 @@ pub fn map(plan: Plan, scale: Scale, tiles: [Tile], margin: Size) -> Sheet {
 
 pub proof fn shown_is_full(plan: Plan, scale: Scale) {
   require plan.width == scale.plan_width, plan.height == scale.plan_height, plan.picture().is_full()
-  claim shown(plan, scale).is_full()
+  claim shown(plan.picture(), scale).is_full()
 
   prove every y in 0..scale.height { 0 <= y * scale.plan_width / scale.width < plan.height }
   prove every x in 0..scale.width { 0 <= x * scale.plan_width / scale.width < plan.width }
 }
 
-spec fn is_line(line: [u8], picture: Picture, tiles: [Tile], margin: Int, y: Int) -> Bool {
+spec fn is_line(
+  line: [u8],
+  picture: Picture,
+  bare: Picture?,
+  tiles: [Tile],
+  margin: Int,
+  y: Int,
+) -> Bool {
   every x in 0..picture.width {
-    is_black_in(line, x) == is_black(picture, tiles, margin, x, y)
+    is_black_in(line, x) == is_black(picture, bare, tiles, margin, x, y)
   }
 }
 
@@ -79,18 +112,20 @@ spec fn is_line(line: [u8], picture: Picture, tiles: [Tile], margin: Int, y: Int
 spec fn are_drawn(
   lines: [List<u8>],
   picture: Picture,
+  bare: Picture?,
   tiles: [Tile],
   margin: Int,
   top: Int,
   bottom: Int,
 ) -> Bool {
   lines.size == bottom - top
-    and every n, line in lines { is_line(line, picture, tiles, margin, top + n) }
+    and every n, line in lines { is_line(line, picture, bare, tiles, margin, top + n) }
 }
 
 // `columns` has the first dot of each of the plan's columns.
 fn draw_band(
   plan: Plan,
+  bare: Plan?,
   scale: Scale,
   columns: [u16],
   tiles: [Tile],
@@ -99,9 +134,12 @@ fn draw_band(
   bottom: Size,
 ) -> Strip {
   require top < bottom <= scale.height
-  spec picture = shown(plan, scale)
+  spec picture = shown(plan.picture(), scale)
+  spec bare_dots = shown_if_any(bare, scale)
+  proved require if bare is some(white) { white.width == plan.width }
   proved require plan.width == scale.plan_width, picture.is_full(), are_columns(columns, scale)
-  claim result.width == scale.width, are_drawn(result.lines, picture, tiles, margin, top, bottom)
+  claim result.width == scale.width,
+    are_drawn(result.lines, picture, bare_dots, tiles, margin, top, bottom)
 
   (first, margins) = (max(top - margin, 0), Margins { before: margin, after: margin })
   var clearing = Clearing(scale.width, scale.height, margins, proof_only(picture), first)
@@ -109,7 +147,15 @@ fn draw_band(
   lag = clearing.lag
   for newest in first..bottom + lag {
     invariant clearing.is_at(picture, margins, first, newest)
-    invariant are_drawn(canvas.finished, picture, tiles, margin, top, max(newest - lag, top))
+    invariant are_drawn(
+      canvas.finished,
+      picture,
+      bare_dots,
+      tiles,
+      margin,
+      top,
+      max(newest - lag, top),
+    )
 
     if newest < scale.height {
       scale_row(plan.row(scale.pixel_under(newest)), columns, edit scaled, proof_only(scale))
@@ -122,8 +168,14 @@ fn draw_band(
 
     y = newest - lag
     if y >= top {
-      ink_row(clearing.row(), y, tiles, edit canvas)
-      prove is_line(canvas.finished[y - top], picture, tiles, margin, y)
+      if bare is some(white) {
+        scale_row(white.row(scale.pixel_under(y)), columns, edit scaled, proof_only(scale))
+        ink_row(runs.merged(clearing.row(), scaled, :erasure), y, tiles, edit canvas)
+      } else {
+        ink_row(clearing.row(), y, tiles, edit canvas)
+      }
+
+      prove is_line(canvas.finished[y - top], picture, bare_dots, tiles, margin, y)
     }
   }
 

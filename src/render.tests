@@ -2,6 +2,7 @@ import random
 import ./paper { Dpi }
 import ./pixels { Raster }
 import ./plain
+import ./plans
 import ./samples { AnyPlan, RealPrint }
 import ./textures { Pattern, Texture }
 
@@ -41,6 +42,22 @@ test "every dot matches the plain version, at real gutters and scales" {
   expected = plain.map(plan, scale.width, assigned, dpi, margin)
   expect expected.height > band_rows(margin) and expected.pixels.has(true)
   expect draw(plan, scale.width, assigned, dpi, margin) == expected
+}
+
+test "a bare pixel is white, and the gutter goes by the plan alone" (
+  sample: AnyPlan,
+  zoom: Percent,
+) {
+  (plan, bare) = (sample.features(), AnyPlan { ..sample, seed: ~sample.seed }.features())
+  (width, assigned) = ((plan.width * zoom).ceil_div(100), List.filled(16, Texture.line))
+  scale = Scale.to_width(plan.width, plan.height, width) else panic("it's small")
+  tiles = assigned.map(texture => Tile(Pattern(texture, 150)))
+  drawn = map(samples.as_runs(plan), scale, tiles, 1, plans.only(samples.as_runs(bare), 0xfffe))
+
+  (whole, shown_bare) = (plain.map(plan, width, assigned, 150, 1), plain.scaled(bare, width))
+  expect samples.black_dots(drawn) == plain.raster(width, scale.height, (x, y) => {
+    plain.pixel(whole, x, y) and plain.pixel(shown_bare, x, y) == 1
+  })
 }
 
 test "bands join without a seam, even at a boundary" {

@@ -45,9 +45,16 @@ pub spec fn Gauge.can_feel(self, square: Int, texture: Texture) -> Bool {
   @leaves(square, @min_patch) and @leaves(square, texture.spacing * 2)
 }
 
-// The plain version: whether a pixel's region has any square that can be felt in its texture.
-pub spec fn Gauge.is_felt(self, picture: Picture, pixel: Pixel, assigned: [Texture]) -> Bool {
+pub spec fn is_in_strip(picture: Picture, pixel: Pixel, assigned: [Texture]) -> Bool {
   any feature in 0..min(assigned.size, max_features) {
+    picture.at(pixel.x, pixel.y) == features.only(feature) and assigned[feature] is :line
+  }
+}
+
+// The plain version: whether a pixel's region has any square that can be felt in its texture. A
+// line's strip can always be felt.
+pub spec fn Gauge.is_felt(self, picture: Picture, pixel: Pixel, assigned: [Texture]) -> Bool {
+  is_in_strip(picture, pixel, assigned) or any feature in 0..min(assigned.size, max_features) {
     picture.at(pixel.x, pixel.y) == features.only(feature) and any side in 0..=max_side {
       has_square(picture, pixel, side) and @can_feel(side, assigned[feature])
     }
@@ -168,7 +175,11 @@ pub fn Gauge.list(self, plan: Plan, assigned: [Texture]) -> List<SmallRegion> {
   // A region that's narrow all over is found both ways, and listed once.
   var places = Set.of(whole)
   places.extend(narrow)
-  small = places.filter_map(region => @check(region, assigned[region.feature]))
+  small = places.filter_map(region => {
+    texture = assigned[region.feature]
+    if texture is :line { none } else { @check(region, texture) }
+  })
+
   proof the_list(self, places, small, plan.picture(), assigned, ample)
   small
 }

@@ -33,7 +33,8 @@ spec fn has_regions(places: Set<Region>, picture: Picture, enough: Int) -> Bool 
 }
 
 spec fn Gauge.passes(self, region: Region, assigned: [Texture]) -> Bool {
-  region.feature < assigned.size and @can_feel(region.square, assigned[region.feature])
+  region.feature < assigned.size
+    and (assigned[region.feature] is :line or @can_feel(region.square, assigned[region.feature]))
 }
 
 // It makes no difference to the verdict that an ample square is measured no further.
@@ -139,6 +140,7 @@ pub proof fn narrow_part_is_listed(
   spec narrow = narrows.narrow_parts(picture, margins, sides)
 
   require gauge.is_the_list(list, picture, assigned), narrow.at(pixel.x, pixel.y) != 0
+  require not is_in_strip(picture, pixel, assigned)
 
   claim any small in list {
     features.only(small.region.feature) == picture.at(pixel.x, pixel.y)
