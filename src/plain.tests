@@ -313,3 +313,24 @@ pub fn with_strip(drawn: Raster<u16>, line: u16, reach: Int) -> Raster<u16> {
     if (pixel(near, x, y) & line) != 0 { line } else { pixel(drawn, x, y) }
   })
 }
+
+// Numbers the regions as they're met, by flood fill. An empty pixel gets -1.
+pub fn numbers(plan: Raster<u16>, by_corners: Bool) -> Raster<Int> {
+  var found = raster(plan.width, plan.height, (_, _) => -1), count = 0
+  for start, own in plan.pixels {
+    if own == 0 or found.pixels[start] >= 0 { continue }
+    var waiting: List<(Int, Int)> = [(start % plan.width, start / plan.width)]
+    while waiting.pop() is some((x, y)) {
+      if not is_square_of(plan, own, x, y, 1) or pixel(found, x, y) >= 0 { continue }
+      found.pixels[y * plan.width + x] = count
+      waiting.extend([(x - 1, y), (x + 1, y), (x, y - 1), (x, y + 1)])
+      if by_corners {
+        waiting.extend([(x - 1, y - 1), (x + 1, y - 1), (x - 1, y + 1), (x + 1, y + 1)])
+      }
+    }
+
+    count += 1
+  }
+
+  found
+}
