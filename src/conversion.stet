@@ -5,10 +5,12 @@ import ./assignment { Assignment }
 import ./confusions { Confusions }
 import ./key
 import ./legend { Entry, Legend }
+import ./lost
 import ./matching { Matched, Strays }
 import ./paper { Dpi, Mm, Scale }
 import ./promises
 import ./raised { Layout, Line, LineWidth }
+import ./regions
 import ./render
 import ./runs { Plan }
 import ./sheet { Sheet }
@@ -36,6 +38,7 @@ pub data Conversion {
   entries: List<Entry>,
   assigned: Assignment,
   small: List<SmallRegion>,
+  lost: List<SmallRegion>,
   unsure: Int,
   strays: Strays?,
 }
@@ -59,6 +62,13 @@ pub fn convert(
       )
       and promises.are_conflicts(result.assigned, layout.picture(), result.gauge, confusions)
       and result.gauge.is_the_list(result.small, layout.picture(), result.assigned.textures)
+  }
+
+  claim if succeeds {
+    promises.are_lost_parts(result.lost, Layout {
+      drawn: matched.plan.picture(),
+      line: result.line,
+    })
   }
 
   // The report gets the legend's names, and all the doubts about the plan's colors.
@@ -87,6 +97,11 @@ pub fn convert(
     map,
     key: key_sheet,
     small,
+    lost: if line is some(asked) {
+      list_lost(drawn, plan, asked, assigned.textures, gauge)
+    } else {
+      []
+    },
     gauge,
     line,
     entries: legend.entries,
@@ -102,6 +117,19 @@ fn assign_textures(plan: Plan, legend: Legend, confusions: Confusions, gauge: Ga
   // Features touch unless there's room between them for a wall that can be felt.
   neighbors = touching.pairs(plan, gauge.felt_side(:solid))
   assignment.assign(legend.entries.map(entry => entry.pinned), neighbors, confusions)
+}
+
+// `plan` has the line's strip.
+fn list_lost(
+  drawn: Plan,
+  plan: Plan,
+  line: Line,
+  assigned: [Texture],
+  gauge: Gauge,
+) -> List<SmallRegion> {
+  regions.find(lost.find(drawn, plan, line.reach), 0).map(region => {
+    SmallRegion { region, patch: 0, needed: gauge.needed(assigned[region.feature]) }
+  })
 }
 
 type Sheets { map: Sheet, key: Sheet }

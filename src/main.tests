@@ -478,10 +478,20 @@ test "a line parts its neighbors if its strip is wide enough, and touches them" 
   })
 }
 
-test "a room is measured by what the strip leaves of it" with scenarios {
+test "a room is measured by what the strip leaves of it, and one that it takes is lost"
+    with scenarios {
   with_tool(() => {
-    expect run_walls(painted([(black, 100, 50, 52, 52), (shops, 102, 52, 48, 48)])).small
-      == ["Shops,110,60,32,32,5.92,6.00"]
+    ran = run_walls(painted([
+      (black, 100, 50, 52, 52),
+      (shops, 102, 52, 48, 48),
+      (toilets, 152, 60, 8, 30),
+    ]))
+    expect ran == MarketRun {
+      exit_code: 0,
+      findings: ["Regions too small to feel: 2."],
+      small: ["Shops,110,60,32,32,5.92,6.00", "Toilets,152,60,8,30,0.00,10.00"],
+    }
+
     expect run_walls(painted([(black, 100, 50, 53, 53), (shops, 102, 52, 49, 49)])) == no_findings()
   })
 }

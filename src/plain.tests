@@ -334,3 +334,20 @@ pub fn numbers(plan: Raster<u16>, by_corners: Bool) -> Raster<Int> {
 
   found
 }
+
+// The pixels that a line's strip takes with all of their region, or far from the rest of their
+// name.
+pub fn lost(drawn: Raster<u16>, line: u16, reach: Int) -> Raster<u16> {
+  (left, region) = (with_strip(drawn, line, reach), numbers(drawn, false))
+  var surviving = Set<Int>()
+  for n, own in drawn.pixels {
+    if left.pixels[n] == own { surviving.add(region.pixels[n]) }
+  }
+
+  near = spread(left, 3 * reach)
+  raster(drawn.width, drawn.height, (x, y) => {
+    own = pixel(drawn, x, y)
+    is_lost = not surviving.has(pixel(region, x, y)) or (pixel(near, x, y) & own) == 0
+    if pixel(left, x, y) != own and is_lost { own } else { 0 }
+  })
+}

@@ -8,6 +8,7 @@ import ./features { Feature, max_features }
 import ./gutters { Margins }
 import ./key
 import ./legend { Legend }
+import ./lost
 import ./narrows
 import ./paper { Dpi }
 import ./pictures { Picture }
@@ -146,6 +147,13 @@ spec fn are_confusable(
   0 <= first < assigned.size and 0 <= second < assigned.size and any group in confusions.groups {
     group.has(assigned[first]) and group.has(assigned[second])
   }
+}
+
+// A list has each stretch of lost pixels in its right place, and nothing else.
+pub spec fn are_lost_parts(list: [SmallRegion], layout: Layout) -> Bool {
+  line = layout.line else return list.size == 0
+  parts = lost.lost_parts(layout.drawn, layout.picture(), line.reach)
+  region_rules.are_regions_of(list.map(small => small.region), parts, 0)
 }
 
 // How many dots lie between two others, across or down.

@@ -4,6 +4,7 @@ import ./conversion { Conversion }
 import ./features { Feature }
 import ./paper
 import ./sheet { Sheet }
+import ./too_small { SmallRegion }
 
 // What could mislead the map's reader.
 pub fn warnings(made: Conversion) -> List<Text> {
@@ -41,7 +42,8 @@ pub fn summary(made: Conversion) -> Text {
     lines.push("Pixels that had only a rough match in the legend: {made.unsure.with_commas()}.")
   }
 
-  lines.push("Regions too small to feel: {made.small.size.with_commas()}.")
+  listed = made.small.size + made.lost.size
+  lines.push("Regions too small to feel: {listed.with_commas()}.")
   lines.append(warnings(made))
   lines.join("\n") + "\n"
 }
@@ -59,18 +61,22 @@ fn size_on_paper(made: Conversion, printed: Sheet) -> Text {
 pub fn small_regions(made: Conversion) -> Text {
   var rows = csv.Writer.for_people(',', line_ending: :lf)
   rows.write_row(["name", "left", "top", "width", "height", "patch_mm", "needed_mm"])
-  for small in made.small {
-    region = small.region
-    rows.write_row([
-      made.entries[region.feature].name,
-      "{region.left}",
-      "{region.top}",
-      "{region.right - region.left}",
-      "{region.bottom - region.top}",
-      "{small.patch}",
-      "{small.needed}",
-    ])
-  }
-
+  for small in made.small { add_row(edit rows, name_of(made, small), small) }
+  for part in made.lost { add_row(edit rows, name_of(made, part), part) }
   rows.take_text()
+}
+
+fn name_of(made: Conversion, small: SmallRegion) -> Str { made.entries[small.region.feature].name }
+
+fn add_row(edit rows: csv.Writer, name: Str, small: SmallRegion) {
+  region = small.region
+  rows.write_row([
+    name,
+    "{region.left}",
+    "{region.top}",
+    "{region.right - region.left}",
+    "{region.bottom - region.top}",
+    "{small.patch}",
+    "{small.needed}",
+  ])
 }

@@ -29,7 +29,7 @@ fn Gauge.patch(self, region: Region) -> Mm {
 }
 
 // A finger can't recognize a pattern until it repeats.
-fn Gauge.needed(self, texture: Texture) -> Mm {
+pub fn Gauge.needed(self, texture: Texture) -> Mm {
   if texture is :solid { min_solid_patch } else { max(@min_patch, texture.spacing * 2) }
 }
 
