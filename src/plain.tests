@@ -351,3 +351,29 @@ pub fn lost(drawn: Raster<u16>, line: u16, reach: Int) -> Raster<u16> {
     if pixel(left, x, y) != own and is_lost { own } else { 0 }
   })
 }
+
+// Each two pixels of a line that have some between them but fewer than the gap, and no others in
+// their box. They're given as x and y, and then x and y, in the order that they're read.
+pub fn facing(line: Raster<u16>, gap: Int) -> List<(Int, Int, Int, Int)> {
+  var found = List<(Int, Int, Int, Int)>()
+  sums = totals(line.width, line.height, (x, y) => pixel(line, x, y) != 0)
+  for n, set in line.pixels {
+    if set == 0 { continue }
+    (x, y) = (n % line.width, n / line.width)
+    for other_y in y..min(y + gap + 1, line.height) {
+      for other_x in max(x - gap, 0)..min(x + gap + 1, line.width) {
+        if pixel(line, other_x, other_y) == 0 or (other_y, other_x) <= (y, x) { continue }
+        (left, right) = (min(x, other_x), max(x, other_x) + 1)
+        count = pixel(sums, right, other_y + 1)
+          - pixel(sums, left, other_y + 1)
+          - pixel(sums, right, y)
+          + pixel(sums, left, y)
+        if count == 2 and (right - left > 2 or other_y - y > 1) {
+          found.push((x, y, other_x, other_y))
+        }
+      }
+    }
+  }
+
+  found
+}

@@ -38,6 +38,25 @@ pub fn AnyPlan.features(self) -> Raster<u16> {
   Raster { width: @width, height: @height, pixels }
 }
 
+// Upright and slanted strokes with breaks in them, and specks. The rest is empty.
+pub fn any_line(sample: AnyPlan) -> Raster<u16> {
+  var rng = random.new(sample.seed), pixels = List.filled(sample.width * sample.height, u16(0))
+  for _ in 0..rng.below(16) {
+    (left, top) = (rng.below(sample.width), rng.below(sample.height))
+    (across, down) = [(3, 0), (0, 3), (3, 3), (-3, 3), (3, 1), (-1, 3)][rng.below(6)]
+    (thickness, breaks) = (1 + rng.below(2), 2 + rng.below(60))
+    for n in 0..1 + rng.below(60) {
+      if rng.below(breaks) == 0 { continue }
+      (x, y) = (left + across * n / 3, top + down * n / 3)
+      if 0 <= x < sample.width and y < sample.height {
+        pixels[y * sample.width..][x..min(x + thickness, sample.width)].fill(2)
+      }
+    }
+  }
+
+  Raster { width: sample.width, height: sample.height, pixels }
+}
+
 // A plan that's printed as real ones are, with the usual gutter of 2 mm.
 pub data RealPrint { plan: Raster<u16>, scale: Scale, dpi: Dpi, margin: Size }
 
