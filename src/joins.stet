@@ -14,6 +14,26 @@ pub fn Area.of(plan: Plan) -> Area {
 
 pub spec fn Area.has(self, x: Int, y: Int) -> Bool { @left <= x < @right and @top <= y < @bottom }
 
+pub fn Area.grown(self, distance: Int) -> Area {
+  Area {
+    left: @left - distance,
+    top: @top - distance,
+    right: @right + distance,
+    bottom: @bottom + distance,
+  }
+}
+
+pub fn Area.overlap(self, other: Area) -> Area {
+  (left, top) = (max(@left, other.left), max(@top, other.top))
+  Area { left, top, right: min(@right, other.right), bottom: min(@bottom, other.bottom) }
+}
+
+// The smallest area that holds both.
+pub fn Area.hull(self, other: Area) -> Area {
+  (left, top) = (min(@left, other.left), min(@top, other.top))
+  Area { left, top, right: max(@right, other.right), bottom: max(@bottom, other.bottom) }
+}
+
 // What two pixels of one feature have to share. `slack` is how far one can be beside the other, if
 // it's in the next row.
 pub table Contact | slack: Size {

@@ -377,3 +377,16 @@ pub fn facing(line: Raster<u16>, gap: Int) -> List<(Int, Int, Int, Int)> {
 
   found
 }
+
+// The facing pixels that the line doesn't join within two gaps of their box.
+pub fn openings(line: Raster<u16>, gap: Int) -> List<(Int, Int, Int, Int)> {
+  facing(line, gap).filter(((x, y, other_x, other_y)) => {
+    (left, top) = (max(min(x, other_x) - 2 * gap, 0), max(y - 2 * gap, 0))
+    right = min(max(x, other_x) + 2 * gap + 1, line.width)
+    bottom = min(other_y + 2 * gap + 1, line.height)
+    inside =
+      raster(right - left, bottom - top, (across, down) => pixel(line, left + across, top + down))
+    parts = numbers(inside, true)
+    pixel(parts, x - left, y - top) != pixel(parts, other_x - left, other_y - top)
+  })
+}
