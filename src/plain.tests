@@ -390,3 +390,25 @@ pub fn openings(line: Raster<u16>, gap: Int) -> List<(Int, Int, Int, Int)> {
     pixel(parts, x - left, y - top) != pixel(parts, other_x - left, other_y - top)
   })
 }
+
+// The places that the openings' boxes make, and the fewest pixels between each one's pairs.
+pub fn opening_places(line: Raster<u16>, set: u16, gap: Int) -> List<(Region, Int)> {
+  var fewest = raster(line.width, line.height, (_, _) => gap)
+  for (x, y, other_x, other_y) in openings(line, gap) {
+    between = max((x - other_x).abs(), other_y - y) - 1
+    for row in y..=other_y {
+      for column in min(x, other_x)..=max(x, other_x) {
+        n = row * line.width + column
+        if line.pixels[n] == 0 { fewest.pixels[n] = min(fewest.pixels[n], between) }
+      }
+    }
+  }
+
+  boxes = raster(line.width, line.height, (x, y) => if pixel(fewest, x, y) < gap { set } else { 0 })
+  var places = find_regions(boxes).map(region => (Region { ..region, square: 0 }, gap))
+  for n, number in numbers(boxes, false).pixels {
+    if number >= 0 { places[number].1 = min(places[number].1, fewest.pixels[n]) }
+  }
+
+  places
+}
