@@ -7,9 +7,10 @@ import ./key
 import ./legend { Entry, Legend }
 import ./lost
 import ./matching { Matched, Strays }
+import ./openings
 import ./paper { Dpi, Mm, Scale }
 import ./promises
-import ./raised { Layout, Line, LineWidth }
+import ./raised { Layout, Line, LineWidth, Raised }
 import ./regions
 import ./render
 import ./runs { Plan }
@@ -39,6 +40,7 @@ pub data Conversion {
   assigned: Assignment,
   small: List<SmallRegion>,
   lost: List<SmallRegion>,
+  openings: List<SmallRegion>,
   unsure: Int,
   strays: Strays?,
 }
@@ -65,10 +67,8 @@ pub fn convert(
   }
 
   claim if succeeds {
-    promises.are_lost_parts(result.lost, Layout {
-      drawn: matched.plan.picture(),
-      line: result.line,
-    })
+    layout = Layout { drawn: matched.plan.picture(), line: result.line }
+    promises.are_lost_parts(result.lost, layout) and promises.are_openings(result.openings, layout)
   }
 
   // The report gets the legend's names, and all the doubts about the plan's colors.
@@ -85,7 +85,7 @@ pub fn convert(
   line =
     legend.entries.find_where(entry => entry.pinned == :line).map(n => Line(n, line_width, gauge))
   widened = line.map(asked => asked.raise(drawn))
-  plan = if widened is some(with_strip) { with_strip.plan } else { drawn }
+  plan = if widened is some(made) { made.plan } else { drawn }
   assigned = assign_textures(plan, legend, confusions, gauge)
   (sheets, small) = parallel.both_complete(
     () => draw_sheets(plan, widened?.bare, legend, assigned.textures, gauge, line_width),
@@ -97,11 +97,8 @@ pub fn convert(
     map,
     key: key_sheet,
     small,
-    lost: if line is some(asked) {
-      list_lost(drawn, plan, asked, assigned.textures, gauge)
-    } else {
-      []
-    },
+    lost: if widened is some(made) { list_lost(drawn, made, assigned.textures, gauge) } else { [] },
+    openings: if widened is some(made) { list_openings(made, gauge) } else { [] },
     gauge,
     line,
     entries: legend.entries,
@@ -119,16 +116,16 @@ fn assign_textures(plan: Plan, legend: Legend, confusions: Confusions, gauge: Ga
   assignment.assign(legend.entries.map(entry => entry.pinned), neighbors, confusions)
 }
 
-// `plan` has the line's strip.
-fn list_lost(
-  drawn: Plan,
-  plan: Plan,
-  line: Line,
-  assigned: [Texture],
-  gauge: Gauge,
-) -> List<SmallRegion> {
-  regions.find(lost.find(drawn, plan, line.reach), 0).map(region => {
+fn list_lost(drawn: Plan, made: Raised, assigned: [Texture], gauge: Gauge) -> List<SmallRegion> {
+  regions.find(lost.find(drawn, made.plan, made.line.reach), 0).map(region => {
     SmallRegion { region, patch: 0, needed: gauge.needed(assigned[region.feature]) }
+  })
+}
+
+fn list_openings(made: Raised, gauge: Gauge) -> List<SmallRegion> {
+  openings.find(made.alone, made.line.feature, made.line.gap).map(place => {
+    patch = made.line.printed_opening(place.between, gauge)
+    SmallRegion { region: place.region, patch, needed: raised.min_opening }
   })
 }
 

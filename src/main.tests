@@ -496,6 +496,70 @@ test "a room is measured by what the strip leaves of it, and one that it takes i
   })
 }
 
+// These rows are listed, and one of them is an opening.
+fn one_opening(small: List<Text>) -> MarketRun {
+  findings: List<Text> = ["Regions too small to feel: {small.size}.", "Narrow openings in Wall: 1."]
+  MarketRun { exit_code: 1, findings, small }
+}
+
+test "a doorway that prints under 3 mm is a warning" with scenarios {
+  with_tool(() => {
+    expect run_walls(painted([(black, 200, 0, 2, 200), (white, 200, 90, 2, 18)]))
+      == one_opening(["Opening in Wall,200,90,2,18,2.96,3.00"])
+    expect run_walls(painted([(black, 200, 0, 2, 200), (white, 200, 90, 2, 19)])) == no_findings()
+  })
+}
+
+test "a room's only door is listed if it closes in print" with scenarios {
+  picture = painted([(black, 100, 50, 100, 100), (shops, 102, 52, 96, 96), (white, 140, 148, 6, 2)])
+  with_tool(() => {
+    expect run_walls(picture) == one_opening(["Opening in Wall,140,148,6,2,0.00,3.00"])
+  })
+}
+
+test "a break in a diagonal wall is an opening" with scenarios {
+  picture =
+    plain.raster(400, 200, (x, y) => if x == 100 + y and y is not 90..=99 { black } else { white })
+  with_tool(() => {
+    expect run_walls(picture) == one_opening([
+      "Aisle,118,0,14,14,0.00,6.00",
+      "Aisle,268,186,14,14,0.00,6.00",
+      "Opening in Wall,189,89,12,12,0.93,3.00",
+    ])
+  })
+}
+
+test "a sharp corner between two walls is no opening" with scenarios {
+  picture = plain.raster(400, 200, (x, y) => if x == 100 + y or y == 100 { black } else { white })
+  with_tool(() => {
+    ran = run_walls(picture)
+    expect ran.exit_code == 0 and ran.findings == ["Regions too small to feel: 4."]
+    expect ran.small.size == 4 and ran.small.all(row => row.starts_with("Aisle,"))
+  })
+}
+
+test "a narrow passage is both a lost part and an opening" with scenarios {
+  picture = painted([(black, 100, 92, 200, 16), (shops, 0, 0, 100, 200), (shops, 100, 94, 200, 12)])
+  with_tool(() => {
+    expect run_walls(picture)
+      == one_opening(["Shops,124,94,176,12,0.00,6.00", "Opening in Wall,100,94,200,12,1.43,3.00"])
+  })
+}
+
+test "the warning about openings comes last, and counts their places" with scenarios {
+  picture = painted([
+    (black, 200, 0, 2, 200),
+    (white, 200, 20, 2, 9),
+    (white, 200, 150, 2, 9),
+    (0x00ffff, 0, 0, 50, 50),
+  ])
+  with_tool(() => {
+    findings = run_walls(picture).findings
+    expect findings[findings.size - 2].starts_with("Not in the legend")
+    expect findings.last() == "Narrow openings in Wall: 2."
+  })
+}
+
 fn stalls(count: Int) -> Text {
   List.filled_by(count, n => "\n#{n.hex(1)}84080,Stall {Char(u8('a' + n))},").join("")
 }

@@ -10,6 +10,7 @@ import ./key
 import ./legend { Legend }
 import ./lost
 import ./narrows
+import ./openings
 import ./paper { Dpi }
 import ./pictures { Picture }
 import ./raised { Layout, Line, LineWidth }
@@ -154,6 +155,13 @@ pub spec fn are_lost_parts(list: [SmallRegion], layout: Layout) -> Bool {
   line = layout.line else return list.size == 0
   parts = lost.lost_parts(layout.drawn, layout.picture(), line.reach)
   region_rules.are_regions_of(list.map(small => small.region), parts, 0)
+}
+
+// A list has each place that the narrow openings make, and nothing else.
+pub spec fn are_openings(list: [SmallRegion], layout: Layout) -> Bool {
+  line = layout.line else return list.size == 0
+  boxes = openings.boxes(line.alone(layout.drawn), line.feature, line.gap)
+  region_rules.are_regions_of(list.map(small => small.region), boxes, 0)
 }
 
 // How many dots lie between two others, across or down.

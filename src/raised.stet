@@ -32,6 +32,11 @@ pub fn Line.new(feature: Feature, width: LineWidth, gauge: Gauge) -> Line {
   }
 }
 
+// How wide an opening prints, at the least, if it's drawn with this many pixels between its sides.
+pub fn Line.printed_opening(self, between: Int, gauge: Gauge) -> Mm {
+  paper.millimeters(gauge.scale.dots_within(max(between - 2 * @spread, 0)), gauge.dpi)
+}
+
 // Whether a pixel is within a distance of the drawn line.
 pub spec fn Line.is_near(self, drawn: Picture, distance: Int, x: Int, y: Int) -> Bool {
   any near_y in y - distance..y + distance + 1 {
@@ -53,11 +58,23 @@ pub spec fn Line.is_bare(self, drawn: Picture, x: Int, y: Int) -> Bool {
   @is_near(drawn, @reach, x, y) and not @is_near(drawn, @spread, x, y)
 }
 
-// In `plan`, the strip has the line's feature. `bare` is empty but for the strip's white sides.
-pub data Raised { plan: Plan, bare: Plan }
+pub spec fn Line.alone(self, drawn: Picture) -> Picture {
+  Picture(drawn.width, drawn.height, (x, y) => {
+    if drawn.at(x, y) == features.only(@feature) { drawn.at(x, y) } else { 0 }
+  })
+}
+
+pub data Raised {
+  line: Line,
+  plan: Plan,   // in which the strip has the line's feature
+  alone: Plan,  // empty but for the drawn line
+  bare: Plan,   // empty but for the strip's white sides
+}
 
 pub spec fn Raised.is_of(self, line: Line, drawn: Picture) -> Bool {
-  @plan.picture() == line.with_strip(drawn)
+  @line == line
+    and @plan.picture() == line.with_strip(drawn)
+    and @alone.picture() == line.alone(drawn)
     and (@bare.width, @bare.height) == (@plan.width, @plan.height)
     and every y in 0..drawn.height {
       every x in 0..drawn.width { (@bare.picture().at(x, y) != 0) == line.is_bare(drawn, x, y) }
@@ -71,8 +88,10 @@ pub fn Line.raise(self, drawn: Plan) -> Raised {
   alone = plans.only(drawn, features.only(@feature))
   (black, strip) = (sieve.spread(alone, @spread), sieve.spread(alone, @reach))
   Raised {
+    line: self,
     plan: plans.merged(plans.merged(drawn, strip, :erasure), strip, :union),
     bare: plans.merged(strip, black, :erasure),
+    alone,
   }
 }
 

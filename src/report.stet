@@ -9,7 +9,10 @@ import ./too_small { SmallRegion }
 // What could mislead the map's reader.
 pub fn warnings(made: Conversion) -> List<Text> {
   claim result.size
-    == made.assigned.conflicts.size + Int(not made.assigned.is_best) + Int(made.strays is not none)
+    == made.assigned.conflicts.size
+      + Int(not made.assigned.is_best)
+      + Int(made.strays is not none)
+      + Int(made.openings.size > 0)
 
   var lines = made.assigned.conflicts.map(pair => {
     "Conflict: {describe(made, pair.first)} touches {describe(made, pair.second)}."
@@ -24,6 +27,10 @@ pub fn warnings(made: Conversion) -> List<Text> {
     lines.push(
       "Not in the legend: {strays.count.with_noun("pixel", "pixels")}, starting with {first}."
     )
+  }
+
+  if made.openings.first() is some(opening) {
+    lines.push("Narrow openings in {name_of(made, opening)}: {made.openings.size.with_commas()}.")
   }
 
   lines
@@ -42,7 +49,7 @@ pub fn summary(made: Conversion) -> Text {
     lines.push("Pixels that had only a rough match in the legend: {made.unsure.with_commas()}.")
   }
 
-  listed = made.small.size + made.lost.size
+  listed = made.small.size + made.lost.size + made.openings.size
   lines.push("Regions too small to feel: {listed.with_commas()}.")
   lines.append(warnings(made))
   lines.join("\n") + "\n"
@@ -63,6 +70,10 @@ pub fn small_regions(made: Conversion) -> Text {
   rows.write_row(["name", "left", "top", "width", "height", "patch_mm", "needed_mm"])
   for small in made.small { add_row(edit rows, name_of(made, small), small) }
   for part in made.lost { add_row(edit rows, name_of(made, part), part) }
+  for opening in made.openings {
+    add_row(edit rows, "Opening in {name_of(made, opening)}", opening)
+  }
+
   rows.take_text()
 }
 
