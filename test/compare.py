@@ -13,27 +13,31 @@ def mm(hundredths):
     return f"{hundredths // 100}.{hundredths % 100:02}"
 
 
-def convert(plan, names, table, width, dpi, gutter=200, min_patch=600):
+def convert(plan, names, table, width, dpi, gutter=200, min_patch=600, line_width=150):
     """`plan` is plan.png as plain.Matched reads it, and `table` is the rows of table.csv."""
     files = ["plan.png", "--legend", "legend.csv", "--confusable", "table.csv", "--out", "out"]
     lengths = ["--width", mm(width), "--gutter", mm(gutter), "--min-patch", mm(min_patch)]
+    lengths += ["--line-width", mm(line_width)]
     command = [os.environ["PROGRAM"], *files, *lengths, "--dpi", str(dpi)]
     code = subprocess.run(command, stdout=subprocess.DEVNULL).returncode
     report = Path("out/report.txt").read_text().splitlines()
     key = zip(names, report[3:])
     textures = [re.fullmatch(rf"  {name} \((\w+)\)", line)[1] for name, line in key]
     assert len(set(textures)) == len(names), textures
-    printed = plain.Printed(plan, width, dpi, gutter, min_patch)
+    line = textures.index("line") if "line" in textures else None
+    printed = plain.Printed(plan, width, dpi, gutter, min_patch, line, line_width)
 
     sheet = Sheet("out/map.png")
     assert (sheet.width, sheet.height) == (printed.width, printed.height), command
-    for y, row in enumerate(printed.map(textures)):
-        assert sheet.black_dots(y) == row, (command, "row", y)
+    for y, dots in enumerate(printed.map(textures)):
+        assert sheet.black_dots(y) == dots, (command, "row", y)
 
-    small = [
-        f"{names[name]},{left},{top},{across},{down},{mm(patch)},{mm(needed)}"
-        for name, left, top, across, down, patch, needed, _ in printed.too_small(textures)
-    ]
+    def row(name, left, top, across, down, patch, needed, *_):
+        return f"{names[name]},{left},{top},{across},{down},{mm(patch)},{mm(needed)}"
+
+    openings = [f"Opening in {row(*place)}" for place in printed.openings()]
+    small = [row(*place) for place in printed.too_small(textures) + printed.lost(textures)]
+    small += openings
     assert Path("out/too-small.csv").read_text().splitlines()[1:] == small, (command, small)
 
     rough = f"Pixels that had only a rough match in the legend: {plan.unsure:,}."
@@ -49,6 +53,8 @@ def convert(plan, names, table, width, dpi, gutter=200, min_patch=600):
         count = "1 pixel" if len(plan.strays) == 1 else f"{len(plan.strays):,} pixels"
         first = f"#{color.hex()} at pixel {x},{y}"
         warnings.append(f"Not in the legend: {count}, starting with {first}.")
+    if openings:
+        warnings.append(f"Narrow openings in {names[line]}: {len(openings):,}.")
     assert report[3 + len(names):] == findings + warnings, (command, findings + warnings)
     assert code == (1 if warnings else 0), command
     return code

@@ -91,17 +91,22 @@ def checksums():
     return [f"{zlib.crc32(contents):08x}" for contents in saved]
 
 
-pins = {"Aisle": "blank", "Wall": "solid"}
-rows = [f"#{color},{name},{pins.get(name, '')}\n" for name, color in NAMES.items()]
-Path("legend.csv").write_text("color,name,texture\n" + "".join(rows))
+def write_legend(wall):
+    pins = {"Aisle": "blank", "Wall": wall}
+    rows = [f"#{color},{name},{pins.get(name, '')}\n" for name, color in NAMES.items()]
+    Path("legend.csv").write_text("color,name,texture\n" + "".join(rows))
+
+
 shutil.copy(Path(__file__).parent / "../examples/station/confusable.csv", "table.csv")
 table = [line.split(",") for line in Path("table.csv").read_text().splitlines()]
 runs = []
 write_lines("plan.png", WIDTH, HEIGHT, lines(runs))
 plan = plain.Matched(runs, [(bytes.fromhex(color), n) for n, color in enumerate(NAMES.values())])
-for dpi, expected in [
-    (300, (1, ["6c2b844a", "90a5307f", "31feffc4", "134a242f"])),
-    (1200, (1, ["ba53a2ff", "3a1ed7fc", "7560b3af", "3a13b9dc"])),
+for wall, dpi, expected in [
+    ("solid", 300, (1, ["6c2b844a", "90a5307f", "31feffc4", "134a242f"])),
+    ("solid", 1200, (1, ["ba53a2ff", "3a1ed7fc", "7560b3af", "3a13b9dc"])),
+    ("line", 1200, (1, ["c34cc053", "a633db93", "1efdcb3b", "610ed495"])),
 ]:
+    write_legend(wall)
     found = compare.convert(plan, list(NAMES), table, 420_00, dpi), checksums()
-    assert found == expected, (dpi, found)
+    assert found == expected, (wall, dpi, found)

@@ -174,7 +174,7 @@ def nearest_dots(hundredths, dpi):
 def texture_rows(texture, dpi, width):
     """The rows of a texture, until it repeats."""
     if texture not in PATTERNS:
-        return [{"blank": 0, "solid": span(0, width)}[texture]]
+        return [{"blank": 0, "solid": span(0, width), "line": span(0, width)}[texture]]
     shape = texture.split("_")[0]
     slant = math.sqrt(2) if shape in ["rising", "falling", "crosshatch"] else 1
     period, stroke = (nearest_dots(round(length * slant), dpi) for length in PATTERNS[texture])
@@ -192,8 +192,9 @@ def texture_rows(texture, dpi, width):
 
 
 # ### Regions
-def regions(layer):
-    """Each region as its (y, left, right) stretches, in the order that they're first read."""
+def regions(layer, slack=0):
+    """Each region as its (y, left, right) stretches, in the order that they're first read. With a
+    slack of 1, corners join them too."""
     rows, found = each_row(spans, layer), []
     seen = [set() for _ in rows]
     for top, row in enumerate(rows):
@@ -205,7 +206,8 @@ def regions(layer):
             for y, left, right in region:
                 for next_y in [n for n in [y - 1, y + 1] if 0 <= n < len(rows)]:
                     for other in rows[next_y]:
-                        if other[0] < right and left < other[1] and other not in seen[next_y]:
+                        meets = other[0] < right + slack and left < other[1] + slack
+                        if meets and other not in seen[next_y]:
                             seen[next_y].add(other)
                             region.append((next_y, *other))
             found.append(region)
@@ -230,15 +232,125 @@ def thin(layer, side):
     return without(layer, spread(corners, side - 1 + half, half))
 
 
-class Printed:
-    """What a matched plan gives with these options, whose lengths are in hundredths of a mm."""
+def box_of(region):
+    """Its left, top, width and height."""
+    top, bottom = region[0][0], max(y for y, _, _ in region) + 1
+    left, right = min(x for _, x, _ in region), max(x for _, _, x in region)
+    return left, top, right - left, bottom - top
 
-    def __init__(self, plan, width, dpi, gutter=200, min_patch=600):
-        self.plan, self.dpi, self.min_patch = plan, dpi, min_patch
+
+# ### Lines
+def bits(row):
+    return [x for left, right in spans(row) for x in range(left, right)]
+
+
+def facing(line, gap):
+    """Each two pixels that are alone in their box, with some between them but fewer than the gap.
+    They're given as x, y, x and y, with the higher first."""
+    rows = each_row(spans, line)
+    for y, (row, below) in enumerate(zip(line, line[1:] + [0])):
+        for (_, end), (start, _) in zip(rows[y], rows[y][1:]):
+            if start - end < gap:
+                yield end - 1, y, start, y
+        lower, open_below = range(y + 1, min(y + gap + 1, len(line))), row & ~below
+        columns = open_below
+        for other_y in lower if columns else []:
+            yield from ((x, y, x, other_y) for x in bits(columns & line[other_y]))
+            columns &= ~line[other_y]
+        ends = [(right - 1, 1) for _, right in rows[y]] + [(left, -1) for left, _ in rows[y]]
+        for x, way in [(x, way) for x, way in ends if open_below >> x & 1]:
+            hidden = min(gap + 1, distance_along(rows[y], x + way, way) + 1)
+            for other_y in lower:
+                across = distance_along(rows[other_y], x, way)
+                if across == 0:
+                    break
+                if across < hidden:
+                    hidden = across
+                    if max(across, other_y - y) > 1:
+                        yield x, y, x + way * across, other_y
+
+
+def distance_along(row, x, way):
+    """How far it is to the first pixel of some spans, going one way from `x`."""
+    n = bisect_left(row, (x + 1,))
+    if n > 0 and x < row[n - 1][1]:
+        return 0
+    if way > 0:
+        return row[n][0] - x if n < len(row) else math.inf
+    return x + 1 - row[n - 1][1] if n > 0 else math.inf
+
+
+def openings(line, gap):
+    """The facing pixels that a flood fill doesn't join, within two gaps of their box."""
+    rows = each_row(spans, line)
+    walls = {stretch: n for n, wall in enumerate(regions(line, 1)) for stretch in wall}
+
+    def meeting(y, start, end):
+        first, last = max(bisect_left(rows[y], (start,)) - 1, 0), bisect_left(rows[y], (end,))
+        return [(y, left, right) for left, right in rows[y][first:last] if start < right]
+
+    def is_joined(x, y, other_x, other_y):
+        start, end = min(x, other_x) - 2 * gap, max(x, other_x) + 2 * gap + 1
+        inside = range(max(y - 2 * gap, 0), min(other_y + 2 * gap + 1, len(rows)))
+        reached, (goal,) = meeting(y, x, x + 1), meeting(other_y, other_x, other_x + 1)
+        if walls[reached[0]] != walls[goal]:
+            return False
+        seen = set(reached)
+        for at, left, right in reached:
+            for next_y in [n for n in [at - 1, at + 1] if n in inside]:
+                for other in meeting(next_y, max(left - 1, start), min(right + 1, end)):
+                    if other == goal:
+                        return True
+                    if other not in seen:
+                        seen.add(other)
+                        reached.append(other)
+        return False
+
+    return [pair for pair in facing(line, gap) if not is_joined(*pair)]
+
+
+def opening_places(line, gap):
+    """Each place's region, and the fewest pixels between any of its pairs."""
+    pairs, boxes = openings(line, gap), [0] * len(line)
+    for x, y, other_x, other_y in pairs:
+        across = span(min(x, other_x), max(x, other_x) + 1)
+        boxes[y:other_y + 1] = [row | across for row in boxes[y:other_y + 1]]
+    places, numbers = regions(without(boxes, line)), [[] for _ in line]
+    for number, place in enumerate(places):
+        for y, left, right in place:
+            numbers[y].append((left, right, number))
+    fewest = [gap] * len(places)
+    for x, y, other_x, other_y in pairs:
+        inside_x, inside_y = (x, y + 1) if other_y > y else (x + 1, y)
+        (number,) = [n for left, right, n in numbers[inside_y] if left <= inside_x < right]
+        fewest[number] = min(fewest[number], max(abs(x - other_x), other_y - y) - 1)
+    return list(zip(places, fewest))
+
+
+class Printed:
+    """What a matched plan gives with these options, whose lengths are in hundredths of a mm. `line`
+    is the number of the name that's a line, if there's one."""
+
+    def __init__(self, plan, width, dpi, gutter=200, min_patch=600, line=None, line_width=150):
+        self.plan, self.dpi, self.min_patch, self.line = plan, dpi, min_patch, line
         self.width = nearest_dots(width, dpi)
         self.scale = Fraction(self.width, plan.width)
         self.height = math.ceil(plan.height * self.scale)
         self.margin = math.ceil(Fraction(gutter * dpi, 2 * 2540))
+        self.picture = list(plan.picture)
+        if line is not None:
+            self.spread = self.pixels(line_width) // 2
+            self.reach = self.spread + self.pixels(Fraction(gutter, 2))
+            strip = self.near_line(self.reach)
+            self.picture = [without(layer, strip) for layer in plan.picture]
+            self.picture[line] = strip
+
+    def pixels(self, length):
+        return math.ceil(math.ceil(Fraction(length * self.dpi, 2540)) / self.scale)
+
+    def near_line(self, distance):
+        near = spread(self.plan.picture[self.line], distance, distance)
+        return each_row(lambda row: row & span(0, self.plan.width), near)
 
     def map(self, textures):
         """Each row's black dots."""
@@ -248,16 +360,19 @@ class Printed:
             return sum(span(*(bisect_left(under, x) for x in sides)) for sides in spans(row))
 
         rows = under[:self.height]
-        shown = [each_row(scaled, [layer[y] for y in rows]) for layer in self.plan.picture]
-        black = [0] * self.height
-        for layer, texture in zip(cleared(shown, self.margin, self.margin), textures):
+        shown = [each_row(scaled, [layer[y] for y in rows]) for layer in self.picture]
+        black, inked = [0] * self.height, cleared(shown, self.margin, self.margin)
+        if self.line is not None:
+            widened = self.near_line(self.spread)
+            inked[self.line] = each_row(scaled, [widened[y] for y in rows])
+        for layer, texture in zip(inked, textures):
             ink = texture_rows(texture, self.dpi, self.width)
             for y, row in enumerate(layer):
                 black[y] |= row & ink[y % len(ink)]
         return black
 
     def conflicts(self, textures, table):
-        picture, reach = self.plan.picture, self.felt_side("solid")
+        picture, reach = self.picture, self.felt_side("solid")
         found = []
         for first, texture in enumerate(textures):
             confusable = {other for row in table if texture in row for other in row}
@@ -290,7 +405,7 @@ class Printed:
 
     def too_small(self, textures):
         """The regions and then the narrow parts, as `shortfall` gives them."""
-        picture, (before, after) = self.plan.picture, self.plan_margins()
+        picture, (before, after) = self.picture, self.plan_margins()
         remains, reach = zip(picture, cleared(picture, before, after)), 2 * before + after
         erased = [without(layer, spread(left, reach, reach)) for layer, left in remains]
         narrow = [
@@ -300,18 +415,43 @@ class Printed:
         listed = []
         for layers in [picture, narrow]:
             found = [(region, n) for n, layer in enumerate(layers) for region in regions(layer)]
-            listed += [self.shortfall(region, n, textures[n]) for region, n in sorted(found)]
+            found = [(region, n) for region, n in sorted(found) if n != self.line]
+            listed += [self.shortfall(region, n, textures[n]) for region, n in found]
         return [place for place in dict.fromkeys(listed) if place]
+
+    def lost(self, textures):
+        """A row of too-small.csv for each lost part."""
+        found = []
+        for name, (drawn, kept) in enumerate(zip(self.plan.picture, self.picture)):
+            if self.line in [None, name]:
+                continue
+            lost = without(drawn, spread(kept, 3 * self.reach, 3 * self.reach))
+            for region in regions(drawn):
+                if not any(kept[y] & span(left, right) for y, left, right in region):
+                    for y, left, right in region:
+                        lost[y] |= span(left, right)
+            found += [(region, name) for region in regions(lost)]
+        return [(n, *box_of(region), 0, self.needed(textures[n])) for region, n in sorted(found)]
+
+    def openings(self):
+        """A row of too-small.csv for each place that narrow openings make."""
+        if self.line is None:
+            return []
+        places = opening_places(self.plan.picture[self.line], 2 * self.spread + self.pixels(300))
+        dots = [max(math.floor((fewest - 2 * self.spread) * self.scale), 0) for _, fewest in places]
+        return [
+            (self.line, *box_of(region), count * 2540 // self.dpi, 300)
+            for (region, _), count in zip(places, dots)
+        ]
 
     def shortfall(self, region, name, texture):
         """A row of too-small.csv and then the square's side, or None if it can be felt."""
         needed, enough = self.needed(texture), self.felt_side(texture)
-        top, bottom = region[0][0], max(y for y, _, _ in region) + 1
-        left, right = min(x for _, x, _ in region), max(x for _, _, x in region)
-        rows = [0] * (bottom - top)
+        left, top, across, down = box_of(region)
+        rows = [0] * down
         for y, start, end in region:
             rows[y - top] |= span(start - left, end - left)
         if has_square(rows, enough):
             return None
         square = bisect_left(range(1, enough), True, key=lambda side: not has_square(rows, side))
-        return name, left, top, right - left, bottom - top, self.patch(square), needed, square
+        return name, left, top, across, down, self.patch(square), needed, square

@@ -61,7 +61,7 @@ def filtered(number, row, above):
     return bytes([number, *((byte - guessed) & 255 for byte, guessed in zip(row, guesses))])
 
 
-def check(seed, dpi, zoom):
+def check(seed, dpi, zoom, has_line=False):
     rng = random.Random(f"{seed} {dpi} {zoom}")
     unusual = rng.randint(10, 400), rng.randint(100, 1200)
     gutter, min_patch = rng.choice([(200, 600), (200, 600), unusual])
@@ -86,18 +86,23 @@ def check(seed, dpi, zoom):
     # The last color shares the first name.
     names = [f"name{n}" for n in range(len(COLORS) - 1)]
     pins = [rng.choice([texture, ""]) for texture in rng.sample(TEXTURES, len(names))]
+    if has_line:
+        pins[rng.randrange(1, len(names))] = "line"
     swatches = [(bytes.fromhex(color), n % len(names)) for n, color in enumerate(COLORS)]
     legend = [f"#{color.hex()},{names[n]},{pins[n]}\n" for color, n in swatches]
     Path("legend.csv").write_text("color,name,texture\n" + "".join(legend))
-    table = [rng.sample(TEXTURES, rng.randint(2, 8)) for _ in range(rng.randrange(6))]
+    listed = TEXTURES + ["line"] * has_line
+    table = [rng.sample(listed, rng.randint(2, 8)) for _ in range(rng.randrange(6))]
     Path("table.csv").write_text("".join(",".join(row) + "\n" for row in table))
 
     plan = plain.Matched(plain.each_row(plain.color_runs, rows), swatches)
-    compare.convert(plan, names, table, width, dpi, gutter, min_patch)
+    line_width = rng.choice([150, rng.randint(50, 500)])
+    compare.convert(plan, names, table, width, dpi, gutter, min_patch, line_width)
 
 
 # Give it a number to try other plans.
 first_seed = int(sys.argv[1]) if sys.argv[1:] else 0
 cases = [(dpi, zoom) for dpi in [150, 300, 600, 1200] for zoom in [0.25, 0.47, 1, 2.13, 8]]
-for seed, (dpi, zoom) in enumerate(cases * 2, first_seed):
-    check(seed + seed // 5, dpi, zoom)
+if __name__ == "__main__":
+    for seed, (dpi, zoom) in enumerate(cases * 2, first_seed):
+        check(seed + seed // 5, dpi, zoom)
