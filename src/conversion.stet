@@ -11,6 +11,7 @@ import ./openings
 import ./paper { Dpi, Mm, Scale }
 import ./promises
 import ./raised { Layout, Line, LineWidth, Raised }
+import ./region_rules
 import ./regions
 import ./render
 import ./runs { Plan }
@@ -82,8 +83,7 @@ pub fn convert(
   scale = Scale.to_width(drawn.width, drawn.height, paper.dots(width, dpi)) else fail TooLarge.map
   margin = paper.dots_covering(gutter, dpi).ceil_div(2)
   gauge = Gauge { scale, dpi, margin, min_patch }
-  line =
-    legend.entries.find_where(entry => entry.pinned == :line).map(n => Line(n, line_width, gauge))
+  line = find_line(legend, gauge, settings)
   widened = line.map(asked => asked.raise(drawn))
   plan = if widened is some(made) { made.plan } else { drawn }
   assigned = assign_textures(plan, legend, confusions, gauge)
@@ -93,6 +93,10 @@ pub fn convert(
   )
 
   Sheets { map, key: key_sheet } = take sheets
+  proof if widened is some(made) {
+    promises.map_of_strip(map, drawn.picture(), made, settings, gauge, assigned.textures)
+  }
+
   Conversion {
     map,
     key: key_sheet,
@@ -108,8 +112,20 @@ pub fn convert(
   }
 }
 
+fn find_line(legend: Legend, gauge: Gauge, settings: Settings) -> Line? {
+  proved require gauge.dpi == settings.dpi,
+    gauge.margin == (settings.gutter.units * settings.dpi).ceil_div(2 * 2540)
+  claim promises.is_line_as_asked(result, legend, gauge, settings)
+
+  feature = try legend.entries.find_where(entry => entry.pinned == :line)
+  Line(feature, settings.line_width, gauge)
+}
+
 fn assign_textures(plan: Plan, legend: Legend, confusions: Confusions, gauge: Gauge) -> Assignment {
   claim promises.are_conflicts(result, plan.picture(), gauge, confusions)
+  claim every n, entry in legend.entries {
+    (result.textures.get(n) == :line) == (entry.pinned == :line)
+  }
 
   // Features touch unless there's room between them for a wall that can be felt.
   neighbors = touching.pairs(plan, gauge.felt_side(:solid))
@@ -117,16 +133,32 @@ fn assign_textures(plan: Plan, legend: Legend, confusions: Confusions, gauge: Ga
 }
 
 fn list_lost(drawn: Plan, made: Raised, assigned: [Texture], gauge: Gauge) -> List<SmallRegion> {
-  regions.find(lost.find(drawn, made.plan, made.line.reach), 0).map(region => {
+  proved require drawn.picture().is_full(),
+    made.plan.picture().is_full(),
+    made.is_of(made.line, drawn.picture())
+  claim promises.are_lost_parts(result, Layout { drawn: drawn.picture(), line: made.line })
+
+  found = regions.find(lost.find(drawn, made.plan, made.line.reach), 0)
+  list = found.map(region => {
     SmallRegion { region, patch: 0, needed: gauge.needed(assigned[region.feature]) }
   })
+
+  prove list.map(small => small.region) == found
+  list
 }
 
 fn list_openings(made: Raised, gauge: Gauge) -> List<SmallRegion> {
-  openings.find(made.alone, made.line.feature, made.line.gap).map(place => {
+  spec boxes = openings.boxes(made.alone.picture(), made.line.feature, made.line.gap)
+  claim region_rules.are_regions_of(result.map(small => small.region), boxes, 0)
+
+  found = openings.find(made.alone, made.line.feature, made.line.gap)
+  list = found.map(place => {
     patch = made.line.printed_opening(place.between, gauge)
     SmallRegion { region: place.region, patch, needed: raised.min_opening }
   })
+
+  prove list.map(small => small.region) == found.map(place => place.region)
+  list
 }
 
 type Sheets { map: Sheet, key: Sheet }

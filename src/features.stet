@@ -51,6 +51,12 @@ pub proof fn same_features(first: FeatureSet, second: FeatureSet) {
 
 pub spec fn is_single(set: FeatureSet) -> Bool { set.is_power_of_two() }
 
+pub proof fn one_feature(set: FeatureSet, feature: Feature) {
+  require set == 0 or is_single(set)
+  claim has_bit(set, feature) == (set == only(feature))
+  claim (set & only(feature)) == if set == only(feature) { set } else { 0 }
+}
+
 pub spec fn set_of(has: fn(Feature) -> Bool) -> FeatureSet {
   opaque
 

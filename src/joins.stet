@@ -1,9 +1,12 @@
 // Says which pixels are joined to which, inside any part of a plan.
+part proofs/joins
+
 import graph { UnionFind }
 import ./features { FeatureSet }
 import ./pictures { Picture }
+import ./raster { max_side }
 import ./region_rules { Marks, Pixel }
-import ./runs { Plan }
+import ./runs { Plan, start_of }
 
 // `right` and `bottom` are just outside it. It may hang over the plan's edges.
 pub data Area { left: Int, top: Int, right: Int, bottom: Int }
@@ -13,6 +16,10 @@ pub fn Area.of(plan: Plan) -> Area {
 }
 
 pub spec fn Area.has(self, x: Int, y: Int) -> Bool { @left <= x < @right and @top <= y < @bottom }
+
+pub spec fn Area.is_within(self, other: Area) -> Bool {
+  other.left <= @left and other.top <= @top and @right <= other.right and @bottom <= other.bottom
+}
 
 pub fn Area.grown(self, distance: Int) -> Area {
   Area {
@@ -65,11 +72,7 @@ pub spec fn follow(marks: Marks, picture: Picture, area: Area, contact: Contact)
     every x in 0..picture.width {
       every near_y in y - 1..y + 1 {
         every near_x in x - 1..x + 2 {
-          if picture.at(x, y) != 0
-              and picture.at(near_x, near_y) == picture.at(x, y)
-              and area.has(x, y)
-              and area.has(near_x, near_y)
-              and (near_x == x or near_y == y or contact is :corner) {
+          if are_in_contact(picture, area, contact, x, y, near_x, near_y) {
             marks.at(near_x, near_y) == marks.at(x, y)
           }
         }
@@ -78,18 +81,64 @@ pub spec fn follow(marks: Marks, picture: Picture, area: Area, contact: Contact)
   }
 }
 
+// The two pixels are at most one apart, across and down.
+pub spec fn are_in_contact(
+  picture: Picture,
+  area: Area,
+  contact: Contact,
+  x: Int,
+  y: Int,
+  near_x: Int,
+  near_y: Int,
+) -> Bool {
+  picture.at(x, y) != 0
+    and picture.at(near_x, near_y) == picture.at(x, y)
+    and area.has(x, y)
+    and area.has(near_x, near_y)
+    and (near_x == x or near_y == y or contact is :corner)
+}
+
 // As much of a run as is inside the area.
 type Piece { y: u16, left: u16, right: u16, set: FeatureSet }
 
 inline fn Piece.ends_before(self, x: Int, y: Int) -> Bool { @y < y or (@y == y and @right <= x) }
 
-// Pixels have the same label just if they're joined. Labels rise in the order that their first
-// pixels are read.
+// Labels rise in the order that their first pixels are read.
 pub type Labels { pieces: List<Piece>, roots: List<Size> }
+  claim are_in_order(@pieces) and @roots.size == @pieces.size
+
+// It's -1 for a pixel that has none.
+pub spec fn Labels.label(self, x: Int, y: Int) -> Int {
+  opaque
+
+  @roots.get(piece_at(@pieces, x, y)) else -1
+}
+
+// Each pixel in the area has a label unless it's empty, and two have the same just if they're
+// joined.
+pub spec fn Labels.are_of(self, picture: Picture, area: Area, contact: Contact) -> Bool {
+  (every pixel: Pixel {
+    (@label(pixel.x, pixel.y) >= 0)
+      == (picture.at(pixel.x, pixel.y) != 0 and area.has(pixel.x, pixel.y))
+  })
+    and every one: Pixel {
+      every other: Pixel {
+        if @label(one.x, one.y) >= 0 and @label(other.x, other.y) >= 0 {
+          (@label(one.x, one.y) == @label(other.x, other.y))
+            == are_joined(picture, area, contact, one, other)
+        }
+      }
+    }
+}
 
 pub fn Labels.new(plan: Plan, area: Area, contact: Contact) -> Labels {
+  claim result.are_of(plan.picture(), area, contact)
+
   pieces = pieces_in(plan, area)
-  Labels { roots: linked(pieces, contact).labels(pieces.size), pieces }
+  links = linked(pieces, contact)
+  labels = Labels { roots: links.labels(pieces.size), pieces }
+  proof all_labels(labels, links, plan.picture(), area, contact)
+  labels
 }
 
 // Every label is less than this.
@@ -97,24 +146,40 @@ pub fn Labels.limit(self) -> Size { @pieces.size }
 
 // Returns none if the pixel is empty, or outside the area.
 pub fn Labels.at(self, x: Int, y: Int) -> Size? {
+  claim (result else -1) == @label(x, y)
+
   n = @pieces.partition_point(piece => piece.ends_before(x, y))
+  prove every k in 0..@pieces.size { @pieces[k].ends_before(x, y) == (k < n) }
+  prove piece_at(@pieces, x, y) == -1 or piece_at(@pieces, x, y) == n
   found = try @pieces.get(n)
   if found.y == y and found.left <= x { @roots[n] } else { none }
 }
 
 fn pieces_in(plan: Plan, area: Area) -> List<Piece> {
+  spec picture = plan.picture()
+  claim are_pieces(result, picture, area, 0, picture.height)
+
   var pieces = List<Piece>()
   (start, end) = (max(area.left, 0), min(area.right, plan.width))
   if start >= end { return pieces }
   for y in max(area.top, 0)..min(area.bottom, plan.height) {
+    invariant are_pieces(pieces, picture, area, 0, y)
+
     row = plan.row(y)
     var n = runs.seek(row, 0, start), left = start
     while left < end {
+      invariant start <= left <= end, are_pieces(pieces, picture, area, left, y)
+      invariant left == end
+        or (n < row.size and left == max(start_of(row, n), start) and left < row[n].end)
+
       (right, set) = (min(Int(row[n].end), end), row[n].set)
+      spec before = pieces
       if set != 0 {
         pieces.push(Piece { y: u16(y), left: u16(left), right: u16(right), set })
       }
 
+      proof pictures.run_in_picture(picture, y, row, n)
+      proof one_more_piece(before, pieces, picture, area, u16(y), u16(left), u16(right), set)
       (left, n) = (right, n + 1)
     }
   }
@@ -124,13 +189,40 @@ fn pieces_in(plan: Plan, area: Area) -> List<Piece> {
 
 // Links each piece with those of its feature that it meets in the row above.
 fn linked(pieces: [Piece], contact: Contact) -> UnionFind {
+  proved require are_in_order(pieces)
+  claim links_all(result, pieces, contact, pieces.size), links_only(result, pieces, contact)
+
   var links = UnionFind.new(), first: Size = 0
   for n, piece in pieces {
-    while pieces[first].ends_before(piece.left - contact.slack, piece.y - 1) { first += 1 }
+    invariant links_all(links, pieces, contact, n), links_only(links, pieces, contact), first <= n
+    invariant n == pieces.size or every j in 0..first {
+      pieces[j].ends_before(pieces[n].left - contact.slack, pieces[n].y - 1)
+    }
+
+    while pieces[first].ends_before(piece.left - contact.slack, piece.y - 1) {
+      invariant first <= n,
+        every j in 0..first {
+          pieces[j].ends_before(piece.left - contact.slack, piece.y - 1)
+        }
+
+      first += 1
+    }
 
     var k = first
     while pieces[k].y < piece.y and pieces[k].left < piece.right + contact.slack {
-      if pieces[k].set == piece.set { _ = links.union(k, n) }
+      invariant first <= k <= n,
+        links_all(links, pieces, contact, n),
+        links_only(links, pieces, contact)
+      invariant every j in 0..k {
+        if pieces[j].meets(piece, contact) { links.smallest_in_set(j) == links.smallest_in_set(n) }
+      }
+
+      if pieces[k].set == piece.set {
+        spec before = links
+        _ = links.union(k, n)
+        proof one_more_link(links, before, pieces, contact, k, n)
+      }
+
       k += 1
     }
   }

@@ -211,6 +211,7 @@ simd fn Page.draw_row(self, y: Size, tiles: [Tile], edit canvas: Canvas) {
 
 // Draws row `y` of a sample.
 inline fn Page.draw_sample(self, sample: Sample, tile: Tile, y: Size, edit canvas: Canvas) {
+  require @dots(sample_width) <= canvas.width
   proved require canvas.is_white_from(0)
   claim canvas.width == old canvas.width, canvas.finished == old canvas.finished
   claim @is_sample_row(canvas.line(), sample, tile.pattern, sample.top + y)

@@ -1,11 +1,15 @@
 // Finds what a line's strip takes from other features, where the map's reader would miss it.
+part proofs/lost
+
 import parallel
 import ./features { FeatureSet }
 import ./joins { Area, Labels }
 import ./pictures { Picture }
 import ./plans
+import ./raster { max_side }
 import ./region_rules { Pixel, are_joined }
-import ./runs { Plan, Run }
+import ./regions
+import ./runs { Plan, Run, is_row, set_at, start_of }
 import ./sieve
 
 // The plain version keeps the lost pixels of `drawn`. `left` is the same plan with its strip.
@@ -42,36 +46,92 @@ pub fn find(drawn: Plan, left: Plan, reach: Size) -> Plan {
   claim result.picture() == parts, parts.has_no_mixes()
 
   taken = plans.merged(drawn, left, :difference)
+  kept = plans.merged(drawn, taken, :difference)
+  proof what_is_kept(drawn.picture(), left.picture(), taken.picture(), kept.picture())
   (far, whole) = parallel.both_complete(
     () => plans.merged(taken, sieve.spread(left, 3 * reach), :difference),
-    () => regions_without(drawn, plans.merged(drawn, taken, :difference)),
+    () => regions_without(drawn, kept),
   )
 
-  plans.merged(far, whole, :union)
+  found = plans.merged(far, whole, :union)
+  prove every y in 0..drawn.height {
+    every x in 0..drawn.width { found.picture().at(x, y) == parts.at(x, y) }
+  } by {
+    lost_pixel(drawn.picture(), left.picture(), kept.picture(), reach, x, y)
+  }
+
+  proof pictures.same_pixels(found.picture(), parts)
+  found
 }
 
 // Keeps just the regions of a plan that have no pixel in `part`.
 fn regions_without(plan: Plan, part: Plan) -> Plan {
-  labels = Labels(plan, Area.of(plan), :side)
-  var has_part = List.filled(labels.limit(), false)
-  for y in 0..plan.height {
-    for run in part.row(y) {
-      if run.set != 0 { has_part[label_of(labels, run, y)] = true }
+  spec picture = plan.picture()
+  proved require picture.is_full(), is_part(part.picture(), picture)
+  claim result.width == plan.width, result.height == plan.height
+  claim every y in 0..plan.height {
+    every x in 0..plan.width {
+      result.picture().at(x, y)
+        == if reaches(picture, part.picture(), x, y) { 0 } else { picture.at(x, y) }
     }
   }
 
-  rows = parallel.filled_by(plan.height, y => {
-    var row = List<Run>()
-    for run in plan.row(y) {
-      runs.add(edit row, run.end, if has_part[label_of(labels, run, y)] { 0 } else { run.set })
+  labels = Labels(plan, Area.of(plan), :side)
+  has_part = labels_in(part, labels, proof_only(picture))
+  rows = parallel.filled_by(plan.height, y => row_without(plan, y, labels, has_part))
+  prove every y in 0..plan.height {
+    every x in 0..plan.width {
+      (has_part.get(labels.label(x, y)) == true) == reaches(picture, part.picture(), x, y)
     }
-
-    row
-  })
+  } by {
+    reached(picture, part.picture(), labels, has_part, x, y)
+  }
 
   plans.of_rows(plan.width, plan.height, rows)
 }
 
+// Says of each label whether a pixel of `part` has it.
+fn labels_in(part: Plan, labels: Labels, whole: ProofOnly<Picture>) -> List<Bool> {
+  proved require are_labels(labels, whole), is_part(part.picture(), whole)
+  claim are_seen(result, part.picture(), labels, 0, part.height)
+
+  var has_part = List.filled(labels.limit(), false)
+  for y in 0..part.height {
+    invariant are_seen(has_part, part.picture(), labels, 0, y)
+
+    row = part.row(y)
+    for n, run in row {
+      invariant are_seen(has_part, part.picture(), labels, start_of(row, n), y)
+
+      spec before = has_part
+      if run.set != 0 { has_part[label_of(labels, run, y)] = true }
+      proof one_more_seen(before, has_part, part.picture(), whole, labels, row, n, y)
+    }
+  }
+
+  has_part
+}
+
+// Row `y`, without the pixels whose labels are marked.
+fn row_without(plan: Plan, y: Size, labels: Labels, is_marked: [Bool]) -> List<Run> {
+  proved require are_labels(labels, plan.picture())
+  claim is_without(result, plan.picture(), y, labels, is_marked, plan.width)
+
+  whole = plan.row(y)
+  var row = List<Run>()
+  for n, run in whole {
+    invariant is_without(row, plan.picture(), y, labels, is_marked, start_of(whole, n))
+
+    proof pictures.run_in_picture(plan.picture(), y, whole, n)
+    proof one_label(labels, plan.picture(), y, start_of(whole, n), run.end)
+    runs.add(edit row, run.end, if is_marked[label_of(labels, run, y)] { 0 } else { run.set })
+  }
+
+  row
+}
+
 fn label_of(labels: Labels, run: Run, y: Int) -> Size {
+  claim result == labels.label(run.end - 1, y)
+
   labels.at(run.end - 1, y) else panic("every pixel of the plan has a feature")
 }

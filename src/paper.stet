@@ -71,6 +71,45 @@ pub proof fn dots_showing(scale: Scale, start: Int, end: Int) {
   claim every dot in first..last { start <= dot * scale.plan_width / scale.width < end }
 }
 
+// As many pixels as a count of dots is rounded up to are shown by at least that many dots.
+pub proof fn dots_covered(scale: Scale, start: Int, end: Int, count: Int) {
+  spec (pixels, dots) = (scale.plan_width, scale.width)
+
+  claim if end - start >= (count * pixels).ceil_div(dots) {
+    (end * dots).ceil_div(pixels) - (start * dots).ceil_div(pixels) >= count
+  }
+
+  if end - start >= (count * pixels).ceil_div(dots) { prove (end - start) * dots >= count * pixels }
+}
+
+pub proof fn size_in_dots(scale: Scale) {
+  claim scale.width == (scale.plan_width * scale.width).ceil_div(scale.plan_width)
+  claim scale.height == (scale.plan_height * scale.width).ceil_div(scale.plan_width)
+}
+
+pub proof fn pixel_in_plan(scale: Scale, x: Int, y: Int) {
+  require 0 <= x < scale.width, 0 <= y < scale.height
+  claim 0 <= x * scale.plan_width / scale.width < scale.plan_width
+  claim 0 <= y * scale.plan_width / scale.width < scale.plan_height
+}
+
+// The dots that show the columns within a spread of one, in a plan that has `size`. The spread is
+// half the pixels of `count` dots.
+pub proof fn dots_around(scale: Scale, size: Int, at: Int, spread: Int, count: Int) {
+  spec (pixels, dots) = (scale.plan_width, scale.width)
+  spec first = ((at - spread) * dots).ceil_div(pixels)
+  spec end = ((at + spread + 1) * dots).ceil_div(pixels)
+
+  require 0 <= at < size, count >= 2, spread == (count * pixels).ceil_div(dots) / 2
+
+  claim end - first >= count, max(first, 0) < min(end, (size * dots).ceil_div(pixels))
+  claim every dot in max(first, 0)..end { at - spread <= dot * pixels / dots <= at + spread }
+
+  prove (2 * spread + 1) * dots >= count * pixels, count * pixels >= 2 * pixels
+  prove (spread + 1) * dots >= pixels, (at + 1) * dots <= size * dots, at * dots >= 0
+  dots_showing(scale, max(at - spread, 0), at + spread + 1)
+}
+
 // Dots that are close together show pixels that are close together.
 pub proof fn pixels_under(scale: Scale, dot: Int, other: Int, apart: Int) {
   spec (pixels, dots) = (scale.plan_width, scale.width)

@@ -4,16 +4,19 @@
 import ./assignment { Assignment }
 import ./confusions { Confusions }
 import ./conversion { Settings }
+import ./facing { Facing }
 import ./features { Feature, max_features }
 import ./gutters { Margins }
+import ./joins
 import ./key
 import ./legend { Legend }
 import ./lost
 import ./narrows
 import ./openings
-import ./paper { Dpi }
+import ./paper { Dpi, Scale }
 import ./pictures { Picture }
-import ./raised { Layout, Line, LineWidth }
+import ./raised { Layout, Line, LineWidth, Raised }
+import ./raster
 import ./region_rules { Pixel }
 import ./render
 import ./runs { Plan }
@@ -22,6 +25,7 @@ import ./textures { Texture }
 import ./tile { Tile }
 import ./too_small { Gauge, SmallRegion }
 import ./touching { Pair, are_near }
+import ./unjoined
 
 // The map's width is the nearest in dots, and its gutter is rounded up to an even number of them.
 // An inch is 2,540 of a length's units.
@@ -44,17 +48,14 @@ pub spec fn is_line_as_asked(
   legend.entries.get(found.feature)?.pinned == :line and is_measured(found, gauge, settings)
 }
 
+// A length is rounded up to whole dots, and then up to whole pixels.
 pub spec fn is_measured(line: Line, gauge: Gauge, settings: Settings) -> Bool {
-  line.spread == pixels_of(settings.line_width.units * settings.dpi, 2540, gauge) / 2
-    and line.reach == line.spread + pixels_of(settings.gutter.units * settings.dpi, 2 * 2540, gauge)
-    and line.gap == 2 * line.spread + pixels_of(300 * settings.dpi, 2540, gauge)
-}
-
-// A fraction of dots is rounded up to whole dots, and then up to whole pixels.
-spec fn pixels_of(dots: Int, divisor: Int, gauge: Gauge) -> Int {
-  require divisor > 0
-
-  (dots.ceil_div(divisor) * gauge.scale.plan_width).ceil_div(gauge.scale.width)
+  Settings { dpi, gutter, line_width, .. } = settings
+  (pixels, dots) = (gauge.scale.plan_width, gauge.scale.width)
+  line.spread == ((line_width.units * dpi).ceil_div(2540) * pixels).ceil_div(dots) / 2
+    and line.reach
+      == line.spread + ((gutter.units * dpi).ceil_div(2 * 2540) * pixels).ceil_div(dots)
+    and line.gap == 2 * line.spread + ((300 * dpi).ceil_div(2540) * pixels).ceil_div(dots)
 }
 
 // The scale says which feature is under a dot, and has no say in whether its texture is black. A
@@ -169,7 +170,8 @@ spec fn gap(one: Pixel, other: Pixel) -> Int {
   max((one.x - other.x).abs(), (one.y - other.y).abs()) - 1
 }
 
-// Black dots of two features always have the whole of `--gutter` between them.
+// Black dots of two features always have the whole of `--gutter` between them, even if one is a
+// line.
 pub proof fn gutter_is_clear(
   map: Sheet,
   layout: Layout,
@@ -189,10 +191,114 @@ pub proof fn gutter_is_clear(
 
   claim gap(one, other) * 2540 >= settings.gutter.units * settings.dpi
 
+  if layout.line is some(line) {
+    line_is_left(layout.drawn, line, settings, gauge, one.x, one.y)
+    line_is_left(layout.drawn, line, settings, gauge, other.x, other.y)
+  }
+
+  prove gutters.is_left(shown, gauge.margin, one.x, one.y),
+    gutters.is_left(shown, gauge.margin, other.x, other.y)
   (x, y) = ((one.x + other.x) / 2, (one.y + other.y) / 2)
   if gap(one, other) < 2 * gauge.margin {
     prove shown.at(x, y) == shown.at(one.x, one.y), shown.at(x, y) == shown.at(other.x, other.y)
   }
+}
+
+// Each pixel of the drawn line is printed, as a black square that's `--line-width` wide or more.
+// The sheet's edge may cut it, but never cuts off all of it.
+pub proof fn line_is_printed(
+  map: Sheet,
+  drawn: Picture,
+  line: Line,
+  settings: Settings,
+  gauge: Gauge,
+  assigned: [Texture],
+  pixel: Pixel,
+) {
+  spec (pixels, dots) = (gauge.scale.plan_width, gauge.scale.width)
+  spec left = ((pixel.x - line.spread) * dots).ceil_div(pixels)
+  spec right = ((pixel.x + line.spread + 1) * dots).ceil_div(pixels)
+  spec top = ((pixel.y - line.spread) * dots).ceil_div(pixels)
+  spec bottom = ((pixel.y + line.spread + 1) * dots).ceil_div(pixels)
+
+  require is_as_asked(gauge, drawn, settings), is_measured(line, gauge, settings)
+  require is_plain_map(map, Layout { drawn, line }, gauge, assigned)
+  require drawn.at(pixel.x, pixel.y) == features.only(line.feature)
+
+  claim min(right - left, bottom - top) * 2540 >= settings.line_width.units * settings.dpi
+  claim max(left, 0) < min(right, map.width), max(top, 0) < min(bottom, map.height)
+  claim every y in max(top, 0)..min(bottom, map.height) {
+    every x in max(left, 0)..min(right, map.width) { map.is_black(x, y) }
+  }
+
+  bar = (settings.line_width.units * settings.dpi).ceil_div(2540)
+  paper.dots_around(gauge.scale, drawn.width, pixel.x, line.spread, bar)
+  paper.dots_around(gauge.scale, drawn.height, pixel.y, line.spread, bar)
+  paper.size_in_dots(gauge.scale)
+  prove line.spread <= line.reach
+  prove every y in max(top, 0)..min(bottom, map.height) {
+    every x in max(left, 0)..min(right, map.width) { map.is_black(x, y) }
+  } by {
+    prove line.is_near(drawn, line.spread, x * pixels / dots, y * pixels / dots)
+    prove line.is_near(drawn, line.reach, x * pixels / dots, y * pixels / dots)
+  }
+}
+
+// How many dots lie between the black squares of two pixels of a line, going one way.
+spec fn dots_between(scale: Scale, spread: Int, one: Int, other: Int) -> Int {
+  ((max(one, other) - spread) * scale.width).ceil_div(scale.plan_width)
+    - ((min(one, other) + spread + 1) * scale.width).ceil_div(scale.plan_width)
+}
+
+// No doorway closes unannounced. If two pixels of the line face each other, aren't joined nearby
+// and print under 3 mm apart, then what's between them is in a place that's listed.
+pub proof fn no_doorway_is_hidden(
+  drawn: Picture,
+  line: Line,
+  settings: Settings,
+  gauge: Gauge,
+  list: [SmallRegion],
+  pair: Facing,
+  inside: Pixel,
+) {
+  spec alone = line.alone(drawn)
+  spec (one, other) = (Pixel { x: pair.x, y: pair.y }, Pixel { x: pair.other_x, y: pair.other_y })
+
+  require is_measured(line, gauge, settings), are_openings(list, Layout { drawn, line })
+  require pair.is_in(alone, raster.max_side),
+    pair.box().has(inside.x, inside.y),
+    inside != one,
+    inside != other
+  require not joins.are_joined(alone, unjoined.grown_box(pair, line.gap), :corner, one, other)
+  require dots_between(gauge.scale, line.spread, one.x, other.x) * 2540 < 300 * settings.dpi
+  require dots_between(gauge.scale, line.spread, one.y, other.y) * 2540 < 300 * settings.dpi
+
+  claim any small in list {
+    small.region.left <= inside.x < small.region.right
+      and small.region.top <= inside.y < small.region.bottom
+  }
+
+  needed = (300 * settings.dpi).ceil_div(2540)
+  paper.dots_covered(
+    gauge.scale,
+    min(one.x, other.x) + line.spread + 1,
+    max(one.x, other.x) - line.spread,
+    needed,
+  )
+  paper.dots_covered(
+    gauge.scale,
+    min(one.y, other.y) + line.spread + 1,
+    max(one.y, other.y) - line.spread,
+    needed,
+  )
+  prove pair.between() < line.gap
+  prove unjoined.is_opening(pair, alone, line.gap)
+  prove alone.at(one.x, one.y) != 0,
+    alone.at(other.x, other.y) != 0,
+    alone.at(inside.x, inside.y) == 0
+  boxes = openings.boxes(alone, line.feature, line.gap)
+  prove boxes.at(inside.x, inside.y) != 0
+  prove region_rules.are_joined(boxes, inside, inside.x, inside.y)
 }
 
 // If confusable textures face each other on paper, across less than a gutter and the 1.5 mm that a
@@ -417,5 +523,84 @@ pub proof fn map_of_tiles(
     every x in 0..map.width {
       render.is_inked(shown.at(x, y), tiles, x, y) == is_inked(shown, assigned, gauge.dpi, x, y)
     }
+  }
+}
+
+// The strip is wide enough that the gutter takes no dot within the spread.
+proof fn line_is_left(
+  drawn: Picture,
+  line: Line,
+  settings: Settings,
+  gauge: Gauge,
+  x: Int,
+  y: Int,
+) {
+  spec shown = render.shown(line.with_strip(drawn), gauge.scale)
+  spec (pixels, dots) = (gauge.scale.plan_width, gauge.scale.width)
+  spec (column, row) = (x * pixels / dots, y * pixels / dots)
+
+  require is_as_asked(gauge, drawn, settings),
+    is_measured(line, gauge, settings),
+    shown.has_pixel(x, y)
+
+  claim if line.is_near(drawn, line.spread, column, row) {
+    line.is_near(drawn, line.reach, column, row)
+      and shown.at(x, y) == features.only(line.feature)
+      and gutters.is_left(shown, gauge.margin, x, y)
+  }
+
+  half = (gauge.margin * pixels).ceil_div(dots)
+  prove gauge.margin == (settings.gutter.units * settings.dpi).ceil_div(2 * 2540)
+  prove line.reach == line.spread + half, half >= 0
+  if line.is_near(drawn, line.spread, column, row) {
+    prove every near_y in max(y - gauge.margin, 0)..min(y + gauge.margin + 1, shown.height) {
+      every near_x in max(x - gauge.margin, 0)..min(x + gauge.margin + 1, shown.width) {
+        shown.at(near_x, near_y) == features.only(line.feature)
+      }
+    } by {
+      paper.pixels_under(gauge.scale, x, near_x, gauge.margin)
+      paper.pixels_under(gauge.scale, near_x, x, gauge.margin)
+      paper.pixels_under(gauge.scale, y, near_y, gauge.margin)
+      paper.pixels_under(gauge.scale, near_y, y, gauge.margin)
+      paper.pixel_in_plan(gauge.scale, near_x, near_y)
+      prove line.is_near(drawn, line.reach, near_x * pixels / dots, near_y * pixels / dots)
+    }
+
+    prove shown.at(x, y) == features.only(line.feature)
+  }
+}
+
+// Inking a strip, but for its bare sides, gives the plain map.
+pub proof fn map_of_strip(
+  map: Sheet,
+  drawn: Picture,
+  made: Raised,
+  settings: Settings,
+  gauge: Gauge,
+  assigned: [Texture],
+) {
+  spec line = made.line
+  spec shown = render.shown(line.with_strip(drawn), gauge.scale)
+  spec (pixels, dots) = (gauge.scale.plan_width, gauge.scale.width)
+
+  require is_as_asked(gauge, drawn, settings), is_measured(line, gauge, settings)
+  require made.is_of(line, drawn), assigned.get(line.feature) == :line
+  require is_drawn(map, made.plan.picture(), made.bare, gauge, assigned)
+
+  claim is_plain_map(map, Layout { drawn, line }, gauge, assigned)
+
+  bare = render.shown(made.bare.picture(), gauge.scale)
+  prove every y in 0..map.height {
+    every x in 0..map.width {
+      (column, row) = (x * pixels / dots, y * pixels / dots)
+      (bare.at(x, y) != 0) == line.is_bare(drawn, column, row)
+        and if line.is_near(drawn, line.spread, column, row) {
+          gutters.is_left(shown, gauge.margin, x, y) and is_inked(shown, assigned, gauge.dpi, x, y)
+        }
+    }
+  } by {
+    paper.pixel_in_plan(gauge.scale, x, y)
+    line_is_left(drawn, line, settings, gauge, x, y)
+    prove textures.is_black(assigned[line.feature], gauge.dpi, x, y)
   }
 }

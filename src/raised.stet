@@ -22,6 +22,13 @@ pub data Line {
 }
 
 pub fn Line.new(feature: Feature, width: LineWidth, gauge: Gauge) -> Line {
+  spec pixels = gauge.scale.plan_width
+  spec dots = gauge.scale.width
+  claim result.feature == feature
+  claim result.spread == ((width.units * gauge.dpi).ceil_div(2540) * pixels).ceil_div(dots) / 2
+  claim result.reach == result.spread + (gauge.margin * pixels).ceil_div(dots)
+  claim result.gap == 2 * result.spread + ((300 * gauge.dpi).ceil_div(2540) * pixels).ceil_div(dots)
+
   Gauge { scale, dpi, margin, .. } = gauge
   spread = scale.pixels_spanning(paper.dots_covering(width, dpi)) / 2
   Line {
@@ -86,12 +93,50 @@ pub fn Line.raise(self, drawn: Plan) -> Raised {
   claim result.is_of(self, drawn.picture()), result.plan.picture().is_full()
 
   alone = plans.only(drawn, features.only(@feature))
+  proof just_the_line(self, drawn.picture(), alone.picture())
   (black, strip) = (sieve.spread(alone, @spread), sieve.spread(alone, @reach))
-  Raised {
-    line: self,
-    plan: plans.merged(plans.merged(drawn, strip, :erasure), strip, :union),
-    bare: plans.merged(strip, black, :erasure),
-    alone,
+  proof near_the_line(self, drawn.picture(), @spread)
+  proof near_the_line(self, drawn.picture(), @reach)
+  plan = plans.merged(plans.merged(drawn, strip, :erasure), strip, :union)
+  proof pictures.same_pixels(plan.picture(), @with_strip(drawn.picture()))
+  Raised { line: self, plan, alone, bare: plans.merged(strip, black, :erasure) }
+}
+
+proof fn just_the_line(line: Line, drawn: Picture, alone: Picture) {
+  require drawn.is_full(),
+    alone.is_whole(),
+    alone.width == drawn.width,
+    alone.height == drawn.height
+  require every y in 0..drawn.height {
+    every x in 0..drawn.width {
+      alone.at(x, y) == (drawn.at(x, y) & features.only(line.feature))
+    }
+  }
+
+  claim alone == line.alone(drawn), alone.has_no_mixes()
+
+  prove every y in 0..drawn.height {
+    every x in 0..drawn.width { alone.at(x, y) == line.alone(drawn).at(x, y) }
+  } by {
+    features.one_feature(drawn.at(x, y), line.feature)
+  }
+
+  pictures.same_pixels(alone, line.alone(drawn))
+}
+
+proof fn near_the_line(line: Line, drawn: Picture, distance: Int) {
+  spec (alone, set) = (line.alone(drawn), features.only(line.feature))
+
+  claim every y in 0..drawn.height {
+    every x in 0..drawn.width {
+      alone.near(x, y, distance) == if line.is_near(drawn, distance, x, y) { set } else { 0 }
+    }
+  } by {
+    prove has_bit(alone.near(x, y, distance), line.feature) == line.is_near(drawn, distance, x, y)
+    features.same_features(
+      alone.near(x, y, distance),
+      if line.is_near(drawn, distance, x, y) { set } else { 0 },
+    )
   }
 }
 

@@ -211,15 +211,23 @@ pub fn spread(plan: Plan, radius: Size) -> Plan {
   var spans = List<Span>(), widened = List<Run>(), rows = List<List<Run>>()
   lag = window.lag
   for newest in 0..plan.height + lag {
+    invariant window.is_at(wide, radius, radius, 0, newest), rows.size == max(newest - lag, 0)
+    invariant every y, row in rows { is_spread_row(row, picture, radius, y) }
+
     if newest < plan.height {
       widen_survivors(plan.row(newest), 0, Margins { before: radius, after: radius }, edit spans)
       overlay(spans, 0, u16(plan.width), edit widened)
+      proof row_spread_across(picture, radius, newest, plan.line(newest), spans, widened)
       window.add(widened)
     } else {
       window.add_empty()
     }
 
-    if newest >= lag { rows.push(window.union()) }
+    if newest >= lag {
+      near = window.union()
+      proof row_spread(picture, radius, newest - lag, near)
+      rows.push(near)
+    }
   }
 
   plans.of_rows(plan.width, plan.height, rows)

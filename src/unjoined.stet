@@ -7,17 +7,18 @@ import ./region_rules { Pixel }
 import ./runs { Plan }
 
 // The plain version: whether two pixels of a line make a narrow opening.
-pub spec fn is_opening(pair: Facing, line: Picture, gap: Int) -> Bool {
-  box = pair.box()
-  grown = Area {
-    left: box.left - 2 * gap,
-    top: box.top - 2 * gap,
-    right: box.right + 2 * gap,
-    bottom: box.bottom + 2 * gap,
-  }
-
+pub spec fn is_opening(pair: Facing, line: Picture, gap: Size) -> Bool {
   (one, other) = (Pixel { x: pair.x, y: pair.y }, Pixel { x: pair.other_x, y: pair.other_y })
-  pair.is_in(line, gap) and not joins.are_joined(line, grown, :corner, one, other)
+  pair.is_in(line, gap) and not joins.are_joined(line, grown_box(pair, gap), :corner, one, other)
+}
+
+pub spec fn grown_box(pair: Facing, gap: Size) -> Area {
+  Area {
+    left: min(pair.x, pair.other_x) - 2 * gap,
+    top: pair.other_y - 2 * gap,
+    right: max(pair.x, pair.other_x) + 1 + 2 * gap,
+    bottom: pair.y + 1 + 2 * gap,
+  }
 }
 
 // Each pair has an area of its own, and two long walls make millions of pairs. So it settles most
@@ -38,7 +39,15 @@ pub fn among(pairs: [Facing], line: Plan, gap: Size) -> List<Facing> {
   middle = (side.of(inner) + side.of(outer)).floor_div(2)
 
   var found = List<Facing>(), lower = List<Facing>(), higher = List<Facing>()
-  for pair in pairs {
+  for n, pair in pairs {
+    invariant every one: Facing {
+      is_kept = pairs[..n].has(one) and is_opening(one, line.picture(), gap)
+      (if found.has(one) { is_kept })
+        and (if lower.has(one) or higher.has(one) { pairs.has(one) })
+        and (if is_kept { found.has(one) or lower.has(one) or higher.has(one) })
+    }
+
+    proof settled(pair, line.picture(), gap, near, inner, far, outer)
     if is_joined(pair, near) { continue }
     if not is_joined(pair, far) {
       found.push(pair)
@@ -55,13 +64,19 @@ pub fn among(pairs: [Facing], line: Plan, gap: Size) -> List<Facing> {
 fn area_of(pair: Facing, gap: Size) -> Area { pair.box().grown(2 * gap) }
 
 fn is_joined(pair: Facing, labels: Labels) -> Bool {
+  claim result == has_one_label(pair, labels)
+
   labels.at(pair.x, pair.y) is some(label) and labels.at(pair.other_x, pair.other_y) == label
 }
 
 // What all the pairs' areas share, and the smallest area that holds them all.
 fn bounds(pairs: [Facing], gap: Size) -> (Area, Area) {
+  claim every pair in pairs { is_between(pair, gap, result.0, result.1) }
+
   var inner = area_of(pairs[0], gap), outer = inner
-  for pair in pairs {
+  for n, pair in pairs {
+    invariant every k in 0..n { is_between(pairs[k], gap, inner, outer) }
+
     area = area_of(pair, gap)
     (inner, outer) = (inner.overlap(area), outer.hull(area))
   }
@@ -78,4 +93,35 @@ fn Side.of(self, area: Area) -> Int {
     :right => area.right
     :bottom => area.bottom
   }
+}
+
+spec fn is_between(pair: Facing, gap: Size, inner: Area, outer: Area) -> Bool {
+  inner.is_within(grown_box(pair, gap)) and grown_box(pair, gap).is_within(outer)
+}
+
+spec fn has_one_label(pair: Facing, labels: Labels) -> Bool {
+  0 <= labels.label(pair.x, pair.y)
+    and labels.label(pair.x, pair.y) == labels.label(pair.other_x, pair.other_y)
+}
+
+proof fn settled(
+  pair: Facing,
+  line: Picture,
+  gap: Size,
+  near: Labels,
+  inner: Area,
+  far: Labels,
+  outer: Area,
+) {
+  require pair.is_in(line, gap), is_between(pair, gap, inner, outer)
+  require near.are_of(line, inner, :corner), far.are_of(line, outer, :corner)
+
+  claim if has_one_label(pair, near) { not is_opening(pair, line, gap) }
+  claim has_one_label(pair, far) or is_opening(pair, line, gap)
+
+  (one, other) = (Pixel { x: pair.x, y: pair.y }, Pixel { x: pair.other_x, y: pair.other_y })
+  joins.joined_in_larger(line, inner, grown_box(pair, gap), :corner, one, other)
+  joins.joined_in_larger(line, grown_box(pair, gap), outer, :corner, one, other)
+  prove line.at(one.x, one.y) != 0, line.at(other.x, other.y) != 0
+  prove far.label(one.x, one.y) >= 0, far.label(other.x, other.y) >= 0
 }

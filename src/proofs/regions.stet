@@ -29,7 +29,7 @@ proof fn joined_through(picture: Picture, first: Pixel, middle: Pixel, last: Pix
   claim is_with(picture, first, last), is_with(picture, last, first)
 }
 
-proof fn joined_along(picture: Picture, start: Pixel, end: Int) {
+pub proof fn joined_along(picture: Picture, start: Pixel, end: Int) {
   require picture.at(start.x, start.y) != 0, start.x < end
   require every x in start.x..end { picture.at(x, start.y) == picture.at(start.x, start.y) }
   decreases end - start.x

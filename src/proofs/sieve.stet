@@ -46,6 +46,68 @@ spec fn spread_across(picture: Picture, radius: Int) -> Picture {
   })
 }
 
+spec fn is_spread_row(row: [Run], picture: Picture, radius: Int, y: Int) -> Bool {
+  is_row(row, picture.width)
+    and every x in 0..picture.width { set_at(row, x) == picture.near(x, y, radius) }
+}
+
+proof fn row_spread_across(
+  picture: Picture,
+  radius: Size,
+  y: Int,
+  row: [Run],
+  spans: [Span],
+  widened: [Run],
+) {
+  spec wide = spread_across(picture, radius)
+
+  require picture.has_no_mixes(), 0 <= y < picture.height, picture.has_row(y, row)
+  require are_widened(spans, row, 0, Margins { before: radius, after: radius }, picture.width)
+  require is_overlaid(widened, spans, 0), width_of(widened) == picture.width
+
+  claim wide.has_row(y, widened)
+
+  prove every x in 0..picture.width {
+    every feature in 0..max_features {
+      has_bit(picture.at(x, y), feature) == (set_at(row, x) == features.only(feature))
+    }
+  } by {
+    features.one_feature(picture.at(x, y), feature)
+  }
+
+  prove every x in 0..picture.width { set_at(widened, x) == wide.at(x, y) } by {
+    prove every feature in 0..max_features {
+      is_covered(spans, feature, x)
+        == any near_x in x - radius..x + radius + 1 { has_bit(picture.at(near_x, y), feature) }
+    }
+
+    features.same_features(set_at(widened, x), wide.at(x, y))
+  }
+}
+
+proof fn row_spread(picture: Picture, radius: Size, y: Int, near: [Run]) {
+  spec top = max(y - min(radius, picture.height), 0)
+  spec bottom = y + min(radius, picture.height) + 1
+  spec wide = spread_across(picture, radius)
+
+  require 0 <= y < picture.height, wide.has_columns(top, bottom, near)
+
+  claim is_spread_row(near, picture, radius, y)
+
+  prove every x in 0..picture.width { set_at(near, x) == picture.near(x, y, radius) } by {
+    pictures.features_of_columns(wide, x, top, bottom)
+    prove every feature in 0..max_features {
+      every near_y in y - radius..y + radius + 1 {
+        has_bit(wide.at(x, near_y), feature) == any near_x in x - radius..x + radius + 1 {
+          has_bit(picture.at(near_x, near_y), feature)
+        }
+      }
+    }
+
+    features.same_features(set_at(near, x), picture.near(x, y, radius))
+  }
+}
+
 // The spans are in order of their starts, and of their ends too.
 spec fn are_in_order(spans: [Span], width: Int) -> Bool {
   every j in 0..spans.size {

@@ -1,0 +1,397 @@
+part of joins
+
+// ### Being joined
+
+pub proof fn joined_in_larger(
+  picture: Picture,
+  small: Area,
+  large: Area,
+  contact: Contact,
+  one: Pixel,
+  other: Pixel,
+) {
+  require small.is_within(large)
+  claim if are_joined(picture, small, contact, one, other) {
+    are_joined(picture, large, contact, one, other)
+  }
+
+  prove every marks: Marks {
+    if follow(marks, picture, large, contact) { follow(marks, picture, small, contact) }
+  }
+}
+
+// In the whole of a plan, pixels are joined by their sides just when they're in one region.
+pub proof fn joined_in_region(picture: Picture, one: Pixel, other: Pixel) {
+  spec whole = Area { left: 0, top: 0, right: picture.width, bottom: picture.height }
+
+  require 0 <= picture.width <= max_side, 0 <= picture.height <= max_side
+  require picture.at(one.x, one.y) != 0, picture.has_pixel(other.x, other.y)
+
+  claim are_joined(picture, whole, :side, one, other)
+    == region_rules.are_joined(picture, one, other.x, other.y)
+
+  prove every marks: Marks {
+    follow(marks, picture, whole, :side) == marks.follow(picture)
+  } by {
+    prove if follow(marks, picture, whole, :side) { marks.follow(picture) }
+    prove if marks.follow(picture) { follow(marks, picture, whole, :side) } by {
+      prove every y in 0..picture.height {
+        every x in 0..picture.width {
+          if picture.at(x, y) != 0 and picture.at(x + 1, y) == picture.at(x, y) {
+            marks.at(x + 1, y) == marks.at(x, y)
+          }
+        }
+      } by {
+        prove marks.follow_at(picture, x + 1, y)
+      }
+    }
+  }
+
+  sets = Marks(picture, (x, y) => picture.at(x, y))
+  prove sets.follow(picture)
+}
+
+// ### Pieces
+
+spec fn Piece.has(self, x: Int, y: Int) -> Bool { @y == y and @left <= x < @right }
+
+// Which piece has a pixel, or -1.
+spec fn piece_at(pieces: [Piece], x: Int, y: Int) -> Int {
+  opaque
+
+  claim -1 <= result < pieces.size
+  claim if result >= 0 {
+    pieces[result].has(x, y)
+  } else {
+    every piece in pieces { not piece.has(x, y) }
+  }
+
+  pieces.find_where(piece => piece.has(x, y)) else -1
+}
+
+spec fn are_in_order(pieces: [Piece]) -> Bool {
+  every j in 0..pieces.size {
+    pieces[j].left < pieces[j].right
+      and every i in 0..j { pieces[i].ends_before(pieces[j].left, pieces[j].y) }
+  }
+}
+
+spec fn is_piece(piece: Piece, picture: Picture, area: Area) -> Bool {
+  piece.set != 0
+    and area.has(piece.left, piece.y)
+    and piece.right <= area.right
+    and (piece.left == area.left or picture.at(piece.left - 1, piece.y) != piece.set)
+    and every x in piece.left..piece.right { picture.at(x, piece.y) == piece.set }
+}
+
+// Whether these are the pieces that are read before the pixel at `end_x` and `end_y`.
+spec fn are_pieces(pieces: [Piece], picture: Picture, area: Area, end_x: Int, end_y: Int) -> Bool {
+  are_in_order(pieces)
+    and (every piece in pieces {
+      is_piece(piece, picture, area)
+        and (piece.y < end_y or (piece.y == end_y and piece.right <= end_x))
+    })
+    and every y in 0..picture.height {
+      every x in 0..picture.width {
+        if (y < end_y or (y == end_y and x < end_x)) and picture.at(x, y) != 0 and area.has(x, y) {
+          any piece in pieces { piece.has(x, y) }
+        }
+      }
+    }
+}
+
+proof fn one_more_piece(
+  pieces: [Piece],
+  more: [Piece],
+  picture: Picture,
+  area: Area,
+  y: u16,
+  left: u16,
+  right: u16,
+  set: FeatureSet,
+) {
+  spec piece = Piece { y, left, right, set }
+
+  require are_pieces(pieces, picture, area, left, y), left < right
+  require every x in left..right { picture.at(x, y) == set }
+  require if set == 0 {
+    more == pieces
+  } else {
+    more == pieces + [piece] and is_piece(piece, picture, area)
+  }
+
+  claim are_pieces(more, picture, area, right, y)
+}
+
+// ### Links
+
+spec fn Piece.meets(self, below: Piece, contact: Contact) -> Bool {
+  @y + 1 == below.y
+    and @set == below.set
+    and @left < below.right + contact.slack
+    and below.left < @right + contact.slack
+}
+
+// Whether each of the first few pieces is linked with those that it meets above.
+spec fn links_all(links: UnionFind, pieces: [Piece], contact: Contact, count: Int) -> Bool {
+  every n in 0..min(count, pieces.size) {
+    every k in 0..n {
+      if pieces[k].meets(pieces[n], contact) {
+        links.smallest_in_set(k) == links.smallest_in_set(n)
+      }
+    }
+  }
+}
+
+spec fn mark_of(marks: Marks, pieces: [Piece], n: Int) -> Int {
+  if pieces.get(n) is some(piece) { marks.at(piece.left, piece.y) } else { 0 }
+}
+
+spec fn agree_where_met(marks: Marks, pieces: [Piece], contact: Contact) -> Bool {
+  opaque
+
+  every n in 0..pieces.size {
+    every k in 0..n {
+      if pieces[k].meets(pieces[n], contact) {
+        mark_of(marks, pieces, k) == mark_of(marks, pieces, n)
+      }
+    }
+  }
+}
+
+// Whether pieces are only linked through others that meet.
+spec fn links_only(links: UnionFind, pieces: [Piece], contact: Contact) -> Bool {
+  every marks: Marks {
+    if agree_where_met(marks, pieces, contact) {
+      every n in 0..pieces.size {
+        mark_of(marks, pieces, links.smallest_in_set(n)) == mark_of(marks, pieces, n)
+      }
+    }
+  }
+}
+
+proof fn one_more_link(
+  links: UnionFind,
+  before: UnionFind,
+  pieces: [Piece],
+  contact: Contact,
+  k: Int,
+  n: Int,
+) {
+  spec low = min(before.smallest_in_set(k), before.smallest_in_set(n))
+  spec high = max(before.smallest_in_set(k), before.smallest_in_set(n))
+
+  require 0 <= k < n < pieces.size, pieces[k].meets(pieces[n], contact)
+  require links_all(before, pieces, contact, n), links_only(before, pieces, contact)
+  require every j in 0..pieces.size {
+    links.smallest_in_set(j)
+      == if before.smallest_in_set(j) == high { low } else { before.smallest_in_set(j) }
+  }
+
+  claim links_all(links, pieces, contact, n), links_only(links, pieces, contact)
+
+  prove every marks: Marks {
+    if agree_where_met(marks, pieces, contact) {
+      mark_of(marks, pieces, low) == mark_of(marks, pieces, high)
+    }
+  } by {
+    prove mark_of(marks, pieces, k) == mark_of(marks, pieces, n)
+  }
+}
+
+// ### Labels
+
+proof fn same_along(
+  marks: Marks,
+  picture: Picture,
+  area: Area,
+  contact: Contact,
+  piece: Piece,
+  x: Int,
+) {
+  require follow(marks, picture, area, contact),
+    is_piece(piece, picture, area),
+    piece.left <= x < piece.right
+  decreases x - piece.left
+  claim marks.at(x, piece.y) == marks.at(piece.left, piece.y)
+
+  if x > piece.left {
+    same_along(marks, picture, area, contact, piece, x - 1)
+    prove picture.at(x, piece.y) == piece.set, picture.at(x - 1, piece.y) == piece.set
+  }
+}
+
+proof fn same_where_met(
+  marks: Marks,
+  picture: Picture,
+  area: Area,
+  contact: Contact,
+  above: Piece,
+  below: Piece,
+) {
+  require follow(marks, picture, area, contact), above.meets(below, contact)
+  require is_piece(above, picture, area),
+    is_piece(below, picture, area),
+    above.left < above.right,
+    below.left < below.right
+
+  claim marks.at(above.left, above.y) == marks.at(below.left, below.y)
+
+  x = min(max(above.left, below.left), below.right - 1)
+  near_x = min(max(above.left, below.left), above.right - 1)
+  same_along(marks, picture, area, contact, below, x)
+  same_along(marks, picture, area, contact, above, near_x)
+  prove picture.at(x, below.y) == below.set, picture.at(near_x, above.y) == below.set
+  prove x - 1 <= near_x <= x + 1, near_x == x or contact is :corner
+}
+
+spec fn Labels.come_from(
+  self,
+  links: UnionFind,
+  picture: Picture,
+  area: Area,
+  contact: Contact,
+) -> Bool {
+  are_pieces(@pieces, picture, area, 0, picture.height)
+    and links_all(links, @pieces, contact, @pieces.size)
+    and links_only(links, @pieces, contact)
+    and every n, root in @roots { root == links.smallest_in_set(n) }
+}
+
+proof fn label_of_pixel(labels: Labels, picture: Picture, area: Area, x: Int, y: Int) {
+  spec n = piece_at(labels.pieces, x, y)
+
+  require are_pieces(labels.pieces, picture, area, 0, picture.height)
+
+  claim (n >= 0) == (picture.at(x, y) != 0 and area.has(x, y))
+  claim if n >= 0 {
+    labels.label(x, y) == labels.roots[n]
+      and picture.at(x, y) == labels.pieces[n].set
+      and is_piece(labels.pieces[n], picture, area)
+  } else {
+    labels.label(x, y) == -1
+  }
+}
+
+// Pixels that are in contact have one label.
+proof fn in_contact(
+  labels: Labels,
+  links: UnionFind,
+  picture: Picture,
+  area: Area,
+  contact: Contact,
+  x: Int,
+  y: Int,
+  near_x: Int,
+  near_y: Int,
+) {
+  require labels.come_from(links, picture, area, contact)
+  require y - 1 <= near_y <= y,
+    x - 1 <= near_x <= x + 1,
+    near_x == x or near_y == y or contact is :corner
+  require picture.at(x, y) != 0,
+    picture.at(near_x, near_y) == picture.at(x, y),
+    area.has(x, y),
+    area.has(near_x, near_y)
+
+  claim labels.label(near_x, near_y) == labels.label(x, y)
+
+  label_of_pixel(labels, picture, area, x, y)
+  label_of_pixel(labels, picture, area, near_x, near_y)
+  (n, k) = (piece_at(labels.pieces, x, y), piece_at(labels.pieces, near_x, near_y))
+  if near_y == y {
+    prove k == n
+  } else {
+    prove k < n, labels.pieces[k].meets(labels.pieces[n], contact)
+  }
+}
+
+// Marks can't tell a pixel from the piece that it's labeled with.
+proof fn mark_of_label(
+  labels: Labels,
+  links: UnionFind,
+  picture: Picture,
+  area: Area,
+  contact: Contact,
+  marks: Marks,
+  pixel: Pixel,
+) {
+  require labels.come_from(links, picture, area, contact), follow(marks, picture, area, contact)
+  require labels.label(pixel.x, pixel.y) >= 0
+
+  claim marks.at(pixel.x, pixel.y) == mark_of(marks, labels.pieces, labels.label(pixel.x, pixel.y))
+
+  pieces = labels.pieces
+  prove every n in 0..pieces.size {
+    every k in 0..n {
+      if pieces[k].meets(pieces[n], contact) {
+        mark_of(marks, pieces, k) == mark_of(marks, pieces, n)
+      }
+    }
+  } by {
+    same_where_met(marks, picture, area, contact, pieces[k], pieces[n])
+  }
+
+  prove agree_where_met(marks, pieces, contact)
+  label_of_pixel(labels, picture, area, pixel.x, pixel.y)
+  own = piece_at(pieces, pixel.x, pixel.y)
+  same_along(marks, picture, area, contact, pieces[own], pixel.x)
+  prove mark_of(marks, pieces, links.smallest_in_set(own)) == mark_of(marks, pieces, own)
+}
+
+proof fn all_labels(
+  labels: Labels,
+  links: UnionFind,
+  picture: Picture,
+  area: Area,
+  contact: Contact,
+) {
+  require labels.come_from(links, picture, area, contact)
+  claim labels.are_of(picture, area, contact)
+
+  prove every pixel: Pixel {
+    (labels.label(pixel.x, pixel.y) >= 0)
+      == (picture.at(pixel.x, pixel.y) != 0 and area.has(pixel.x, pixel.y))
+  } by {
+    label_of_pixel(labels, picture, area, pixel.x, pixel.y)
+  }
+
+  as_marks = Marks(picture, (x, y) => labels.label(x, y))
+  prove every y in 0..picture.height {
+    every x in 0..picture.width {
+      every near_y in y - 1..y + 1 {
+        every near_x in x - 1..x + 2 {
+          if are_in_contact(picture, area, contact, x, y, near_x, near_y) {
+            as_marks.at(near_x, near_y) == as_marks.at(x, y)
+          }
+        }
+      }
+    }
+  } by {
+    in_contact(labels, links, picture, area, contact, x, y, near_x, near_y)
+  }
+
+  prove follow(as_marks, picture, area, contact)
+  prove every one: Pixel {
+    every other: Pixel {
+      if labels.label(one.x, one.y) >= 0 and labels.label(other.x, other.y) >= 0 {
+        (labels.label(one.x, one.y) == labels.label(other.x, other.y))
+          == are_joined(picture, area, contact, one, other)
+      }
+    }
+  } by {
+    prove picture.has_pixel(one.x, one.y), picture.has_pixel(other.x, other.y)
+    if labels.label(one.x, one.y) == labels.label(other.x, other.y) {
+      prove every marks: Marks {
+        if follow(marks, picture, area, contact) {
+          marks.at(one.x, one.y) == marks.at(other.x, other.y)
+        }
+      } by {
+        mark_of_label(labels, links, picture, area, contact, marks, one)
+        mark_of_label(labels, links, picture, area, contact, marks, other)
+      }
+    } else {
+      prove as_marks.at(one.x, one.y) != as_marks.at(other.x, other.y)
+    }
+  }
+}
