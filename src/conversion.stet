@@ -139,12 +139,9 @@ fn list_lost(drawn: Plan, made: Raised, assigned: [Texture], gauge: Gauge) -> Li
   claim promises.are_lost_parts(result, Layout { drawn: drawn.picture(), line: made.line })
 
   found = regions.find(lost.find(drawn, made.plan, made.line.reach), 0)
-  list = found.map(region => {
+  found.map(region => {
     SmallRegion { region, patch: 0, needed: gauge.needed(assigned[region.feature]) }
   })
-
-  prove list.map(small => small.region) == found
-  list
 }
 
 fn list_openings(made: Raised, gauge: Gauge) -> List<SmallRegion> {
@@ -152,13 +149,10 @@ fn list_openings(made: Raised, gauge: Gauge) -> List<SmallRegion> {
   claim region_rules.are_regions_of(result.map(small => small.region), boxes, 0)
 
   found = openings.find(made.alone, made.line.feature, made.line.gap)
-  list = found.map(place => {
+  found.map(place => {
     patch = made.line.printed_opening(place.between, gauge)
     SmallRegion { region: place.region, patch, needed: raised.min_opening }
   })
-
-  prove list.map(small => small.region) == found.map(place => place.region)
-  list
 }
 
 type Sheets { map: Sheet, key: Sheet }

@@ -79,7 +79,6 @@ fn lower(edit tops: [u16], row: [Run], y: u16) {
       top == if x < start and runs.set_at(row, x) != 0 { y + 1 } else { (old tops)[x] }
     }
 
-    proof runs.pixels_of_run(row, n)
     if run.set != 0 { tops[start..run.end].fill(y + 1) }
     start = run.end
   }
@@ -118,8 +117,6 @@ fn look_up(
           found.push(Facing { x, y, other_x: x, other_y: tops[x] - 1 })
         }
       }
-    } else {
-      proof nothing_upright(exposed, line, gap, y, start, run.end)
     }
 
     start = run.end
@@ -147,9 +144,7 @@ fn look_across(
       found.has(pair) == ((old found).has(pair) or is_across(pair, line, gap, y, start))
     }
 
-    proof pictures.run_in_picture(line, y, row, n)
     if run.set == 0 {
-      proof empty_run(row, n, line, y)
       proof along_run(line, gap, y, start, run.end)
       (has_left, has_right, room) = (start > 0, run.end < tops.size, Int(run.end - start))
       if has_left and has_right and room < gap {
@@ -197,13 +192,9 @@ inline fn look_aslant(
       found.has(pair) == ((old found).has(pair) or is_aslant(pair, line, gap, x, y, step, n - 1))
     }
 
-    if top == y {
-      proof all_hidden(line, gap, x, y, step, n - 1, count)
-      return
-    }
+    if top == y { return }
 
     other_x = u16(x + step * n)
-    proof one_more_column(top, tops, line, gap, x, y, step, n, other_x)
     if tops[other_x] > top {
       top = tops[other_x]
       if n > 1 or top < y { found.push(Facing { x, y, other_x, other_y: u16(top - 1) }) }

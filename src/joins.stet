@@ -149,8 +149,6 @@ pub fn Labels.at(self, x: Int, y: Int) -> Size? {
   claim (result else -1) == @label(x, y)
 
   n = @pieces.partition_point(piece => piece.ends_before(x, y))
-  prove every k in 0..@pieces.size { @pieces[k].ends_before(x, y) == (k < n) }
-  prove piece_at(@pieces, x, y) == -1 or piece_at(@pieces, x, y) == n
   found = try @pieces.get(n)
   if found.y == y and found.left <= x { @roots[n] } else { none }
 }
@@ -163,8 +161,6 @@ fn pieces_in(plan: Plan, area: Area) -> List<Piece> {
   (start, end) = (max(area.left, 0), min(area.right, plan.width))
   if start >= end { return pieces }
   for y in max(area.top, 0)..min(area.bottom, plan.height) {
-    invariant are_pieces(pieces, picture, area, 0, y)
-
     row = plan.row(y)
     var n = runs.seek(row, 0, start), left = start
     while left < end {
@@ -173,13 +169,10 @@ fn pieces_in(plan: Plan, area: Area) -> List<Piece> {
         or (n < row.size and left == max(start_of(row, n), start) and left < row[n].end)
 
       (right, set) = (min(Int(row[n].end), end), row[n].set)
-      spec before = pieces
       if set != 0 {
         pieces.push(Piece { y: u16(y), left: u16(left), right: u16(right), set })
       }
 
-      proof pictures.run_in_picture(picture, y, row, n)
-      proof one_more_piece(before, pieces, picture, area, u16(y), u16(left), u16(right), set)
       (left, n) = (right, n + 1)
     }
   }

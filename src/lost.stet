@@ -97,12 +97,8 @@ fn labels_in(part: Plan, labels: Labels, whole: ProofOnly<Picture>) -> List<Bool
 
   var has_part = List.filled(labels.limit(), false)
   for y in 0..part.height {
-    invariant are_seen(has_part, part.picture(), labels, 0, y)
-
     row = part.row(y)
     for n, run in row {
-      invariant are_seen(has_part, part.picture(), labels, start_of(row, n), y)
-
       spec before = has_part
       if run.set != 0 { has_part[label_of(labels, run, y)] = true }
       proof one_more_seen(before, has_part, part.picture(), whole, labels, row, n, y)
@@ -122,7 +118,6 @@ fn row_without(plan: Plan, y: Size, labels: Labels, is_marked: [Bool]) -> List<R
   for n, run in whole {
     invariant is_without(row, plan.picture(), y, labels, is_marked, start_of(whole, n))
 
-    proof pictures.run_in_picture(plan.picture(), y, whole, n)
     proof one_label(labels, plan.picture(), y, start_of(whole, n), run.end)
     runs.add(edit row, run.end, if is_marked[label_of(labels, run, y)] { 0 } else { run.set })
   }

@@ -48,15 +48,10 @@ pub fn find(line: Plan, feature: Feature, gap: Size) -> List<Place> {
   }
 
   painted = plans.of_rows(line.width, line.height, rows)
-  prove every y in 0..line.height {
-    picture.has_row(y, rows[y]) and painted.picture().has_row(y, rows[y])
-  }
 
   proof pictures.same_pixels(painted.picture(), picture)
   (found, fewest) = (regions.find(painted, 0), fewest_between(painted, shares))
-  places = List.filled_by(found.size, n => Place { region: found[n], between: fewest[n] })
-  prove places.map(place => place.region) == found
-  places
+  List.filled_by(found.size, n => Place { region: found[n], between: fewest[n] })
 }
 
 // Some rows of the boxes. Pairs can be as many as pixels, so `fewest` keeps only what's needed of
@@ -70,9 +65,6 @@ fn Share.new(line: Plan, feature: Feature, gap: Size, top: Size, bottom: Size) -
   end = min(bottom + gap, line.height)
   var pairs = unjoined.among(facing.find(line, gap, top, end), line, gap)
   pairs.sort_by_int(pair => pair.other_y)
-  prove every pair: Facing {
-    pairs.has(pair) == (unjoined.is_opening(pair, line.picture(), gap) and top <= pair.y < end)
-  }
 
   rows = paint(pairs, line, features.only(feature), top, bottom)
   prove every n, row in rows { boxes(line.picture(), feature, gap).has_row(top + n, row) } by {
@@ -113,28 +105,18 @@ fn paint(pairs: [Facing], line: Plan, set: FeatureSet, top: Size, bottom: Size) 
     invariant ends.size == line.width,
       are_ends(ends, last_end, pairs, next, y),
       rows.size == y - top
-    invariant every n, row in rows { is_painted(row, pairs, line.picture(), set, top + n) }
 
     while pairs.get(next) is some(pair) and pair.other_y <= y {
       invariant ends.size == line.width, are_ends(ends, last_end, pairs, next, y)
 
       box = pair.box()
-      spec before = ends
       lengthen(edit ends[box.left..box.right], u16(box.bottom))
-      proof one_more_box(before, ends, last_end, pairs, next, y)
       (last_end, next) = (max(last_end, box.bottom), next + 1)
     }
 
     boxed = if y < last_end { row_of(ends, y, set) } else { [Run { end: u16(line.width), set: 0 }] }
-    proof all_boxes(ends, last_end, pairs, next, y)
-    prove is_row(boxed, line.width),
-      every x in 0..line.width {
-        set_at(boxed, x) == if y < ends[x] { set } else { 0 }
-      }
 
-    row = runs.merged(boxed, line.row(y), :erasure)
-    prove is_painted(row, pairs, line.picture(), set, y)
-    rows.push(row)
+    rows.push(runs.merged(boxed, line.row(y), :erasure))
   }
 
   rows
@@ -155,18 +137,8 @@ fn row_of(ends: [u16], y: Size, set: FeatureSet) -> List<Run> {
 
   var row = List<Run>(), x = 0
   while x < ends.size {
-    invariant 0 <= x <= ends.size, is_row(row, x)
-    invariant every done in 0..x {
-      set_at(row, done) == if y < ends[done] { set } else { 0 }
-    }
-
-    spec start = x
     is_inside = y < ends[x]
-    while x < ends.size and (y < ends[x]) == is_inside {
-      invariant start <= x <= ends.size, every same in start..x { (y < ends[same]) == is_inside }
-
-      x += 1
-    }
+    while x < ends.size and (y < ends[x]) == is_inside { x += 1 }
 
     runs.add(edit row, u16(x), if is_inside { set } else { 0 })
   }

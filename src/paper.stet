@@ -78,8 +78,6 @@ pub proof fn dots_covered(scale: Scale, start: Int, end: Int, count: Int) {
   claim if end - start >= (count * pixels).ceil_div(dots) {
     (end * dots).ceil_div(pixels) - (start * dots).ceil_div(pixels) >= count
   }
-
-  if end - start >= (count * pixels).ceil_div(dots) { prove (end - start) * dots >= count * pixels }
 }
 
 pub proof fn size_in_dots(scale: Scale) {

@@ -236,12 +236,6 @@ pub proof fn line_is_printed(
   paper.dots_around(gauge.scale, drawn.height, pixel.y, line.spread, bar)
   paper.size_in_dots(gauge.scale)
   prove line.spread <= line.reach
-  prove every y in max(top, 0)..min(bottom, map.height) {
-    every x in max(left, 0)..min(right, map.width) { map.is_black(x, y) }
-  } by {
-    prove line.is_near(drawn, line.spread, x * pixels / dots, y * pixels / dots)
-    prove line.is_near(drawn, line.reach, x * pixels / dots, y * pixels / dots)
-  }
 }
 
 // How many dots lie between the black squares of two pixels of a line, going one way.
@@ -291,7 +285,6 @@ pub proof fn no_doorway_is_hidden(
     max(one.y, other.y) - line.spread,
     needed,
   )
-  prove pair.between() < line.gap
   prove unjoined.is_opening(pair, alone, line.gap)
   prove alone.at(one.x, one.y) != 0,
     alone.at(other.x, other.y) != 0,
@@ -550,7 +543,6 @@ proof fn line_is_left(
   }
 
   half = (gauge.margin * pixels).ceil_div(dots)
-  prove gauge.margin == (settings.gutter.units * settings.dpi).ceil_div(2 * 2540)
   prove line.reach == line.spread + half, half >= 0
   if line.is_near(drawn, line.spread, column, row) {
     prove every near_y in max(y - gauge.margin, 0)..min(y + gauge.margin + 1, shown.height) {
@@ -565,8 +557,6 @@ proof fn line_is_left(
       paper.pixel_in_plan(gauge.scale, near_x, near_y)
       prove line.is_near(drawn, line.reach, near_x * pixels / dots, near_y * pixels / dots)
     }
-
-    prove shown.at(x, y) == features.only(line.feature)
   }
 }
 

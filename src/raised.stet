@@ -117,11 +117,7 @@ proof fn just_the_line(line: Line, drawn: Picture, alone: Picture) {
 
   prove every y in 0..drawn.height {
     every x in 0..drawn.width { alone.at(x, y) == line.alone(drawn).at(x, y) }
-  } by {
-    features.one_feature(drawn.at(x, y), line.feature)
   }
-
-  pictures.same_pixels(alone, line.alone(drawn))
 }
 
 proof fn near_the_line(line: Line, drawn: Picture, distance: Int) {

@@ -74,9 +74,7 @@ fn bounds(pairs: [Facing], gap: Size) -> (Area, Area) {
   claim every pair in pairs { is_between(pair, gap, result.0, result.1) }
 
   var inner = area_of(pairs[0], gap), outer = inner
-  for n, pair in pairs {
-    invariant every k in 0..n { is_between(pairs[k], gap, inner, outer) }
-
+  for pair in pairs {
     area = area_of(pair, gap)
     (inner, outer) = (inner.overlap(area), outer.hull(area))
   }
@@ -122,6 +120,4 @@ proof fn settled(
   (one, other) = (Pixel { x: pair.x, y: pair.y }, Pixel { x: pair.other_x, y: pair.other_y })
   joins.joined_in_larger(line, inner, grown_box(pair, gap), :corner, one, other)
   joins.joined_in_larger(line, grown_box(pair, gap), outer, :corner, one, other)
-  prove line.at(one.x, one.y) != 0, line.at(other.x, other.y) != 0
-  prove far.label(one.x, one.y) >= 0, far.label(other.x, other.y) >= 0
 }

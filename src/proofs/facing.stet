@@ -37,20 +37,6 @@ proof fn upright_at(tops: [u16], line: Picture, gap: Int, x: Int, y: Int) {
     if pair.x == x and pair.other_x == x and pair.y == y {
       pair.is_in(line, gap) == (tops[x] > max(y - gap, 0) and pair.other_y == tops[x] - 1)
     }
-  } by {
-    if pair.is_in(line, gap) { corners(pair, line, gap) }
-  }
-}
-
-proof fn nothing_upright(exposed: [Run], line: Picture, gap: Int, y: Int, start: Int, end: Int) {
-  require is_exposed(exposed, line, y),
-    start <= end,
-    every x in start..end { runs.set_at(exposed, x) == 0 }
-
-  claim every pair: Facing {
-    is_upright(pair, line, gap, y, end) == is_upright(pair, line, gap, y, start)
-  } by {
-    if pair.is_in(line, gap) { corners(pair, line, gap) }
   }
 }
 
@@ -90,15 +76,6 @@ spec fn is_empty_run(line: Picture, y: Int, start: Int, end: Int) -> Bool {
     and every x in start..end { line.at(x, y) == 0 }
 }
 
-proof fn empty_run(row: [Run], n: Int, line: Picture, y: Int) {
-  require line.has_row(y, row), 0 <= n < row.size, row[n].set == 0
-  claim is_empty_run(line, y, start_of(row, n), row[n].end)
-
-  pictures.run_in_picture(line, y, row, n)
-  if n > 0 { pictures.run_in_picture(line, y, row, n - 1) }
-  if n + 1 < row.size { pictures.run_in_picture(line, y, row, n + 1) }
-}
-
 proof fn nothing_across(line: Picture, gap: Int, y: Int, start: Int, end: Int) {
   require start <= end, every x in start..end { line.at(x, y) != 0 }
 
@@ -121,13 +98,6 @@ proof fn along_run(line: Picture, gap: Int, y: Int, start: Int, end: Int) {
         or (is_level and end < line.width and end - start < gap)
         or (start > 0 and is_aslant(pair, line, gap, start - 1, y, 1, count))
         or (end < line.width and is_aslant(pair, line, gap, end, y, -1, count)))
-  } by {
-    if pair.is_in(line, gap) and pair.y == y {
-      corners(pair, line, gap)
-      prove pair.other_y == y or line.at(pair.other_x, y) == 0 or pair.other_x == pair.x
-      prove if pair.x == end and start > 0 { pair.other_x >= start - 1 }
-      prove if pair.x == start - 1 and end < line.width { pair.other_x <= end }
-    }
   }
 }
 
@@ -148,44 +118,4 @@ spec fn is_view(top: Int, line: Picture, gap: Int, x: Int, y: Int, step: Int, co
     and every other_y in top..y {
       every other_x in left..right { line.at(other_x, other_y) == 0 }
     }
-}
-
-proof fn all_hidden(line: Picture, gap: Int, x: Int, y: Int, step: Int, seen: Int, count: Int) {
-  require is_view(y, line, gap, x, y, step, seen), 0 <= seen <= count
-
-  claim every pair: Facing {
-    is_aslant(pair, line, gap, x, y, step, count) == is_aslant(pair, line, gap, x, y, step, seen)
-  }
-}
-
-proof fn one_more_column(
-  top: Int,
-  tops: [u16],
-  line: Picture,
-  gap: Int,
-  x: Int,
-  y: Int,
-  step: Int,
-  n: Int,
-  other_x: Int,
-) {
-  require are_tops(tops, line, y - gap, y), 1 <= n <= gap, is_open_beside(line, x, y, step, n)
-  require is_view(top, line, gap, x, y, step, n - 1),
-    other_x == if step > 0 { x + n } else { x - n }
-
-  claim is_view(max(top, tops[other_x]), line, gap, x, y, step, n)
-  claim every pair: Facing {
-    if pair.x == x and pair.y == y and pair.other_x == other_x and pair.other_y < y {
-      pair.is_in(line, gap)
-        == (tops[other_x] > top
-          and pair.other_y == tops[other_x] - 1
-          and (n > 1 or tops[other_x] < y))
-    }
-  } by {
-    if pair.is_in(line, gap) {
-      corners(pair, line, gap)
-      prove pair.other_y >= top
-      prove pair.other_y == tops[other_x] - 1
-    }
-  }
 }

@@ -14,10 +14,6 @@ pub proof fn joined_in_larger(
   claim if are_joined(picture, small, contact, one, other) {
     are_joined(picture, large, contact, one, other)
   }
-
-  prove every marks: Marks {
-    if follow(marks, picture, large, contact) { follow(marks, picture, small, contact) }
-  }
 }
 
 // In the whole of a plan, pixels are joined by their sides just when they're in one region.
@@ -100,29 +96,6 @@ spec fn are_pieces(pieces: [Piece], picture: Picture, area: Area, end_x: Int, en
     }
 }
 
-proof fn one_more_piece(
-  pieces: [Piece],
-  more: [Piece],
-  picture: Picture,
-  area: Area,
-  y: u16,
-  left: u16,
-  right: u16,
-  set: FeatureSet,
-) {
-  spec piece = Piece { y, left, right, set }
-
-  require are_pieces(pieces, picture, area, left, y), left < right
-  require every x in left..right { picture.at(x, y) == set }
-  require if set == 0 {
-    more == pieces
-  } else {
-    more == pieces + [piece] and is_piece(piece, picture, area)
-  }
-
-  claim are_pieces(more, picture, area, right, y)
-}
-
 // ### Links
 
 spec fn Piece.meets(self, below: Piece, contact: Contact) -> Bool {
@@ -189,14 +162,6 @@ proof fn one_more_link(
   }
 
   claim links_all(links, pieces, contact, n), links_only(links, pieces, contact)
-
-  prove every marks: Marks {
-    if agree_where_met(marks, pieces, contact) {
-      mark_of(marks, pieces, low) == mark_of(marks, pieces, high)
-    }
-  } by {
-    prove mark_of(marks, pieces, k) == mark_of(marks, pieces, n)
-  }
 }
 
 // ### Labels
@@ -215,10 +180,7 @@ proof fn same_along(
   decreases x - piece.left
   claim marks.at(x, piece.y) == marks.at(piece.left, piece.y)
 
-  if x > piece.left {
-    same_along(marks, picture, area, contact, piece, x - 1)
-    prove picture.at(x, piece.y) == piece.set, picture.at(x - 1, piece.y) == piece.set
-  }
+  if x > piece.left { same_along(marks, picture, area, contact, piece, x - 1) }
 }
 
 proof fn same_where_met(
@@ -241,8 +203,6 @@ proof fn same_where_met(
   near_x = min(max(above.left, below.left), above.right - 1)
   same_along(marks, picture, area, contact, below, x)
   same_along(marks, picture, area, contact, above, near_x)
-  prove picture.at(x, below.y) == below.set, picture.at(near_x, above.y) == below.set
-  prove x - 1 <= near_x <= x + 1, near_x == x or contact is :corner
 }
 
 spec fn Labels.come_from(
@@ -256,21 +216,6 @@ spec fn Labels.come_from(
     and links_all(links, @pieces, contact, @pieces.size)
     and links_only(links, @pieces, contact)
     and every n, root in @roots { root == links.smallest_in_set(n) }
-}
-
-proof fn label_of_pixel(labels: Labels, picture: Picture, area: Area, x: Int, y: Int) {
-  spec n = piece_at(labels.pieces, x, y)
-
-  require are_pieces(labels.pieces, picture, area, 0, picture.height)
-
-  claim (n >= 0) == (picture.at(x, y) != 0 and area.has(x, y))
-  claim if n >= 0 {
-    labels.label(x, y) == labels.roots[n]
-      and picture.at(x, y) == labels.pieces[n].set
-      and is_piece(labels.pieces[n], picture, area)
-  } else {
-    labels.label(x, y) == -1
-  }
 }
 
 // Pixels that are in contact have one label.
@@ -295,15 +240,6 @@ proof fn in_contact(
     area.has(near_x, near_y)
 
   claim labels.label(near_x, near_y) == labels.label(x, y)
-
-  label_of_pixel(labels, picture, area, x, y)
-  label_of_pixel(labels, picture, area, near_x, near_y)
-  (n, k) = (piece_at(labels.pieces, x, y), piece_at(labels.pieces, near_x, near_y))
-  if near_y == y {
-    prove k == n
-  } else {
-    prove k < n, labels.pieces[k].meets(labels.pieces[n], contact)
-  }
 }
 
 // Marks can't tell a pixel from the piece that it's labeled with.
@@ -332,11 +268,8 @@ proof fn mark_of_label(
     same_where_met(marks, picture, area, contact, pieces[k], pieces[n])
   }
 
-  prove agree_where_met(marks, pieces, contact)
-  label_of_pixel(labels, picture, area, pixel.x, pixel.y)
   own = piece_at(pieces, pixel.x, pixel.y)
   same_along(marks, picture, area, contact, pieces[own], pixel.x)
-  prove mark_of(marks, pieces, links.smallest_in_set(own)) == mark_of(marks, pieces, own)
 }
 
 proof fn all_labels(
@@ -352,8 +285,6 @@ proof fn all_labels(
   prove every pixel: Pixel {
     (labels.label(pixel.x, pixel.y) >= 0)
       == (picture.at(pixel.x, pixel.y) != 0 and area.has(pixel.x, pixel.y))
-  } by {
-    label_of_pixel(labels, picture, area, pixel.x, pixel.y)
   }
 
   as_marks = Marks(picture, (x, y) => labels.label(x, y))
@@ -371,7 +302,6 @@ proof fn all_labels(
     in_contact(labels, links, picture, area, contact, x, y, near_x, near_y)
   }
 
-  prove follow(as_marks, picture, area, contact)
   prove every one: Pixel {
     every other: Pixel {
       if labels.label(one.x, one.y) >= 0 and labels.label(other.x, other.y) >= 0 {
@@ -380,7 +310,6 @@ proof fn all_labels(
       }
     }
   } by {
-    prove picture.has_pixel(one.x, one.y), picture.has_pixel(other.x, other.y)
     if labels.label(one.x, one.y) == labels.label(other.x, other.y) {
       prove every marks: Marks {
         if follow(marks, picture, area, contact) {
@@ -390,8 +319,6 @@ proof fn all_labels(
         mark_of_label(labels, links, picture, area, contact, marks, one)
         mark_of_label(labels, links, picture, area, contact, marks, other)
       }
-    } else {
-      prove as_marks.at(one.x, one.y) != as_marks.at(other.x, other.y)
     }
   }
 }

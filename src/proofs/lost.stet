@@ -22,8 +22,6 @@ proof fn without_one(set: FeatureSet, others: FeatureSet) {
   claim if features.is_single(others) {
     (set & ~others) == if others == set { 0 } else { set }
   }
-
-  prove set == features.only(features.first(set))
 }
 
 spec fn is_kept(drawn: Picture, left: Picture, kept: Picture) -> Bool {
@@ -50,7 +48,6 @@ proof fn what_is_kept(drawn: Picture, left: Picture, taken: Picture, kept: Pictu
       kept.at(x, y) == if left.at(x, y) == drawn.at(x, y) { drawn.at(x, y) } else { 0 }
     }
   } by {
-    without_one(drawn.at(x, y), left.at(x, y))
     without_one(drawn.at(x, y), taken.at(x, y))
   }
 }
@@ -73,11 +70,8 @@ proof fn lost_pixel(drawn: Picture, left: Picture, kept: Picture, reach: Int, x:
     every near_x in x - 3 * reach..x + 3 * reach + 1 {
       has_bit(left.at(near_x, near_y), feature) == (left.at(near_x, near_y) == own)
     }
-  } by {
-    features.one_feature(left.at(near_x, near_y), feature)
   }
 
-  prove has_bit(left.near(x, y, 3 * reach), feature) == not is_far(left, own, 3 * reach, x, y)
   prove far == if left.at(x, y) != own and is_far(left, own, 3 * reach, x, y) { own } else { 0 }
   prove reaches(drawn, kept, x, y) == not is_swallowed(drawn, left, x, y)
   prove are_joined(drawn, Pixel { x, y }, x, y)
@@ -105,8 +99,6 @@ proof fn same_label(labels: Labels, picture: Picture, one: Pixel, other: Pixel) 
   claim labels.label(one.x, one.y) >= 0
   claim (labels.label(one.x, one.y) == labels.label(other.x, other.y))
     == are_joined(picture, one, other.x, other.y)
-
-  prove picture.at(one.x, one.y) != 0, picture.at(other.x, other.y) != 0
 
   joins.joined_in_region(picture, one, other)
 }
@@ -167,16 +159,7 @@ proof fn one_more_seen(
 
   claim are_seen(after, part, labels, row[n].end, y)
 
-  pictures.run_in_picture(part, y, row, n)
-  if row[n].set != 0 {
-    prove every x in start_of(row, n)..row[n].end { whole.at(x, y) == row[n].set } by {
-      prove part.at(x, y) == row[n].set
-    }
-
-    one_label(labels, whole, y, start_of(row, n), row[n].end)
-    prove part.at(row[n].end - 1, y) != 0
-    prove is_in(labels.label(row[n].end - 1, y), part, labels)
-  }
+  if row[n].set != 0 { one_label(labels, whole, y, start_of(row, n), row[n].end) }
 }
 
 spec fn is_without(
@@ -213,6 +196,4 @@ proof fn reached(
   } by {
     same_label(labels, picture, Pixel { x, y }, Pixel { x: other_x, y: other_y })
   }
-
-  prove is_in(labels.label(x, y), part, labels) == reaches(picture, part, x, y)
 }

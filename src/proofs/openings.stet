@@ -31,26 +31,6 @@ spec fn are_ends(ends: [u16], last_end: Int, pairs: [Facing], count: Int, y: Int
     }
 }
 
-proof fn one_more_box(ends: [u16], longer: [u16], last_end: Int, pairs: [Facing], n: Int, y: Int) {
-  require are_ends(ends, last_end, pairs, n, y),
-    n < pairs.size,
-    pairs[n].other_y <= y,
-    longer.size == ends.size
-  require every x, end in longer {
-    end == if spans(pairs[n], x) { max(ends[x], pairs[n].y + 1) } else { ends[x] }
-  }
-
-  claim are_ends(longer, max(last_end, pairs[n].y + 1), pairs, n + 1, y)
-}
-
-proof fn all_boxes(ends: [u16], last_end: Int, pairs: [Facing], count: Int, y: Int) {
-  require are_ends(ends, last_end, pairs, count, y),
-    y >= 0,
-    every n in count..pairs.size { pairs[n].other_y > y }
-
-  claim every x, end in ends { (y < end) == is_boxed(pairs, x, y) }
-}
-
 // A box that covers a row ends within a gap below it.
 proof fn row_of_boxes(
   row: [Run],

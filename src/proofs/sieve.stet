@@ -71,8 +71,6 @@ proof fn row_spread_across(
     every feature in 0..max_features {
       has_bit(picture.at(x, y), feature) == (set_at(row, x) == features.only(feature))
     }
-  } by {
-    features.one_feature(picture.at(x, y), feature)
   }
 
   prove every x in 0..picture.width { set_at(widened, x) == wide.at(x, y) } by {
