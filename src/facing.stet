@@ -23,14 +23,19 @@ pub fn Facing.box(self) -> Area {
   }
 }
 
+// The plain version of the box.
+pub spec fn Facing.spans(self, x: Int, y: Int) -> Bool {
+  min(@x, @other_x) <= x <= max(@x, @other_x) and @other_y <= y <= @y
+}
+
 // The plain version: they're the only pixels of the line in their box, and are apart by less than
 // the gap. `line` is empty everywhere else.
 pub spec fn Facing.is_in(self, line: Picture, gap: Int) -> Bool {
-  box = @box()
+  (left, right) = (min(@x, @other_x), max(@x, @other_x))
   (@other_y < @y or (@other_y == @y and @other_x < @x))
-    and 1 <= @between() < gap
-    and every y in box.top..box.bottom {
-      every x in box.left..box.right {
+    and 1 <= max(right - left, @y - @other_y) - 1 < gap
+    and every y in @other_y..@y + 1 {
+      every x in left..right + 1 {
         (line.at(x, y) != 0) == ((x == @x and y == @y) or (x == @other_x and y == @other_y))
       }
     }

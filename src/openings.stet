@@ -21,9 +21,7 @@ pub data Place { region: Region, between: Int }
 // The plain version gives a feature to the other pixels of every narrow opening's box.
 pub spec fn boxes(line: Picture, feature: Feature, gap: Size) -> Picture {
   Picture(line.width, line.height, (x, y) => {
-    is_inside = any pair: Facing {
-      unjoined.is_opening(pair, line, gap) and pair.box().has(x, y)
-    }
+    is_inside = any pair: Facing { unjoined.is_opening(pair, line, gap) and pair.spans(x, y) }
 
     if is_inside and line.at(x, y) == 0 { features.only(feature) } else { 0 }
   })

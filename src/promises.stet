@@ -260,7 +260,7 @@ pub proof fn no_doorway_is_hidden(
 
   require is_measured(line, gauge, settings), are_openings(list, Layout { drawn, line })
   require pair.is_in(alone, raster.max_side),
-    pair.box().has(inside.x, inside.y),
+    pair.spans(inside.x, inside.y),
     inside != one,
     inside != other
   require not joins.are_joined(alone, unjoined.grown_box(pair, line.gap), :corner, one, other)

@@ -1,5 +1,7 @@
 // Makes room for a raised line. It's widened until it can be felt, and takes a strip of the plan
 // that also holds its half of the gutter.
+part proofs/raised
+
 import ./features { Feature }
 import ./paper { Mm }
 import ./pictures { Picture }
@@ -100,40 +102,6 @@ pub fn Line.raise(self, drawn: Plan) -> Raised {
   plan = plans.merged(plans.merged(drawn, strip, :erasure), strip, :union)
   proof pictures.same_pixels(plan.picture(), @with_strip(drawn.picture()))
   Raised { line: self, plan, alone, bare: plans.merged(strip, black, :erasure) }
-}
-
-proof fn just_the_line(line: Line, drawn: Picture, alone: Picture) {
-  require drawn.is_full(),
-    alone.is_whole(),
-    alone.width == drawn.width,
-    alone.height == drawn.height
-  require every y in 0..drawn.height {
-    every x in 0..drawn.width {
-      alone.at(x, y) == (drawn.at(x, y) & features.only(line.feature))
-    }
-  }
-
-  claim alone == line.alone(drawn), alone.has_no_mixes()
-
-  prove every y in 0..drawn.height {
-    every x in 0..drawn.width { alone.at(x, y) == line.alone(drawn).at(x, y) }
-  }
-}
-
-proof fn near_the_line(line: Line, drawn: Picture, distance: Int) {
-  spec (alone, set) = (line.alone(drawn), features.only(line.feature))
-
-  claim every y in 0..drawn.height {
-    every x in 0..drawn.width {
-      alone.near(x, y, distance) == if line.is_near(drawn, distance, x, y) { set } else { 0 }
-    }
-  } by {
-    prove has_bit(alone.near(x, y, distance), line.feature) == line.is_near(drawn, distance, x, y)
-    features.same_features(
-      alone.near(x, y, distance),
-      if line.is_near(drawn, distance, x, y) { set } else { 0 },
-    )
-  }
 }
 
 // A plan as it's drawn, and its line if it has one.

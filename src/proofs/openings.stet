@@ -5,7 +5,7 @@ spec fn are_rows(rows: [List<Run>], picture: Picture, top: Int, bottom: Int) -> 
 }
 
 spec fn is_boxed(pairs: [Facing], x: Int, y: Int) -> Bool {
-  any pair in pairs { pair.box().has(x, y) }
+  any pair in pairs { pair.spans(x, y) }
 }
 
 spec fn is_painted(row: [Run], pairs: [Facing], line: Picture, set: FeatureSet, y: Int) -> Bool {
@@ -14,7 +14,7 @@ spec fn is_painted(row: [Run], pairs: [Facing], line: Picture, set: FeatureSet, 
   }
 }
 
-spec fn spans(pair: Facing, x: Int) -> Bool {
+spec fn has_column(pair: Facing, x: Int) -> Bool {
   min(pair.x, pair.other_x) <= x <= max(pair.x, pair.other_x)
 }
 
@@ -25,9 +25,9 @@ spec fn are_ends(ends: [u16], last_end: Int, pairs: [Facing], count: Int, y: Int
     and every x, end in ends {
       end <= last_end
         and (every n in 0..count {
-          if spans(pairs[n], x) { pairs[n].y < end }
+          if has_column(pairs[n], x) { pairs[n].y < end }
         })
-        and (end == 0 or any n in 0..count { spans(pairs[n], x) and pairs[n].y + 1 == end })
+        and (end == 0 or any n in 0..count { has_column(pairs[n], x) and pairs[n].y + 1 == end })
     }
 }
 
@@ -52,12 +52,11 @@ proof fn row_of_boxes(
   claim boxes(line, feature, gap).has_row(y, row)
 
   prove every x in 0..line.width {
-    is_boxed(pairs, x, y) == any pair: Facing {
-      unjoined.is_opening(pair, line, gap) and pair.box().has(x, y)
-    }
+    is_boxed(pairs, x, y)
+      == any pair: Facing { unjoined.is_opening(pair, line, gap) and pair.spans(x, y) }
   } by {
     prove every pair: Facing {
-      if unjoined.is_opening(pair, line, gap) and pair.box().has(x, y) { pairs.has(pair) }
+      if unjoined.is_opening(pair, line, gap) and pair.spans(x, y) { pairs.has(pair) }
     } by {
       prove line.at(pair.x, pair.y) != 0
     }
