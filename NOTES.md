@@ -21,7 +21,7 @@ There are none.
 - A pixel within 12 of a legend color takes the nearest one, unless it's a smoothed edge. Any other is a rough match, and lends no name to its neighbors. If it could be a blend of the features within two pixels, it takes the nearest of their colors. That's so if its red, green and blue are each within 12 of the range that those colors span, and, where they belong to exactly two names, it's also within 48 of the straight stretch in RGB between some two of them, which may be of one name. The rest take the nearest in the whole legend, with a warning.
 - A smoothed edge is a pixel within 12 of a legend color that's in no two-by-two block of its name, and is within 12 of the straight stretch in RGB between two legend colors. Those belong to two different names, neither its own, and each name has a pixel within two pixels, across and down. All pixels are judged at once, by the names that they get from being within 12. A block has to lie inside the plan, and any of a name's colors will do.
 - Two names touch when the pixels between them, across and down, are fewer than the side of solid's felt square, whatever lies between. The choice of textures goes by this too.
-- A wall that's no wider than the gutter is erased, and listed as too small. A short piece of one between thick walls needn't be listed.
+- A wall that's no wider than the gutter is erased, and listed as too small, unless it's a line. A short piece of one between thick walls needn't be listed.
 - A region is the pixels of one name that are joined side to side. Two colors with one name have no gutter between them, and there's none at the sheet's edge.
 - A region is too small unless an upright square fits inside its gutter, counting a gutter at the sheet's edge too. The square's side is `--min-patch` or twice the texture's spacing, whichever is more, and 1.5 mm for solid. Small regions are still drawn, and don't change the exit code.
 - A name's felt square is the smallest upright square of the plan's pixels that isn't too small for its texture. A pixel is thin if no felt square that's all of its name, and inside the plan, comes within half that square's side of it, across and down. The half is rounded up to whole pixels.

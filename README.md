@@ -14,14 +14,40 @@ That makes a map 270 mm wide, and saves four files. **Print the two pictures at 
 |-|-|
 | map.png | The map |
 | key.png | A sample of each texture, with its name in braille |
-| too-small.csv | Each region that's too small to feel, and each part of one that's too thin to feel or that the gutter erases: where it is in the plan's pixels, the largest square of texture that's left in it, and the square that it needs |
+| too-small.csv | Each region that's too small to feel, and each part of one that's too thin to feel or that the gutter erases: where it is in the plan's pixels, the largest square of texture that's left in it, and the square that it needs. Then come a line's lost parts and narrow openings |
 | report.txt | The sheets' sizes, the key in words, and any warnings. It's also printed |
 
-The other options are `--dpi` (300), `--gutter` (2 mm) and `--min-patch` (6 mm), which is the side of the smallest square of texture that your reader can feel.
+The other options are `--dpi` (300), `--gutter` (2 mm), `--line-width` (1.5 mm) and `--min-patch` (6 mm), which is the side of the smallest square of texture that your reader can feel.
 
-It exits with 0 when the files are saved, and with 1 if they're saved but there's a conflict or a color that isn't in the legend. 2 means a mistake in an input, and 3 that the files couldn't be saved.
+It exits with 0 when the files are saved, and with 1 if they're saved but there's a conflict, a color that isn't in the legend or a narrow opening. 2 means a mistake in an input, and 3 that the files couldn't be saved.
 
 **What the list leaves out, and adds.** A name's *felt square* is the smallest that can be felt in its texture, with its gutter. With the usual options, that's about 3.6 mm for a solid wall, and from 8 to 12 mm for the rest. A thin part isn't listed where it's within half a felt square of a roomy part of its name, so a bridge that's no longer than one square can be missed. So can a piece of erased wall up to about 4 mm long, between thick walls, which prints as an opening. The tip of a sharp corner may be listed, though the room is large.
+
+## Walls as raised lines
+
+The gutter erases a thin wall. To print it as a line that a finger can follow, give it the texture `line` in the legend:
+
+    color,name,texture
+    white,Aisle,blank
+    black,Wall,line
+    #4caf50,Shops,
+
+However thin it's drawn, it then prints at least `--line-width` wide, which can be from 0.5 to 5 mm. The key shows a bar of that width. The line and half a gutter on each side make a *strip*, which is taken from its neighbors. Conflicts and sizes go by what's left of them, and too-small.csv gets two more kinds of row:
+
+    name,left,top,width,height,patch_mm,needed_mm
+    Shops,124,94,176,12,0.00,6.00
+    Opening in Wall,100,94,200,12,1.43,3.00
+
+- **A lost part** is a region that the strip takes whole, or a part that it takes more than about 5 mm from the rest of its name, with the usual options.
+- **A narrow opening** is a doorway or a passage that may print under 3 mm, and so feel like wall. It's also a warning: "Narrow openings in Wall: 1."
+
+NOTES.md has the exact rules. These are the limits:
+
+- **A line prints thicker than it's drawn,** by about `--line-width`, so a wall of 1 mm prints at 2.5 mm and a doorway loses 1.5 mm. A slanted one is thicker still.
+- **The sheet's edge cuts it.** A wall along the plan's edge can be half as wide, so leave a border.
+- **Lettering in its color is raised too,** and the spaces between letters are listed as openings. Remove it, or give the walls a color of their own.
+- Two sides that the line joins within about 9 mm, with the usual options, count as a corner and not an opening. So the door of a tiny closet can close without a warning. Nor is a gap between the line and another name, or the sheet's edge, an opening.
+- An A3 market at 1200 dpi takes about 80 ms with its walls as a line. Slanted walls that run close together are much slower. That sheet takes half a minute and 1.5 GB if it's hatched all over in the line's color.
 
 ## What you supply
 
@@ -39,8 +65,8 @@ A thin line in a color that the legend lacks is a warning, unless it could be a 
     #4caf50,Shops,,
     orange,Café,,caf⠮
 
-- Each name gets a texture to itself, so there can be 16 names. Rows with the same name share one.
-- Leave `texture` empty to have a pattern chosen. `blank` and `solid` are used only if you ask.
+- Each name gets a texture to itself, and there can be 16 names. Rows with the same name share one.
+- Leave `texture` empty to have a pattern chosen. `blank`, `solid` and `line` are used only if you ask.
 - Labels are uncontracted English braille, without capital signs. For accents, contractions or another language, write the label under `braille`, where Unicode braille patterns are printed as they are.
 
 **The table of confusable textures** is a CSV file with no header. Any two textures on one row are confusable, and `#` starts a comment.
@@ -54,7 +80,7 @@ A thin line in a color that the legend lacks is a warning, unless it could be a 
 | grid_fine | 3 mm |
 | crosshatch | 4 mm |
 | dots_coarse, dots_sparse, horizontal_coarse, vertical_coarse, rising_coarse, falling_coarse, grid_coarse | 5 mm |
-| blank, solid | |
+| blank, solid, line | |
 
 ## How it's checked
 
@@ -62,15 +88,17 @@ A thin line in a color that the legend lacks is a warning, unless it could be a 
 
 The claims compare the fast code with a plain version that goes a pixel at a time. Start with src/promises.stet, and `convert` in src/conversion.stet. Each proof is about a run that finishes. That the program doesn't crash, or refuse a good input, is only tested.
 
-**Proved, from the matched plan to the sheets**
-- **The map.** Every dot is the plain version's, at every scale, gutter and resolution: it's black just when the gutter leaves it, and its texture's formula is black there.
-- **The gutter.** Black dots of two names always have at least `--gutter` between them, across or down.
+**Proved, from the matched plan to the sheets.** If there's a line, its whole strip counts as its name.
+- **The map.** Every dot is the plain version's, at every scale, gutter and resolution: it's black just when the gutter leaves it, and its texture's formula is black there. In a line's strip, it's black just within the spread.
+- **The line.** Each pixel that's matched to it prints as a black square at least `--line-width` wide. The sheet's edge may cut that square, but never all of it.
+- **The gutter.** Black dots of two names always have at least `--gutter` between them, across or down, even if one is the line.
 - **Spacing.** The formulas don't depend on the scale. Each pattern repeats at its spacing, to the nearest dot, and a diagonal one at that times the square root of 2 along a row. The spacings themselves come from a table that's only tested.
 - **Conflicts.** Two names are in conflict just when, somewhere on the plan, fewer pixels lie between them than the side of solid's felt square, and a row of your table has both their textures. That takes in all that have less than a gutter and 1.5 mm between them on paper, whatever lies there. Names that are further apart never conflict, even across lines that are all erased. Each conflict adds a warning.
-- **Size.** The list has every region and narrow part that has no square large enough for `--min-patch` and twice its spacing, or for 1.5 mm if it's solid. It has nothing else, and each one's place is right. A narrow part is a stretch of a region that's thin or erased, as NOTES.md defines them. A square that passes is really printed, with the gutter taking none of that size.
-- **Thin parts.** If no felt square of a pixel's name comes within half that square's side of it, that pixel is in a place that's listed.
-- **Erased walls.** If the gutter leaves nothing of a name within about two gutters of one of its pixels, that pixel is in a place that's listed. The distance is rounded up to the plan's pixels.
-- **The key** has a sample of each texture but blank, in the legend's order, drawn by the map's formula.
+- **Size.** The list has every region and narrow part that has no square large enough for `--min-patch` and twice its spacing, or for 1.5 mm if it's solid. It leaves out the strip, has nothing else but lost parts and openings, and each one's place is right. A narrow part is a stretch of a region that's thin or erased, as NOTES.md defines them. A square that passes is really printed, with the gutter taking none of that size.
+- **Thin parts.** If no felt square of a pixel's name comes within half that square's side of it, that pixel is in the strip or in a place that's listed.
+- **Erased walls.** If the gutter leaves nothing of a name within about two gutters of one of its pixels, that pixel is in the strip or in a place that's listed. The distance is rounded up to the plan's pixels.
+- **Lost parts and openings.** Every one is listed in its right place, by the rules in NOTES.md, and none is made up. If two pixels of the line face each other, aren't joined nearby and print under 3 mm apart, what's between them is in a listed place. Any opening adds a warning. Their order and their patches are only tested.
+- **The key** has a sample of each texture but blank, in the legend's order, drawn by the map's formula. A line's is a bar of `--line-width`, rounded up to dots.
 - **Nothing is missing.** A row's runs are in order and end at its width, a plan has all of its rows, and a sheet has exactly the dots that its width and height call for.
 - **Packing.** A sheet's compressed stream is the form that zlib's standards give to its dots, bit for bit, with the right checksum. That's by our own reading of them, in src/deflate_rules.stet, so two other libraries also read it back in tests.
 
@@ -81,20 +109,20 @@ The claims compare the fast code with a plain version that goes a pixel at a tim
 - Each pixel of a band gets the name that the rules in NOTES.md give it, smoothed edges and all, and the same one as if there were no bands. There's a "Not in the legend" warning just when those rules call for one.
 
 **Checked on every run**
-- No two names get the same texture.
+- No two names get the same texture, and `line` goes just to the name that asked for it.
 - The decoding of a plan's bits isn't proved, so its bytes have to match the file's checksum. If they don't, Stet's own library reads the file instead, and has the last word.
 - Every band arrives, in order.
 - Each block of a sheet's stream has complete codes, with one for each symbol that it uses.
 - Every dot is pure black or white, because a sheet has only one bit for each.
 
 **Only tested**
-- The whole built program gives the map, report and list of small regions that test/plain.py works out from the rules alone. That's tried on an A3 market at 300 and 1200 dpi, and on smoothed plans from a quarter of their size to eight times it, at real gutters, and packed with every filter and each of zlib's strategies. The market's choice of textures and its key are only compared with earlier answers.
+- The whole built program gives the map, report and list of small regions that test/plain.py works out from the rules alone. That's tried on an A3 market at 300 and 1200 dpi, and on smoothed plans from a quarter of their size to eight times it, at real gutters, and packed with every filter and each of zlib's strategies. Both are also tried with a line. The market's choice of textures and its key are only compared with earlier answers.
 - Each step also matches the plain version in src/plain.tests, on generated plans.
 - A smoothed edge that is one pixel thick, with only two regions near it, leaves just those two. Other thin lines in the legend's colors are kept.
 - PNG's chunks, pixel formats and interlacing, and the resolution that's saved with a sheet.
 - Reading the options, the legend and the table.
 - The search keeps the textures that you chose, and finds the fewest conflicts or says that it was cut short. It gives the same answer as the plain one in src/plain_search.tests.
-- The key's braille, and the outline of a blank sample.
+- The key's braille, the outline of a blank sample, and that a line's bar is centered.
 - The words and numbers in report.txt and too-small.csv, and the exit code.
 - A crash, a failing disk or a second run never leaves a map beside another run's key or report.
 
