@@ -49,6 +49,9 @@ pub fn Scale.to_width(plan_width: Side, plan_height: Side, width: Int) -> Scale?
 // The plan's column or row that's shown in this column or row of the map.
 pub fn Scale.pixel_under(self, dot: Int) -> Int { dot * @plan_width / @width }
 
+// The dot under the center of one of the plan's columns or rows, or the later if it's between two.
+pub fn Scale.dot_at_center(self, pixel: Int) -> Int { (2 * pixel + 1) * @width / (2 * @plan_width) }
+
 // How many of the map's columns show the plan's first few.
 pub fn Scale.dots_before(self, pixels: Int) -> Int { (pixels * @width).ceil_div(@plan_width) }
 

@@ -1,0 +1,54 @@
+// The mark that shows where the vendor stands: a disc, in a clearing that makes it easy to find.
+import ./joins { Area }
+import ./paper { Dpi, Mm }
+import ./too_small { Gauge }
+
+const diameter: Mm = 6
+
+// A pixel of the plan, as `--mark` names it.
+pub data Spot { x: Int, y: Int } where x >= 0, y >= 0
+
+pub Spot is Shown {
+  fn text(self) -> Text { "{@x},{@y}" }
+}
+
+pub Spot is FromText {
+  misfit = "must be two whole numbers from 0 up, such as 200,100"
+
+  fn read(text: Str) -> Spot? {
+    (x, y) = text.cut(',')
+    Spot { x: try x.parse_digits(10), y: try (try y).parse_digits(10) }
+  }
+}
+
+// A disc, and where its square is on a sheet, in dots.
+pub data Disc { left: Size, top: Size, side: Size }
+
+// It's worked out without the map's scale, so that can't change it.
+pub fn disc_side(dpi: Dpi) -> Size { paper.dots(diameter, dpi) }
+
+// Distances from the center are doubled, to keep them whole.
+pub fn Disc.is_black(self, x: Int, y: Int) -> Bool {
+  (across, down) = (2 * (x - @left) + 1 - @side, 2 * (y - @top) + 1 - @side)
+  across * across + down * down <= @side * @side
+}
+
+// The clearing is in dots, and ends at the sheet's edges.
+pub data Mark { disc: Disc, clearing: Area }
+
+pub type Misplaced = outside_plan(width: Int, height: Int) | off_sheet
+
+pub fn place(spot: Spot, gauge: Gauge) -> Mark {
+  Gauge { scale, dpi, margin, .. } = gauge
+  if spot.x >= scale.plan_width or spot.y >= scale.plan_height {
+    fail Misplaced.outside_plan(scale.plan_width, scale.plan_height)
+  }
+
+  side = disc_side(dpi)
+  (left, top) = (scale.dot_at_center(spot.x) - side / 2, scale.dot_at_center(spot.y) - side / 2)
+  square = Area { left, top, right: left + side, bottom: top + side }
+  whole_sheet = Area { left: 0, top: 0, right: scale.width, bottom: scale.height }
+  if square.overlap(whole_sheet) != square { fail Misplaced.off_sheet }
+
+  Mark { disc: Disc { left, top, side }, clearing: square.grown(2 * margin).overlap(whole_sheet) }
+}
