@@ -6,6 +6,7 @@ import ./confusions { Confusions }
 import ./key
 import ./legend { Entry, Legend }
 import ./lost
+import ./mark { Mark, Spot }
 import ./matching { Matched, Strays }
 import ./openings
 import ./paper { Dpi, Mm, Scale }
@@ -30,6 +31,7 @@ pub data Settings {
   gutter: Gutter,
   min_patch: MinPatch,
   line_width: LineWidth,
+  spot: Spot? = none,
 }
 
 pub data Conversion {
@@ -37,6 +39,7 @@ pub data Conversion {
   key: Sheet,
   gauge: Gauge,
   line: Line?,
+  marked: Mark?,
   entries: List<Entry>,
   assigned: Assignment,
   small: List<SmallRegion>,
@@ -78,17 +81,18 @@ pub fn convert(
       and (result.unsure, result.strays) == (matched.unsure, matched.strays)
   }
 
-  Settings { width, dpi, gutter, min_patch, line_width } = settings
+  Settings { width, dpi, gutter, min_patch, line_width, spot } = settings
   drawn = matched.plan
   scale = Scale.to_width(drawn.width, drawn.height, paper.dots(width, dpi)) else fail TooLarge.map
   margin = paper.dots_covering(gutter, dpi).ceil_div(2)
   gauge = Gauge { scale, dpi, margin, min_patch }
   line = find_line(legend, gauge, settings)
+  marked = if spot is some(pixel) { mark.place(pixel, gauge) } else { none }
   widened = line.map(asked => asked.raise(drawn))
   plan = if widened is some(made) { made.plan } else { drawn }
   assigned = assign_textures(plan, legend, confusions, gauge)
   (sheets, small) = parallel.both_complete(
-    () => draw_sheets(plan, widened?.bare, legend, assigned.textures, gauge, line_width),
+    () => draw_sheets(plan, widened?.bare, marked, legend, assigned.textures, gauge, line_width),
     () => gauge.list(plan, assigned.textures),
   )
 
@@ -105,6 +109,7 @@ pub fn convert(
     openings: if widened is some(made) { list_openings(made, gauge) } else { [] },
     gauge,
     line,
+    marked,
     entries: legend.entries,
     assigned,
     unsure: matched.unsure,
@@ -160,6 +165,7 @@ type Sheets { map: Sheet, key: Sheet }
 fn draw_sheets(
   plan: Plan,
   bare: Plan?,
+  marked: Mark?,
   legend: Legend,
   assigned: [Texture],
   gauge: Gauge,
@@ -176,7 +182,7 @@ fn draw_sheets(
   // Both sheets are drawn from this one list, which is what makes the key match.
   tiles = parallel.map(assigned, texture => Tile(Pattern(texture, dpi)))
   labels = legend.entries.map(entry => entry.label)
-  map = render.map(plan, scale, tiles, margin, bare)
+  map = render.map(plan, scale, tiles, margin, bare, marked)
   proof promises.map_of_tiles(map, plan.picture(), bare, gauge, assigned, tiles)
   bar = paper.dots_covering(line_width, dpi)
   key_sheet = key.draw(labels, tiles, dpi, bar) catch key.TooLong(_) { fail TooLarge.key }

@@ -4,8 +4,9 @@ import io
 import printf
 import system
 import ./confusions
-import ./conversion { Conversion, Gutter, Settings, Width }
+import ./conversion { Conversion, Gutter, Settings, TooLarge, Width }
 import ./legend
+import ./mark { Misplaced, Spot }
 import ./matching
 import ./paper { Dpi }
 import ./png
@@ -26,6 +27,7 @@ data Options {
   gutter: Gutter = 2,  // the clear gap between regions
   min_patch: MinPatch = 6,  // the side of the smallest square of texture that can be felt
   line_width: LineWidth = 1.5,  // the least that the texture `line` is wide on paper
+  mark: Spot?,  // the plan's pixel where a disc says "you are here", from 0,0 at the top left
 }
 
 Options is cli.Cli {
@@ -34,7 +36,8 @@ Options is cli.Cli {
   width as "--width MM",
   gutter as "--gutter MM",
   min_patch as "--min-patch MM",
-  line_width as "--line-width MM"
+  line_width as "--line-width MM",
+  mark as "--mark X,Y"
 }
 
 table Outcome    | exit_code: u8 {
@@ -84,9 +87,13 @@ fn convert(options: Options) -> Conversion {
   }
 
   Options { width, dpi, gutter, min_patch, line_width, .. } = options
-  settings = Settings { width, dpi, gutter, min_patch, line_width }
-  conversion.convert(matching.join(picture), meanings, confusable, settings) catch sheet {
-    fail bad_input("the {sheet.name} would be more than {raster.max_side.with_commas()} dots long")
+  settings = Settings { width, dpi, gutter, min_patch, line_width, spot: options.mark }
+  conversion.convert(matching.join(picture), meanings, confusable, settings) catch e {
+    fail bad_input(match e {
+      TooLarge(sheet) =>
+        "the {sheet.name} would be more than {raster.max_side.with_commas()} dots long"
+      Misplaced(reason) => "--mark {reason.message()}"
+    })
   }
 }
 

@@ -586,6 +586,101 @@ test "a line and its width are checked before the plan is read" with scenarios {
   })
 }
 
+const mark_legend = """
+  color,name,texture
+  #ffffff,Aisle,blank
+  #000000,Wall,line
+  #4caf50,Shops,dots_fine
+  #3b7dd8,Toilets,dots_coarse
+  """
+
+fn run_marked(boxes: [(Rgb, Int, Int, Int, Int)], options: Str) -> MarketRun {
+  run_plan(painted(boxes), mark_legend, "dots_fine,dots_coarse\n", options)
+}
+
+// Whether the saved map is `unmarked`, with a disc in its clearing.
+fn has_mark(unmarked: Raster<Bool>, left: Int, top: Int, side: Int = 71, gutter: Int = 24) -> Bool {
+  printed("out/map.png") == plain.marked(unmarked, left, top, side, gutter)
+}
+
+fn white_map(width: Int, height: Int) -> Raster<Bool> {
+  plain.raster(width, height, (_, _) => false)
+}
+
+test "a mark is a disc of 6 mm, at any resolution" with scenarios {
+  (options, width, height, left, top, side, count) = each(
+    (" --mark 200,100", 1181, 591, 556, 261, 71, 3969),
+    (" --mark 12,100", 1181, 591, 1, 261, 71, 3969),
+    (" --mark 200,100 --dpi 600", 2362, 1181, 1112, 522, 142, 15_856),
+  )
+  with_tool(() => {
+    expect run_marked([], options) == no_findings()
+    expect has_mark(white_map(width, height), left, top, side)
+    expect printed("out/map.png").pixels.count(is_black => is_black) == count
+  })
+}
+
+test "a mark clears a whole gutter around its square, at any scale" with scenarios {
+  (options, left, top, gutter) =
+    each(("", 556, 261, 24), (" --width 200 --gutter 4", 1148, 558, 48))
+  with_tool(() => {
+    expect run_marked([(shops, 0, 0, 400, 200)], options) == no_findings()
+    unmarked = printed("out/map.png")
+    expect run_marked([(shops, 0, 0, 400, 200)], "{options} --mark 200,100") == no_findings()
+    expect has_mark(unmarked, left, top, 71, gutter)
+  })
+}
+
+test "a mark leaves a conflict as it was" with scenarios {
+  boxes = [(shops, 0, 0, 300, 200), (toilets, 300, 0, 100, 200)]
+  conflict = MarketRun { exit_code: 1, findings: ["Regions too small to feel: 0.", dots_conflict] }
+  with_tool(() => {
+    expect run_marked(boxes, "") == conflict
+    unmarked = printed("out/map.png")
+    expect run_marked(boxes, " --mark 100,100") == conflict and has_mark(unmarked, 261, 261)
+  })
+}
+
+// The files of the run before it have to stay as they were.
+fn expect_mark_refused(spot: Str, message: Str) {
+  earlier = saved_files()
+  expect run_command("{market_command} --mark {spot}")
+    == CommandResult { exit_code: 2, stderr: "swellmap: --mark {message}\n" }
+  expect saved_files() == earlier
+}
+
+test "a mark that's outside the plan, or runs off the sheet, is refused" with scenarios {
+  with_tool(() => {
+    expect run_marked([], " --mark 12,100") == no_findings()
+    expect_mark_refused("11,100", "is too near the edge, so its disc would run off the sheet")
+    expect_mark_refused("400,100", "is outside the plan, whose last pixel is 399,199")
+  })
+}
+
+test "a mark is checked before the plan is read" with scenarios {
+  malformed = "--mark must be two whole numbers"
+  (legend_text, options, message) = each(
+    ("{mark_legend}", " --mark 200,100", "PNG"),
+    ("{mark_legend}", " --mark 200", malformed),
+    ("{mark_legend}", " --mark 200,100,5", malformed),
+    ("{mark_legend}", " --mark 200.5,100", malformed),
+    ("{mark_legend}", " --mark 200,-1", malformed),
+    ("{mark_legend}", " --mark -1,100", malformed),
+    (
+      "color,name,texture\n#ffffff,Aisle,blank\n#000000,Wall,line" + stalls(14),
+      " --mark 200,100",
+      "PNG",
+    ),
+  )
+  with_tool(() => {
+    write_file("plan.png", "not a picture\n")
+    write_file("legend.csv", legend_text)
+    write_file("table.csv", "dots_fine,dots_coarse\n")
+    ran = run_command("{market_command}{options}")
+    expect ran.exit_code == 2 and ran.stdout == "" and ran.stderr.contains(message)
+  })
+}
+
 // Every one of its outputs differs from the usual command's.
 fn other_command() -> Text {
   write_file("other.csv", "color,name,texture\nblack,Wall,solid\nwhite,Wall,\n")

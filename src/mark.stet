@@ -1,6 +1,7 @@
 // The mark that shows where the vendor stands: a disc, in a clearing that makes it easy to find.
 import ./joins { Area }
 import ./paper { Dpi, Mm }
+import ./sheet { Canvas }
 import ./too_small { Gauge }
 
 const diameter: Mm = 6
@@ -33,10 +34,30 @@ pub fn Disc.is_black(self, x: Int, y: Int) -> Bool {
   across * across + down * down <= @side * @side
 }
 
+// Draws the columns from `left` up to `right` of row `y`. They're white but for the disc.
+pub fn Disc.draw_row(self, left: Size, right: Size, y: Int, edit canvas: Canvas) {
+  for x in left..right { canvas.set_dot(x, @is_black(x, y)) }
+}
+
 // The clearing is in dots, and ends at the sheet's edges.
 pub data Mark { disc: Disc, clearing: Area }
 
+// Draws over the map's row `y`.
+pub fn Mark.draw_row(self, y: Size, edit canvas: Canvas) {
+  Area { left, top, right, bottom } = @clearing
+  if top <= y < bottom { @disc.draw_row(left, right, y, edit canvas) }
+}
+
 pub type Misplaced = outside_plan(width: Int, height: Int) | off_sheet
+
+// It follows the option's name.
+pub fn Misplaced.message(self) -> Text {
+  match self {
+    :outside_plan(width, height) =>
+      "is outside the plan, whose last pixel is {width - 1},{height - 1}"
+    :off_sheet => "is too near the edge, so its disc would run off the sheet"
+  }
+}
 
 pub fn place(spot: Spot, gauge: Gauge) -> Mark {
   Gauge { scale, dpi, margin, .. } = gauge

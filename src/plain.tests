@@ -99,6 +99,21 @@ pub fn map(
   })
 }
 
+// Whether a dot's center is in the circle that fills a square.
+pub fn is_in_disc(left: Int, top: Int, side: Int, x: Int, y: Int) -> Bool {
+  radius = F64(side) / 2.0
+  (across, down) = (F64(x - left) + 0.5 - radius, F64(y - top) + 0.5 - radius)
+  across * across + down * down <= radius * radius
+}
+
+// A map with a disc in the square at `left` and `top`, and a white gutter around that square.
+pub fn marked(dots: Raster<Bool>, left: Int, top: Int, side: Int, gutter: Int) -> Raster<Bool> {
+  raster(dots.width, dots.height, (x, y) => {
+    is_cleared = -gutter <= x - left < side + gutter and -gutter <= y - top < side + gutter
+    if is_cleared { is_in_disc(left, top, side, x, y) } else { pixel(dots, x, y) }
+  })
+}
+
 // The pairs of features that come within a distance of each other, in order.
 pub fn touching(plan: Raster<u16>, distance: Int) -> List<(Int, Int)> {
   var found = Set<(Int, Int)>()

@@ -2,6 +2,7 @@
 import parallel
 import ./features { FeatureSet, max_features }
 import ./gutters { Clearing, Margins }
+import ./mark { Mark }
 import ./paper { Scale }
 import ./pictures { Picture }
 import ./runs { Plan, Run, is_row, set_at, start_of }
@@ -44,8 +45,16 @@ pub spec fn is_inked(set: FeatureSet, tiles: [Tile], x: Int, y: Int) -> Bool {
 }
 
 // `tiles` has one for each feature. A dot is left white if another feature is within `margin` dots
-// of it, so a gutter is twice that wide. It's also white wherever `bare` isn't empty.
-pub fn map(plan: Plan, scale: Scale, tiles: [Tile], margin: Size, bare: Plan? = none) -> Sheet {
+// of it, so a gutter is twice that wide. It's also white wherever `bare` isn't empty. A mark is
+// drawn over all of that.
+pub fn map(
+  plan: Plan,
+  scale: Scale,
+  tiles: [Tile],
+  margin: Size,
+  bare: Plan? = none,
+  marked: Mark? = none,
+) -> Sheet {
   require plan.width == scale.plan_width, plan.height == scale.plan_height
   require if bare is some(white) { white.width == plan.width and white.height == plan.height }
   proved require plan.picture().is_full()
@@ -64,6 +73,7 @@ pub fn map(plan: Plan, scale: Scale, tiles: [Tile], margin: Size, bare: Plan? = 
     draw_band(
       plan,
       bare,
+      marked,
       scale,
       columns,
       tiles,
@@ -126,6 +136,7 @@ spec fn are_drawn(
 fn draw_band(
   plan: Plan,
   bare: Plan?,
+  marked: Mark?,
   scale: Scale,
   columns: [u16],
   tiles: [Tile],
@@ -170,9 +181,9 @@ fn draw_band(
     if y >= top {
       if bare is some(white) {
         scale_row(white.row(scale.pixel_under(y)), columns, edit scaled, proof_only(scale))
-        ink_row(runs.merged(clearing.row(), scaled, :erasure), y, tiles, edit canvas)
+        ink_row(runs.merged(clearing.row(), scaled, :erasure), y, tiles, marked, edit canvas)
       } else {
-        ink_row(clearing.row(), y, tiles, edit canvas)
+        ink_row(clearing.row(), y, tiles, marked, edit canvas)
       }
 
       prove is_line(canvas.finished[y - top], picture, bare_dots, tiles, margin, y)
@@ -207,7 +218,7 @@ inline fn scale_row(row: [Run], columns: [u16], edit scaled: List<Run>, scale: P
   }
 }
 
-simd fn ink_row(near: [Run], y: Size, tiles: [Tile], edit canvas: Canvas) {
+simd fn ink_row(near: [Run], y: Size, tiles: [Tile], marked: Mark?, edit canvas: Canvas) {
   spec count = old canvas.finished.size
   proved require is_row(near, canvas.width), canvas.is_white_from(0)
   claim canvas.width == old canvas.width, canvas.is_white_from(0)
@@ -227,5 +238,6 @@ simd fn ink_row(near: [Run], y: Size, tiles: [Tile], edit canvas: Canvas) {
     left = run.end
   }
 
+  if marked is some(placed) { placed.draw_row(y, edit canvas) }
   canvas.finish_row()
 }

@@ -1,10 +1,12 @@
 import random
+import ./mark { Spot }
 import ./paper { Dpi }
 import ./pixels { Raster }
 import ./plain
 import ./plans
 import ./samples { AnyPlan, RealPrint }
 import ./textures { Pattern, Texture }
+import ./too_small { Gauge }
 
 type Margin = Int where 1 <= it <= 3
 type Percent = Int where 30 <= it <= 170
@@ -58,6 +60,18 @@ test "a bare pixel is white, and the gutter goes by the plan alone" (
   expect samples.black_dots(drawn) == plain.raster(width, scale.height, (x, y) => {
     plain.pixel(whole, x, y) and plain.pixel(shown_bare, x, y) == 1
   })
+}
+
+// The clearing starts at each dot of a byte, meets both edges, and lies across two bands.
+test "a mark is drawn over any texture, and changes nothing outside its clearing" {
+  (x, assigned) = (each(17..=53), [each(Texture.solid, :blank, :rising_fine), :dots_fine])
+  plan = plain.raster(71, 300, (_, y) => if y < 270 { u16(1) } else { 2 })
+  scale = Scale.to_width(71, 300, 71) else panic("it's small")
+  marked =
+    mark.place(Spot { x, y: band_rows(2) }, Gauge { scale, dpi: 150, margin: 2, min_patch: 6 })
+  tiles = assigned.map(texture => Tile(Pattern(texture, 150)))
+  expect samples.black_dots(map(samples.as_runs(plan), scale, tiles, 2, none, marked))
+    == plain.marked(plain.map(plan, 71, assigned, 150, 2), x - 17, band_rows(2) - 17, 35, 4)
 }
 
 test "bands join without a seam, even at a boundary" {

@@ -180,6 +180,15 @@ inline fn paint_bytes(edit bytes: [u8], left: Size, right: Size, tile: Tile, y: 
   }
 }
 
+// Makes one dot black or white, whatever was painted there.
+pub inline fn Canvas.set_dot(edit self, x: Size, is_black: Bool) {
+  require x < @width
+
+  bit = u8(128) >> (x % 8)
+  edit byte = @lines[@start + 1 + x / 8]
+  byte = if is_black { byte & ~bit } else { byte | bit }
+}
+
 // Diagonal lines move by a byte in eight rows, and any tile repeats along its row.
 inline fn repeat_distance(tile: Tile, line_size: Size) -> Size {
   match tile.shape {
