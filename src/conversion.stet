@@ -181,7 +181,8 @@ fn draw_sheets(
 
   // Both sheets are drawn from this one list, which is what makes the key match.
   tiles = parallel.map(assigned, texture => Tile(Pattern(texture, dpi)))
-  labels = legend.entries.map(entry => entry.label)
+  var labels = legend.entries.map(entry => entry.label)
+  if marked is not none { labels.push(mark.label) }
   map = render.map(plan, scale, tiles, margin, bare, marked)
   proof promises.map_of_tiles(map, plan.picture(), bare, gauge, assigned, tiles)
   bar = paper.dots_covering(line_width, dpi)

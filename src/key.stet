@@ -1,6 +1,7 @@
 // Draws the key: a sample of each texture, with its label beside it in braille.
 import parallel
 import ./braille { Cell }
+import ./mark { Disc }
 import ./paper { Dpi, Mm }
 import ./raster { Side }
 import ./sheet { Canvas, Sheet, Strip, is_black_in }
@@ -56,9 +57,10 @@ spec fn are_in_order(samples: [Sample], height: Int, dpi: Dpi) -> Bool {
   }
 }
 
-// There's a label and a tile for each feature. `bar` is a line's width in dots.
+// There's a label and a tile for each feature. `bar` is a line's width in dots. If there's one
+// more label, it's the mark's, and its sample is the disc.
 pub fn draw(labels: [List<Cell>], tiles: [Tile], dpi: Dpi, bar: Size) -> Sheet {
-  require labels.size == tiles.size, not labels.is_empty()
+  require tiles.size <= labels.size <= tiles.size + 1, not labels.is_empty()
   claim if succeeds { has_samples(result, tiles, dpi, bar) }
 
   var page = Page(dpi, bar), top: Mm = 0
@@ -192,7 +194,11 @@ simd fn Page.draw_row(self, y: Size, tiles: [Tile], edit canvas: Canvas) {
   feature = @samples.partition_point(sample => sample.top <= y) - 1
   sample = @samples[feature]
   if y < sample.bottom {
-    @draw_sample(sample, tiles[feature], y - sample.top, edit canvas)
+    if tiles.get(feature) is some(tile) {
+      @draw_sample(sample, tile, y - sample.top, edit canvas)
+    } else {
+      @draw_disc(sample, y, edit canvas)
+    }
   }
 
   size = @bump_insets.size
@@ -229,4 +235,11 @@ inline fn Page.draw_sample(self, sample: Sample, tile: Tile, y: Size, edit canva
     canvas.paint(0, edge, @solid, 0)
     canvas.paint(width - edge, width, @solid, 0)
   }
+}
+
+// Draws the key's row `y` of the mark's sample.
+fn Page.draw_disc(self, sample: Sample, y: Size, edit canvas: Canvas) {
+  side = mark.disc_side(@dpi)
+  disc = Disc { left: 0, top: sample.top + (sample.bottom - sample.top - side) / 2, side }
+  disc.draw_row(0, @dots(sample_width), y, edit canvas)
 }

@@ -33,6 +33,16 @@ test "a line's sample is a bar in the middle, with any odd white row below it" {
   }
 }
 
+test "the mark's sample is its disc, at the left and with the odd white row below it" {
+  page = drawn(["wall", "you are here"], [:solid])
+  expect page.height == 285 and read_line(page, 190) == mark.label
+  for y in 125..285 {
+    for x in 0..330 {
+      expect samples.is_black(page, x, y) == plain.is_in_disc(0, 192, 60, x, y)
+    }
+  }
+}
+
 test "a blank sample has an outline" {
   page = drawn(["a"], [:blank])
   expect [(0, 60), (299, 60), (150, 4), (150, 120)].all(((x, y)) => samples.is_black(page, x, y))

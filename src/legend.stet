@@ -74,8 +74,7 @@ fn Legend.feature_named(edit self, name: Str, wording: Str, line: Size) -> Featu
   }
 
   label = label_for(if wording.is_empty() { name } else { wording }, line)
-  words = braille.words(label)
-  if @entries.first_where(entry => braille.words(entry.label) == words) is some(twin) {
+  if @twin_of(label) is some(twin) {
     fail Mistake { line, message: "{name} and {twin.name} are the same in braille" }
   }
 
@@ -86,6 +85,12 @@ fn Legend.feature_named(edit self, name: Str, wording: Str, line: Size) -> Featu
 
   @entries.push(Entry { name, label })
   feature
+}
+
+// The entry that a reader couldn't tell from this label.
+pub fn Legend.twin_of(self, label: [Cell]) -> read Entry? {
+  words = braille.words(label)
+  @entries.first_where(entry => braille.words(entry.label) == words)
 }
 
 fn label_for(text: Str, line: Size) -> List<Cell> {

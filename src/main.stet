@@ -77,6 +77,12 @@ fn read_text(file: cli.File) -> Text {
 fn convert(options: Options) -> Conversion {
   (legend_text, table_text) = (read_text(options.legend), read_text(options.confusable))
   meanings = legend.parse(legend_text) catch e { fail bad_input("{options.legend.text()}: {e}") }
+  if options.mark is not none and meanings.twin_of(mark.label) is some(twin) {
+    fail bad_input(
+      "{options.legend.text()}: {twin.name} and the label of --mark are the same in braille"
+    )
+  }
+
   confusable = confusions.parse(table_text) catch e {
     fail bad_input("{options.confusable.text()}: {e}")
   }

@@ -3,6 +3,7 @@ import gzip
 import server/scenarios {
   CommandResult, check_concurrent, main_host, read_file, read_file_bytes, run_command, write_file,
 }
+import ./braille
 import ./pixels { Raster }
 import ./plain
 import ./png { Chunk }
@@ -146,9 +147,10 @@ fn run_plan(
   write_file("table.csv", table_text)
   ran = run_command("{market_command}{options}")
   small = read_file("out/too-small.csv") else panic("it was saved")
+  key_end = 2 + legend_text.lines().size + Int(options.contains("--mark"))
   MarketRun {
     exit_code: ran.exit_code,
-    findings: ran.stdout.lines()[2 + legend_text.lines().size..].map(line => "{line}"),
+    findings: ran.stdout.lines()[key_end..].map(line => "{line}"),
     small: small.lines()[1..].map(line => "{line}"),
   }
 }
@@ -594,6 +596,10 @@ const mark_legend = """
   #3b7dd8,Toilets,dots_coarse
   """
 
+fn full_legend() -> Text {
+  "color,name,texture\n#ffffff,Aisle,blank\n#000000,Wall,line" + stalls(14)
+}
+
 fn run_marked(boxes: [(Rgb, Int, Int, Int, Int)], options: Str) -> MarketRun {
   run_plan(painted(boxes), mark_legend, "dots_fine,dots_coarse\n", options)
 }
@@ -631,6 +637,32 @@ test "a mark clears a whole gutter around its square, at any scale" with scenari
   })
 }
 
+test "the key and the report end with the mark" with scenarios {
+  with_tool(() => {
+    expect run_marked([], "") == no_findings()
+    unmarked = printed("out/key.png")
+    expect run_marked([], " --mark 200,100") == no_findings()
+    expect (read_file("out/report.txt") else "").contains(
+      "\n  Toilets (dots_coarse)\n  You are here (mark)\nRegions"
+    )
+
+    key = printed("out/key.png")
+    expect key.height == 904 and key.pixels[..unmarked.pixels.size] == unmarked.pixels
+    for y in unmarked.height..904 {
+      expect key.row(y)[..400] == List.filled_by(400, x => plain.is_in_disc(0, 794, 71, x, y))
+    }
+
+    expect mark.label == braille.transcribe("⠽⠕⠥\u{2800}⠁⠗⠑\u{2800}⠓⠑⠗⠑")
+  })
+}
+
+test "the mark isn't one of the 16 names" with scenarios {
+  with_tool(() => {
+    ran = run_plan(painted([]), full_legend(), "", " --mark 200,100")
+    expect ran == no_findings() and printed("out/key.png").height == 3171
+  })
+}
+
 test "a mark leaves a conflict as it was" with scenarios {
   boxes = [(shops, 0, 0, 300, 200), (toilets, 300, 0, 100, 200)]
   conflict = MarketRun { exit_code: 1, findings: ["Regions too small to feel: 0.", dots_conflict] }
@@ -659,6 +691,7 @@ test "a mark that's outside the plan, or runs off the sheet, is refused" with sc
 
 test "a mark is checked before the plan is read" with scenarios {
   malformed = "--mark must be two whole numbers"
+  twin = "and the label of --mark are the same in braille"
   (legend_text, options, message) = each(
     ("{mark_legend}", " --mark 200,100", "PNG"),
     ("{mark_legend}", " --mark 200", malformed),
@@ -666,11 +699,10 @@ test "a mark is checked before the plan is read" with scenarios {
     ("{mark_legend}", " --mark 200.5,100", malformed),
     ("{mark_legend}", " --mark 200,-1", malformed),
     ("{mark_legend}", " --mark -1,100", malformed),
-    (
-      "color,name,texture\n#ffffff,Aisle,blank\n#000000,Wall,line" + stalls(14),
-      " --mark 200,100",
-      "PNG",
-    ),
+    (full_legend(), " --mark 200,100", "PNG"),
+    ("{mark_legend}\n#ff8800,You Are Here,", " --mark 200,100", twin),
+    ("{mark_legend}\n#ff8800,You Are Here,", "", "PNG"),
+    ("color,name,braille\nred,Stall,⠽⠕⠥  are here", " --mark 200,100", twin),
   )
   with_tool(() => {
     write_file("plan.png", "not a picture\n")

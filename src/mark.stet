@@ -1,10 +1,15 @@
 // The mark that shows where the vendor stands: a disc, in a clearing that makes it easy to find.
+import ./braille { Cell }
 import ./joins { Area }
 import ./paper { Dpi, Mm }
 import ./sheet { Canvas }
 import ./too_small { Gauge }
 
 const diameter: Mm = 6
+
+// What the report and the key call it.
+pub const name = "You are here"
+pub const label: List<Cell> = braille.transcribe(name) catch _ { panic("it's all letters") }
 
 // A pixel of the plan, as `--mark` names it.
 pub data Spot { x: Int, y: Int } where x >= 0, y >= 0

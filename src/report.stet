@@ -2,6 +2,7 @@
 import csv
 import ./conversion { Conversion }
 import ./features { Feature }
+import ./mark
 import ./paper
 import ./sheet { Sheet }
 import ./too_small { SmallRegion }
@@ -45,6 +46,7 @@ pub fn summary(made: Conversion) -> Text {
   ]
 
   for feature in 0..made.entries.size { lines.push("  {describe(made, feature)}") }
+  if made.marked is not none { lines.push("  {mark.name} (mark)") }
   if made.unsure > 0 {
     lines.push("Pixels that had only a rough match in the legend: {made.unsure.with_commas()}.")
   }
