@@ -6,7 +6,7 @@ import ./confusions { Confusions }
 import ./key
 import ./legend { Entry, Legend }
 import ./lost
-import ./mark { Mark, Spot }
+import ./mark { Mark, Misplaced, Spot }
 import ./matching { Matched, Strays }
 import ./openings
 import ./paper { Dpi, Mm, Scale }
@@ -88,6 +88,10 @@ pub fn convert(
   gauge = Gauge { scale, dpi, margin, min_patch }
   line = find_line(legend, gauge, settings)
   marked = if spot is some(pixel) { mark.place(pixel, gauge) } else { none }
+  if marked is some(placed) and line is some(asked) and placed.cuts(asked, drawn, scale) {
+    fail Misplaced.on_line
+  }
+
   widened = line.map(asked => asked.raise(drawn))
   plan = if widened is some(made) { made.plan } else { drawn }
   assigned = assign_textures(plan, legend, confusions, gauge)

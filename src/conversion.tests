@@ -1,6 +1,7 @@
 import random
 import ./confusions
 import ./legend
+import ./mark
 import ./plain
 import ./samples
 
@@ -49,4 +50,34 @@ test "rooms conflict just when a wall between them couldn't be felt, at any scal
 
   shown = plain.scaled(samples.as_pixels(matched.plan), made.map.width)
   if plain.touching(shown, felt).has((0, 1)) { expect is_told }
+}
+
+test "a mark is refused just when it would take a dot of the line, at any scale" (seed: u32) {
+  var rng = random.new(seed)
+  (meanings, side) =
+    (legend.parse("color,name,texture\nwhite,Hall,blank\nblack,Wall,line"), each(9, 90, 400))
+  (wall_x, wall_y) = (rng.below(side), rng.below(side))
+  picture =
+    plain.raster(side, side, (x, y) => if (x, y) == (wall_x, wall_y) { u32(0) } else { 0xffffff })
+  (matched, no_table) = (samples.matched(picture, meanings.swatches), confusions.parse(""))
+  line_width = Mm.units(50 + rng.below(450))
+  settings = Settings { width: 25.4, dpi: 150, gutter: 1, min_patch: 6, line_width }
+  unmarked = convert(matched, meanings, no_table, settings)
+
+  spot = Spot { x: side / 4 + rng.below(side / 2), y: side / 4 + rng.below(side / 2) }
+  Mark { disc, clearing } = mark.place(spot, unmarked.gauge)
+  dots = samples.black_dots(unmarked.map)
+  is_cut = any y in clearing.top..clearing.bottom {
+    dots.row(y)[clearing.left..clearing.right].has(true)
+  }
+
+  if is_cut {
+    expect convert(matched, meanings, no_table, Settings {
+      ..settings,
+      spot,
+    }) fails Misplaced.on_line
+  } else {
+    made = convert(matched, meanings, no_table, Settings { ..settings, spot })
+    expect samples.black_dots(made.map) == plain.marked(dots, disc.left, disc.top, 35, 6)
+  }
 }

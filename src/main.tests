@@ -689,6 +689,20 @@ test "a mark that's outside the plan, or runs off the sheet, is refused" with sc
   })
 }
 
+// The line prints in columns 582 to 602, and in rows 287 to 307.
+test "a mark whose clearing would erase some of the line is refused" with scenarios {
+  cross = [(black, 200, 0, 1, 200), (black, 0, 100, 400, 1)]
+  with_tool(() => {
+    expect run_marked(cross, "") == no_findings()
+    unmarked = printed("out/map.png")
+    expect run_marked(cross, " --mark 176,76") == no_findings() and has_mark(unmarked, 486, 190)
+    expect run_marked(cross, " --mark 224,124") == no_findings() and has_mark(unmarked, 627, 332)
+    for spot in ["200,50", "177,76", "176,77", "223,124", "224,123"] {
+      expect_mark_refused(spot, "is too near a raised line, so its clearing would erase some of it")
+    }
+  })
+}
+
 test "a mark is checked before the plan is read" with scenarios {
   malformed = "--mark must be two whole numbers"
   twin = "and the label of --mark are the same in braille"

@@ -1,7 +1,11 @@
 // The mark that shows where the vendor stands: a disc, in a clearing that makes it easy to find.
 import ./braille { Cell }
+import ./features
 import ./joins { Area }
-import ./paper { Dpi, Mm }
+import ./paper { Dpi, Mm, Scale }
+import ./plans
+import ./raised { Line }
+import ./runs { Plan }
 import ./sheet { Canvas }
 import ./too_small { Gauge }
 
@@ -53,7 +57,22 @@ pub fn Mark.draw_row(self, y: Size, edit canvas: Canvas) {
   if top <= y < bottom { @disc.draw_row(left, right, y, edit canvas) }
 }
 
-pub type Misplaced = outside_plan(width: Int, height: Int) | off_sheet
+// The plan's pixels, from the one under the clearing's first dot to the one under its last.
+pub fn Mark.pixels(self, scale: Scale) -> Area {
+  Area {
+    left: scale.pixel_under(@clearing.left),
+    top: scale.pixel_under(@clearing.top),
+    right: scale.pixel_under(@clearing.right - 1) + 1,
+    bottom: scale.pixel_under(@clearing.bottom - 1) + 1,
+  }
+}
+
+// Whether the clearing would take a black dot of the line. That would feel like a doorway.
+pub fn Mark.cuts(self, line: Line, drawn: Plan, scale: Scale) -> Bool {
+  features.has(plans.features_in(drawn, @pixels(scale).grown(line.spread)), line.feature)
+}
+
+pub type Misplaced = outside_plan(width: Int, height: Int) | off_sheet | on_line
 
 // It follows the option's name.
 pub fn Misplaced.message(self) -> Text {
@@ -61,6 +80,7 @@ pub fn Misplaced.message(self) -> Text {
     :outside_plan(width, height) =>
       "is outside the plan, whose last pixel is {width - 1},{height - 1}"
     :off_sheet => "is too near the edge, so its disc would run off the sheet"
+    :on_line => "is too near a raised line, so its clearing would erase some of it"
   }
 }
 

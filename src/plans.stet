@@ -1,6 +1,7 @@
 // Makes plans out of other plans.
 import parallel
 import ./features { FeatureSet }
+import ./joins { Area }
 import ./raster { Side }
 import ./runs { Merge, Plan, Rows, Run, band_rows, is_row }
 
@@ -49,4 +50,19 @@ pub fn only(plan: Plan, set: FeatureSet) -> Plan {
   others = [Run { end: u16(plan.width), set: ~set }]
   rows = parallel.filled_by(plan.height, y => runs.merged(plan.row(y), others, :difference))
   of_rows(plan.width, plan.height, rows)
+}
+
+// The features that have a pixel in an area.
+pub fn features_in(plan: Plan, area: Area) -> FeatureSet {
+  var found: FeatureSet = 0
+  Area { left, top, right, bottom } = area.overlap(Area.of(plan))
+  for y in top..bottom {
+    var start = 0
+    for run in plan.row(y) {
+      if max(start, left) < min(run.end, right) { found |= run.set }
+      start = run.end
+    }
+  }
+
+  found
 }
