@@ -3,6 +3,7 @@
 import parallel
 import ./assignment { Assignment }
 import ./confusions { Confusions }
+import ./covered
 import ./key
 import ./legend { Entry, Legend }
 import ./lost
@@ -45,6 +46,7 @@ pub data Conversion {
   small: List<SmallRegion>,
   lost: List<SmallRegion>,
   openings: List<SmallRegion>,
+  covered: List<SmallRegion>,
   unsure: Int,
   strays: Strays?,
 }
@@ -111,6 +113,11 @@ pub fn convert(
     small,
     lost: if widened is some(made) { list_lost(drawn, made, assigned.textures, gauge) } else { [] },
     openings: if widened is some(made) { list_openings(made, gauge) } else { [] },
+    covered: if marked is some(placed) {
+      covered.list(plan, placed, gauge, assigned.textures)
+    } else {
+      []
+    },
     gauge,
     line,
     marked,

@@ -703,6 +703,17 @@ test "a mark whose clearing would erase some of the line is refused" with scenar
   })
 }
 
+test "a stall that the clearing covers is listed, after one that's too small" with scenarios {
+  boxes = [(shops, 180, 80, 40, 40), (shops, 300, 150, 20, 20)]
+  small: List<Text> = ["Shops,300,150,20,20,2.96,6.00", "Shops,180,80,40,40,0.00,6.00"]
+  with_tool(() => {
+    expect run_marked(boxes, " --mark 200,100")
+      == MarketRun { exit_code: 0, findings: ["Regions too small to feel: 2."], small }
+    expect run_marked(boxes, " --mark 164,100").small == small[..1]
+    expect run_marked(boxes, " --mark 310,160").small == small[..1]
+  })
+}
+
 test "a mark is checked before the plan is read" with scenarios {
   malformed = "--mark must be two whole numbers"
   twin = "and the label of --mark are the same in braille"

@@ -1,5 +1,6 @@
 // The plain version: slow, obvious code that works one pixel at a time. The vector code is tested
 // against it, so it must never call that code.
+import ./joins { Area }
 import ./legend { Swatch }
 import ./matching { Strays }
 import ./pixels { Raster }
@@ -242,6 +243,49 @@ pub fn find_regions(plan: Raster<u16>) -> List<Region> {
   }
 
   found
+}
+
+// The regions that have a felt square, but none with its patch outside the clearing. `needs` has
+// the side of each feature's patch, in dots.
+pub fn covered(
+  plan: Raster<u16>,
+  width: Int,
+  margin: Int,
+  clearing: Area,
+  assigned: [Texture],
+  needs: [Int],
+) -> List<Region> {
+  var kept = plan.pixels
+  for start, own in plan.pixels {
+    (feature, x, y) = (own.trailing_zeros(), start % plan.width, start / plan.width)
+    var side = 1
+    while side * width / plan.width - 2 * margin < needs[feature] { side += 1 }
+    [left, top, right, bottom] = [x, y, x + side, y + side].map(
+      at => (at * width).ceil_div(plan.width)
+    ) else panic("there are four")
+    room = [
+      clearing.left - left,
+      clearing.top - top,
+      right - clearing.right,
+      bottom - clearing.bottom,
+    ]
+    is_spared =
+      room.any(dots => dots - margin >= needs[feature]) and is_square_of(plan, own, x, y, side)
+    if not is_spared and assigned[feature] is not :blank | :line { continue }
+
+    var waiting: List<(Int, Int)> = [(x, y)]
+    while waiting.pop() is some((at_x, at_y)) {
+      if not is_square_of(plan, own, at_x, at_y, 1) or kept[at_y * plan.width + at_x] == 0 {
+        continue
+      }
+
+      kept[at_y * plan.width + at_x] = 0
+      waiting.extend([(at_x - 1, at_y), (at_x + 1, at_y), (at_x, at_y - 1), (at_x, at_y + 1)])
+    }
+  }
+
+  find_regions(Raster { ..plan, pixels: kept })
+    .filter(region => region.square * width / plan.width - 2 * margin >= needs[region.feature])
 }
 
 fn is_square_of(plan: Raster<u16>, own: u16, left: Int, top: Int, side: Int) -> Bool {

@@ -66,3 +66,20 @@ pub fn features_in(plan: Plan, area: Area) -> FeatureSet {
 
   found
 }
+
+// Takes the features of a set out of an area.
+pub fn without(plan: Plan, set: FeatureSet, area: Area) -> Plan {
+  var taken = List<Run>()
+  runs.add(edit taken, u16(area.left.clamp(0, plan.width)), 0)
+  runs.add(edit taken, u16(area.right.clamp(0, plan.width)), set)
+  runs.add(edit taken, u16(plan.width), 0)
+  rows = parallel.filled_by(plan.height, y => {
+    if area.top <= y < area.bottom {
+      runs.merged(plan.row(y), taken, :difference)
+    } else {
+      copy plan.row(y)
+    }
+  })
+
+  of_rows(plan.width, plan.height, rows)
+}

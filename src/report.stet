@@ -51,7 +51,7 @@ pub fn summary(made: Conversion) -> Text {
     lines.push("Pixels that had only a rough match in the legend: {made.unsure.with_commas()}.")
   }
 
-  listed = made.small.size + made.lost.size + made.openings.size
+  listed = made.small.size + made.lost.size + made.openings.size + made.covered.size
   lines.push("Regions too small to feel: {listed.with_commas()}.")
   lines.append(warnings(made))
   lines.join("\n") + "\n"
@@ -76,6 +76,7 @@ pub fn small_regions(made: Conversion) -> Text {
     add_row(edit rows, "Opening in {name_of(made, opening)}", opening)
   }
 
+  for small in made.covered { add_row(edit rows, name_of(made, small), small) }
   rows.take_text()
 }
 

@@ -1,0 +1,47 @@
+import random
+import ./mark { Spot }
+import ./paper { Mm, Scale }
+import ./plain
+import ./samples { AnyPlan }
+
+test "matches the plain version, with pixels from finer than a dot to larger than the mark" (
+  sample: AnyPlan,
+) {
+  (plan, width) = (sample.features(), each(45, 70, 140))
+  var rng = random.new(~sample.seed), assigned = Texture.all.map(texture => texture)
+  rng.shuffle(edit assigned)
+  assigned.truncate(features.max_features)
+  scale = Scale.to_width(plan.width, plan.height, width) else panic("it's small")
+  gauge = Gauge {
+    scale,
+    dpi: 150,
+    margin: 1 + rng.below(3),
+    min_patch: Mm.units(100 + rng.below(500)),
+  }
+
+  for _ in 0..8 {
+    spot = Spot { x: rng.below(plan.width), y: rng.below(plan.height) }
+    placed = mark.place(spot, gauge) catch _ { continue }
+    needs = assigned.map(texture => paper.dots_covering(gauge.needed(texture), 150))
+    expect list(samples.as_runs(plan), placed, gauge, assigned).map(small => small.region)
+      == plain.covered(plan, width, gauge.margin, placed.clearing, assigned, needs)
+  }
+}
+
+// A pixel is a dot, and a tenth of a millimeter. The clearing is 100 of them across, and a room is
+// 100 high. It needs 10 for its margin and 60 for its patch.
+fn is_covered(room_left: Int, room_right: Int, texture: Texture = :dots_fine) -> Bool {
+  plan = plain.raster(300, 100, (x, _) => if room_left <= x < room_right { u16(2) } else { 1 })
+  scale = Scale.to_width(300, 100, 300) else panic("it's small")
+  gauge = Gauge { scale, dpi: 254, margin: 10, min_patch: 6 }
+  placed = mark.place(Spot { x: 150, y: 50 }, gauge)
+  not list(samples.as_runs(plan), placed, gauge, [:blank, texture]).is_empty()
+}
+
+test "a room is covered unless its patch fits beside the clearing" {
+  expect is_covered(31, 269) and not is_covered(30, 269) and not is_covered(31, 270)
+}
+
+test "a room that's blank, or too small anyway, isn't covered" {
+  expect is_covered(110, 190) and not is_covered(110, 190, :blank) and not is_covered(111, 190)
+}
