@@ -28,20 +28,28 @@ test "matches the plain version, with pixels from finer than a dot to larger tha
   }
 }
 
-// A pixel is a dot, and a tenth of a millimeter. The clearing is 100 of them across, and a room is
-// 100 high. It needs 10 for its margin and 60 for its patch.
-fn is_covered(room_left: Int, room_right: Int, texture: Texture = :dots_fine) -> Bool {
-  plan = plain.raster(300, 100, (x, _) => if room_left <= x < room_right { u16(2) } else { 1 })
-  scale = Scale.to_width(300, 100, 300) else panic("it's small")
+// A pixel is a dot, and a tenth of a millimeter. The clearing is from 100 to 200, along a plan
+// that's 100 wide. A room needs 10 for its margin and 60 for its patch.
+fn is_covered(start: Int, end: Int, is_upright: Bool, texture: Texture = :dots_fine) -> Bool {
+  (width, height) = if is_upright { (100, 300) } else { (300, 100) }
+  plan = plain.raster(width, height, (x, y) => {
+    along = if is_upright { y } else { x }
+    if start <= along < end { u16(2) } else { 1 }
+  })
+
+  scale = Scale.to_width(width, height, width) else panic("it's small")
   gauge = Gauge { scale, dpi: 254, margin: 10, min_patch: 6 }
-  placed = mark.place(Spot { x: 150, y: 50 }, gauge)
+  placed = mark.place(Spot { x: width / 2, y: height / 2 }, gauge)
   not list(samples.as_runs(plan), placed, gauge, [:blank, texture]).is_empty()
 }
 
 test "a room is covered unless its patch fits beside the clearing" {
-  expect is_covered(31, 269) and not is_covered(30, 269) and not is_covered(31, 270)
+  is_upright = each(false, true)
+  expect is_covered(31, 269, is_upright)
+  expect not is_covered(30, 269, is_upright) and not is_covered(31, 270, is_upright)
 }
 
 test "a room that's blank, or too small anyway, isn't covered" {
-  expect is_covered(110, 190) and not is_covered(110, 190, :blank) and not is_covered(111, 190)
+  expect is_covered(110, 190, false)
+  expect not is_covered(110, 190, false, :blank) and not is_covered(111, 190, false)
 }
