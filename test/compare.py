@@ -13,13 +13,16 @@ def mm(hundredths):
     return f"{hundredths // 100}.{hundredths % 100:02}"
 
 
-def convert(plan, names, table, width, dpi, gutter=200, min_patch=600, line_width=150):
-    """`plan` is plan.png as plain.Matched reads it, and `table` is the rows of table.csv."""
+def convert(plan, names, table, width, dpi, gutter=200, min_patch=600, line_width=150, spot=None):
+    """`plan` is plan.png as plain.Matched reads it, and `table` is the rows of table.csv. With a
+    `spot` to mark, the same plan and legend have to have been converted already."""
     files = ["plan.png", "--legend", "legend.csv", "--confusable", "table.csv", "--out", "out"]
     lengths = ["--width", mm(width), "--gutter", mm(gutter), "--min-patch", mm(min_patch)]
     lengths += ["--line-width", mm(line_width)]
     command = [os.environ["PROGRAM"], *files, *lengths, "--dpi", str(dpi)]
-    code = subprocess.run(command, stdout=subprocess.DEVNULL).returncode
+    command += ["--mark", "{},{}".format(*spot)] if spot else []
+    ran = subprocess.run(command, capture_output=True, text=True)
+    code = ran.returncode
     report = Path("out/report.txt").read_text().splitlines()
     key = zip(names, report[3:])
     textures = [re.fullmatch(rf"  {name} \((\w+)\)", line)[1] for name, line in key]
@@ -27,9 +30,14 @@ def convert(plan, names, table, width, dpi, gutter=200, min_patch=600, line_widt
     line = textures.index("line") if "line" in textures else None
     printed = plain.Printed(plan, width, dpi, gutter, min_patch, line, line_width)
 
-    sheet = Sheet("out/map.png")
+    mark = spot and printed.mark(*spot)
+    if spot and (not mark or printed.cuts_line(mark, len(names))):
+        assert code == 2 and ("raised line" if mark else "off the sheet") in ran.stderr, command
+        return code
+
+    sheet, black = Sheet("out/map.png"), printed.map(textures)
     assert (sheet.width, sheet.height) == (printed.width, printed.height), command
-    for y, dots in enumerate(printed.map(textures)):
+    for y, dots in enumerate(printed.marked(black, mark) if mark else black):
         assert sheet.black_dots(y) == dots, (command, "row", y)
 
     def row(name, left, top, across, down, patch, needed, *_):
@@ -38,10 +46,12 @@ def convert(plan, names, table, width, dpi, gutter=200, min_patch=600, line_widt
     openings = [f"Opening in {row(*place)}" for place in printed.openings()]
     small = [row(*place) for place in printed.too_small(textures) + printed.lost(textures)]
     small += openings
+    small += [row(*place) for place in printed.covered(textures, mark)] if mark else []
     assert Path("out/too-small.csv").read_text().splitlines()[1:] == small, (command, small)
 
     rough = f"Pixels that had only a rough match in the legend: {plan.unsure:,}."
     findings = ([rough] if plan.unsure else []) + [f"Regions too small to feel: {len(small):,}."]
+    findings = (["  You are here (mark)"] if mark else []) + findings
     described = [f"{name} ({texture})" for name, texture in zip(names, textures)]
     warnings = [
         f"Conflict: {described[first]} touches {described[second]}."

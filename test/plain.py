@@ -191,6 +191,12 @@ def texture_rows(texture, dpi, width):
     return [repeats * sum(is_black(x, y) << x for x in range(period)) for y in range(period)]
 
 
+def disc_rows(side):
+    def is_black(x, y):
+        return math.hypot(x + 0.5 - side / 2, y + 0.5 - side / 2) <= side / 2
+    return [sum(is_black(x, y) << x for x in range(side)) for y in range(side)]
+
+
 # ### Regions
 def regions(layer, slack=0):
     """Each region as its (y, left, right) stretches, in the order that they're first read. With a
@@ -230,6 +236,10 @@ def thin(layer, side):
     corners, half = squares(layer, side), math.ceil(side / 2)
     corners = corners + [0] * (len(layer) - len(corners))
     return without(layer, spread(corners, side - 1 + half, half))
+
+
+def meets(region, rows):
+    return any(y < len(rows) and rows[y] & span(left, right) for y, left, right in region)
 
 
 def box_of(region):
@@ -370,6 +380,57 @@ class Printed:
             for y, row in enumerate(layer):
                 black[y] |= row & ink[y % len(ink)]
         return black
+
+    def mark(self, x, y):
+        """The left, top and side of the disc's square, or None if it runs off the sheet."""
+        side = nearest_dots(600, self.dpi)
+        left, top = (math.floor((at + Fraction(1, 2)) * self.scale) - side // 2 for at in [x, y])
+        if 0 <= left <= self.width - side and 0 <= top <= self.height - side:
+            return left, top, side
+
+    def clearing(self, mark):
+        """Its left, top, right and bottom, which may be off the sheet."""
+        (left, top, side), gutter = mark, 2 * self.margin
+        return left - gutter, top - gutter, left + side + gutter, top + side + gutter
+
+    def marked(self, black, mark):
+        """A map's rows, with the disc in its clearing."""
+        (left, top, side), (start, first, end, last) = mark, self.clearing(mark)
+        rows = [
+            row & ~span(max(start, 0), end) if first <= y < last else row
+            for y, row in enumerate(black)
+        ]
+        for y, dots in enumerate(disc_rows(side), top):
+            rows[y] |= dots << left
+        return rows
+
+    def cuts_line(self, mark, count):
+        """Whether the clearing has a black dot of the line. There are `count` names."""
+        left, top, right, bottom = self.clearing(mark)
+        alone = self.map(["blank" if n != self.line else "line" for n in range(count)])
+        return any(row & span(max(left, 0), right) for row in alone[max(top, 0):bottom])
+
+    def covered(self, textures, mark):
+        """A row of too-small.csv for each region that the clearing leaves no patch of."""
+        left, top, right, bottom = self.clearing(mark)
+        found = []
+        for name, (layer, texture) in enumerate(zip(self.picture, textures)):
+            if texture in ["blank", "line"]:
+                continue
+            side, patch = self.felt_side(texture), Fraction(self.needed(texture) * self.dpi, 2540)
+
+            def has_room(at, start, end):
+                first, last = math.ceil(at * self.scale), math.ceil((at + side) * self.scale)
+                return max(start - first, last - end) - self.margin >= patch
+
+            corners = squares(layer, side)
+            columns = sum(has_room(x, left, right) << x for x in range(self.plan.width))
+            spared = [
+                row if row and has_room(y, top, bottom) else row & columns
+                for y, row in enumerate(corners)
+            ]
+            found += [(r, name) for r in regions(layer) if meets(r, corners) and not meets(r, spared)]
+        return [(n, *box_of(region), 0, self.needed(textures[n])) for region, n in sorted(found)]
 
     def conflicts(self, textures, table):
         picture, reach = self.picture, self.felt_side("solid")

@@ -61,7 +61,7 @@ def filtered(number, row, above):
     return bytes([number, *((byte - guessed) & 255 for byte, guessed in zip(row, guesses))])
 
 
-def check(seed, dpi, zoom, has_line=False):
+def check(seed, dpi, zoom, has_line=False, marks=0):
     rng = random.Random(f"{seed} {dpi} {zoom}")
     unusual = rng.randint(10, 400), rng.randint(100, 1200)
     gutter, min_patch = rng.choice([(200, 600), (200, 600), unusual])
@@ -98,6 +98,9 @@ def check(seed, dpi, zoom, has_line=False):
     plan = plain.Matched(plain.each_row(plain.color_runs, rows), swatches)
     line_width = rng.choice([150, rng.randint(50, 500)])
     compare.convert(plan, names, table, width, dpi, gutter, min_patch, line_width)
+    for _ in range(marks):
+        spot = rng.randrange(across), rng.randrange(down)
+        compare.convert(plan, names, table, width, dpi, gutter, min_patch, line_width, spot)
 
 
 # Give it a number to try other plans.
