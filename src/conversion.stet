@@ -64,9 +64,11 @@ pub fn convert(
     layout = Layout { drawn: matched.plan.picture(), line: result.line }
     promises.is_as_asked(result.gauge, layout.picture(), settings)
       and promises.is_line_as_asked(result.line, legend, result.gauge, settings)
-      and promises.is_plain_map(result.map, layout, result.gauge, result.assigned.textures)
+      and promises.is_plain_map(
+        result.map, layout, result.marked, result.gauge, result.assigned.textures,
+      )
       and promises.is_plain_key(
-        result.key, result.assigned.textures, settings.dpi, settings.line_width,
+        result.key, result.assigned.textures, result.marked, settings.dpi, settings.line_width,
       )
       and promises.are_conflicts(result.assigned, layout.picture(), result.gauge, confusions)
       and result.gauge.is_the_list(result.small, layout.picture(), result.assigned.textures)
@@ -77,23 +79,29 @@ pub fn convert(
     promises.are_lost_parts(result.lost, layout) and promises.are_openings(result.openings, layout)
   }
 
+  claim if succeeds {
+    promises.is_mark_as_asked(result.marked, result.gauge, settings)
+      and promises.is_line_spared(
+        result.marked,
+        matched.plan.picture(),
+        result.line,
+        result.gauge.scale,
+      )
+  }
+
   // The report gets the legend's names, and all the doubts about the plan's colors.
   claim if succeeds {
     result.entries == legend.entries
       and (result.unsure, result.strays) == (matched.unsure, matched.strays)
   }
 
-  Settings { width, dpi, gutter, min_patch, line_width, spot } = settings
+  Settings { width, dpi, gutter, min_patch, line_width, .. } = settings
   drawn = matched.plan
   scale = Scale.to_width(drawn.width, drawn.height, paper.dots(width, dpi)) else fail TooLarge.map
   margin = paper.dots_covering(gutter, dpi).ceil_div(2)
   gauge = Gauge { scale, dpi, margin, min_patch }
   line = find_line(legend, gauge, settings)
-  marked = if spot is some(pixel) { mark.place(pixel, gauge) } else { none }
-  if marked is some(placed) and line is some(asked) and placed.cuts(asked, drawn, scale) {
-    fail Misplaced.on_line
-  }
-
+  marked = place_mark(drawn, line, gauge, settings)
   widened = line.map(asked => asked.raise(drawn))
   plan = if widened is some(made) { made.plan } else { drawn }
   assigned = assign_textures(plan, legend, confusions, gauge)
@@ -104,7 +112,7 @@ pub fn convert(
 
   Sheets { map, key: key_sheet } = take sheets
   proof if widened is some(made) {
-    promises.map_of_strip(map, drawn.picture(), made, settings, gauge, assigned.textures)
+    promises.map_of_strip(map, drawn.picture(), made, marked, settings, gauge, assigned.textures)
   }
 
   Conversion {
@@ -135,6 +143,18 @@ fn find_line(legend: Legend, gauge: Gauge, settings: Settings) -> Line? {
 
   feature = try legend.entries.find_where(entry => entry.pinned == :line)
   Line(feature, settings.line_width, gauge)
+}
+
+fn place_mark(drawn: Plan, line: Line?, gauge: Gauge, settings: Settings) -> Mark? {
+  proved require gauge.dpi == settings.dpi, drawn.picture().is_full()
+  claim if succeeds {
+    promises.is_mark_as_asked(result, gauge, settings)
+      and promises.is_line_spared(result, drawn.picture(), line, gauge.scale)
+  }
+
+  placed = mark.place(try settings.spot, gauge)
+  if line is some(asked) and placed.cuts(asked, drawn, gauge.scale) { fail Misplaced.on_line }
+  placed
 }
 
 fn assign_textures(plan: Plan, legend: Legend, confusions: Confusions, gauge: Gauge) -> Assignment {
@@ -182,10 +202,11 @@ fn draw_sheets(
   gauge: Gauge,
   line_width: LineWidth,
 ) -> Sheets {
+  require assigned.size == legend.entries.size
   proved require plan.picture().is_full()
   claim if succeeds {
-    promises.is_drawn(result.map, plan.picture(), bare, gauge, assigned)
-      and promises.is_plain_key(result.key, assigned, gauge.dpi, line_width)
+    promises.is_drawn(result.map, plan.picture(), bare, marked, gauge, assigned)
+      and promises.is_plain_key(result.key, assigned, marked, gauge.dpi, line_width)
   }
 
   Gauge { scale, dpi, margin, .. } = gauge
@@ -195,7 +216,7 @@ fn draw_sheets(
   var labels = legend.entries.map(entry => entry.label)
   if marked is not none { labels.push(mark.label) }
   map = render.map(plan, scale, tiles, margin, bare, marked)
-  proof promises.map_of_tiles(map, plan.picture(), bare, gauge, assigned, tiles)
+  proof promises.map_of_tiles(map, plan.picture(), bare, marked, gauge, assigned, tiles)
   bar = paper.dots_covering(line_width, dpi)
   key_sheet = key.draw(labels, tiles, dpi, bar) catch key.TooLong(_) { fail TooLarge.key }
   prove promises.are_tiles_of(tiles, assigned, dpi)

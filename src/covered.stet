@@ -1,11 +1,14 @@
 // Finds the regions that are large enough to feel, until the mark's clearing takes too much of
 // them.
+part proofs/covered
+
 import ./features { Feature }
 import ./gutters { Margins }
 import ./joins { Area }
 import ./lost
 import ./mark { Mark }
 import ./paper
+import ./pictures { Picture }
 import ./plans
 import ./raster { max_side }
 import ./regions
@@ -17,17 +20,23 @@ import ./too_small { Gauge, SmallRegion }
 // `assigned` has a texture for each feature.
 pub fn list(plan: Plan, placed: Mark, gauge: Gauge, assigned: [Texture]) -> List<SmallRegion> {
   require assigned.size <= features.max_features
+  proved require plan.picture().is_full()
 
-  near = plans.features_in(plan, placed.pixels(gauge.scale))
+  near = placed.pixels(gauge.scale)
 
   // A region is safe if it keeps a pixel here. Of a feature that the clearing takes ink from,
   // that's just the bottom right pixel of each felt square that's spared.
   var safe = plan
   for feature, texture in assigned {
-    if texture is :blank | :line or not features.has(near, feature) { continue }
+    invariant lost.is_part(safe.picture(), plan.picture())
+
+    if texture is :blank | :line or not plans.has_in(plan, feature, near) { continue }
+    spec before = safe.picture()
     corners =
       plans.merged(safe, all_but_corners(plan, feature, gauge.felt_side(texture)), :difference)
     safe = plans.without(corners, features.only(feature), spoiled(placed, gauge, texture))
+    proof less_is_part(plan.picture(), before, corners.picture())
+    proof less_is_part(plan.picture(), corners.picture(), safe.picture())
   }
 
   // A region that was too small to begin with is listed already.
@@ -40,6 +49,8 @@ pub fn list(plan: Plan, placed: Mark, gauge: Gauge, assigned: [Texture]) -> List
 
 // Keeps just the pixels of a feature that aren't at the bottom right of a square of it.
 fn all_but_corners(plan: Plan, feature: Feature, side: Size) -> Plan {
+  proved require plan.picture().is_full()
+
   corners = Sieve {
     set: features.only(feature),
     square: Margins { before: side - 1, after: 0 },

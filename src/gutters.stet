@@ -148,7 +148,7 @@ proof fn union_is_cleared(picture: Picture, margins: Margins, first: Int, y: Int
   }
 }
 
-proof fn part_of_single(whole: FeatureSet, part: FeatureSet) {
+pub proof fn part_of_single(whole: FeatureSet, part: FeatureSet) {
   require features.is_single(whole), (whole & part) == part
   claim part == 0 or part == whole by bits
 }

@@ -30,18 +30,36 @@ pub data TooLong {}
 const band_rows = 1024
 
 // Whether a key has a sample of each pattern, in order from the top, and 30 by 12.5 mm to a dot.
-pub spec fn has_samples(key: Sheet, tiles: [Tile], dpi: Dpi, bar: Int) -> Bool {
-  any samples: List<Sample> { are_samples(samples, key, tiles, dpi, bar) }
+// It has `count` samples, and any after the patterns' is the mark's.
+pub spec fn has_samples(key: Sheet, tiles: [Tile], count: Int, dpi: Dpi, bar: Int) -> Bool {
+  any samples: List<Sample> {
+    samples.size == count and are_samples(samples, key, tiles, dpi, bar)
+  }
 }
 
 spec fn are_samples(samples: [Sample], key: Sheet, tiles: [Tile], dpi: Dpi, bar: Int) -> Bool {
-  samples.size == tiles.size and are_in_order(samples, key.height, dpi) and every n, tile in tiles {
-    tile.pattern.shape is :blank or every y in samples[n].top..samples[n].bottom {
+  are_in_order(samples, key.height, dpi) and every n, sample in samples {
+    is_outline(tiles, n) or every y in sample.top..sample.bottom {
       every x in 0..3000 * dpi / 2540 {
-        key.is_black(x, y) == samples[n].is_black(tile.pattern, bar, x, y)
+        key.is_black(x, y)
+          == if n < tiles.size {
+            sample.is_black(tiles[n].pattern, bar, x, y)
+          } else {
+            sample.is_in_disc(dpi, x, y)
+          }
       }
     }
   }
+}
+
+spec fn is_outline(tiles: [Tile], n: Int) -> Bool {
+  0 <= n < tiles.size and tiles[n].pattern.shape is :blank
+}
+
+// The disc is 6 mm to the nearest dot, at the left edge, with any odd white row below it.
+spec fn Sample.is_in_disc(self, dpi: Dpi, x: Int, y: Int) -> Bool {
+  side = (600 * dpi + 1270) / 2540
+  mark.is_in_circle(0, @top + (@bottom - @top - side) / 2, side, x, y)
 }
 
 // A line's sample is `bar` rows in the middle, with any odd white row below them.
@@ -61,7 +79,7 @@ spec fn are_in_order(samples: [Sample], height: Int, dpi: Dpi) -> Bool {
 // more label, it's the mark's, and its sample is the disc.
 pub fn draw(labels: [List<Cell>], tiles: [Tile], dpi: Dpi, bar: Size) -> Sheet {
   require tiles.size <= labels.size <= tiles.size + 1, not labels.is_empty()
-  claim if succeeds { has_samples(result, tiles, dpi, bar) }
+  claim if succeeds { has_samples(result, tiles, labels.size, dpi, bar) }
 
   var page = Page(dpi, bar), top: Mm = 0
   for feature, label in labels {
@@ -126,10 +144,18 @@ spec fn Page.is_laid_out(self) -> Bool {
 
 spec fn Page.has_sample_row(self, line: [u8], tiles: [Tile], y: Int) -> Bool {
   every n, sample in @samples {
-    if n < tiles.size and sample.top <= y < sample.bottom {
-      @is_sample_row(line, sample, tiles[n].pattern, y)
+    if sample.top <= y < sample.bottom {
+      if n < tiles.size {
+        @is_sample_row(line, sample, tiles[n].pattern, y)
+      } else {
+        @is_disc_row(line, sample, y)
+      }
     }
   }
+}
+
+spec fn Page.is_disc_row(self, line: [u8], sample: Sample, y: Int) -> Bool {
+  every x in 0..3000 * @dpi / 2540 { is_black_in(line, x) == sample.is_in_disc(@dpi, x, y) }
 }
 
 spec fn Page.is_sample_row(self, line: [u8], sample: Sample, pattern: Pattern, y: Int) -> Bool {
@@ -239,6 +265,10 @@ inline fn Page.draw_sample(self, sample: Sample, tile: Tile, y: Size, edit canva
 
 // Draws the key's row `y` of the mark's sample.
 fn Page.draw_disc(self, sample: Sample, y: Size, edit canvas: Canvas) {
+  require @dots(sample_width) <= canvas.width
+  claim canvas.width == old canvas.width, canvas.finished == old canvas.finished
+  claim @is_disc_row(canvas.line(), sample, y)
+
   side = mark.disc_side(@dpi)
   disc = Disc { left: 0, top: sample.top + (sample.bottom - sample.top - side) / 2, side }
   disc.draw_row(0, @dots(sample_width), y, edit canvas)

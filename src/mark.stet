@@ -1,12 +1,11 @@
 // The mark that shows where the vendor stands: a disc, in a clearing that makes it easy to find.
 import ./braille { Cell }
-import ./features
 import ./joins { Area }
 import ./paper { Dpi, Mm, Scale }
 import ./plans
 import ./raised { Line }
 import ./runs { Plan }
-import ./sheet { Canvas }
+import ./sheet { Canvas, is_black_in }
 import ./too_small { Gauge }
 
 const diameter: Mm = 6
@@ -37,19 +36,52 @@ pub data Disc { left: Size, top: Size, side: Size }
 // It's worked out without the map's scale, so that can't change it.
 pub fn disc_side(dpi: Dpi) -> Size { paper.dots(diameter, dpi) }
 
+// The plain version: whether a dot's center is in the circle that fills a square.
+pub spec fn is_in_circle(left: Int, top: Int, side: Int, x: Int, y: Int) -> Bool {
+  (across, down) = ((2 * x + 1) - (2 * left + side), (2 * y + 1) - (2 * top + side))
+  across * across + down * down <= side * side
+}
+
+pub spec fn Disc.has(self, x: Int, y: Int) -> Bool { is_in_circle(@left, @top, @side, x, y) }
+
 // Distances from the center are doubled, to keep them whole.
-pub fn Disc.is_black(self, x: Int, y: Int) -> Bool {
+fn Disc.is_black(self, x: Int, y: Int) -> Bool {
+  claim result == @has(x, y)
+
   (across, down) = (2 * (x - @left) + 1 - @side, 2 * (y - @top) + 1 - @side)
   across * across + down * down <= @side * @side
 }
 
 // Draws the columns from `left` up to `right` of row `y`. They're white but for the disc.
 pub fn Disc.draw_row(self, left: Size, right: Size, y: Int, edit canvas: Canvas) {
-  for x in left..right { canvas.set_dot(x, @is_black(x, y)) }
+  claim canvas.width == old canvas.width, canvas.finished == old canvas.finished
+  claim every x in 0..canvas.width {
+    is_black_in(canvas.line(), x)
+      == if left <= x < right { @has(x, y) } else { is_black_in((old canvas).line(), x) }
+  }
+
+  for x in left..right {
+    invariant canvas.width == old canvas.width, canvas.finished == old canvas.finished
+    invariant every other in 0..canvas.width {
+      is_black_in(canvas.line(), other)
+        == if left <= other < x { @has(other, y) } else { is_black_in((old canvas).line(), other) }
+    }
+
+    canvas.set_dot(x, @is_black(x, y))
+  }
 }
 
 // The clearing is in dots, and ends at the sheet's edges.
 pub data Mark { disc: Disc, clearing: Area }
+
+// The plain version: whether a dot of the map is black, given what it would be with no mark.
+pub spec fn over(marked: Mark?, is_black: Bool, x: Int, y: Int) -> Bool {
+  if marked is some(placed) and placed.clearing.has(x, y) {
+    placed.disc.has(x, y)
+  } else {
+    is_black
+  }
+}
 
 // Draws over the map's row `y`.
 pub fn Mark.draw_row(self, y: Size, edit canvas: Canvas) {
@@ -59,6 +91,16 @@ pub fn Mark.draw_row(self, y: Size, edit canvas: Canvas) {
 
 // The plan's pixels, from the one under the clearing's first dot to the one under its last.
 pub fn Mark.pixels(self, scale: Scale) -> Area {
+  spec pixels = scale.plan_width
+  spec dots = scale.width
+  claim every x in max(@clearing.left, 0)..@clearing.right {
+    result.left <= x * pixels / dots < result.right
+  }
+
+  claim every y in max(@clearing.top, 0)..@clearing.bottom {
+    result.top <= y * pixels / dots < result.bottom
+  }
+
   Area {
     left: scale.pixel_under(@clearing.left),
     top: scale.pixel_under(@clearing.top),
@@ -69,7 +111,7 @@ pub fn Mark.pixels(self, scale: Scale) -> Area {
 
 // Whether the clearing would take a black dot of the line. That would feel like a doorway.
 pub fn Mark.cuts(self, line: Line, drawn: Plan, scale: Scale) -> Bool {
-  features.has(plans.features_in(drawn, @pixels(scale).grown(line.spread)), line.feature)
+  plans.has_in(drawn, line.feature, @pixels(scale).grown(line.spread))
 }
 
 pub type Misplaced = outside_plan(width: Int, height: Int) | off_sheet | on_line

@@ -1,9 +1,9 @@
 // Makes plans out of other plans.
 import parallel
-import ./features { FeatureSet }
+import ./features { Feature, FeatureSet }
 import ./joins { Area }
 import ./raster { Side }
-import ./runs { Merge, Plan, Rows, Run, band_rows, is_row }
+import ./runs { Merge, Plan, Rows, Run, band_rows, is_row, set_at, start_of, width_of }
 
 pub fn of_rows(width: Side, height: Side, rows: [List<Run>]) -> Plan {
   proved require rows.size == height, every row in rows { is_row(row, width) }
@@ -52,33 +52,70 @@ pub fn only(plan: Plan, set: FeatureSet) -> Plan {
   of_rows(plan.width, plan.height, rows)
 }
 
-// The features that have a pixel in an area.
-pub fn features_in(plan: Plan, area: Area) -> FeatureSet {
-  var found: FeatureSet = 0
-  Area { left, top, right, bottom } = area.overlap(Area.of(plan))
-  for y in top..bottom {
-    var start = 0
-    for run in plan.row(y) {
-      if max(start, left) < min(run.end, right) { found |= run.set }
-      start = run.end
-    }
+// Whether a feature has a pixel in an area.
+pub fn has_in(plan: Plan, feature: Feature, area: Area) -> Bool {
+  spec picture = plan.picture()
+  claim result == any y in area.top..area.bottom {
+    any x in area.left..area.right { picture.at(x, y) == features.only(feature) }
   }
 
-  found
+  for y in max(area.top, 0)..min(area.bottom, plan.height) {
+    invariant every above in area.top..y {
+      every x in area.left..area.right { picture.at(x, above) != features.only(feature) }
+    }
+
+    if row_has(plan.row(y), features.only(feature), area.left, area.right) { return true }
+  }
+
+  false
+}
+
+fn row_has(row: [Run], set: FeatureSet, left: Int, right: Int) -> Bool {
+  proved require is_row(row, width_of(row)), set != 0
+  claim result == any x in left..right { set_at(row, x) == set }
+
+  var start = 0
+  for n, run in row {
+    invariant start == start_of(row, n),
+      every x in left..min(start, right) { set_at(row, x) != set }
+
+    proof runs.pixels_of_run(row, n)
+    if run.set == set and max(start, left) < min(run.end, right) {
+      prove set_at(row, max(start, left)) == set
+      return true
+    }
+
+    start = run.end
+  }
+
+  false
 }
 
 // Takes the features of a set out of an area.
 pub fn without(plan: Plan, set: FeatureSet, area: Area) -> Plan {
+  claim result.width == plan.width, result.height == plan.height
+  claim every y in 0..plan.height {
+    every x in 0..plan.width {
+      result.picture().at(x, y)
+        == if area.has(x, y) { plan.picture().at(x, y) & ~set } else { plan.picture().at(x, y) }
+    }
+  }
+
   var taken = List<Run>()
   runs.add(edit taken, u16(area.left.clamp(0, plan.width)), 0)
   runs.add(edit taken, u16(area.right.clamp(0, plan.width)), set)
   runs.add(edit taken, u16(plan.width), 0)
+  prove every x in 0..plan.width {
+    set_at(taken, x) == if area.left <= x < area.right { set } else { 0 }
+  }
+
+  nothing = [Run { end: u16(plan.width), set: 0 }]
   rows = parallel.filled_by(plan.height, y => {
-    if area.top <= y < area.bottom {
-      runs.merged(plan.row(y), taken, :difference)
-    } else {
-      copy plan.row(y)
-    }
+    runs.merged(
+      plan.row(y),
+      if area.top <= y < area.bottom { taken[..] } else { nothing[..] },
+      :difference,
+    )
   })
 
   of_rows(plan.width, plan.height, rows)

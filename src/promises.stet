@@ -11,6 +11,7 @@ import ./joins
 import ./key
 import ./legend { Legend }
 import ./lost
+import ./mark { Mark }
 import ./narrows
 import ./openings
 import ./paper { Dpi, Scale }
@@ -58,15 +59,54 @@ pub spec fn is_measured(line: Line, gauge: Gauge, settings: Settings) -> Bool {
     and line.gap == 2 * line.spread + ((300 * dpi).ceil_div(2540) * pixels).ceil_div(dots)
 }
 
+// There's a mark just if it's asked for. Its square is 6 mm to the nearest dot, is all on the
+// sheet, and is around the dot that has the pixel's center. The clearing is a whole gutter larger.
+pub spec fn is_mark_as_asked(marked: Mark?, gauge: Gauge, settings: Settings) -> Bool {
+  spot = settings.spot else return marked is none
+  Mark { disc, clearing } = marked else return false
+  (scale, gutter) = (gauge.scale, 2 * gauge.margin)
+  (disc.side * 2540 - 600 * settings.dpi).abs() <= 1270
+    and has_center(scale, disc.left + disc.side / 2, spot.x)
+    and has_center(scale, disc.top + disc.side / 2, spot.y)
+    and disc.left + disc.side <= scale.width
+    and disc.top + disc.side <= scale.height
+    and (clearing.left, clearing.top) == (max(disc.left - gutter, 0), max(disc.top - gutter, 0))
+    and clearing.right == min(disc.left + disc.side + gutter, scale.width)
+    and clearing.bottom == min(disc.top + disc.side + gutter, scale.height)
+}
+
+spec fn has_center(scale: Scale, dot: Int, pixel: Int) -> Bool {
+  2 * dot * scale.plan_width <= (2 * pixel + 1) * scale.width < 2 * (dot + 1) * scale.plan_width
+}
+
+// The clearing has none of the line's black dots.
+pub spec fn is_line_spared(marked: Mark?, drawn: Picture, line: Line?, scale: Scale) -> Bool {
+  (some(placed), some(asked)) = (marked, line) else return true
+  (pixels, dots) = (scale.plan_width, scale.width)
+  every y in placed.clearing.top..placed.clearing.bottom {
+    every x in placed.clearing.left..placed.clearing.right {
+      not asked.is_near(drawn, asked.spread, x * pixels / dots, y * pixels / dots)
+    }
+  }
+}
+
 // The scale says which feature is under a dot, and has no say in whether its texture is black. A
-// line's strip is black just within the spread.
-pub spec fn is_plain_map(map: Sheet, layout: Layout, gauge: Gauge, assigned: [Texture]) -> Bool {
+// line's strip is black just within the spread, and a mark's clearing just in its disc.
+pub spec fn is_plain_map(
+  map: Sheet,
+  layout: Layout,
+  marked: Mark?,
+  gauge: Gauge,
+  assigned: [Texture],
+) -> Bool {
   shown = render.shown(layout.picture(), gauge.scale)
   (pixels, dots) = (gauge.scale.plan_width, gauge.scale.width)
   map.width == shown.width and map.height == shown.height and every y in 0..map.height {
     every x in 0..map.width {
       (column, row) = (x * pixels / dots, y * pixels / dots)
-      if layout.line is some(line) and line.is_near(layout.drawn, line.reach, column, row) {
+      if marked is some(placed) and placed.clearing.has(x, y) {
+        map.is_black(x, y) == placed.disc.has(x, y)
+      } else if layout.line is some(line) and line.is_near(layout.drawn, line.reach, column, row) {
         map.is_black(x, y) == line.is_near(layout.drawn, line.spread, column, row)
       } else {
         map.is_black(x, y)
@@ -83,16 +123,17 @@ pub spec fn is_drawn(
   map: Sheet,
   picture: Picture,
   bare: Plan?,
+  marked: Mark?,
   gauge: Gauge,
   assigned: [Texture],
 ) -> Bool {
   shown = render.shown(picture, gauge.scale)
   map.width == shown.width and map.height == shown.height and every y in 0..map.height {
     every x in 0..map.width {
-      map.is_black(x, y)
-        == (gutters.is_left(shown, gauge.margin, x, y)
-          and is_inked(shown, assigned, gauge.dpi, x, y)
-          and not (render.shown_if_any(bare, gauge.scale) is some(white) and white.at(x, y) != 0))
+      is_printed = gutters.is_left(shown, gauge.margin, x, y)
+        and is_inked(shown, assigned, gauge.dpi, x, y)
+        and not (render.shown_if_any(bare, gauge.scale) is some(white) and white.at(x, y) != 0)
+      map.is_black(x, y) == mark.over(marked, is_printed, x, y)
     }
   }
 }
@@ -104,16 +145,18 @@ pub spec fn is_inked(shown: Picture, assigned: [Texture], dpi: Dpi, x: Int, y: I
 }
 
 // The key has a sample of each feature's texture, by the same formula as the map. A line's is a
-// bar of its width, rounded up to dots.
+// bar of its width, rounded up to dots. A mark's disc comes last.
 pub spec fn is_plain_key(
   printed: Sheet,
   assigned: [Texture],
+  marked: Mark?,
   dpi: Dpi,
   line_width: LineWidth,
 ) -> Bool {
   bar = (line_width.units * dpi).ceil_div(2540)
   any tiles: List<Tile> {
-    are_tiles_of(tiles, assigned, dpi) and key.has_samples(printed, tiles, dpi, bar)
+    are_tiles_of(tiles, assigned, dpi)
+      and key.has_samples(printed, tiles, tiles.size + Int(marked is not none), dpi, bar)
   }
 }
 
@@ -171,10 +214,11 @@ spec fn gap(one: Pixel, other: Pixel) -> Int {
 }
 
 // Black dots of two features always have the whole of `--gutter` between them, even if one is a
-// line.
+// line. The disc belongs to no feature, and has `disc_stands_alone`.
 pub proof fn gutter_is_clear(
   map: Sheet,
   layout: Layout,
+  marked: Mark?,
   settings: Settings,
   gauge: Gauge,
   assigned: [Texture],
@@ -183,10 +227,15 @@ pub proof fn gutter_is_clear(
 ) {
   spec shown = render.shown(layout.picture(), gauge.scale)
 
-  require is_as_asked(gauge, layout.picture(), settings), is_plain_map(map, layout, gauge, assigned)
+  require is_as_asked(gauge, layout.picture(), settings),
+    is_plain_map(map, layout, marked, gauge, assigned)
   require if layout.line is some(line) { is_measured(line, gauge, settings) }
   require shown.has_pixel(one.x, one.y), shown.has_pixel(other.x, other.y)
   require map.is_black(one.x, one.y), map.is_black(other.x, other.y)
+  require if marked is some(placed) {
+    not placed.disc.has(one.x, one.y) and not placed.disc.has(other.x, other.y)
+  }
+
   require shown.at(one.x, one.y) != shown.at(other.x, other.y)
 
   claim gap(one, other) * 2540 >= settings.gutter.units * settings.dpi
@@ -204,12 +253,40 @@ pub proof fn gutter_is_clear(
   }
 }
 
+// All of the disc is printed, and any other black dot has the whole of `--gutter` between it and
+// the disc.
+pub proof fn disc_stands_alone(
+  map: Sheet,
+  layout: Layout,
+  placed: Mark,
+  settings: Settings,
+  gauge: Gauge,
+  assigned: [Texture],
+  inside: Pixel,
+  other: Pixel,
+) {
+  require is_as_asked(gauge, layout.picture(), settings), is_mark_as_asked(placed, gauge, settings)
+  require is_plain_map(map, layout, placed, gauge, assigned), placed.disc.has(inside.x, inside.y)
+
+  claim 0 <= inside.x < map.width, 0 <= inside.y < map.height, map.is_black(inside.x, inside.y)
+  claim if 0 <= other.x < map.width
+      and 0 <= other.y < map.height
+      and map.is_black(other.x, other.y) {
+    placed.disc.has(other.x, other.y)
+      or gap(inside, other) * 2540 >= settings.gutter.units * settings.dpi
+  }
+
+  prove placed.disc.left <= inside.x < placed.disc.left + placed.disc.side
+  prove placed.disc.top <= inside.y < placed.disc.top + placed.disc.side
+}
+
 // Each pixel of the drawn line is printed, as a black square that's `--line-width` wide or more.
-// The sheet's edge may cut it, but never cuts off all of it.
+// The sheet's edge may cut it, but never cuts off all of it, and a mark takes none.
 pub proof fn line_is_printed(
   map: Sheet,
   drawn: Picture,
   line: Line,
+  marked: Mark?,
   settings: Settings,
   gauge: Gauge,
   assigned: [Texture],
@@ -222,7 +299,8 @@ pub proof fn line_is_printed(
   spec bottom = ((pixel.y + line.spread + 1) * dots).ceil_div(pixels)
 
   require is_as_asked(gauge, drawn, settings), is_measured(line, gauge, settings)
-  require is_plain_map(map, Layout { drawn, line }, gauge, assigned)
+  require is_plain_map(map, Layout { drawn, line }, marked, gauge, assigned)
+  require is_line_spared(marked, drawn, line, gauge.scale)
   require drawn.at(pixel.x, pixel.y) == features.only(line.feature)
 
   claim min(right - left, bottom - top) * 2540 >= settings.line_width.units * settings.dpi
@@ -495,6 +573,7 @@ pub proof fn map_of_tiles(
   map: Sheet,
   picture: Picture,
   bare: Plan?,
+  marked: Mark?,
   gauge: Gauge,
   assigned: [Texture],
   tiles: [Tile],
@@ -505,12 +584,19 @@ pub proof fn map_of_tiles(
   require are_tiles_of(tiles, assigned, gauge.dpi)
   require every y in 0..map.height {
     every x in 0..map.width {
-      map.is_black(x, y)
-        == render.is_black(shown, render.shown_if_any(bare, gauge.scale), tiles, gauge.margin, x, y)
+      map.is_black(x, y) == render.is_black(
+        shown,
+        render.shown_if_any(bare, gauge.scale),
+        marked,
+        tiles,
+        gauge.margin,
+        x,
+        y,
+      )
     }
   }
 
-  claim is_drawn(map, picture, bare, gauge, assigned)
+  claim is_drawn(map, picture, bare, marked, gauge, assigned)
 
   prove every y in 0..map.height {
     every x in 0..map.width {
@@ -565,6 +651,7 @@ pub proof fn map_of_strip(
   map: Sheet,
   drawn: Picture,
   made: Raised,
+  marked: Mark?,
   settings: Settings,
   gauge: Gauge,
   assigned: [Texture],
@@ -575,9 +662,9 @@ pub proof fn map_of_strip(
 
   require is_as_asked(gauge, drawn, settings), is_measured(line, gauge, settings)
   require made.is_of(line, drawn), assigned.get(line.feature) == :line
-  require is_drawn(map, made.plan.picture(), made.bare, gauge, assigned)
+  require is_drawn(map, made.plan.picture(), made.bare, marked, gauge, assigned)
 
-  claim is_plain_map(map, Layout { drawn, line }, gauge, assigned)
+  claim is_plain_map(map, Layout { drawn, line }, marked, gauge, assigned)
 
   bare = render.shown(made.bare.picture(), gauge.scale)
   prove every y in 0..map.height {

@@ -20,18 +20,20 @@ pub spec fn shown(plan: Picture, scale: Scale) -> Picture {
 }
 
 // The plain version of the map. A dot is black if the gutter leaves it, and its texture is black,
-// unless it's in `bare`.
+// unless it's in `bare` or a mark's clearing.
 pub spec fn is_black(
   picture: Picture,
   bare: Picture?,
+  marked: Mark?,
   tiles: [Tile],
   margin: Int,
   x: Int,
   y: Int,
 ) -> Bool {
-  gutters.is_left(picture, margin, x, y)
+  is_printed = gutters.is_left(picture, margin, x, y)
     and is_inked(picture.at(x, y), tiles, x, y)
     and not (bare is some(white) and white.at(x, y) != 0)
+  mark.over(marked, is_printed, x, y)
 }
 
 pub spec fn shown_if_any(plan: Plan?, scale: Scale) -> Picture? {
@@ -61,8 +63,15 @@ pub fn map(
   claim result.width == scale.width, result.height == scale.height
   claim every y in 0..scale.height {
     every x in 0..scale.width {
-      result.is_black(x, y)
-        == is_black(shown(plan.picture(), scale), shown_if_any(bare, scale), tiles, margin, x, y)
+      result.is_black(x, y) == is_black(
+        shown(plan.picture(), scale),
+        shown_if_any(bare, scale),
+        marked,
+        tiles,
+        margin,
+        x,
+        y,
+      )
     }
   }
 
@@ -87,8 +96,15 @@ pub fn map(
   printed = Sheet(scale.width, scale.height, strips, rows)
   prove every y in 0..scale.height {
     every x in 0..scale.width {
-      printed.is_black(x, y)
-        == is_black(shown(plan.picture(), scale), shown_if_any(bare, scale), tiles, margin, x, y)
+      printed.is_black(x, y) == is_black(
+        shown(plan.picture(), scale),
+        shown_if_any(bare, scale),
+        marked,
+        tiles,
+        margin,
+        x,
+        y,
+      )
     }
   } by {
     prove y / rows < drawn.size, y % rows < drawn[y / rows].lines.size
@@ -109,12 +125,13 @@ spec fn is_line(
   line: [u8],
   picture: Picture,
   bare: Picture?,
+  marked: Mark?,
   tiles: [Tile],
   margin: Int,
   y: Int,
 ) -> Bool {
   every x in 0..picture.width {
-    is_black_in(line, x) == is_black(picture, bare, tiles, margin, x, y)
+    is_black_in(line, x) == is_black(picture, bare, marked, tiles, margin, x, y)
   }
 }
 
@@ -123,13 +140,14 @@ spec fn are_drawn(
   lines: [List<u8>],
   picture: Picture,
   bare: Picture?,
+  marked: Mark?,
   tiles: [Tile],
   margin: Int,
   top: Int,
   bottom: Int,
 ) -> Bool {
   lines.size == bottom - top
-    and every n, line in lines { is_line(line, picture, bare, tiles, margin, top + n) }
+    and every n, line in lines { is_line(line, picture, bare, marked, tiles, margin, top + n) }
 }
 
 // `columns` has the first dot of each of the plan's columns.
@@ -150,7 +168,7 @@ fn draw_band(
   proved require if bare is some(white) { white.width == plan.width }
   proved require plan.width == scale.plan_width, picture.is_full(), are_columns(columns, scale)
   claim result.width == scale.width,
-    are_drawn(result.lines, picture, bare_dots, tiles, margin, top, bottom)
+    are_drawn(result.lines, picture, bare_dots, marked, tiles, margin, top, bottom)
 
   (first, margins) = (max(top - margin, 0), Margins { before: margin, after: margin })
   var clearing = Clearing(scale.width, scale.height, margins, proof_only(picture), first)
@@ -162,6 +180,7 @@ fn draw_band(
       canvas.finished,
       picture,
       bare_dots,
+      marked,
       tiles,
       margin,
       top,
@@ -186,7 +205,7 @@ fn draw_band(
         ink_row(clearing.row(), y, tiles, marked, edit canvas)
       }
 
-      prove is_line(canvas.finished[y - top], picture, bare_dots, tiles, margin, y)
+      prove is_line(canvas.finished[y - top], picture, bare_dots, marked, tiles, margin, y)
     }
   }
 
@@ -224,7 +243,8 @@ simd fn ink_row(near: [Run], y: Size, tiles: [Tile], marked: Mark?, edit canvas:
   claim canvas.width == old canvas.width, canvas.is_white_from(0)
   claim canvas.finished.size == count + 1, (old canvas.finished).is_prefix_of(canvas.finished)
   claim every x in 0..canvas.width {
-    is_black_in(canvas.finished[count], x) == is_inked(set_at(near, x), tiles, x, y)
+    is_black_in(canvas.finished[count], x)
+      == mark.over(marked, is_inked(set_at(near, x), tiles, x, y), x, y)
   }
 
   var left = 0

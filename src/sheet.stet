@@ -183,9 +183,15 @@ inline fn paint_bytes(edit bytes: [u8], left: Size, right: Size, tile: Tile, y: 
 // Makes one dot black or white, whatever was painted there.
 pub inline fn Canvas.set_dot(edit self, x: Size, is_black: Bool) {
   require x < @width
+  claim @width == old @width, @finished == old @finished
+  claim every other in 0..@width {
+    is_black_in(@line(), other)
+      == if other == x { is_black } else { is_black_in((old self).line(), other) }
+  }
 
   bit = u8(128) >> (x % 8)
   edit byte = @lines[@start + 1 + x / 8]
+  proof one_dot(byte, x % 8)
   byte = if is_black { byte & ~bit } else { byte | bit }
 }
 
