@@ -60,15 +60,7 @@ pub fn Disc.draw_row(self, left: Size, right: Size, y: Int, edit canvas: Canvas)
       == if left <= x < right { @has(x, y) } else { is_black_in((old canvas).line(), x) }
   }
 
-  for x in left..right {
-    invariant canvas.width == old canvas.width, canvas.finished == old canvas.finished
-    invariant every other in 0..canvas.width {
-      is_black_in(canvas.line(), other)
-        == if left <= other < x { @has(other, y) } else { is_black_in((old canvas).line(), other) }
-    }
-
-    canvas.set_dot(x, @is_black(x, y))
-  }
+  for x in left..right { canvas.set_dot(x, @is_black(x, y)) }
 }
 
 // The clearing is in dots, and ends at the sheet's edges.

@@ -60,10 +60,6 @@ pub fn has_in(plan: Plan, feature: Feature, area: Area) -> Bool {
   }
 
   for y in max(area.top, 0)..min(area.bottom, plan.height) {
-    invariant every above in area.top..y {
-      every x in area.left..area.right { picture.at(x, above) != features.only(feature) }
-    }
-
     if row_has(plan.row(y), features.only(feature), area.left, area.right) { return true }
   }
 
@@ -80,10 +76,7 @@ fn row_has(row: [Run], set: FeatureSet, left: Int, right: Int) -> Bool {
       every x in left..min(start, right) { set_at(row, x) != set }
 
     proof runs.pixels_of_run(row, n)
-    if run.set == set and max(start, left) < min(run.end, right) {
-      prove set_at(row, max(start, left)) == set
-      return true
-    }
+    if run.set == set and max(start, left) < min(run.end, right) { return true }
 
     start = run.end
   }

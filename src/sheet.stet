@@ -191,7 +191,6 @@ pub inline fn Canvas.set_dot(edit self, x: Size, is_black: Bool) {
 
   bit = u8(128) >> (x % 8)
   edit byte = @lines[@start + 1 + x / 8]
-  proof one_dot(byte, x % 8)
   byte = if is_black { byte & ~bit } else { byte | bit }
 }
 

@@ -49,14 +49,6 @@ proof fn right_edge(byte: u8, last: Int) {
   } by bits
 }
 
-proof fn one_dot(byte: u8, dot: Int) {
-  require 0 <= dot < 8
-  claim every k in 0..8 {
-    has_dot(byte & ~(u8(128) >> dot), k) == (k == dot or has_dot(byte, k))
-      and has_dot(byte | (u8(128) >> dot), k) == (k != dot and has_dot(byte, k))
-  } by bits
-}
-
 spec fn lines_of(strips: [Strip]) -> [List<u8>] { strips.flat_map(strip => strip.lines) }
 
 proof fn all_strips(strips: [Strip], parts: [Part], width: Int, height: Int, strip_rows: Int) {
