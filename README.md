@@ -14,10 +14,10 @@ That makes a map 270 mm wide, and saves four files. **Print the two pictures at 
 |-|-|
 | map.png | The map |
 | key.png | A sample of each texture, with its name in braille |
-| too-small.csv | Each region that's too small to feel, and each part of one that's too thin to feel or that the gutter erases: where it is in the plan's pixels, the largest square of texture that's left in it, and the square that it needs. Then come a line's lost parts and narrow openings |
+| too-small.csv | Each region that's too small to feel, and each part of one that's too thin to feel or that the gutter erases: where it is in the plan's pixels, the largest square of texture that's left in it, and the square that it needs. Then come a line's lost parts and narrow openings, and the regions that a mark covers |
 | report.txt | The sheets' sizes, the key in words, and any warnings. It's also printed |
 
-The other options are `--dpi` (300), `--gutter` (2 mm), `--line-width` (1.5 mm) and `--min-patch` (6 mm), which is the side of the smallest square of texture that your reader can feel.
+The other options are `--dpi` (300), `--gutter` (2 mm), `--line-width` (1.5 mm) and `--min-patch` (6 mm), which is the side of the smallest square of texture that your reader can feel. `--mark X,Y` shows where the vendor stands.
 
 It exits with 0 when the files are saved, and with 1 if they're saved but there's a conflict, a color that isn't in the legend or a narrow opening. 2 means a mistake in an input, and 3 that the files couldn't be saved.
 
@@ -48,6 +48,21 @@ NOTES.md has the exact rules. These are the limits:
 - **Lettering in its color is raised too,** and the spaces between letters are listed as openings. Remove it, or give the walls a color of their own.
 - Two sides that the line joins within about 9 mm, with the usual options, count as a corner and not an opening. So the door of a tiny closet can close without a warning. Nor is a gap between the line and another name, or the sheet's edge, an opening.
 - An A3 market at 1200 dpi takes about 80 ms with its walls as a line. Slanted walls that run close together are much slower. That sheet takes half a minute and 1.5 GB if it's hatched all over in the line's color.
+
+## Where the vendor stands
+
+`--mark X,Y` prints a disc at that pixel of the plan, counted from 0,0 at the top left, as in too-small.csv. This one is on the station's lottery stand:
+
+    tmp/swellmap examples/station/plan.png \
+      --legend examples/station/legend.csv \
+      --confusable examples/station/confusable.csv \
+      --width 270 --mark 540,450 --out tmp/station
+
+The disc is 6 mm across at every scale. It's in a white *clearing*, which is its square and a whole gutter on every side, or about 10 mm with the usual options. The rest of the map is as it would be without the mark. The key ends with the same disc, labeled "you are here", so no name in the legend can have those words in braille.
+
+- **A mark is refused,** with exit code 2 and nothing saved, if it's outside the plan, if its disc would run off the sheet, or if its clearing would erase some of a `line`. With the usual options, keep it about 3 mm from the sheet's edge and 5 mm from a line as it prints.
+- **A region that the clearing covers** is listed last in too-small.csv, with a patch of 0.00. That's one that isn't blank, and was large enough to feel until the clearing took too much of it. Move the mark to its side, or print a larger map.
+- **The clearing can cut a `solid` wall without a warning,** or any narrow part of a larger region, so look at what's around the disc.
 
 ## What you supply
 
@@ -89,16 +104,17 @@ A thin line in a color that the legend lacks is a warning, unless it could be a 
 The claims compare the fast code with a plain version that goes a pixel at a time. Start with src/promises.stet, and `convert` in src/conversion.stet. Each proof is about a run that finishes. That the program doesn't crash, or refuse a good input, is only tested.
 
 **Proved, from the matched plan to the sheets.** If there's a line, its whole strip counts as its name.
-- **The map.** Every dot is the plain version's, at every scale, gutter and resolution: it's black just when the gutter leaves it, and its texture's formula is black there. In a line's strip, it's black just within the spread.
-- **The line.** Each pixel that's matched to it prints as a black square at least `--line-width` wide. The sheet's edge may cut that square, but never all of it.
+- **The map.** Every dot is the plain version's, at every scale, gutter and resolution: it's black just when the gutter leaves it, and its texture's formula is black there. In a line's strip, it's black just within the spread, and in a mark's clearing, just in the disc.
+- **The line.** Each pixel that's matched to it prints as a black square at least `--line-width` wide. The sheet's edge may cut that square, but never all of it, and a mark's clearing takes none of it.
+- **The mark** is at the pixel that you gave, and its disc is 6 mm across to the nearest dot, on the map and in the key. All of the disc is printed, with at least `--gutter` between it and any other black dot.
 - **The gutter.** Black dots of two names always have at least `--gutter` between them, across or down, even if one is the line.
 - **Spacing.** The formulas don't depend on the scale. Each pattern repeats at its spacing, to the nearest dot, and a diagonal one at that times the square root of 2 along a row. The spacings themselves come from a table that's only tested.
 - **Conflicts.** Two names are in conflict just when, somewhere on the plan, fewer pixels lie between them than the side of solid's felt square, and a row of your table has both their textures. That takes in all that have less than a gutter and 1.5 mm between them on paper, whatever lies there. Names that are further apart never conflict, even across lines that are all erased. Each conflict adds a warning.
-- **Size.** The list has every region and narrow part that has no square large enough for `--min-patch` and twice its spacing, or for 1.5 mm if it's solid. It leaves out the strip, has nothing else but lost parts and openings, and each one's place is right. A narrow part is a stretch of a region that's thin or erased, as NOTES.md defines them. A square that passes is really printed, with the gutter taking none of that size.
+- **Size.** The list has every region and narrow part that has no square large enough for `--min-patch` and twice its spacing, or for 1.5 mm if it's solid. It leaves out the strip, has nothing else but lost parts, openings and covered regions, and each one's place is right. A narrow part is a stretch of a region that's thin or erased, as NOTES.md defines them. A square that passes is really printed, with the gutter taking none of that size. This and the next two go by the map without its mark. Finding the regions that a mark covers is only tested.
 - **Thin parts.** If no felt square of a pixel's name comes within half that square's side of it, that pixel is in the strip or in a place that's listed.
 - **Erased walls.** If the gutter leaves nothing of a name within about two gutters of one of its pixels, that pixel is in the strip or in a place that's listed. The distance is rounded up to the plan's pixels.
 - **Lost parts and openings.** Every one is listed in its right place, by the rules in NOTES.md, and none is made up. If two pixels of the line face each other, aren't joined nearby and print under 3 mm apart, what's between them is in a listed place. Any opening adds a warning. Their order and their patches are only tested.
-- **The key** has a sample of each texture but blank, in the legend's order, drawn by the map's formula. A line's is a bar of `--line-width`, rounded up to dots.
+- **The key** has a sample of each texture but blank, in the legend's order, drawn by the map's formula. A line's is a bar of `--line-width`, rounded up to dots. A mark's disc comes last.
 - **Nothing is missing.** A row's runs are in order and end at its width, a plan has all of its rows, and a sheet has exactly the dots that its width and height call for.
 - **Packing.** A sheet's compressed stream is the form that zlib's standards give to its dots, bit for bit, with the right checksum. That's by our own reading of them, in src/deflate_rules.stet, so two other libraries also read it back in tests.
 
@@ -116,11 +132,12 @@ The claims compare the fast code with a plain version that goes a pixel at a tim
 - Every dot is pure black or white, because a sheet has only one bit for each.
 
 **Only tested**
-- The whole built program gives the map, report and list of small regions that test/plain.py works out from the rules alone. That's tried on an A3 market at 300 and 1200 dpi, and on smoothed plans from a quarter of their size to eight times it, at real gutters, and packed with every filter and each of zlib's strategies. Both are also tried with a line. The market's choice of textures and its key are only compared with earlier answers.
+- The whole built program gives the map, report and list of small regions that test/plain.py works out from the rules alone. That's tried on an A3 market at 300 and 1200 dpi, and on smoothed plans from a quarter of their size to eight times it, at real gutters, and packed with every filter and each of zlib's strategies. Both are also tried with a line, and the smoothed plans with marks. The market's choice of textures and its key are only compared with earlier answers.
 - Each step also matches the plain version in src/plain.tests, on generated plans.
 - A smoothed edge that is one pixel thick, with only two regions near it, leaves just those two. Other thin lines in the legend's colors are kept.
 - PNG's chunks, pixel formats and interlacing, and the resolution that's saved with a sheet.
 - Reading the options, the legend and the table.
+- A mark is refused only if it can't be placed, or a name has its words in braille.
 - The search keeps the textures that you chose, and finds the fewest conflicts or says that it was cut short. It gives the same answer as the plain one in src/plain_search.tests.
 - The key's braille, the outline of a blank sample, and that a line's bar is centered.
 - The words and numbers in report.txt and too-small.csv, and the exit code.
