@@ -101,28 +101,30 @@ A thin line in a color that the legend lacks is a warning, unless it could be a 
 
     stet prove --thorough && stet test --thorough --scripts
 
-The claims compare the fast code with a plain version that goes a pixel at a time. Start with src/promises.stet, and `convert` in src/conversion.stet. Each proof is about a run that finishes. That the program doesn't crash, or refuse a good input, is only tested.
+The claims compare the fast code with a *plain version*, which follows the rules a pixel at a time. Start with src/promises.stet, and `convert` in src/conversion.stet.
 
-**Proved, from the matched plan to the sheets.** If there's a line, its whole strip counts as its name.
-- **The map.** Every dot is the plain version's, at every scale, gutter and resolution: it's black just when the gutter leaves it, and its texture's formula is black there. In a line's strip, it's black just within the spread, and in a mark's clearing, just in the disc.
-- **The line.** Each pixel that's matched to it prints as a black square at least `--line-width` wide. The sheet's edge may cut that square, but never all of it, and a mark's clearing takes none of it.
-- **The mark** is at the pixel that you gave, and its disc is 6 mm across to the nearest dot, on the map and in the key. All of the disc is printed, with at least `--gutter` between it and any other black dot.
+The proofs start once your options, legend and table have been read, and end before the files are written. Each is about a run that finishes. That the program doesn't crash, or refuse a good input, is only tested.
+
+**Proved, once each pixel of the plan has its name.** A thin line that was read as a smoothed edge is gone by then. If there's a `line`, its whole strip counts as its name.
+- **The map.** Every dot is the plain version's, at every scale, gutter and resolution. It's black just when its texture is black there and it's outside the gutter. In a line's strip only the line is black, and in a mark's clearing only the disc.
+- **The line.** Each of its pixels prints as a black square at least `--line-width` wide. The sheet's edge may cut that square, but never all of it, and a mark's clearing takes none of it.
+- **The mark.** Its disc is whole, and 6 mm across to the nearest dot, on the map and in the key. On the map, it's at the pixel that you gave, and at least `--gutter` from any other black dot.
 - **The gutter.** Black dots of two names always have at least `--gutter` between them, across or down, even if one is the line.
-- **Spacing.** The formulas don't depend on the scale. Each pattern repeats at its spacing, to the nearest dot, and a diagonal one at that times the square root of 2 along a row. The spacings themselves come from a table that's only tested.
-- **Conflicts.** Two names are in conflict just when, somewhere on the plan, fewer pixels lie between them than the side of solid's felt square, and a row of your table has both their textures. That takes in all that have less than a gutter and 1.5 mm between them on paper, whatever lies there. Names that are further apart never conflict, even across lines that are all erased. Each conflict adds a warning.
-- **Size.** The list has every region and narrow part that has no square large enough for `--min-patch` and twice its spacing, or for 1.5 mm if it's solid. It leaves out the strip, has nothing else but lost parts, openings and covered regions, and each one's place is right. A narrow part is a stretch of a region that's thin or erased, as NOTES.md defines them. A square that passes is really printed, with the gutter taking none of that size. This and the next two go by the map without its mark. Finding the regions that a mark covers is only tested.
-- **Thin parts.** If no felt square of a pixel's name comes within half that square's side of it, that pixel is in the strip or in a place that's listed.
-- **Erased walls.** If the gutter leaves nothing of a name within about two gutters of one of its pixels, that pixel is in the strip or in a place that's listed. The distance is rounded up to the plan's pixels.
-- **Lost parts and openings.** Every one is listed in its right place, by the rules in NOTES.md, and none is made up. If two pixels of the line face each other, aren't joined nearby and print under 3 mm apart, what's between them is in a listed place. Any opening adds a warning. Their order and their patches are only tested.
-- **The key** has a sample of each texture but blank, in the legend's order, drawn by the map's formula. A line's is a bar of `--line-width`, rounded up to dots. A mark's disc comes last.
-- **Nothing is missing.** A row's runs are in order and end at its width, a plan has all of its rows, and a sheet has exactly the dots that its width and height call for.
-- **Packing.** A sheet's compressed stream is the form that zlib's standards give to its dots, bit for bit, with the right checksum. That's by our own reading of them, in src/deflate_rules.stet, so two other libraries also read it back in tests.
+- **Spacing.** Each pattern repeats at its spacing, to the nearest dot, whatever the scale. A diagonal one repeats along a row at its spacing times the square root of 2. That the program has the spacings in the table above is only tested.
+- **Conflicts.** Two names conflict just when a row of your table has both their textures, and somewhere they're closer than the side of solid's felt square. That's a gutter and 1.5 mm, rounded up to the plan's pixels, and it doesn't matter what lies between them. Names that are further apart never conflict, even if the walls between them are all erased. Each conflict adds a warning.
+- **The key** has a sample of each texture but blank, in the legend's order, drawn just as on the map. A line's is a bar of `--line-width`, rounded up to dots. A mark's disc comes last. That each sample has the right label is only tested.
+- **The sheets** have exactly the dots that their width and height call for, and compressing them changes none. That's by our own reading of zlib's standards, in src/deflate_rules.stet, so two other libraries also read them back in tests.
 
-**Proved a step at a time, from the PNG to the matched plan.** Passing each step's result to the next is only tested.
-- Once a stream's bits have been decoded to bytes and copies, the copies are made rightly.
-- Each line's filter is undone as PNG says, whether by runs or by bytes, and the checksum that's worked out from runs is the bytes' own.
-- A plan that's read as runs is cut into bands that have the right rows.
-- Each pixel of a band gets the name that the rules in NOTES.md give it, smoothed edges and all, and the same one as if there were no bands. There's a "Not in the legend" warning just when those rules call for one.
+**Proved of too-small.csv.** These go by the map *without its mark*. Finding the regions that a mark covers is only tested, as are the order of the rows and their two sizes in millimeters. A line's strip is never listed as small, thin or erased.
+- **Small regions.** A region is listed as small, in its right place, just when no felt square fits in it. Where one fits, the gutter really leaves the patch that it needs on paper. That's `--min-patch` or twice its spacing, whichever is more, or 1.5 mm if it's solid.
+- **Thin and erased parts** are listed in the same way, by the rules in NOTES.md. So a pixel is in a listed place if no felt square of its name comes within half that square's side of it. It's also in one if the gutter leaves nothing of its name within about two gutters of it, rounded up to a multiple of four of the plan's pixels.
+- **Lost parts and narrow openings** are all listed in their right places, by the rules in NOTES.md. So if two sides of the line face each other, aren't joined nearby and print under 3 mm apart, what's between them is in a listed place. Any opening adds a warning.
+- **No row is made up.** Each is one of those, or a region that the mark covers.
+
+**Proved a step at a time, in reading the plan.** Passing each step's result to the next is only tested.
+- When a flat-colored PNG is unpacked, its repeated bytes are copied rightly, and its checksum is worked out rightly. It's then cut into bands, for the cores to share, and each band has the right rows.
+- In any PNG, each row's filter is undone as the standard says.
+- Each pixel gets the name that the rules in NOTES.md give it, smoothed edges and all, and the same one as if there were no bands. There's a "Not in the legend" warning just when those rules call for one.
 
 **Checked on every run**
 - No two names get the same texture, and `line` goes just to the name that asked for it.
