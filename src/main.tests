@@ -703,6 +703,38 @@ test "a mark whose clearing would erase some of the line is refused" with scenar
   })
 }
 
+// The wall runs from top to bottom, and the clearing's last dot is in column 650.
+fn run_beside_wall(left: Int, width: Int, options: Str) -> MarketRun {
+  legend_text = mark_legend.replace("line", "solid")
+  run_plan(painted([(black, left, 0, width, 200)]), legend_text, "dots_fine,dots_coarse\n", options)
+}
+
+test "a mark whose clearing would open a solid wall is refused" with scenarios {
+  left = each(192, 216)
+  with_tool(() => {
+    expect run_beside_wall(left, 16, "") == no_findings()
+    expect_mark_refused(
+      "200,100",
+      "is too near something solid, so its clearing would erase some of it",
+    )
+  })
+}
+
+test "a mark may take a solid wall's gutter, or a wall that prints no dot" with scenarios {
+  with_tool(() => {
+    expect run_beside_wall(217, 16, "") == no_findings()
+    unmarked = printed("out/map.png")
+    expect run_beside_wall(217, 16, " --mark 200,100") == no_findings()
+    expect has_mark(unmarked, 556, 261)
+
+    expect run_beside_wall(200, 1, " --mark 200,100") == MarketRun {
+      exit_code: 0,
+      findings: ["Regions too small to feel: 1."],
+      small: ["Wall,200,0,1,200,0.00,1.50"],
+    }
+  })
+}
+
 test "a stall that the clearing covers is listed, after one that's too small" with scenarios {
   boxes = [(shops, 180, 80, 40, 40), (shops, 300, 150, 20, 20)]
   small: List<Text> = ["Shops,300,150,20,20,2.96,6.00", "Shops,180,80,40,40,0.00,6.00"]

@@ -19,11 +19,20 @@ expect_text() {
 }
 
 station="$(dirname "$0")/../examples/station"
-expect_exit 0 "$PROGRAM" "$station/plan.png" --legend "$station/legend.csv" \
-  --confusable "$station/confusable.csv" --width 270 --out maps
+convert_station() {
+  "$PROGRAM" "$station/plan.png" --legend "$station/legend.csv" \
+    --confusable "$station/confusable.csv" --width 270 --out maps "$@"
+}
+
+expect_exit 0 convert_station
 diff out maps/report.txt
 expect_text out 'Regions too small to feel: 3.'
 expect_text maps/too-small.csv 'Ticket office,520,206,40,24,'
+
+# The first is on the lottery stand, and the second in the wall beside the platform.
+expect_exit 0 convert_station --mark 540,450
+expect_exit 2 convert_station --mark 100,198
+expect_text err '--mark is too near something solid'
 
 expect_exit 2 "$PROGRAM" plan.png --legend missing --confusable missing --width 100 --out maps
 expect_text err 'missing: no such file or folder'
