@@ -89,6 +89,16 @@ pub fn convert(
       )
   }
 
+  claim if succeeds {
+    layout = Layout { drawn: matched.plan.picture(), line: result.line }
+    promises.is_solid_spared(
+      result.marked,
+      layout.picture(),
+      result.gauge,
+      result.assigned.textures,
+    )
+  }
+
   // The report gets the legend's names, and all the doubts about the plan's colors.
   claim if succeeds {
     result.entries == legend.entries

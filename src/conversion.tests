@@ -1,7 +1,8 @@
-import random
+import random { Rng }
 import ./confusions
 import ./legend
 import ./mark
+import ./pixels { Raster }
 import ./plain
 import ./samples
 
@@ -79,5 +80,48 @@ test "a mark is refused just when it would take a dot of the line, at any scale"
   } else {
     made = convert(matched, meanings, no_table, Settings { ..settings, spot })
     expect samples.black_dots(made.map) == plain.marked(dots, disc.left, disc.top, 35, 6)
+  }
+}
+
+// Boxes of up to a third of the plan's side, and specks, in any of a legend's colors.
+fn any_boxes(edit rng: Rng, side: Int, meanings: Legend) -> Raster<u32> {
+  var pixels = List.filled(side * side, meanings.swatches[0].color)
+  for _ in 0..40 {
+    longest = if rng.below(2) == 0 { 1 } else { side / 3 }
+    (left, top) = (rng.below(side), rng.below(side))
+    right = min(left + 1 + rng.below(longest), side)
+    color = meanings.swatches[rng.below(meanings.swatches.size)].color
+    for y in top..min(top + 1 + rng.below(longest), side) {
+      pixels[y * side + left..y * side + right].fill(color)
+    }
+  }
+
+  Raster { width: side, height: side, pixels }
+}
+
+test "a mark is refused just when it would take a dot of solid, at any scale" (seed: u32) {
+  var rng = random.new(seed)
+  meanings = legend.parse("color,name,texture\nwhite,Hall,blank\nblack,Wall,solid\nred,Shop,")
+  (side, no_table) = (each(9, 90, 200), confusions.parse(""))
+  matched = samples.matched(any_boxes(edit rng, side, meanings), meanings.swatches)
+  gutter = Mm.units(10 + rng.below(200))
+  settings = Settings { width: 25.4, dpi: 150, gutter, min_patch: 6, line_width: 1.5 }
+  gauge = convert(matched, meanings, no_table, settings).gauge
+  walls =
+    plain.map(samples.as_pixels(matched.plan), 150, [:blank, :solid, :blank], 150, gauge.margin)
+
+  for _ in 0..4 {
+    spot = Spot { x: side / 6 + rng.below(side * 2 / 3), y: side / 6 + rng.below(side * 2 / 3) }
+    clearing = mark.place(spot, gauge).clearing
+    is_cut = any y in clearing.top..clearing.bottom {
+      walls.row(y)[clearing.left..clearing.right].has(true)
+    }
+
+    _ = convert(matched, meanings, no_table, Settings { ..settings, spot }) catch Misplaced(why) {
+      expect is_cut and why.message().contains("solid")
+      continue
+    }
+
+    expect not is_cut
   }
 }

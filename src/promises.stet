@@ -90,6 +90,27 @@ pub spec fn is_line_spared(marked: Mark?, drawn: Picture, line: Line?, scale: Sc
   }
 }
 
+// Nor has it any black dot of `solid`. It may have some of its gutter.
+pub spec fn is_solid_spared(
+  marked: Mark?,
+  picture: Picture,
+  gauge: Gauge,
+  assigned: [Texture],
+) -> Bool {
+  placed = marked else return true
+  shown = render.shown(picture, gauge.scale)
+  every feature in 0..min(assigned.size, max_features) {
+    if assigned[feature] is :solid {
+      every y in placed.clearing.top..placed.clearing.bottom {
+        every x in placed.clearing.left..placed.clearing.right {
+          not (shown.at(x, y) == features.only(feature)
+            and gutters.is_left(shown, gauge.margin, x, y))
+        }
+      }
+    }
+  }
+}
+
 // The scale says which feature is under a dot, and has no say in whether its texture is black. A
 // line's strip is black just within the spread, and a mark's clearing just in its disc.
 pub spec fn is_plain_map(
@@ -314,6 +335,27 @@ pub proof fn line_is_printed(
   paper.dots_around(gauge.scale, drawn.height, pixel.y, line.spread, bar)
   paper.size_in_dots(gauge.scale)
   prove line.spread <= line.reach
+}
+
+// A solid wall has no gap but those that its gutter makes, wherever the mark is.
+pub proof fn solid_is_printed(
+  map: Sheet,
+  layout: Layout,
+  marked: Mark?,
+  gauge: Gauge,
+  assigned: [Texture],
+  feature: Feature,
+  dot: Pixel,
+) {
+  spec shown = render.shown(layout.picture(), gauge.scale)
+
+  require is_plain_map(map, layout, marked, gauge, assigned)
+  require is_solid_spared(marked, layout.picture(), gauge, assigned)
+  require assigned.get(feature) == :solid, layout.line?.feature != feature
+  require shown.at(dot.x, dot.y) == features.only(feature)
+  require gutters.is_left(shown, gauge.margin, dot.x, dot.y)
+
+  claim map.is_black(dot.x, dot.y)
 }
 
 // How many dots lie between the black squares of two pixels of a line, going one way.

@@ -31,8 +31,10 @@ def convert(plan, names, table, width, dpi, gutter=200, min_patch=600, line_widt
     printed = plain.Printed(plan, width, dpi, gutter, min_patch, line, line_width)
 
     mark = spot and printed.mark(*spot)
-    if spot and (not mark or printed.cuts_line(mark, len(names))):
-        assert code == 2 and ("raised line" if mark else "off the sheet") in ran.stderr, command
+    cut = [wall for wall in ["line", "solid"] if mark and printed.cuts(mark, textures, wall)]
+    if spot and (not mark or cut):
+        reason = {"line": "raised line", "solid": "solid"}[cut[0]] if cut else "off the sheet"
+        assert code == 2 and reason in ran.stderr, command
         return code
 
     sheet, black = Sheet("out/map.png"), printed.map(textures)

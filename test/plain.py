@@ -404,10 +404,10 @@ class Printed:
             rows[y] |= dots << left
         return rows
 
-    def cuts_line(self, mark, count):
-        """Whether the clearing has a black dot of the line. There are `count` names."""
+    def cuts(self, mark, textures, wall):
+        """Whether the clearing has a black dot of the texture `wall`."""
         left, top, right, bottom = self.clearing(mark)
-        alone = self.map(["blank" if n != self.line else "line" for n in range(count)])
+        alone = self.map([wall if texture == wall else "blank" for texture in textures])
         return any(row & span(max(left, 0), right) for row in alone[max(top, 0):bottom])
 
     def covered(self, textures, mark):
