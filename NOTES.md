@@ -1,8 +1,7 @@
 # Notes
 
 ## Open questions
-- **Should a mark beside a line be refused?** The ticket has the clearing print white, and rule 9 has all of the line print. Where both can't be so, the mark is refused as one that can't be placed. A line that ran through the clearing could touch the disc, against rule 11.
-- **Should I be told of more that the clearing takes?** For rule 6, a region is listed if the clearing leaves too little of it to feel. A part of a larger region isn't, since the ticket's second case has no row. So the clearing can cut a `solid` wall without a word.
+There are none.
 
 ## Rules that must always hold
 1. Every pixel that I print is pure black or white, and is the one that the plain version gives.
@@ -17,6 +16,7 @@
 10. I'm told of every narrow opening and lost part.
 11. Every other texture stays a whole gutter from the line.
 12. The mark's disc is whole, and the same size on paper at every map scale and in the key.
+13. A mark never takes a dot from a `solid` wall or a `line`.
 
 ## Other rules
 - Colors are compared by their distance in RGB, and a tie goes to the legend's earlier row. Whatever is transparent shows white.
@@ -38,8 +38,8 @@
 - The key's sample of a line is one bar, the sample's full length and `--line-width` thick, rounded up to dots. It's centered, with any odd white row below it.
 - The mark's *disc* fills a square that's 6 mm on a side, to the nearest dot, and a dot is black if its center is in the circle. Take the dot under the center of the pixel that `--mark` names, or the one to the right or below if that falls between dots. The square starts half its side, rounded down, to the left of that dot and above it.
 - The *clearing* is that square, grown by the whole gutter on every side. It's white but for the disc, and the sheet's edge may cut it. The rest of the map, the choice of textures and the warnings are as they'd be without the mark.
-- A mark is refused if it's outside the plan, if its square would run off the sheet, or if its clearing would take a black dot of the line.
-- A region is *covered* if it has felt squares, and the clearing leaves none of them the patch that it needs inside its gutter. It gets a row after the openings, in the order of first pixels, with a patch of 0.00. That counts among the "Regions too small to feel", and doesn't change the exit code. A blank region is never covered.
+- A mark is refused if it's outside the plan, if its square would run off the sheet, or if its clearing would take a black dot of the line or of `solid`, even one under the disc. It may take their gutters. If it would take both, the message names the line.
+- A region is *covered* if it has felt squares, and the clearing leaves none of them the patch that it needs inside its gutter. It gets a row after the openings, in the order of first pixels, with a patch of 0.00. That counts among the "Regions too small to feel", and doesn't change the exit code. A blank region is never covered, and a cut through a larger region gets no row.
 - The mark is the key's last entry, and isn't one of the 16 names. Its disc is at the sample's left edge and centered, with any odd white row below it. With `--mark`, no name can have the words "you are here" in braille, which is checked before the plan is read.
 - It's enough for the spec's SIMD loops to match each run of one color once, and to work out one repeat of a texture, so long as every dot is the plain version's.
 - Spacings are rounded to the nearest whole dot, and the gutter up to an even number of dots.

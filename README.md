@@ -60,9 +60,9 @@ NOTES.md has the exact rules. These are the limits:
 
 The disc is 6 mm across at every scale. It's in a white *clearing*, which is its square and a whole gutter on every side, or about 10 mm with the usual options. The rest of the map is as it would be without the mark. The key ends with the same disc, labeled "you are here", so no name in the legend can have those words in braille.
 
-- **A mark is refused,** with exit code 2 and nothing saved, if it's outside the plan, if its disc would run off the sheet, or if its clearing would erase some of a `line`. With the usual options, keep it about 3 mm from the sheet's edge and 5 mm from a line as it prints.
+- **A mark is refused,** with exit code 2 and nothing saved, if it's outside the plan, if its disc would run off the sheet, or if its clearing would erase a black dot of a `line` or of `solid`. With the usual options, keep it about 3 mm from the sheet's edge, and 5 mm from a line or a solid wall as it prints.
 - **A region that the clearing covers** is listed last in too-small.csv, with a patch of 0.00. That's one that isn't blank, and was large enough to feel until the clearing took too much of it. Move the mark to its side, or print a larger map.
-- **The clearing can cut a `solid` wall without a warning,** or any narrow part of a larger region, so look at what's around the disc.
+- **The clearing can cut through a large patterned region without a warning,** so look at what's around the disc.
 
 ## What you supply
 
@@ -108,7 +108,7 @@ The proofs start once your options, legend and table have been read, and end bef
 **Proved, once each pixel of the plan has its name.** A thin line that was read as a smoothed edge is gone by then. If there's a `line`, its whole strip counts as its name.
 - **The map.** Every dot is the plain version's, at every scale, gutter and resolution. It's black just when its texture is black there and it's outside the gutter. In a line's strip only the line is black, and in a mark's clearing only the disc.
 - **The line.** Each of its pixels prints as a black square at least `--line-width` wide. The sheet's edge may cut that square, but never all of it, and a mark's clearing takes none of it.
-- **The mark.** Its disc is whole, and 6 mm across to the nearest dot, on the map and in the key. On the map, it's at the pixel that you gave, and at least `--gutter` from any other black dot.
+- **The mark.** Its disc is whole, and 6 mm across to the nearest dot, on the map and in the key. On the map, it's at the pixel that you gave, and at least `--gutter` from any other black dot. Its clearing takes no black dot of `solid`.
 - **The gutter.** Black dots of two names always have at least `--gutter` between them, across or down, even if one is the line.
 - **Spacing.** Each pattern repeats at its spacing, to the nearest dot, whatever the scale. A diagonal one repeats along a row at its spacing times the square root of 2. That the program has the spacings in the table above is only tested.
 - **Conflicts.** Two names conflict just when a row of your table has both their textures, and somewhere they're closer than the side of solid's felt square. That's a gutter and 1.5 mm, rounded up to the plan's pixels, and it doesn't matter what lies between them. Names that are further apart never conflict, even if the walls between them are all erased. Each conflict adds a warning.

@@ -115,6 +115,7 @@ pub fn convert(
   widened = line.map(asked => asked.raise(drawn))
   plan = if widened is some(made) { made.plan } else { drawn }
   assigned = assign_textures(plan, legend, confusions, gauge)
+  refuse_to_cut_solid(plan, marked, gauge, assigned.textures)
   (sheets, small) = parallel.both_complete(
     () => draw_sheets(plan, widened?.bare, marked, legend, assigned.textures, gauge, line_width),
     () => gauge.list(plan, assigned.textures),
@@ -165,6 +166,20 @@ fn place_mark(drawn: Plan, line: Line?, gauge: Gauge, settings: Settings) -> Mar
   placed = mark.place(try settings.spot, gauge)
   if line is some(asked) and placed.cuts(asked, drawn, gauge.scale) { fail Misplaced.on_line }
   placed
+}
+
+// A gap in a solid wall would feel like a doorway, just as one in the line would.
+fn refuse_to_cut_solid(plan: Plan, marked: Mark?, gauge: Gauge, assigned: [Texture]) {
+  proved require plan.picture().is_full()
+  claim succeeds == promises.is_solid_spared(marked, plan.picture(), gauge, assigned)
+
+  placed = marked else return
+  for feature, texture in assigned {
+    if texture is not :solid { continue }
+    if render.leaves_any(plan, gauge.scale, gauge.margin, feature, placed.clearing) {
+      fail Misplaced.on_solid
+    }
+  }
 }
 
 fn assign_textures(plan: Plan, legend: Legend, confusions: Confusions, gauge: Gauge) -> Assignment {

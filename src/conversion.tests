@@ -117,8 +117,8 @@ test "a mark is refused just when it would take a dot of solid, at any scale" (s
       walls.row(y)[clearing.left..clearing.right].has(true)
     }
 
-    _ = convert(matched, meanings, no_table, Settings { ..settings, spot }) catch Misplaced(why) {
-      expect is_cut and why.message().contains("solid")
+    _ = convert(matched, meanings, no_table, Settings { ..settings, spot }) catch :on_solid {
+      expect is_cut
       continue
     }
 

@@ -106,7 +106,7 @@ pub fn Mark.cuts(self, line: Line, drawn: Plan, scale: Scale) -> Bool {
   plans.has_in(drawn, line.feature, @pixels(scale).grown(line.spread))
 }
 
-pub type Misplaced = outside_plan(width: Int, height: Int) | off_sheet | on_line
+pub type Misplaced = outside_plan(width: Int, height: Int) | off_sheet | on_line | on_solid
 
 // It follows the option's name.
 pub fn Misplaced.message(self) -> Text {
@@ -115,6 +115,7 @@ pub fn Misplaced.message(self) -> Text {
       "is outside the plan, whose last pixel is {width - 1},{height - 1}"
     :off_sheet => "is too near the edge, so its disc would run off the sheet"
     :on_line => "is too near a raised line, so its clearing would erase some of it"
+    :on_solid => "is too near something solid, so its clearing would erase some of it"
   }
 }
 

@@ -66,7 +66,7 @@ pub fn has_in(plan: Plan, feature: Feature, area: Area) -> Bool {
   false
 }
 
-fn row_has(row: [Run], set: FeatureSet, left: Int, right: Int) -> Bool {
+pub fn row_has(row: [Run], set: FeatureSet, left: Int, right: Int) -> Bool {
   proved require is_row(row, width_of(row)), set != 0
   claim result == any x in left..right { set_at(row, x) == set }
 

@@ -1,10 +1,12 @@
 // Draws the map: each feature in its texture, with a gutter wherever two features meet.
 import parallel
-import ./features { FeatureSet, max_features }
+import ./features { Feature, FeatureSet, max_features }
 import ./gutters { Clearing, Margins }
+import ./joins { Area }
 import ./mark { Mark }
 import ./paper { Scale }
 import ./pictures { Picture }
+import ./plans
 import ./runs { Plan, Run, is_row, set_at, start_of }
 import ./sheet { Canvas, Sheet, Strip, is_black_in }
 import ./tile { Tile }
@@ -75,7 +77,7 @@ pub fn map(
     }
   }
 
-  columns = List.filled_by(plan.width + 1, x => u16(scale.dots_before(x)))
+  columns = columns_of(scale)
   rows = band_rows(margin)
   proof shown_is_full(plan, scale)
   strips = parallel.filled_by(scale.height.ceil_div(rows), n => {
@@ -150,7 +152,6 @@ spec fn are_drawn(
     and every n, line in lines { is_line(line, picture, bare, marked, tiles, margin, top + n) }
 }
 
-// `columns` has the first dot of each of the plan's columns.
 fn draw_band(
   plan: Plan,
   bare: Plan?,
@@ -210,6 +211,54 @@ fn draw_band(
   }
 
   canvas.into_strip()
+}
+
+// Whether the gutter leaves any dot of a feature in an area of the map.
+pub fn leaves_any(plan: Plan, scale: Scale, margin: Size, feature: Feature, area: Area) -> Bool {
+  require plan.width == scale.plan_width, plan.height == scale.plan_height
+  require 0 <= area.top, area.bottom <= scale.height
+  spec picture = shown(plan.picture(), scale)
+  proved require plan.picture().is_full()
+  claim result == has_left(picture, margin, feature, area)
+
+  proof shown_is_full(plan, scale)
+  (first, margins) = (max(area.top - margin, 0), Margins { before: margin, after: margin })
+  var clearing = Clearing(scale.width, scale.height, margins, proof_only(picture), first)
+  var scaled = List<Run>()
+  (columns, lag) = (columns_of(scale), clearing.lag)
+  for newest in first..area.bottom + lag {
+    invariant clearing.is_at(picture, margins, first, newest)
+    invariant not has_left(picture, margin, feature, Area { ..area, bottom: newest - lag })
+
+    if newest < scale.height {
+      scale_row(plan.row(scale.pixel_under(newest)), columns, edit scaled, proof_only(scale))
+      prove picture.has_row(newest, scaled)
+
+      clearing.add(scaled)
+    } else {
+      clearing.add_empty()
+    }
+
+    if newest - lag < area.top { continue }
+    if plans.row_has(clearing.row(), features.only(feature), area.left, area.right) { return true }
+  }
+
+  false
+}
+
+pub spec fn has_left(picture: Picture, margin: Int, feature: Feature, area: Area) -> Bool {
+  any y in area.top..area.bottom {
+    any x in area.left..area.right {
+      picture.at(x, y) == features.only(feature) and gutters.is_left(picture, margin, x, y)
+    }
+  }
+}
+
+// The first dot of each of the plan's columns.
+fn columns_of(scale: Scale) -> List<u16> {
+  claim are_columns(result, scale)
+
+  List.filled_by(scale.plan_width + 1, x => u16(scale.dots_before(x)))
 }
 
 spec fn are_columns(columns: [u16], scale: Scale) -> Bool {
