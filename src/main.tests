@@ -562,6 +562,77 @@ test "the warning about openings comes last, and counts their places" with scena
   })
 }
 
+const fence_legend = """
+  color,name,texture
+  #ffffff,Aisle,blank
+  #202020,Tracks,dots_fine
+  #808080,Fence,line
+  """
+
+const tracks: Rgb = 0x202020
+
+// The color at a distance past the start of a fence that's between an aisle and tracks.
+fn across_fence(at: Int, thickness: Int) -> Rgb {
+  if at < 0 { white } else if at < thickness { gray } else { tracks }
+}
+
+fn run_fence(picture: Raster<Rgb>, legend_text: Str = fence_legend) -> MarketRun {
+  run_plan(picture, legend_text, "dots_fine,dots_coarse\n")
+}
+
+test "a line that's one pixel thick, and is read as an edge, is a warning" with scenarios {
+  thin = plain.raster(400, 200, (_, y) => across_fence(y - 100, 1))
+  findings: List<Text> = [line_matches, "Regions too small to feel: 0."]
+  warning = "Read as an edge, not as Fence: 400 pixels, starting at pixel 0,100."
+  with_tool(() => {
+    expect run_fence(thin) == MarketRun { exit_code: 1, findings: findings + [warning] }
+    expect run_fence(thin, fence_legend.replace("line", "solid"))
+      == MarketRun { exit_code: 0, findings }
+    expect run_fence(plain.raster(400, 200, (_, y) => across_fence(y - 100, 2))) == no_findings()
+    expect printed("out/map.png").row(298).all(is_black => is_black)
+  })
+}
+
+test "so is a slanted one that's two pixels thick, but three print" with scenarios {
+  with_tool(() => {
+    expect run_fence(plain.raster(400, 200, (x, y) => across_fence(x - 100 - y, 2))) == MarketRun {
+      exit_code: 1,
+      findings: [
+        line_matches,
+        "Regions too small to feel: 2.",
+        "Read as an edge, not as Fence: 400 pixels, starting at pixel 100,0.",
+      ],
+      small: ["Tracks,100,0,15,15,0.00,6.00", "Aisle,284,185,15,15,0.00,6.00"],
+    }
+
+    expect run_fence(plain.raster(400, 200, (x, y) => across_fence(x - 100 - y, 3))) == MarketRun {
+      exit_code: 0,
+      findings: ["Regions too small to feel: 2."],
+      small: ["Tracks,119,0,15,15,0.00,6.00", "Aisle,268,185,15,15,0.00,6.00"],
+    }
+
+    map = printed("out/map.png")
+    expect every y in 0..map.height { plain.pixel(map, 300 + y, y) }
+  })
+}
+
+test "that warning comes between those about the legend and about openings" with scenarios {
+  picture = painted([
+    (tracks, 0, 101, 100, 99),
+    (gray, 50, 100, 1, 1),
+    (gray, 200, 0, 2, 200),
+    (white, 200, 20, 2, 9),
+    (0x00ffff, 0, 0, 50, 50),
+  ])
+  with_tool(() => {
+    expect run_fence(picture).findings.last_items(3) == [
+      "Not in the legend: 2,500 pixels, starting with #00ffff at pixel 0,0.",
+      "Read as an edge, not as Fence: 1 pixel, starting at pixel 50,100.",
+      "Narrow openings in Fence: 1.",
+    ]
+  })
+}
+
 fn stalls(count: Int) -> Text {
   List.filled_by(count, n => "\n#{n.hex(1)}84080,Stall {Char(u8('a' + n))},").join("")
 }
