@@ -1,5 +1,6 @@
 // These tests run the real main on a simulated machine.
 import gzip
+import random
 import server/scenarios {
   CommandResult, check_concurrent, main_host, read_file, read_file_bytes, run_command, write_file,
 }
@@ -630,6 +631,35 @@ test "that warning comes between those about the legend and about openings" with
       "Read as an edge, not as Fence: 1 pixel, starting at pixel 50,100.",
       "Narrow openings in Fence: 1.",
     ]
+  })
+}
+
+// Every gray is a mix of others, and some are within 12 of two names. The plan can have three
+// bands, and begins with some white rows.
+test "there's a warning just when a pixel in the line's colors gets another name" (seed: u32)
+    with scenarios {
+  var rng = random.new(seed), levels = List.filled_by(32, n => u32(8 * n) * 0x010101)
+  rng.shuffle(edit levels)
+  names = ["Aisle,blank", "Fence,line", "Tracks,", "Wall,solid", "Fence,line"]
+  rows = List.filled_by(names.size, n => "#{levels[n].hex(6)},{names[n]}\n")
+  legend_text = "color,name,texture\n" + rows.join("")
+
+  (width, height) = (1 + rng.below(7), 1 + rng.below(each(5, 300)))
+  var pixels = List.filled(width * rng.below(height), white)
+  while pixels.size < width * height { pixels.grow_by(1 + rng.below(5), levels[rng.below(7)]) }
+  picture = Raster { width, height, pixels: pixels[..width * height] }
+  misread = plain.misread(picture, legend.parse(legend_text).swatches, 0b10)
+  warning = misread.first().map(((x, y)) => {
+    "Read as an edge, not as Fence: {misread.size.with_noun("pixel", "pixels")}, starting at pixel {x},{y}."
+  })
+
+  with_tool(() => {
+    write_file("plan.png", color_png(picture))
+    write_file("legend.csv", legend_text)
+    ran = run_command("{command} --width {width}")
+    expect ran.stdout.lines().first_where(line => line.starts_with("Read as")).map(line => "{line}")
+      == warning
+    if warning is not none { expect ran.exit_code == 1 }
   })
 }
 

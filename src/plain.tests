@@ -184,12 +184,13 @@ fn is_smoothed(named: Raster<u16>, x: Int, y: Int, color: u32, swatches: [Swatch
 
 pub data Matched { plan: Raster<u16>, unsure: Int = 0, strays: Strays? = none }
 
-pub fn match_colors(picture: Raster<u32>, swatches: [Swatch]) -> Matched {
-  named = raster(picture.width, picture.height, (x, y) => {
-    color = pixel(picture, x, y)
-    nearest_feature(color, swatches.filter(swatch => color_distance(color, swatch.color) <= 144))
-  })
+fn close_feature(color: u32, swatches: [Swatch]) -> u16 {
+  nearest_feature(color, swatches.filter(swatch => color_distance(color, swatch.color) <= 144))
+}
 
+pub fn match_colors(picture: Raster<u32>, swatches: [Swatch]) -> Matched {
+  named =
+    raster(picture.width, picture.height, (x, y) => close_feature(pixel(picture, x, y), swatches))
   sure = raster(picture.width, picture.height, (x, y) => {
     if is_smoothed(named, x, y, pixel(picture, x, y), swatches) { 0 } else { pixel(named, x, y) }
   })
@@ -213,6 +214,18 @@ pub fn match_colors(picture: Raster<u32>, swatches: [Swatch]) -> Matched {
     unsure: sure.pixels.count(set => set == 0),
     strays: strays.first().map(first => Strays { ..first, count: strays.size }),
   }
+}
+
+// The pixels that are in a line's colors and end up with another name, row by row.
+pub fn misread(picture: Raster<u32>, swatches: [Swatch], line: u16) -> List<(Int, Int)> {
+  var found = List<(Int, Int)>()
+  for n, set in match_colors(picture, swatches).plan.pixels {
+    if close_feature(picture.pixels[n], swatches) == line and set != line {
+      found.push((n % picture.width, n / picture.width))
+    }
+  }
+
+  found
 }
 
 // The plan's regions, by flood fill.

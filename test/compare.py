@@ -13,6 +13,10 @@ def mm(hundredths):
     return f"{hundredths // 100}.{hundredths % 100:02}"
 
 
+def counted(pixels):
+    return "1 pixel" if len(pixels) == 1 else f"{len(pixels):,} pixels"
+
+
 def convert(plan, names, table, width, dpi, gutter=200, min_patch=600, line_width=150, spot=None):
     """`plan` is plan.png as plain.Matched reads it, and `table` is the rows of table.csv. With a
     `spot` to mark, the same plan and legend have to have been converted already."""
@@ -62,9 +66,12 @@ def convert(plan, names, table, width, dpi, gutter=200, min_patch=600, line_widt
     if warnings:
         warnings += [line for line in report if line.startswith("The search for textures was cut")]
     for x, y, color in plan.strays[:1]:
-        count = "1 pixel" if len(plan.strays) == 1 else f"{len(plan.strays):,} pixels"
         first = f"#{color.hex()} at pixel {x},{y}"
-        warnings.append(f"Not in the legend: {count}, starting with {first}.")
+        warnings.append(f"Not in the legend: {counted(plan.strays)}, starting with {first}.")
+    misread = [] if line is None else plan.misread(line)
+    for x, y in misread[:1]:
+        found = f"{counted(misread)}, starting at pixel {x},{y}"
+        warnings.append(f"Read as an edge, not as {names[line]}: {found}.")
     if openings:
         warnings.append(f"Narrow openings in {names[line]}: {len(openings):,}.")
     assert report[3 + len(names):] == findings + warnings, (command, findings + warnings)

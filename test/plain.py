@@ -158,12 +158,19 @@ class Matched:
             padded = [[0] * len(names)] * 2 + found + [[0] * len(names)] * 2
             return [padded[n:] for n in range(5)]
 
-        sure = each_row(sure_row, rows, *fives(each_row(named_row, rows)))
+        named = each_row(named_row, rows)
+        sure = each_row(sure_row, rows, *fives(named))
         matched = each_row(matched_row, rows, *fives(sure))
         self.width, self.height = rows[0][-1][1], len(rows)
         self.picture = [[row[name] for row, _, _ in matched] for name in names]
         self.unsure = sum(count for _, count, _ in matched)
         self.strays = [(x, y, color) for y, row in enumerate(matched) for x, color in row[2]]
+        self.named = [[row[name] for row in named] for name in names]
+
+    def misread(self, name):
+        """The pixels that are in a name's colors and end up with another, row by row."""
+        taken = without(self.named[name], self.picture[name])
+        return [(x, y) for y, row in enumerate(taken) for x in bits(row)]
 
 
 # ### Textures
