@@ -17,11 +17,13 @@ There are none.
 11. Every other texture stays a whole gutter from the line.
 12. The mark's disc is whole, and the same size on paper at every map scale and in the key.
 13. A mark never takes a dot from a `solid` wall or a `line`.
+14. I'm warned whenever a pixel in my line's color is given to another name.
 
 ## Other rules
 - Colors are compared by their distance in RGB, and a tie goes to the legend's earlier row. Whatever is transparent shows white.
 - A pixel within 12 of a legend color takes the nearest one, unless it's a smoothed edge. Any other is a rough match, and lends no name to its neighbors. If it could be a blend of the features within two pixels, it takes the nearest of their colors. That's so if its red, green and blue are each within 12 of the range that those colors span, and, where they belong to exactly two names, it's also within 48 of the straight stretch in RGB between some two of them, which may be of one name. The rest take the nearest in the whole legend, with a warning.
 - A smoothed edge is a pixel within 12 of a legend color that's in no two-by-two block of its name, and is within 12 of the straight stretch in RGB between two legend colors. Those belong to two different names, neither its own, and each name has a pixel within two pixels, across and down. All pixels are judged at once, by the names that they get from being within 12. A block has to lie inside the plan, and any of a name's colors will do.
+- A pixel is *misread* if it's within 12 of a legend color, the nearest is one of the line's, and the two rules above give it another name. It counts even if the line's strip then takes it. With any, a warning gives their count and the first of them, row by row. That comes after "Not in the legend", and before the one for narrow openings.
 - Two names touch when the pixels between them, across and down, are fewer than the side of solid's felt square, whatever lies between. The choice of textures goes by this too.
 - A wall that's no wider than the gutter is erased, and listed as too small, unless it's a line. A short piece of one between thick walls needn't be listed.
 - A region is the pixels of one name that are joined side to side. Two colors with one name have no gutter between them, and there's none at the sheet's edge.

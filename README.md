@@ -19,7 +19,7 @@ That makes a map 270 mm wide, and saves four files. **Print the two pictures at 
 
 The other options are `--dpi` (300), `--gutter` (2 mm), `--line-width` (1.5 mm) and `--min-patch` (6 mm), which is the side of the smallest square of texture that your reader can feel. `--mark X,Y` shows where the vendor stands.
 
-It exits with 0 when the files are saved, and with 1 if they're saved but there's a conflict, a color that isn't in the legend or a narrow opening. 2 means a mistake in an input, and 3 that the files couldn't be saved.
+It exits with 0 when the files are saved, and with 1 if they're saved but there's a conflict, a color that isn't in the legend, some of a `line` that was read as an edge, or a narrow opening. 2 means a mistake in an input, and 3 that the files couldn't be saved.
 
 **What the list leaves out, and adds.** A name's *felt square* is the smallest that can be felt in its texture, with its gutter. With the usual options, that's about 3.6 mm for a solid wall, and from 8 to 12 mm for the rest. A thin part isn't listed where it's within half a felt square of a roomy part of its name, so a bridge that's no longer than one square can be missed. So can a piece of erased wall up to about 4 mm long, between thick walls, which prints as an opening. The tip of a sharp corner may be listed, though the room is large.
 
@@ -32,7 +32,7 @@ The gutter erases a thin wall. To print it as a line that a finger can follow, g
     black,Wall,line
     #4caf50,Shops,
 
-However thin it's drawn, it then prints at least `--line-width` wide, which can be from 0.5 to 5 mm. The key shows a bar of that width. The line and half a gutter on each side make a *strip*, which is taken from its neighbors. Conflicts and sizes go by what's left of them, and too-small.csv gets two more kinds of row:
+Draw it at least three pixels thick, so that it isn't read as a smoothed edge. However thin that is on paper, it prints at least `--line-width` wide, which can be from 0.5 to 5 mm. The key shows a bar of that width. The line and half a gutter on each side make a *strip*, which is taken from its neighbors. Conflicts and sizes go by what's left of them, and too-small.csv gets two more kinds of row:
 
     name,left,top,width,height,patch_mm,needed_mm
     Shops,124,94,176,12,0.00,6.00
@@ -68,7 +68,13 @@ The disc is 6 mm across at every scale. It's in a white *clearing*, which is its
 
 **The plan** is any PNG. The plan and the map can each be up to 65,535 pixels on a side. An A3 plan at 1200 dpi takes about 30 ms on four cores, and 16 MB, since the work goes by its edges and not by its pixels. That's so for a flat-colored PNG with 8 bits a channel. One that's interlaced, grainy or in a rarer format is unpacked whole, which for that plan in RGB takes half a second or more, and 3 bytes a pixel.
 
-Its edges may be smoothed. **A line one pixel thick, in a mix of the colors beside it, is read as an edge, so draw it thicker.** A gray line between a black wall and a white aisle, for example, becomes wall or aisle, and the report counts its pixels as rough matches. Where a smoothed wall meets a real gray street, a few specks of street may still be listed as too small.
+Its edges may be smoothed. **Draw a line at least three pixels thick.** If it's in a mix of the colors beside it, and is one pixel thick or two at a slant, it's read as an edge. A gray line between a black wall and a white aisle, for example, becomes wall or aisle, and the report counts its pixels as rough matches. Where a smoothed wall meets a real gray street, a few specks of street may still be listed as too small.
+
+If those pixels are in a color of the name whose texture is `line`, it's also a warning:
+
+    Read as an edge, not as Fence: 400 pixels, starting at pixel 0,100.
+
+**A thinner, smoothed line can still vanish unwarned,** since none of its pixels need be within 12 of its own color. And a real edge that happens to have the line's color gets the warning too, so give the line a color that's no mix of the others.
 
 A thin line in a color that the legend lacks is a warning, unless it could be a blend of what's within two pixels of it. Between two names, a line up to two pixels thick is still read as an edge if it's within 48 in RGB of a mix of their colors, as any gray or a dull pink is between white and black. Beside three or more names, or one name that has several colors, it's enough for its red, green and blue each to be within 12 of the range that those colors span.
 
@@ -124,7 +130,7 @@ The proofs start once your options, legend and table have been read, and end bef
 **Proved a step at a time, in reading the plan.** Passing each step's result to the next is only tested.
 - When a flat-colored PNG is unpacked, its repeated bytes are copied rightly, and its checksum is worked out rightly. It's then cut into bands, for the cores to share, and each band has the right rows.
 - In any PNG, each row's filter is undone as the standard says.
-- Each pixel gets the name that the rules in NOTES.md give it, smoothed edges and all, and the same one as if there were no bands. There's a "Not in the legend" warning just when those rules call for one.
+- Each pixel gets the name that the rules in NOTES.md give it, smoothed edges and all, and the same one as if there were no bands. There's a "Not in the legend" warning just when those rules call for one. There's a "Read as an edge" warning just when a pixel in the line's color gets another name.
 
 **Checked on every run**
 - No two names get the same texture, and `line` goes just to the name that asked for it.

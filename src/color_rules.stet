@@ -1,7 +1,7 @@
 // The rules for matching colors, a pixel at a time, as NOTES.md words them. This is the plain
 // version that the claims compare the fast code with, so it must never call that code.
 import ./bands { ColorRun, color_at }
-import ./features { FeatureSet }
+import ./features { Feature, FeatureSet }
 import ./legend { Swatch }
 import ./pictures { Picture }
 import ./raster { Rgb }
@@ -53,6 +53,11 @@ pub spec fn Drawing.is_stray(self, x: Int, y: Int) -> Bool {
 pub spec fn Drawing.matched(self, x: Int, y: Int) -> FeatureSet {
   if @sure().at(x, y) != 0 { return @sure().at(x, y) }
   rough_match(@color(x, y), @swatches, @sure().near(x, y, 2))
+}
+
+// A pixel is misread if its color names it as the line, and it ends up with another name.
+pub spec fn Drawing.is_misread(self, line: Feature, x: Int, y: Int) -> Bool {
+  @named().at(x, y) == features.only(line) and @matched(x, y) != features.only(line)
 }
 
 pub spec fn rough_match(color: Rgb, swatches: [Swatch], near: FeatureSet) -> FeatureSet {

@@ -8,7 +8,7 @@ import ./key
 import ./legend { Entry, Legend }
 import ./lost
 import ./mark { Mark, Misplaced, Spot }
-import ./matching { Matched, Strays }
+import ./matching { Matched, Misread, Strays }
 import ./openings
 import ./paper { Dpi, Mm, Scale }
 import ./promises
@@ -49,6 +49,7 @@ pub data Conversion {
   covered: List<SmallRegion>,
   unsure: Int,
   strays: Strays?,
+  misread: Misread?,
 }
 
 // The sheet that would have more dots on a side than a sheet can.
@@ -103,6 +104,7 @@ pub fn convert(
   claim if succeeds {
     result.entries == legend.entries
       and (result.unsure, result.strays) == (matched.unsure, matched.strays)
+      and result.misread == matched.misread
   }
 
   Settings { width, dpi, gutter, min_patch, line_width, .. } = settings
@@ -144,6 +146,7 @@ pub fn convert(
     assigned,
     unsure: matched.unsure,
     strays: matched.strays,
+    misread: matched.misread,
   }
 }
 
@@ -152,8 +155,7 @@ fn find_line(legend: Legend, gauge: Gauge, settings: Settings) -> Line? {
     gauge.margin == (settings.gutter.units * settings.dpi).ceil_div(2 * 2540)
   claim promises.is_line_as_asked(result, legend, gauge, settings)
 
-  feature = try legend.entries.find_where(entry => entry.pinned == :line)
-  Line(feature, settings.line_width, gauge)
+  Line(try legend.line(), settings.line_width, gauge)
 }
 
 fn place_mark(drawn: Plan, line: Line?, gauge: Gauge, settings: Settings) -> Mark? {

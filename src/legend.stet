@@ -87,6 +87,8 @@ fn Legend.feature_named(edit self, name: Str, wording: Str, line: Size) -> Featu
   feature
 }
 
+pub fn Legend.line(self) -> Feature? { try @entries.find_where(entry => entry.pinned == :line) }
+
 // The entry that a reader couldn't tell from this label.
 pub fn Legend.twin_of(self, label: [Cell]) -> read Entry? {
   words = braille.words(label)

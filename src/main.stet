@@ -88,7 +88,8 @@ fn convert(options: Options) -> Conversion {
   }
 
   file = io.read(options.plan.path()) catch e { fail bad_input("{e.unquoted()}") }
-  picture = png_read.map_bands(file, band => matching.match_band(band, meanings.swatches)) catch e {
+  (swatches, line) = (meanings.swatches, meanings.line())
+  picture = png_read.map_bands(file, band => matching.match_band(band, swatches, line)) catch e {
     fail bad_input("{options.plan.text()}: {e.message}")
   }
 

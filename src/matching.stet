@@ -8,7 +8,7 @@ part proofs/matching
 
 import ./bands { Band, Banded, ColorRun, color_start }
 import ./color_rules { Drawing }
-import ./features { FeatureSet }
+import ./features { Feature, FeatureSet }
 import ./legend { Swatch }
 import ./pictures { Picture }
 import ./raster { Rgb, Side }
@@ -24,8 +24,13 @@ expect bands.overlap == 2 * blend_radius
 
 // `unsure` counts the smoothed edges and the pixels that are close to no swatch. Some of those may
 // be strays, which can't be blends of their sure neighbors. That usually means that a color was
-// left out of the legend.
-pub type Matched { pub readonly plan: Plan, pub readonly unsure: Int, pub readonly strays: Strays? }
+// left out of the legend. Others may be misread, and leave a gap in the line.
+pub type Matched {
+  pub readonly plan: Plan,
+  pub readonly unsure: Int,
+  pub readonly strays: Strays?,
+  pub readonly misread: Misread?,
+}
   claim @plan.picture().is_full()
 
 // The band's own rows, in which each pixel has one feature.
@@ -43,13 +48,20 @@ spec fn is_full_row(row: [Run], width: Int) -> Bool {
   every x in 0..width { features.is_single(set_at(row, x)) }
 }
 
-type Doubts { unsure: Int = 0, strays: Strays? = none }
+type Doubts { unsure: Int = 0, strays: Strays? = none, misread: Misread? = none }
 
 // How many strays there are, and the place and color of the first.
 pub data Strays { count: Int, x: Int, y: Int, color: Rgb }
 
 fn add_strays(edit strays: Strays?, later: Strays) {
   if edit strays is some(earlier) { earlier.count += later.count } else { strays = later }
+}
+
+// How many pixels in the line's colors end up with another name, and the place of the first.
+pub data Misread { line: Feature, count: Int, x: Int, y: Int }
+
+fn add_misread(edit misread: Misread?, later: Misread) {
+  if edit misread is some(earlier) { earlier.count += later.count } else { misread = later }
 }
 
 // The bands come from several cores, so it checks that they're all there, and in order.
@@ -62,6 +74,8 @@ pub fn join(take picture: Banded<MatchedBand>) -> Matched {
   claim result.plan.width == picture.width, result.plan.height == picture.height
   claim every n, band in picture.bands { result.plan.bands.get(n) == band.rows }
   claim (result.strays is not none) == any band in picture.bands { band.doubts.strays is not none }
+  claim (result.misread is not none)
+    == any band in picture.bands { band.doubts.misread is not none }
 
   spec given = picture.bands
   (width, height) = (picture.width, picture.height)
@@ -69,16 +83,18 @@ pub fn join(take picture: Banded<MatchedBand>) -> Matched {
   for n, band in take picture.bands {
     invariant all.size == n, every k in 0..n { all[k] == given[k].rows }
     invariant (doubts.strays is not none) == any k in 0..n { given[k].doubts.strays is not none }
+    invariant (doubts.misread is not none) == any k in 0..n { given[k].doubts.misread is not none }
 
     doubts.unsure += band.doubts.unsure
     if band.doubts.strays is some(strays) { add_strays(edit doubts.strays, strays) }
+    if band.doubts.misread is some(misread) { add_misread(edit doubts.misread, misread) }
     all.push(band.into_rows())
   }
 
   plan = Plan(width, height, all)
   prove every y in 0..height { is_full_row(plan.line(y), width) }
 
-  Matched { plan, unsure: doubts.unsure, strays: doubts.strays }
+  Matched { plan, unsure: doubts.unsure, strays: doubts.strays, misread: doubts.misread }
 }
 
 fn MatchedBand.is_band_of(self, width: Side, height: Side, number: Int) -> Bool {
@@ -103,8 +119,14 @@ pub spec fn has_stray(drawing: Drawing, top: Int, bottom: Int) -> Bool {
   }
 }
 
+pub spec fn has_misread(drawing: Drawing, line: Feature?, top: Int, bottom: Int) -> Bool {
+  line is some(feature) and any y in top..bottom {
+    any x in 0..drawing.width { drawing.is_misread(feature, x, y) }
+  }
+}
+
 // The band is matched as if it were a whole picture, which is right for all but its overlap.
-pub fn match_band(band: Band, swatches: [Swatch]) -> MatchedBand {
+pub fn match_band(band: Band, swatches: [Swatch], line: Feature?) -> MatchedBand {
   require not swatches.is_empty()
   spec drawing = drawing_of(band, swatches)
   spec own = band.top() - band.first()
@@ -112,8 +134,10 @@ pub fn match_band(band: Band, swatches: [Swatch]) -> MatchedBand {
   claim result.is_band_of(band.width, band.height, band.number)
   claim every n in 0..count { is_matched_row(result.rows.line(n), drawing, own + n) }
   claim (result.doubts.strays is not none) == has_stray(drawing, own, own + count)
+  claim (result.doubts.misread is not none) == has_misread(drawing, line, own, own + count)
 
-  sure = without_smoothed(band, match_close(band, swatches), swatches)
+  named = match_close(band, swatches)
+  sure = without_smoothed(band, named, swatches)
   var window =
     Window(band.width, sure.count(), blend_radius, blend_radius, proof_only(drawing.sure()), 0)
   var rows = Rows<Run> {}, doubts = Doubts {}, rough = RoughMatches {}, mixes = Mixes(swatches)
@@ -121,6 +145,7 @@ pub fn match_band(band: Band, swatches: [Swatch]) -> MatchedBand {
   for newest in 0..band.bottom() - first + lag {
     invariant window.is_at(drawing.sure(), blend_radius, blend_radius, 0, newest)
     invariant is_done(rows, doubts, drawing, own, max(newest - lag - own, 0))
+    invariant (doubts.misread is not none) == has_misread(drawing, line, own, newest - lag)
 
     if newest < sure.count() { window.add(sure.row(newest)) } else { window.add_empty() }
     n = newest - lag
@@ -131,6 +156,15 @@ pub fn match_band(band: Band, swatches: [Swatch]) -> MatchedBand {
     rough.collect(band.rows.row(n), sure.row(n), columns, proof_only(drawing), proof_only(n))
     rough.settle(edit mixes, first + n, edit doubts, proof_only(drawing), proof_only(n))
     rows.push(rough.settled)
+
+    // Only a smoothed pixel can lose its name, and most rows have none.
+    proof if line is some(feature) {
+      misread_in_row(drawing, feature, n, named.line(n), sure.line(n), rough.settled)
+    }
+
+    if line is some(feature) and named.row(n) != sure.row(n) {
+      find_misread(named.row(n), rough.settled, feature, first + n, edit doubts.misread)
+    }
   }
 
   rows.items.shrink_to_fit()
@@ -139,6 +173,31 @@ pub fn match_band(band: Band, swatches: [Swatch]) -> MatchedBand {
   }
 
   MatchedBand { width: band.width, height: band.height, number: band.number, rows, doubts }
+}
+
+// Adds the pixels of row `y` that were named as the line, and were settled as something else.
+fn find_misread(named: [Run], settled: [Run], line: Feature, y: Int, edit misread: Misread?) {
+  spec width = width_of(named)
+  proved require is_row(named, width), is_row(settled, width)
+  claim (misread is not none)
+    == (old misread is not none or any x in 0..width {
+      (set_at(named, x) & ~set_at(settled, x)) == features.only(line)
+    })
+
+  taken = runs.merged(named, settled, :difference)
+  var start = 0
+  for n, run in taken {
+    invariant start == start_of(taken, n)
+    invariant (misread is not none)
+      == (old misread is not none or any x in 0..start { set_at(taken, x) == features.only(line) })
+
+    proof runs.pixels_of_run(taken, n)
+    if run.set == features.only(line) {
+      add_misread(edit misread, Misread { line, count: run.end - start, x: start, y })
+    }
+
+    start = run.end
+  }
 }
 
 // The seams don't show: a band's own rows are matched as they would be in the whole picture.
@@ -151,6 +210,10 @@ pub proof fn band_in_the_whole(band: Band, whole: Drawing, y: Int) {
   claim every x in 0..whole.width {
     drawing.matched(x, y - band.first()) == whole.matched(x, y)
       and drawing.is_stray(x, y - band.first()) == whole.is_stray(x, y)
+  }
+
+  claim every x in 0..whole.width {
+    drawing.named().at(x, y - band.first()) == whole.named().at(x, y)
   }
 
   prove every x in 0..whole.width {

@@ -17,7 +17,7 @@ const three_swatches: List<Swatch> = [
 ]
 
 fn match_colors(picture: Raster<Rgb>, swatches: [Swatch]) -> plain.Matched {
-  Matched { plan, unsure, strays } = samples.matched(picture, swatches)
+  Matched { plan, unsure, strays, .. } = samples.matched(picture, swatches)
   plain.Matched { plan: samples.as_pixels(plan), unsure, strays }
 }
 

@@ -13,6 +13,7 @@ pub fn warnings(made: Conversion) -> List<Text> {
     == made.assigned.conflicts.size
       + Int(not made.assigned.is_best)
       + Int(made.strays is not none)
+      + Int(made.misread is not none)
       + Int(made.openings.size > 0)
 
   var lines = made.assigned.conflicts.map(pair => {
@@ -28,6 +29,12 @@ pub fn warnings(made: Conversion) -> List<Text> {
     lines.push(
       "Not in the legend: {strays.count.with_noun("pixel", "pixels")}, starting with {first}."
     )
+  }
+
+  if made.misread is some(misread) {
+    (name, count) = (made.entries[misread.line].name, misread.count.with_noun("pixel", "pixels"))
+    first = "pixel {misread.x},{misread.y}"
+    lines.push("Read as an edge, not as {name}: {count}, starting at {first}.")
   }
 
   if made.openings.first() is some(opening) {

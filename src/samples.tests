@@ -134,7 +134,7 @@ pub fn matched(picture: Raster<Rgb>, swatches: [Swatch]) -> Matched {
     picture.width,
     picture.height,
     (y, edit colors) => colors.copy_from(picture.row(y)),
-    band => matching.match_band(band, swatches),
+    band => matching.match_band(band, swatches, none),
   )
   matching.join(banded)
 }
