@@ -871,6 +871,35 @@ test "a mark is checked before the plan is read" with scenarios {
   })
 }
 
+// None of the files exists, so reading one first would give another message.
+test "an option that's given twice is refused, even with the same value" with scenarios {
+  (option, more) = each(
+    ("--confusable", " --confusable reader.csv"),
+    ("--legend", " --legend=more.csv"),
+    ("--out", " --out maps"),
+    ("--width", " --width 100"),
+    ("--dpi", " --dpi 600 --dpi 600"),
+    ("--gutter", " --gutter 2 --dpi 600 --gutter 3"),
+    ("--min-patch", " --min-patch=6 --min-patch=7"),
+    ("--line-width", " --line-width 2 --line-width 2"),
+    ("--mark", " --mark 100,100 --mark 200,100"),
+  )
+  scenarios.run(main, autostart: false, () => {
+    ran = run_command("{market_command}{more}")
+    expect ran.exit_code == 2 and ran.stdout == ""
+    expect ran.stderr.contains("{option} was given twice")
+  })
+}
+
+test "every option can be given once" with scenarios {
+  options = "--dpi 600 --gutter 2 --min-patch 6 --line-width 2 --mark 200,100"
+  with_tool(() => {
+    write_file("plan.png", "not a picture\n")
+    expect run_command("{market_command} {options}")
+      == CommandResult { exit_code: 2, stderr: "swellmap: plan.png: it isn't a PNG picture\n" }
+  })
+}
+
 // Every one of its outputs differs from the usual command's.
 fn other_command() -> Text {
   write_file("other.csv", "color,name,texture\nblack,Wall,solid\nwhite,Wall,\n")
