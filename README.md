@@ -17,7 +17,7 @@ That makes a map 270 mm wide, and saves four files. **Print the two pictures at 
 | too-small.csv | Each region that's too small to feel, and each part of one that's too thin to feel or that the gutter erases: where it is in the plan's pixels, the largest square of texture that's left in it, and the square that it needs. Then come a line's lost parts and narrow openings, and the regions that a mark covers |
 | report.txt | The sheets' sizes, the key in words, and any warnings. It's also printed |
 
-The other options are `--dpi` (300), `--gutter` (2 mm), `--line-width` (1.5 mm) and `--min-patch` (6 mm), which is the side of the smallest square of texture that your reader can feel. `--mark X,Y` shows where the vendor stands.
+The other options are `--dpi` (300), `--gutter` (2 mm), `--line-width` (1.5 mm) and `--min-patch` (6 mm), which is the side of the smallest square of texture that your reader can feel. `--mark X,Y` shows where the vendor stands. Each option can be given only once, so put all of your confusable textures in one table.
 
 It exits with 0 when the files are saved, and with 1 if they're saved but there's a conflict, a color that isn't in the legend, some of a `line` that was read as an edge, or a narrow opening. 2 means a mistake in an input, and 3 that the files couldn't be saved.
 

@@ -138,7 +138,7 @@ fn run(options: Options) -> Outcome {
 }
 
 fn main() -> u8 {
-  options = cli.read<Options>("swellmap") catch e { return cli.report(e) }
+  options = cli.read<Options>("swellmap", reject_repeats: true) catch e { return cli.report(e) }
   outcome = run(options) catch e {
     return io.report(e.outcome.exit_code, "swellmap: {system.unquoted_line(e.message)}")
   }

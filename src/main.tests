@@ -146,7 +146,13 @@ fn run_plan(
   write_file("plan.png", color_png(picture))
   write_file("legend.csv", legend_text)
   write_file("table.csv", table_text)
-  ran = run_command("{market_command}{options}")
+  usual = if options.contains("--width") {
+    market_command.replace(" --width 100", "")
+  } else {
+    market_command
+  }
+
+  ran = run_command("{usual}{options}")
   small = read_file("out/too-small.csv") else panic("it was saved")
   key_end = 2 + legend_text.lines().size + Int(options.contains("--mark"))
   MarketRun {
