@@ -849,7 +849,34 @@ test "a stall that the clearing covers is listed, after one that's too small" wi
     expect run_marked(boxes, " --mark 200,100")
       == MarketRun { exit_code: 0, findings: ["Regions too small to feel: 2."], small }
     expect run_marked(boxes, " --mark 164,100").small == small[..1]
-    expect run_marked(boxes, " --mark 310,160").small == small[..1]
+    expect run_marked(boxes, " --mark 310,160").small == ["Shops,300,150,20,20,0.00,6.00"]
+  })
+}
+
+test "a small stand keeps its patch only if the clearing leaves a square of it" with scenarios {
+  (left, width, spot, row) = each(
+    (185, 30, "200,100", "Shops,185,85,30,30,0.00,6.00"),
+    (185, 30, "225,100", "Shops,185,85,30,30,0.00,6.00"),
+    (185, 30, "232,100", "Shops,185,85,30,30,5.41,6.00"),
+    (100, 200, "200,100", "Shops,100,85,200,30,5.41,6.00"),
+  )
+  with_tool(() => {
+    expect run_marked([(shops, left, 85, width, 30)], " --mark {spot}")
+      == MarketRun { exit_code: 0, findings: ["Regions too small to feel: 1."], small: [row] }
+  })
+}
+
+test "so does a narrow part, but a blank name's row and an opening's stay as they are"
+    with scenarios {
+  booth = [(shops, 0, 0, 100, 200), (shops, 100, 94, 12, 12), (shops, 112, 88, 24, 24)]
+  yard = [(shops, 0, 0, 400, 200), (white, 185, 85, 30, 30)]
+  door = [(black, 200, 0, 2, 200), (white, 200, 90, 2, 18)]
+  with_tool(() => {
+    expect run_marked(booth, " --mark 124,100").small == ["Shops,117,88,19,24,0.00,6.00"]
+    expect run_marked(booth, " --mark 160,100").small == ["Shops,117,88,19,24,2.70,6.00"]
+    expect run_marked(yard, " --mark 200,100").small == ["Aisle,185,85,30,30,5.41,6.00"]
+    expect run_marked(door, " --mark 176,100")
+      == one_opening(["Opening in Wall,200,90,2,18,2.96,3.00"])
   })
 }
 
