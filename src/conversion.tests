@@ -1,9 +1,11 @@
 import random { Rng }
 import ./confusions
+import ./joins { Area }
 import ./legend
 import ./mark
 import ./pixels { Raster }
 import ./plain
+import ./regions { Region }
 import ./samples
 
 const rooms_legend = """
@@ -124,4 +126,62 @@ test "a mark is refused just when it would take a dot of solid, at any scale" (s
 
     expect not is_cut
   }
+}
+
+// The regions and the narrow parts in which the clearing leaves no square as large as their patch.
+fn plainly_erased(plan: Raster<u16>, unmarked: Conversion, clearing: Area) -> List<Region> {
+  Gauge { scale, margin, .. } = unmarked.gauge
+  margins = unmarked.gauge.plan_margins()
+  sides = unmarked.assigned.textures.map(texture => Int(unmarked.gauge.felt_side(texture)))
+  [plan, plain.narrows(plan, margins.before, margins.after, sides)].flat_map(picture => {
+    found = plain.find_regions(picture)
+    var is_kept = List.filled(found.size, false)
+    for n, number in plain.numbers(picture, false).pixels {
+      if number < 0 or is_kept[number] { continue }
+      patch = found[number].square * scale.width / plan.width - 2 * margin
+      (x, y) = (n % plan.width, n / plan.width)
+      is_kept[number] = plain.has_patch(picture, scale.width, margin, clearing, patch, x, y)
+    }
+
+    List.filled_by(found.size, n => n).filter(n => not is_kept[n]).map(n => found[n])
+  })
+}
+
+// Whether the map has a square of dots in a row's place that's all its own, as large as its patch,
+// and taken by neither the gutter nor the clearing.
+fn is_on_paper(small: SmallRegion, plan: Raster<u16>, made: Conversion, clearing: Area) -> Bool {
+  (region, Gauge { scale, margin, dpi, .. }) = (small.region, made.gauge)
+  near = plain.spread(plain.scaled(plan, scale.width), margin)
+  left = plain.raster(near.width, near.height, (x, y) => {
+    is_cleared = clearing.left <= x < clearing.right and clearing.top <= y < clearing.bottom
+    is_inside = region.left <= x * plan.width / scale.width < region.right
+      and region.top <= y * plan.width / scale.width < region.bottom
+    u16(is_inside and not is_cleared and plain.pixel(near, x, y) == u16(1) << region.feature)
+  })
+
+  plain.find_regions(left).any(piece => paper.millimeters(piece.square, dpi) >= small.patch)
+}
+
+test "a mark changes a row just by the patch that it erases, at any scale" (seed: u32) {
+  var rng = random.new(seed)
+  meanings = legend.parse("color,name,texture\nwhite,Hall,blank\nblue,Fish,\nred,Shop,")
+  (side, no_table) = (each(12, 45, 130), confusions.parse(""))
+  matched = samples.matched(any_boxes(edit rng, side, meanings), meanings.swatches)
+  (gutter, min_patch) = (Mm.units(10 + rng.below(100)), Mm.units(100 + rng.below(500)))
+  settings = Settings { width: 16.93, dpi: 150, gutter, min_patch, line_width: 1.5 }
+  spot = Spot { x: side / 4 + rng.below(side / 2), y: side / 4 + rng.below(side / 2) }
+  unmarked = convert(matched, meanings, no_table, settings)
+  made = convert(matched, meanings, no_table, Settings { ..settings, spot })
+
+  (plan, clearing) = (samples.as_pixels(matched.plan), mark.place(spot, made.gauge).clearing)
+  for small in made.small {
+    if small.patch > 0 and small.region.feature != 0 {
+      expect is_on_paper(small, plan, made, clearing)
+    }
+  }
+
+  erased = plainly_erased(plan, unmarked, clearing).filter(region => region.feature != 0)
+  expect made.small == unmarked.small.map(small => {
+    if erased.has(small.region) { SmallRegion { ..small, patch: 0 } } else { small }
+  })
 }

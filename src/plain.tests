@@ -258,6 +258,31 @@ pub fn find_regions(plan: Raster<u16>) -> List<Region> {
   found
 }
 
+// Whether a pixel is the top left of a square of its feature that has a patch of this many dots,
+// inside its margin and outside the clearing.
+pub fn has_patch(
+  plan: Raster<u16>,
+  width: Int,
+  margin: Int,
+  clearing: Area,
+  patch: Int,
+  x: Int,
+  y: Int,
+) -> Bool {
+  var side = 1
+  while side * width / plan.width - 2 * margin < patch { side += 1 }
+  [left, top, right, bottom] = [x, y, x + side, y + side].map(
+    at => (at * width).ceil_div(plan.width)
+  ) else panic("there are four")
+  room = [
+    clearing.left - left,
+    clearing.top - top,
+    right - clearing.right,
+    bottom - clearing.bottom,
+  ]
+  room.any(dots => dots - margin >= patch) and is_square_of(plan, pixel(plan, x, y), x, y, side)
+}
+
 // The regions that have a felt square, but none with its patch outside the clearing. `needs` has
 // the side of each feature's patch, in dots.
 pub fn covered(
@@ -271,19 +296,7 @@ pub fn covered(
   var kept = plan.pixels
   for start, own in plan.pixels {
     (feature, x, y) = (own.trailing_zeros(), start % plan.width, start / plan.width)
-    var side = 1
-    while side * width / plan.width - 2 * margin < needs[feature] { side += 1 }
-    [left, top, right, bottom] = [x, y, x + side, y + side].map(
-      at => (at * width).ceil_div(plan.width)
-    ) else panic("there are four")
-    room = [
-      clearing.left - left,
-      clearing.top - top,
-      right - clearing.right,
-      bottom - clearing.bottom,
-    ]
-    is_spared =
-      room.any(dots => dots - margin >= needs[feature]) and is_square_of(plan, own, x, y, side)
+    is_spared = has_patch(plan, width, margin, clearing, needs[feature], x, y)
     if not is_spared and assigned[feature] is not :blank | :line { continue }
 
     var waiting: List<(Int, Int)> = [(x, y)]

@@ -50,7 +50,7 @@ def convert(plan, names, table, width, dpi, gutter=200, min_patch=600, line_widt
         return f"{names[name]},{left},{top},{across},{down},{mm(patch)},{mm(needed)}"
 
     openings = [f"Opening in {row(*place)}" for place in printed.openings()]
-    small = [row(*place) for place in printed.too_small(textures) + printed.lost(textures)]
+    small = [row(*place) for place in printed.too_small(textures, mark) + printed.lost(textures)]
     small += openings
     small += [row(*place) for place in printed.covered(textures, mark)] if mark else []
     assert Path("out/too-small.csv").read_text().splitlines()[1:] == small, (command, small)

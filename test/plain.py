@@ -417,25 +417,31 @@ class Printed:
         alone = self.map([wall if texture == wall else "blank" for texture in textures])
         return any(row & span(max(left, 0), right) for row in alone[max(top, 0):bottom])
 
+    def spared(self, rows, first_row, length, mark):
+        """The top left corner of each square that has a patch of this length outside the clearing.
+        The rows are a layer's, from `first_row` on."""
+        left, top, right, bottom = self.clearing(mark)
+        side, patch = self.side_for(length), Fraction(length * self.dpi, 2540)
+
+        def has_room(at, start, end):
+            first, last = math.ceil(at * self.scale), math.ceil((at + side) * self.scale)
+            return max(start - first, last - end) - self.margin >= patch
+
+        corners = squares(rows, side)
+        columns = sum(has_room(x, left, right) << x for x in bits(reduce(or_, corners, 0)))
+        return [
+            row if row and has_room(y, top, bottom) else row & columns
+            for y, row in enumerate(corners, first_row)
+        ]
+
     def covered(self, textures, mark):
         """A row of too-small.csv for each region that the clearing leaves no patch of."""
-        left, top, right, bottom = self.clearing(mark)
         found = []
         for name, (layer, texture) in enumerate(zip(self.picture, textures)):
             if texture in ["blank", "line"]:
                 continue
-            side, patch = self.felt_side(texture), Fraction(self.needed(texture) * self.dpi, 2540)
-
-            def has_room(at, start, end):
-                first, last = math.ceil(at * self.scale), math.ceil((at + side) * self.scale)
-                return max(start - first, last - end) - self.margin >= patch
-
-            corners = squares(layer, side)
-            columns = sum(has_room(x, left, right) << x for x in range(self.plan.width))
-            spared = [
-                row if row and has_room(y, top, bottom) else row & columns
-                for y, row in enumerate(corners)
-            ]
+            corners = squares(layer, self.felt_side(texture))
+            spared = self.spared(layer, 0, self.needed(texture), mark)
             found += [(r, name) for r in regions(layer) if meets(r, corners) and not meets(r, spared)]
         return [(n, *box_of(region), 0, self.needed(textures[n])) for region, n in sorted(found)]
 
@@ -468,11 +474,15 @@ class Printed:
         spacing = PATTERNS[texture][0] if texture in PATTERNS else 0
         return 150 if texture == "solid" else max(self.min_patch, 2 * spacing)
 
-    def felt_side(self, texture):
-        return bisect_left(range(1 << 40), self.needed(texture), key=self.patch)
+    def side_for(self, length):
+        return bisect_left(range(1 << 40), length, key=self.patch)
 
-    def too_small(self, textures):
-        """The regions and then the narrow parts, as `shortfall` gives them."""
+    def felt_side(self, texture):
+        return self.side_for(self.needed(texture))
+
+    def too_small(self, textures, mark=None):
+        """The regions and then the narrow parts, as `shortfall` gives them, with no patch if the
+        mark erases it."""
         picture, (before, after) = self.picture, self.plan_margins()
         remains, reach = zip(picture, cleared(picture, before, after)), 2 * before + after
         erased = [without(layer, spread(left, reach, reach)) for layer, left in remains]
@@ -480,12 +490,22 @@ class Printed:
             each_row(or_, gone, thin(layer, self.felt_side(texture)))
             for layer, gone, texture in zip(picture, erased, textures)
         ]
-        listed = []
+        listed = {}
         for layers in [picture, narrow]:
             found = [(region, n) for n, layer in enumerate(layers) for region in regions(layer)]
-            found = [(region, n) for region, n in sorted(found) if n != self.line]
-            listed += [self.shortfall(region, n, textures[n]) for region, n in found]
-        return [place for place in dict.fromkeys(listed) if place]
+            for region, n in sorted(found):
+                if place := n != self.line and self.shortfall(region, n, textures[n]):
+                    listed.setdefault(place, place)
+                    if mark and textures[n] != "blank" and self.erases(mark, region, place[5]):
+                        listed[place] = (*place[:5], 0, *place[6:])
+        return list(listed.values())
+
+    def erases(self, mark, region, patch):
+        _, top, _, down = box_of(region)
+        rows = [0] * down
+        for y, start, end in region:
+            rows[y - top] |= span(start, end)
+        return patch > 0 and not any(self.spared(rows, top, patch, mark))
 
     def lost(self, textures):
         """A row of too-small.csv for each lost part."""
