@@ -42,6 +42,7 @@ There are none.
 - The *clearing* is that square, grown by the whole gutter on every side. It's white but for the disc, and the sheet's edge may cut it. The rest of the map, the choice of textures and the warnings are as they'd be without the mark.
 - A mark is refused if it's outside the plan, if its square would run off the sheet, or if its clearing would take a black dot of the line or of `solid`, even one under the disc. It may take their gutters. If it would take both, the message names the line.
 - A region is *covered* if it has felt squares, and the clearing leaves none of them the patch that it needs inside its gutter. It gets a row after the openings, in the order of first pixels, with a patch of 0.00. That counts among the "Regions too small to feel", and doesn't change the exit code. A blank region is never covered, and a cut through a larger region gets no row.
+- A small region or narrow part keeps its patch only if the clearing leaves a square of that size in it, inside its gutter. That's judged as for a covered region, with its patch in place of the one that it needs. Otherwise its patch is 0.00, and the rest of its row and its place in the list are the same. A row that stands for both a region and its narrow part needs a square in each. A blank name's rows, and openings, are as they'd be without the mark.
 - The mark is the key's last entry, and isn't one of the 16 names. Its disc is at the sample's left edge and centered, with any odd white row below it. With `--mark`, no name can have the words "you are here" in braille, which is checked before the plan is read.
 - It's enough for the spec's SIMD loops to match each run of one color once, and to work out one repeat of a texture, so long as every dot is the plain version's.
 - Spacings are rounded to the nearest whole dot, and the gutter up to an even number of dots.

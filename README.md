@@ -62,6 +62,7 @@ The disc is 6 mm across at every scale. It's in a white *clearing*, which is its
 
 - **A mark is refused,** with exit code 2 and nothing saved, if it's outside the plan, if its disc would run off the sheet, or if its clearing would erase a black dot of a `line` or of `solid`. With the usual options, keep it about 3 mm from the sheet's edge, and 5 mm from a line or a solid wall as it prints.
 - **A region that the clearing covers** is listed last in too-small.csv, with a patch of 0.00. That's one that isn't blank, and was large enough to feel until the clearing took too much of it. Move the mark to its side, or print a larger map.
+- **A small region or narrow part** that isn't blank is listed with a patch of 0.00, unless the clearing leaves a square in it that's as large as its patch was.
 - **The clearing can cut through a large patterned region without a warning,** so look at what's around the disc.
 
 ## What you supply
@@ -121,7 +122,7 @@ The proofs start once your options, legend and table have been read, and end bef
 - **The key** has a sample of each texture but blank, in the legend's order, drawn just as on the map. A line's is a bar of `--line-width`, rounded up to dots. A mark's disc comes last. That each sample has the right label is only tested.
 - **The sheets** have exactly the dots that their width and height call for, and compressing them changes none. That's by our own reading of zlib's standards, in src/deflate_rules.stet, so two other libraries also read them back in tests.
 
-**Proved of too-small.csv.** These go by the map *without its mark*. Finding the regions that a mark covers is only tested, as are the order of the rows and their two sizes in millimeters. A line's strip is never listed as small, thin or erased.
+**Proved of too-small.csv.** These go by the map *without its mark*. Finding the regions that a mark covers and the patches that it erases is only tested, as are the order of the rows and their two sizes in millimeters. A line's strip is never listed as small, thin or erased.
 - **Small regions.** A region is listed as small, in its right place, just when no felt square fits in it. Where one fits, the gutter really leaves the patch that it needs on paper. That's `--min-patch` or twice its spacing, whichever is more, or 1.5 mm if it's solid.
 - **Thin and erased parts** are listed in the same way, by the rules in NOTES.md. So a pixel is in a listed place if no felt square of its name comes within half that square's side of it. It's also in one if the gutter leaves nothing of its name within about two gutters of it, rounded up to a multiple of four of the plan's pixels.
 - **Lost parts and narrow openings** are all listed in their right places, by the rules in NOTES.md. So if two sides of the line face each other, aren't joined nearby and print under 3 mm apart, what's between them is in a listed place. Any opening adds a warning.

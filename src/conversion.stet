@@ -120,7 +120,7 @@ pub fn convert(
   refuse_to_cut_solid(plan, marked, gauge, assigned.textures)
   (sheets, small) = parallel.both_complete(
     () => draw_sheets(plan, widened?.bare, marked, legend, assigned.textures, gauge, line_width),
-    () => gauge.list(plan, assigned.textures),
+    () => gauge.list(plan, assigned.textures, marked),
   )
 
   Sheets { map, key: key_sheet } = take sheets

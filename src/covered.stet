@@ -1,17 +1,17 @@
-// Finds the regions that are large enough to feel, until the mark's clearing takes too much of
-// them.
+// Finds the regions that the mark's clearing takes too much of: those that could be felt until
+// then, and the small ones that lose their patch.
 part proofs/covered
 
 import ./features { Feature }
 import ./gutters { Margins }
-import ./joins { Area }
+import ./joins { Area, Labels, Piece }
 import ./lost
 import ./mark { Mark }
-import ./paper
+import ./paper { Mm }
 import ./pictures { Picture }
 import ./plans
 import ./raster { max_side }
-import ./regions
+import ./regions { Region }
 import ./runs { Plan }
 import ./sieve { Sieve }
 import ./textures { Texture }
@@ -34,7 +34,8 @@ pub fn list(plan: Plan, placed: Mark, gauge: Gauge, assigned: [Texture]) -> List
     spec before = safe.picture()
     corners =
       plans.merged(safe, all_but_corners(plan, feature, gauge.felt_side(texture)), :difference)
-    safe = plans.without(corners, features.only(feature), spoiled(placed, gauge, texture))
+    safe =
+      plans.without(corners, features.only(feature), spoiled(placed, gauge, gauge.needed(texture)))
     proof less_is_part(plan.picture(), before, corners.picture())
     proof less_is_part(plan.picture(), corners.picture(), safe.picture())
   }
@@ -61,12 +62,68 @@ fn all_but_corners(plan: Plan, feature: Feature, side: Size) -> Plan {
   sieve.sift(plan, [corners])
 }
 
-// The bottom right pixels of the felt squares that have no room for their margin and their patch on
-// any side of the clearing.
-fn spoiled(placed: Mark, gauge: Gauge, texture: Texture) -> Area {
+// The small regions in which the clearing leaves no square as large as their patch. `found` has all
+// of the plan's regions.
+pub fn erased(
+  plan: Plan,
+  found: [Region],
+  placed: Mark,
+  gauge: Gauge,
+  assigned: [Texture],
+) -> List<Region> {
+  // A region is known by its box. Two that had the same one would have to cross.
+  var at_risk = Map<Area, SmallRegion>(), around: Area? = none
+  near = placed.pixels(gauge.scale)
+  for region in found {
+    Region { feature, left, top, right, bottom, .. } = region
+    box = Area { left, top, right, bottom }
+    if assigned[feature] is :blank | :line or box.overlap(near).is_empty() { continue }
+    if gauge.check(region, assigned[feature]) is some(small) and small.patch > 0 {
+      at_risk[box] = small
+      around = box.hull(around else box)
+    }
+  }
+
+  Labels(plan, around else return [], :side).groups().filter_map(pieces => {
+    box = box_of(pieces)
+    small = try at_risk.get(box)
+    side = gauge.side_leaving(small.patch)
+    if has_square(pieces, box, side, spoiled(placed, gauge, small.patch)) { return none }
+    small.region
+  })
+}
+
+fn box_of(pieces: [Piece]) -> Area {
+  var box = pieces[0].area()
+  for piece in pieces { box = box.hull(piece.area()) }
+
+  box
+}
+
+// Whether some pieces hold a square whose bottom right pixel is outside `ruled_out`.
+fn has_square(pieces: [Piece], box: Area, side: Int, ruled_out: Area) -> Bool {
+  // For each column, the latest rows in which it has had `side` pixels that end there.
+  var stacks = List.filled(box.right - box.left, Stack { top: 0, bottom: 0 })
+  for piece in pieces {
+    for x in piece.left + side - 1..piece.right {
+      edit stack = stacks[x - box.left]
+      if stack.bottom != piece.y { stack.top = piece.y }
+      stack.bottom = piece.y + 1
+      if stack.bottom - stack.top >= side and not ruled_out.contains(x, piece.y) { return true }
+    }
+  }
+
+  false
+}
+
+type Stack { top: Int, bottom: Int }
+
+// The bottom right pixels of the smallest squares with this patch that have no room for it and
+// their margin on any side of the clearing.
+fn spoiled(placed: Mark, gauge: Gauge, patch: Mm) -> Area {
   Gauge { scale, dpi, margin, .. } = gauge
-  room = placed.clearing.grown(margin + paper.dots_covering(gauge.needed(texture), dpi))
-  side = gauge.felt_side(texture)
+  room = placed.clearing.grown(margin + paper.dots_covering(patch, dpi))
+  side = gauge.side_leaving(patch)
   Area {
     left: if room.left < 0 { 0 } else { scale.pixel_under(room.left) + side },
     top: if room.top < 0 { 0 } else { scale.pixel_under(room.top) + side },

@@ -35,6 +35,10 @@ pub fn Area.overlap(self, other: Area) -> Area {
   Area { left, top, right: min(@right, other.right), bottom: min(@bottom, other.bottom) }
 }
 
+pub fn Area.contains(self, x: Int, y: Int) -> Bool { @left <= x < @right and @top <= y < @bottom }
+
+pub fn Area.is_empty(self) -> Bool { @right <= @left or @bottom <= @top }
+
 // The smallest area that holds both.
 pub fn Area.hull(self, other: Area) -> Area {
   (left, top) = (min(@left, other.left), min(@top, other.top))
@@ -99,7 +103,11 @@ pub spec fn are_in_contact(
 }
 
 // As much of a run as is inside the area.
-type Piece { y: u16, left: u16, right: u16, set: FeatureSet }
+pub data Piece { y: u16, left: u16, right: u16, set: FeatureSet }
+
+pub fn Piece.area(self) -> Area {
+  Area { left: @left, top: @y, right: @right, bottom: Int(@y) + 1 }
+}
 
 inline fn Piece.ends_before(self, x: Int, y: Int) -> Bool { @y < y or (@y == y and @right <= x) }
 
@@ -151,6 +159,14 @@ pub fn Labels.at(self, x: Int, y: Int) -> Size? {
   n = @pieces.partition_point(piece => piece.ends_before(x, y))
   found = try @pieces.get(n)
   if found.y == y and found.left <= x { @roots[n] } else { none }
+}
+
+// The pieces that have each label, in the order that they're read.
+pub fn Labels.groups(self) -> List<List<Piece>> {
+  var groups = Map<Size, List<Piece>>()
+  for n, piece in @pieces { groups.get_or_insert(@roots[n], []).push(piece) }
+
+  groups.values()
 }
 
 fn pieces_in(plan: Plan, area: Area) -> List<Piece> {

@@ -2,8 +2,10 @@
 part proofs/too_small
 
 import parallel
+import ./covered
 import ./features { max_features }
 import ./gutters { Margins }
+import ./mark { Mark }
 import ./narrows { FeltSide }
 import ./paper { Dpi, Mm, Scale }
 import ./pictures { Picture }
@@ -116,7 +118,12 @@ pub fn Gauge.felt_side(self, texture: Texture) -> FeltSide {
   claim never panics
   claim every side: Int { @can_feel(side, texture) == (side >= result) }
 
-  @scale.pixels_spanning(paper.dots_covering(@needed(texture), @dpi) + 2 * @margin)
+  @side_leaving(@needed(texture))
+}
+
+// The side of the smallest square of the plan's pixels that has this patch inside its gutter.
+pub fn Gauge.side_leaving(self, patch: Mm) -> Int {
+  @scale.pixels_spanning(paper.dots_covering(patch, @dpi) + 2 * @margin)
 }
 
 // A region with a square this large can be felt, whatever its texture.
@@ -161,25 +168,46 @@ pub fn Gauge.plan_margins(self) -> Margins {
 }
 
 // The regions that are too small, and then the narrow parts. `assigned` has a texture for each
-// feature. A square that's ample isn't measured any further.
-pub fn Gauge.list(self, plan: Plan, assigned: [Texture]) -> List<SmallRegion> {
+// feature. A square that's ample isn't measured any further. A mark can erase a row's patch, and
+// changes nothing else.
+pub fn Gauge.list(
+  self,
+  plan: Plan,
+  assigned: [Texture],
+  marked: Mark? = none,
+) -> List<SmallRegion> {
   proved require plan.picture().is_full()
   claim @is_the_list(result, plan.picture(), assigned)
 
   (ample, sides) = (@ample_square(), assigned.map(texture => @felt_side(texture)))
   (narrow, whole) = parallel.both_complete(
-    () => regions.find(narrows.find(plan, @plan_margins(), sides), ample),
-    () => regions.find(plan, ample),
+    () => @survey(narrows.find(plan, @plan_margins(), sides), ample, assigned, marked),
+    () => @survey(plan, ample, assigned, marked),
   )
 
   // A region that's narrow all over is found both ways, and listed once.
-  var places = Set.of(whole)
-  places.extend(narrow)
+  var places = Set.of(whole.found)
+  places.extend(narrow.found)
+  erased = Set.of(whole.erased + narrow.erased)
   small = places.filter_map(region => {
     texture = assigned[region.feature]
-    if texture is :line { none } else { @check(region, texture) }
+    if texture is :line { return none }
+    row = try @check(region, texture)
+    if erased.has(region) { SmallRegion { ..row, patch: 0 } } else { row }
   })
 
   proof the_list(self, places, small, plan.picture(), assigned, ample)
   small
+}
+
+// A plan's regions, and those of them whose patch the mark erases.
+type Survey { found: List<Region>, erased: List<Region> }
+
+fn Gauge.survey(self, plan: Plan, ample: Size, assigned: [Texture], marked: Mark?) -> Survey {
+  proved require plan.picture().has_no_mixes()
+  claim region_rules.are_regions_of(result.found, plan.picture(), ample)
+
+  found = regions.find(plan, ample)
+  erased = marked.map(placed => covered.erased(plan, found, placed, self, assigned)) else []
+  Survey { found, erased }
 }
