@@ -904,6 +904,49 @@ test "a mark is checked before the plan is read" with scenarios {
   })
 }
 
+// An eXIf chunk's body, whose one entry is the orientation.
+fn exif_record(is_big_endian: Bool, orientation: u8) -> List<u8> {
+  if is_big_endian {
+    ['M', 'M', 0, 42, 0, 0, 0, 8, 0, 1, 1, 0x12, 0, 3, 0, 0, 0, 1, 0, orientation, 0, 0, 0, 0, 0, 0]
+  } else {
+    ['I', 'I', 42, 0, 8, 0, 0, 0, 1, 0, 0x12, 1, 3, 0, 1, 0, 0, 0, orientation, 0, 0, 0, 0, 0, 0, 0]
+  }
+}
+
+// Converts a plan, and then the same one with a record before or after its pixels. Whether or not
+// that's refused, the files have to stay as they were.
+fn run_with_record(record: [u8]) -> CommandResult {
+  picture = painted([(shops, 0, 0, 100, 200)])
+  expect run_plan(picture, mark_legend.replace("line", "solid"), "dots_fine,dots_coarse\n")
+    == no_findings()
+
+  (earlier, file) = (saved_files(), color_png(picture))
+  var chunks = png.chunks(file)
+  chunks.insert(each(1, 2), Chunk { kind: "eXIf", body: record })
+  write_file("plan.png", png.assemble(chunks))
+  ran = run_command(market_command)
+  expect saved_files() == earlier
+  ran
+}
+
+test "a plan whose file says to mirror or turn it is refused" with scenarios {
+  record = exif_record(each(false, true), each(2, 6, 8))
+  message = "the picture's orientation says to mirror or turn it, so export the plan again"
+  with_tool(() => {
+    expect run_with_record(record)
+      == CommandResult { exit_code: 2, stderr: "swellmap: plan.png: {message}\n" }
+  })
+}
+
+test "any other orientation is ignored, and so is one that's cut short" with scenarios {
+  (orientation, size) = each((0, 26), (1, 26), (9, 26), (2, 20))
+  record = exif_record(each(false, true), u8(orientation))
+  with_tool(() => {
+    ran = run_with_record(record[..size])
+    expect ran.exit_code == 0 and ran.stderr == ""
+  })
+}
+
 // None of the files exists, so reading one first would give another message.
 test "an option that's given twice is refused, even with the same value" with scenarios {
   (option, more) = each(
