@@ -67,6 +67,88 @@ test "unused bytes after the stream are ignored, and its checksum still counts" 
   }
 }
 
+// An Exif record, as the TIFF standard lays it out.
+type Record { is_big_endian: Bool, bytes: List<u8> = [] }
+
+fn Record.put(edit self, number: Int, size: Int) {
+  lowest_first = u32(number).le_bytes()
+  @bytes.append(if @is_big_endian { lowest_first[..size].reversed() } else { lowest_first[..size] })
+}
+
+// An entry with one number, of one, two or four bytes.
+fn Record.put_entry(edit self, tag: Int, number: Int, size: Int) {
+  @put(tag, 2)
+  @put(if size == 2 { 3 } else { size }, 2)
+  @put(1, 4)
+  @put(number, size)
+  @bytes.grow_by(4 - size, 0)
+}
+
+// The orientation is anywhere among other entries, and the thumbnail's directory has one of its
+// own. It also returns where the picture's entry ends.
+fn any_record(edit rng: Rng, orientation: Int) -> (List<u8>, Int) {
+  var record = Record { is_big_endian: rng.below(2) == 0 }
+  (gap, earlier, later) = (2 * rng.below(200), rng.below(4), rng.below(4))
+  record.bytes.extend(if record.is_big_endian { "MM" } else { "II" })
+  record.put(42, 2)
+  record.put(8 + gap, 4)
+  record.bytes.grow_by(gap, 0)
+  record.put(earlier + 1 + later, 2)
+  for n in 0..earlier { record.put_entry(0x100 + n, rng.below(10), 2) }
+  record.put_entry(0x112, orientation, if orientation < 256 { 1 << rng.below(3) } else { 2 })
+  end = record.bytes.size
+  for n in 0..later { record.put_entry(0x113 + n, rng.below(10), 2) }
+
+  record.put(record.bytes.size + 4, 4)
+  record.put(1, 2)
+  record.put_entry(0x112, rng.below(10), 2)
+  record.put(0, 4)
+  label = if rng.below(4) == 0 { "Exif\0\0" } else { "" }
+  (concat([label, record.bytes]), label.size + end)
+}
+
+// Each record goes anywhere after the header. A picture that isn't refused has to be as it was.
+fn is_refused_with(edit rng: Rng, records: [List<u8>]) -> Bool {
+  file = gray_file(1, 1, u8(rng.below(2)), [0, 5])
+  var chunks = png.chunks(file)
+  for record in records {
+    chunks.insert(1 + rng.below(chunks.size), Chunk { kind: "eXIf", body: record })
+  }
+
+  picture = decode(png.assemble(chunks)) catch e {
+    expect e.message.contains("orientation")
+    return true
+  }
+
+  expect picture.pixels == [0x050505]
+  false
+}
+
+test "a picture is refused just when a whole entry gives it an orientation from 2 to 8" (
+  seed: u32,
+) {
+  var rng = random.new(seed)
+  orientation = each(0, 1, 2, 3, 4, 5, 6, 7, 8, 9, 0x0200, 0x0102)
+  (record, end) = any_record(edit rng, orientation)
+  size = [record.size, end, end - 1, rng.below(record.size)][rng.below(4)]
+  var records: List<List<u8>> = [record[..size]]
+  if rng.below(4) == 0 { records.push(any_record(edit rng, 1).0) }
+
+  expect is_refused_with(edit rng, records) == (2 <= orientation <= 8 and size >= end)
+}
+
+test "a record that can't be read is ignored" {
+  var rng = random.new(1)
+  var record: List<u8> = ['I', 'I', 42, 0, 8, 0, 0, 0, 1, 0, 0x12, 1, 3, 0, 1, 0, 0, 0, 2, 0, 0, 0]
+  expect is_refused_with(edit rng, [record])
+
+  // These are the byte order, the 42, the directory's place and size, and the entry's type and
+  // count.
+  (at, byte) = each((0, 0), (2, 43), (7, 0xff), (8, 0), (12, 2), (14, 0), (14, 3))
+  record[at] = u8(byte)
+  expect not is_refused_with(edit rng, [record])
+}
+
 type Tiny = u8 where it <= 4
 type Depth = u8 where it <= 16
 
