@@ -51,5 +51,6 @@ There are none.
 - A label is wrapped at 24 cells. A longer word is broken between signs, and outside a number if it can be. A number that's carried over gets its number sign again.
 - The table's lines may end in LF, CR LF or CR, and a comment runs to the end of its line, even if it's in quotes. The legend's have to end in LF or CR LF.
 - A plan's pixels are taken to be square, whatever resolution its file records.
+- A plan is refused if any of its eXIf chunks gives it an orientation from 2 to 8. That has to be one unsigned number, of one, two or four bytes, in a whole entry of the record's first directory. The record may begin with JPEG's label, `Exif`. Any other is ignored, and so is a thumbnail's orientation.
 - An option that's given twice is refused before any input is read, even if its values are the same.
 - A run replaces the four files in its folder, unless one is an input. One that fails while saving may leave no map.

@@ -69,6 +69,8 @@ The disc is 6 mm across at every scale. It's in a white *clearing*, which is its
 
 **The plan** is any PNG. The plan and the map can each be up to 65,535 pixels on a side. An A3 plan at 1200 dpi takes about 30 ms on four cores, and 16 MB, since the work goes by its edges and not by its pixels. That's so for a flat-colored PNG with 8 bits a channel. One that's interlaced, grainy or in a rarer format is unpacked whole, which for that plan in RGB takes half a second or more, and 3 bytes a pixel.
 
+A plan whose eXIf chunk says to show it mirrored or turned is refused, since the map would be the wrong way round. Export it again, without an orientation. One that's recorded anywhere else in the file, as in XMP, isn't noticed.
+
 Its edges may be smoothed. **Draw a line at least three pixels thick.** If it's in a mix of the colors beside it, and is one pixel thick or two at a slant, it's read as an edge. A gray line between a black wall and a white aisle, for example, becomes wall or aisle, and the report counts its pixels as rough matches. Where a smoothed wall meets a real gray street, a few specks of street may still be listed as too small.
 
 If those pixels are in a color of the name whose texture is `line`, it's also a warning:
@@ -144,7 +146,7 @@ The proofs start once your options, legend and table have been read, and end bef
 - The whole built program gives the map, report and list of small regions that test/plain.py works out from the rules alone. That's tried on an A3 market at 300 and 1200 dpi, and on smoothed plans from a quarter of their size to eight times it, at real gutters, and packed with every filter and each of zlib's strategies. Both are also tried with a line, and the smoothed plans with marks. The market's choice of textures and its key are only compared with earlier answers.
 - Each step also matches the plain version in src/plain.tests, on generated plans.
 - A smoothed edge that is one pixel thick, with only two regions near it, leaves just those two. Other thin lines in the legend's colors are kept.
-- PNG's chunks, pixel formats and interlacing, and the resolution that's saved with a sheet.
+- PNG's chunks, pixel formats and interlacing, a plan's orientation, and the resolution that's saved with a sheet.
 - Reading the options, the legend and the table.
 - A mark is refused only if it can't be placed, or a name has its words in braille.
 - The search keeps the textures that you chose, and finds the fewest conflicts or says that it was cut short. It gives the same answer as the plain one in src/plain_search.tests.

@@ -11,6 +11,7 @@ pub table Problem | message: Str {
   cut_short       | "the picture is cut short"
   damaged         | "the picture is damaged"
   too_large       | "the picture is more than 65,535 pixels wide or tall"
+  turned          | "the picture's orientation says to mirror or turn it, so export the plan again"
 }
 
 pub data Chunk { kind: [u8], body: [u8] }

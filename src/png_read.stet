@@ -1,6 +1,7 @@
 // Reads a PNG picture.
 import gzip
 import ./bands { Band, Banded }
+import ./exif
 import ./inflate
 import ./png { Chunk, Problem }
 import ./png_filters
@@ -12,9 +13,12 @@ import ./raster { Rgb, Side }
 pub inline fn map_bands<T: Owned>(take file: List<u8>, make: pure fn(Band) -> T) -> Banded<T> {
   chunks = png.chunks(file)
   header = read_header(chunks)
-  places = png.places(chunks, "IDAT")
+  if chunks.any(chunk => chunk.kind == "eXIf".bytes and exif.is_mirrored_or_turned(chunk.body)) {
+    fail Problem.turned
+  }
 
   // The stream is gathered where it lies, since it's most of the file.
+  places = png.places(chunks, "IDAT")
   var stream = take file, size = 0
   for (start, count) in places {
     stream.copy_items(start, size, count)

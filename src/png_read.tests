@@ -115,11 +115,7 @@ fn is_refused_with(edit rng: Rng, records: [List<u8>]) -> Bool {
     chunks.insert(1 + rng.below(chunks.size), Chunk { kind: "eXIf", body: record })
   }
 
-  picture = decode(png.assemble(chunks)) catch e {
-    expect e.message.contains("orientation")
-    return true
-  }
-
+  picture = decode(png.assemble(chunks)) catch :turned { return true }
   expect picture.pixels == [0x050505]
   false
 }
