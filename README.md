@@ -62,7 +62,7 @@ The disc is 6 mm across at every scale. It's in a white *clearing*, which is its
 
 - **A mark is refused,** with exit code 2 and nothing saved, if it's outside the plan, if its disc would run off the sheet, or if its clearing would erase a black dot of a `line` or of `solid`. With the usual options, keep it about 3 mm from the sheet's edge, and 5 mm from a line or a solid wall as it prints.
 - **A region that the clearing covers** is listed last in too-small.csv, with a patch of 0.00. That's one that isn't blank, and was large enough to feel until the clearing took too much of it. Move the mark to its side, or print a larger map.
-- **A small region or narrow part** that isn't blank is listed with a patch of 0.00, unless the clearing leaves a square in it that's as large as its patch was.
+- **A small region or narrow part** keeps its patch in the list only if the clearing leaves a square of that size in it. Otherwise its patch is 0.00. A blank name's rows don't change.
 - **The clearing can cut through a large patterned region without a warning,** so look at what's around the disc.
 
 ## What you supply
@@ -77,7 +77,7 @@ If those pixels are in a color of the name whose texture is `line`, it's also a 
 
     Read as an edge, not as Fence: 400 pixels, starting at pixel 0,100.
 
-**A thinner, smoothed line can still vanish unwarned,** since none of its pixels need be within 12 of its own color. And a real edge that happens to have the line's color gets the warning too, so give the line a color that's no mix of the others.
+**A smoothed line that's thinner than three pixels can still vanish unwarned,** since none of its pixels need be within 12 of its own color. And a real edge that happens to have the line's color gets the warning too, so give the line a color that's no mix of the others.
 
 A thin line in a color that the legend lacks is a warning, unless it could be a blend of what's within two pixels of it. Between two names, a line up to two pixels thick is still read as an edge if it's within 48 in RGB of a mix of their colors, as any gray or a dull pink is between white and black. Beside three or more names, or one name that has several colors, it's enough for its red, green and blue each to be within 12 of the range that those colors span.
 
@@ -133,7 +133,7 @@ The proofs start once your options, legend and table have been read, and end bef
 **Proved a step at a time, in reading the plan.** Passing each step's result to the next is only tested.
 - When a flat-colored PNG is unpacked, its repeated bytes are copied rightly, and its checksum is worked out rightly. It's then cut into bands, for the cores to share, and each band has the right rows.
 - In any PNG, each row's filter is undone as the standard says.
-- Each pixel gets the name that the rules in NOTES.md give it, smoothed edges and all, and the same one as if there were no bands. There's a "Not in the legend" warning just when those rules call for one. There's a "Read as an edge" warning just when a pixel in the line's color gets another name.
+- Each pixel gets the name that the rules in NOTES.md give it, smoothed edges and all, and the same one as if there were no bands. There's a "Not in the legend" warning just when those rules call for one. There's a "Read as an edge" warning just when a pixel in the line's color gets another name. Its count and its first pixel are only tested.
 
 **Checked on every run**
 - No two names get the same texture, and `line` goes just to the name that asked for it.

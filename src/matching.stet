@@ -82,6 +82,8 @@ pub fn join(take picture: Banded<MatchedBand>) -> Matched {
   var all = List<Rows<Run>>(), doubts = Doubts {}
   for n, band in take picture.bands {
     invariant all.size == n, every k in 0..n { all[k] == given[k].rows }
+
+    // No band's warning is dropped.
     invariant (doubts.strays is not none) == any k in 0..n { given[k].doubts.strays is not none }
     invariant (doubts.misread is not none) == any k in 0..n { given[k].doubts.misread is not none }
 
