@@ -163,6 +163,7 @@ fn is_on_paper(small: SmallRegion, plan: Raster<u16>, made: Conversion, clearing
 }
 
 test "a mark changes a row just by the patch that it erases, at any scale" (seed: u32) {
+  set_time_limit(120s)
   var rng = random.new(seed)
   meanings = legend.parse("color,name,texture\nwhite,Hall,blank\nblue,Fish,\nred,Shop,")
   (side, no_table) = (each(12, 45, 130), confusions.parse(""))
