@@ -1,10 +1,9 @@
 // These tests run the real main on a simulated machine.
-import gzip
-import random
 import server/scenarios {
   CommandResult, check_concurrent, main_host, read_file, read_file_bytes, run_command, write_file,
 }
 import ./braille
+import ./command/harness { color_png, printed }
 import ./pixels { Raster }
 import ./plain
 import ./png { Chunk }
@@ -14,23 +13,13 @@ import ./samples
 const command = "plan.png --legend legend.csv --confusable table.csv --out out --dpi 150"
 
 // The plan is a black pixel beside a white one.
-fn with_tool(scene: fn()) {
+pub fn with_tool(scene: fn()) {
   scenarios.run(main, autostart: false, () => {
     write_file("plan.png", png.encode(samples.sheet_of(["#."]), 300))
     write_file("legend.csv", "color,name\nblack,Hall\nwhite,Shop\n")
     write_file("table.csv", "dots_fine,horizontal_coarse\n")
     scene()
   })
-}
-
-fn printed(path: Str) -> Raster<Bool> {
-  picture = samples.decode(read_file_bytes(path) else panic("it was saved"))
-  expect picture.pixels.all(color => color == 0 or color == 0xffffff)
-  Raster {
-    width: picture.width,
-    height: picture.height,
-    pixels: picture.pixels.map(color => color == 0),
-  }
 }
 
 test "it saves the plain version's map, a matching key and the reports" with scenarios {
@@ -119,20 +108,7 @@ const market_legend =
   "color,name,texture\n#ffffff,Aisle,blank\n#000000,Wall,solid\n" + "#808080,Street,grid_fine\n"
 
 const white: Rgb = 0xffffff
-const gray: Rgb = 0x808080
 const black: Rgb = 0x000000
-
-fn color_png(picture: Raster<Rgb>) -> List<u8> {
-  var lines = List<u8>()
-  for y in 0..picture.height {
-    lines.push(0)
-    for color in picture.row(y) { lines.extend(color.be_bytes()[1..]) }
-  }
-
-  header = concat([u32(picture.width).be_bytes(), u32(picture.height).be_bytes(), [8, 2, 0, 0, 0]])
-  compressed = gzip.compress(lines, :zlib)
-  png.assemble([Chunk { kind: "IHDR", body: header }, Chunk { kind: "IDAT", body: compressed }])
-}
 
 // `findings` is what the report says after the key, and `small` is the rows of too-small.csv.
 data MarketRun { exit_code: Int, findings: List<Text>, small: List<Text> = [] }
@@ -160,98 +136,6 @@ fn run_plan(
     findings: ran.stdout.lines()[key_end..].map(line => "{line}"),
     small: small.lines()[1..].map(line => "{line}"),
   }
-}
-
-fn run_market(picture: Raster<Rgb>) -> MarketRun {
-  run_plan(picture, market_legend + "#ff0000,Rail,dots_fine\n", "grid_fine,solid\n")
-}
-
-// The color at a place along a street, an aisle, a line, a wall and another aisle.
-fn market_band(at: Int, line: [Rgb], wall: Rgb = black) -> Rgb {
-  match at {
-    0..=99 => gray
-    250..=279 => line.get(at - 250) else wall
-    else => white
-  }
-}
-
-// The edge is no region, and the map is the one for `sharp`, which has no smoothing.
-fn expect_edge_absorbed(
-  smoothed: Raster<Rgb>,
-  sharp: Raster<Rgb>,
-  rough_matches: Int,
-  small: List<Text> = [],
-) {
-  expect run_market(smoothed) == MarketRun {
-    exit_code: 0,
-    findings: [
-      "Pixels that had only a rough match in the legend: {rough_matches}.",
-      "Regions too small to feel: {small.size}.",
-    ],
-    small,
-  }
-
-  map = read_file_bytes("out/map.png")
-  expect run_market(sharp).exit_code == 0 and read_file_bytes("out/map.png") == map
-}
-
-test "a gray column between an aisle and a wall becomes aisle" with scenarios {
-  with_tool(
-    () => expect_edge_absorbed(
-      plain.raster(400, 100, (x, _) => market_band(x, [gray])),
-      plain.raster(400, 100, (x, _) => market_band(x, [white])),
-      100,
-    )
-  )
-}
-
-test "a darker row between an aisle and a wall becomes wall" with scenarios {
-  with_tool(
-    () => expect_edge_absorbed(
-      plain.raster(100, 400, (_, y) => market_band(y, [0x7a7a7a])),
-      plain.raster(100, 400, (_, y) => market_band(y, [black])),
-      100,
-    )
-  )
-}
-
-test "a gray diagonal between an aisle and a wall becomes aisle, and the tips are listed"
-    with scenarios {
-  with_tool(
-    () => expect_edge_absorbed(
-      plain.raster(200, 200, (x, y) => if x < y { white } else if x == y { gray } else { black }),
-      plain.raster(200, 200, (x, y) => if x <= y { white } else { black }),
-      200,
-      [
-        "Aisle,0,0,7,7,0.00,6.00", "Wall,1,0,3,3,0.00,1.50", "Aisle,193,193,7,7,0.00,6.00",
-        "Wall,197,196,3,3,0.00,1.50",
-      ],
-    )
-  )
-}
-
-test "two gray columns beside a wall stay a street" with scenarios {
-  with_tool(() => {
-    expect run_market(plain.raster(400, 100, (x, _) => market_band(x, [gray, gray]))) == MarketRun {
-      exit_code: 1,
-      findings: [
-        "Regions too small to feel: 1.",
-        "Conflict: Wall (solid) touches Street (grid_fine).",
-      ],
-      small: ["Street,250,0,2,100,0.00,6.00"],
-    }
-  })
-}
-
-test "a column that's no mix of the colors beside it is kept and listed" with scenarios {
-  (line, wall, name) = each((u32(0xff0000), black, "Rail"), (gray, white, "Street"))
-  with_tool(() => {
-    expect run_market(plain.raster(400, 100, (x, _) => market_band(x, [line], wall))) == MarketRun {
-      exit_code: 0,
-      findings: ["Regions too small to feel: 1."],
-      small: ["{name},250,0,1,100,0.00,6.00"],
-    }
-  })
 }
 
 test "a bad legend is refused before the plan is read" with scenarios {
@@ -377,35 +261,6 @@ test "confusable textures conflict across two erased lines" with scenarios {
       findings: ["Regions too small to feel: 2.", dots_conflict],
       small: ["Wall,195,0,5,200,0.00,1.50", "Platform,200,0,5,200,0.00,10.00"],
     }
-  })
-}
-
-const line_matches = "Pixels that had only a rough match in the legend: 400."
-
-fn run_line(color: Rgb) -> MarketRun {
-  run_boxes([(color, 198, 0, 2, 200), (black, 200, 0, 40, 200)])
-}
-
-// The pink is 48.2 from the nearest gray.
-test "a line that the legend lacks is a warning, even between white and black" with scenarios {
-  color = each(Rgb(0xff0000), Rgb(0xbb8080))
-  with_tool(() => {
-    expect run_line(color) == MarketRun {
-      exit_code: 1,
-      findings: [
-        line_matches,
-        "Regions too small to feel: 1.",
-        "Not in the legend: 400 pixels, starting with #{color.hex(6)} at pixel 198,0.",
-      ],
-      small: ["Platform,198,0,2,200,0.00,10.00"],
-    }
-  })
-}
-
-test "a line that's 47.4 from a mix of the colors beside it is an edge" with scenarios {
-  with_tool(() => {
-    expect run_line(0xba8080)
-      == MarketRun { exit_code: 0, findings: [line_matches, "Regions too small to feel: 0."] }
   })
 }
 
@@ -566,106 +421,6 @@ test "the warning about openings comes last, and counts their places" with scena
     findings = run_walls(picture).findings
     expect findings[findings.size - 2].starts_with("Not in the legend")
     expect findings.last() == "Narrow openings in Wall: 2."
-  })
-}
-
-const fence_legend = """
-  color,name,texture
-  #ffffff,Aisle,blank
-  #202020,Tracks,dots_fine
-  #808080,Fence,line
-  """
-
-const tracks: Rgb = 0x202020
-
-// The color at a distance past the start of a fence that's between an aisle and tracks.
-fn across_fence(at: Int, thickness: Int) -> Rgb {
-  if at < 0 { white } else if at < thickness { gray } else { tracks }
-}
-
-fn run_fence(picture: Raster<Rgb>, legend_text: Str = fence_legend) -> MarketRun {
-  run_plan(picture, legend_text, "dots_fine,dots_coarse\n")
-}
-
-test "a line that's one pixel thick, and is read as an edge, is a warning" with scenarios {
-  thin = plain.raster(400, 200, (_, y) => across_fence(y - 100, 1))
-  findings: List<Text> = [line_matches, "Regions too small to feel: 0."]
-  warning = "Read as an edge, not as Fence: 400 pixels, starting at pixel 0,100."
-  with_tool(() => {
-    expect run_fence(thin) == MarketRun { exit_code: 1, findings: findings + [warning] }
-    expect run_fence(thin, fence_legend.replace("line", "solid"))
-      == MarketRun { exit_code: 0, findings }
-    expect run_fence(plain.raster(400, 200, (_, y) => across_fence(y - 100, 2))) == no_findings()
-    expect printed("out/map.png").row(298).all(is_black => is_black)
-  })
-}
-
-test "so is a slanted one that's two pixels thick, but three print" with scenarios {
-  with_tool(() => {
-    expect run_fence(plain.raster(400, 200, (x, y) => across_fence(x - 100 - y, 2))) == MarketRun {
-      exit_code: 1,
-      findings: [
-        line_matches,
-        "Regions too small to feel: 2.",
-        "Read as an edge, not as Fence: 400 pixels, starting at pixel 100,0.",
-      ],
-      small: ["Tracks,100,0,15,15,0.00,6.00", "Aisle,284,185,15,15,0.00,6.00"],
-    }
-
-    expect run_fence(plain.raster(400, 200, (x, y) => across_fence(x - 100 - y, 3))) == MarketRun {
-      exit_code: 0,
-      findings: ["Regions too small to feel: 2."],
-      small: ["Tracks,119,0,15,15,0.00,6.00", "Aisle,268,185,15,15,0.00,6.00"],
-    }
-
-    map = printed("out/map.png")
-    expect every y in 0..map.height { plain.pixel(map, 300 + y, y) }
-  })
-}
-
-test "that warning comes between those about the legend and about openings" with scenarios {
-  picture = painted([
-    (tracks, 0, 101, 100, 99),
-    (gray, 50, 100, 1, 1),
-    (gray, 200, 0, 2, 200),
-    (white, 200, 20, 2, 9),
-    (0x00ffff, 0, 0, 50, 50),
-  ])
-  with_tool(() => {
-    expect run_fence(picture).findings.last_items(3) == [
-      "Not in the legend: 2,500 pixels, starting with #00ffff at pixel 0,0.",
-      "Read as an edge, not as Fence: 1 pixel, starting at pixel 50,100.",
-      "Narrow openings in Fence: 1.",
-    ]
-  })
-}
-
-// Every gray is a mix of others, and some are within 12 of two names. The plan can have three
-// bands, and begins with some white rows.
-test "there's a warning just when a pixel in the line's colors gets another name" (seed: u32)
-    with scenarios {
-  var rng = random.new(seed), levels = List.filled_by(32, n => u32(8 * n) * 0x010101)
-  rng.shuffle(edit levels)
-  names = ["Aisle,blank", "Fence,line", "Tracks,", "Wall,solid", "Fence,line"]
-  rows = List.filled_by(names.size, n => "#{levels[n].hex(6)},{names[n]}\n")
-  legend_text = "color,name,texture\n" + rows.join("")
-
-  (width, height) = (1 + rng.below(7), 1 + rng.below(each(5, 300)))
-  var pixels = List.filled(width * rng.below(height), white)
-  while pixels.size < width * height { pixels.grow_by(1 + rng.below(5), levels[rng.below(7)]) }
-  picture = Raster { width, height, pixels: pixels[..width * height] }
-  misread = plain.misread(picture, legend.parse(legend_text).swatches, 0b10)
-  warning = misread.first().map(((x, y)) => {
-    "Read as an edge, not as Fence: {misread.size.with_noun("pixel", "pixels")}, starting at pixel {x},{y}."
-  })
-
-  with_tool(() => {
-    write_file("plan.png", color_png(picture))
-    write_file("legend.csv", legend_text)
-    ran = run_command("{command} --width {width}")
-    expect ran.stdout.lines().first_where(line => line.starts_with("Read as")).map(line => "{line}")
-      == warning
-    if warning is not none { expect ran.exit_code == 1 }
   })
 }
 
