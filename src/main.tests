@@ -42,37 +42,6 @@ test "it saves the plain version's map, a matching key and the reports" with sce
   })
 }
 
-test "at a smaller scale, the same regions are too small" with scenarios {
-  with_tool(() => {
-    expect run_command("{command} --width 10.16").exit_code == 0
-    expect read_file("out/too-small.csv")
-      == "name,left,top,width,height,patch_mm,needed_mm\nHall,0,0,1,1,3.04,6.00\nShop,1,0,1,1,3.04,6.00\n"
-  })
-}
-
-test "a conflict is reported, and the map is still saved" with scenarios {
-  with_tool(() => {
-    write_file("legend.csv", "color,name,texture\nblack,A,horizontal_coarse\nwhite,B,dots_fine\n")
-    ran = run_command("{command} --width 30")
-    expect ran.exit_code == 1 and read_file_bytes("out/map.png") is not none
-    expect ran.stdout.ends_with("Conflict: A (horizontal_coarse) touches B (dots_fine).\n")
-  })
-}
-
-test "a comment in a spreadsheet's table doesn't hide a conflict" with scenarios {
-  saved = each(
-    "# Ana's\rdots_fine,dots_coarse\r",
-    "\"# Dots, of any size\",\r\ndots_fine,dots_coarse\r\n",
-  )
-  with_tool(() => {
-    write_file("legend.csv", "color,name,texture\nblack,A,dots_coarse\nwhite,B,dots_fine\n")
-    write_file("table.csv", saved)
-    ran = run_command("{command} --width 30")
-    expect ran.exit_code == 1
-    expect ran.stdout.ends_with("Conflict: A (dots_coarse) touches B (dots_fine).\n")
-  })
-}
-
 test "a mistake in an input names its file, and nothing is saved" with scenarios {
   (file, contents, message) = each(
     ("plan.png", "hello", "it isn't a PNG picture"),
@@ -165,7 +134,6 @@ const shops_legend = """
 
 const shops: Rgb = 0x4caf50
 const toilets: Rgb = 0x3b7dd8
-const platform: Rgb = 0xf2c230
 
 // Paints boxes on a white plan, in order. Each is a color, left, top, width and height.
 fn painted(boxes: [(Rgb, Int, Int, Int, Int)]) -> Raster<Rgb> {
@@ -177,92 +145,7 @@ fn painted(boxes: [(Rgb, Int, Int, Int, Int)]) -> Raster<Rgb> {
   })
 }
 
-fn run_boxes(boxes: [(Rgb, Int, Int, Int, Int)]) -> MarketRun {
-  run_plan(painted(boxes), shops_legend, "dots_fine,dots_coarse\n")
-}
-
-test "a footbridge that falls between two stripes is listed" with scenarios {
-  with_tool(() => {
-    ran = run_boxes([
-      (platform, 0, 0, 100, 200),
-      (platform, 300, 0, 100, 200),
-      (platform, 100, 82, 200, 20),
-    ])
-    expect ran == MarketRun {
-      exit_code: 0,
-      findings: ["Regions too small to feel: 1."],
-      small: ["Platform,125,82,150,20,2.96,10.00"],
-    }
-  })
-}
-
-test "a tiny booth off a large room is listed" with scenarios {
-  with_tool(() => {
-    ran = run_boxes([(shops, 0, 0, 100, 200), (shops, 100, 94, 12, 12), (shops, 112, 88, 24, 24)])
-    expect ran == MarketRun {
-      exit_code: 0,
-      findings: ["Regions too small to feel: 1."],
-      small: ["Shops,117,88,19,24,2.70,6.00"],
-    }
-  })
-}
-
-// A wall runs down from a thick one, between shops and toilets. At 15 pixels it can be felt.
-fn run_partition(width: Int) -> MarketRun {
-  run_boxes([
-    (shops, 0, 0, 200, 200),
-    (toilets, 200, 0, 200, 200),
-    (black, 0, 0, 400, 40),
-    (black, 195, 40, width, 160),
-  ])
-}
-
-test "a hairline wall is listed, though it's joined to a thick one" with scenarios {
-  with_tool(() => {
-    expect run_partition(14).small == ["Wall,195,48,14,152,1.43,1.50"]
-    expect run_partition(15)
-      == MarketRun { exit_code: 0, findings: ["Regions too small to feel: 0."] }
-  })
-}
-
 const dots_conflict = "Conflict: Shops (dots_fine) touches Toilets (dots_coarse)."
-
-test "confusable textures conflict across a hairline wall" with scenarios {
-  with_tool(() => {
-    ran = run_partition(14)
-    expect ran.exit_code == 1 and ran.findings == ["Regions too small to feel: 1.", dots_conflict]
-  })
-}
-
-test "textures are chosen to differ across a hairline wall" with scenarios {
-  (width, chosen) = each((14, "Toilets (grid_fine)"), (15, "Toilets (horizontal_coarse)"))
-  with_tool(() => {
-    _ = run_partition(width)
-    write_file(
-      "legend.csv",
-      shops_legend.replace("dots_coarse", "").replace("horizontal_coarse", "crosshatch"),
-    )
-    write_file("table.csv", "dots_fine,horizontal_coarse\n")
-    ran = run_command(market_command)
-    expect ran.exit_code == 0 and ran.stdout.contains(chosen)
-  })
-}
-
-test "confusable textures conflict across two erased lines" with scenarios {
-  with_tool(() => {
-    ran = run_boxes([
-      (shops, 0, 0, 200, 200),
-      (toilets, 200, 0, 200, 200),
-      (black, 195, 0, 5, 200),
-      (platform, 200, 0, 5, 200),
-    ])
-    expect ran == MarketRun {
-      exit_code: 1,
-      findings: ["Regions too small to feel: 2.", dots_conflict],
-      small: ["Wall,195,0,5,200,0.00,1.50", "Platform,200,0,5,200,0.00,10.00"],
-    }
-  })
-}
 
 test "the table, the labels and the options are checked before the plan is read" with scenarios {
   twins = "color,name,texture,braille\n#ffffff,Aisle,blank,\n#4caf50,Shops,,⠎⠓⠕⠏\n#3b7dd8,Kiosk,,⠎⠓⠕⠏\u{2800}\n"

@@ -50,6 +50,16 @@ pub fn painted(blocks: [Block]) -> Raster<Rgb> {
   })
 }
 
+// A wall runs down from a thick one, between shops and toilets. At 15 pixels wide it can be felt.
+pub fn partition(width: Int) -> Raster<Rgb> {
+  painted([
+    (:shops, 0, 0, 200, 200),
+    (:toilets, 200, 0, 200, 200),
+    (:wall, 0, 0, 400, 40),
+    (:wall, 195, 40, width, 160),
+  ])
+}
+
 pub fn drawn(width: Int, height: Int, at: fn(Int, Int) -> Place) -> Raster<Rgb> {
   plain.raster(width, height, (x, y) => at(x, y).color)
 }
@@ -92,6 +102,7 @@ pub fn run_plan(
   marking = mark.map(spot => "--mark {spot}") else ""
   ran = run_command("{files} --width {width} {marking} {options}")
   listed = read_file("out/too-small.csv") else panic("it was saved")
+  expect read_file("out/report.txt") == ran.stdout
 
   // The report has three lines before its key, and the legend has one before its names.
   key_end = 3 + (legend.lines().size - 1) + Int(mark is not none)
