@@ -89,6 +89,12 @@ pub fn no_findings() -> Answer {
   Answer { exit_code: 0, findings: ["Regions too small to feel: 0."] }
 }
 
+// These rows are listed, and one of them is an opening.
+pub fn one_opening(rows: List<Text>) -> Answer {
+  findings: List<Text> = ["Regions too small to feel: {rows.size}.", "Narrow openings in Wall: 1."]
+  Answer { exit_code: 1, findings, rows }
+}
+
 // Converts a plan, which has to be saved. Each row of the legend needs a name of its own.
 pub fn run_plan(
   picture: Raster<Rgb>,
