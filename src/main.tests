@@ -2,7 +2,6 @@
 import server/scenarios {
   CommandResult, check_concurrent, main_host, read_file, read_file_bytes, run_command, write_file,
 }
-import ./braille
 import ./command/harness { color_png, printed }
 import ./pixels { Raster }
 import ./plain
@@ -77,7 +76,6 @@ const market_legend =
   "color,name,texture\n#ffffff,Aisle,blank\n#000000,Wall,solid\n" + "#808080,Street,grid_fine\n"
 
 const white: Rgb = 0xffffff
-const black: Rgb = 0x000000
 
 // `findings` is what the report says after the key, and `small` is the rows of too-small.csv.
 data MarketRun { exit_code: Int, findings: List<Text>, small: List<Text> = [] }
@@ -133,7 +131,6 @@ const shops_legend = """
   """
 
 const shops: Rgb = 0x4caf50
-const toilets: Rgb = 0x3b7dd8
 
 // Paints boxes on a white plan, in order. Each is a color, left, top, width and height.
 fn painted(boxes: [(Rgb, Int, Int, Int, Int)]) -> Raster<Rgb> {
@@ -144,8 +141,6 @@ fn painted(boxes: [(Rgb, Int, Int, Int, Int)]) -> Raster<Rgb> {
     topmost?.0 else white
   })
 }
-
-const dots_conflict = "Conflict: Shops (dots_fine) touches Toilets (dots_coarse)."
 
 test "the table, the labels and the options are checked before the plan is read" with scenarios {
   twins = "color,name,texture,braille\n#ffffff,Aisle,blank,\n#4caf50,Shops,,⠎⠓⠕⠏\n#3b7dd8,Kiosk,,⠎⠓⠕⠏\u{2800}\n"
@@ -175,12 +170,6 @@ const line_legend = """
 
 fn no_findings() -> MarketRun {
   MarketRun { exit_code: 0, findings: ["Regions too small to feel: 0."] }
-}
-
-// These rows are listed, and one of them is an opening.
-fn one_opening(small: List<Text>) -> MarketRun {
-  findings: List<Text> = ["Regions too small to feel: {small.size}.", "Narrow openings in Wall: 1."]
-  MarketRun { exit_code: 1, findings, small }
 }
 
 fn stalls(count: Int) -> Text {
@@ -219,179 +208,6 @@ const mark_legend = """
 
 fn full_legend() -> Text {
   "color,name,texture\n#ffffff,Aisle,blank\n#000000,Wall,line" + stalls(14)
-}
-
-fn run_marked(boxes: [(Rgb, Int, Int, Int, Int)], options: Str) -> MarketRun {
-  run_plan(painted(boxes), mark_legend, "dots_fine,dots_coarse\n", options)
-}
-
-// Whether the saved map is `unmarked`, with a disc in its clearing.
-fn has_mark(unmarked: Raster<Bool>, left: Int, top: Int, side: Int = 71, gutter: Int = 24) -> Bool {
-  printed("out/map.png") == plain.marked(unmarked, left, top, side, gutter)
-}
-
-fn white_map(width: Int, height: Int) -> Raster<Bool> {
-  plain.raster(width, height, (_, _) => false)
-}
-
-test "a mark is a disc of 6 mm, at any resolution" with scenarios {
-  (options, width, height, left, top, side, count) = each(
-    (" --mark 200,100", 1181, 591, 556, 261, 71, 3969),
-    (" --mark 12,100", 1181, 591, 1, 261, 71, 3969),
-    (" --mark 200,100 --dpi 600", 2362, 1181, 1112, 522, 142, 15_856),
-  )
-  with_tool(() => {
-    expect run_marked([], options) == no_findings()
-    expect has_mark(white_map(width, height), left, top, side)
-    expect printed("out/map.png").pixels.count(is_black => is_black) == count
-  })
-}
-
-test "a mark clears a whole gutter around its square, at any scale" with scenarios {
-  (options, left, top, gutter) =
-    each(("", 556, 261, 24), (" --width 200 --gutter 4", 1148, 558, 48))
-  with_tool(() => {
-    expect run_marked([(shops, 0, 0, 400, 200)], options) == no_findings()
-    unmarked = printed("out/map.png")
-    expect run_marked([(shops, 0, 0, 400, 200)], "{options} --mark 200,100") == no_findings()
-    expect has_mark(unmarked, left, top, 71, gutter)
-  })
-}
-
-test "the key and the report end with the mark" with scenarios {
-  with_tool(() => {
-    expect run_marked([], "") == no_findings()
-    unmarked = printed("out/key.png")
-    expect run_marked([], " --mark 200,100") == no_findings()
-    expect (read_file("out/report.txt") else "").contains(
-      "\n  Toilets (dots_coarse)\n  You are here (mark)\nRegions"
-    )
-
-    key = printed("out/key.png")
-    expect key.height == 904 and key.pixels[..unmarked.pixels.size] == unmarked.pixels
-    for y in unmarked.height..904 {
-      expect key.row(y)[..400] == List.filled_by(400, x => plain.is_in_disc(0, 794, 71, x, y))
-    }
-
-    expect mark.label == braille.transcribe("⠽⠕⠥\u{2800}⠁⠗⠑\u{2800}⠓⠑⠗⠑")
-  })
-}
-
-test "the mark isn't one of the 16 names" with scenarios {
-  with_tool(() => {
-    ran = run_plan(painted([]), full_legend(), "", " --mark 200,100")
-    expect ran == no_findings() and printed("out/key.png").height == 3171
-  })
-}
-
-test "a mark leaves a conflict as it was" with scenarios {
-  boxes = [(shops, 0, 0, 300, 200), (toilets, 300, 0, 100, 200)]
-  conflict = MarketRun { exit_code: 1, findings: ["Regions too small to feel: 0.", dots_conflict] }
-  with_tool(() => {
-    expect run_marked(boxes, "") == conflict
-    unmarked = printed("out/map.png")
-    expect run_marked(boxes, " --mark 100,100") == conflict and has_mark(unmarked, 261, 261)
-  })
-}
-
-// The files of the run before it have to stay as they were.
-fn expect_mark_refused(spot: Str, message: Str) {
-  earlier = saved_files()
-  expect run_command("{market_command} --mark {spot}")
-    == CommandResult { exit_code: 2, stderr: "swellmap: --mark {message}\n" }
-  expect saved_files() == earlier
-}
-
-test "a mark that's outside the plan, or runs off the sheet, is refused" with scenarios {
-  with_tool(() => {
-    expect run_marked([], " --mark 12,100") == no_findings()
-    expect_mark_refused("11,100", "is too near the edge, so its disc would run off the sheet")
-    expect_mark_refused("400,100", "is outside the plan, whose last pixel is 399,199")
-  })
-}
-
-// The line prints in columns 582 to 602, and in rows 287 to 307.
-test "a mark whose clearing would erase some of the line is refused" with scenarios {
-  cross = [(black, 200, 0, 1, 200), (black, 0, 100, 400, 1)]
-  with_tool(() => {
-    expect run_marked(cross, "") == no_findings()
-    unmarked = printed("out/map.png")
-    expect run_marked(cross, " --mark 176,76") == no_findings() and has_mark(unmarked, 486, 190)
-    expect run_marked(cross, " --mark 224,124") == no_findings() and has_mark(unmarked, 627, 332)
-    for spot in ["200,50", "177,76", "176,77", "223,124", "224,123"] {
-      expect_mark_refused(spot, "is too near a raised line, so its clearing would erase some of it")
-    }
-  })
-}
-
-// The wall runs from top to bottom, and the clearing's last dot is in column 650.
-fn run_beside_wall(left: Int, width: Int, options: Str) -> MarketRun {
-  legend_text = mark_legend.replace("line", "solid")
-  run_plan(painted([(black, left, 0, width, 200)]), legend_text, "dots_fine,dots_coarse\n", options)
-}
-
-test "a mark whose clearing would open a solid wall is refused" with scenarios {
-  left = each(192, 216)
-  with_tool(() => {
-    expect run_beside_wall(left, 16, "") == no_findings()
-    expect_mark_refused(
-      "200,100",
-      "is too near something solid, so its clearing would erase some of it",
-    )
-  })
-}
-
-test "a mark may take a solid wall's gutter, or a wall that prints no dot" with scenarios {
-  with_tool(() => {
-    expect run_beside_wall(217, 16, "") == no_findings()
-    unmarked = printed("out/map.png")
-    expect run_beside_wall(217, 16, " --mark 200,100") == no_findings()
-    expect has_mark(unmarked, 556, 261)
-
-    expect run_beside_wall(200, 1, " --mark 200,100") == MarketRun {
-      exit_code: 0,
-      findings: ["Regions too small to feel: 1."],
-      small: ["Wall,200,0,1,200,0.00,1.50"],
-    }
-  })
-}
-
-test "a stall that the clearing covers is listed, after one that's too small" with scenarios {
-  boxes = [(shops, 180, 80, 40, 40), (shops, 300, 150, 20, 20)]
-  small: List<Text> = ["Shops,300,150,20,20,2.96,6.00", "Shops,180,80,40,40,0.00,6.00"]
-  with_tool(() => {
-    expect run_marked(boxes, " --mark 200,100")
-      == MarketRun { exit_code: 0, findings: ["Regions too small to feel: 2."], small }
-    expect run_marked(boxes, " --mark 164,100").small == small[..1]
-    expect run_marked(boxes, " --mark 310,160").small == ["Shops,300,150,20,20,0.00,6.00"]
-  })
-}
-
-test "a small stand keeps its patch only if the clearing leaves a square of it" with scenarios {
-  (left, width, spot, row) = each(
-    (185, 30, "200,100", "Shops,185,85,30,30,0.00,6.00"),
-    (185, 30, "225,100", "Shops,185,85,30,30,0.00,6.00"),
-    (185, 30, "232,100", "Shops,185,85,30,30,5.41,6.00"),
-    (100, 200, "200,100", "Shops,100,85,200,30,5.41,6.00"),
-  )
-  with_tool(() => {
-    expect run_marked([(shops, left, 85, width, 30)], " --mark {spot}")
-      == MarketRun { exit_code: 0, findings: ["Regions too small to feel: 1."], small: [row] }
-  })
-}
-
-test "so does a narrow part, but a blank name's row and an opening's stay as they are"
-    with scenarios {
-  booth = [(shops, 0, 0, 100, 200), (shops, 100, 94, 12, 12), (shops, 112, 88, 24, 24)]
-  yard = [(shops, 0, 0, 400, 200), (white, 185, 85, 30, 30)]
-  door = [(black, 200, 0, 2, 200), (white, 200, 90, 2, 18)]
-  with_tool(() => {
-    expect run_marked(booth, " --mark 124,100").small == ["Shops,117,88,19,24,0.00,6.00"]
-    expect run_marked(booth, " --mark 160,100").small == ["Shops,117,88,19,24,2.70,6.00"]
-    expect run_marked(yard, " --mark 200,100").small == ["Aisle,185,85,30,30,5.41,6.00"]
-    expect run_marked(door, " --mark 176,100")
-      == one_opening(["Opening in Wall,200,90,2,18,2.96,3.00"])
-  })
 }
 
 test "a mark is checked before the plan is read" with scenarios {
@@ -496,7 +312,7 @@ fn other_command() -> Text {
   "{command.replace("legend.csv", "other.csv")} --width 3"
 }
 
-fn saved_files() -> List<List<u8>?> {
+pub fn saved_files() -> List<List<u8>?> {
   Output.all.map(output => read_file_bytes("out/{output.file_name}"))
 }
 

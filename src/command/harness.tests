@@ -31,6 +31,11 @@ pub fn legend_of(places: [Place]) -> Text {
   "color,name,texture\n" + rows.join("")
 }
 
+// More rows for a legend, whose textures are left to be chosen.
+pub fn stalls(count: Int) -> Text {
+  List.filled_by(count, n => "#{n.hex(1)}84080,Stall {Char(u8('a' + n))},\n").join("")
+}
+
 // Most tests have one of these legends, and this table.
 pub const solid_walls: Text = legend_of([:aisle, :wall, :shops, :toilets, :platform])
 pub const raised_walls: Text = legend_of([:aisle, :raised_wall, :shops, :toilets, :stairs])
