@@ -36,9 +36,10 @@ pub fn stalls(count: Int) -> Text {
   List.filled_by(count, n => "#{n.hex(1)}84080,Stall {Char(u8('a' + n))},\n").join("")
 }
 
-// Most tests have one of these legends, and this table.
+// Most tests have one of these legends, and the table after them.
 pub const solid_walls: Text = legend_of([:aisle, :wall, :shops, :toilets, :platform])
 pub const raised_walls: Text = legend_of([:aisle, :raised_wall, :shops, :toilets, :stairs])
+pub const walls_and_fence: Text = legend_of([:aisle, :wall, :shops, :toilets, :fence])
 pub const dots_table = "dots_fine,dots_coarse\n"
 pub const dots_conflict = "Conflict: Shops (dots_fine) touches Toilets (dots_coarse)."
 

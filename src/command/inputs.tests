@@ -4,7 +4,7 @@ import ../main { saved_files, with_tool }
 import ../png { Chunk }
 import ./harness {
   color_png, dots_table, files, legend_of, no_findings, painted, raised_walls, run_plan,
-  solid_walls, stalls, write_inputs,
+  solid_walls, stalls, walls_and_fence, write_inputs,
 }
 
 test "a mistake in an input names its file, and nothing is saved" with scenarios {
@@ -68,9 +68,36 @@ test "every option can be given once" with scenarios {
   with_tool(() => { expect refusal(solid_walls, options) == accepted })
 }
 
-test "--min-patch is checked before the plan is read" with scenarios {
+test "the options' ranges are checked before the plan is read" with scenarios {
+  (width, options, message) = each(
+    (100, "--min-patch 0.99", "min-patch"),
+    (100, "--dpi 1201", "--dpi"),
+    (100, "--gutter 0.09", "--gutter"),
+    (1, "--dpi 150 --gutter 20 --min-patch 100", accepted),
+  )
   with_tool(() => {
-    expect refusal(solid_walls, "--min-patch 0.99").contains("min-patch")
+    expect refusal(walls_and_fence, options, width: width).contains(message)
+  })
+}
+
+test "the legend's columns are checked before the plan is read" with scenarios {
+  with_tool(() => {
+    expect refusal("color,name,pattern\n#ffffff,Aisle,blank\n").contains("column")
+  })
+}
+
+test "the legend is checked before the table" with scenarios {
+  legend = "color,name,texture\n#ffffff,Aisle,blank\norange,Café,\n"
+  with_tool(() => {
+    expect refusal(legend, confusable: "dots_fine,dots_huge\n").contains("legend.csv")
+  })
+}
+
+test "a texture's name can have capitals, spaces or hyphens" with scenarios {
+  legend =
+    "color,name,texture\nwhite,Aisle,Blank\n#4caf50,Shops,Dots fine\n#2e7d32,Shops,dots-fine\n"
+  with_tool(() => {
+    expect refusal(legend, confusable: "DOTS FINE,dots-coarse\n") == accepted
   })
 }
 
@@ -95,6 +122,7 @@ test "two names that are the same in braille are refused before the plan is read
 test "the table is checked before the plan is read" with scenarios {
   (confusable, message) = each(
     ("# Easily confused\rdots_fine,dots_huge\r", "dots_huge"),
+    ("dots_fine,dots_coarse\ncrosshatch,crosshatch\n", "nothing"),
     ("\"# Easily confused, by touch\"\r\ndots_fine,dots_coarse\r\n", accepted),
   )
   with_tool(() => {

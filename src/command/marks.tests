@@ -7,7 +7,7 @@ import ../pixels { Raster }
 import ../plain
 import ./harness {
   Answer, dots_conflict, files, legend_of, no_findings, one_opening, painted, printed, raised_walls,
-  run_plan, solid_walls, stalls,
+  run_plan, solid_walls, stalls, walls_and_fence,
 }
 
 // ### The disc and its clearing
@@ -145,6 +145,30 @@ test "a mark may take a solid wall's gutter, or a wall that prints no dot" with 
   })
 }
 
+test "a mark that would take some of both the line and a solid wall is refused for the line"
+    with scenarios {
+  picture = painted([(:wall, 170, 0, 20, 200), (:fence, 215, 0, 3, 200)])
+  with_tool(() => {
+    expect run_plan(picture, walls_and_fence).exit_code == 0
+    expect_mark_refused("200,100", near_line)
+    expect_mark_refused("170,100", near_solid)
+  })
+}
+
+test "a mark may take a solid wall that the line's strip has left no dot" with scenarios {
+  alone = painted([(:wall, 222, 0, 16, 200)])
+  fenced = painted([(:wall, 222, 0, 16, 200), (:fence, 238, 0, 3, 200)])
+  with_tool(() => {
+    expect run_plan(alone, walls_and_fence) == no_findings()
+    expect_mark_refused("210,100", near_solid)
+    expect run_plan(fenced, walls_and_fence, mark: "210,100") == Answer {
+      exit_code: 0,
+      findings: ["Regions too small to feel: 1."],
+      rows: ["Wall,222,0,8,200,0.00,1.50"],
+    }
+  })
+}
+
 // ### What it does to too-small.csv
 
 test "a stall that the clearing covers is listed, after one that's too small" with scenarios {
@@ -177,6 +201,23 @@ test "a narrow part keeps its patch only if the clearing leaves a square of it" 
   with_tool(() => {
     expect run_plan(booth, raised_walls, mark: "124,100").rows == ["Shops,117,88,19,24,0.00,6.00"]
     expect run_plan(booth, raised_walls, mark: "160,100").rows == ["Shops,117,88,19,24,2.70,6.00"]
+  })
+}
+
+test "a small region and its narrow part each lose their own patch" with scenarios {
+  picture = painted([(:shops, 0, 0, 100, 200), (:shops, 105, 90, 50, 20)])
+  with_tool(() => {
+    for (spot, whole, narrow) in [
+      (none, "2.96", "2.96"),
+      (some("150,100"), "2.96", "0.00"),
+      (some("130,100"), "0.00", "0.00"),
+    ] {
+      expect run_plan(picture, walls_and_fence, mark: spot) == Answer {
+        exit_code: 0,
+        findings: ["Regions too small to feel: 2."],
+        rows: ["Shops,105,90,50,20,{whole},6.00", "Shops,117,90,38,20,{narrow},6.00"],
+      }
+    }
   })
 }
 

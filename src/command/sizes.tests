@@ -1,7 +1,10 @@
 // The regions and the parts of them that are listed as too small to feel.
 import server/scenarios { read_file, run_command }
 import ../main { with_tool }
-import ./harness { Answer, files, no_findings, painted, partition, run_plan, solid_walls }
+import ./harness {
+  Answer, dots_conflict, files, no_findings, painted, partition, run_plan, solid_walls,
+  walls_and_fence,
+}
 
 test "both regions of a plan are too small if it's printed small" with scenarios {
   with_tool(() => {
@@ -42,5 +45,45 @@ test "a hairline wall is listed, though it's joined to a thick one" with scenari
   with_tool(() => {
     expect run_plan(partition(14), solid_walls).rows == ["Wall,195,48,14,152,1.43,1.50"]
     expect run_plan(partition(15), solid_walls) == no_findings()
+  })
+}
+
+test "every kind of row is listed in its order, and so are four warnings" with scenarios {
+  picture = painted([
+    (:shops, 0, 0, 100, 100),
+    (:toilets, 0, 100, 100, 100),
+    (:shops, 100, 20, 60, 12),
+    (:fence, 250, 0, 3, 200),
+    (:aisle, 250, 90, 3, 18),
+    (:toilets, 253, 20, 6, 30),
+    (:shops, 300, 20, 40, 40),
+    (:shops, 300, 150, 20, 20),
+    (:wall, 150, 150, 50, 50),
+    (:fence, 170, 149, 1, 1),
+    (:pond, 350, 100, 50, 50),
+  ])
+  with_tool(() => {
+    expect run_plan(picture, walls_and_fence, mark: "320,40") == Answer {
+      exit_code: 1,
+      findings: [
+        "Pixels that had only a rough match in the legend: 2,501.",
+        "Regions too small to feel: 7.",
+        dots_conflict,
+        "Not in the legend: 2,500 pixels, starting with #00ffff at pixel 350,100.",
+        "Read as an edge, not as Fence: 1 pixel, starting at pixel 170,149.",
+        "Narrow openings in Fence: 1.",
+      ],
+      rows: [
+        "Shops,300,150,20,20,2.96,6.00",
+        "Aisle,100,0,43,15,1.69,6.00",
+        "Aisle,317,0,6,20,0.00,6.00",
+        "Shops,117,20,43,12,0.93,6.00",
+        "Toilets,253,20,6,30,0.00,10.00",
+        "Opening in Fence,250,90,3,18,2.96,3.00",
+        "Shops,300,20,40,40,0.00,6.00",
+      ],
+    }
+
+    expect (read_file("out/report.txt") else "").contains("\n  You are here (mark)\nPixels")
   })
 }
