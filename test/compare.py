@@ -1,10 +1,9 @@
 """Runs the built program, and compares what it saves with the answers of plain.py. The one thing
 that's taken from the program is its choice of textures."""
-import os
 import re
-import subprocess
 from pathlib import Path
 
+import command
 import plain
 from pictures import Sheet
 
@@ -20,12 +19,11 @@ def counted(pixels):
 def convert(plan, names, table, width, dpi, gutter=200, min_patch=600, line_width=150, spot=None):
     """`plan` is plan.png as plain.Matched reads it, and `table` is the rows of table.csv. With a
     `spot` to mark, the same plan and legend have to have been converted already."""
-    files = ["plan.png", "--legend", "legend.csv", "--confusable", "table.csv", "--out", "out"]
     lengths = ["--width", mm(width), "--gutter", mm(gutter), "--min-patch", mm(min_patch)]
     lengths += ["--line-width", mm(line_width)]
-    command = [os.environ["PROGRAM"], *files, *lengths, "--dpi", str(dpi)]
-    command += ["--mark", "{},{}".format(*spot)] if spot else []
-    ran = subprocess.run(command, capture_output=True, text=True)
+    options = [*lengths, "--dpi", str(dpi)]
+    options += ["--mark", "{},{}".format(*spot)] if spot else []
+    ran = command.run(*options)
     code = ran.returncode
     report = Path("out/report.txt").read_text().splitlines()
     key = zip(names, report[3:])
@@ -38,13 +36,13 @@ def convert(plan, names, table, width, dpi, gutter=200, min_patch=600, line_widt
     cut = [wall for wall in ["line", "solid"] if mark and printed.cuts(mark, textures, wall)]
     if spot and (not mark or cut):
         reason = {"line": "raised line", "solid": "solid"}[cut[0]] if cut else "off the sheet"
-        assert code == 2 and reason in ran.stderr, command
+        assert code == 2 and reason in ran.stderr, options
         return code
 
     sheet, black = Sheet("out/map.png"), printed.map(textures)
-    assert (sheet.width, sheet.height) == (printed.width, printed.height), command
+    assert (sheet.width, sheet.height) == (printed.width, printed.height), options
     for y, dots in enumerate(printed.marked(black, mark) if mark else black):
-        assert sheet.black_dots(y) == dots, (command, "row", y)
+        assert sheet.black_dots(y) == dots, (options, "row", y)
 
     def row(name, left, top, across, down, patch, needed, *_):
         return f"{names[name]},{left},{top},{across},{down},{mm(patch)},{mm(needed)}"
@@ -53,7 +51,7 @@ def convert(plan, names, table, width, dpi, gutter=200, min_patch=600, line_widt
     small = [row(*place) for place in printed.too_small(textures, mark) + printed.lost(textures)]
     small += openings
     small += [row(*place) for place in printed.covered(textures, mark)] if mark else []
-    assert Path("out/too-small.csv").read_text().splitlines()[1:] == small, (command, small)
+    assert Path("out/too-small.csv").read_text().splitlines()[1:] == small, (options, small)
 
     rough = f"Pixels that had only a rough match in the legend: {plan.unsure:,}."
     findings = ([rough] if plan.unsure else []) + [f"Regions too small to feel: {len(small):,}."]
@@ -74,6 +72,6 @@ def convert(plan, names, table, width, dpi, gutter=200, min_patch=600, line_widt
         warnings.append(f"Read as an edge, not as {names[line]}: {found}.")
     if openings:
         warnings.append(f"Narrow openings in {names[line]}: {len(openings):,}.")
-    assert report[3 + len(names):] == findings + warnings, (command, findings + warnings)
-    assert code == (1 if warnings else 0), command
+    assert report[3 + len(names):] == findings + warnings, (options, findings + warnings)
+    assert code == (1 if warnings else 0), options
     return code

@@ -1,10 +1,9 @@
 #!/usr/bin/env python3
 """Converts plans in which one name is a line, as scales.py does, and then the largest plan."""
-import os
-import subprocess
 import zlib
 from pathlib import Path
 
+import command
 import scales
 from pictures import Sheet, write_lines
 
@@ -27,9 +26,7 @@ def a_door_is_found_in_the_last_corner_of_the_largest_plan():
     Path("legend.csv").write_text("color,name,texture\nwhite,Aisle,blank\nblack,Wall,line\n")
     Path("table.csv").write_text("")
 
-    files = ["plan.png", "--legend", "legend.csv", "--confusable", "table.csv", "--out", "out"]
-    command = [os.environ["PROGRAM"], *files, "--width", "6553.5", "--dpi", "254"]
-    assert subprocess.run(command, stdout=subprocess.DEVNULL).returncode == 1
+    command.run("--width", "6553.5", "--dpi", "254", exit_code=1)
     listed = Path("out/too-small.csv").read_text().splitlines()[1:]
     assert listed == ["Opening in Wall,65534,65514,1,20,0.60,3.00"], listed
 

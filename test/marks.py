@@ -1,10 +1,9 @@
 #!/usr/bin/env python3
 """Marks plans like those of scales.py, and then the largest sheet."""
-import os
-import subprocess
 import zlib
 from pathlib import Path
 
+import command
 import plain
 import scales
 from pictures import Sheet, write_lines
@@ -26,9 +25,7 @@ def a_stall_is_covered_in_the_last_corner_of_the_largest_plan():
     Path("legend.csv").write_text("color,name,texture\nwhite,Aisle,blank\nlime,Stall,dots_fine\n")
     Path("table.csv").write_text("")
 
-    files = ["plan.png", "--legend", "legend.csv", "--confusable", "table.csv", "--out", "out"]
-    options = ["--width", "6553.5", "--dpi", "254", "--mark", "65505,65505"]
-    subprocess.run([os.environ["PROGRAM"], *files, *options], check=True, stdout=subprocess.DEVNULL)
+    command.run("--width", "6553.5", "--dpi", "254", "--mark", "65505,65505", exit_code=0)
     listed = Path("out/too-small.csv").read_text().splitlines()[1:]
     assert listed == ["Stall,65435,65435,100,100,0.00,6.00"], listed
 

@@ -1,10 +1,9 @@
 #!/usr/bin/env python3
 """Checks the sheets that the built program saves, where its vector instructions really run."""
-import os
 import random
-import subprocess
 from pathlib import Path
 
+import command
 from pictures import Sheet, write_plan
 
 # Each color's texture, and its formula at 254 dpi, where a dot is a tenth of a millimeter.
@@ -22,8 +21,7 @@ TEXTURES = {
 
 
 def convert(*options):
-    files = ["plan.png", "--legend", "legend.csv", "--confusable", "table.csv", "--out", "out"]
-    subprocess.run([os.environ["PROGRAM"], *files, *options], check=True, stdout=subprocess.DEVNULL)
+    command.run(*options, exit_code=0)
     return Sheet("out/map.png")
 
 
