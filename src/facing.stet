@@ -59,7 +59,7 @@ pub fn find(line: Plan, gap: Size, top: Size, bottom: Size) -> List<Facing> {
 
     row = line.row(y)
     if y >= top {
-      exposed = runs.merged(row, line.row(max(y - 1, 0)), :erasure)
+      exposed = runs.merged(row, line.row(max(y - 1, 0)), :cutout)
       look_up(exposed, u16(y), tops, gap, edit found, picture)
       look_across(row, u16(y), tops, gap, edit found, picture)
     }

@@ -1,4 +1,4 @@
-// Finds what's left of each feature, once a margin is cleared on both sides of every boundary.
+// Finds what's left of each feature, once a margin is trimmed on both sides of every boundary.
 import ./features { Feature, FeatureSet }
 import ./pictures { Picture }
 import ./raster { Side }
@@ -28,8 +28,8 @@ pub spec fn is_inside(picture: Picture, margins: Margins, x: Int, y: Int) -> Boo
 }
 
 // Slides down a picture in which each pixel has one feature.
-pub type Clearing {
-  pub readonly lag: Size,  // how far above the newest row is the one that's been cleared
+pub type Trimmer {
+  pub readonly lag: Size,  // how far above the newest row is the one that's been trimmed
   recent: RecentRows,
   width: Side,
   margins: Margins,
@@ -37,7 +37,7 @@ pub type Clearing {
   picture: ProofOnly<Picture>,
 }
 
-pub spec fn Clearing.is_at(self, picture: Picture, margins: Margins, first: Int, end: Int) -> Bool {
+pub spec fn Trimmer.is_at(self, picture: Picture, margins: Margins, first: Int, end: Int) -> Bool {
   count = min(margins.before, picture.height) + 1 + @lag
   @picture == picture
     and @margins == margins
@@ -46,26 +46,26 @@ pub spec fn Clearing.is_at(self, picture: Picture, margins: Margins, first: Int,
     and @seen() == window.Seen { picture: narrowed_picture(picture, margins), count, first, end }
 }
 
-pub spec fn Clearing.seen(self) -> window.Seen { @recent.seen }
+pub spec fn Trimmer.seen(self) -> window.Seen { @recent.seen }
 
 // It'll be given the rows of `picture`, from `first` on.
-pub fn Clearing.new(
+pub fn Trimmer.new(
   width: Side,
   height: Side,
   margins: Margins,
   picture: ProofOnly<Picture>,
   first: Size,
-) -> Clearing {
+) -> Trimmer {
   proved require picture.width == width, picture.height == height
   claim result.is_at(picture, margins, first, first)
 
   // A margin that reaches past both edges finds nothing more.
   (above, lag) = (min(margins.before, height), min(margins.after, height))
   recent = RecentRows(width, above + 1 + lag, proof_only(narrowed_picture(picture, margins)), first)
-  Clearing { lag, recent, width, margins, picture }
+  Trimmer { lag, recent, width, margins, picture }
 }
 
-pub inline fn Clearing.add(edit self, row: [Run]) {
+pub inline fn Trimmer.add(edit self, row: [Run]) {
   spec first = old @seen().first
   spec y = old @seen().end
   proved require @is_at(@picture, @margins, first, y)
@@ -78,7 +78,7 @@ pub inline fn Clearing.add(edit self, row: [Run]) {
 }
 
 // Slides a row further past the picture's bottom edge.
-pub fn Clearing.add_empty(edit self) {
+pub fn Trimmer.add_empty(edit self) {
   spec first = old @seen().first
   spec y = old @seen().end
   proved require @is_at(@picture, @margins, first, y), y >= @picture.height
@@ -87,16 +87,16 @@ pub fn Clearing.add_empty(edit self) {
   @recent.push([Run { end: u16(@width), set: 0 }])
 }
 
-// The row that's been cleared. Pass each of its sets to `survivor`.
-pub fn Clearing.row(self) -> [Run] {
+// The row that's been trimmed. Pass each of its sets to `survivor`.
+pub fn Trimmer.row(self) -> [Run] {
   spec first = @seen().first
   spec y = @seen().end - 1 - @lag
   proved require @is_at(@picture, @margins, first, @seen().end), @picture.is_full()
   proved require 0 <= y < @picture.height, first <= max(y - @margins.before, 0)
-  claim is_cleared(@picture, @margins, y, result)
+  claim is_trimmed(@picture, @margins, y, result)
 
   near = @recent.union[..]
-  proof union_is_cleared(@picture, @margins, first, y, near)
+  proof union_is_trimmed(@picture, @margins, first, y, near)
   near
 }
 
@@ -109,7 +109,7 @@ pub fn survivor(near: FeatureSet) -> Feature? {
 }
 
 // Whether a row has the feature of each pixel that's left, and no single one elsewhere.
-pub spec fn is_cleared(picture: Picture, margins: Margins, y: Int, near: [Run]) -> Bool {
+pub spec fn is_trimmed(picture: Picture, margins: Margins, y: Int, near: [Run]) -> Bool {
   is_row(near, picture.width) and every x in 0..picture.width {
     if is_inside(picture, margins, x, y) {
       set_at(near, x) == picture.at(x, y)
@@ -119,14 +119,14 @@ pub spec fn is_cleared(picture: Picture, margins: Margins, y: Int, near: [Run]) 
   }
 }
 
-proof fn union_is_cleared(picture: Picture, margins: Margins, first: Int, y: Int, near: [Run]) {
+proof fn union_is_trimmed(picture: Picture, margins: Margins, first: Int, y: Int, near: [Run]) {
   spec (above, below) = (min(margins.before, picture.height), min(margins.after, picture.height))
   spec narrowed = narrowed_picture(picture, margins)
 
   require picture.is_full(), 0 <= y < picture.height, first <= max(y - margins.before, 0)
   require narrowed.has_columns(max(y - above, first), y + below + 1, near)
 
-  claim is_cleared(picture, margins, y, near)
+  claim is_trimmed(picture, margins, y, near)
 
   top = max(y - above, first)
   prove every x in 0..picture.width {

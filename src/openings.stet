@@ -114,7 +114,7 @@ fn paint(pairs: [Facing], line: Plan, set: FeatureSet, top: Size, bottom: Size) 
 
     boxed = if y < last_end { row_of(ends, y, set) } else { [Run { end: u16(line.width), set: 0 }] }
 
-    rows.push(runs.merged(boxed, line.row(y), :erasure))
+    rows.push(runs.merged(boxed, line.row(y), :cutout))
   }
 
   rows

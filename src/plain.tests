@@ -326,7 +326,7 @@ fn is_square_of(plan: Raster<u16>, own: u16, left: Int, top: Int, side: Int) -> 
 }
 
 // The pixels that are more than three margins from all that the gutter leaves of their feature.
-// It clears `before` pixels at a region's left and top, and no more than that at its other sides.
+// It trims `before` pixels at a region's left and top, and no more than that at its other sides.
 pub fn erased(plan: Raster<u16>, before: Int, after: Int) -> Raster<u16> {
   var near = spread(plan, after)
   for _ in after..before {

@@ -10,7 +10,7 @@ test "two plans are merged a pixel at a time" (sample: AnyPlan, seed: u32, set: 
     match merge {
       :union => one | other
       :difference => one & ~other
-      :erasure => if other == 0 { one } else { 0 }
+      :cutout => if other == 0 { one } else { 0 }
     }
   })
 }

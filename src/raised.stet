@@ -99,9 +99,9 @@ pub fn Line.raise(self, drawn: Plan) -> Raised {
   (black, strip) = (sieve.spread(alone, @spread), sieve.spread(alone, @reach))
   proof near_the_line(self, drawn.picture(), @spread)
   proof near_the_line(self, drawn.picture(), @reach)
-  plan = plans.merged(plans.merged(drawn, strip, :erasure), strip, :union)
+  plan = plans.merged(plans.merged(drawn, strip, :cutout), strip, :union)
   proof pictures.same_pixels(plan.picture(), @with_strip(drawn.picture()))
-  Raised { line: self, plan, alone, bare: plans.merged(strip, black, :erasure) }
+  Raised { line: self, plan, alone, bare: plans.merged(strip, black, :cutout) }
 }
 
 // A plan as it's drawn, and its line if it has one.

@@ -1,7 +1,7 @@
 // Draws the map: each feature in its texture, with a gutter wherever two features meet.
 import parallel
 import ./features { Feature, FeatureSet, max_features }
-import ./gutters { Clearing, Margins }
+import ./gutters { Trimmer, Margins }
 import ./joins { Area }
 import ./mark { Mark }
 import ./paper { Scale }
@@ -172,11 +172,11 @@ fn draw_band(
     are_drawn(result.lines, picture, bare_dots, marked, tiles, margin, top, bottom)
 
   (first, margins) = (max(top - margin, 0), Margins { before: margin, after: margin })
-  var clearing = Clearing(scale.width, scale.height, margins, proof_only(picture), first)
+  var trimmer = Trimmer(scale.width, scale.height, margins, proof_only(picture), first)
   var canvas = Canvas(scale.width), scaled = List<Run>()
-  lag = clearing.lag
+  lag = trimmer.lag
   for newest in first..bottom + lag {
-    invariant clearing.is_at(picture, margins, first, newest)
+    invariant trimmer.is_at(picture, margins, first, newest)
     invariant are_drawn(
       canvas.finished,
       picture,
@@ -192,18 +192,18 @@ fn draw_band(
       scale_row(plan.row(scale.pixel_under(newest)), columns, edit scaled, proof_only(scale))
       prove picture.has_row(newest, scaled)
 
-      clearing.add(scaled)
+      trimmer.add(scaled)
     } else {
-      clearing.add_empty()
+      trimmer.add_empty()
     }
 
     y = newest - lag
     if y >= top {
       if bare is some(white) {
         scale_row(white.row(scale.pixel_under(y)), columns, edit scaled, proof_only(scale))
-        ink_row(runs.merged(clearing.row(), scaled, :erasure), y, tiles, marked, edit canvas)
+        ink_row(runs.merged(trimmer.row(), scaled, :cutout), y, tiles, marked, edit canvas)
       } else {
-        ink_row(clearing.row(), y, tiles, marked, edit canvas)
+        ink_row(trimmer.row(), y, tiles, marked, edit canvas)
       }
 
       prove is_line(canvas.finished[y - top], picture, bare_dots, marked, tiles, margin, y)
@@ -223,24 +223,24 @@ pub fn leaves_any(plan: Plan, scale: Scale, margin: Size, feature: Feature, area
 
   proof shown_is_full(plan, scale)
   (first, margins) = (max(area.top - margin, 0), Margins { before: margin, after: margin })
-  var clearing = Clearing(scale.width, scale.height, margins, proof_only(picture), first)
+  var trimmer = Trimmer(scale.width, scale.height, margins, proof_only(picture), first)
   var scaled = List<Run>()
-  (columns, lag) = (columns_of(scale), clearing.lag)
+  (columns, lag) = (columns_of(scale), trimmer.lag)
   for newest in first..area.bottom + lag {
-    invariant clearing.is_at(picture, margins, first, newest)
+    invariant trimmer.is_at(picture, margins, first, newest)
     invariant not has_left(picture, margin, feature, Area { ..area, bottom: newest - lag })
 
     if newest < scale.height {
       scale_row(plan.row(scale.pixel_under(newest)), columns, edit scaled, proof_only(scale))
       prove picture.has_row(newest, scaled)
 
-      clearing.add(scaled)
+      trimmer.add(scaled)
     } else {
-      clearing.add_empty()
+      trimmer.add_empty()
     }
 
     if newest - lag < area.top { continue }
-    if plans.row_has(clearing.row(), features.only(feature), area.left, area.right) { return true }
+    if plans.row_has(trimmer.row(), features.only(feature), area.left, area.right) { return true }
   }
 
   false

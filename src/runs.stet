@@ -88,14 +88,14 @@ pub inline fn add(edit row: List<Run>, end: u16, set: FeatureSet) {
 // How many runs are compared at once.
 const lanes = 8
 
-// What becomes of a pixel's sets in two rows. An erasure empties it if the other isn't empty.
-pub type Merge = union | difference | erasure
+// What becomes of a pixel's sets in two rows. A cutout empties it if the other isn't empty.
+pub type Merge = union | difference | cutout
 
 pub inline fn Merge.of(self, one: FeatureSet, other: FeatureSet) -> FeatureSet {
   match self {
     :union => one | other
     :difference => one & ~other
-    :erasure => if other == 0 { one } else { 0 }
+    :cutout => if other == 0 { one } else { 0 }
   }
 }
 

@@ -4,7 +4,7 @@ part proofs/sieve
 
 import parallel
 import ./features { Feature, FeatureSet, max_features }
-import ./gutters { Clearing, Margins }
+import ./gutters { Trimmer, Margins }
 import ./pictures { Picture }
 import ./plans
 import ./raster { Side }
@@ -131,48 +131,48 @@ fn Sieve.sift_between(self, plan: Plan, first_band: Size, end_band: Size) -> Lis
 
   Sieve { square, inset, reach, .. } = self
   (top, bottom) = (first_band * band_rows, min(end_band * band_rows, plan.height))
-  (first, first_cleared) = (max(top - reach.before - square.before, 0), max(top - reach.before, 0))
-  var clearing = Clearing(plan.width, plan.height, square, proof_only(picture), first)
+  (first, first_trimmed) = (max(top - reach.before - square.before, 0), max(top - reach.before, 0))
+  var trimmer = Trimmer(plan.width, plan.height, square, proof_only(picture), first)
   spec wide = widened_picture(picture, self)
   var window =
-    Window(plan.width, plan.height, reach.before, reach.after, proof_only(wide), first_cleared)
+    Window(plan.width, plan.height, reach.before, reach.after, proof_only(wide), first_trimmed)
   var spans = List<Span>(), widened = List<Run>(), caught = List<Run>()
   var bands = List<Rows<Run>>(), band = Rows<Run> {}
-  (lag, window_lag) = (clearing.lag, window.lag)
+  (lag, window_lag) = (trimmer.lag, window.lag)
   for newest in first..bottom + window_lag + lag {
-    invariant clearing.is_at(picture, square, first, newest)
+    invariant trimmer.is_at(picture, square, first, newest)
     invariant window.is_at(
       wide,
       reach.before,
       reach.after,
-      first_cleared,
-      max(newest - lag, first_cleared),
+      first_trimmed,
+      max(newest - lag, first_trimmed),
     )
     invariant is_done(bands, band, parts, first_band, max(newest - lag - window_lag, top))
 
-    if newest < plan.height { clearing.add(plan.row(newest)) } else { clearing.add_empty() }
-    cleared_y = newest - lag
-    if cleared_y < first_cleared { continue }
-    if cleared_y < plan.height {
-      cleared = clearing.row()
-      if cleared_y < inset {
+    if newest < plan.height { trimmer.add(plan.row(newest)) } else { trimmer.add_empty() }
+    trimmed_y = newest - lag
+    if trimmed_y < first_trimmed { continue }
+    if trimmed_y < plan.height {
+      trimmed = trimmer.row()
+      if trimmed_y < inset {
         spans.clear()
       } else {
-        widen_survivors(cleared, inset, reach, edit spans)
+        widen_survivors(trimmed, inset, reach, edit spans)
       }
 
       overlay(spans, ~@set, u16(plan.width), edit widened)
-      proof widened_row(picture, self, cleared_y, cleared, spans, widened)
+      proof widened_row(picture, self, trimmed_y, trimmed, spans, widened)
       window.add(widened)
     } else {
       window.add_empty()
     }
 
-    y = cleared_y - window_lag
+    y = trimmed_y - window_lag
     if y < top { continue }
     near = window.union()
     runs.subtract(plan.row(y), near, edit caught)
-    proof caught_row(picture, self, first_cleared, y, plan.line(y), near, caught)
+    proof caught_row(picture, self, first_trimmed, y, plan.line(y), near, caught)
     add_row(edit bands, edit band, caught, y, plan.height, proof_only(parts), first_band)
   }
 
@@ -235,16 +235,16 @@ pub fn spread(plan: Plan, radius: Size) -> Plan {
 
 type Span { start: u16, end: u16, feature: Feature }
 
-fn widen_survivors(cleared: [Run], inset: Size, reach: Margins, edit spans: List<Span>) {
-  proved require is_row(cleared, width_of(cleared))
-  claim are_in_order(spans, width_of(cleared)),
-    are_widened(spans, cleared, inset, reach, width_of(cleared))
+fn widen_survivors(trimmed: [Run], inset: Size, reach: Margins, edit spans: List<Span>) {
+  proved require is_row(trimmed, width_of(trimmed))
+  claim are_in_order(spans, width_of(trimmed)),
+    are_widened(spans, trimmed, inset, reach, width_of(trimmed))
 
   spans.clear()
-  width = cleared[cleared.size - 1].end
+  width = trimmed[trimmed.size - 1].end
   var start = 0
-  for n, run in cleared {
-    invariant start == start_of(cleared, n), are_in_order(spans, width)
+  for n, run in trimmed {
+    invariant start == start_of(trimmed, n), are_in_order(spans, width)
     invariant every span in spans {
       span.start <= max(max(start, inset) - reach.after, 0) and span.end <= start + reach.before
     }
@@ -255,7 +255,7 @@ fn widen_survivors(cleared: [Run], inset: Size, reach: Margins, edit spans: List
       spans.push(Span { start: u16(max(max(start, inset) - reach.after, 0)), end, feature })
     }
 
-    proof one_more_span(before, spans, cleared, inset, reach, n)
+    proof one_more_span(before, spans, trimmed, inset, reach, n)
     start = run.end
   }
 }

@@ -63,7 +63,7 @@ def without(layer, other):
     return each_row(lambda row, gone: row ^ (row & gone), layer, other)
 
 
-def cleared(picture, before, after):
+def trimmed(picture, before, after):
     """What the gutter leaves: the pixels that have just one name within the margins."""
     once = twice = [0] * len(picture[0])
     for layer in picture:
@@ -378,7 +378,7 @@ class Printed:
 
         rows = under[:self.height]
         shown = [each_row(scaled, [layer[y] for y in rows]) for layer in self.picture]
-        black, inked = [0] * self.height, cleared(shown, self.margin, self.margin)
+        black, inked = [0] * self.height, trimmed(shown, self.margin, self.margin)
         if self.line is not None:
             widened = self.near_line(self.spread)
             inked[self.line] = each_row(scaled, [widened[y] for y in rows])
@@ -484,7 +484,7 @@ class Printed:
         """The regions and then the narrow parts, as `shortfall` gives them, with no patch if the
         mark erases it."""
         picture, (before, after) = self.picture, self.plan_margins()
-        remains, reach = zip(picture, cleared(picture, before, after)), 2 * before + after
+        remains, reach = zip(picture, trimmed(picture, before, after)), 2 * before + after
         erased = [without(layer, spread(left, reach, reach)) for layer, left in remains]
         narrow = [
             each_row(or_, gone, thin(layer, self.felt_side(texture)))

@@ -120,7 +120,7 @@ spec fn is_covered(spans: [Span], feature: Int, x: Int) -> Bool {
 }
 
 spec fn is_near_survivor(
-  cleared: [Run],
+  trimmed: [Run],
   inset: Int,
   reach: Margins,
   end: Int,
@@ -128,15 +128,15 @@ spec fn is_near_survivor(
   x: Int,
 ) -> Bool {
   any near_x in max(x - reach.before, inset)..min(x + reach.after + 1, end) {
-    set_at(cleared, near_x) == features.only(feature)
+    set_at(trimmed, near_x) == features.only(feature)
   }
 }
 
 // Whether the spans cover just what's within reach of the survivors before column `end`.
-spec fn are_widened(spans: [Span], cleared: [Run], inset: Int, reach: Margins, end: Int) -> Bool {
-  every x in 0..width_of(cleared) {
+spec fn are_widened(spans: [Span], trimmed: [Run], inset: Int, reach: Margins, end: Int) -> Bool {
+  every x in 0..width_of(trimmed) {
     every feature in 0..max_features {
-      is_covered(spans, feature, x) == is_near_survivor(cleared, inset, reach, end, feature, x)
+      is_covered(spans, feature, x) == is_near_survivor(trimmed, inset, reach, end, feature, x)
     }
   }
 }
@@ -144,38 +144,38 @@ spec fn are_widened(spans: [Span], cleared: [Run], inset: Int, reach: Margins, e
 proof fn one_more_span(
   spans: [Span],
   more: [Span],
-  cleared: [Run],
+  trimmed: [Run],
   inset: Int,
   reach: Margins,
   n: Int,
 ) {
-  spec start = start_of(cleared, n)
+  spec start = start_of(trimmed, n)
   spec first = max(start, inset)
 
-  require is_row(cleared, width_of(cleared)), 0 <= n < cleared.size, inset >= 0
-  require are_widened(spans, cleared, inset, reach, start), spans.is_prefix_of(more)
+  require is_row(trimmed, width_of(trimmed)), 0 <= n < trimmed.size, inset >= 0
+  require are_widened(spans, trimmed, inset, reach, start), spans.is_prefix_of(more)
   require more.size
-    == spans.size + Int(cleared[n].end > inset and features.is_single(cleared[n].set))
+    == spans.size + Int(trimmed[n].end > inset and features.is_single(trimmed[n].set))
   require if more.get(spans.size) is some(span) {
-    cleared[n].set == features.only(span.feature)
+    trimmed[n].set == features.only(span.feature)
       and span.start == max(first - reach.after, 0)
-      and span.end == min(cleared[n].end + reach.before, width_of(cleared))
+      and span.end == min(trimmed[n].end + reach.before, width_of(trimmed))
   }
 
-  claim are_widened(more, cleared, inset, reach, cleared[n].end)
+  claim are_widened(more, trimmed, inset, reach, trimmed[n].end)
 
-  prove every x in 0..width_of(cleared) {
+  prove every x in 0..width_of(trimmed) {
     every feature in 0..max_features {
       is_covered(more, feature, x)
-        == is_near_survivor(cleared, inset, reach, cleared[n].end, feature, x)
+        == is_near_survivor(trimmed, inset, reach, trimmed[n].end, feature, x)
     }
   } by {
-    is_new = cleared[n].set == features.only(feature)
-      and first < cleared[n].end
-      and first - reach.after <= x < cleared[n].end + reach.before
+    is_new = trimmed[n].set == features.only(feature)
+      and first < trimmed[n].end
+      and first - reach.after <= x < trimmed[n].end + reach.before
     prove is_covered(more, feature, x) == (is_covered(spans, feature, x) or is_new)
     prove if is_new {
-      set_at(cleared, max(first, x - reach.before)) == features.only(feature)
+      set_at(trimmed, max(first, x - reach.before)) == features.only(feature)
     }
   }
 }
@@ -220,17 +220,17 @@ proof fn widened_row(
   picture: Picture,
   sieve: Sieve,
   y: Int,
-  cleared: [Run],
+  trimmed: [Run],
   spans: [Span],
   widened: [Run],
 ) {
   spec wide = widened_picture(picture, sieve)
 
-  require 0 <= y < picture.height, gutters.is_cleared(picture, sieve.square, y, cleared)
+  require 0 <= y < picture.height, gutters.is_trimmed(picture, sieve.square, y, trimmed)
   require if y < sieve.inset {
     spans.size == 0
   } else {
-    are_widened(spans, cleared, sieve.inset, sieve.reach, picture.width)
+    are_widened(spans, trimmed, sieve.inset, sieve.reach, picture.width)
   }
 
   require is_overlaid(widened, spans, ~sieve.set), width_of(widened) == picture.width
