@@ -4,7 +4,7 @@ import ./braille { Cell }
 import ./mark { Disc }
 import ./paper { Dpi, Mm }
 import ./raster { Side }
-import ./sheet { Canvas, Sheet, Strip, is_black_in }
+import ./sheet { Canvas, Sheet, SheetBand, is_black_in }
 import ./textures { Pattern }
 import ./tile { Tile }
 
@@ -98,12 +98,12 @@ pub fn draw(labels: [List<Cell>], tiles: [Tile], dpi: Dpi, bar: Size) -> Sheet {
 
   width = Side(page.dots(page_width))
   height = Side.of(paper.dots(top - entry_gap, dpi)) else fail TooLong {}
-  strips = parallel.filled_by(height.ceil_div(band_rows), n => {
+  bands = parallel.filled_by(height.ceil_div(band_rows), n => {
     page.draw_band(tiles, width, n * band_rows, min((n + 1) * band_rows, height))
   })
 
-  spec drawn = strips
-  key = Sheet(width, height, strips, band_rows)
+  spec drawn = bands
+  key = Sheet(width, height, bands, band_rows)
   prove every y in 0..height {
     page.has_sample_row(drawn[y / band_rows].lines[y % band_rows], tiles, y)
   }
@@ -194,7 +194,7 @@ fn Page.add_braille(edit self, line: [Cell], top: Mm) {
   }
 }
 
-fn Page.draw_band(self, tiles: [Tile], width: Side, top: Size, bottom: Size) -> Strip {
+fn Page.draw_band(self, tiles: [Tile], width: Side, top: Size, bottom: Size) -> SheetBand {
   proved require @is_laid_out(), any height: Int { are_in_order(@samples, height, @dpi) }
   claim result.width == width, result.lines.size == max(bottom - top, 0)
   claim every n, line in result.lines { @has_sample_row(line, tiles, top + n) }
@@ -206,7 +206,7 @@ fn Page.draw_band(self, tiles: [Tile], width: Side, top: Size, bottom: Size) -> 
     @draw_row(y, tiles, edit canvas)
   }
 
-  canvas.into_strip()
+  canvas.into_band()
 }
 
 simd fn Page.draw_row(self, y: Size, tiles: [Tile], edit canvas: Canvas) {

@@ -50,8 +50,8 @@ type Finder {
   enough: Size,
   y: u16 = 0,
   tops: List<u16>,  // for each column, the row since which it has had the same feature
-  above: List<Strip> = [],
-  strips: List<Strip> = [],
+  above: List<Segment> = [],
+  segments: List<Segment> = [],
   // A region such as a U starts as several pieces, which are linked when a later row joins them.
   pieces: List<Region> = [],
   links: UnionFind = UnionFind.new(),
@@ -59,8 +59,8 @@ type Finder {
 }
 
 // A run, and the piece that it belongs to. `square` is the largest that's been found in the runs
-// that lead down to this one. The strips above it have had its sides since the row `top`.
-type Strip { left: u16, right: u16, top: u16, set: FeatureSet, square: u16, piece: u32 }
+// that lead down to this one. The segments above it have had its sides since the row `top`.
+type Segment { left: u16, right: u16, top: u16, set: FeatureSet, square: u16, piece: u32 }
 
 fn Finder.new(width: Side, enough: Size, picture: ProofOnly<Picture>) -> Finder {
   proved require picture.width == width
@@ -89,68 +89,68 @@ simd fn Finder.add(edit self, row: [Run]) {
       prove is_run(picture, @y, left, run.end, run.set) by { prove picture.at(left, @y) == run.set }
       if @above.get(passed) is some(other)
           and (other.left, other.right, other.set) == (left, run.end, run.set) {
-        @continue_strip(other)
+        @continue_segment(other)
       } else {
-        @add_strip(left, run.end, run.set, passed)
+        @add_segment(left, run.end, run.set, passed)
       }
     }
 
     left = run.end
   }
 
-  swap(edit @strips, edit @above)
-  @strips.clear()
+  swap(edit @segments, edit @above)
+  @segments.clear()
   @y += 1
 }
 
-// Most strips are just like the one above them.
-inline fn Finder.continue_strip(edit self, take above: Strip) {
+// Most segments are just like the one above them.
+inline fn Finder.continue_segment(edit self, take above: Segment) {
   spec picture = old @known.picture
   proved require @is_at(above.left), @above.has(above), @y < 65_535
   proved require is_run(picture, @y, above.left, above.right, above.set)
   claim @is_at(above.right), @is_like(old self)
 
-  proof strip_above(self, above.left, above.right, above.set, above)
+  proof segment_above(self, above.left, above.right, above.set, above)
 
-  var strip = above
-  strip.square = @grown_square(strip)
-  proof grown(picture, @y, strip, above.square, @enough)
+  var segment = above
+  segment.square = @grown_square(segment)
+  proof grown(picture, @y, segment, above.square, @enough)
   proof within_piece(self, above)
 
-  edit piece = @pieces[strip.piece]
-  (piece.bottom, piece.square) = (@y + 1, max(piece.square, strip.square))
-  @strips.push(strip)
-  @known = proof_only(@known.with_strip(strip, @y))
-  proof one_more_strip(self, old self, strip)
+  edit piece = @pieces[segment.piece]
+  (piece.bottom, piece.square) = (@y + 1, max(piece.square, segment.square))
+  @segments.push(segment)
+  @known = proof_only(@known.with_segment(segment, @y))
+  proof one_more_segment(self, old self, segment)
 }
 
 // A square that ends in this row holds one that's a pixel smaller, and ends in the row above.
-inline fn Finder.grown_square(self, strip: Strip) -> u16 {
+inline fn Finder.grown_square(self, segment: Segment) -> u16 {
   spec picture = @known.picture
-  proved require is_run(picture, @y, strip.left, strip.right, strip.set),
-    is_solid(strip, picture, @y)
-  proved require strip.right <= @tops.size
-  proved require every x in strip.left..strip.right { is_top(@tops[x], picture, x, @y) }
+  proved require is_run(picture, @y, segment.left, segment.right, segment.set),
+    is_solid(segment, picture, @y)
+  proved require segment.right <= @tops.size
+  proved require every x in segment.left..segment.right { is_top(@tops[x], picture, x, @y) }
   claim result
-    == strip.square + Int(
-      strip.square < @enough and any x in strip.left + strip.square..strip.right {
-        is_square(picture, x, @y, strip.square + 1)
+    == segment.square + Int(
+      segment.square < @enough and any x in segment.left + segment.square..segment.right {
+        is_square(picture, x, @y, segment.square + 1)
       }
     )
 
-  Strip { left, right, square, .. } = strip
+  Segment { left, right, square, .. } = segment
   if square >= @enough or square >= right - left { return square }
   top = @y - square
-  prove if strip.top <= top { is_square(picture, left + square, @y, square + 1) }
+  prove if segment.top <= top { is_square(picture, left + square, @y, square + 1) }
   prove every x in left + square..right {
     reach_up(@tops, x + 1, square + 1, top) == is_square(picture, x, @y, square + 1)
   }
 
-  square + u16(strip.top <= top or has_columns(@tops, strip, top, square + 1))
+  square + u16(segment.top <= top or has_columns(@tops, segment, top, square + 1))
 }
 
-// `first` is the first strip above that ends after this one starts.
-inline fn Finder.add_strip(edit self, left: u16, right: u16, set: FeatureSet, first: Int) {
+// `first` is the first segment above that ends after this one starts.
+inline fn Finder.add_segment(edit self, left: u16, right: u16, set: FeatureSet, first: Int) {
   spec picture = old @known.picture
   proved require @is_at(left), is_run(picture, @y, left, right, set), @y < 65_535
   proved require 0 <= first <= @above.size,
@@ -158,20 +158,20 @@ inline fn Finder.add_strip(edit self, left: u16, right: u16, set: FeatureSet, fi
   claim @is_at(right), @is_like(old self)
 
   (joined, square) = @link_above(left, right, set, first)
-  var strip = Strip { left, right, top: @y, set, square, piece: u32(joined else @pieces.size) }
-  strip.square = @grown_square(strip)
-  proof grown(picture, @y, strip, square, @enough)
+  var segment = Segment { left, right, top: @y, set, square, piece: u32(joined else @pieces.size) }
+  segment.square = @grown_square(segment)
+  proof grown(picture, @y, segment, square, @enough)
 
   feature = features.first(set)
-  extent = Region { feature, left, top: @y, right, bottom: @y + 1, square: strip.square }
+  extent = Region { feature, left, top: @y, right, bottom: @y + 1, square: segment.square }
   if joined is some(piece) { @pieces[piece].absorb(extent) } else { @pieces.push(extent) }
-  @strips.push(strip)
-  @known = proof_only(@known.with_strip(strip, @y))
-  proof one_more_strip(self, old self, strip)
+  @segments.push(segment)
+  @known = proof_only(@known.with_segment(segment, @y))
+  proof one_more_segment(self, old self, segment)
 }
 
 // Links the pieces of a run's feature that are above it, and starts the columns that have none.
-// Returns one of those pieces, and their strips' largest square.
+// Returns one of those pieces, and their segments' largest square.
 inline fn Finder.link_above(
   edit self,
   left: u16,
@@ -235,19 +235,20 @@ inline fn Finder.link_above(
   (joined, square)
 }
 
-// Whether `side` neighboring columns of a strip all reach up to `top`. A column that's too short
+// Whether `side` neighboring columns of a segment all reach up to `top`. A column that's too short
 // rules out every square that would cover it, so each try starts from its right side.
-inline fn has_columns(tops: [u16], strip: Strip, top: u16, side: Size) -> Bool {
-  proved require side >= 1, strip.left <= strip.right <= tops.size
-  claim result == any x in strip.left + side - 1..strip.right { reach_up(tops, x + 1, side, top) }
+inline fn has_columns(tops: [u16], segment: Segment, top: u16, side: Size) -> Bool {
+  proved require side >= 1, segment.left <= segment.right <= tops.size
+  claim result
+    == any x in segment.left + side - 1..segment.right { reach_up(tops, x + 1, side, top) }
 
-  var checked = Int(strip.left), right = checked + side
-  while right <= strip.right {
-    invariant strip.left <= right - side <= checked < right, checked <= strip.right
+  var checked = Int(segment.left), right = checked + side
+  while right <= segment.right {
+    invariant segment.left <= right - side <= checked < right, checked <= segment.right
     invariant every x in right - side..checked { tops[x] <= top }
 
     // No square has been jumped over.
-    invariant every x in strip.left + side - 1..right - 1 { not reach_up(tops, x + 1, side, top) }
+    invariant every x in segment.left + side - 1..right - 1 { not reach_up(tops, x + 1, side, top) }
 
     short = last_below(tops, checked, right, top) else {
       prove reach_up(tops, right - 1 + 1, side, top)

@@ -8,7 +8,7 @@ import ./paper { Scale }
 import ./pictures { Picture }
 import ./plans
 import ./runs { Plan, Run, is_row, set_at, start_of }
-import ./sheet { Canvas, Sheet, Strip, is_black_in }
+import ./sheet { Canvas, Sheet, SheetBand, is_black_in }
 import ./tile { Tile }
 
 // A band also reads a margin of rows on each side, so it's many margins tall.
@@ -80,7 +80,7 @@ pub fn map(
   columns = columns_of(scale)
   rows = band_rows(margin)
   proof shown_is_full(plan, scale)
-  strips = parallel.filled_by(scale.height.ceil_div(rows), n => {
+  bands = parallel.filled_by(scale.height.ceil_div(rows), n => {
     draw_band(
       plan,
       bare,
@@ -94,8 +94,8 @@ pub fn map(
     )
   })
 
-  spec drawn = strips
-  printed = Sheet(scale.width, scale.height, strips, rows)
+  spec drawn = bands
+  printed = Sheet(scale.width, scale.height, bands, rows)
   prove every y in 0..scale.height {
     every x in 0..scale.width {
       printed.is_black(x, y) == is_black(
@@ -162,7 +162,7 @@ fn draw_band(
   margin: Size,
   top: Size,
   bottom: Size,
-) -> Strip {
+) -> SheetBand {
   require top < bottom <= scale.height
   spec picture = shown(plan.picture(), scale)
   spec bare_dots = shown_if_any(bare, scale)
@@ -210,7 +210,7 @@ fn draw_band(
     }
   }
 
-  canvas.into_strip()
+  canvas.into_band()
 }
 
 // Whether the gutter leaves any dot of a feature in an area of the map.

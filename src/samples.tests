@@ -284,5 +284,5 @@ pub fn sheet_of(rows: [Str]) -> Sheet {
     canvas.finish_row()
   }
 
-  Sheet(rows[0].size, rows.size, [canvas.into_strip()], rows.size)
+  Sheet(rows[0].size, rows.size, [canvas.into_band()], rows.size)
 }

@@ -37,7 +37,7 @@ pub spec fn Sheet.is_black(self, x: Int, y: Int) -> Bool {
 }
 
 // The rows that one core has drawn.
-pub type Strip {
+pub type SheetBand {
   pub readonly width: Side,
   pub readonly lines: ProofOnly<List<List<u8>>>,
   part: Part,
@@ -45,25 +45,30 @@ pub type Strip {
   claim are_lines(@lines, @width) and @part.contents == joined(@lines)
   claim @part.sum.is_of(@part.contents) and deflate.is_part_of(@part.bytes, @part.contents)
 
-// Whether these are all of a sheet's strips, and each has all of its rows.
-pub spec fn are_strips(strips: [Strip], width: Int, height: Int, strip_rows: Int) -> Bool {
-  strip_rows >= 1 and strips.size == height.ceil_div(strip_rows) and every n, strip in strips {
-    strip.width == width and strip.lines.size == min(strip_rows, height - n * strip_rows)
+// Whether these are all of a sheet's bands, and each has all of its rows.
+pub spec fn are_bands(bands: [SheetBand], width: Int, height: Int, band_rows: Int) -> Bool {
+  band_rows >= 1 and bands.size == height.ceil_div(band_rows) and every n, band in bands {
+    band.width == width and band.lines.size == min(band_rows, height - n * band_rows)
   }
 }
 
-pub fn Sheet.new(width: Side, height: Side, take strips: List<Strip>, _strip_rows: Size) -> Sheet {
-  proved require are_strips(strips, width, height, _strip_rows)
+pub fn Sheet.new(
+  width: Side,
+  height: Side,
+  take bands: List<SheetBand>,
+  _band_rows: Size,
+) -> Sheet {
+  proved require are_bands(bands, width, height, _band_rows)
   claim result.width == width, result.height == height
-  claim every n, strip in strips {
-    every y, line in strip.lines { result.lines.get(n * _strip_rows + y) == line }
+  claim every n, band in bands {
+    every y, line in band.lines { result.lines.get(n * _band_rows + y) == line }
   }
 
-  spec given = strips
+  spec given = bands
   var parts = List<Part>()
-  for strip in take strips { parts.push(take strip.part) }
+  for band in take bands { parts.push(take band.part) }
 
-  proof all_strips(given, parts, width, height, _strip_rows)
+  proof all_bands(given, parts, width, height, _band_rows)
   Sheet { width, height, stream: deflate.join(parts), lines: proof_only(lines_of(given)) }
 }
 
@@ -111,11 +116,11 @@ pub fn Canvas.new(width: Side) -> Canvas {
   Canvas { width, line_size, lines }
 }
 
-pub fn Canvas.into_strip(take self) -> Strip {
+pub fn Canvas.into_band(take self) -> SheetBand {
   claim result.width == @width, result.lines == @finished
 
   Canvas { width, finished, packer, sum, .. } = take self
-  Strip { width, lines: finished, part: packer.into_part(sum) }
+  SheetBand { width, lines: finished, part: packer.into_part(sum) }
 }
 
 // Fills the dots from `left` up to `right` with row `y` of a tile. A row has to be painted from

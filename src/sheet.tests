@@ -13,17 +13,17 @@ fn check_stretches(width: Side, height: Side, dpi: Int, assigned: [Texture], see
   }
 
   tiles = assigned.map(texture => Tile(Pattern(texture, dpi)))
-  strips = List.filled_by(height.ceil_div(40), strip => {
+  bands = List.filled_by(height.ceil_div(40), band => {
     var canvas = Canvas(width)
-    for y in 40 * strip..min(40 * strip + 40, height) {
+    for y in 40 * band..min(40 * band + 40, height) {
       for (start, end, n) in stretches { canvas.paint(start, end, tiles[n], y) }
       canvas.finish_row()
     }
 
-    canvas.into_strip()
+    canvas.into_band()
   })
 
-  drawn = samples.unpacked(Sheet(width, height, strips, 40))
+  drawn = samples.unpacked(Sheet(width, height, bands, 40))
 
   // A tall sheet is only sampled, though its checksum covers it all.
   for y in reverse 0..height by 1 + height / 8 {

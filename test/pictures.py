@@ -10,9 +10,9 @@ def write_plan(path, width, height, rectangles):
     """Draws (color, left, top, right, bottom) rectangles on white, in order."""
     rows = [bytearray(b"\xff" * 3 * width) for _ in range(height)]
     for color, left, top, right, bottom in rectangles:
-        strip = bytes.fromhex(color) * (right - left)
+        pixels = bytes.fromhex(color) * (right - left)
         for row in rows[top:bottom]:
-            row[3 * left:3 * right] = strip
+            row[3 * left:3 * right] = pixels
     write_lines(path, width, height, (b"\0" + row for row in rows))
 
 

@@ -183,35 +183,38 @@ spec fn are_owned(
   }
 }
 
-// Whether a strip's columns have its set, from its `top` down to row `y`.
-spec fn is_solid(strip: Strip, picture: Picture, y: Int) -> Bool {
-  strip.left < strip.right and strip.set != 0 and strip.top <= y and every row in strip.top..y + 1 {
-    every x in strip.left..strip.right { picture.at(x, row) == strip.set }
-  }
+// Whether a segment's columns have its set, from its `top` down to row `y`.
+spec fn is_solid(segment: Segment, picture: Picture, y: Int) -> Bool {
+  segment.left < segment.right
+    and segment.set != 0
+    and segment.top <= y
+    and every row in segment.top..y + 1 {
+      every x in segment.left..segment.right { picture.at(x, row) == segment.set }
+    }
 }
 
-spec fn Strip.start(self, y: Int) -> Pixel { Pixel { x: @left, y } }
+spec fn Segment.start(self, y: Int) -> Pixel { Pixel { x: @left, y } }
 
-spec fn is_measured(strip: Strip, picture: Picture, enough: Int, y: Int) -> Bool {
-  strip.square <= enough
-    and has_square(picture, strip.start(y), strip.square)
-    and every x in strip.left..strip.right { is_largest(picture, x, y, strip.square, enough) }
+spec fn is_measured(segment: Segment, picture: Picture, enough: Int, y: Int) -> Bool {
+  segment.square <= enough
+    and has_square(picture, segment.start(y), segment.square)
+    and every x in segment.left..segment.right { is_largest(picture, x, y, segment.square, enough) }
 }
 
-spec fn is_strip(strip: Strip, known: Known, enough: Int, y: Int) -> Bool {
-  is_solid(strip, known.picture, y)
-    and is_measured(strip, known.picture, enough, y)
-    and every x in strip.left..strip.right { known.owners.at(x, y) == strip.piece }
+spec fn is_segment(segment: Segment, known: Known, enough: Int, y: Int) -> Bool {
+  is_solid(segment, known.picture, y)
+    and is_measured(segment, known.picture, enough, y)
+    and every x in segment.left..segment.right { known.owners.at(x, y) == segment.piece }
 }
 
-// Whether some strips have the pixels of row `y` that aren't empty, before column `end`.
-spec fn are_strips(strips: [Strip], known: Known, enough: Int, y: Int, end: Int) -> Bool {
-  (every j in 0..strips.size {
-    strips[j].right <= end and every i in 0..j { strips[i].right <= strips[j].left }
+// Whether some segments have the pixels of row `y` that aren't empty, before column `end`.
+spec fn are_segments(segments: [Segment], known: Known, enough: Int, y: Int, end: Int) -> Bool {
+  (every j in 0..segments.size {
+    segments[j].right <= end and every i in 0..j { segments[i].right <= segments[j].left }
   })
-    and (every strip in strips { is_strip(strip, known, enough, y) })
+    and (every segment in segments { is_segment(segment, known, enough, y) })
     and every x in 0..end {
-      known.picture.at(x, y) == 0 or any strip in strips { strip.left <= x < strip.right }
+      known.picture.at(x, y) == 0 or any segment in segments { segment.left <= x < segment.right }
     }
 }
 
@@ -237,8 +240,8 @@ spec fn Finder.is_at(self, end: Int) -> Bool {
   are_links(@links, @known.picture, @known.seeds)
     and are_pieces(@pieces, @known, @enough, end, @y)
     and are_owned(@pieces, @links, @known, @enough, end, @y)
-    and are_strips(@above, @known, @enough, @y - 1, @known.picture.width)
-    and are_strips(@strips, @known, @enough, @y, end)
+    and are_segments(@above, @known, @enough, @y - 1, @known.picture.width)
+    and are_segments(@segments, @known, @enough, @y, end)
     and are_tops(@tops, @known.picture, end, @y)
 }
 
@@ -280,49 +283,49 @@ spec fn inherits(
 }
 
 // A square that ends in this row holds one that's a pixel smaller, and ends in the row above.
-proof fn grown(picture: Picture, y: Int, strip: Strip, square: Int, enough: Int) {
+proof fn grown(picture: Picture, y: Int, segment: Segment, square: Int, enough: Int) {
   spec is_larger = square < enough
-    and any x in strip.left + square..strip.right { is_square(picture, x, y, square + 1) }
+    and any x in segment.left + square..segment.right { is_square(picture, x, y, square + 1) }
 
-  require is_run(picture, y, strip.left, strip.right, strip.set), 0 <= square <= enough
-  require inherits(picture, y, strip.left, strip.right, strip.set, square, enough)
-  require has_square(picture, strip.start(y), square), strip.square == square + Int(is_larger)
+  require is_run(picture, y, segment.left, segment.right, segment.set), 0 <= square <= enough
+  require inherits(picture, y, segment.left, segment.right, segment.set, square, enough)
+  require has_square(picture, segment.start(y), square), segment.square == square + Int(is_larger)
 
-  claim is_measured(strip, picture, enough, y)
+  claim is_measured(segment, picture, enough, y)
 
-  joined_along(picture, strip.start(y), strip.right)
+  joined_along(picture, segment.start(y), segment.right)
 }
 
-// ### Adding a strip
+// ### Adding a segment
 
-spec fn extent_of(strip: Strip, y: u16) -> Region {
-  require features.is_single(strip.set), y < 65_535
+spec fn extent_of(segment: Segment, y: u16) -> Region {
+  require features.is_single(segment.set), y < 65_535
 
   Region {
-    feature: features.first(strip.set),
-    left: strip.left,
+    feature: features.first(segment.set),
+    left: segment.left,
     top: y,
-    right: strip.right,
+    right: segment.right,
     bottom: y + 1,
-    square: strip.square,
+    square: segment.square,
   }
 }
 
-proof fn extent_is_reached(strip: Strip, picture: Picture, y: u16) {
-  require is_run(picture, y, strip.left, strip.right, strip.set), y < 65_535
-  require has_square(picture, strip.start(y), strip.square)
-  claim is_reached(extent_of(strip, y), picture, strip.start(y))
+proof fn extent_is_reached(segment: Segment, picture: Picture, y: u16) {
+  require is_run(picture, y, segment.left, segment.right, segment.set), y < 65_535
+  require has_square(picture, segment.start(y), segment.square)
+  claim is_reached(extent_of(segment, y), picture, segment.start(y))
 
-  joined_along(picture, strip.start(y), strip.right)
+  joined_along(picture, segment.start(y), segment.right)
 }
 
-// What's known once a strip has been added to row `y`.
-spec fn Known.with_strip(self, strip: Strip, y: Int) -> Known {
+// What's known once a segment has been added to row `y`.
+spec fn Known.with_segment(self, segment: Segment, y: Int) -> Known {
   Known {
     picture: @picture,
-    seeds: if strip.piece == @seeds.size { @seeds + [strip.start(y)] } else { @seeds },
-    owners: Marks(@picture, (x, row) => if row == y and strip.left <= x < strip.right {
-      Int(strip.piece)
+    seeds: if segment.piece == @seeds.size { @seeds + [segment.start(y)] } else { @seeds },
+    owners: Marks(@picture, (x, row) => if row == y and segment.left <= x < segment.right {
+      Int(segment.piece)
     } else {
       @owners.at(x, row)
     }),
@@ -345,8 +348,8 @@ spec fn links_above(
   }
 }
 
-// A strip above a run, that shares a side with it, is in its region.
-proof fn strip_above(finder: Finder, left: Int, right: Int, set: FeatureSet, other: Strip) {
+// A segment above a run, that shares a side with it, is in its region.
+proof fn segment_above(finder: Finder, left: Int, right: Int, set: FeatureSet, other: Segment) {
   spec picture = finder.known.picture
   spec start = Pixel { x: left, y: finder.y }
 
@@ -359,7 +362,7 @@ proof fn strip_above(finder: Finder, left: Int, right: Int, set: FeatureSet, oth
 
   (x, y) = (max(left, other.left), Int(finder.y))
   (lower, upper) = (Pixel { x, y }, Pixel { x, y: y - 1 })
-  prove is_strip(other, finder.known, finder.enough, y - 1), picture.at(x, y - 1) == set
+  prove is_segment(other, finder.known, finder.enough, y - 1), picture.at(x, y - 1) == set
   joined_along(picture, start, right)
   joined_along(picture, other.start(y - 1), other.right)
   joined_through(picture, start, lower, upper)
@@ -418,7 +421,7 @@ spec fn is_linked(
     }
 }
 
-// No strip of a set lies above the columns between those before strip `n` and the rest.
+// No segment of a set lies above the columns between those before segment `n` and the rest.
 proof fn nothing_above(finder: Finder, left: Int, set: FeatureSet, n: Int, start: Int, end: Int) {
   require finder.is_at(left), set != 0, 0 <= n <= finder.above.size, 0 <= start
   require every k in 0..n { finder.above[k].set != set or finder.above[k].right <= start }
@@ -436,7 +439,7 @@ proof fn one_more_above(
   joined: Size?,
   square: Int,
   covered: Int,
-  other: Strip,
+  other: Segment,
 ) {
   spec known = finder.known
   spec piece = joined else Size(other.piece)
@@ -468,9 +471,9 @@ proof fn one_more_above(
   )
 
   (picture, y, end) = (known.picture, Int(finder.y), min(other.right, right))
-  strip_above(finder, left, right, set, other)
+  segment_above(finder, left, right, set, other)
   linked(links, before, picture, known.seeds, Pixel { x: left, y }, piece, other.piece)
-  prove is_strip(other, known, finder.enough, y - 1)
+  prove is_segment(other, known, finder.enough, y - 1)
   prove every x in left..end {
     picture.at(x, y - 1) != set
       or is_largest(picture, x, y - 1, max(square, other.square), finder.enough)
@@ -507,7 +510,7 @@ proof fn more_tops(
   claim are_tops(tops, picture, end, y)
 }
 
-proof fn within_piece(finder: Finder, above: Strip) {
+proof fn within_piece(finder: Finder, above: Segment) {
   require finder.is_at(above.left), finder.above.has(above)
   claim finder.pieces.get(above.piece) is some(piece)
     and piece.left <= above.left
@@ -528,84 +531,85 @@ proof fn last_bit(all: u32, found: u32, count: Int) {
   } by bits
 }
 
-// Whether `after` has a strip that `before` didn't, in a new piece or one of its region.
-spec fn adds_strip(after: Finder, before: Finder, strip: Strip) -> Bool {
+// Whether `after` has a segment that `before` didn't, in a new piece or one of its region.
+spec fn adds_segment(after: Finder, before: Finder, segment: Segment) -> Bool {
   (known, y) = (before.known, before.y)
   after.is_like(before)
     and y < 65_535
-    and is_run(known.picture, y, strip.left, strip.right, strip.set)
-    and is_solid(strip, known.picture, y)
-    and is_measured(strip, known.picture, before.enough, y)
-    and after.known == known.with_strip(strip, y)
-    and after.strips == before.strips + [strip]
-    and are_tops(after.tops, known.picture, strip.right, y)
+    and is_run(known.picture, y, segment.left, segment.right, segment.set)
+    and is_solid(segment, known.picture, y)
+    and is_measured(segment, known.picture, before.enough, y)
+    and after.known == known.with_segment(segment, y)
+    and after.segments == before.segments + [segment]
+    and are_tops(after.tops, known.picture, segment.right, y)
     and are_links(after.links, known.picture, known.seeds)
     and keeps_links(after.links, before.links, known.seeds.size)
-    and links_above(after.links, known, y, strip.left, strip.right, strip.set, strip.piece)
+    and links_above(after.links, known, y, segment.left, segment.right, segment.set, segment.piece)
     and known.seeds.size == before.pieces.size
-    and if strip.piece < before.pieces.size {
-      is_with(known.picture, strip.start(y), known.seeds[strip.piece])
+    and if segment.piece < before.pieces.size {
+      is_with(known.picture, segment.start(y), known.seeds[segment.piece])
         and after.pieces == before.pieces.with_item_at(
-          strip.piece,
-          both(before.pieces[strip.piece], extent_of(strip, y)),
+          segment.piece,
+          both(before.pieces[segment.piece], extent_of(segment, y)),
         )
     } else {
-      strip.piece == before.pieces.size and after.pieces == before.pieces + [extent_of(strip, y)]
+      segment.piece == before.pieces.size
+        and after.pieces == before.pieces + [extent_of(segment, y)]
     }
 }
 
-proof fn one_more_strip(after: Finder, before: Finder, strip: Strip) {
-  require before.is_at(strip.left), adds_strip(after, before, strip)
-  claim after.is_at(strip.right)
+proof fn one_more_segment(after: Finder, before: Finder, segment: Segment) {
+  require before.is_at(segment.left), adds_segment(after, before, segment)
+  claim after.is_at(segment.right)
 
-  pieces_after(after, before, strip)
-  strips_after(after, before, strip)
-  prove are_owned(after.pieces, after.links, after.known, after.enough, strip.right, after.y) by {
+  pieces_after(after, before, segment)
+  segments_after(after, before, segment)
+  prove are_owned(after.pieces, after.links, after.known, after.enough, segment.right, after.y) by {
     prove every y in 0..after.known.picture.height {
       every x in 0..after.known.picture.width {
-        if is_read(x, y, strip.right, after.y) and after.known.picture.at(x, y) != 0 {
+        if is_read(x, y, segment.right, after.y) and after.known.picture.at(x, y) != 0 {
           is_owned(after.pieces, after.links, after.known, after.enough, x, y)
         }
       }
     } by {
-      if is_read(x, y, strip.left, after.y) {
-        still_owned(after, before, strip, x, y)
+      if is_read(x, y, segment.left, after.y) {
+        still_owned(after, before, segment, x, y)
       } else {
-        newly_owned(after, before, strip, x)
+        newly_owned(after, before, segment, x)
       }
     }
   }
 }
 
-proof fn pieces_after(after: Finder, before: Finder, strip: Strip) {
-  require before.is_at(strip.left), adds_strip(after, before, strip)
-  claim are_pieces(after.pieces, after.known, after.enough, strip.right, after.y)
+proof fn pieces_after(after: Finder, before: Finder, segment: Segment) {
+  require before.is_at(segment.left), adds_segment(after, before, segment)
+  claim are_pieces(after.pieces, after.known, after.enough, segment.right, after.y)
   claim are_links(after.links, after.known.picture, after.known.seeds)
 
   (picture, seeds, y) = (before.known.picture, before.known.seeds, before.y)
-  extent_is_reached(strip, picture, y)
-  if strip.piece < seeds.size {
-    same_reach(extent_of(strip, y), picture, seeds[strip.piece], strip.start(y))
-    both_reached(before.pieces[strip.piece], extent_of(strip, y), picture, seeds[strip.piece])
+  extent_is_reached(segment, picture, y)
+  if segment.piece < seeds.size {
+    same_reach(extent_of(segment, y), picture, seeds[segment.piece], segment.start(y))
+    both_reached(before.pieces[segment.piece], extent_of(segment, y), picture, seeds[segment.piece])
   }
 }
 
-proof fn strips_after(after: Finder, before: Finder, strip: Strip) {
-  require before.is_at(strip.left), adds_strip(after, before, strip)
-  claim are_strips(after.above, after.known, after.enough, after.y - 1, after.known.picture.width)
-  claim are_strips(after.strips, after.known, after.enough, after.y, strip.right)
+proof fn segments_after(after: Finder, before: Finder, segment: Segment) {
+  require before.is_at(segment.left), adds_segment(after, before, segment)
+  claim are_segments(after.above, after.known, after.enough, after.y - 1, after.known.picture.width)
+  claim are_segments(after.segments, after.known, after.enough, after.y, segment.right)
 
-  prove every other in before.above { is_strip(other, after.known, after.enough, after.y - 1) }
+  prove every other in before.above { is_segment(other, after.known, after.enough, after.y - 1) }
 
-  prove every other in before.strips { is_strip(other, after.known, after.enough, after.y) }
+  prove every other in before.segments { is_segment(other, after.known, after.enough, after.y) }
 
-  prove is_strip(strip, after.known, after.enough, after.y),
-    after.strips[before.strips.size] == strip
+  prove is_segment(segment, after.known, after.enough, after.y),
+    after.segments[before.segments.size] == segment
 }
 
-proof fn still_owned(after: Finder, before: Finder, strip: Strip, x: Int, y: Int) {
-  require before.is_at(strip.left), adds_strip(after, before, strip)
-  require is_read(x, y, strip.left, before.y), before.known.picture.at(x, y) != 0
+proof fn still_owned(after: Finder, before: Finder, segment: Segment, x: Int, y: Int) {
+  require before.is_at(segment.left), adds_segment(after, before, segment)
+  require is_read(x, y, segment.left, before.y), before.known.picture.at(x, y) != 0
   claim is_owned(after.pieces, after.links, after.known, after.enough, x, y)
 
   (known, enough) = (before.known, before.enough)
@@ -621,14 +625,14 @@ proof fn still_owned(after: Finder, before: Finder, strip: Strip, x: Int, y: Int
   }
 }
 
-proof fn newly_owned(after: Finder, before: Finder, strip: Strip, x: Int) {
-  require adds_strip(after, before, strip), strip.left <= x < strip.right
+proof fn newly_owned(after: Finder, before: Finder, segment: Segment, x: Int) {
+  require adds_segment(after, before, segment), segment.left <= x < segment.right
   claim is_owned(after.pieces, after.links, after.known, after.enough, x, after.y)
 
   (picture, y) = (before.known.picture, Int(before.y))
-  joined_along(picture, strip.start(y), strip.right)
+  joined_along(picture, segment.start(y), segment.right)
 
-  still_largest(picture, x, y, strip.square, after.pieces[strip.piece].square, after.enough)
+  still_largest(picture, x, y, segment.square, after.pieces[segment.piece].square, after.enough)
 }
 
 // ### Joining the pieces

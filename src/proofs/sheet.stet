@@ -49,31 +49,31 @@ proof fn right_edge(byte: u8, last: Int) {
   } by bits
 }
 
-spec fn lines_of(strips: [Strip]) -> [List<u8>] { strips.flat_map(strip => strip.lines) }
+spec fn lines_of(bands: [SheetBand]) -> [List<u8>] { bands.flat_map(band => band.lines) }
 
-proof fn all_strips(strips: [Strip], parts: [Part], width: Int, height: Int, strip_rows: Int) {
-  spec lines = lines_of(strips)
+proof fn all_bands(bands: [SheetBand], parts: [Part], width: Int, height: Int, band_rows: Int) {
+  spec lines = lines_of(bands)
 
-  require strip_rows >= 1,
+  require band_rows >= 1,
     height >= 1,
-    (strips.size - 1) * strip_rows < height,
-    parts.size == strips.size
-  require every n, strip in strips {
-    strip.width == width
-      and strip.lines.size == min(strip_rows, height - n * strip_rows)
-      and parts[n] == strip.part
+    (bands.size - 1) * band_rows < height,
+    parts.size == bands.size
+  require every n, band in bands {
+    band.width == width
+      and band.lines.size == min(band_rows, height - n * band_rows)
+      and parts[n] == band.part
   }
 
-  decreases strips.size
+  decreases bands.size
 
-  claim lines.size == min(strips.size * strip_rows, height), are_lines(lines, width)
+  claim lines.size == min(bands.size * band_rows, height), are_lines(lines, width)
   claim deflate.contents_of(parts) == joined(lines)
-  claim every n, strip in strips {
-    every y, line in strip.lines { lines.get(n * strip_rows + y) == line }
+  claim every n, band in bands {
+    every y, line in band.lines { lines.get(n * band_rows + y) == line }
   }
 
-  if strips.size > 0 {
-    last = strips.size - 1
-    all_strips(strips[..last], parts[..last], width, height, strip_rows)
+  if bands.size > 0 {
+    last = bands.size - 1
+    all_bands(bands[..last], parts[..last], width, height, band_rows)
   }
 }
