@@ -5,7 +5,7 @@ import graph { UnionFind }
 import ./features { FeatureSet }
 import ./pictures { Picture }
 import ./raster { max_side }
-import ./region_rules { Marks, Pixel }
+import ./region_rules { Tags, Pixel }
 import ./runs { Plan, start_of }
 
 // `right` and `bottom` are just outside it. It may hang over the plan's edges.
@@ -52,7 +52,7 @@ pub table Contact | slack: Size {
   corner          | 1
 }
 
-// The plain version. As in `region_rules.are_joined`, no marks that are the same wherever two
+// The plain version. As in `region_rules.are_joined`, no tags that are the same wherever two
 // pixels are in contact can tell these two apart. That's so just when a path of their feature leads
 // from one to the other, inside the area.
 pub spec fn are_joined(
@@ -64,20 +64,18 @@ pub spec fn are_joined(
 ) -> Bool {
   opaque
 
-  every marks: Marks {
-    if follow(marks, picture, area, contact) {
-      marks.at(one.x, one.y) == marks.at(other.x, other.y)
-    }
+  every tags: Tags {
+    if follow(tags, picture, area, contact) { tags.at(one.x, one.y) == tags.at(other.x, other.y) }
   }
 }
 
-pub spec fn follow(marks: Marks, picture: Picture, area: Area, contact: Contact) -> Bool {
+pub spec fn follow(tags: Tags, picture: Picture, area: Area, contact: Contact) -> Bool {
   every y in 0..picture.height {
     every x in 0..picture.width {
       every near_y in y - 1..y + 1 {
         every near_x in x - 1..x + 2 {
           if are_in_contact(picture, area, contact, x, y, near_x, near_y) {
-            marks.at(near_x, near_y) == marks.at(x, y)
+            tags.at(near_x, near_y) == tags.at(x, y)
           }
         }
       }

@@ -108,18 +108,18 @@ fn labels_in(part: Plan, labels: Labels, whole: ProofOnly<Picture>) -> List<Bool
   has_part
 }
 
-// Row `y`, without the pixels whose labels are marked.
-fn row_without(plan: Plan, y: Size, labels: Labels, is_marked: [Bool]) -> List<Run> {
+// Row `y`, without the pixels whose labels have some of the part.
+fn row_without(plan: Plan, y: Size, labels: Labels, has_part: [Bool]) -> List<Run> {
   proved require are_labels(labels, plan.picture())
-  claim is_without(result, plan.picture(), y, labels, is_marked, plan.width)
+  claim is_without(result, plan.picture(), y, labels, has_part, plan.width)
 
   whole = plan.row(y)
   var row = List<Run>()
   for n, run in whole {
-    invariant is_without(row, plan.picture(), y, labels, is_marked, start_of(whole, n))
+    invariant is_without(row, plan.picture(), y, labels, has_part, start_of(whole, n))
 
     proof one_label(labels, plan.picture(), y, start_of(whole, n), run.end)
-    runs.add(edit row, run.end, if is_marked[label_of(labels, run, y)] { 0 } else { run.set })
+    runs.add(edit row, run.end, if has_part[label_of(labels, run, y)] { 0 } else { run.set })
   }
 
   row

@@ -586,43 +586,43 @@ fn RoughMatches.collect(
 
 // Gives each stretch the nearest of the features that it could be a blend of. One that's no blend
 // takes the nearest in the whole legend, or a thin wall in the wrong shade would melt into its
-// neighbors unnoticed.
+// neighbors unnoticed. The row is `y` in its band, and `plan_y` in the whole plan.
 simd fn RoughMatches.settle(
   edit self,
   edit mixes: Mixes,
-  y: Int,
+  plan_y: Int,
   edit doubts: Doubts,
   drawing: ProofOnly<Drawing>,
-  line: ProofOnly<Int>,
+  y: ProofOnly<Int>,
 ) {
-  proved require @is_collected(drawing, line, drawing.width), mixes.swatches == drawing.swatches
-  claim is_matched_row(@settled, drawing, line), mixes.swatches == drawing.swatches
+  proved require @is_collected(drawing, y, drawing.width), mixes.swatches == drawing.swatches
+  claim is_matched_row(@settled, drawing, y), mixes.swatches == drawing.swatches
   claim (doubts.strays is not none)
-    == (old doubts.strays is not none or any x in 0..drawing.width { drawing.is_stray(x, line) })
+    == (old doubts.strays is not none or any x in 0..drawing.width { drawing.is_stray(x, y) })
 
   @settled.clear()
   var sets = [u16(0); lanes], blends: u16 = 0, next = 0, start = 0
   for n, run in @row {
     invariant start == start_of(@row, n), next == @places[n], is_row(@settled, start)
-    invariant every x in 0..start { set_at(@settled, x) == drawing.matched(x, line) }
+    invariant every x in 0..start { set_at(@settled, x) == drawing.matched(x, y) }
     invariant next % lanes == 0
       or is_block(sets, blends, @colors, @near, next - next % lanes, drawing.swatches)
     invariant (doubts.strays is not none)
-      == (old doubts.strays is not none or any x in 0..start { drawing.is_stray(x, line) })
+      == (old doubts.strays is not none or any x in 0..start { drawing.is_stray(x, y) })
 
-    prove (old self).is_stretch(n, drawing, line)
+    prove (old self).is_stretch(n, drawing, y)
     var set = run.set
     if set == 0 {
       lane = next % lanes
       if lane == 0 { (sets, blends) = @match_block(next, edit mixes) }
       set = sets[lane]
-      prove drawing.is_stray(start, line) == not has_bit(blends, lane)
+      prove drawing.is_stray(start, y) == not has_bit(blends, lane)
       doubts.unsure += run.end - start
       if ((blends >> lane) & 1) == 0 {
         add_strays(edit doubts.strays, Strays {
           count: run.end - start,
           x: start,
-          y,
+          y: plan_y,
           color: @colors[next],
         })
       }

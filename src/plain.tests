@@ -344,13 +344,13 @@ pub fn erased(plan: Raster<u16>, before: Int, after: Int) -> Raster<u16> {
   })
 }
 
-// For each corner between pixels, how many are marked above it and to its left.
-fn totals(width: Int, height: Int, is_marked: fn(Int, Int) -> Bool) -> Raster<Int> {
+// For each corner between pixels, how many are counted above it and to its left.
+fn totals(width: Int, height: Int, is_counted: fn(Int, Int) -> Bool) -> Raster<Int> {
   var found = raster(width + 1, height + 1, (_, _) => 0)
   for y in 0..height {
     var in_row = 0
     for x in 0..width {
-      in_row += Int(is_marked(x, y))
+      in_row += Int(is_counted(x, y))
       found.pixels[(y + 1) * found.width + x + 1] = pixel(found, x + 1, y) + in_row
     }
   }
@@ -358,7 +358,7 @@ fn totals(width: Int, height: Int, is_marked: fn(Int, Int) -> Bool) -> Raster<In
   found
 }
 
-// How many pixels are marked in a square, which may hang over the edges.
+// How many pixels are counted in a square, which may hang over the edges.
 fn count_in(sums: Raster<Int>, left: Int, top: Int, side: Int) -> Int {
   (start, end) = (left.clamp(0, sums.width - 1), (left + side).clamp(0, sums.width - 1))
   (upper, lower) = (top.clamp(0, sums.height - 1), (top + side).clamp(0, sums.height - 1))

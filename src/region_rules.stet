@@ -7,49 +7,49 @@ import ./regions { Region }
 pub spec data Pixel { x: Int, y: Int }
 
 // A number for each pixel.
-pub spec data Marks { rows: List<List<Int>> }
+pub spec data Tags { rows: List<List<Int>> }
 
-pub spec fn Marks.new(picture: Picture, mark: fn(Int, Int) -> Int) -> Marks {
+pub spec fn Tags.new(picture: Picture, tag: fn(Int, Int) -> Int) -> Tags {
   opaque
 
   claim every y in 0..picture.height {
-    every x in 0..picture.width { result.at(x, y) == mark(x, y) }
+    every x in 0..picture.width { result.at(x, y) == tag(x, y) }
   }
 
-  Marks {
-    rows: range_list(0, picture.height).map(y => range_list(0, picture.width).map(x => mark(x, y))),
+  Tags {
+    rows: range_list(0, picture.height).map(y => range_list(0, picture.width).map(x => tag(x, y))),
   }
 }
 
-pub spec fn Marks.at(self, x: Int, y: Int) -> Int {
+pub spec fn Tags.at(self, x: Int, y: Int) -> Int {
   opaque
 
   if 0 <= y < @rows.size and 0 <= x < @rows[y].size { @rows[y][x] } else { 0 }
 }
 
-// Whether pixels of one feature that share a side always have the same mark.
-pub spec fn Marks.follow(self, picture: Picture) -> Bool {
+// Whether pixels of one feature that share a side always have the same tag.
+pub spec fn Tags.follow(self, picture: Picture) -> Bool {
   every y in 0..picture.height {
     every x in 0..picture.width { @follow_at(picture, x, y) }
   }
 }
 
-pub spec fn Marks.follow_at(self, picture: Picture, x: Int, y: Int) -> Bool {
+pub spec fn Tags.follow_at(self, picture: Picture, x: Int, y: Int) -> Bool {
   own = picture.at(x, y)
   own == 0
     or ((picture.at(x - 1, y) != own or @at(x - 1, y) == @at(x, y))
       and (picture.at(x, y - 1) != own or @at(x, y - 1) == @at(x, y)))
 }
 
-// Two pixels are in one region if no such marks can tell them apart. That's so just when a path of
+// Two pixels are in one region if no such tags can tell them apart. That's so just when a path of
 // their feature leads from one to the other, side to side.
 pub spec fn are_joined(picture: Picture, first: Pixel, x: Int, y: Int) -> Bool {
   opaque
 
   picture.at(first.x, first.y) != 0
     and picture.at(x, y) == picture.at(first.x, first.y)
-    and every marks: Marks {
-      if marks.follow(picture) { marks.at(first.x, first.y) == marks.at(x, y) }
+    and every tags: Tags {
+      if tags.follow(picture) { tags.at(first.x, first.y) == tags.at(x, y) }
     }
 }
 

@@ -8,8 +8,8 @@ import ./features { Feature, FeatureSet }
 import ./pictures { Picture }
 import ./raster { Side }
 import ./region_rules {
-  Marks, Pixel, are_joined, are_regions_of, covers, has_square, is_largest, is_reached,
-  is_region_of, is_square,
+  Tags, Pixel, are_joined, are_regions_of, covers, has_square, is_largest, is_reached, is_region_of,
+  is_square,
 }
 import ./runs { Plan, Run, start_of }
 
@@ -66,7 +66,7 @@ fn Finder.new(width: Side, enough: Size, picture: ProofOnly<Picture>) -> Finder 
   proved require picture.width == width
   claim result.is_at(0), result.y == 0, result.enough == enough, result.known.picture == picture
 
-  spec known = Known { picture, seeds: [], owners: Marks { rows: [] } }
+  spec known = Known { picture, seeds: [], owners: Tags { rows: [] } }
   Finder { enough, tops: List.filled(width + lanes, u16(0)), known: proof_only(known) }
 }
 

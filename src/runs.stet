@@ -336,7 +336,9 @@ pub spec fn are_bands(bands: [Rows<Run>], width: Int, height: Int) -> Bool {
     and every n, rows in bands { is_band(rows, width, height, n) }
 }
 
-// Each pixel has the set of its one feature, or is empty.
+// Each pixel has a set of features, which may be empty. A plan that's been matched has exactly one
+// at each pixel, and one from `sieve.spread` can have several. A function that needs just one, or
+// at most one, requires `Picture.is_full` or `Picture.has_no_mixes`.
 pub type Plan {
   pub readonly width: Side,
   pub readonly height: Side,

@@ -17,7 +17,7 @@ import ./textures { Texture }
 
 pub type MinPatch = Mm where 1 <= it <= 100
 
-// A solid mark can be felt if it's as wide as a braille dot.
+// A solid patch can be felt if it's as wide as a braille dot.
 const min_solid_patch: Mm = 1.5
 
 // A region's patch is the side of the largest square of texture that the gutter leaves in it.

@@ -41,9 +41,9 @@ test "a solid region that passes has a black square of 1.5 mm in print" (
     tiles =
       List.filled_by(16, n => Tile(Pattern(if n == region.feature { :solid } else { :blank }, 150)))
     drawn = samples.black_dots(render.map(samples.as_runs(plan), scale, tiles, 2))
-    marks =
+    inked =
       plain.raster(drawn.width, drawn.height, (x, y) => u16(1) << Int(plain.pixel(drawn, x, y)))
-    expect plain.find_regions(marks).any(mark => mark.feature == 1 and mark.square >= 9)
+    expect plain.find_regions(inked).any(patch => patch.feature == 1 and patch.square >= 9)
   }
 }
 

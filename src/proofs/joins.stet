@@ -26,24 +26,22 @@ pub proof fn joined_in_region(picture: Picture, one: Pixel, other: Pixel) {
   claim are_joined(picture, whole, :side, one, other)
     == region_rules.are_joined(picture, one, other.x, other.y)
 
-  prove every marks: Marks {
-    follow(marks, picture, whole, :side) == marks.follow(picture)
-  } by {
-    prove if follow(marks, picture, whole, :side) { marks.follow(picture) }
-    prove if marks.follow(picture) { follow(marks, picture, whole, :side) } by {
+  prove every tags: Tags { follow(tags, picture, whole, :side) == tags.follow(picture) } by {
+    prove if follow(tags, picture, whole, :side) { tags.follow(picture) }
+    prove if tags.follow(picture) { follow(tags, picture, whole, :side) } by {
       prove every y in 0..picture.height {
         every x in 0..picture.width {
           if picture.at(x, y) != 0 and picture.at(x + 1, y) == picture.at(x, y) {
-            marks.at(x + 1, y) == marks.at(x, y)
+            tags.at(x + 1, y) == tags.at(x, y)
           }
         }
       } by {
-        prove marks.follow_at(picture, x + 1, y)
+        prove tags.follow_at(picture, x + 1, y)
       }
     }
   }
 
-  sets = Marks(picture, (x, y) => picture.at(x, y))
+  sets = Tags(picture, (x, y) => picture.at(x, y))
   prove sets.follow(picture)
 }
 
@@ -116,28 +114,26 @@ spec fn links_all(links: UnionFind, pieces: [Piece], contact: Contact, count: In
   }
 }
 
-spec fn mark_of(marks: Marks, pieces: [Piece], n: Int) -> Int {
-  if pieces.get(n) is some(piece) { marks.at(piece.left, piece.y) } else { 0 }
+spec fn tag_of(tags: Tags, pieces: [Piece], n: Int) -> Int {
+  if pieces.get(n) is some(piece) { tags.at(piece.left, piece.y) } else { 0 }
 }
 
-spec fn agree_where_met(marks: Marks, pieces: [Piece], contact: Contact) -> Bool {
+spec fn agree_where_met(tags: Tags, pieces: [Piece], contact: Contact) -> Bool {
   opaque
 
   every n in 0..pieces.size {
     every k in 0..n {
-      if pieces[k].meets(pieces[n], contact) {
-        mark_of(marks, pieces, k) == mark_of(marks, pieces, n)
-      }
+      if pieces[k].meets(pieces[n], contact) { tag_of(tags, pieces, k) == tag_of(tags, pieces, n) }
     }
   }
 }
 
 // Whether pieces are only linked through others that meet.
 spec fn links_only(links: UnionFind, pieces: [Piece], contact: Contact) -> Bool {
-  every marks: Marks {
-    if agree_where_met(marks, pieces, contact) {
+  every tags: Tags {
+    if agree_where_met(tags, pieces, contact) {
       every n in 0..pieces.size {
-        mark_of(marks, pieces, links.smallest_in_set(n)) == mark_of(marks, pieces, n)
+        tag_of(tags, pieces, links.smallest_in_set(n)) == tag_of(tags, pieces, n)
       }
     }
   }
@@ -167,42 +163,42 @@ proof fn one_more_link(
 // ### Labels
 
 proof fn same_along(
-  marks: Marks,
+  tags: Tags,
   picture: Picture,
   area: Area,
   contact: Contact,
   piece: Piece,
   x: Int,
 ) {
-  require follow(marks, picture, area, contact),
+  require follow(tags, picture, area, contact),
     is_piece(piece, picture, area),
     piece.left <= x < piece.right
   decreases x - piece.left
-  claim marks.at(x, piece.y) == marks.at(piece.left, piece.y)
+  claim tags.at(x, piece.y) == tags.at(piece.left, piece.y)
 
-  if x > piece.left { same_along(marks, picture, area, contact, piece, x - 1) }
+  if x > piece.left { same_along(tags, picture, area, contact, piece, x - 1) }
 }
 
 proof fn same_where_met(
-  marks: Marks,
+  tags: Tags,
   picture: Picture,
   area: Area,
   contact: Contact,
   above: Piece,
   below: Piece,
 ) {
-  require follow(marks, picture, area, contact), above.meets(below, contact)
+  require follow(tags, picture, area, contact), above.meets(below, contact)
   require is_piece(above, picture, area),
     is_piece(below, picture, area),
     above.left < above.right,
     below.left < below.right
 
-  claim marks.at(above.left, above.y) == marks.at(below.left, below.y)
+  claim tags.at(above.left, above.y) == tags.at(below.left, below.y)
 
   x = min(max(above.left, below.left), below.right - 1)
   near_x = min(max(above.left, below.left), above.right - 1)
-  same_along(marks, picture, area, contact, below, x)
-  same_along(marks, picture, area, contact, above, near_x)
+  same_along(tags, picture, area, contact, below, x)
+  same_along(tags, picture, area, contact, above, near_x)
 }
 
 spec fn Labels.come_from(
@@ -242,34 +238,32 @@ proof fn in_contact(
   claim labels.label(near_x, near_y) == labels.label(x, y)
 }
 
-// Marks can't tell a pixel from the piece that it's labeled with.
-proof fn mark_of_label(
+// Tags can't tell a pixel from the piece that it's labeled with.
+proof fn tag_of_label(
   labels: Labels,
   links: UnionFind,
   picture: Picture,
   area: Area,
   contact: Contact,
-  marks: Marks,
+  tags: Tags,
   pixel: Pixel,
 ) {
-  require labels.come_from(links, picture, area, contact), follow(marks, picture, area, contact)
+  require labels.come_from(links, picture, area, contact), follow(tags, picture, area, contact)
   require labels.label(pixel.x, pixel.y) >= 0
 
-  claim marks.at(pixel.x, pixel.y) == mark_of(marks, labels.pieces, labels.label(pixel.x, pixel.y))
+  claim tags.at(pixel.x, pixel.y) == tag_of(tags, labels.pieces, labels.label(pixel.x, pixel.y))
 
   pieces = labels.pieces
   prove every n in 0..pieces.size {
     every k in 0..n {
-      if pieces[k].meets(pieces[n], contact) {
-        mark_of(marks, pieces, k) == mark_of(marks, pieces, n)
-      }
+      if pieces[k].meets(pieces[n], contact) { tag_of(tags, pieces, k) == tag_of(tags, pieces, n) }
     }
   } by {
-    same_where_met(marks, picture, area, contact, pieces[k], pieces[n])
+    same_where_met(tags, picture, area, contact, pieces[k], pieces[n])
   }
 
   own = piece_at(pieces, pixel.x, pixel.y)
-  same_along(marks, picture, area, contact, pieces[own], pixel.x)
+  same_along(tags, picture, area, contact, pieces[own], pixel.x)
 }
 
 proof fn all_labels(
@@ -287,13 +281,13 @@ proof fn all_labels(
       == (picture.at(pixel.x, pixel.y) != 0 and area.has(pixel.x, pixel.y))
   }
 
-  as_marks = Marks(picture, (x, y) => labels.label(x, y))
+  as_tags = Tags(picture, (x, y) => labels.label(x, y))
   prove every y in 0..picture.height {
     every x in 0..picture.width {
       every near_y in y - 1..y + 1 {
         every near_x in x - 1..x + 2 {
           if are_in_contact(picture, area, contact, x, y, near_x, near_y) {
-            as_marks.at(near_x, near_y) == as_marks.at(x, y)
+            as_tags.at(near_x, near_y) == as_tags.at(x, y)
           }
         }
       }
@@ -311,13 +305,13 @@ proof fn all_labels(
     }
   } by {
     if labels.label(one.x, one.y) == labels.label(other.x, other.y) {
-      prove every marks: Marks {
-        if follow(marks, picture, area, contact) {
-          marks.at(one.x, one.y) == marks.at(other.x, other.y)
+      prove every tags: Tags {
+        if follow(tags, picture, area, contact) {
+          tags.at(one.x, one.y) == tags.at(other.x, other.y)
         }
       } by {
-        mark_of_label(labels, links, picture, area, contact, marks, one)
-        mark_of_label(labels, links, picture, area, contact, marks, other)
+        tag_of_label(labels, links, picture, area, contact, tags, one)
+        tag_of_label(labels, links, picture, area, contact, tags, other)
       }
     }
   }

@@ -115,17 +115,17 @@ proof fn one_label(labels: Labels, picture: Picture, y: Int, start: Int, end: In
   }
 }
 
-// Whether the labels that are marked are some of a part's, with all before `end_x` and `end_y`.
-spec fn are_seen(is_marked: [Bool], part: Picture, labels: Labels, end_x: Int, end_y: Int) -> Bool {
+// Whether `has_part` is true of some of a part's labels, with all before `end_x` and `end_y`.
+spec fn are_seen(has_part: [Bool], part: Picture, labels: Labels, end_x: Int, end_y: Int) -> Bool {
   (every y in 0..part.height {
     every x in 0..part.width {
       if part.at(x, y) != 0 and (y < end_y or (y == end_y and x < end_x)) {
-        is_marked.get(labels.label(x, y)) == true
+        has_part.get(labels.label(x, y)) == true
       }
     }
   })
-    and every label in 0..is_marked.size {
-      if is_marked[label] { is_in(label, part, labels) }
+    and every label in 0..has_part.size {
+      if has_part[label] { is_in(label, part, labels) }
     }
 }
 
@@ -167,11 +167,11 @@ spec fn is_without(
   picture: Picture,
   y: Int,
   labels: Labels,
-  is_marked: [Bool],
+  has_part: [Bool],
   end: Int,
 ) -> Bool {
   is_row(row, end) and every x in 0..end {
-    set_at(row, x) == if is_marked.get(labels.label(x, y)) == true { 0 } else { picture.at(x, y) }
+    set_at(row, x) == if has_part.get(labels.label(x, y)) == true { 0 } else { picture.at(x, y) }
   }
 }
 
@@ -179,14 +179,14 @@ proof fn reached(
   picture: Picture,
   part: Picture,
   labels: Labels,
-  is_marked: [Bool],
+  has_part: [Bool],
   x: Int,
   y: Int,
 ) {
   require are_labels(labels, picture), is_part(part, picture), picture.has_pixel(x, y)
-  require are_seen(is_marked, part, labels, 0, part.height)
+  require are_seen(has_part, part, labels, 0, part.height)
 
-  claim (is_marked.get(labels.label(x, y)) == true) == reaches(picture, part, x, y)
+  claim (has_part.get(labels.label(x, y)) == true) == reaches(picture, part, x, y)
 
   prove every other_y in 0..picture.height {
     every other_x in 0..picture.width {

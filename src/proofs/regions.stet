@@ -100,7 +100,7 @@ proof fn still_covered(part: Region, whole: Region, picture: Picture, x: Int, y:
 // ### What a Finder knows
 
 // Each piece has a pixel that it began with, and each pixel that's been read has a piece.
-spec data Known { picture: Picture, seeds: List<Pixel>, owners: Marks }
+spec data Known { picture: Picture, seeds: List<Pixel>, owners: Tags }
 
 spec fn Known.root_at(self, links: UnionFind, x: Int, y: Int) -> Int {
   links.smallest_in_set(@owners.at(x, y))
@@ -324,7 +324,7 @@ spec fn Known.with_segment(self, segment: Segment, y: Int) -> Known {
   Known {
     picture: @picture,
     seeds: if segment.piece == @seeds.size { @seeds + [segment.start(y)] } else { @seeds },
-    owners: Marks(@picture, (x, row) => if row == y and segment.left <= x < segment.right {
+    owners: Tags(@picture, (x, row) => if row == y and segment.left <= x < segment.right {
       Int(segment.piece)
     } else {
       @owners.at(x, row)
@@ -674,7 +674,7 @@ proof fn owned_pixel(finder: Finder, x: Int, y: Int) {
   claim are_joined(picture, finder.known.seeds[owner], x, y)
 }
 
-// The roots are marks that follow the picture, so a region has just one.
+// The roots are tags that follow the picture, so a region has just one.
 proof fn one_root(finder: Finder, pixel: Pixel, x: Int, y: Int) {
   spec known = finder.known
 
@@ -682,7 +682,7 @@ proof fn one_root(finder: Finder, pixel: Pixel, x: Int, y: Int) {
 
   claim known.root_at(finder.links, x, y) == known.root_at(finder.links, pixel.x, pixel.y)
 
-  roots = Marks(known.picture, (column, row) => known.root_at(finder.links, column, row))
+  roots = Tags(known.picture, (column, row) => known.root_at(finder.links, column, row))
   prove every row in 0..known.picture.height {
     every column in 0..known.picture.width { roots.follow_at(known.picture, column, row) }
   }
