@@ -4,11 +4,12 @@ import parallel
 import ./assignment { Assignment }
 import ./confusions { Confusions }
 import ./covered
+import ./doubts { Doubts }
 import ./key
 import ./legend { Entry, Legend }
 import ./lost
 import ./mark { Mark, Misplaced, Spot }
-import ./matching { Matched, Misread, Strays }
+import ./matching { Matched }
 import ./openings
 import ./paper { Dpi, Mm, Scale }
 import ./promises
@@ -47,9 +48,7 @@ pub data Conversion {
   lost: List<SmallRegion>,
   openings: List<SmallRegion>,
   covered: List<SmallRegion>,
-  unsure: Int,
-  strays: Strays?,
-  misread: Misread?,
+  doubts: Doubts,
 }
 
 // The sheet that would have more dots on a side than a sheet can.
@@ -102,9 +101,7 @@ pub fn convert(
 
   // The report gets the legend's names, and all the doubts about the plan's colors.
   claim if succeeds {
-    result.entries == legend.entries
-      and (result.unsure, result.strays) == (matched.unsure, matched.strays)
-      and result.misread == matched.misread
+    result.entries == legend.entries and result.doubts == matched.doubts
   }
 
   Settings { width, dpi, gutter, min_patch, line_width, .. } = settings
@@ -144,9 +141,7 @@ pub fn convert(
     marked,
     entries: legend.entries,
     assigned,
-    unsure: matched.unsure,
-    strays: matched.strays,
-    misread: matched.misread,
+    doubts: matched.doubts,
   }
 }
 

@@ -8,6 +8,7 @@ part proofs/matching
 
 import ./bands { Band, Banded, ColorRun, color_start }
 import ./color_rules { Drawing }
+import ./doubts { Doubts, Misread, Strays }
 import ./features { Feature, FeatureSet }
 import ./legend { Swatch }
 import ./pictures { Picture }
@@ -22,15 +23,7 @@ const blend_radius = 2
 // A blend depends on the sure pixels near it, and whether they're sure on the pixels near them.
 expect bands.overlap == 2 * blend_radius
 
-// `unsure` counts the smoothed edges and the pixels that are close to no swatch. Some of those may
-// be strays, which can't be blends of their sure neighbors. That usually means that a color was
-// left out of the legend. Others may be misread, and leave a gap in the line.
-pub type Matched {
-  pub readonly plan: Plan,
-  pub readonly unsure: Int,
-  pub readonly strays: Strays?,
-  pub readonly misread: Misread?,
-}
+pub type Matched { pub readonly plan: Plan, pub readonly doubts: Doubts }
   claim @plan.picture().is_full()
 
 // The band's own rows, in which each pixel has one feature.
@@ -48,22 +41,6 @@ spec fn is_full_row(row: [Run], width: Int) -> Bool {
   every x in 0..width { features.is_single(set_at(row, x)) }
 }
 
-type Doubts { unsure: Int = 0, strays: Strays? = none, misread: Misread? = none }
-
-// How many strays there are, and the place and color of the first.
-pub data Strays { count: Int, x: Int, y: Int, color: Rgb }
-
-fn add_strays(edit strays: Strays?, later: Strays) {
-  if edit strays is some(earlier) { earlier.count += later.count } else { strays = later }
-}
-
-// How many pixels in the line's colors end up with another name, and the place of the first.
-pub data Misread { line: Feature, count: Int, x: Int, y: Int }
-
-fn add_misread(edit misread: Misread?, later: Misread) {
-  if edit misread is some(earlier) { earlier.count += later.count } else { misread = later }
-}
-
 // The bands come from several cores, so it checks that they're all there, and in order.
 pub fn join(take picture: Banded<MatchedBand>) -> Matched {
   require picture.bands.size == picture.height.ceil_div(runs.band_rows)
@@ -73,8 +50,9 @@ pub fn join(take picture: Banded<MatchedBand>) -> Matched {
 
   claim result.plan.width == picture.width, result.plan.height == picture.height
   claim every n, band in picture.bands { result.plan.bands.get(n) == band.rows }
-  claim (result.strays is not none) == any band in picture.bands { band.doubts.strays is not none }
-  claim (result.misread is not none)
+  claim (result.doubts.strays is not none)
+    == any band in picture.bands { band.doubts.strays is not none }
+  claim (result.doubts.misread is not none)
     == any band in picture.bands { band.doubts.misread is not none }
 
   spec given = picture.bands
@@ -87,16 +65,14 @@ pub fn join(take picture: Banded<MatchedBand>) -> Matched {
     invariant (doubts.strays is not none) == any k in 0..n { given[k].doubts.strays is not none }
     invariant (doubts.misread is not none) == any k in 0..n { given[k].doubts.misread is not none }
 
-    doubts.unsure += band.doubts.unsure
-    if band.doubts.strays is some(strays) { add_strays(edit doubts.strays, strays) }
-    if band.doubts.misread is some(misread) { add_misread(edit doubts.misread, misread) }
+    doubts.add(band.doubts)
     all.push(band.into_rows())
   }
 
   plan = Plan(width, height, all)
   prove every y in 0..height { is_full_row(plan.line(y), width) }
 
-  Matched { plan, unsure: doubts.unsure, strays: doubts.strays, misread: doubts.misread }
+  Matched { plan, doubts }
 }
 
 fn MatchedBand.is_band_of(self, width: Side, height: Side, number: Int) -> Bool {
@@ -165,7 +141,7 @@ pub fn match_band(band: Band, swatches: [Swatch], line: Feature?) -> MatchedBand
     }
 
     if line is some(feature) and named.row(n) != sure.row(n) {
-      find_misread(named.row(n), rough.settled, feature, first + n, edit doubts.misread)
+      find_misread(named.row(n), rough.settled, feature, first + n, edit doubts)
     }
   }
 
@@ -178,11 +154,12 @@ pub fn match_band(band: Band, swatches: [Swatch], line: Feature?) -> MatchedBand
 }
 
 // Adds the pixels of row `y` that were named as the line, and were settled as something else.
-fn find_misread(named: [Run], settled: [Run], line: Feature, y: Int, edit misread: Misread?) {
+fn find_misread(named: [Run], settled: [Run], line: Feature, y: Int, edit doubts: Doubts) {
   spec width = width_of(named)
   proved require is_row(named, width), is_row(settled, width)
-  claim (misread is not none)
-    == (old misread is not none or any x in 0..width {
+  claim doubts.strays == old doubts.strays
+  claim (doubts.misread is not none)
+    == (old doubts.misread is not none or any x in 0..width {
       (set_at(named, x) & ~set_at(settled, x)) == features.only(line)
     })
 
@@ -190,12 +167,13 @@ fn find_misread(named: [Run], settled: [Run], line: Feature, y: Int, edit misrea
   var start = 0
   for n, run in taken {
     invariant start == start_of(taken, n)
-    invariant (misread is not none)
-      == (old misread is not none or any x in 0..start { set_at(taken, x) == features.only(line) })
+    invariant (doubts.misread is not none)
+      == (old doubts.misread is not none
+        or any x in 0..start { set_at(taken, x) == features.only(line) })
 
     proof runs.pixels_of_run(taken, n)
     if run.set == features.only(line) {
-      add_misread(edit misread, Misread { line, count: run.end - start, x: start, y })
+      doubts.add_misread(Misread { line, count: run.end - start, x: start, y })
     }
 
     start = run.end
@@ -597,6 +575,7 @@ simd fn RoughMatches.settle(
 ) {
   proved require @is_collected(drawing, y, drawing.width), mixes.swatches == drawing.swatches
   claim is_matched_row(@settled, drawing, y), mixes.swatches == drawing.swatches
+  claim doubts.misread == old doubts.misread
   claim (doubts.strays is not none)
     == (old doubts.strays is not none or any x in 0..drawing.width { drawing.is_stray(x, y) })
 
@@ -619,7 +598,7 @@ simd fn RoughMatches.settle(
       prove drawing.is_stray(start, y) == not has_bit(blends, lane)
       doubts.unsure += run.end - start
       if ((blends >> lane) & 1) == 0 {
-        add_strays(edit doubts.strays, Strays {
+        doubts.add_strays(Strays {
           count: run.end - start,
           x: start,
           y: plan_y,

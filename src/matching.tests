@@ -17,8 +17,8 @@ const three_swatches: List<Swatch> = [
 ]
 
 fn match_colors(picture: Raster<Rgb>, swatches: [Swatch]) -> plain.Matched {
-  Matched { plan, unsure, strays, .. } = samples.matched(picture, swatches)
-  plain.Matched { plan: samples.as_pixels(plan), unsure, strays }
+  Matched { plan, doubts } = samples.matched(picture, swatches)
+  plain.Matched { plan: samples.as_pixels(plan), unsure: doubts.unsure, strays: doubts.strays }
 }
 
 fn match_row(colors: [Rgb]) -> plain.Matched {

@@ -1,8 +1,8 @@
 // The plain version: slow, obvious code that works one pixel at a time. The vector code is tested
 // against it, so it must never call that code.
+import ./doubts { Strays }
 import ./joins { Area }
 import ./legend { Swatch }
-import ./matching { Strays }
 import ./pixels { Raster }
 import ./regions { Region }
 import ./samples { AnyPlan }

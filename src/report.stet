@@ -12,8 +12,8 @@ pub fn warnings(made: Conversion) -> List<Text> {
   claim result.size
     == made.assigned.conflicts.size
       + Int(not made.assigned.is_best)
-      + Int(made.strays is not none)
-      + Int(made.misread is not none)
+      + Int(made.doubts.strays is not none)
+      + Int(made.doubts.misread is not none)
       + Int(made.openings.size > 0)
 
   var lines = made.assigned.conflicts.map(pair => {
@@ -24,14 +24,14 @@ pub fn warnings(made: Conversion) -> List<Text> {
     lines.push("The search for textures was cut short, so others may have fewer conflicts.")
   }
 
-  if made.strays is some(strays) {
+  if made.doubts.strays is some(strays) {
     first = "#{strays.color.hex(6)} at pixel {strays.x},{strays.y}"
     lines.push(
       "Not in the legend: {strays.count.with_noun("pixel", "pixels")}, starting with {first}."
     )
   }
 
-  if made.misread is some(misread) {
+  if made.doubts.misread is some(misread) {
     (name, count) = (made.entries[misread.line].name, misread.count.with_noun("pixel", "pixels"))
     first = "pixel {misread.x},{misread.y}"
     lines.push("Read as an edge, not as {name}: {count}, starting at {first}.")
@@ -54,8 +54,10 @@ pub fn summary(made: Conversion) -> Text {
 
   for feature in 0..made.entries.size { lines.push("  {describe(made, feature)}") }
   if made.marked is not none { lines.push("  {mark.name} (mark)") }
-  if made.unsure > 0 {
-    lines.push("Pixels that had only a rough match in the legend: {made.unsure.with_commas()}.")
+  if made.doubts.unsure > 0 {
+    lines.push(
+      "Pixels that had only a rough match in the legend: {made.doubts.unsure.with_commas()}."
+    )
   }
 
   listed = made.small.size + made.lost.size + made.openings.size + made.covered.size
