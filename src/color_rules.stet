@@ -1,6 +1,6 @@
 // The rules for matching colors, a pixel at a time, as NOTES.md words them. This is the plain
 // version that the claims compare the fast code with, so it must never call that code.
-import ./bands { ColorRun, color_at }
+import ./bands { Band, ColorRun, color_at }
 import ./features { Feature, FeatureSet }
 import ./legend { Swatch }
 import ./pictures { Picture }
@@ -10,9 +10,20 @@ import ./runs { Rows }
 // A colored picture, and the legend to read it by.
 pub spec data Drawing { width: Int, rows: Rows<ColorRun>, swatches: List<Swatch> }
 
+pub spec fn drawing_of(band: Band, swatches: [Swatch]) -> Drawing {
+  Drawing { width: band.width, rows: band.rows, swatches }
+}
+
 pub spec fn Drawing.height(self) -> Int { @rows.starts.size - 1 }
 
 pub spec fn Drawing.color(self, x: Int, y: Int) -> Rgb { color_at(@rows.line(y), x) }
+
+// Whether some runs are the colors of row `y`.
+pub spec fn is_drawn_row(colors: [ColorRun], drawing: Drawing, y: Int) -> Bool {
+  0 <= y < drawing.height()
+    and colors == drawing.rows.line(y)
+    and bands.is_color_row(colors, drawing.width)
+}
 
 // A pixel within 12 of a swatch is named by the nearest one.
 pub spec fn Drawing.named(self) -> Picture {

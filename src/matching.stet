@@ -7,14 +7,15 @@
 part proofs/matching
 
 import ./bands { Band, Banded, ColorRun, color_start }
-import ./color_rules { Drawing }
+import ./close_colors
+import ./color_rules { Drawing, drawing_of, is_drawn_row }
 import ./doubts { Doubts, Misread, Strays }
 import ./features { Feature, FeatureSet }
 import ./legend { Swatch }
 import ./pictures { Picture }
 import ./raster { Rgb, Side }
 import ./runs { Plan, Rows, Run, is_row, set_at, start_of, width_of }
-import ./shades { Mixes, lanes }
+import ./shades { Mixes, block, lanes }
 import ./window { Window }
 
 // How many pixels a blend can be from the sure ones that it's made of.
@@ -81,10 +82,6 @@ fn MatchedBand.is_band_of(self, width: Side, height: Side, number: Int) -> Bool 
 
 fn MatchedBand.into_rows(take self) -> Rows<Run> { take @rows }
 
-pub spec fn drawing_of(band: Band, swatches: [Swatch]) -> Drawing {
-  Drawing { width: band.width, rows: band.rows, swatches }
-}
-
 // Whether some runs have the features that the rules give to row `y`.
 pub spec fn is_matched_row(row: [Run], drawing: Drawing, y: Int) -> Bool {
   is_row(row, drawing.width)
@@ -114,7 +111,7 @@ pub fn match_band(band: Band, swatches: [Swatch], line: Feature?) -> MatchedBand
   claim (result.doubts.strays is not none) == has_stray(drawing, own, own + count)
   claim (result.doubts.misread is not none) == has_misread(drawing, line, own, own + count)
 
-  named = match_close(band, swatches)
+  named = close_colors.name(band, swatches)
   sure = without_smoothed(band, named, swatches)
   var window =
     Window(band.width, sure.count(), blend_radius, blend_radius, proof_only(drawing.sure()), 0)
@@ -202,76 +199,6 @@ pub proof fn band_in_the_whole(band: Band, whole: Drawing, y: Int) {
   } by {
     color_rules.far_from_a_cut(drawing, whole, band.first(), x, y - band.first())
   }
-}
-
-// Leaves the empty set at each pixel that's close to no swatch.
-simd fn match_close(band: Band, swatches: [Swatch]) -> Rows<Run> {
-  spec drawing = drawing_of(band, swatches)
-  claim drawing.named().has_rows(result, drawing.height())
-
-  picture = band.rows
-  sets = close_sets(picture.items, swatches)
-  var named = Rows { items: List.filled(picture.items.size, Run { end: 0, set: 0 }) }, count = 0
-  for y in 0..picture.count() {
-    invariant drawing.named().has_rows(named, y)
-    invariant count == named.starts[y], every start in named.starts { start <= count }
-
-    (first, end) = (picture.starts[y], picture.starts[y + 1])
-    added =
-      name_row(picture.items[first..end], sets[first..end], edit named.items[count..], swatches)
-    count += added
-    named.starts.push(count)
-  }
-
-  named.items.truncate(count)
-  named
-}
-
-// The feature that each run is close to, and then some to spare.
-inline fn close_sets(all: [ColorRun], swatches: [Swatch]) -> List<FeatureSet> {
-  claim result.size >= all.size
-  claim every n, run in all { result[n] == close_feature(run.color, swatches) }
-
-  var colors = all.map(run => run.color), sets = List.filled(all.size.round_up(lanes), u16(0))
-  colors.grow_to(sets.size, 0)
-  for at in 0..sets.size by lanes {
-    found = shades.nearest(block(colors, at), swatches, [features.all; lanes], shades.close)
-    sets[at..at + lanes].copy_from(found)
-  }
-
-  sets
-}
-
-// Joins the neighbors that have one set, and returns how many runs that leaves.
-inline fn name_row(
-  row: [ColorRun],
-  sets: [FeatureSet],
-  edit named: [Run],
-  _swatches: [Swatch],
-) -> Size {
-  spec width = color_start(row, row.size)
-  proved require bands.is_color_row(row, width), sets.size == row.size
-  proved require every n, run in row { sets[n] == close_feature(run.color, _swatches) }
-  claim result <= named.size, is_named(named[..result], row, width, _swatches)
-
-  var count: Size = 0, last = -1
-  for n, run in row {
-    invariant last == if count == 0 { -1 } else { Int(named[count - 1].set) }
-
-    count += Int(sets[n] != last)
-    named[count - 1] = Run { end: u16(run.end), set: sets[n] }
-    last = sets[n]
-  }
-
-  count
-}
-
-inline fn block<T: Plain>(items: [T], at: Size) -> [T; lanes] {
-  claim at + lanes <= items.size, every k in 0..lanes { identical(result[k], items[at + k]) }
-
-  var found = [items[at]; lanes]
-  found.copy_from(items[at..at + lanes])
-  found
 }
 
 // Takes the names from smoothed edges: pixels that are in no two-by-two block of their own feature,

@@ -211,3 +211,12 @@ inline fn distance(first: Rgb, second: Rgb) -> i32 {
   blue = channel(first, 0) - channel(second, 0)
   red * red + green * green + blue * blue
 }
+
+// The items that fill a vector, from `at` on.
+pub inline fn block<T: Plain>(items: [T], at: Size) -> [T; lanes] {
+  claim at + lanes <= items.size, every k in 0..lanes { identical(result[k], items[at + k]) }
+
+  var found = [items[at]; lanes]
+  found.copy_from(items[at..at + lanes])
+  found
+}

@@ -42,22 +42,6 @@ proof fn less_one_feature(set: FeatureSet, other: FeatureSet) {
   claim (set & ~other) == if set == other { 0 } else { set } by bits
 }
 
-spec fn close_feature(color: Rgb, swatches: [Swatch]) -> FeatureSet {
-  color_rules.nearest_feature(color, swatches, features.all, 144)
-}
-
-spec fn is_named(named: [Run], colors: [ColorRun], width: Int, swatches: [Swatch]) -> Bool {
-  is_row(named, width) and every x in 0..width {
-    set_at(named, x) == close_feature(bands.color_at(colors, x), swatches)
-  }
-}
-
-spec fn is_drawn_row(colors: [ColorRun], drawing: Drawing, y: Int) -> Bool {
-  0 <= y < drawing.height()
-    and colors == drawing.rows.line(y)
-    and bands.is_color_row(colors, drawing.width)
-}
-
 // Whether a row has the names of the smoothed pixels before column `end`, and nothing else.
 spec fn has_smoothed(row: [Run], drawing: Drawing, y: Int, end: Int) -> Bool {
   is_row(row, width_of(row)) and width_of(row) <= end and every x in 0..end {
