@@ -1,6 +1,8 @@
 import random { Rng }
+import ./doubts { Strays }
 import ./pixels { Raster }
 import ./plain
+import ./raster { Rgb }
 import ./samples { AnyPlan }
 
 const red: Rgb = 0xff0000
