@@ -115,9 +115,9 @@ pub fn convert(
   plan = if widened is some(made) { made.plan } else { drawn }
   assigned = assign_textures(plan, legend, confusions, gauge)
   refuse_to_cut_solid(plan, marked, gauge, assigned.textures)
-  (sheets, small) = parallel.both_complete(
+  (sheets, survey) = parallel.both_complete(
     () => draw_sheets(plan, widened?.bare, marked, legend, assigned.textures, gauge, line_width),
-    () => gauge.list(plan, assigned.textures, marked),
+    () => gauge.survey(plan, assigned.textures),
   )
 
   Sheets { map, key: key_sheet } = take sheets
@@ -125,17 +125,20 @@ pub fn convert(
     promises.map_of_strip(map, drawn.picture(), made, marked, settings, gauge, assigned.textures)
   }
 
+  var measured = survey
+  covered_regions = if marked is some(placed) {
+    covered.apply(placed, plan, edit measured, gauge, assigned.textures)
+  } else {
+    []
+  }
+
   Conversion {
     map,
     key: key_sheet,
-    small,
+    small: take measured.small,
     lost: if widened is some(made) { list_lost(drawn, made, assigned.textures, gauge) } else { [] },
     openings: if widened is some(made) { list_openings(made, gauge) } else { [] },
-    covered: if marked is some(placed) {
-      covered.list(plan, placed, gauge, assigned.textures)
-    } else {
-      []
-    },
+    covered: covered_regions,
     gauge,
     line,
     marked,

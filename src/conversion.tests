@@ -129,7 +129,7 @@ test "a mark is refused just when it would take a dot of solid, at any scale" (s
 }
 
 // The regions and the narrow parts in which the clearing leaves no square as large as their patch.
-fn plainly_erased(plan: Raster<u16>, unmarked: Conversion, clearing: Area) -> List<Region> {
+fn plainly_spoiled(plan: Raster<u16>, unmarked: Conversion, clearing: Area) -> List<Region> {
   Gauge { scale, margin, .. } = unmarked.gauge
   margins = unmarked.gauge.plan_margins()
   sides = unmarked.assigned.textures.map(texture => Int(unmarked.gauge.felt_side(texture)))
@@ -162,7 +162,7 @@ fn is_on_paper(small: SmallRegion, plan: Raster<u16>, made: Conversion, clearing
   plain.find_regions(left).any(piece => paper.millimeters(piece.square, dpi) >= small.patch)
 }
 
-test "a mark changes a row just by the patch that it erases, at any scale" (seed: u32) {
+test "a mark changes a row just by the patch that it takes, at any scale" (seed: u32) {
   set_time_limit(120s)
   var rng = random.new(seed)
   meanings = legend.parse("color,name,texture\nwhite,Hall,blank\nblue,Fish,\nred,Shop,")
@@ -181,8 +181,8 @@ test "a mark changes a row just by the patch that it erases, at any scale" (seed
     }
   }
 
-  erased = plainly_erased(plan, unmarked, clearing).filter(region => region.feature != 0)
+  spoiled = plainly_spoiled(plan, unmarked, clearing).filter(region => region.feature != 0)
   expect made.small == unmarked.small.map(small => {
-    if erased.has(small.region) { SmallRegion { ..small, patch: 0 } } else { small }
+    if spoiled.has(small.region) { SmallRegion { ..small, patch: 0 } } else { small }
   })
 }

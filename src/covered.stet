@@ -1,95 +1,74 @@
-// Finds the regions that the mark's clearing takes too much of: those that could be felt until
-// then, and the small ones that lose their patch.
-part proofs/covered
-
-import ./features { Feature }
-import ./gutters { Margins }
+// Finds the regions that the mark's clearing takes too much of. A region is *spoiled* if the
+// clearing leaves no square of it with the patch that it needs, or with the patch that it has if
+// that's less. One that could be felt until then is *covered*, and a small one loses its patch.
+import parallel
+import ./features { FeatureSet }
 import ./joins { Area, Labels, Piece }
-import ./lost
 import ./mark { Mark }
 import ./paper { Mm }
-import ./pictures { Picture }
 import ./plans
-import ./raster { max_side }
 import ./regions { Region }
-import ./runs { Plan }
-import ./sieve { Sieve }
+import ./runs { Plan, Run, is_row, width_of }
 import ./textures { Texture }
-import ./too_small { Gauge, SmallRegion }
+import ./too_small { Gauge, SmallRegion, Survey }
+import ./window { RecentRows }
 
-// `assigned` has a texture for each feature.
-pub fn list(plan: Plan, placed: Mark, gauge: Gauge, assigned: [Texture]) -> List<SmallRegion> {
-  require assigned.size <= features.max_features
-  proved require plan.picture().is_full()
+// Takes the patch from each row of the survey whose region or narrow part is spoiled, and returns
+// the regions that are covered. `assigned` has a texture for each feature.
+pub fn apply(
+  placed: Mark,
+  plan: Plan,
+  edit survey: Survey,
+  gauge: Gauge,
+  assigned: [Texture],
+) -> List<SmallRegion> {
+  claim too_small.have_same_regions(survey.small, old survey.small)
 
-  near = placed.pixels(gauge.scale)
+  (whole, parts) = parallel.both_complete(
+    () => spoiled(plan, survey.regions, placed, gauge, assigned),
+    () => spoiled(survey.narrow, survey.parts, placed, gauge, assigned),
+  )
 
-  // A region is safe if it keeps a pixel here. Of a feature that the clearing takes ink from,
-  // that's just the bottom right pixel of each felt square that's spared.
-  var safe = plan
-  for feature, texture in assigned {
-    invariant lost.is_part(safe.picture(), plan.picture())
-
-    if texture is :blank | :line or not plans.has_in(plan, feature, near) { continue }
-    spec before = safe.picture()
-    corners =
-      plans.merged(safe, all_but_corners(plan, feature, gauge.felt_side(texture)), :difference)
-    safe =
-      plans.without(corners, features.only(feature), spoiled(placed, gauge, gauge.needed(texture)))
-    proof less_is_part(plan.picture(), before, corners.picture())
-    proof less_is_part(plan.picture(), corners.picture(), safe.picture())
+  all = Set.of(whole + parts)
+  for edit small in survey.small {
+    if all.has(small.region) { small.patch = 0 }
   }
 
-  // A region that was too small to begin with is listed already.
-  regions.find(lost.regions_without(plan, safe), max_side).filter_map(region => {
+  whole.filter_map(region => {
     texture = assigned[region.feature]
-    if region.square < gauge.felt_side(texture) { return none }
+    if gauge.check(region, texture) is not none { return none }
     SmallRegion { region, patch: 0, needed: gauge.needed(texture) }
   })
 }
 
-// Keeps just the pixels of a feature that aren't at the bottom right of a square of it.
-fn all_but_corners(plan: Plan, feature: Feature, side: Size) -> Plan {
-  proved require plan.picture().is_full()
+// A region that may be spoiled, and the patch that it has to keep.
+type AtRisk { region: Region, patch: Mm }
 
-  corners = Sieve {
-    set: features.only(feature),
-    square: Margins { before: side - 1, after: 0 },
-    inset: side - 1,
-    reach: Margins { before: 0, after: 0 },
-  }
-
-  sieve.sift(plan, [corners])
-}
-
-// The small regions in which the clearing leaves no square as large as their patch. `found` has all
-// of the plan's regions.
-pub fn erased(
+// Which of a plan's regions in `found` are spoiled, in the order of their first pixels.
+fn spoiled(
   plan: Plan,
   found: [Region],
   placed: Mark,
   gauge: Gauge,
   assigned: [Texture],
 ) -> List<Region> {
-  // A region is known by its box. Two that had the same one would have to cross.
-  var at_risk = Map<Area, SmallRegion>(), around: Area? = none
+  var at_risk = Map<Area, AtRisk>(), around: Area? = none
   near = placed.pixels(gauge.scale)
   for region in found {
     Region { feature, left, top, right, bottom, .. } = region
-    box = Area { left, top, right, bottom }
-    if assigned[feature] is :blank | :line or box.overlap(near).is_empty() { continue }
-    if gauge.check(region, assigned[feature]) is some(small) and small.patch > 0 {
-      at_risk[box] = small
-      around = box.hull(around else box)
-    }
+    (box, texture) = (Area { left, top, right, bottom }, assigned[feature])
+    if texture is :blank | :line or box.overlap(near).is_empty() { continue }
+    patch = gauge.check(region, texture)?.patch else gauge.needed(texture)
+    at_risk[box] = AtRisk { region, patch }
+    around = box.hull(around else box)
   }
 
-  Labels(plan, around else return [], :side).groups().filter_map(pieces => {
-    box = box_of(pieces)
-    small = try at_risk.get(box)
-    side = gauge.side_leaving(small.patch)
-    if has_square(pieces, box, side, spoiled(placed, gauge, small.patch)) { return none }
-    small.region
+  // A Region doesn't keep its pixels, so they're found again, and matched to it by their box. Two
+  // regions that had the same box would have to cross.
+  Labels(plan, around else return [], :side).groups_meeting(near).filter_map(pieces => {
+    AtRisk { region, patch } = try at_risk.get(box_of(pieces))
+    if has_square(pieces, gauge.side_leaving(patch), crowded(placed, gauge, patch)) { return none }
+    region
   })
 }
 
@@ -100,27 +79,9 @@ fn box_of(pieces: [Piece]) -> Area {
   box
 }
 
-// Whether some pieces hold a square whose bottom right pixel is outside `ruled_out`.
-fn has_square(pieces: [Piece], box: Area, side: Int, ruled_out: Area) -> Bool {
-  // For each column, the latest rows in which it has had `side` pixels that end there.
-  var stacks = List.filled(box.right - box.left, Stack { top: 0, bottom: 0 })
-  for piece in pieces {
-    for x in piece.left + side - 1..piece.right {
-      edit stack = stacks[x - box.left]
-      if stack.bottom != piece.y { stack.top = piece.y }
-      stack.bottom = piece.y + 1
-      if stack.bottom - stack.top >= side and not ruled_out.contains(x, piece.y) { return true }
-    }
-  }
-
-  false
-}
-
-type Stack { top: Int, bottom: Int }
-
 // The bottom right pixels of the smallest squares with this patch that have no room for it and
 // their margin on any side of the clearing.
-fn spoiled(placed: Mark, gauge: Gauge, patch: Mm) -> Area {
+fn crowded(placed: Mark, gauge: Gauge, patch: Mm) -> Area {
   Gauge { scale, dpi, margin, .. } = gauge
   room = placed.clearing.grown(margin + paper.dots_covering(patch, dpi))
   side = gauge.side_leaving(patch)
@@ -130,4 +91,56 @@ fn spoiled(placed: Mark, gauge: Gauge, patch: Mm) -> Area {
     right: scale.pixel_under(room.right - 1),
     bottom: scale.pixel_under(room.bottom - 1),
   }
+}
+
+// Whether or not a pixel is the last of enough of its region, side by side, for a row of a square.
+const wide: FeatureSet = 1
+const not_wide: FeatureSet = 2
+
+// Whether a region has a square whose bottom right pixel is outside `ruled_out`. That pixel is the
+// last of `side` in a column that are all wide.
+fn has_square(pieces: [Piece], side: Size, ruled_out: Area) -> Bool {
+  require side >= 1
+
+  Area { top, right, .. } = box_of(pieces)
+  rows = pieces.chunks_by(piece => piece.y).map(row => wide_pixels(row, side, u16(right)))
+  widths = plans.of_rows(right, rows.size, rows)
+  var recent = RecentRows(widths.width, side, proof_only(widths.picture()), 0)
+  for n in 0..widths.height {
+    invariant recent.seen
+      == window.Seen { picture: widths.picture(), count: side, first: 0, end: n }
+
+    recent.push(widths.row(n))
+    if n + 1 < side { continue }
+    (start, end) = if ruled_out.top <= top + n < ruled_out.bottom {
+      (ruled_out.left, ruled_out.right)
+    } else {
+      (0, 0)
+    }
+
+    if plans.row_has(recent.union, wide, 0, start)
+        or plans.row_has(recent.union, wide, end, right) {
+      return true
+    }
+  }
+
+  false
+}
+
+// The pieces are those of one row.
+fn wide_pixels(pieces: [Piece], side: Size, width: u16) -> List<Run> {
+  require every piece in pieces { piece.right <= width }
+  claim is_row(result, width)
+
+  var row = List<Run>()
+  for piece in pieces {
+    invariant is_row(row, width_of(row)), width_of(row) <= width
+
+    if piece.right - piece.left < side { continue }
+    runs.add(edit row, u16(piece.left + side - 1), not_wide)
+    runs.add(edit row, piece.right, wide)
+  }
+
+  runs.add(edit row, width, not_wide)
+  row
 }

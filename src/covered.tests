@@ -2,7 +2,20 @@ import random
 import ./mark { Spot }
 import ./paper { Mm, Scale }
 import ./plain
+import ./raster
 import ./samples { AnyPlan }
+
+// The covered regions, with their squares measured in full, as the plain version's are. A survey
+// measures them only until they're ample, which has to find the same ones.
+fn list(plan: Plan, placed: Mark, gauge: Gauge, assigned: [Texture]) -> List<SmallRegion> {
+  var survey = gauge.survey(plan, assigned)
+  usual = apply(placed, plan, edit survey, gauge, assigned)
+  survey.regions = regions.find(plan, raster.max_side)
+  in_full = apply(placed, plan, edit survey, gauge, assigned)
+  expect usual.map(small => Region { ..small.region, square: 0 })
+    == in_full.map(small => Region { ..small.region, square: 0 })
+  in_full
+}
 
 test "matches the plain version, with pixels from finer than a dot to larger than the mark" (
   sample: AnyPlan,

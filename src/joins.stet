@@ -35,8 +35,6 @@ pub fn Area.overlap(self, other: Area) -> Area {
   Area { left, top, right: min(@right, other.right), bottom: min(@bottom, other.bottom) }
 }
 
-pub fn Area.contains(self, x: Int, y: Int) -> Bool { @left <= x < @right and @top <= y < @bottom }
-
 pub fn Area.is_empty(self) -> Bool { @right <= @left or @bottom <= @top }
 
 // The smallest area that holds both.
@@ -159,10 +157,16 @@ pub fn Labels.at(self, x: Int, y: Int) -> Size? {
   if found.y == y and found.left <= x { @roots[n] } else { none }
 }
 
-// The pieces that have each label, in the order that they're read.
-pub fn Labels.groups(self) -> List<List<Piece>> {
-  var groups = Map<Size, List<Piece>>()
-  for n, piece in @pieces { groups.get_or_insert(@roots[n], []).push(piece) }
+// The pieces of each label that has a pixel in an area, in the order that they're read.
+pub fn Labels.groups_meeting(self, area: Area) -> List<List<Piece>> {
+  var is_met = List.filled(@limit(), false), groups = Map<Size, List<Piece>>()
+  for n, piece in @pieces {
+    if not piece.area().overlap(area).is_empty() { is_met[@roots[n]] = true }
+  }
+
+  for n, piece in @pieces {
+    if is_met[@roots[n]] { groups.get_or_insert(@roots[n], []).push(piece) }
+  }
 
   groups.values()
 }

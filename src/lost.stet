@@ -65,7 +65,7 @@ pub fn find(drawn: Plan, left: Plan, reach: Size) -> Plan {
 }
 
 // Keeps just the regions of a plan that have no pixel in `part`.
-pub fn regions_without(plan: Plan, part: Plan) -> Plan {
+fn regions_without(plan: Plan, part: Plan) -> Plan {
   spec picture = plan.picture()
   proved require picture.is_full(), is_part(part.picture(), picture)
   claim result.width == plan.width, result.height == plan.height

@@ -83,33 +83,3 @@ pub fn row_has(row: [Run], set: FeatureSet, left: Int, right: Int) -> Bool {
 
   false
 }
-
-// Takes the features of a set out of an area.
-pub fn without(plan: Plan, set: FeatureSet, area: Area) -> Plan {
-  claim result.width == plan.width, result.height == plan.height
-  claim every y in 0..plan.height {
-    every x in 0..plan.width {
-      result.picture().at(x, y)
-        == if area.has(x, y) { plan.picture().at(x, y) & ~set } else { plan.picture().at(x, y) }
-    }
-  }
-
-  var taken = List<Run>()
-  runs.add(edit taken, u16(area.left.clamp(0, plan.width)), 0)
-  runs.add(edit taken, u16(area.right.clamp(0, plan.width)), set)
-  runs.add(edit taken, u16(plan.width), 0)
-  prove every x in 0..plan.width {
-    set_at(taken, x) == if area.left <= x < area.right { set } else { 0 }
-  }
-
-  nothing = [Run { end: u16(plan.width), set: 0 }]
-  rows = parallel.filled_by(plan.height, y => {
-    runs.merged(
-      plan.row(y),
-      if area.top <= y < area.bottom { taken[..] } else { nothing[..] },
-      :difference,
-    )
-  })
-
-  of_rows(plan.width, plan.height, rows)
-}

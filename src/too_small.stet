@@ -2,10 +2,8 @@
 part proofs/too_small
 
 import parallel
-import ./covered
 import ./features { max_features }
 import ./gutters { Margins }
-import ./mark { Mark }
 import ./narrows { FeltSide }
 import ./paper { Dpi, Mm, Scale }
 import ./pictures { Picture }
@@ -74,6 +72,10 @@ pub spec fn Gauge.is_the_list(
   @has_all(list, picture, assigned) and @has_all(list, narrow, assigned) and every small in list {
     @is_too_small(small.region, picture, assigned) or @is_too_small(small.region, narrow, assigned)
   }
+}
+
+pub spec fn have_same_regions(list: [SmallRegion], other: [SmallRegion]) -> Bool {
+  list.size == other.size and every n, small in list { small.region == other[n].region }
 }
 
 spec fn Gauge.narrow_parts(self, picture: Picture, assigned: [Texture]) -> Picture {
@@ -167,47 +169,43 @@ pub fn Gauge.plan_margins(self) -> Margins {
   Margins { before, after: side - 1 - before }
 }
 
-// The regions that are too small, and then the narrow parts. `assigned` has a texture for each
-// feature. A square that's ample isn't measured any further. A mark can erase a row's patch, and
-// changes nothing else.
-pub fn Gauge.list(
-  self,
-  plan: Plan,
-  assigned: [Texture],
-  marked: Mark? = none,
-) -> List<SmallRegion> {
+// A plan's measures. A square that's ample isn't measured any further.
+pub data Survey {
+  small: List<SmallRegion>,  // the regions that are too small, and then the narrow parts
+  regions: List<Region>,     // all those that have any patch, whether or not it's enough
+  parts: List<Region>,       // the narrow parts that have any patch
+  narrow: Plan,              // empty but for the narrow parts
+}
+
+// `assigned` has a texture for each feature.
+pub fn Gauge.survey(self, plan: Plan, assigned: [Texture]) -> Survey {
   proved require plan.picture().is_full()
-  claim @is_the_list(result, plan.picture(), assigned)
+  claim @is_the_list(result.small, plan.picture(), assigned)
 
   (ample, sides) = (@ample_square(), assigned.map(texture => @felt_side(texture)))
-  (narrow, whole) = parallel.both_complete(
-    () => @survey(narrows.find(plan, @plan_margins(), sides), ample, assigned, marked),
-    () => @survey(plan, ample, assigned, marked),
+  ((all_parts, narrow), all_regions) = parallel.both_complete(
+    () => {
+      found = narrows.find(plan, @plan_margins(), sides)
+      (regions.find(found, ample), found)
+    },
+    () => regions.find(plan, ample),
   )
 
   // A region that's narrow all over is found both ways, and listed once.
-  var places = Set.of(whole.found)
-  places.extend(narrow.found)
-  erased = Set.of(whole.erased + narrow.erased)
+  var places = Set.of(all_regions)
+  places.extend(all_parts)
+
+  // A grainy plan has millions of specks, so the lists of them aren't kept.
+  (whole, parts) = (@with_patches(all_regions), @with_patches(all_parts))
   small = places.filter_map(region => {
     texture = assigned[region.feature]
-    if texture is :line { return none }
-    row = try @check(region, texture)
-    if erased.has(region) { SmallRegion { ..row, patch: 0 } } else { row }
+    if texture is :line { none } else { @check(region, texture) }
   })
 
   proof the_list(self, places, small, plan.picture(), assigned, ample)
-  small
+  Survey { small, regions: whole, parts, narrow }
 }
 
-// A plan's regions, and those of them whose patch the mark erases.
-type Survey { found: List<Region>, erased: List<Region> }
-
-fn Gauge.survey(self, plan: Plan, ample: Size, assigned: [Texture], marked: Mark?) -> Survey {
-  proved require plan.picture().has_no_mixes()
-  claim region_rules.are_regions_of(result.found, plan.picture(), ample)
-
-  found = regions.find(plan, ample)
-  erased = marked.map(placed => covered.erased(plan, found, placed, self, assigned)) else []
-  Survey { found, erased }
+fn Gauge.with_patches(self, found: [Region]) -> List<Region> {
+  found.filter(region => @patch(region) > 0)
 }

@@ -102,7 +102,7 @@ test "a wall that's two gutters from any ink is listed, at any size of pixel" (s
   plan = each(drawn, plain.raster(drawn.height, drawn.width, (x, y) => plain.pixel(drawn, y, x)))
   scale = Scale.to_width(plan.width, plan.height, plan.width * zoom / 100) else panic("it's small")
   gauge = Gauge { scale, dpi: 150, margin, min_patch: 6 }
-  list = gauge.list(samples.as_runs(plan), [:blank, :solid])
+  list = gauge.survey(samples.as_runs(plan), [:blank, :solid]).small
   walls = list.map(small => small.region).filter(region => region.feature == 1)
 
   near_ink = plain.spread(inked_pixels(plan, gauge), 4 * scale.pixels_spanning(margin + 1))
@@ -138,7 +138,7 @@ test "every pixel that's too thin to feel is in a listed place, whatever its tex
     min_patch: Mm.units(100 + rng.below(900)),
   }
 
-  list = gauge.list(samples.as_runs(plan), assigned)
+  list = gauge.survey(samples.as_runs(plan), assigned).small
 
   thin = plain.thin(plan, assigned.map(texture => smallest_felt(gauge, texture)))
   for part in plain.find_regions(thin) {

@@ -482,7 +482,7 @@ class Printed:
 
     def too_small(self, textures, mark=None):
         """The regions and then the narrow parts, as `shortfall` gives them, with no patch if the
-        mark erases it."""
+        mark spoils it."""
         picture, (before, after) = self.picture, self.plan_margins()
         remains, reach = zip(picture, trimmed(picture, before, after)), 2 * before + after
         erased = [without(layer, spread(left, reach, reach)) for layer, left in remains]
@@ -496,11 +496,11 @@ class Printed:
             for region, n in sorted(found):
                 if place := n != self.line and self.shortfall(region, n, textures[n]):
                     listed.setdefault(place, place)
-                    if mark and textures[n] != "blank" and self.erases(mark, region, place[5]):
+                    if mark and textures[n] != "blank" and self.spoils(mark, region, place[5]):
                         listed[place] = (*place[:5], 0, *place[6:])
         return list(listed.values())
 
-    def erases(self, mark, region, patch):
+    def spoils(self, mark, region, patch):
         _, top, _, down = box_of(region)
         rows = [0] * down
         for y, start, end in region:

@@ -1,7 +1,7 @@
 part of lost
 
 // Whether each of a picture's pixels is empty, or the same as in the whole.
-pub spec fn is_part(part: Picture, whole: Picture) -> Bool {
+spec fn is_part(part: Picture, whole: Picture) -> Bool {
   part.width == whole.width and part.height == whole.height and every y in 0..part.height {
     every x in 0..part.width { part.at(x, y) == 0 or part.at(x, y) == whole.at(x, y) }
   }
