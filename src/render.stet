@@ -171,43 +171,21 @@ fn draw_band(
   claim result.width == scale.width,
     are_drawn(result.lines, picture, bare_dots, marked, tiles, margin, top, bottom)
 
-  (first, margins) = (max(top - margin, 0), Margins { before: margin, after: margin })
-  var trimmer = Trimmer(scale.width, scale.height, margins, proof_only(picture), first)
-  var canvas = Canvas(scale.width), scaled = List<Run>()
-  lag = trimmer.lag
-  for newest in first..bottom + lag {
-    invariant trimmer.is_at(picture, margins, first, newest)
-    invariant are_drawn(
-      canvas.finished,
-      picture,
-      bare_dots,
-      marked,
-      tiles,
-      margin,
-      top,
-      max(newest - lag, top),
-    )
+  var remains = Remains(plan, scale, columns, margin, top)
+  var canvas = Canvas(scale.width), white_row = List<Run>()
+  for y in top..bottom {
+    invariant remains.can_reach(picture, margin, y)
+    invariant are_drawn(canvas.finished, picture, bare_dots, marked, tiles, margin, top, y)
 
-    if newest < scale.height {
-      scale_row(plan.row(scale.pixel_under(newest)), columns, edit scaled, proof_only(scale))
-      prove picture.has_row(newest, scaled)
-
-      trimmer.add(scaled)
+    remains.slide_to(y)
+    if bare is some(white) {
+      scale_row(white.row(scale.pixel_under(y)), columns, edit white_row, proof_only(scale))
+      ink_row(runs.merged(remains.row(), white_row, :cutout), y, tiles, marked, edit canvas)
     } else {
-      trimmer.add_empty()
+      ink_row(remains.row(), y, tiles, marked, edit canvas)
     }
 
-    y = newest - lag
-    if y >= top {
-      if bare is some(white) {
-        scale_row(white.row(scale.pixel_under(y)), columns, edit scaled, proof_only(scale))
-        ink_row(runs.merged(trimmer.row(), scaled, :cutout), y, tiles, marked, edit canvas)
-      } else {
-        ink_row(trimmer.row(), y, tiles, marked, edit canvas)
-      }
-
-      prove is_line(canvas.finished[y - top], picture, bare_dots, marked, tiles, margin, y)
-    }
+    prove is_line(canvas.finished[y - top], picture, bare_dots, marked, tiles, margin, y)
   }
 
   canvas.into_band()
@@ -222,25 +200,14 @@ pub fn leaves_any(plan: Plan, scale: Scale, margin: Size, feature: Feature, area
   claim result == has_left(picture, margin, feature, area)
 
   proof shown_is_full(plan, scale)
-  (first, margins) = (max(area.top - margin, 0), Margins { before: margin, after: margin })
-  var trimmer = Trimmer(scale.width, scale.height, margins, proof_only(picture), first)
-  var scaled = List<Run>()
-  (columns, lag) = (columns_of(scale), trimmer.lag)
-  for newest in first..area.bottom + lag {
-    invariant trimmer.is_at(picture, margins, first, newest)
-    invariant not has_left(picture, margin, feature, Area { ..area, bottom: newest - lag })
+  columns = columns_of(scale)
+  var remains = Remains(plan, scale, columns, margin, area.top)
+  for y in area.top..area.bottom {
+    invariant remains.can_reach(picture, margin, y)
+    invariant not has_left(picture, margin, feature, Area { ..area, bottom: y })
 
-    if newest < scale.height {
-      scale_row(plan.row(scale.pixel_under(newest)), columns, edit scaled, proof_only(scale))
-      prove picture.has_row(newest, scaled)
-
-      trimmer.add(scaled)
-    } else {
-      trimmer.add_empty()
-    }
-
-    if newest - lag < area.top { continue }
-    if plans.row_has(trimmer.row(), features.only(feature), area.left, area.right) { return true }
+    remains.slide_to(y)
+    if plans.row_has(remains.row(), features.only(feature), area.left, area.right) { return true }
   }
 
   false
@@ -252,6 +219,75 @@ pub spec fn has_left(picture: Picture, margin: Int, feature: Feature, area: Area
       picture.at(x, y) == features.only(feature) and gutters.is_left(picture, margin, x, y)
     }
   }
+}
+
+// Slides down the map, and has what the gutter leaves of each row.
+type Remains {
+  plan: read Plan,
+  scale: Scale,
+  columns: [u16],
+  margin: Size,
+  trimmer: Trimmer,
+  next: Int,  // the first row that the trimmer hasn't been given
+  scaled: List<Run> = [],
+}
+
+spec fn Remains.y(self) -> Int { @next - 1 - @trimmer.lag }
+
+// Whether it's sliding down this picture, and has what it needs for row `y` or a later one.
+spec fn Remains.can_reach(self, picture: Picture, margin: Int, y: Int) -> Bool {
+  first = @trimmer.seen().first
+  (picture, margin) == (shown(@plan.picture(), @scale), @margin)
+    and picture.is_full()
+    and @plan.width == @scale.plan_width
+    and are_columns(@columns, @scale)
+    and @trimmer.is_at(picture, Margins { before: @margin, after: @margin }, first, @next)
+    and first <= max(y - margin, 0)
+    and 0 <= @next
+    and @y() <= y
+}
+
+fn Remains.new(plan: Plan, scale: Scale, columns: [u16], margin: Size, top: Size) -> Remains {
+  spec picture = shown(plan.picture(), scale)
+  proved require plan.width == scale.plan_width, picture.is_full(), are_columns(columns, scale)
+  claim result.can_reach(picture, margin, top)
+
+  (first, margins) = (max(top - margin, 0), Margins { before: margin, after: margin })
+  trimmer = Trimmer(scale.width, scale.height, margins, proof_only(picture), first)
+  Remains { plan, scale, columns, margin, trimmer, next: first }
+}
+
+inline fn Remains.slide_to(edit self, y: Size) {
+  spec picture = shown(old @plan.picture(), old @scale)
+  spec margins = Margins { before: old @margin, after: old @margin }
+  proved require @can_reach(picture, @margin, y), y < picture.height
+  claim @can_reach(picture, old @margin, y), @y() == y
+
+  spec first = @trimmer.seen().first
+  end = y + @trimmer.lag + 1
+  for newest in @next..end {
+    invariant @trimmer.is_at(picture, margins, first, newest)
+
+    if newest < @scale.height {
+      scale_row(@plan.row(@scale.pixel_under(newest)), @columns, edit @scaled, proof_only(@scale))
+      prove picture.has_row(newest, @scaled)
+
+      @trimmer.add(@scaled)
+    } else {
+      @trimmer.add_empty()
+    }
+  }
+
+  @next = end
+}
+
+// The row that it has slid to. Pass each of its sets to `gutters.survivor`.
+fn Remains.row(self) -> [Run] {
+  spec picture = shown(@plan.picture(), @scale)
+  proved require @can_reach(picture, @margin, @y()), 0 <= @y() < picture.height
+  claim gutters.is_trimmed(picture, Margins { before: @margin, after: @margin }, @y(), result)
+
+  @trimmer.row()
 }
 
 // The first dot of each of the plan's columns.
