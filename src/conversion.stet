@@ -16,7 +16,7 @@ import ./promises
 import ./raised { Layout, Line, LineWidth, Raised }
 import ./region_rules
 import ./regions
-import ./render
+import ./render { Layers }
 import ./runs { Plan }
 import ./sheet { Sheet }
 import ./textures { Pattern, Texture }
@@ -240,8 +240,9 @@ fn draw_sheets(
   tiles = parallel.map(assigned, texture => Tile(Pattern(texture, dpi)))
   var labels = legend.entries.map(entry => entry.label)
   if marked is not none { labels.push(mark.label) }
-  map = render.map(plan, scale, tiles, margin, bare, marked)
-  proof promises.map_of_tiles(map, plan.picture(), bare, marked, gauge, assigned, tiles)
+  layers = Layers { plan, scale, tiles, margin, bare, marked }
+  map = render.map(layers)
+  proof promises.map_of_tiles(map, layers, gauge, assigned)
   bar = paper.dots_covering(line_width, dpi)
   key_sheet = key.draw(labels, tiles, dpi, bar) catch key.TooLong(_) { fail TooLarge.key }
   prove promises.are_tiles_of(tiles, assigned, dpi)

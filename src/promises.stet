@@ -19,7 +19,7 @@ import ./pictures { Picture }
 import ./raised { Layout, Line, LineWidth, Raised }
 import ./raster
 import ./region_rules { Pixel }
-import ./render
+import ./render { Layers }
 import ./runs { Plan }
 import ./sheet { Sheet }
 import ./textures { Texture }
@@ -153,7 +153,7 @@ pub spec fn is_drawn(
     every x in 0..map.width {
       is_printed = gutters.is_left(shown, gauge.margin, x, y)
         and is_inked(shown, assigned, gauge.dpi, x, y)
-        and not (render.shown_if_any(bare, gauge.scale) is some(white) and white.at(x, y) != 0)
+        and not (bare is some(white) and render.shown(white.picture(), gauge.scale).at(x, y) != 0)
       map.is_black(x, y) == mark.over(marked, is_printed, x, y)
     }
   }
@@ -611,38 +611,22 @@ proof fn dot_is_left(picture: Picture, gauge: Gauge, margins: Margins, x: Int, y
 }
 
 // Tiles that have the textures' formulas give the plain map.
-pub proof fn map_of_tiles(
-  map: Sheet,
-  picture: Picture,
-  bare: Plan?,
-  marked: Mark?,
-  gauge: Gauge,
-  assigned: [Texture],
-  tiles: [Tile],
-) {
-  spec shown = render.shown(picture, gauge.scale)
+pub proof fn map_of_tiles(map: Sheet, layers: Layers, gauge: Gauge, assigned: [Texture]) {
+  spec shown = layers.picture()
 
+  require (layers.scale, layers.margin) == (gauge.scale, gauge.margin)
   require map.width == shown.width, map.height == shown.height
-  require are_tiles_of(tiles, assigned, gauge.dpi)
+  require are_tiles_of(layers.tiles, assigned, gauge.dpi)
   require every y in 0..map.height {
-    every x in 0..map.width {
-      map.is_black(x, y) == render.is_black(
-        shown,
-        render.shown_if_any(bare, gauge.scale),
-        marked,
-        tiles,
-        gauge.margin,
-        x,
-        y,
-      )
-    }
+    every x in 0..map.width { map.is_black(x, y) == layers.is_black(x, y) }
   }
 
-  claim is_drawn(map, picture, bare, marked, gauge, assigned)
+  claim is_drawn(map, layers.plan.picture(), layers.bare, layers.marked, gauge, assigned)
 
   prove every y in 0..map.height {
     every x in 0..map.width {
-      render.is_inked(shown.at(x, y), tiles, x, y) == is_inked(shown, assigned, gauge.dpi, x, y)
+      render.is_inked(shown.at(x, y), layers.tiles, x, y)
+        == is_inked(shown, assigned, gauge.dpi, x, y)
     }
   }
 }

@@ -21,25 +21,29 @@ pub spec fn shown(plan: Picture, scale: Scale) -> Picture {
   })
 }
 
-// The plain version of the map. A dot is black if the gutter leaves it, and its texture is black,
-// unless it's in `bare` or a mark's clearing.
-pub spec fn is_black(
-  picture: Picture,
-  bare: Picture?,
-  marked: Mark?,
-  tiles: [Tile],
-  margin: Int,
-  x: Int,
-  y: Int,
-) -> Bool {
-  is_printed = gutters.is_left(picture, margin, x, y)
-    and is_inked(picture.at(x, y), tiles, x, y)
-    and not (bare is some(white) and white.at(x, y) != 0)
-  mark.over(marked, is_printed, x, y)
+// All that's drawn on the map, from the bottom up.
+pub data Layers {
+  plan: read Plan,
+  scale: Scale,
+  tiles: [Tile],  // one for each feature
+  margin: Size,  // a dot is white if another feature is this near, so a gutter is twice as wide
+  bare: read Plan? = none,  // the map is white wherever this isn't empty
+  marked: Mark? = none,
 }
 
-pub spec fn shown_if_any(plan: Plan?, scale: Scale) -> Picture? {
-  if plan is some(given) { shown(given.picture(), scale) } else { none }
+pub spec fn Layers.picture(self) -> Picture { shown(@plan.picture(), @scale) }
+
+// The plain version of the map. A dot is black if the gutter leaves it, and its texture is black,
+// unless it's bare or in a mark's clearing.
+pub spec fn Layers.is_black(self, x: Int, y: Int) -> Bool {
+  is_printed = gutters.is_left(@picture(), @margin, x, y)
+    and is_inked(@picture().at(x, y), @tiles, x, y)
+    and not @is_bare(x, y)
+  mark.over(@marked, is_printed, x, y)
+}
+
+pub spec fn Layers.is_bare(self, x: Int, y: Int) -> Bool {
+  @bare is some(white) and shown(white.picture(), @scale).at(x, y) != 0
 }
 
 pub spec fn is_inked(set: FeatureSet, tiles: [Tile], x: Int, y: Int) -> Bool {
@@ -48,66 +52,30 @@ pub spec fn is_inked(set: FeatureSet, tiles: [Tile], x: Int, y: Int) -> Bool {
   }
 }
 
-// `tiles` has one for each feature. A dot is left white if another feature is within `margin` dots
-// of it, so a gutter is twice that wide. It's also white wherever `bare` isn't empty. A mark is
-// drawn over all of that.
-pub fn map(
-  plan: Plan,
-  scale: Scale,
-  tiles: [Tile],
-  margin: Size,
-  bare: Plan? = none,
-  marked: Mark? = none,
-) -> Sheet {
-  require plan.width == scale.plan_width, plan.height == scale.plan_height
-  require if bare is some(white) { white.width == plan.width and white.height == plan.height }
-  proved require plan.picture().is_full()
-  claim result.width == scale.width, result.height == scale.height
-  claim every y in 0..scale.height {
-    every x in 0..scale.width {
-      result.is_black(x, y) == is_black(
-        shown(plan.picture(), scale),
-        shown_if_any(bare, scale),
-        marked,
-        tiles,
-        margin,
-        x,
-        y,
-      )
-    }
+pub fn map(layers: Layers) -> Sheet {
+  require layers.plan.width == layers.scale.plan_width,
+    layers.plan.height == layers.scale.plan_height
+  require if layers.bare is some(white) {
+    white.width == layers.plan.width and white.height == layers.plan.height
   }
 
+  proved require layers.plan.picture().is_full()
+  claim result.width == layers.scale.width, result.height == layers.scale.height
+  claim every y in 0..result.height {
+    every x in 0..result.width { result.is_black(x, y) == layers.is_black(x, y) }
+  }
+
+  (scale, rows) = (layers.scale, band_rows(layers.margin))
   columns = columns_of(scale)
-  rows = band_rows(margin)
-  proof shown_is_full(plan, scale)
+  proof shown_is_full(layers.plan, scale)
   bands = parallel.filled_by(scale.height.ceil_div(rows), n => {
-    draw_band(
-      plan,
-      bare,
-      marked,
-      scale,
-      columns,
-      tiles,
-      margin,
-      n * rows,
-      min((n + 1) * rows, scale.height),
-    )
+    layers.draw_band(columns, n * rows, min((n + 1) * rows, scale.height))
   })
 
   spec drawn = bands
   printed = Sheet(scale.width, scale.height, bands, rows)
   prove every y in 0..scale.height {
-    every x in 0..scale.width {
-      printed.is_black(x, y) == is_black(
-        shown(plan.picture(), scale),
-        shown_if_any(bare, scale),
-        marked,
-        tiles,
-        margin,
-        x,
-        y,
-      )
-    }
+    every x in 0..scale.width { printed.is_black(x, y) == layers.is_black(x, y) }
   } by {
     prove y / rows < drawn.size, y % rows < drawn[y / rows].lines.size
   }
@@ -123,72 +91,68 @@ pub proof fn shown_is_full(plan: Plan, scale: Scale) {
   prove every x in 0..scale.width { 0 <= x * scale.plan_width / scale.width < plan.width }
 }
 
-spec fn is_line(
-  line: [u8],
-  picture: Picture,
-  bare: Picture?,
-  marked: Mark?,
-  tiles: [Tile],
-  margin: Int,
-  y: Int,
-) -> Bool {
-  every x in 0..picture.width {
-    is_black_in(line, x) == is_black(picture, bare, marked, tiles, margin, x, y)
-  }
+spec fn Layers.has_row(self, y: Int, row: [u8]) -> Bool {
+  every x in 0..@scale.width { is_black_in(row, x) == @is_black(x, y) }
 }
 
 // Whether just the rows from `top` up to `bottom` have been drawn.
-spec fn are_drawn(
-  lines: [List<u8>],
-  picture: Picture,
-  bare: Picture?,
-  marked: Mark?,
-  tiles: [Tile],
-  margin: Int,
-  top: Int,
-  bottom: Int,
-) -> Bool {
-  lines.size == bottom - top
-    and every n, line in lines { is_line(line, picture, bare, marked, tiles, margin, top + n) }
+spec fn Layers.are_drawn(self, rows: [List<u8>], top: Int, bottom: Int) -> Bool {
+  rows.size == bottom - top and every n, row in rows { @has_row(top + n, row) }
 }
 
-fn draw_band(
-  plan: Plan,
-  bare: Plan?,
-  marked: Mark?,
-  scale: Scale,
-  columns: [u16],
-  tiles: [Tile],
-  margin: Size,
-  top: Size,
-  bottom: Size,
-) -> SheetBand {
-  require top < bottom <= scale.height
-  spec picture = shown(plan.picture(), scale)
-  spec bare_dots = shown_if_any(bare, scale)
-  proved require if bare is some(white) { white.width == plan.width }
-  proved require plan.width == scale.plan_width, picture.is_full(), are_columns(columns, scale)
-  claim result.width == scale.width,
-    are_drawn(result.lines, picture, bare_dots, marked, tiles, margin, top, bottom)
+fn Layers.draw_band(self, columns: [u16], top: Size, bottom: Size) -> SheetBand {
+  require top < bottom <= @scale.height
+  proved require if @bare is some(white) { white.width == @plan.width }
+  proved require @plan.width == @scale.plan_width,
+    @picture().is_full(),
+    are_columns(columns, @scale)
+  claim result.width == @scale.width, @are_drawn(result.lines, top, bottom)
 
-  var remains = Remains(plan, scale, columns, margin, top)
-  var canvas = Canvas(scale.width), white_row = List<Run>()
+  var remains = Remains(@plan, @scale, columns, @margin, top)
+  var canvas = Canvas(@scale.width), bare_row = List<Run>()
   for y in top..bottom {
-    invariant remains.can_reach(picture, margin, y)
-    invariant are_drawn(canvas.finished, picture, bare_dots, marked, tiles, margin, top, y)
+    invariant remains.can_reach(@picture(), @margin, y), @are_drawn(canvas.finished, top, y)
 
     remains.slide_to(y)
-    if bare is some(white) {
-      scale_row(white.row(scale.pixel_under(y)), columns, edit white_row, proof_only(scale))
-      ink_row(runs.merged(remains.row(), white_row, :cutout), y, tiles, marked, edit canvas)
+    if @bare is some(white) {
+      scale_row(white.row(@scale.pixel_under(y)), columns, edit bare_row, proof_only(@scale))
+      @ink_row(runs.merged(remains.row(), bare_row, :cutout), y, edit canvas)
     } else {
-      ink_row(remains.row(), y, tiles, marked, edit canvas)
+      @ink_row(remains.row(), y, edit canvas)
     }
 
-    prove is_line(canvas.finished[y - top], picture, bare_dots, marked, tiles, margin, y)
+    prove @has_row(y, canvas.finished[y - top])
   }
 
   canvas.into_band()
+}
+
+simd fn Layers.ink_row(self, near: [Run], y: Size, edit canvas: Canvas) {
+  spec count = old canvas.finished.size
+  proved require is_row(near, canvas.width), canvas.is_white_from(0)
+  claim canvas.width == old canvas.width, canvas.is_white_from(0)
+  claim canvas.finished.size == count + 1, (old canvas.finished).is_prefix_of(canvas.finished)
+  claim every x in 0..canvas.width {
+    is_black_in(canvas.finished[count], x)
+      == mark.over(@marked, is_inked(set_at(near, x), @tiles, x, y), x, y)
+  }
+
+  var left = 0
+  for n, run in near {
+    invariant left == start_of(near, n), canvas.is_white_from(left)
+    invariant every x in 0..left {
+      is_black_in(canvas.line(), x) == is_inked(set_at(near, x), @tiles, x, y)
+    }
+
+    if gutters.survivor(run.set) is some(feature) {
+      canvas.paint(left, run.end, @tiles[feature], y)
+    }
+
+    left = run.end
+  }
+
+  if @marked is some(placed) { placed.draw_row(y, edit canvas) }
+  canvas.finish_row()
 }
 
 // Whether the gutter leaves any dot of a feature in an area of the map.
@@ -320,29 +284,4 @@ inline fn scale_row(row: [Run], columns: [u16], edit scaled: List<Run>, scale: P
 
     runs.add(edit scaled, columns[run.end], run.set)
   }
-}
-
-simd fn ink_row(near: [Run], y: Size, tiles: [Tile], marked: Mark?, edit canvas: Canvas) {
-  spec count = old canvas.finished.size
-  proved require is_row(near, canvas.width), canvas.is_white_from(0)
-  claim canvas.width == old canvas.width, canvas.is_white_from(0)
-  claim canvas.finished.size == count + 1, (old canvas.finished).is_prefix_of(canvas.finished)
-  claim every x in 0..canvas.width {
-    is_black_in(canvas.finished[count], x)
-      == mark.over(marked, is_inked(set_at(near, x), tiles, x, y), x, y)
-  }
-
-  var left = 0
-  for n, run in near {
-    invariant left == start_of(near, n), canvas.is_white_from(left)
-    invariant every x in 0..left {
-      is_black_in(canvas.line(), x) == is_inked(set_at(near, x), tiles, x, y)
-    }
-
-    if gutters.survivor(run.set) is some(feature) { canvas.paint(left, run.end, tiles[feature], y) }
-    left = run.end
-  }
-
-  if marked is some(placed) { placed.draw_row(y, edit canvas) }
-  canvas.finish_row()
 }

@@ -20,7 +20,7 @@ fn draw(
 ) -> Raster<Bool> {
   scale = Scale.to_width(plan.width, plan.height, width) else panic("it's small")
   tiles = assigned.map(texture => Tile(Pattern(texture, dpi)))
-  samples.black_dots(map(samples.as_runs(plan), scale, tiles, margin))
+  samples.black_dots(map(Layers { plan: samples.as_runs(plan), scale, tiles, margin }))
 }
 
 test "every dot matches the plain version" (
@@ -54,7 +54,8 @@ test "a bare pixel is white, and the gutter goes by the plan alone" (
   (width, assigned) = ((plan.width * zoom).ceil_div(100), List.filled(16, Texture.line))
   scale = Scale.to_width(plan.width, plan.height, width) else panic("it's small")
   tiles = assigned.map(texture => Tile(Pattern(texture, 150)))
-  drawn = map(samples.as_runs(plan), scale, tiles, 1, plans.only(samples.as_runs(bare), 0xfffe))
+  white = plans.only(samples.as_runs(bare), 0xfffe)
+  drawn = map(Layers { plan: samples.as_runs(plan), scale, tiles, margin: 1, bare: white })
 
   (whole, shown_bare) = (plain.map(plan, width, assigned, 150, 1), plain.scaled(bare, width))
   expect samples.black_dots(drawn) == plain.raster(width, scale.height, (x, y) => {
@@ -70,7 +71,8 @@ test "a mark is drawn over any texture, and changes nothing outside its clearing
   marked =
     mark.place(Spot { x, y: band_rows(2) }, Gauge { scale, dpi: 150, margin: 2, min_patch: 6 })
   tiles = assigned.map(texture => Tile(Pattern(texture, 150)))
-  expect samples.black_dots(map(samples.as_runs(plan), scale, tiles, 2, none, marked))
+  drawn = map(Layers { plan: samples.as_runs(plan), scale, tiles, margin: 2, marked })
+  expect samples.black_dots(drawn)
     == plain.marked(plain.map(plan, 71, assigned, 150, 2), x - 17, band_rows(2) - 17, 35, 4)
 }
 

@@ -2,7 +2,7 @@ import random { Rng }
 import ./pixels { Raster }
 import ./plain
 import ./raster
-import ./render
+import ./render { Layers }
 import ./samples { AnyPlan, SmallSide }
 import ./textures { Pattern }
 import ./tile { Tile }
@@ -40,7 +40,8 @@ test "a solid region that passes has a black square of 1.5 mm in print" (
     if gauge.check(region, :solid) is not none { continue }
     tiles =
       List.filled_by(16, n => Tile(Pattern(if n == region.feature { :solid } else { :blank }, 150)))
-    drawn = samples.black_dots(render.map(samples.as_runs(plan), scale, tiles, 2))
+    printed = render.map(Layers { plan: samples.as_runs(plan), scale, tiles, margin: 2 })
+    drawn = samples.black_dots(printed)
     inked =
       plain.raster(drawn.width, drawn.height, (x, y) => u16(1) << Int(plain.pixel(drawn, x, y)))
     expect plain.find_regions(inked).any(patch => patch.feature == 1 and patch.square >= 9)
