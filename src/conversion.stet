@@ -5,7 +5,7 @@ import ./assignment { Assignment }
 import ./confusions { Confusions }
 import ./covered
 import ./doubts { Doubts }
-import ./key
+import ./key { Item, Sample }
 import ./legend { Entry, Legend }
 import ./lost
 import ./mark { Mark, Misplaced, Spot }
@@ -238,13 +238,26 @@ fn draw_sheets(
 
   // Both sheets are drawn from this one list, which is what makes the key match.
   tiles = parallel.map(assigned, texture => Tile(Pattern(texture, dpi)))
-  var labels = legend.entries.map(entry => entry.label)
-  if marked is not none { labels.push(mark.label) }
   layers = Layers { plan, scale, tiles, margin, bare, marked }
   map = render.map(layers)
   proof promises.map_of_tiles(map, layers, gauge, assigned)
-  bar = paper.dots_covering(line_width, dpi)
-  key_sheet = key.draw(labels, tiles, dpi, bar) catch key.TooLong(_) { fail TooLarge.key }
-  prove promises.are_tiles_of(tiles, assigned, dpi)
+  items = key_items(tiles, legend, marked, paper.dots_covering(line_width, dpi))
+  key_sheet = key.draw(items, dpi) catch key.TooLong(_) { fail TooLarge.key }
+  prove promises.are_items_of(items, assigned, marked, dpi, line_width)
   Sheets { map, key: key_sheet }
+}
+
+fn key_items(take tiles: List<Tile>, legend: Legend, marked: Mark?, line_dots: Size) -> List<Item> {
+  claim result.size == tiles.size + Int(marked is not none)
+  claim every n, item in result {
+    item.sample == if n < tiles.size { Sample.of(tiles[n], line_dots) } else { :disc }
+  }
+
+  var items = List<Item>()
+  for feature, tile in take tiles {
+    items.push(Item { sample: Sample.of(tile, line_dots), label: legend.entries[feature].label })
+  }
+
+  if marked is not none { items.push(Item { sample: :disc, label: mark.label }) }
+  items
 }

@@ -29,69 +29,77 @@ pub data TooLong {}
 // Each core draws this many rows at a time.
 const band_rows = 1024
 
-// Whether a key has a sample of each pattern, in order from the top, and 30 by 12.5 mm to a dot.
-// It has `count` samples, and any after the patterns' is the mark's.
-pub spec fn has_samples(key: Sheet, tiles: [Tile], count: Int, dpi: Dpi, bar: Int) -> Bool {
-  any samples: List<Sample> {
-    samples.size == count and are_samples(samples, key, tiles, dpi, bar)
+// A line's bar is this many dots thick. A finger couldn't find a blank sample without its outline.
+pub type Sample = texture(Tile) | outline | bar(Size) | disc
+
+// The sample for a feature that the map draws with this tile.
+pub fn Sample.of(take tile: Tile, line_dots: Size) -> Sample {
+  match tile.shape {
+    :blank => :outline
+    :line => :bar(line_dots)
+    else => :texture(tile)
   }
 }
 
-spec fn are_samples(samples: [Sample], key: Sheet, tiles: [Tile], dpi: Dpi, bar: Int) -> Bool {
-  are_in_order(samples, key.height, dpi) and every n, sample in samples {
-    is_outline(tiles, n) or every y in sample.top..sample.bottom {
-      every x in 0..3000 * dpi / 2540 {
-        key.is_black(x, y)
-          == if n < tiles.size {
-            sample.is_black(tiles[n].pattern, bar, x, y)
-          } else {
-            sample.is_in_disc(dpi, x, y)
-          }
-      }
+pub data Item { sample: Sample, label: List<Cell> }
+
+// The rows that a sample has on the page.
+type Slot { top: Size, bottom: Size }
+
+// Whether a key has each item's sample, in order from the top, and 30 by 12.5 mm to a dot.
+pub spec fn has_samples(key: Sheet, items: [Item], dpi: Dpi) -> Bool {
+  any slots: List<Slot> { are_samples(slots, key, items, dpi) }
+}
+
+spec fn are_samples(slots: [Slot], key: Sheet, items: [Item], dpi: Dpi) -> Bool {
+  slots.size == items.size and are_in_order(slots, key.height, dpi) and every n, slot in slots {
+    every y in slot.top..slot.bottom {
+      every x in 0..least_width(dpi) { slot.allows(items[n].sample, dpi, x, y, key.is_black(x, y)) }
     }
   }
 }
 
-spec fn is_outline(tiles: [Tile], n: Int) -> Bool {
-  0 <= n < tiles.size and tiles[n].pattern.shape is :blank
-}
+// The claims work out a sample's size for themselves, in hundredths of a millimeter. An inch has
+// 2,540 of those.
+spec fn least_width(dpi: Dpi) -> Int { 3000 * dpi / 2540 }
 
-// The disc is 6 mm to the nearest dot, at the left edge, with any odd white row below it.
-spec fn Sample.is_in_disc(self, dpi: Dpi, x: Int, y: Int) -> Bool {
-  side = (600 * dpi + 1270) / 2540
-  mark.is_in_circle(0, @top + (@bottom - @top - side) / 2, side, x, y)
-}
+spec fn least_height(dpi: Dpi) -> Int { 1250 * dpi / 2540 }
 
-// A line's sample is `bar` rows in the middle, with any odd white row below them.
-spec fn Sample.is_black(self, pattern: Pattern, bar: Int, x: Int, y: Int) -> Bool {
-  above = (@bottom - @top - bar) / 2
-  pattern.is_black(x, y - @top) and (pattern.shape is not :line or above <= y - @top < above + bar)
-}
-
-spec fn are_in_order(samples: [Sample], height: Int, dpi: Dpi) -> Bool {
-  every n, sample in samples {
-    sample.top + 1250 * dpi / 2540 <= sample.bottom <= height
-      and every k in 0..n { samples[k].bottom <= sample.top }
+// The plain version: whether a dot of the key is right for its sample. Nothing is claimed of an
+// outline. The disc is 6 mm to the nearest dot, and at the left edge.
+spec fn Slot.allows(self, sample: Sample, dpi: Dpi, x: Int, y: Int, is_black: Bool) -> Bool {
+  match sample {
+    :texture(tile) => is_black == tile.pattern.is_black(x, y - @top)
+    :outline => true
+    :bar(rows) => is_black == (@centered(rows) <= y < @centered(rows) + rows)
+    :disc => {
+      side = (600 * dpi + 1270) / 2540
+      is_black == mark.is_in_circle(0, @centered(side), side, x, y)
+    }
   }
 }
 
-// There's a label and a tile for each feature. `bar` is a line's width in dots. If there's one
-// more label, it's the mark's, and its sample is the disc.
-pub fn draw(labels: [List<Cell>], tiles: [Tile], dpi: Dpi, bar: Size) -> Sheet {
-  require tiles.size <= labels.size <= tiles.size + 1, not labels.is_empty()
-  claim if succeeds { has_samples(result, tiles, labels.size, dpi, bar) }
+// The first of some rows that are in the middle, with any odd white row below them.
+spec fn Slot.centered(self, rows: Int) -> Int { @top + (@bottom - @top - rows) / 2 }
 
-  var page = Page(dpi, bar), top: Mm = 0
-  for feature, label in labels {
-    invariant page.dpi == dpi,
-      page.bar == bar,
-      page.is_laid_out(),
-      page.samples.size == feature,
-      top >= 0
-    invariant are_in_order(page.samples, paper.dots(top - entry_gap, dpi), dpi)
+spec fn are_in_order(slots: [Slot], height: Int, dpi: Dpi) -> Bool {
+  every n, slot in slots {
+    slot.top + least_height(dpi) <= slot.bottom <= height
+      and every k in 0..n { slots[k].bottom <= slot.top }
+  }
+}
 
-    lines = braille.wrap(label, line_cells)
-    page.samples.push(Sample { top: page.dots(top), bottom: page.dots(top + sample_height) })
+pub fn draw(items: [Item], dpi: Dpi) -> Sheet {
+  require not items.is_empty()
+  claim if succeeds { has_samples(result, items, dpi) }
+
+  var page = Page(dpi), top: Mm = 0
+  for count, item in items {
+    invariant page.dpi == dpi, page.is_laid_out(), page.slots.size == count, top >= 0
+    invariant are_in_order(page.slots, paper.dots(top - entry_gap, dpi), dpi)
+
+    lines = braille.wrap(item.label, line_cells)
+    page.slots.push(Slot { top: page.dots(top), bottom: page.dots(top + sample_height) })
     for n, line in lines { page.add_braille(line, top + label_top + line_pitch * n) }
     top += entry_height(lines.size)
   }
@@ -99,13 +107,13 @@ pub fn draw(labels: [List<Cell>], tiles: [Tile], dpi: Dpi, bar: Size) -> Sheet {
   width = Side(page.dots(page_width))
   height = Side.of(paper.dots(top - entry_gap, dpi)) else fail TooLong {}
   bands = parallel.filled_by(height.ceil_div(band_rows), n => {
-    page.draw_band(tiles, width, n * band_rows, min((n + 1) * band_rows, height))
+    page.draw_band(items, width, n * band_rows, min((n + 1) * band_rows, height))
   })
 
   spec drawn = bands
   key = Sheet(width, height, bands, band_rows)
   prove every y in 0..height {
-    page.has_sample_row(drawn[y / band_rows].lines[y % band_rows], tiles, y)
+    page.has_sample_row(drawn[y / band_rows].lines[y % band_rows], items, y)
   }
 
   prove every y in 0..height {
@@ -114,7 +122,7 @@ pub fn draw(labels: [List<Cell>], tiles: [Tile], dpi: Dpi, bar: Size) -> Sheet {
     }
   }
 
-  prove are_samples(page.samples, key, tiles, dpi, bar)
+  prove are_samples(page.slots, key, items, dpi)
   key
 }
 
@@ -123,14 +131,12 @@ fn entry_height(lines: Size) -> Mm { sample_height + line_pitch * (lines - 1) + 
 // Where everything is, in dots and from the top down.
 type Page {
   dpi: Dpi,
-  bar: Size,
   solid: Tile,
   bump_insets: List<Size>,  // for each of a bump's rows, how many dots are white at each side
-  samples: List<Sample> = [],
+  slots: List<Slot> = [],
   bump_rows: List<BumpRow> = [],
 }
-
-type Sample { top: Size, bottom: Size }
+  claim @solid.pattern.shape is :solid
 
 // The bumps that are level with each other. A line of braille has three such rows.
 type BumpRow { top: Size, lefts: List<Size> }
@@ -138,33 +144,21 @@ type BumpRow { top: Size, lefts: List<Size> }
 // The labels keep clear of the samples.
 spec fn Page.is_laid_out(self) -> Bool {
   every row in @bump_rows {
-    every left in row.lefts { left >= 3000 * @dpi / 2540 }
+    every left in row.lefts { left >= least_width(@dpi) }
   }
 }
 
-spec fn Page.has_sample_row(self, line: [u8], tiles: [Tile], y: Int) -> Bool {
-  every n, sample in @samples {
-    if sample.top <= y < sample.bottom {
-      if n < tiles.size {
-        @is_sample_row(line, sample, tiles[n].pattern, y)
-      } else {
-        @is_disc_row(line, sample, y)
-      }
-    }
+spec fn Page.has_sample_row(self, row: [u8], items: [Item], y: Int) -> Bool {
+  @slots.size == items.size and every n, slot in @slots {
+    if slot.top <= y < slot.bottom { @is_sample_row(row, slot, items[n].sample, y) }
   }
 }
 
-spec fn Page.is_disc_row(self, line: [u8], sample: Sample, y: Int) -> Bool {
-  every x in 0..3000 * @dpi / 2540 { is_black_in(line, x) == sample.is_in_disc(@dpi, x, y) }
+spec fn Page.is_sample_row(self, row: [u8], slot: Slot, sample: Sample, y: Int) -> Bool {
+  every x in 0..least_width(@dpi) { slot.allows(sample, @dpi, x, y, is_black_in(row, x)) }
 }
 
-spec fn Page.is_sample_row(self, line: [u8], sample: Sample, pattern: Pattern, y: Int) -> Bool {
-  pattern.shape is :blank or every x in 0..3000 * @dpi / 2540 {
-    is_black_in(line, x) == sample.is_black(pattern, @bar, x, y)
-  }
-}
-
-fn Page.new(dpi: Dpi, bar: Size) -> Page {
+fn Page.new(dpi: Dpi) -> Page {
   size = paper.dots(bump_diameter, dpi)
   bump_insets = List.filled_by(size, y => {
     var x = 0
@@ -172,14 +166,14 @@ fn Page.new(dpi: Dpi, bar: Size) -> Page {
     Size(x)
   })
 
-  Page { dpi, bar, solid: Tile(Pattern(:solid, dpi)), bump_insets }
+  Page { dpi, solid: Tile(Pattern(:solid, dpi)), bump_insets }
 }
 
 fn Page.dots(self, length: Mm) -> Size { paper.dots(length, @dpi) }
 
 fn Page.add_braille(edit self, line: [Cell], top: Mm) {
   proved require @is_laid_out()
-  claim @is_laid_out(), @dpi == old @dpi, @bar == old @bar, @samples == old @samples
+  claim @is_laid_out(), @dpi == old @dpi, @slots == old @slots
 
   for row in 0..3 {
     var lefts = List<Size>()
@@ -194,45 +188,42 @@ fn Page.add_braille(edit self, line: [Cell], top: Mm) {
   }
 }
 
-fn Page.draw_band(self, tiles: [Tile], width: Side, top: Size, bottom: Size) -> SheetBand {
-  proved require @is_laid_out(), any height: Int { are_in_order(@samples, height, @dpi) }
+fn Page.draw_band(self, items: [Item], width: Side, top: Size, bottom: Size) -> SheetBand {
+  proved require @is_laid_out(),
+    @slots.size == items.size,
+    any height: Int { are_in_order(@slots, height, @dpi) }
   claim result.width == width, result.lines.size == max(bottom - top, 0)
-  claim every n, line in result.lines { @has_sample_row(line, tiles, top + n) }
+  claim every n, line in result.lines { @has_sample_row(line, items, top + n) }
 
   var canvas = Canvas(width)
   for y in top..bottom {
     invariant canvas.width == width, canvas.finished.size == y - top, canvas.is_white_from(0)
 
-    @draw_row(y, tiles, edit canvas)
+    @draw_row(y, items, edit canvas)
   }
 
   canvas.into_band()
 }
 
-simd fn Page.draw_row(self, y: Size, tiles: [Tile], edit canvas: Canvas) {
+simd fn Page.draw_row(self, y: Size, items: [Item], edit canvas: Canvas) {
   spec count = old canvas.finished.size
-  proved require @is_laid_out(), any height: Int { are_in_order(@samples, height, @dpi) }
+  proved require @is_laid_out(),
+    @slots.size == items.size,
+    any height: Int { are_in_order(@slots, height, @dpi) }
   proved require canvas.is_white_from(0)
   claim canvas.width == old canvas.width, canvas.is_white_from(0)
   claim canvas.finished.size == count + 1, (old canvas.finished).is_prefix_of(canvas.finished)
-  claim @has_sample_row(canvas.finished[count], tiles, y)
+  claim @has_sample_row(canvas.finished[count], items, y)
 
-  feature = @samples.partition_point(sample => sample.top <= y) - 1
-  sample = @samples[feature]
-  if y < sample.bottom {
-    if tiles.get(feature) is some(tile) {
-      @draw_sample(sample, tile, y - sample.top, edit canvas)
-    } else {
-      @draw_disc(sample, y, edit canvas)
-    }
-  }
+  n = @slots.partition_point(slot => slot.top <= y) - 1
+  if y < @slots[n].bottom { @draw_sample(@slots[n], items[n].sample, y, edit canvas) }
 
   size = @bump_insets.size
   next = @bump_rows.partition_point(row => row.top + size <= y)
   if @bump_rows.get(next) is some(row) and row.top <= y {
     inset = @bump_insets[y - row.top]
     for left in row.lefts {
-      invariant @has_sample_row(canvas.line(), tiles, y)
+      invariant @has_sample_row(canvas.line(), items, y)
 
       canvas.paint(left + inset, left + size - inset, @solid, 0)
     }
@@ -241,35 +232,33 @@ simd fn Page.draw_row(self, y: Size, tiles: [Tile], edit canvas: Canvas) {
   canvas.finish_row()
 }
 
-// Draws row `y` of a sample.
-inline fn Page.draw_sample(self, sample: Sample, tile: Tile, y: Size, edit canvas: Canvas) {
+// Draws a sample's part of the key's row `y`.
+inline fn Page.draw_sample(self, slot: Slot, sample: Sample, y: Size, edit canvas: Canvas) {
   require @dots(sample_width) <= canvas.width
   proved require canvas.is_white_from(0)
   claim canvas.width == old canvas.width, canvas.finished == old canvas.finished
-  claim @is_sample_row(canvas.line(), sample, tile.pattern, sample.top + y)
+  claim @is_sample_row(canvas.line(), slot, sample, y)
 
-  (width, height, edge) = (@dots(sample_width), sample.bottom - sample.top, @dots(outline))
-  bar_top = (height - @bar) / 2
-  if tile.shape is :line and not (bar_top <= y < bar_top + @bar) { return }
-
-  // A finger couldn't find a blank sample without its outline.
-  if tile.shape is not :blank {
-    canvas.paint(0, width, tile, y)
-  } else if y < edge or y >= height - edge {
-    canvas.paint(0, width, @solid, 0)
-  } else {
-    canvas.paint(0, edge, @solid, 0)
-    canvas.paint(width - edge, width, @solid, 0)
+  (width, height, down) = (@dots(sample_width), slot.bottom - slot.top, y - slot.top)
+  match sample {
+    :texture(tile) => canvas.paint(0, width, tile, down)
+    :outline => {
+      edge = @dots(outline)
+      if down < edge or down >= height - edge {
+        canvas.paint(0, width, @solid, 0)
+      } else {
+        canvas.paint(0, edge, @solid, 0)
+        canvas.paint(width - edge, width, @solid, 0)
+      }
+    }
+    :bar(rows) => {
+      above = (height - rows) / 2
+      if above <= down < above + rows { canvas.paint(0, width, @solid, 0) }
+    }
+    :disc => {
+      side = mark.disc_side(@dpi)
+      disc = Disc { left: 0, top: slot.top + (height - side) / 2, side }
+      disc.draw_row(0, width, y, edit canvas)
+    }
   }
-}
-
-// Draws the key's row `y` of the mark's sample.
-fn Page.draw_disc(self, sample: Sample, y: Size, edit canvas: Canvas) {
-  require @dots(sample_width) <= canvas.width
-  claim canvas.width == old canvas.width, canvas.finished == old canvas.finished
-  claim @is_disc_row(canvas.line(), sample, y)
-
-  side = mark.disc_side(@dpi)
-  disc = Disc { left: 0, top: sample.top + (sample.bottom - sample.top - side) / 2, side }
-  disc.draw_row(0, @dots(sample_width), y, edit canvas)
 }

@@ -3,19 +3,18 @@ import ./samples { Unpacked }
 import ./textures { Texture }
 
 // At 254 dpi, a dot is a tenth of a millimeter.
-fn drawn(names: [Str], assigned: [Texture], bar: Size = 15) -> Unpacked {
-  page = draw(
-    names.map(name => braille.transcribe(name)),
-    assigned.map(texture => Tile(Pattern(texture, 254))),
-    254,
-    bar,
-  )
-  samples.unpacked(page)
+fn item(name: Str, texture: Texture, line_dots: Size = 15) -> Item {
+  Item {
+    sample: Sample.of(Tile(Pattern(texture, 254)), line_dots),
+    label: braille.transcribe(name),
+  }
 }
+
+fn drawn(items: [Item]) -> Unpacked { samples.unpacked(draw(items, 254)) }
 
 test "a sample is its texture, at the map's spacing" {
   texture = each(Texture.all.filter(known => known is not :blank | :line))
-  page = drawn(["a"], [texture])
+  page = drawn([item("a", texture)])
   for y in 0..125 {
     for x in 0..330 {
       expect samples.is_black(page, x, y) == (x < 300 and plain.is_black(texture, 254, x, y))
@@ -25,7 +24,7 @@ test "a sample is its texture, at the map's spacing" {
 
 test "a line's sample is a bar in the middle, with any odd white row below it" {
   (bar, top) = each((5, 60), (15, 55), (16, 54), (50, 37))
-  page = drawn(["a"], [:line], bar)
+  page = drawn([item("a", :line, bar)])
   for y in 0..125 {
     for x in 0..330 {
       expect samples.is_black(page, x, y) == (x < 300 and top <= y < top + bar)
@@ -34,7 +33,8 @@ test "a line's sample is a bar in the middle, with any odd white row below it" {
 }
 
 test "the mark's sample is its disc, at the left and with the odd white row below it" {
-  page = drawn(["wall", "you are here"], [:solid])
+  page =
+    drawn([item("wall", :solid), Item { sample: :disc, label: braille.transcribe("you are here") }])
   expect page.height == 285 and read_line(page, 190) == mark.label
   for y in 125..285 {
     for x in 0..330 {
@@ -44,7 +44,7 @@ test "the mark's sample is its disc, at the left and with the odd white row belo
 }
 
 test "a blank sample has an outline" {
-  page = drawn(["a"], [:blank])
+  page = drawn([item("a", :blank)])
   expect [(0, 60), (299, 60), (150, 4), (150, 120)].all(((x, y)) => samples.is_black(page, x, y))
   expect not [(5, 5), (294, 119)].any(((x, y)) => samples.is_black(page, x, y))
 }
@@ -63,7 +63,7 @@ fn read_line(page: Unpacked, top: Int) -> List<Cell> {
 }
 
 test "each label is beside its own sample, and a long one pushes the rest down" {
-  page = drawn(["fruit and vegetable hall east", "wall"], [:blank, :solid])
+  page = drawn([item("fruit and vegetable hall east", :blank), item("wall", :solid)])
   expect read_line(page, 30) == braille.transcribe("fruit and vegetable hall")
   expect read_line(page, 130) == braille.transcribe("east")
   expect read_line(page, 290) == braille.transcribe("wall")
@@ -72,5 +72,5 @@ test "each label is beside its own sample, and a long one pushes the rest down" 
 }
 
 test "a key that no sheet can hold is refused" {
-  expect drawn(["a".repeat(20_000)], [:solid]) fails TooLong {}
+  expect drawn([item("a".repeat(20_000), :solid)]) fails TooLong {}
 }

@@ -8,7 +8,7 @@ import ./facing { Facing }
 import ./features { Feature, max_features }
 import ./gutters { Margins }
 import ./joins
-import ./key
+import ./key { Item }
 import ./legend { Legend }
 import ./lost
 import ./mark { Mark }
@@ -174,10 +174,25 @@ pub spec fn is_plain_key(
   dpi: Dpi,
   line_width: LineWidth,
 ) -> Bool {
-  bar = (line_width.units * dpi).ceil_div(2540)
-  any tiles: List<Tile> {
-    are_tiles_of(tiles, assigned, dpi)
-      and key.has_samples(printed, tiles, tiles.size + Int(marked is not none), dpi, bar)
+  any items: List<Item> {
+    are_items_of(items, assigned, marked, dpi, line_width) and key.has_samples(printed, items, dpi)
+  }
+}
+
+pub spec fn are_items_of(
+  items: [Item],
+  assigned: [Texture],
+  marked: Mark?,
+  dpi: Dpi,
+  line_width: LineWidth,
+) -> Bool {
+  items.size == assigned.size + Int(marked is not none) and every n, item in items {
+    match assigned.get(n) {
+      none => item.sample is :disc
+      some(:blank) => item.sample is :outline
+      some(:line) => item.sample is :bar(rows) and rows == (line_width.units * dpi).ceil_div(2540)
+      some(texture) => item.sample is :texture(tile) and tile.pattern.is_of(texture, dpi)
+    }
   }
 }
 
