@@ -35,13 +35,19 @@ pub fn assign(pins: [Texture?], touching: [Pair], confusions: Confusions) -> Ass
   }
 
   claim every n, pin in pins { (result.textures.get(n) == :line) == (pin == :line) }
+  claim every n, pin in pins { (result.textures.get(n) == :solid) == (pin == :solid) }
 
   proposal = search.propose(pins, touching, confusions, max_search_steps)
   chosen = proposal.textures
-  if chosen.map(texture => texture is :line) != pins.map(pin => pin == :line) {
-    panic("the line goes just to the name that asked for it")
+  if not is_only_where_pinned(:line, chosen, pins)
+      or not is_only_where_pinned(:solid, chosen, pins) {
+    panic("line and solid go just to the names that asked for them")
   }
 
   conflicts = touching.filter(pair => confusions.has(chosen[pair.first], chosen[pair.second]))
   Assignment { textures: chosen, conflicts, is_best: proposal.is_best }
+}
+
+fn is_only_where_pinned(texture: Texture, chosen: [Texture], pins: [Texture?]) -> Bool {
+  chosen.map(given => given == texture) == pins.map(pin => pin == texture)
 }

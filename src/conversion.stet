@@ -8,33 +8,23 @@ import ./doubts { Doubts }
 import ./key { Item, Sample }
 import ./legend { Entry, Legend }
 import ./lost
-import ./mark { Mark, Misplaced, Spot }
+import ./mark { Mark }
 import ./matching { Matched }
 import ./openings
-import ./paper { Dpi, Mm, Scale }
+import ./paper { Scale }
 import ./promises
-import ./raised { Layout, Line, LineWidth, Raised }
+import ./raised { Layout, Line, Strip }
 import ./region_rules
 import ./regions
 import ./render { Layers }
 import ./runs { Plan }
+import ./scene { Scene }
+import ./settings { Settings }
 import ./sheet { Sheet }
 import ./textures { Pattern, Texture }
 import ./tile { Tile }
-import ./too_small { Gauge, MinPatch, SmallRegion }
+import ./too_small { Gauge, SmallRegion }
 import ./touching
-
-pub type Width = Mm where 1 <= it <= 10_000
-pub type Gutter = Mm where 0.1 <= it <= 20
-
-pub data Settings {
-  width: Width,
-  dpi: Dpi,
-  gutter: Gutter,
-  min_patch: MinPatch,
-  line_width: LineWidth,
-  spot: Spot? = none,
-}
 
 pub data Conversion {
   map: Sheet,
@@ -104,88 +94,56 @@ pub fn convert(
     result.entries == legend.entries and result.doubts == matched.doubts
   }
 
-  Settings { width, dpi, gutter, min_patch, line_width, .. } = settings
-  drawn = matched.plan
-  scale = Scale.to_width(drawn.width, drawn.height, paper.dots(width, dpi)) else fail TooLarge.map
-  margin = paper.dots_covering(gutter, dpi).ceil_div(2)
-  gauge = Gauge { scale, dpi, margin, min_patch }
-  line = find_line(legend, gauge, settings)
-  marked = place_mark(drawn, line, gauge, settings)
-  widened = line.map(asked => asked.raise(drawn))
-  plan = if widened is some(made) { made.plan } else { drawn }
-  assigned = assign_textures(plan, legend, confusions, gauge)
-  refuse_to_cut_solid(plan, marked, gauge, assigned.textures)
+  gauge = gauge_for(matched.plan, settings)
+  scene = Scene(matched.plan, legend, gauge, settings)
+  assigned = assign_textures(scene.plan(), legend, confusions, gauge)
   (sheets, survey) = parallel.both_complete(
-    () => draw_sheets(plan, widened?.bare, marked, legend, assigned.textures, gauge, line_width),
-    () => gauge.survey(plan, assigned.textures),
+    () => draw_sheets(scene, legend, assigned.textures, settings),
+    () => gauge.survey(scene.plan(), assigned.textures),
   )
 
-  Sheets { map, key: key_sheet } = take sheets
-  proof if widened is some(made) {
-    promises.map_of_strip(map, drawn.picture(), made, marked, settings, gauge, assigned.textures)
-  }
-
   var measured = survey
-  covered_regions = if marked is some(placed) {
-    covered.apply(placed, plan, edit measured, gauge, assigned.textures)
+  covered_regions = if scene.marked is some(placed) {
+    covered.apply(placed, scene.plan(), edit measured, gauge, assigned.textures)
   } else {
     []
   }
 
+  (lost_parts, places) = if scene.strip is some(made) {
+    (list_lost(scene.drawn, made, assigned.textures, gauge), list_openings(made, gauge))
+  } else {
+    ([], [])
+  }
+
   Conversion {
-    map,
-    key: key_sheet,
+    map: take sheets.map,
+    key: take sheets.key,
     small: take measured.small,
-    lost: if widened is some(made) { list_lost(drawn, made, assigned.textures, gauge) } else { [] },
-    openings: if widened is some(made) { list_openings(made, gauge) } else { [] },
+    lost: lost_parts,
+    openings: places,
     covered: covered_regions,
     gauge,
-    line,
-    marked,
+    line: scene.line(),
+    marked: scene.marked,
     entries: legend.entries,
     assigned,
     doubts: matched.doubts,
   }
 }
 
-fn find_line(legend: Legend, gauge: Gauge, settings: Settings) -> Line? {
-  proved require gauge.dpi == settings.dpi,
-    gauge.margin == (settings.gutter.units * settings.dpi).ceil_div(2 * 2540)
-  claim promises.is_line_as_asked(result, legend, gauge, settings)
+fn gauge_for(drawn: Plan, settings: Settings) -> Gauge {
+  claim if succeeds { promises.is_as_asked(result, drawn.picture(), settings) }
 
-  Line(try legend.line(), settings.line_width, gauge)
-}
-
-fn place_mark(drawn: Plan, line: Line?, gauge: Gauge, settings: Settings) -> Mark? {
-  proved require gauge.dpi == settings.dpi, drawn.picture().is_full()
-  claim if succeeds {
-    promises.is_mark_as_asked(result, gauge, settings)
-      and promises.is_line_spared(result, drawn.picture(), line, gauge.scale)
-  }
-
-  placed = mark.place(try settings.spot, gauge)
-  if line is some(asked) and placed.cuts(asked, drawn, gauge.scale) { fail Misplaced.on_line }
-  placed
-}
-
-// A gap in a solid wall would feel like a doorway, just as one in the line would.
-fn refuse_to_cut_solid(plan: Plan, marked: Mark?, gauge: Gauge, assigned: [Texture]) {
-  proved require plan.picture().is_full()
-  claim succeeds == promises.is_solid_spared(marked, plan.picture(), gauge, assigned)
-
-  placed = marked else return
-  for feature, texture in assigned {
-    if texture is not :solid { continue }
-    if render.leaves_any(plan, gauge.scale, gauge.margin, feature, placed.clearing) {
-      fail Misplaced.on_solid
-    }
-  }
+  Settings { width, dpi, gutter, min_patch, .. } = settings
+  scale = Scale.to_width(drawn.width, drawn.height, paper.dots(width, dpi)) else fail TooLarge.map
+  Gauge { scale, dpi, margin: paper.dots_covering(gutter, dpi).ceil_div(2), min_patch }
 }
 
 fn assign_textures(plan: Plan, legend: Legend, confusions: Confusions, gauge: Gauge) -> Assignment {
   claim promises.are_conflicts(result, plan.picture(), gauge, confusions)
   claim every n, entry in legend.entries {
     (result.textures.get(n) == :line) == (entry.pinned == :line)
+      and (result.textures.get(n) == :solid) == (entry.pinned == :solid)
   }
 
   // Features touch unless there's room between them for a wall that can be felt.
@@ -193,7 +151,7 @@ fn assign_textures(plan: Plan, legend: Legend, confusions: Confusions, gauge: Ga
   assignment.assign(legend.entries.map(entry => entry.pinned), neighbors, confusions)
 }
 
-fn list_lost(drawn: Plan, made: Raised, assigned: [Texture], gauge: Gauge) -> List<SmallRegion> {
+fn list_lost(drawn: Plan, made: Strip, assigned: [Texture], gauge: Gauge) -> List<SmallRegion> {
   proved require drawn.picture().is_full(),
     made.plan.picture().is_full(),
     made.is_of(made.line, drawn.picture())
@@ -205,7 +163,7 @@ fn list_lost(drawn: Plan, made: Raised, assigned: [Texture], gauge: Gauge) -> Li
   })
 }
 
-fn list_openings(made: Raised, gauge: Gauge) -> List<SmallRegion> {
+fn list_openings(made: Strip, gauge: Gauge) -> List<SmallRegion> {
   spec boxes = openings.boxes(made.alone.picture(), made.line.feature, made.line.gap)
   claim region_rules.are_regions_of(result.map(small => small.region), boxes, 0)
 
@@ -218,32 +176,44 @@ fn list_openings(made: Raised, gauge: Gauge) -> List<SmallRegion> {
 
 type Sheets { map: Sheet, key: Sheet }
 
-fn draw_sheets(
-  plan: Plan,
-  bare: Plan?,
-  marked: Mark?,
-  legend: Legend,
-  assigned: [Texture],
-  gauge: Gauge,
-  line_width: LineWidth,
-) -> Sheets {
+fn draw_sheets(scene: Scene, legend: Legend, assigned: [Texture], settings: Settings) -> Sheets {
   require assigned.size == legend.entries.size
-  proved require plan.picture().is_full()
-  claim if succeeds {
-    promises.is_drawn(result.map, plan.picture(), bare, marked, gauge, assigned)
-      and promises.is_plain_key(result.key, assigned, marked, gauge.dpi, line_width)
+  proved require promises.is_as_asked(scene.gauge, scene.drawn.picture(), settings)
+  proved require if scene.line() is some(line) {
+    promises.is_measured(line, scene.gauge, settings) and assigned.get(line.feature) == :line
   }
 
-  Gauge { scale, dpi, margin, .. } = gauge
+  claim if succeeds {
+    promises.is_plain_map(result.map, scene.layout(), scene.marked, scene.gauge, assigned)
+      and promises.is_plain_key(
+        result.key, assigned, scene.marked, settings.dpi, settings.line_width,
+      )
+  }
+
+  (Gauge { scale, dpi, margin, .. }, marked) = (scene.gauge, scene.marked)
 
   // Both sheets are drawn from this one list, which is what makes the key match.
   tiles = parallel.map(assigned, texture => Tile(Pattern(texture, dpi)))
-  layers = Layers { plan, scale, tiles, margin, bare, marked }
+  layers = Layers { plan: scene.plan(), scale, tiles, margin, bare: scene.bare(), marked }
   map = render.map(layers)
-  proof promises.map_of_tiles(map, layers, gauge, assigned)
-  items = key_items(tiles, legend, marked, paper.dots_covering(line_width, dpi))
+  proof {
+    promises.map_of_tiles(map, layers, scene.gauge, assigned)
+    if scene.strip is some(made) {
+      promises.map_of_strip(
+        map,
+        scene.drawn.picture(),
+        made,
+        marked,
+        settings,
+        scene.gauge,
+        assigned,
+      )
+    }
+  }
+
+  items = key_items(tiles, legend, marked, paper.dots_covering(settings.line_width, dpi))
   key_sheet = key.draw(items, dpi) catch key.TooLong(_) { fail TooLarge.key }
-  prove promises.are_items_of(items, assigned, marked, dpi, line_width)
+  prove promises.are_items_of(items, assigned, marked, dpi, settings.line_width)
   Sheets { map, key: key_sheet }
 }
 

@@ -2,7 +2,8 @@ import random { Rng }
 import ./confusions
 import ./joins { Area }
 import ./legend
-import ./mark
+import ./mark { Misplaced, Spot }
+import ./paper { Mm }
 import ./pixels { Raster }
 import ./plain
 import ./regions { Region }

@@ -4,7 +4,7 @@ import io
 import printf
 import system
 import ./confusions
-import ./conversion { Conversion, Gutter, Settings, TooLarge, Width }
+import ./conversion { Conversion, TooLarge }
 import ./legend
 import ./mark { Misplaced, Spot }
 import ./matching
@@ -14,6 +14,7 @@ import ./png_read
 import ./raised { LineWidth }
 import ./raster
 import ./report
+import ./settings { Gutter, Settings, Width }
 import ./too_small { MinPatch }
 
 // Turns a flat-colored PNG plan into textures for raised printing.

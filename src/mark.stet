@@ -2,9 +2,6 @@
 import ./braille { Cell }
 import ./joins { Area }
 import ./paper { Dpi, Mm, Scale }
-import ./plans
-import ./raised { Line }
-import ./runs { Plan }
 import ./sheet { Canvas, is_black_in }
 import ./too_small { Gauge }
 
@@ -99,11 +96,6 @@ pub fn Mark.pixels(self, scale: Scale) -> Area {
     right: scale.pixel_under(@clearing.right - 1) + 1,
     bottom: scale.pixel_under(@clearing.bottom - 1) + 1,
   }
-}
-
-// Whether the clearing would take a black dot of the line. That would feel like a doorway.
-pub fn Mark.cuts(self, line: Line, drawn: Plan, scale: Scale) -> Bool {
-  plans.has_in(drawn, line.feature, @pixels(scale).grown(line.spread))
 }
 
 pub type Misplaced = outside_plan(width: Int, height: Int) | off_sheet | on_line | on_solid

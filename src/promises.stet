@@ -3,7 +3,6 @@
 // do the harm that the rules are there to prevent.
 import ./assignment { Assignment }
 import ./confusions { Confusions }
-import ./conversion { Settings }
 import ./facing { Facing }
 import ./features { Feature, max_features }
 import ./gutters { Margins }
@@ -16,11 +15,12 @@ import ./narrows
 import ./openings
 import ./paper { Dpi, Scale }
 import ./pictures { Picture }
-import ./raised { Layout, Line, LineWidth, Raised }
+import ./raised { Layout, Line, LineWidth, Strip }
 import ./raster
 import ./region_rules { Pixel }
 import ./render { Layers }
 import ./runs { Plan }
+import ./settings { Settings }
 import ./sheet { Sheet }
 import ./textures { Texture }
 import ./tile { Tile }
@@ -98,15 +98,17 @@ pub spec fn is_solid_spared(
   assigned: [Texture],
 ) -> Bool {
   placed = marked else return true
-  shown = render.shown(picture, gauge.scale)
   every feature in 0..min(assigned.size, max_features) {
-    if assigned[feature] is :solid {
-      every y in placed.clearing.top..placed.clearing.bottom {
-        every x in placed.clearing.left..placed.clearing.right {
-          not (shown.at(x, y) == features.only(feature)
-            and gutters.is_left(shown, gauge.margin, x, y))
-        }
-      }
+    if assigned[feature] is :solid { is_spared(placed, picture, gauge, feature) }
+  }
+}
+
+// The clearing has no dot that the gutter leaves of a feature.
+pub spec fn is_spared(placed: Mark, picture: Picture, gauge: Gauge, feature: Feature) -> Bool {
+  shown = render.shown(picture, gauge.scale)
+  every y in placed.clearing.top..placed.clearing.bottom {
+    every x in placed.clearing.left..placed.clearing.right {
+      not (shown.at(x, y) == features.only(feature) and gutters.is_left(shown, gauge.margin, x, y))
     }
   }
 }
@@ -691,7 +693,7 @@ proof fn line_is_left(
 pub proof fn map_of_strip(
   map: Sheet,
   drawn: Picture,
-  made: Raised,
+  made: Strip,
   marked: Mark?,
   settings: Settings,
   gauge: Gauge,

@@ -73,14 +73,15 @@ pub spec fn Line.alone(self, drawn: Picture) -> Picture {
   })
 }
 
-pub data Raised {
+// What the line makes of a plan.
+pub data Strip {
   line: Line,
   plan: Plan,   // in which the strip has the line's feature
   alone: Plan,  // empty but for the drawn line
   bare: Plan,   // empty but for the strip's white sides
 }
 
-pub spec fn Raised.is_of(self, line: Line, drawn: Picture) -> Bool {
+pub spec fn Strip.is_of(self, line: Line, drawn: Picture) -> Bool {
   @line == line
     and @plan.picture() == line.with_strip(drawn)
     and @alone.picture() == line.alone(drawn)
@@ -90,7 +91,7 @@ pub spec fn Raised.is_of(self, line: Line, drawn: Picture) -> Bool {
     }
 }
 
-pub fn Line.raise(self, drawn: Plan) -> Raised {
+pub fn Line.raise(self, drawn: Plan) -> Strip {
   proved require drawn.picture().is_full()
   claim result.is_of(self, drawn.picture()), result.plan.picture().is_full()
 
@@ -101,7 +102,7 @@ pub fn Line.raise(self, drawn: Plan) -> Raised {
   proof near_the_line(self, drawn.picture(), @reach)
   plan = plans.merged(plans.merged(drawn, strip, :cutout), strip, :union)
   proof pictures.same_pixels(plan.picture(), @with_strip(drawn.picture()))
-  Raised { line: self, plan, alone, bare: plans.merged(strip, black, :cutout) }
+  Strip { line: self, plan, alone, bare: plans.merged(strip, black, :cutout) }
 }
 
 // A plan as it's drawn, and its line if it has one.

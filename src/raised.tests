@@ -12,7 +12,7 @@ test "a length is rounded up to dots, and then to pixels" {
 test "the strip and its white sides match the plain version" (sample: AnyPlan) {
   (drawn, spread) = (sample.features(), each(0, 2))
   line = Line { feature: 1, spread, reach: spread + 1 + sample.seed % 5, gap: 1 }
-  Raised { plan, bare, .. } = line.raise(samples.as_runs(drawn))
+  Strip { plan, bare, .. } = line.raise(samples.as_runs(drawn))
   expect samples.as_pixels(plan) == plain.with_strip(drawn, 2, line.reach)
 
   (black, strip) = (plain.spread(drawn, spread), plain.spread(drawn, line.reach))

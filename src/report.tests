@@ -1,8 +1,9 @@
 import ./confusions
-import ./conversion { Settings }
+import ./conversion
 import ./legend
 import ./plain
 import ./samples
+import ./settings { Settings, Width }
 
 // A hall and a shop, each about 20 mm square, with a wall between them that's thinner than a dot.
 fn converted(shop_color: u32, table_text: Str) -> Conversion {
@@ -67,11 +68,8 @@ test "a thin wall is listed though it's joined to a thick one" {
 
 // An upright wall that can be felt, and a partition that runs from it to the plan's right edge.
 test "an erased wall is listed, however coarse or fine the plan's pixels are" {
-  (plan_width, thick, thin, width) = each(
-    (60, 4, 2, conversion.Width(54)),
-    (28, 2, 1, conversion.Width(54)),
-    (800, 200, 99, conversion.Width(16.93)),
-  )
+  (plan_width, thick, thin, width) =
+    each((60, 4, 2, Width(54)), (28, 2, 1, Width(54)), (800, 200, 99, Width(16.93)))
   middle = plan_width / 4 + 1
   picture = plain.raster(plan_width, plan_width * 3 / 4, (x, y) => {
     if 5 <= x < 5 + thick or (x >= 5 and middle <= y < middle + thin) { u32(0) } else { 0xffffff }
