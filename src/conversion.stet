@@ -3,19 +3,16 @@
 import parallel
 import ./assignment { Assignment }
 import ./confusions { Confusions }
-import ./covered
 import ./doubts { Doubts }
 import ./key { Item, Sample }
 import ./legend { Entry, Legend }
-import ./lost
+import ./listing
 import ./mark { Mark }
 import ./matching { Matched }
-import ./openings
 import ./paper { Scale }
+import ./pictures { Picture }
 import ./promises
-import ./raised { Layout, Line, Strip }
-import ./region_rules
-import ./regions
+import ./raised { Layout, Line }
 import ./render { Layers }
 import ./runs { Plan }
 import ./scene { Scene }
@@ -34,12 +31,11 @@ pub data Conversion {
   marked: Mark?,
   entries: List<Entry>,
   assigned: Assignment,
-  small: List<SmallRegion>,
-  lost: List<SmallRegion>,
-  openings: List<SmallRegion>,
-  covered: List<SmallRegion>,
+  listed: List<SmallRegion>,  // the rows of too-small.csv
   doubts: Doubts,
 }
+
+pub spec fn Conversion.layout(self, drawn: Picture) -> Layout { Layout { drawn, line: @line } }
 
 // The sheet that would have more dots on a side than a sheet can.
 pub type TooLarge = map | key
@@ -50,48 +46,39 @@ pub fn convert(
   confusions: Confusions,
   settings: Settings,
 ) -> Conversion {
+  spec drawn = matched.plan.picture()
+
+  // The scale, the line and the mark are those that were asked for.
   claim if succeeds {
-    layout = Layout { drawn: matched.plan.picture(), line: result.line }
-    promises.is_as_asked(result.gauge, layout.picture(), settings)
+    promises.is_as_asked(result.gauge, result.layout(drawn).picture(), settings)
       and promises.is_line_as_asked(result.line, legend, result.gauge, settings)
-      and promises.is_plain_map(
-        result.map, layout, result.marked, result.gauge, result.assigned.textures,
-      )
+      and promises.is_mark_as_asked(result.marked, result.gauge, settings)
+  }
+
+  // Both sheets have the plain version's dots.
+  claim if succeeds {
+    Conversion { gauge, marked, assigned, .. } = result
+    promises.is_plain_map(result.map, result.layout(drawn), marked, gauge, assigned.textures)
       and promises.is_plain_key(
-        result.key, result.assigned.textures, result.marked, settings.dpi, settings.line_width,
-      )
-      and promises.are_conflicts(result.assigned, layout.picture(), result.gauge, confusions)
-      and result.gauge.is_the_list(result.small, layout.picture(), result.assigned.textures)
-  }
-
-  claim if succeeds {
-    layout = Layout { drawn: matched.plan.picture(), line: result.line }
-    promises.are_lost_parts(result.lost, layout) and promises.are_openings(result.openings, layout)
-  }
-
-  claim if succeeds {
-    promises.is_mark_as_asked(result.marked, result.gauge, settings)
-      and promises.is_line_spared(
-        result.marked,
-        matched.plan.picture(),
-        result.line,
-        result.gauge.scale,
+        result.key, assigned.textures, marked, settings.dpi, settings.line_width,
       )
   }
 
+  // The mark opens no wall.
   claim if succeeds {
-    layout = Layout { drawn: matched.plan.picture(), line: result.line }
-    promises.is_solid_spared(
-      result.marked,
-      layout.picture(),
-      result.gauge,
-      result.assigned.textures,
-    )
+    Conversion { gauge, marked, assigned, .. } = result
+    promises.is_line_spared(marked, drawn, result.line, gauge.scale)
+      and promises.is_solid_spared(marked, result.layout(drawn).picture(), gauge, assigned.textures)
   }
 
-  // The report gets the legend's names, and all the doubts about the plan's colors.
+  // The report gets the conflicts, the rows to list, the legend's names, and all the doubts about
+  // the plan's colors.
   claim if succeeds {
-    result.entries == legend.entries and result.doubts == matched.doubts
+    Conversion { gauge, assigned, .. } = result
+    promises.are_conflicts(assigned, result.layout(drawn).picture(), gauge, confusions)
+      and promises.is_the_table(result.listed, result.layout(drawn), gauge, assigned.textures)
+      and result.entries == legend.entries
+      and result.doubts == matched.doubts
   }
 
   gauge = gauge_for(matched.plan, settings)
@@ -102,26 +89,10 @@ pub fn convert(
     () => gauge.survey(scene.plan(), assigned.textures),
   )
 
-  var measured = survey
-  covered_regions = if scene.marked is some(placed) {
-    covered.apply(placed, scene.plan(), edit measured, gauge, assigned.textures)
-  } else {
-    []
-  }
-
-  (lost_parts, places) = if scene.strip is some(made) {
-    (list_lost(scene.drawn, made, assigned.textures, gauge), list_openings(made, gauge))
-  } else {
-    ([], [])
-  }
-
   Conversion {
     map: take sheets.map,
     key: take sheets.key,
-    small: take measured.small,
-    lost: lost_parts,
-    openings: places,
-    covered: covered_regions,
+    listed: listing.list(scene, survey, assigned.textures),
     gauge,
     line: scene.line(),
     marked: scene.marked,
@@ -151,29 +122,6 @@ fn assign_textures(plan: Plan, legend: Legend, confusions: Confusions, gauge: Ga
   assignment.assign(legend.entries.map(entry => entry.pinned), neighbors, confusions)
 }
 
-fn list_lost(drawn: Plan, made: Strip, assigned: [Texture], gauge: Gauge) -> List<SmallRegion> {
-  proved require drawn.picture().is_full(),
-    made.plan.picture().is_full(),
-    made.is_of(made.line, drawn.picture())
-  claim promises.are_lost_parts(result, Layout { drawn: drawn.picture(), line: made.line })
-
-  found = regions.find(lost.find(drawn, made.plan, made.line.reach), 0)
-  found.map(region => {
-    SmallRegion { region, patch: 0, needed: gauge.needed(assigned[region.feature]) }
-  })
-}
-
-fn list_openings(made: Strip, gauge: Gauge) -> List<SmallRegion> {
-  spec boxes = openings.boxes(made.alone.picture(), made.line.feature, made.line.gap)
-  claim region_rules.are_regions_of(result.map(small => small.region), boxes, 0)
-
-  found = openings.find(made.alone, made.line.feature, made.line.gap)
-  found.map(place => {
-    patch = made.line.printed_opening(place.between, gauge)
-    SmallRegion { region: place.region, patch, needed: raised.min_opening }
-  })
-}
-
 type Sheets { map: Sheet, key: Sheet }
 
 fn draw_sheets(scene: Scene, legend: Legend, assigned: [Texture], settings: Settings) -> Sheets {
@@ -193,7 +141,7 @@ fn draw_sheets(scene: Scene, legend: Legend, assigned: [Texture], settings: Sett
   (Gauge { scale, dpi, margin, .. }, marked) = (scene.gauge, scene.marked)
 
   // Both sheets are drawn from this one list, which is what makes the key match.
-  tiles = parallel.map(assigned, texture => Tile(Pattern(texture, dpi)))
+  tiles = parallel.filled_by(assigned.size, n => Tile(Pattern(assigned[n], dpi)))
   layers = Layers { plan: scene.plan(), scale, tiles, margin, bare: scene.bare(), marked }
   map = render.map(layers)
   proof {

@@ -176,14 +176,15 @@ test "a mark changes a row just by the patch that it takes, at any scale" (seed:
   made = convert(matched, meanings, no_table, Settings { ..settings, spot })
 
   (plan, clearing) = (samples.as_pixels(matched.plan), mark.place(spot, made.gauge).clearing)
-  for small in made.small {
+  listed = made.listed.filter(small => small.kind is not :covered)
+  for small in listed {
     if small.patch > 0 and small.region.feature != 0 {
       expect is_on_paper(small, plan, made, clearing)
     }
   }
 
   spoiled = plainly_spoiled(plan, unmarked, clearing).filter(region => region.feature != 0)
-  expect made.small == unmarked.small.map(small => {
+  expect listed == unmarked.listed.map(small => {
     if spoiled.has(small.region) { SmallRegion { ..small, patch: 0 } } else { small }
   })
 }

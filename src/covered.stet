@@ -22,7 +22,8 @@ pub fn apply(
   gauge: Gauge,
   assigned: [Texture],
 ) -> List<SmallRegion> {
-  claim too_small.have_same_regions(survey.small, old survey.small)
+  claim too_small.have_same_regions(survey.small, old survey.small),
+    too_small.are_all(result, :covered)
 
   (whole, parts) = parallel.both_complete(
     () => spoiled(plan, survey.regions, placed, gauge, assigned),
@@ -37,7 +38,7 @@ pub fn apply(
   whole.filter_map(region => {
     texture = assigned[region.feature]
     if gauge.check(region, texture) is not none { return none }
-    SmallRegion { region, patch: 0, needed: gauge.needed(texture) }
+    SmallRegion { kind: :covered, region, patch: 0, needed: gauge.needed(texture) }
   })
 }
 

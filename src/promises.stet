@@ -24,7 +24,7 @@ import ./settings { Settings }
 import ./sheet { Sheet }
 import ./textures { Texture }
 import ./tile { Tile }
-import ./too_small { Gauge, SmallRegion }
+import ./too_small { Gauge, Kind, SmallRegion }
 import ./touching { Pair, are_near }
 import ./unjoined
 
@@ -230,6 +230,23 @@ spec fn are_confusable(
   0 <= first < assigned.size and 0 <= second < assigned.size and any group in confusions.groups {
     group.has(assigned[first]) and group.has(assigned[second])
   }
+}
+
+// Each row of too-small.csv is of one kind, and three of the kinds have just the rows that their
+// rules call for. Nothing is claimed of the covered regions.
+pub spec fn is_the_table(
+  listed: [SmallRegion],
+  layout: Layout,
+  gauge: Gauge,
+  assigned: [Texture],
+) -> Bool {
+  gauge.is_the_list(of_kind(listed, :small), layout.picture(), assigned)
+    and are_lost_parts(of_kind(listed, :lost), layout)
+    and are_openings(of_kind(listed, :opening), layout)
+}
+
+pub spec fn of_kind(listed: [SmallRegion], kind: Kind) -> [SmallRegion] {
+  listed.filter(small => small.kind == kind)
 }
 
 // A list has each stretch of lost pixels in its right place, and nothing else.

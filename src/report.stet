@@ -14,7 +14,7 @@ pub fn warnings(made: Conversion) -> List<Text> {
       + Int(not made.assigned.is_best)
       + Int(made.doubts.strays is not none)
       + Int(made.doubts.misread is not none)
-      + Int(made.openings.size > 0)
+      + Int(any small in made.listed { small.kind is :opening })
 
   var lines = made.assigned.conflicts.map(pair => {
     "Conflict: {describe(made, pair.first)} touches {describe(made, pair.second)}."
@@ -37,8 +37,9 @@ pub fn warnings(made: Conversion) -> List<Text> {
     lines.push("Read as an edge, not as {name}: {count}, starting at {first}.")
   }
 
-  if made.openings.first() is some(opening) {
-    lines.push("Narrow openings in {name_of(made, opening)}: {made.openings.size.with_commas()}.")
+  if made.listed.first_where(small => small.kind is :opening) is some(opening) {
+    count = made.listed.count(small => small.kind is :opening)
+    lines.push("Narrow openings in {name_of(made, opening)}: {count.with_commas()}.")
   }
 
   lines
@@ -60,8 +61,7 @@ pub fn summary(made: Conversion) -> Text {
     )
   }
 
-  listed = made.small.size + made.lost.size + made.openings.size + made.covered.size
-  lines.push("Regions too small to feel: {listed.with_commas()}.")
+  lines.push("Regions too small to feel: {made.listed.size.with_commas()}.")
   lines.append(warnings(made))
   lines.join("\n") + "\n"
 }
@@ -79,13 +79,14 @@ fn size_on_paper(made: Conversion, printed: Sheet) -> Text {
 pub fn small_regions(made: Conversion) -> Text {
   var rows = csv.Writer.for_people(',', line_ending: :lf)
   rows.write_row(["name", "left", "top", "width", "height", "patch_mm", "needed_mm"])
-  for small in made.small { add_row(edit rows, name_of(made, small), small) }
-  for part in made.lost { add_row(edit rows, name_of(made, part), part) }
-  for opening in made.openings {
-    add_row(edit rows, "Opening in {name_of(made, opening)}", opening)
+  for small in made.listed {
+    if small.kind is :opening {
+      add_row(edit rows, "Opening in {name_of(made, small)}", small)
+    } else {
+      add_row(edit rows, name_of(made, small), small)
+    }
   }
 
-  for small in made.covered { add_row(edit rows, name_of(made, small), small) }
   rows.take_text()
 }
 

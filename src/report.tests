@@ -85,7 +85,7 @@ test "an erased wall is listed, however coarse or fine the plan's pixels are" {
   map = samples.unpacked(made.map)
   expect every y in 0..map.height { not samples.is_black(map, map.width - 1, y) }
 
-  walls = made.small.map(small => small.region).filter(region => region.feature == 1)
+  walls = made.listed.map(small => small.region).filter(region => region.feature == 1)
   expect walls.map(wall => (Int(wall.top), Int(wall.bottom), Int(wall.right)))
     == [(middle, middle + thin, plan_width)]
 }

@@ -18,8 +18,19 @@ pub type MinPatch = Mm where 1 <= it <= 100
 // A solid patch can be felt if it's as wide as a braille dot.
 const min_solid_patch: Mm = 1.5
 
-// A region's patch is the side of the largest square of texture that the gutter leaves in it.
-pub data SmallRegion { region: Region, patch: Mm, needed: Mm }
+// Why a place is listed, in the order that too-small.csv has them.
+pub type Kind =
+  | small    // a region or a narrow part that can't be felt
+  | lost     // what the line's strip takes
+  | opening  // a narrow opening in the line
+  | covered  // a region that the mark's clearing takes too much of
+
+// A row of too-small.csv. Its patch is the side of the largest square of texture that's left in it.
+pub data SmallRegion { kind: Kind, region: Region, patch: Mm, needed: Mm }
+
+pub spec fn are_all(list: [SmallRegion], kind: Kind) -> Bool {
+  every small in list { small.kind == kind }
+}
 
 // How the map is printed, and the smallest patch that the reader can feel.
 pub data Gauge { scale: Scale, dpi: Dpi, margin: Side, min_patch: MinPatch }
@@ -75,7 +86,9 @@ pub spec fn Gauge.is_the_list(
 }
 
 pub spec fn have_same_regions(list: [SmallRegion], other: [SmallRegion]) -> Bool {
-  list.size == other.size and every n, small in list { small.region == other[n].region }
+  list.size == other.size and every n, small in list {
+    (small.kind, small.region) == (other[n].kind, other[n].region)
+  }
 }
 
 spec fn Gauge.narrow_parts(self, picture: Picture, assigned: [Texture]) -> Picture {
@@ -112,7 +125,7 @@ pub fn Gauge.check(self, region: Region, texture: Texture) -> SmallRegion? {
   claim if result is some(small) { small.region == region and small.patch < small.needed }
 
   (patch, needed) = (@patch(region), @needed(texture))
-  if patch < needed { SmallRegion { region, patch, needed } } else { none }
+  if patch < needed { SmallRegion { kind: :small, region, patch, needed } } else { none }
 }
 
 // The side of a texture's felt square, which is the smallest that passes the rule on size.
@@ -180,7 +193,7 @@ pub data Survey {
 // `assigned` has a texture for each feature.
 pub fn Gauge.survey(self, plan: Plan, assigned: [Texture]) -> Survey {
   proved require plan.picture().is_full()
-  claim @is_the_list(result.small, plan.picture(), assigned)
+  claim @is_the_list(result.small, plan.picture(), assigned), are_all(result.small, :small)
 
   (ample, sides) = (@ample_square(), assigned.map(texture => @felt_side(texture)))
   ((all_parts, narrow), all_regions) = parallel.both_complete(
