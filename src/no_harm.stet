@@ -33,7 +33,7 @@ pub proof fn gutter_is_clear(
 
   require shown.at(one.x, one.y) != shown.at(other.x, other.y)
 
-  claim gap(one, other) * 2540 >= settings.gutter.units * settings.dpi
+  claim gap(one, other) * inch >= settings.gutter.units * settings.dpi
 
   if layout.line is some(line) {
     line_is_left(layout.drawn, line, settings, gauge, one.x, one.y)
@@ -68,7 +68,7 @@ pub proof fn disc_stands_alone(
       and 0 <= other.y < map.height
       and map.is_black(other.x, other.y) {
     placed.disc.has(other.x, other.y)
-      or gap(inside, other) * 2540 >= settings.gutter.units * settings.dpi
+      or gap(inside, other) * inch >= settings.gutter.units * settings.dpi
   }
 
   prove placed.disc.left <= inside.x < placed.disc.left + placed.disc.side
@@ -98,13 +98,13 @@ pub proof fn line_is_printed(
   require is_line_spared(marked, drawn, line, gauge.scale)
   require drawn.at(pixel.x, pixel.y) == features.only(line.feature)
 
-  claim min(right - left, bottom - top) * 2540 >= settings.line_width.units * settings.dpi
+  claim min(right - left, bottom - top) * inch >= settings.line_width.units * settings.dpi
   claim max(left, 0) < min(right, map.width), max(top, 0) < min(bottom, map.height)
   claim every y in max(top, 0)..min(bottom, map.height) {
     every x in max(left, 0)..min(right, map.width) { map.is_black(x, y) }
   }
 
-  bar = (settings.line_width.units * settings.dpi).ceil_div(2540)
+  bar = (settings.line_width.units * settings.dpi).ceil_div(inch)
   paper.dots_around(gauge.scale, drawn.width, pixel.x, line.spread, bar)
   paper.dots_around(gauge.scale, drawn.height, pixel.y, line.spread, bar)
   paper.size_in_dots(gauge.scale)
@@ -158,15 +158,17 @@ pub proof fn no_doorway_is_hidden(
     inside != one,
     inside != other
   require not joins.are_joined(alone, unjoined.grown_box(pair, line.gap), :corner, one, other)
-  require dots_between(gauge.scale, line.spread, one.x, other.x) * 2540 < 300 * settings.dpi
-  require dots_between(gauge.scale, line.spread, one.y, other.y) * 2540 < 300 * settings.dpi
+  require dots_between(gauge.scale, line.spread, one.x, other.x) * inch
+    < narrowest_opening.units * settings.dpi
+  require dots_between(gauge.scale, line.spread, one.y, other.y) * inch
+    < narrowest_opening.units * settings.dpi
 
   claim any small in list {
     small.region.left <= inside.x < small.region.right
       and small.region.top <= inside.y < small.region.bottom
   }
 
-  needed = (300 * settings.dpi).ceil_div(2540)
+  needed = (narrowest_opening.units * settings.dpi).ceil_div(inch)
   paper.dots_covered(
     gauge.scale,
     min(one.x, other.x) + line.spread + 1,
@@ -205,13 +207,14 @@ pub proof fn no_conflict_is_hidden(
   require is_as_asked(gauge, picture, settings), are_conflicts(assigned, picture, gauge, confusions)
   require shown.at(one.x, one.y) == features.only(pair.first)
   require shown.at(other.x, other.y) == features.only(pair.second)
-  require pair.first < pair.second, (gap(one, other) - 2 * gauge.margin) * 2540 < 150 * settings.dpi
+  require pair.first < pair.second,
+    (gap(one, other) - 2 * gauge.margin) * inch < thinnest_wall.units * settings.dpi
   require are_confusable(assigned.textures, pair.first, pair.second, confusions)
 
   claim assigned.conflicts.has(pair)
 
   (pixels, dots) = (gauge.scale.plan_width, gauge.scale.width)
-  apart = 2 * gauge.margin + (150 * settings.dpi).ceil_div(2540)
+  apart = 2 * gauge.margin + (thinnest_wall.units * settings.dpi).ceil_div(inch)
   reach = gauge.felt_side(:solid)
   (x, other_x) = (one.x * pixels / dots, other.x * pixels / dots)
   (y, other_y) = (one.y * pixels / dots, other.y * pixels / dots)
@@ -247,9 +250,9 @@ pub proof fn patch_is_printed(
   require gauge.can_feel(side, texture)
 
   claim if texture is :solid {
-    patch * 2540 >= 150 * settings.dpi
+    patch * inch >= thinnest_wall.units * settings.dpi
   } else {
-    patch * 2540 >= max(settings.min_patch.units, 2 * texture.spacing.units) * settings.dpi
+    patch * inch >= max(settings.min_patch.units, 2 * texture.spacing.units) * settings.dpi
   }
 
   claim every y in top..top + patch {

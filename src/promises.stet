@@ -14,7 +14,7 @@ import ./lost
 import ./mark { Mark }
 import ./narrows
 import ./openings
-import ./paper { Dpi, Scale }
+import ./paper { Dpi, Mm, Scale }
 import ./pictures { Picture }
 import ./raised { Layout, Line, LineWidth, Strip }
 import ./raster
@@ -29,13 +29,23 @@ import ./too_small { Gauge, Kind, SmallRegion }
 import ./touching { Pair, are_near }
 import ./unjoined
 
+// The promises have their own copies of these sizes, so that a slip in the code's can't change
+// them.
+const thinnest_wall: Mm = 1.5    // the least of `solid` that can be felt
+const narrowest_opening: Mm = 3  // the least of a doorway that doesn't feel like wall
+const disc_diameter: Mm = 6
+
+// A length's `units` are hundredths of a millimeter, so it's `length.units * dpi / inch` dots.
+const inch = 2540
+
+// ### What was asked for
+
 // The map's width is the nearest in dots, and its gutter is rounded up to an even number of them.
-// An inch is 2,540 of a length's units.
 pub spec fn is_as_asked(gauge: Gauge, picture: Picture, settings: Settings) -> Bool {
   Settings { width, dpi, gutter, min_patch, .. } = settings
   (gauge.scale.plan_width, gauge.scale.plan_height) == (picture.width, picture.height)
-    and (gauge.scale.width * 2540 - width.units * dpi).abs() <= 1270
-    and 2 * (gauge.margin - 1) * 2540 < gutter.units * dpi <= 2 * gauge.margin * 2540
+    and (gauge.scale.width * inch - width.units * dpi).abs() <= inch / 2
+    and 2 * (gauge.margin - 1) * inch < gutter.units * dpi <= 2 * gauge.margin * inch
     and (gauge.dpi, gauge.min_patch) == (dpi, min_patch)
 }
 
@@ -54,10 +64,11 @@ pub spec fn is_line_as_asked(
 pub spec fn is_measured(line: Line, gauge: Gauge, settings: Settings) -> Bool {
   Settings { dpi, gutter, line_width, .. } = settings
   (pixels, dots) = (gauge.scale.plan_width, gauge.scale.width)
-  line.spread == ((line_width.units * dpi).ceil_div(2540) * pixels).ceil_div(dots) / 2
+  line.spread == ((line_width.units * dpi).ceil_div(inch) * pixels).ceil_div(dots) / 2
     and line.reach
-      == line.spread + ((gutter.units * dpi).ceil_div(2 * 2540) * pixels).ceil_div(dots)
-    and line.gap == 2 * line.spread + ((300 * dpi).ceil_div(2540) * pixels).ceil_div(dots)
+      == line.spread + ((gutter.units * dpi).ceil_div(2 * inch) * pixels).ceil_div(dots)
+    and line.gap
+      == 2 * line.spread + ((narrowest_opening.units * dpi).ceil_div(inch) * pixels).ceil_div(dots)
 }
 
 // There's a mark just if it's asked for. Its square is 6 mm to the nearest dot, is all on the
@@ -66,7 +77,7 @@ pub spec fn is_mark_as_asked(marked: Mark?, gauge: Gauge, settings: Settings) ->
   spot = settings.spot else return marked is none
   Mark { disc, clearing } = marked else return false
   (scale, gutter) = (gauge.scale, 2 * gauge.margin)
-  (disc.side * 2540 - 600 * settings.dpi).abs() <= 1270
+  (disc.side * inch - disc_diameter.units * settings.dpi).abs() <= inch / 2
     and has_center(scale, disc.left + disc.side / 2, spot.x)
     and has_center(scale, disc.top + disc.side / 2, spot.y)
     and disc.left + disc.side <= scale.width
@@ -79,6 +90,8 @@ pub spec fn is_mark_as_asked(marked: Mark?, gauge: Gauge, settings: Settings) ->
 spec fn has_center(scale: Scale, dot: Int, pixel: Int) -> Bool {
   2 * dot * scale.plan_width <= (2 * pixel + 1) * scale.width < 2 * (dot + 1) * scale.plan_width
 }
+
+// ### What the mark spares
 
 // The clearing has none of the line's black dots.
 pub spec fn is_line_spared(marked: Mark?, drawn: Picture, line: Line?, scale: Scale) -> Bool {
@@ -113,6 +126,8 @@ pub spec fn is_spared(placed: Mark, picture: Picture, gauge: Gauge, feature: Fea
     }
   }
 }
+
+// ### The sheets
 
 // The scale says which feature is under a dot, and has no say in whether its texture is black. A
 // line's strip is black just within the spread, and a mark's clearing just in its disc.
@@ -172,11 +187,13 @@ pub spec fn are_items_of(
     match assigned.get(n) {
       none => item.sample is :disc
       some(:blank) => item.sample is :outline
-      some(:line) => item.sample is :bar(rows) and rows == (line_width.units * dpi).ceil_div(2540)
+      some(:line) => item.sample is :bar(rows) and rows == (line_width.units * dpi).ceil_div(inch)
       some(texture) => item.sample is :texture(tile) and tile.pattern.is_of(texture, dpi)
     }
   }
 }
+
+// ### What the instructor is told
 
 // Two features are in conflict just when they touch, and a row of the table has both textures.
 // They touch if fewer pixels lie between them than the side of solid's felt square.

@@ -27,6 +27,8 @@ pub fn Line.new(feature: Feature, width: LineWidth, gauge: Gauge) -> Line {
   spec pixels = gauge.scale.plan_width
   spec dots = gauge.scale.width
   claim result.feature == feature
+
+  // In hundredths of a millimeter, an inch is 2,540, and the 3 mm of an opening is 300.
   claim result.spread == ((width.units * gauge.dpi).ceil_div(2540) * pixels).ceil_div(dots) / 2
   claim result.reach == result.spread + (gauge.margin * pixels).ceil_div(dots)
   claim result.gap == 2 * result.spread + ((300 * gauge.dpi).ceil_div(2540) * pixels).ceil_div(dots)
