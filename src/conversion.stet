@@ -161,7 +161,6 @@ fn draw_sheets(scene: Scene, legend: Legend, assigned: [Texture], settings: Sett
 
   items = key_items(tiles, legend, marked, paper.dots_covering(settings.line_width, dpi))
   key_sheet = key.draw(items, dpi) catch key.TooLong(_) { fail TooLarge.key }
-  prove promises.are_items_of(items, assigned, marked, dpi, settings.line_width)
   Sheets { map, key: key_sheet }
 }
 

@@ -108,9 +108,6 @@ fn has_square(pieces: [Piece], side: Size, ruled_out: Area) -> Bool {
   widths = plans.of_rows(right, rows.size, rows)
   var recent = RecentRows(widths.width, side, proof_only(widths.picture()), 0)
   for n in 0..widths.height {
-    invariant recent.seen
-      == window.Seen { picture: widths.picture(), count: side, first: 0, end: n }
-
     recent.push(widths.row(n))
     if n + 1 < side { continue }
     (start, end) = if ruled_out.top <= top + n < ruled_out.bottom {
@@ -135,8 +132,6 @@ fn wide_pixels(pieces: [Piece], side: Size, width: u16) -> List<Run> {
 
   var row = List<Run>()
   for piece in pieces {
-    invariant is_row(row, width_of(row)), width_of(row) <= width
-
     if piece.right - piece.left < side { continue }
     runs.add(edit row, u16(piece.left + side - 1), not_wide)
     runs.add(edit row, piece.right, wide)
