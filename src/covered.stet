@@ -94,12 +94,12 @@ fn crowded(placed: Mark, gauge: Gauge, patch: Mm) -> Area {
   }
 }
 
-// Whether or not a pixel is the last of enough of its region, side by side, for a row of a square.
+// A pixel is wide if it and the `side - 1` pixels to its left are all in its region.
 const wide: FeatureSet = 1
 const not_wide: FeatureSet = 2
 
-// Whether a region has a square whose bottom right pixel is outside `ruled_out`. That pixel is the
-// last of `side` in a column that are all wide.
+// Whether a region has a square whose bottom right pixel is outside `ruled_out`. That's a pixel
+// that's wide, as are the `side - 1` above it. It works on runs, since a region can fill the plan.
 fn has_square(pieces: [Piece], side: Size, ruled_out: Area) -> Bool {
   require side >= 1
 
