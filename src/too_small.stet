@@ -220,5 +220,6 @@ pub fn Gauge.survey(self, plan: Plan, assigned: [Texture]) -> Survey {
 }
 
 fn Gauge.with_patches(self, found: [Region]) -> List<Region> {
-  found.filter(region => @patch(region) > 0)
+  least = @side_leaving(0.01)
+  found.filter(region => region.square >= least)
 }
