@@ -41,7 +41,7 @@ A *pixel* is the plan's, and a *dot* is the printer's. Distances are measured ac
 ### Small regions and narrow parts
 - A name's *felt square* is the smallest upright square of pixels that has the patch that its texture needs inside its gutter, counting a gutter at the sheet's edge too. A region is *small* if no felt square fits in it.
 - A pixel is *thin* if no felt square that's all of its name, and inside the plan, comes within half that square's side of it. The half is rounded up to whole pixels.
-- A pixel is *erased* if it's more than about one and a half gutters from what the gutter leaves of its name. So a wall that's no wider than the gutter is erased and listed, unless it's a line.
+- A pixel is *erased* if it's more than about one and a half gutters from what the gutter leaves of its name. So a wall that's no wider than the gutter is erased and listed, unless it's a line or a short piece between thick walls.
 - A *narrow part* is the thin and the erased pixels of one name that are joined side to side, and is measured like a region. A region that's narrow all over is listed once, but a small one that's narrow only in part has a row for that part too.
 
 ### The line
